@@ -1,0 +1,159 @@
+// What can still be read on an object's label, and which numbers that could be.
+import ./notation
+import ./number { Number }
+
+pub type Mark =
+  | known(u8)
+  | either(List<u8>)  // Written [38], for a 3 or an 8.
+  | unreadable        // Written ?, for exactly one character.
+  | gap               // Written * or …, for any number of characters, or none.
+  | stop              // A full stop, a slash or the like.
+
+// A label has no readings if there's no digit on it.
+pub type Label {
+  pub readonly written: Text,
+  pub readonly is_damaged: Bool,
+  readings: List<List<Mark>>,
+}
+
+pub fn Label.new(written: Str) -> Label {
+  text = number.tidy(written)
+  if not text.bytes.any(byte => byte.is_digit()) {
+    return Label { written, is_damaged: false, readings: [] }
+  }
+
+  // A label such as "42a-f" is on every piece of its set, so it could be any one of them.
+  marks = marks_of(text)
+  listed = notation.expand(text) catch _ { [] }
+  var readings = [marks, without_padding(marks)].list()
+  for each in listed { readings.push(marks_of(each.key)) }
+
+  Label {
+    written,
+    is_damaged: listed.size > 1 or marks.any(mark => mark is :either(_) | :unreadable | :gap),
+    readings: Set.of(readings).into_list(),
+  }
+}
+
+pub fn Label.has_number(self) -> Bool { not @readings.is_empty() }
+
+pub fn Label.could_be(self, candidate: Number) -> Bool {
+  @could_spell(candidate.spelling)
+    or (candidate.key.size != candidate.spelling.size and @could_spell(candidate.key))
+}
+
+fn Label.could_spell(self, spelling: [u8]) -> Bool {
+  @readings.any(marks => spells(marks, spelling))
+}
+
+// A stretch of a number, which either shows on the label or has to be supplied.
+pub data Stretch { text: Text, is_supplied: Bool }
+
+// Splits a number that this label could be. A character is supplied if the label would fit as well
+// with another in its place.
+pub fn Label.restore(self, candidate: Number) -> List<Stretch> {
+  var stretches = List<Stretch>(), at = 0
+  for shown in candidate.text.bytes {
+    is_supplied = shown != '.' and @could_spell(blotted(candidate.spelling, at))
+    if shown != '.' or candidate.spelling[at] == '.' { at += 1 }
+    if edit stretches.last() is some(last) and last.is_supplied == is_supplied {
+      last.text.push_char(Char(shown))
+    } else {
+      stretches.push(Stretch { text: "{Char(shown)}", is_supplied })
+    }
+  }
+
+  stretches
+}
+
+// Swaps one character for one that only a damaged mark can match.
+fn blotted(spelling: [u8], at: Int) -> List<u8> {
+  var changed = spelling.list()
+  changed[at] = 0
+  changed
+}
+
+fn marks_of(text: Str) -> List<Mark> {
+  var plain: Text = text
+  for lost in ["[…]", "[...]", "[ ]", "[]", "…", "..."] { plain = plain.replace(lost, "*") }
+
+  var marks = List<Mark>(), bracketed: List<u8>? = none
+  for byte in plain.bytes {
+    if edit bracketed is some(choices) and byte != ']' {
+      if byte is '0'..='9' | 'a'..='z' { choices.push(byte) }
+    } else if byte == '[' {
+      bracketed = []
+    } else if bracketed.take() is some(choices) {
+      marks.push(if choices.is_empty() { :unreadable } else { :either(choices) })
+    } else {
+      mark = mark_for(byte)
+      if mark != :stop or (marks.last() else :stop) != :stop { marks.push(mark) }
+    }
+  }
+
+  // A bracket that's never closed hides an unknown amount.
+  if bracketed is not none { marks.push(:gap) }
+  if marks.last() == :stop { marks.pop() }
+  marks
+}
+
+fn mark_for(byte: u8) -> Mark {
+  match byte {
+    '?' | '_' => :unreadable
+    '*' => :gap
+    else => if byte == '-' or number.is_separator(byte) { :stop } else { :known(byte) }
+  }
+}
+
+// Drops the zeros that are certainly padding, as in 2001.00?.
+fn without_padding(marks: [Mark]) -> List<Mark> {
+  var kept = List<Mark>()
+  for i, mark in marks {
+    starts_run = (kept.last() else :stop) is :stop | :known('a'..='z')
+    has_more = (marks.get(i + 1) else :stop) is :known('0'..='9') | :either(_) | :unreadable
+    if not (mark == :known('0') and starts_run and has_more) { kept.push(mark) }
+  }
+
+  kept
+}
+
+// At a dead end, this lets the latest gap take one more character and tries again from there.
+// Earlier gaps never need a second try, so no label can make it slow.
+fn spells(marks: [Mark], spelling: [u8]) -> Bool {
+  var next = 0, at = 0, retry: (Int, Int)? = none
+  while next < marks.size or at < spelling.size {
+    if next < marks.size and marks[next] is :gap {
+      next += 1
+      retry = (next, at)
+    } else if next < marks.size and step(marks[next], spelling, at) is some(after) {
+      (next, at) = (next + 1, after)
+    } else {
+      (after_gap, gap_end) = retry else return false
+      if gap_end == spelling.size { return false }
+      (next, at) = (after_gap, gap_end + 1)
+      retry = (next, at)
+    }
+  }
+
+  true
+}
+
+// Where a mark ends, if it can begin at `at`.
+fn step(mark: Mark, spelling: [u8], at: Int) -> Int? {
+  byte = try spelling.get(at)
+  if mark is :stop and is_unwritten_stop(spelling, at) { return at }
+  is_match = match mark {
+    :known(known) => byte == known
+    :either(choices) => choices.has(byte)
+    :unreadable | :gap => true
+    :stop => byte == '.'
+  }
+
+  if is_match { at + 1 } else { none }
+}
+
+// A spelling leaves out a stop that's next to a letter.
+fn is_unwritten_stop(spelling: [u8], at: Int) -> Bool {
+  if at == 0 or spelling[at - 1] == '.' or spelling[at] == '.' { return false }
+  not (spelling[at - 1].is_digit() and spelling[at].is_digit())
+}

@@ -1,0 +1,96 @@
+fn fitted(label: Str, numbers: Str) -> Text {
+  read = Label(label)
+  notation.expand(numbers).filter(each => read.could_be(each)).map(each => each.text).join(" ")
+}
+
+test "a whole label fits only its own number" {
+  for label in ["1911.42c", "1911/42 C", "no. 1911-42-c", "1911.042.c."] {
+    expect fitted(label, "1911.42a-d, 1911.42, 1911.142c, 191.142c") == "1911.42c"
+    expect not Label(label).is_damaged
+  }
+
+  expect fitted("41", "4, 41, 141, 412") == "41"
+  expect fitted("4 1", "41") == ""
+}
+
+test "a question mark is exactly one character" {
+  expect fitted("4?", "4, 41, 49, 412, 4a") == "41 49 4a"
+  expect fitted("1911.42.?", "1911.42a-b, 1911.421, 1911.42.1") == "1911.42a 1911.42b 1911.42.1"
+  expect fitted("c?12", "C.12, C.112, D.112") == "C.112"
+}
+
+test "a gap is any number of characters" {
+  for label in ["*2c", "…2c", "[...]2c", "...2c"] {
+    expect fitted(label, "2c, 42b, 1911.42c") == "2c 1911.42c"
+  }
+
+  expect fitted("4[1", "4, 52, 412") == "4 412"
+}
+
+test "brackets give a choice of characters" {
+  expect fitted("4[38]", "41-49") == "43 48"
+  expect fitted("4[3/8]", "41-49") == "43 48"
+  expect fitted("4[?]", "4, 41, 412") == "41"
+  expect Label("4[3]").is_damaged
+}
+
+test "padding doesn't hide a fit, on the label or in the register" {
+  expect fitted("2001.0?1", "2001.001, 011, 012") == "2001.001 2001.011"
+  expect fitted("2001.?", "2001.001, 011") == "2001.001"
+  expect fitted("2001.00?", "2001.1, 11") == "2001.1"
+}
+
+test "a label with a range could be any number in it" {
+  expect fitted("42a-c", "42a-e") == "42a 42b 42c"
+  expect Label("42a-c").is_damaged
+}
+
+test "a label with no digit fits nothing" {
+  for label in ["", "none", "illegible", "???", "*"] {
+    expect not Label(label).has_number() and fitted(label, "1-200") == ""
+  }
+}
+
+fn restored(label: Str, candidate: Str) -> Text {
+  stretches = Label(label).restore(notation.expand(candidate)[0])
+  stretches.map(it => if it.is_supplied { "<{it.text}>" } else { it.text }).join("")
+}
+
+test "what the label lacks is marked as supplied" {
+  expect restored("19?1.42?", "1911.42c") == "19<1>1.42<c>"
+  expect restored("*2a", "C.112a") == "<C>.<11>2a"
+  expect restored("1911/42 c", "1911.42c") == "1911.42c"
+}
+
+// Tries every length for every gap.
+fn spells_slowly(marks: [Mark], spelling: [u8], at: Int) -> Bool {
+  mark = marks.first() else return at == spelling.size
+  if mark is :gap {
+    return any end in at..=spelling.size { spells_slowly(marks[1..], spelling, end) }
+  }
+
+  step(mark, spelling, at) is some(after) and spells_slowly(marks[1..], spelling, after)
+}
+
+test "the quick search finds what trying everything finds" (label: [u8; 5], spelling: [u8; 6]) {
+  marks = label.map(pick => mark_for("12a.?**"[pick % 7]))
+  characters = spelling.map(pick => "112a."[pick % 5])
+  for size in 0..=6 {
+    expect spells(marks, characters[..size]) == spells_slowly(marks, characters[..size], 0)
+  }
+}
+
+test "however a label is damaged, it still fits its own number" (harm: [u8; 10], pick: u8) {
+  original = ["1911.42c", "C.112a", "2001.010.3", "0412", "1923.7.2bb", "A.07"][pick % 6]
+  var label = ""
+  for i, byte in original.bytes {
+    label.add(match harm[i] % 6 {
+      0 if byte != '.' => "?"
+      1 => "*"
+      2 if byte != '.' => "[{Char(byte)}8]"
+      else => "{Char(byte)}"
+    })
+  }
+
+  if Label(label).has_number() { expect fitted(label, original) == original }
+}
