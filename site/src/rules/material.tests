@@ -1,0 +1,28 @@
+fn compared(one: Str, other: Str) -> Verdict { Material(one).compare(Material(other)) }
+
+test "an old name agrees with the modern one, and a general name with a particular one" {
+  expect compared("China, gilt", "Porcelain") == :agrees
+  expect compared("Brass", "copper alloy") == :agrees
+  expect compared("Ceramic", "creamware") == :agrees
+  expect compared("Oak and iron", "Steel") == :agrees
+}
+
+test "materials that are easily mistaken are near, and others differ" {
+  expect compared("Porcelain", "Earthenware") == :near
+  expect compared("Ivory", "Bone") == :near
+  expect compared("Porcelain", "Silver") == :differs
+  expect compared("Bone china", "Bone") == :differs
+  expect compared("Tin-glazed earthenware", "Tin") == :differs
+}
+
+test "a blank or a strange word is no evidence against" {
+  expect compared("", "") == :unknown
+  expect compared("unknown", "Unknown") == :unknown
+  expect compared("Shagreen", "Leather") == :unknown
+  expect compared("Shagreen", "shagreen") == :agrees
+}
+
+test "the order doesn't matter" (one: Substance, other: Substance) {
+  expect compared(one.names, other.names) == compared(other.names, one.names)
+  expect compared(one.name, one.names) == :agrees
+}
