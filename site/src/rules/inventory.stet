@@ -1,0 +1,98 @@
+// The objects that were found in storage.
+import text_search
+import ./label { Label }
+import ./material { Material }
+import ./measurements { Measurements }
+import ./sheet { Layout, Problem, Row }
+
+pub data Object {
+  // What decisions are filed under. It survives a move to another shelf if the object has an item
+  // code, and it never passes to something that's described differently.
+  key id: Text,
+  line: Int,
+  // Its item code, or else its line.
+  name: Text,
+  shelf: Text,
+  label: Label,
+  description: Text,
+  material: Material,
+  size: Measurements,
+}
+
+pub data Inventory { objects: List<Object>, problems: List<Problem>, unused_headings: List<Text> }
+
+const layout = Layout {
+  headings: [
+    (:label, "label labels marking markings mark marks inscription accession"),
+    (:shelf, "shelf location place position bay box"),
+    (:material, "material materials medium"),
+    (:size, sheet.size_words),
+    (:description, "description name title"),
+    (:item, "id barcode code tag inventory ref"),
+    (:label, "number no"),
+    (:item, "number no"),
+    (:description, "object"),
+    (:item, "item"),
+  ],
+  usual: [:item, :shelf, :label, :description, :material, :size],
+}
+
+pub fn read(text: Str) -> Inventory {
+  pasted = sheet.read(text, layout)
+  var inventory = Inventory { objects: [], problems: [], unused_headings: pasted.unused_headings }
+  var lines_by_code = Map<Text, Int>(), lookalikes = Map<Text, Int>()
+  for row in pasted.rows {
+    code = code_of(row)
+    if row.has_extra_cells {
+      inventory.problems.push(Problem { line: row.line, message: sheet.extra_cells })
+    } else if code is none {
+      inventory.objects.push(object_of(row, id_by_looks(row, edit lookalikes)))
+    } else if code is some(known) and lines_by_code.get(known) is some(line) {
+      // An object that was counted twice could otherwise fill two entries.
+      message = "{row.cell(:item)} is already on line {line}, so this line is left out."
+      inventory.problems.push(Problem { line: row.line, message })
+    } else if code is some(known) {
+      lines_by_code[known] = row.line
+      inventory.objects.push(object_of(row, "{known}/{text_search.fold(row.cell(:description))}"))
+    }
+  }
+
+  inventory
+}
+
+// A column headed "Item" sometimes says what the thing is, so a code has to have a digit.
+fn code_of(row: Row) -> Text? {
+  item = row.cell(:item)
+  if item.bytes.any(byte => byte.is_digit()) { text_search.fold(item) } else { none }
+}
+
+fn id_by_looks(row: Row, edit lookalikes: Map<Text, Int>) -> Text {
+  columns = [sheet.Column.item, :shelf, :label, :description, :material, :size]
+  looks = columns.map(column => text_search.fold(row.cell(column))).join("/")
+  lookalikes.increment(looks)
+  "{looks}#{lookalikes[looks]}"
+}
+
+fn object_of(row: Row, id: Str) -> Object {
+  has_code = code_of(row) is not none
+  described = if has_code {
+    row.cell(:description)
+  } else {
+    or_else(row.cell(:description), row.cell(:item))
+  }
+
+  Object {
+    id,
+    line: row.line,
+    name: if has_code { row.cell(:item) } else { "Line {row.line}" },
+    shelf: or_else(row.cell(:shelf), "No shelf given"),
+    label: Label(row.cell(:label)),
+    description: or_else(described, "Object"),
+    material: Material(row.cell(:material)),
+    size: Measurements(row.cell(:size)),
+  }
+}
+
+fn or_else(text: Str, fallback: Str) -> Str {
+  if text.is_empty() { fallback } else { text }
+}

@@ -1,0 +1,57 @@
+fn cells(text: Str) -> List<Text> {
+  read(text).objects.map(it => {
+    "{it.name}/{it.shelf}/{it.label.written}/{it.description}/{it.material.written}/{it.size.written}"
+  })
+}
+
+test "tabs, bars, commas and semicolons all separate cells" {
+  for separator in ["\t", " | ", ",", ";"] {
+    text = "Item,Shelf,Label,Description,Material,Size\r\nS1,B2,42?,Cup,China,6 cm\r\n"
+    expect cells(text.replace(",", separator)) == ["S1/B2/42?/Cup/China/6 cm"]
+  }
+}
+
+test "columns are found by their headings, or else taken in the usual order" {
+  text = "Object name|Condition|Number|Location|Height (cm)|Width in mm\nJug|Fair|7|A1|12|80"
+  expect cells(text) == ["Line 2/A1/7/Jug//H 12 cm, W 80 mm"]
+  expect read(text).unused_headings == ["Condition"]
+  expect cells("S1|Top shelf|none|Cup") == ["S1/Top shelf/none/Cup//"]
+  expect cells("Item|Label\nCup|4\nCup|5")
+    == ["Line 2/No shelf given/4/Cup//", "Line 3/No shelf given/5/Cup//"]
+}
+
+test "a ditto repeats the cell above, and an inch mark opens no quotation" {
+  text = "S1\tB2\t1\tCup\tChina\t3\"\n\nS2\t\"\t2\tdo.\t\"\t4\"\nS3\tB3\t3\t\"Jug,\nchipped\""
+  expect cells(text) == ["S1/B2/1/Cup/China/3\"", "S2/B2/2/Cup/China/4\"", "S3/B3/3/Jug, chipped//"]
+  expect read(text).objects.map(it => it.line) == [1, 3, 4]
+}
+
+test "a quote that's never closed swallows no line" {
+  expect read("S1|B2|1|\"Old cup|China\nS2|B2|2|Jug").objects.size == 2
+  expect read("S1|B2|1|\"Old cup|China\nS2|B2|2|Jug|China|4\"").objects.size == 2
+}
+
+test "an item that's listed twice is one object" {
+  inventory = read("S1|A|1|Cup\ns1|B|2|Jug")
+  expect inventory.objects.size == 1
+  expect inventory.problems
+    == [Problem { line: 2, message: "s1 is already on line 1, so this line is left out." }]
+}
+
+test "a line with too many cells is reported" {
+  expect read("Shelf,Description\nA,Cup, blue\nB,Jug,,").problems.map(it => it.line) == [2]
+}
+
+test "an id follows its object, and never passes to another" {
+  id = read("S1|A|4?|Cup|China").objects[0].id
+  expect read("S0|A|1|Jug\nS1|B|42|Cup|Porcelain").objects[1].id == id
+  expect read("S1|A|4?|Sword|China").objects[0].id != id
+  twins = read("Shelf|Description\nA|Cup\nA|Cup").objects
+  expect twins[0].id != twins[1].id
+}
+
+test "any text can be read, and no two objects share an id" (picks: List<u8>) {
+  pieces = ["S1", "Cup", "|", ",", "\t", "\n", "\r", "\"", " ", "Label", "é"]
+  objects = read(picks.map(pick => Text(pieces[pick % 11])).join("")).objects
+  expect Set.of(objects.map(it => it.id)).size == objects.size
+}

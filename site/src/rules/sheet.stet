@@ -1,0 +1,159 @@
+// A list as it's pasted from a spreadsheet or typed by hand, split into rows and named columns.
+import csv
+import unicode
+import ./measurements { Unit }
+import ./words { words_of }
+
+pub type Column =
+  | number
+  | parts
+  | item
+  | shelf
+  | label
+  | description
+  | material
+  | size
+  | old_number
+  | new_number
+  | note
+
+// Each of the `headings`, in turn, takes the first free column whose heading has one of its words.
+// A list with no headings has its columns in the `usual` order.
+pub data Layout { headings: List<(Column, Text)>, usual: List<Column> }
+
+pub const size_words = "size dimensions measurements height width length depth diameter"
+
+// Something that the registrar should look at. Lines count from 1.
+pub data Problem { line: Int, message: Text }
+
+pub type Row {
+  pub readonly line: Int,
+  pub readonly has_extra_cells: Bool,
+  cells: Map<Column, Text>,
+}
+
+pub fn Row.cell(self, column: Column) -> Str { @cells.get(column) else "" }
+
+pub const extra_cells =
+  "It has more cells than there are columns. Put quotes around a cell that has a separator in it."
+
+pub data Sheet { rows: List<Row>, unused_headings: List<Text> }
+
+pub fn read(text: Str, layout: Layout) -> Sheet {
+  var lines = split(text)
+  var columns = layout.usual.map(column => some(column)), headings = List<Text>()
+  if lines.first() is some(first) and columns_headed(first.cells, layout) is some(headed) {
+    (columns, headings) = (headed, lines.remove(0).cells)
+  }
+
+  var sheet = Sheet { rows: [], unused_headings: [] }
+  for i, heading in headings {
+    if columns[i] is none and not heading.is_empty() { sheet.unused_headings.push(heading) }
+  }
+
+  for line in lines {
+    row = row_of(line, columns, headings, sheet.rows.last())
+    sheet.rows.push(row)
+  }
+
+  sheet
+}
+
+data Line { number: Int, cells: List<Text> }
+
+fn split(text: Str) -> List<Line> {
+  separator = separator_of(text)
+
+  // A ditto mark would otherwise open a quoted cell, which would swallow the lines below it.
+  plain = text.lines().map(line => {
+    cells = line.split(separator)
+      .list()
+      .map(cell => Text(if cell.trim() == "\"" { "ditto" } else { cell }))
+    cells.join("{Char(separator)}")
+  })
+
+  quoted = split_quoted(plain.join("\n"), separator) catch _ { [] }
+  has_run_on = quoted.any(line => line.cells.any(cell => cell.has('\n') and cell.has(separator)))
+  lines = if quoted.is_empty() or has_run_on { split_plainly(plain, separator) } else { quoted }
+  lines
+    .map(line => Line { ..line, cells: line.cells.map(cell => cleaned(cell)) })
+    .filter(line => line.cells.any(cell => not cell.is_empty()))
+}
+
+// Descriptions are full of commas, so tabs or bars win if half of the lines have them.
+fn separator_of(text: Str) -> csv.Separator {
+  lines = text.lines().filter(line => not line.is_blank())
+  if lines.count(line => line.has('|')) * 2 >= lines.size { return '|' }
+  if lines.count(line => line.has('\t')) * 2 >= lines.size { return '\t' }
+  csv.guess_separator(text)
+}
+
+fn split_quoted(text: Str, separator: csv.Separator) -> List<Line> {
+  repaired =
+    csv.repair(text, separator, csv.Leniency { quotes: :allow_stray, trim_around_quotes: true })
+  var reader = csv.reader(repaired, separator), lines = List<Line>()
+  while reader.next() { lines.push(Line { number: reader.line, cells: reader.row }) }
+
+  lines
+}
+
+fn split_plainly(lines: [Text], separator: csv.Separator) -> List<Line> {
+  List.filled_by(lines.size, i => {
+    Line { number: i + 1, cells: lines[i].split(separator).list().map(cell => Text(cell)) }
+  })
+}
+
+fn cleaned(cell: Str) -> Text { unicode.trim(cell).replace("\n", " ") }
+
+// It's none if the cells are a row of the list, and not its headings.
+fn columns_headed(cells: [Text], layout: Layout) -> List<Column?>? {
+  var columns = List<Column?>.filled(cells.size, none)
+  for (column, keywords) in layout.headings {
+    for i, cell in cells {
+      // Height and width may have a column each.
+      is_free = columns[i] is none and (column == :size or not columns.has(column))
+      if is_free and words_of(cell).any(word => keywords.words().any(it => it == word)) {
+        columns[i] = column
+      }
+    }
+  }
+
+  has_digits = cells.any(cell => cell.bytes.any(byte => byte.is_digit()))
+  known = columns.count(column => column is not none)
+  if known >= (if has_digits { 3 } else { min(2, cells.size) }) { columns } else { none }
+}
+
+fn row_of(line: Line, columns: [Column?], headings: [Text], above: read Row?) -> Row {
+  var cells = Map<Column, Text>()
+  for i, cell in line.cells {
+    some(some(column)) = columns.get(i) else continue
+    if cell.is_empty() { continue }
+    if is_ditto(cell) and column is :shelf | :description | :material | :size {
+      cells[column] = above?.cell(column) else ""
+    } else if column == :size {
+      size = with_heading(cell, headings.get(i) else "")
+      cells[column] = if cells.get(column) is some(earlier) { "{earlier}, {size}" } else { size }
+    } else {
+      cells[column] = cell
+    }
+  }
+
+  last_filled = line.cells.find_last_where(cell => not cell.is_empty()) else 0
+  Row { line: line.number, has_extra_cells: last_filled >= columns.size, cells }
+}
+
+fn is_ditto(cell: Str) -> Bool { cell.lower_ascii() is "do" | "do." | "ditto" }
+
+// Under "Height (cm)", 12 is "H 12 cm".
+fn with_heading(cell: Str, heading: Str) -> Text {
+  var size: Text = cell
+  for word in words_of(heading) {
+    if word is "height" | "width" | "length" | "depth" | "diameter" {
+      size = "{word[..1].upper_ascii()} {size}"
+    }
+  }
+
+  unit = words_of(heading).last_where(word => Unit.named(word) is not none) else return size
+  has_unit = cell.has('"') or words_of(cell).any(word => Unit.named(word) is not none)
+  if has_unit { size } else { "{size} {unit}" }
+}
