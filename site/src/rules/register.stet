@@ -16,6 +16,16 @@ pub data Entry {
   description: Text,
   material: Material,
   size: Measurements,
+  // Every other number that it has had, before or after the register was written.
+  aliases: List<Number> = [],
+  // The numbers that it was given after the register's, in order.
+  later: List<Step> = [],
+}
+
+pub data Step { number: Number, note: Text }
+
+pub fn Entry.current_number(self) -> read Number {
+  if @later.last() is some(step) { step.number } else { @number }
 }
 
 // Every entry is in a set, even if it's alone there. `unread_lines` may list more of its parts.
