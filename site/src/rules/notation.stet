@@ -49,7 +49,7 @@ fn ends_of(term: Str) -> List<List<Text>> {
   // The dash in "C-112" only joins a prefix to its number.
   if ends.size > 1 and ends[0].size == 1 and not is_digits(ends[0][0]) and ends[1].any(is_digits) {
     prefix = ends.remove(0)
-    ends[0] = prefix + ends[0]
+    ends[0].insert(0, prefix[0])
   }
 
   ends

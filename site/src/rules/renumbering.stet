@@ -107,7 +107,8 @@ fn links(changes: [Change], is_forward: Bool) -> Map<Text, List<Link>> {
   var filed = Map<Text, List<Link>>()
   for id, change in changes {
     successor = change.to else continue
-    (from, to) = if is_forward { (change.from, successor) } else { (successor, change.from) }
+    from = if is_forward { change.from } else { successor }
+    to = if is_forward { successor } else { change.from }
     filed.get_or_insert(from.key, []).push(Link { id, line: change.line, to, note: change.note })
   }
 

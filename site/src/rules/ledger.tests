@@ -1,0 +1,78 @@
+fn issue_for(object: Str) -> Issue {
+  Issue { object, description: "Key", date: time.Date.of(2027, 1, 9) else panic("that's a date") }
+}
+
+test "confirming moves an object, and displaces the one that had its entry" {
+  var ledger = Ledger()
+  ledger.confirm("cup", "42a")
+  ledger.confirm("cup", "42b")
+  expect ledger.identities.values() == [:entry("42b")]
+  ledger.confirm("mug", "42b")
+  expect ledger.identities.keys() == ["mug"]
+}
+
+test "confirming and ruling out each undo the other" {
+  var ledger = Ledger()
+  ledger.confirm("cup", "42a")
+  ledger.rule_out("cup", "42a")
+  expect ledger.identities.is_empty()
+  ledger.confirm("cup", "42a")
+  expect not ledger.is_ruled_out("cup", "42a")
+}
+
+test "numbers go on from the highest, whatever has been retired" {
+  var ledger = Ledger()
+  ledger.reserve(4)
+  expect ledger.issue(issue_for("key")) == 5
+  expect ledger.issue(issue_for("key")) is none
+  ledger.confirm("key", "9")
+  expect ledger.issue(issue_for("key")) == 6
+  ledger.reopen_all()
+  expect ledger.issue(issue_for("fan")) == 7
+  ledger.reserve(max_serial)
+  expect ledger.issue(issue_for("box")) is none
+}
+
+test "a backup restores a new browser, but revives nothing in the old one" {
+  var ledger = Ledger()
+  _ = ledger.issue(issue_for("key"))
+  ledger.confirm("cup", "42a")
+  ledger.rule_out("cup", "42b")
+  backup = json.decode<Ledger>(json.encode(ledger))
+
+  var fresh = Ledger()
+  fresh.merge(backup)
+  expect fresh == ledger
+
+  ledger.reopen("key")
+  _ = ledger.issue(issue_for("fan"))
+  ledger.merge(backup)
+  expect not ledger.identities.has("key") and ledger.identities.get("fan") == :temporary(2)
+
+  fresh.merge(ledger)
+  expect fresh == ledger
+}
+
+test "a saved ledger that breaks a rule isn't loaded" {
+  expect json.try_decode<Ledger>(`{"identities":{"a":{"entry":"1"}}}`) is not none
+  expect json.try_decode<Ledger>(`{"identities":{"a":{"entry":"1"},"b":{"entry":"1"}}}`) is none
+  expect json.try_decode<Ledger>(`{"identities":{"a":{"temporary":1}}}`) is none
+}
+
+type Act = issue(u8) | confirm(u8, u8) | reopen(u8) | reopen_all | back_up | restore
+
+test "no number is handed out twice, whatever is done in between" (acts: List<Act>) {
+  var ledger = Ledger(), backup = Ledger(), handed_out = Set<Int>()
+  for act in acts {
+    match act {
+      :issue(object) => if ledger.issue(issue_for("{object % 3}")) is some(serial) {
+        expect handed_out.add(serial)
+      }
+      :confirm(object, entry) => ledger.confirm("{object % 3}", "{entry % 3}")
+      :reopen(object) => ledger.reopen("{object % 3}")
+      :reopen_all => ledger.reopen_all()
+      :back_up => backup = ledger
+      :restore => ledger.merge(backup)
+    }
+  }
+}
