@@ -122,6 +122,10 @@ fn without_padding(marks: [Mark]) -> List<Mark> {
 fn spells(marks: [Mark], spelling: [u8]) -> Bool {
   var next = 0, at = 0, retry: (Int, Int)? = none
   while next < marks.size or at < spelling.size {
+    invariant 0 <= next <= marks.size and 0 <= (retry?.1 else 0) <= at <= spelling.size
+    invariant 0 <= (retry?.0 else 0) <= marks.size
+    decreases (spelling.size - (retry?.1 else 0), marks.size - next)
+
     if next < marks.size and marks[next] is :gap {
       next += 1
       retry = (next, at)

@@ -1,0 +1,86 @@
+// What speaks for and against one object being one entry.
+import ./inventory { Object }
+import ./label { Label }
+import ./number { Number }
+import ./register { Entry }
+import ./verdict { Verdict }
+import ./words { words_of }
+
+// A label fits an entry if it could be any number that the entry has had, or its set's.
+pub fn fits(label: Label, entry: Entry) -> Bool {
+  label.could_be(entry.number)
+    or entry.aliases.any(alias => label.could_be(alias))
+    or entry.wholes.any(whole => label.could_be(whole))
+}
+
+pub type NumberKind = listed | alias | whole
+
+// The number by which a label fits an entry.
+pub data Fit { number: Number, kind: NumberKind }
+
+fn fit_of(label: Label, entry: Entry) -> Fit? {
+  claim (result is not none) == fits(label, entry)
+
+  if label.could_be(entry.number) { return Fit { number: entry.number, kind: :listed } }
+  if entry.aliases.first_where(it => label.could_be(it)) is some(number) {
+    return Fit { number, kind: :alias }
+  }
+
+  Fit { number: try entry.wholes.first_where(it => label.could_be(it)), kind: :whole }
+}
+
+pub data Evidence {
+  fit: Fit?,
+  label: Verdict,
+  material: Verdict,
+  size: Verdict,
+  description: Verdict,
+}
+
+pub fn weigh(object: Object, entry: Entry) -> Evidence {
+  fit = fit_of(object.label, entry)
+  Evidence {
+    label: match fit {
+      some(found) => if object.label.is_damaged or found.kind == :whole { :near } else { :agrees }
+      none => if object.label.has_number() { :differs } else { :unknown }
+    },
+    fit,
+    material: entry.material.compare(object.material),
+    size: entry.size.compare(object.size),
+    description: if share_a_word(entry.description, object.description) {
+      :agrees
+    } else {
+      :unknown
+    },
+  }
+}
+
+// A whole label is believed unless something contradicts it. A partial one needs both the material
+// and the size behind it.
+pub fn Evidence.is_convincing(self) -> Bool {
+  match @label {
+    :agrees => @material != :differs and @size != :differs
+    :near => @material == :agrees and @size == :agrees
+    else => false
+  }
+}
+
+// This only orders the candidates. It never settles anything.
+pub fn Evidence.score(self) -> Int {
+  label_score = match @label {
+    :agrees => 12
+    :near => 6
+    :unknown => 0
+    :differs => -3
+  }
+
+  label_score + @material.weight + @size.weight + @description.weight / 2
+}
+
+const small_words: List<Text> = ["and", "the", "with", "for", "from", "of", "a", "an", "in", "on"]
+
+// Descriptions can't differ, since one cataloguer's ewer is another's jug.
+fn share_a_word(one: Str, other: Str) -> Bool {
+  others = words_of(other).map(word => Text(word.trim_suffix("s")))
+  words_of(one).any(word => not small_words.has(word) and others.has(word.trim_suffix("s")))
+}

@@ -1,0 +1,97 @@
+import ./survey { Lists }
+
+const cups = "42a|Teapot|China|H 7 in\n42b-c|Cup|China|H 2 in\n9|Key|Iron|4 in"
+
+fn surveyed(register: Str, inventory: Str, renumberings: Str = "") -> Survey {
+  Survey(Lists { register, inventory, renumberings })
+}
+
+// Each match, as in "S1 42a automatic".
+fn settled(survey: Survey, ledger: Ledger = Ledger()) -> List<Text> {
+  settle(survey, ledger).by_object.map((object, found) => {
+    "{survey.objects[object].name} {survey.entries[found.entry].number.text} {found.basis.name}"
+  })
+}
+
+test "a whole label is settled unless the material or the size contradicts it" {
+  expect settled(surveyed(cups, "S1|A|42a|Pot")) == ["S1 42a automatic"]
+  expect settled(surveyed(cups, "S1|A|42a|Pot|Earthenware|H 19 cm")) == ["S1 42a automatic"]
+  expect settled(surveyed(cups, "S1|A|42a|Pot|Silver|H 18 cm")) == []
+  expect settled(surveyed(cups, "S1|A|42a|Pot|Porcelain|H 25 cm")) == []
+}
+
+test "a partial label with one fit needs both the material and the size" {
+  expect settled(surveyed(cups, "S1|A|?2a|Pot|Porcelain|H 18 cm")) == ["S1 42a automatic"]
+  expect settled(surveyed(cups, "S1|A|?2a|Pot|Porcelain")) == []
+  expect settled(surveyed(cups, "S1|A|?2a|Pot||H 18 cm")) == []
+  expect settled(surveyed(cups, "S1|A||Teapot|Porcelain|H 18 cm")) == []
+}
+
+test "a label that fits several entries isn't settled, though only one is the right size" {
+  for label in ["42?", "42", "42a-c", "42[ab]"] {
+    expect settled(surveyed(cups, "S1|A|{label}|Teapot|Porcelain|H 18 cm")) == []
+  }
+}
+
+test "nor is it settled once the other entries are filled or ruled out" {
+  survey = surveyed(cups, "S1|A|42[bc]|Cup|China|H 5 cm\nS2|A|42c|Cup")
+  var ledger = Ledger()
+  expect settled(survey, ledger) == ["S2 42c automatic"]
+  ledger.rule_out(survey.objects[0].id, "42c")
+  expect settled(survey, ledger) == ["S2 42c automatic"]
+}
+
+test "another number of the entry's is a fit, and can be a second one" {
+  expect settled(surveyed(cups, "S1|A|1898.3a|Pot", "42|1898.3")) == ["S1 42a automatic"]
+  expect settled(surveyed(cups, "S1|A|9|Key", "9|42b")) == []
+}
+
+test "two objects with one label both wait, until one of them is decided" {
+  survey = surveyed(cups, "S1|A|42b|Cup\nS2|B|42b|Cup")
+  var ledger = Ledger()
+  expect settled(survey, ledger) == []
+  ledger.confirm(survey.objects[0].id, "42c")
+  expect settled(survey, ledger) == ["S1 42c confirmed", "S2 42b automatic"]
+}
+
+test "the registrar's word beats a label" {
+  survey = surveyed(cups, "S1|A|42b|Cup\nS2|B||Cup\nS3|B|9|Key")
+  var ledger = Ledger()
+  ledger.confirm(survey.objects[1].id, "42b")
+  ledger.rule_out(survey.objects[2].id, "9")
+  expect settled(survey, ledger) == ["S2 42b confirmed"]
+}
+
+test "a decision about something that's no longer listed fills nothing" {
+  survey = surveyed(cups, "S1|A||Cup")
+  var ledger = Ledger()
+  ledger.confirm("gone", "42b")
+  ledger.confirm(survey.objects[0].id, "77")
+  expect settled(survey, ledger) == []
+}
+
+test "every confirmation is honoured, and every clear label settled" (
+  picks: [u8; 4],
+  confirmed: [(u8, u8)],
+) {
+  keys = ["42a", "42b", "42c", "9"]
+  labels = picks.map(pick => Text(["42a", "42b", "42c", "9", "42?", ""][pick % 6]))
+  survey = surveyed(cups, List.filled_by(4, i => "S{i}|A|{labels[i]}|Thing").join("\n"))
+  var ledger = Ledger()
+  for (object, entry) in confirmed {
+    ledger.confirm(survey.objects[object % 4].id, keys[entry % 4])
+  }
+
+  matches = settle(survey, ledger)
+  decided = survey.objects.map(object => copy ledger.identities.get(object.id))
+  for i, label in labels {
+    filled = matches.by_object.get(i).map(found => Text(keys[found.entry]))
+    if decided[i] is some(:entry(key)) {
+      expect filled == key
+    } else {
+      has_rival = any j in 0..4 { j != i and labels[j] == label and decided[j] is none }
+      is_clear = keys.has(label) and not has_rival and not decided.has(:entry(label))
+      expect filled == if is_clear { some(label) } else { none }
+    }
+  }
+}

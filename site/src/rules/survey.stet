@@ -1,0 +1,56 @@
+// All that follows from the three lists, before any decision is made.
+import json { Json }
+import ./evidence { fits }
+import ./inventory { Object }
+import ./label { Label }
+import ./register { Entry, SetHeading }
+import ./renumbering
+
+// The lists as they were pasted.
+pub data Lists is Json { register: Text = "", inventory: Text = "", renumberings: Text = "" }
+
+pub type Survey {
+  pub readonly entries: List<Entry>,
+  pub readonly sets: List<SetHeading>,
+  pub readonly objects: List<Object>,
+  // For each object, the positions of the entries that its label fits.
+  pub readonly fitting: List<List<Int>>,
+}
+  claim @fitting.size == @objects.size
+  claim every i, object in @objects { lists_every_fit(@fitting[i], object.label, @entries) }
+
+pub spec fn lists_every_fit(positions: [Int], label: Label, entries: [Entry]) -> Bool {
+  are_fits = every position in positions {
+    0 <= position < entries.size and fits(label, entries[position])
+  }
+
+  are_fits and every position, entry in entries {
+    if fits(label, entry) { positions.has(position) }
+  }
+}
+
+pub fn Survey.new(lists: Lists) -> Survey {
+  var listed = register.read(lists.register)
+  _ = renumbering.apply(renumbering.read(lists.renumberings).changes, edit listed.entries)
+  survey_of(listed.entries, listed.sets, inventory.read(lists.inventory).objects)
+}
+
+fn survey_of(
+  take entries: List<Entry>,
+  take sets: List<SetHeading>,
+  take objects: List<Object>,
+) -> Survey {
+  fitting = objects.map(object => positions_fitting(object.label, entries))
+  Survey { entries, sets, objects, fitting }
+}
+
+fn positions_fitting(label: Label, entries: [Entry]) -> List<Int> {
+  claim lists_every_fit(result, label, entries)
+
+  var positions = List<Int>()
+  for position, entry in entries {
+    if fits(label, entry) { positions.push(position) }
+  }
+
+  positions
+}
