@@ -39,7 +39,7 @@ pub type Ledger {
 pub Ledger is Json
 
 // No issue is forgotten or rewritten, and a retired number stays retired.
-spec fn never_reissues(before: Ledger, after: Ledger) -> Bool {
+pub spec fn never_reissues(before: Ledger, after: Ledger) -> Bool {
   keeps_issues = every serial, issue in before.issues { after.issues.get(serial) == issue }
   revives_none = every object, identity in after.identities {
     if identity is :temporary(serial) and before.issues.has(serial) {

@@ -59,6 +59,9 @@ pub fn read(text: Str, layout: Layout) -> Sheet {
   sheet
 }
 
+// Every cell of a list, whatever its column.
+pub fn all_cells(text: Str) -> List<Text> { split(text).flat_map(line => line.cells) }
+
 data Line { number: Int, cells: List<Text> }
 
 fn split(text: Str) -> List<Line> {

@@ -1,0 +1,55 @@
+// One museum's lists, and all that has been decided about them. This is what the page saves.
+import json { Json }
+import ./ledger { Issue, Ledger, Serial, never_reissues }
+import ./survey { Lists }
+import ./used_numbers
+
+pub type Project { pub readonly lists: Lists = Lists {}, pub readonly ledger: Ledger = Ledger() }
+  claim every method { never_reissues((old self).ledger, @ledger) }
+
+pub Project is Json { is_saved = true }
+
+pub fn Project.new() -> Project { Project {} }
+
+// A number that has once been in a list stays used, even if its line is deleted later.
+pub fn Project.set_lists(edit self, lists: Lists) {
+  claim @lists == lists and @ledger.highest >= used_numbers.highest_in(lists)
+
+  @lists = lists
+  @ledger.reserve(used_numbers.highest_in(lists))
+}
+
+pub type Decision =
+  | confirm(object: Text, entry: Text)
+  | rule_out(object: Text, entry: Text)
+  | reconsider(object: Text, entry: Text)
+  | reopen(object: Text)
+  | reopen_all
+
+pub fn Project.decide(edit self, decision: Decision) {
+  match decision {
+    :confirm(object, entry) => @ledger.confirm(object, entry)
+    :rule_out(object, entry) => @ledger.rule_out(object, entry)
+    :reconsider(object, entry) => @ledger.reconsider(object, entry)
+    :reopen(object) => @ledger.reopen(object)
+    :reopen_all => @ledger.reopen_all()
+  }
+}
+
+// Returns the numbers that were issued, which are all above `floor`.
+pub fn Project.issue(edit self, issues: [Issue], floor: Serial) -> List<Serial> {
+  spec used = max(floor, max(old @ledger.highest, used_numbers.highest_in(old @lists)))
+  claim every serial in result { serial > used and not (old @ledger.issues).has(serial) }
+
+  @ledger.reserve(max(floor, used_numbers.highest_in(@lists)))
+  var serials = List<Serial>()
+  for issue in issues { serials.push(@ledger.issue(issue) else continue) }
+
+  serials
+}
+
+// Takes a backup's lists, and adds its decisions to these.
+pub fn Project.restore(edit self, backup: Project) {
+  @ledger.merge(backup.ledger)
+  @set_lists(backup.lists)
+}

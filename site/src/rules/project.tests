@@ -1,0 +1,55 @@
+import time
+
+fn issue_to(edit project: Project, objects: [Str], floor: Serial = 0) -> List<Serial> {
+  date = time.Date.of(2027, 1, 9) else panic("that's a date")
+  project.issue(objects.map(object => Issue { object, description: "Key", date }), floor)
+}
+
+fn first_number_with(lists: Lists) -> Int {
+  var project = Project()
+  project.set_lists(lists)
+  issue_to(edit project, ["key"])[0]
+}
+
+test "a new number is above every temporary number in any list" {
+  expect first_number_with(Lists {}) == 1
+  expect first_number_with(Lists { register: "T.7a-b|Cups" }) == 8
+  expect first_number_with(Lists { register: "9|Cup, formerly t 012" }) == 13
+  expect first_number_with(Lists { inventory: "S1|A|T/1?|Cup" }) == 20
+  expect first_number_with(Lists { renumberings: "Old,New\nT.4,1952.3" }) == 5
+  expect first_number_with(Lists { renumberings: "412 -> T.4" }) == 5
+}
+
+test "retired ranges count to their ends" {
+  expect first_number_with(Lists { renumberings: "T.1–40|retired" }) == 41
+  expect first_number_with(Lists { renumberings: "T.118-22, 3 (lost)|retired" }) == 123
+  expect first_number_with(Lists { renumberings: "T.1 to 2000|retired" }) == 2001
+}
+
+test "other numbers and words don't hold the series back" {
+  expect first_number_with(Lists { register: "412|Teapot 3|China|Ht 7 in" }) == 1
+  expect first_number_with(Lists { register: "T.99999999999999999999|Cup" }) == 1
+}
+
+test "a number stays used after its line is deleted" {
+  var project = Project()
+  project.set_lists(Lists { renumberings: "T.9|retired" })
+  project.set_lists(Lists {})
+  expect issue_to(edit project, ["key", "key", "fan"]) == [10, 11]
+  expect issue_to(edit project, ["box"], floor: 20) == [21]
+}
+
+test "restoring an old backup doesn't wind the numbers back" {
+  var project = Project()
+  project.set_lists(Lists { register: "9|Key" })
+  backup = copy project
+  _ = issue_to(edit project, ["key"])
+  project.set_lists(Lists {})
+  project.restore(backup)
+  expect project.lists.register == "9|Key"
+  expect issue_to(edit project, ["fan"]) == [2]
+}
+
+test "any text can be searched for numbers" (text: Text) {
+  _ = used_numbers.highest_in(Lists { register: "t{text}|t.1{text}" })
+}
