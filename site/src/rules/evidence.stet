@@ -80,7 +80,7 @@ pub fn Evidence.score(self) -> Int {
 const small_words: List<Text> = ["and", "the", "with", "for", "from", "of", "a", "an", "in", "on"]
 
 // Descriptions can't differ, since one cataloguer's ewer is another's jug.
-fn share_a_word(one: Str, other: Str) -> Bool {
+pub fn share_a_word(one: Str, other: Str) -> Bool {
   others = words_of(other).map(word => Text(word.trim_suffix("s")))
   words_of(one).any(word => not small_words.has(word) and others.has(word.trim_suffix("s")))
 }

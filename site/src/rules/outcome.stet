@@ -1,0 +1,67 @@
+// Where every object and every set stands, given the lists and the decisions so far.
+import ./candidates
+import ./ledger { Ledger, Serial }
+import ./matching { Match, Matches }
+import ./sets { Tally }
+import ./survey { Survey }
+
+pub type Standing =
+  | matched(Match)
+  | numbered(Serial)
+  | doubtful    // There's an entry that it might be.
+  | no_history  // There's none.
+
+pub fn Standing.is_open(self) -> Bool { self is :doubtful | :no_history }
+
+pub data Outcome {
+  matches: Matches,
+  // One for each object.
+  standings: List<Standing>,
+  sets: List<Tally>,
+  missing: List<Int>,
+  // For a missing entry, the unmatched objects that it plausibly is.
+  leads: Map<Int, List<Int>>,
+}
+
+pub fn Outcome.new(survey: Survey, ledger: Ledger) -> Outcome {
+  claim matching.are_justified(survey, ledger, result.matches)
+
+  matches = matching.settle(survey, ledger)
+  var standings = List<Standing>(), leads = Map<Int, List<Int>>()
+  for object, each in survey.objects {
+    if matches.by_object.get(object) is some(found) {
+      standings.push(:matched(found))
+      continue
+    }
+
+    ranked = candidates.ranked(survey, ledger, matches, object)
+    for candidate in ranked {
+      if candidate.is_plausible() { leads.get_or_insert(candidate.entry, []).push(object) }
+    }
+
+    standings.push(match ledger.identities.get(each.id) {
+      some(:temporary(serial)) => :numbered(serial)
+      else => if ranked.is_empty() { :no_history } else { :doubtful }
+    })
+  }
+
+  Outcome {
+    standings,
+    sets: sets.tallies(survey, matches),
+    missing: sets.missing(survey, matches),
+    leads,
+    matches,
+  }
+}
+
+pub fn Outcome.objects_where(self, is_wanted: fn(Standing) -> Bool) -> List<Int> {
+  List.filled_by(@standings.size, object => object).filter(object => is_wanted(@standings[object]))
+}
+
+pub fn Outcome.leads_for(self, entry: Int) -> List<Int> { @leads.get(entry) else [] }
+
+// Confirmations whose object or entry is no longer in the lists. They count again if it comes back.
+pub fn Outcome.set_aside(self, ledger: Ledger) -> Int {
+  ledger.identities.count((_, identity) => identity is :entry(_))
+    - @matches.by_object.count((_, found) => found.basis == :confirmed)
+}
