@@ -1,0 +1,86 @@
+// The first screen, which has the totals and every set.
+import ../address
+import ../museum
+import ../parts/lineup { Lineup }
+import ../rules/sets { Tally }
+
+table Shown | label: Str {
+  every_set | "All"
+  complete  | "Complete"
+  short     | "Incomplete"
+}
+
+pub view SetsScreen() {
+  <header class="intro">
+    <hgroup>
+      <h1>"What the register lists, and where it is now"</h1>
+      <p>
+        "Ranges, lettered parts and old numbers are followed to the shelves. The doubtful cases are left to you."
+      </p>
+    </hgroup>
+  </header>
+  <Totals/>
+  <div class="sets">
+    <SetList/>
+  </div>
+}
+
+view Totals() {
+  live complete = museum.outcome.sets.count(it => it.is_complete)
+  live found = museum.outcome.matches.by_entry.size
+  live open = museum.outcome.standings.count(it => it.is_open())
+  live numbered = museum.outcome.standings.count(it => it is :numbered(_))
+
+  <dl class="totals">
+    <div>
+      <dt>"Sets complete"</dt><dd>"{@complete}" <small>" of {museum.outcome.sets.size}"</small></dd>
+    </div>
+    <div>
+      <dt>"Entries found"</dt><dd>"{@found}" <small>" of {museum.survey.entries.size}"</small></dd>
+    </div>
+    <div>
+      <dt>"Objects to identify"</dt>
+      <dd>"{@open}" <small>" of {museum.survey.objects.size}"</small></dd>
+    </div>
+    <div><dt>"Temporary numbers"</dt><dd>"{@numbered}"</dd></div>
+  </dl>
+}
+
+view SetList() {
+  var shown = Shown.every_set
+  live listed = museum.outcome.sets.filter(
+    it => @shown == :every_set or it.is_complete == (@shown == :complete)
+  )
+
+  <section class="set-list" aria-label="Sets">
+    <div class="segmented" role="group" aria-label="Show">
+      for choice in Shown.all {
+        <button aria-pressed={@shown == choice} on.click={@shown = choice}>{choice.label}</button>
+      }
+    </div>
+    if @listed.is_empty() {
+      <p class="muted">
+        if @shown == :complete { "No set is complete yet." } else { "Every set is complete." }
+      </p>
+    }
+    <ul>
+      for tally in @listed row_height 92 { <SetRow tally={tally}/> }
+    </ul>
+  </section>
+}
+
+view SetRow(tally: Tally) {
+  heading = museum.survey.sets.get(tally.set) else return
+
+  <li>
+    <a class="set" href={address.of_set(heading.number)}>
+      <span class="name">{heading.name} <small class="accession">{heading.number}</small></span>
+      if tally.is_complete {
+        <span class="badge success">"Complete"</span>
+      } else {
+        <span class="badge">"{tally.found} of {tally.parts.size}"</span>
+      }
+      <Lineup parts={tally.parts}/>
+    </a>
+  </li>
+}
