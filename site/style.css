@@ -16,7 +16,7 @@
 
 main.flow { max-width: 80rem; --gap: 1.25rem }
 
-h1, h2, h3 { font-weight: 500; letter-spacing: 0 }
+h1, h2, h3 { font-family: var(--font-heading); font-weight: 500; letter-spacing: 0 }
 h1 { font-size: 1.85rem }
 .brand { font: 500 1.1rem var(--font-heading) }
 

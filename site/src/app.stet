@@ -6,7 +6,7 @@ import ./screens/sets { SetsScreen }
 
 const config = site.Config { base: "./" }
 
-view Page(screen: Screen = :sets) at "/" {
+view Page(screen: Screen = :sets, set: Text = "") at "/" {
   <title>"{screen.title} · Old Register, Present Shelves"</title>
   <div class="shell">
     <header>
@@ -14,7 +14,7 @@ view Page(screen: Screen = :sets) at "/" {
     </header>
     <main class="flow">
       match screen {
-        :sets => <SetsScreen/>
+        :sets => <SetsScreen number={set}/>
       }
     </main>
   </div>

@@ -4,7 +4,7 @@ import ./shapes
 // Whether a part has been found. It's `possible` if some object might be it.
 pub table Presence | word: Str {
   found            | "found"
-  possible         | "may be in storage"
+  possible         | "possibly found"
   missing          | "missing"
 }
 

@@ -44,6 +44,13 @@ pub fn ranked(survey: Survey, ledger: Ledger, matches: Matches, object: Int) -> 
     .sorted_by(it => (not it.is_plausible(), -it.evidence.score()))
 }
 
+// The plausible candidates that have nearly as much going for them as the first. A word in the
+// description isn't enough to separate two.
+pub fn front_runners(ranked: [Candidate]) -> List<Candidate> {
+  best = ranked.first()?.evidence.score() else 0
+  ranked.filter(it => it.is_plausible() and it.evidence.score() >= best - 2)
+}
+
 // Without a label to go on, two of the material, the size and the description have to agree, and
 // none may differ.
 fn looks_like(object: Object, entry: Entry) -> Bool {

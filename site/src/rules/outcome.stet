@@ -19,7 +19,7 @@ pub data Outcome {
   standings: List<Standing>,
   sets: List<Tally>,
   missing: List<Int>,
-  // For a missing entry, the unmatched objects that it plausibly is.
+  // For a missing entry, the unmatched objects for which it's a front runner.
   leads: Map<Int, List<Int>>,
 }
 
@@ -35,8 +35,8 @@ pub fn Outcome.new(survey: Survey, ledger: Ledger) -> Outcome {
     }
 
     ranked = candidates.ranked(survey, ledger, matches, object)
-    for candidate in ranked {
-      if candidate.is_plausible() { leads.get_or_insert(candidate.entry, []).push(object) }
+    for candidate in candidates.front_runners(ranked) {
+      leads.get_or_insert(candidate.entry, []).push(object)
     }
 
     standings.push(match ledger.identities.get(each.id) {

@@ -1,7 +1,7 @@
 .totals {
   display: grid;
   grid-template-columns: repeat(4, 1fr);
-  margin: 0;
+  margin-block: 1.25rem;
   border-block: 1px solid var(--border);
 }
 
@@ -10,7 +10,7 @@
 .totals > div + div { border-inline-start: 1px solid var(--border) }
 .totals dt { color: var(--muted-foreground); font-size: 0.85rem; font-weight: normal }
 .totals dd { margin: 0; font: 1.75rem/1.2 var(--font-heading) }
-.totals small { color: var(--muted-foreground); font-size: 1rem }
+.totals small { display: inline; color: var(--muted-foreground); font-size: 1rem }
 
 .sets {
   display: grid;
@@ -19,7 +19,8 @@
   gap: 1.75rem;
 }
 
-.set-list { display: grid; gap: 0.75rem; justify-items: start; margin: 0; padding: 0; border: 0 }
+.set-list { display: grid; gap: 0.75rem; justify-items: start; order: -1; margin: 0; padding: 0; border: 0 }
+.set-list > * { margin: 0 }
 .set-list ul { width: 100%; margin: 0; padding: 0; list-style: none }
 .set-list li { margin: 0 }
 
@@ -44,6 +45,7 @@
 
 @media (width < 62rem) {
   .sets { grid-template-columns: minmax(0, 1fr) }
+  .set-list { order: 0 }
 }
 
 @media (width < 40rem) {

@@ -3,6 +3,7 @@ import ../address
 import ../museum
 import ../parts/lineup { Lineup }
 import ../rules/sets { Tally }
+import ./set_diagram { SetDiagram }
 
 table Shown | label: Str {
   every_set | "All"
@@ -10,19 +11,24 @@ table Shown | label: Str {
   short     | "Incomplete"
 }
 
-pub view SetsScreen() {
+pub view SetsScreen(number: Str) {
+  live chosen = copy (museum.outcome.sets.first_where(
+    it => museum.survey.sets[it.set].number == number
+  ) else museum.outcome.sets.first())
+
   <header class="intro">
     <hgroup>
       <h1>"What the register lists, and where it is now"</h1>
-      <p>
-        "Ranges, lettered parts and old numbers are followed to the shelves. The doubtful cases are left to you."
-      </p>
+      <p>"Ranges, parts and old numbers are followed to the shelves. Doubts are left to you."</p>
     </hgroup>
   </header>
   <Totals/>
-  <div class="sets">
-    <SetList/>
-  </div>
+  if @chosen is some(tally) {
+    <div class="sets">
+      <SetDiagram key={tally.set} tally={tally}/>
+      <SetList chosen={tally.set}/>
+    </div>
+  }
 }
 
 view Totals() {
@@ -46,7 +52,7 @@ view Totals() {
   </dl>
 }
 
-view SetList() {
+view SetList(chosen: Int) {
   var shown = Shown.every_set
   live listed = museum.outcome.sets.filter(
     it => @shown == :every_set or it.is_complete == (@shown == :complete)
@@ -64,16 +70,16 @@ view SetList() {
       </p>
     }
     <ul>
-      for tally in @listed row_height 92 { <SetRow tally={tally}/> }
+      for tally in @listed row_height 92 { <SetRow tally={tally} is_chosen={tally.set == chosen}/> }
     </ul>
   </section>
 }
 
-view SetRow(tally: Tally) {
+view SetRow(tally: Tally, is_chosen: Bool) {
   heading = museum.survey.sets.get(tally.set) else return
 
   <li>
-    <a class="set" href={address.of_set(heading.number)}>
+    <a class="set" href={address.of_set(heading.number)} aria-current={if is_chosen { "true" }}>
       <span class="name">{heading.name} <small class="accession">{heading.number}</small></span>
       if tally.is_complete {
         <span class="badge success">"Complete"</span>
