@@ -14,7 +14,7 @@
   --lift: 0 1px 2px #0000000f, 0 4px 14px -6px #0000002b;
 }
 
-main.flow { max-width: 80rem; --gap: 1.25rem }
+main.flow { max-width: 76rem }
 
 h1, h2, h3 { font-family: var(--font-heading); font-weight: 500; letter-spacing: 0 }
 h1 { font-size: 1.85rem }
@@ -22,3 +22,8 @@ h1 { font-size: 1.85rem }
 
 /* A number from the register or from a label. */
 .accession { font-family: var(--font-typed); font-size: 0.85em; white-space: nowrap }
+
+/* A name with a note under it, each cut to one line. */
+.words { display: grid; flex: 1; min-width: 0; line-height: 1.2 }
+.words > * { overflow: hidden; text-overflow: ellipsis; white-space: nowrap }
+.words > small { color: var(--muted-foreground); font-size: 0.75rem }

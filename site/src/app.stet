@@ -1,21 +1,57 @@
 // Matches a museum's old register with the objects that are found in its storage.
 import icons { Icon }
 import site
+import widgets/dialog
 import ./address { Screen }
+import ./museum
+import ./screens/identify { IdentifyScreen }
 import ./screens/sets { SetsScreen }
 
 const config = site.Config { base: "./" }
 
-view Page(screen: Screen = :sets, set: Text = "") at "/" {
+view Page(screen: Screen = :sets, set: Text = "", object: Text = "") at "/" {
+  // Only the query string changes, which the router doesn't count as a new screen.
+  task start_at_the_top {
+    restart on screen, set, object
+
+    Window.scroll_to("top")
+  }
+
   <title>"{screen.title} · Old Register, Present Shelves"</title>
-  <div class="shell">
+  <div id="top" class="shell">
     <header>
-      <a class="brand" href="?"><Icon name={icons.landmark}/>"Old Register, Present Shelves"</a>
+      <a class="brand" href={address.of_screen(:sets)}>
+        <Icon name={icons.landmark}/>"Old Register, Present Shelves"
+      </a>
+      <Navigation current={screen}/>
     </header>
     <main class="flow">
       match screen {
         :sets => <SetsScreen number={set}/>
+        :identify => <IdentifyScreen id={object}/>
       }
     </main>
+    <dialog.ConfirmDialog/>
   </div>
+}
+
+view Navigation(current: Screen) {
+  live waiting = museum.outcome.standings.count(it => it.is_open())
+
+  <nav>
+    for screen in Screen.all {
+      <a
+        href={address.of_screen(screen)}
+        aria-label={screen.title}
+        aria-current={if screen == current { "page" }}
+      >
+        match screen {
+          :sets => <Icon name={icons.coffee}/>
+          :identify => <Icon name={icons.scan_search}/>
+        }
+        {screen.title}
+        if screen == :identify and @waiting > 0 { <span class="badge warning">{@waiting}</span> }
+      </a>
+    }
+  </nav>
 }

@@ -3,7 +3,7 @@ import json { Json }
 import storage
 import ./example
 import ./rules/outcome { Outcome }
-import ./rules/project { Project }
+import ./rules/project { Decision, Project }
 import ./rules/survey { Survey }
 
 // The example has a ledger of its own, so that playing with it uses up no real numbers.
@@ -19,3 +19,12 @@ pub live lists = @project.lists
 pub live ledger = @project.ledger
 pub live survey = Survey(@lists)
 pub live outcome = Outcome(@survey, @ledger)
+
+fn change<R: Owned>(make_change: pure fn(edit Project) -> R) -> R {
+  is_example = @shows_example
+  @store.change(saved => {
+    if is_example { make_change(edit saved.example) } else { make_change(edit saved.own) }
+  })
+}
+
+pub fn decide(decision: Decision) { change(it => it.decide(decision)) }

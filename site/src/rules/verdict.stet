@@ -1,7 +1,7 @@
 // What one kind of evidence says about whether an object is a register entry.
-pub table Verdict | word: Str    | weight: Int {
-  agrees          | "Agrees"     | 4
-  near            | "Near"       | 1
-  unknown         | "Can't tell" | 0
-  differs         | "Differs"    | -6
+pub table Verdict | phrase: Str    | weight: Int {
+  agrees          | "agrees"       | 4
+  near            | "could fit"    | 1
+  unknown         | "not compared" | 0
+  differs         | "differs"      | -6
 }

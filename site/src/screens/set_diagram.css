@@ -21,11 +21,8 @@ h3 {
 
 h3 + h3 { grid-column: 3 }
 ol, ul { margin: 0; padding: 0; list-style: none }
-li { display: flex; align-items: center; gap: 0.6rem; margin: 0 }
-small { color: var(--muted-foreground); font-size: 0.75rem }
-
-.words { display: grid; flex: 1; min-width: 0; line-height: 1.2 }
-.words > * { overflow: hidden; text-overflow: ellipsis; white-space: nowrap }
+li { margin: 0 }
+.register li, .shelf a { display: flex; align-items: center; gap: 0.6rem }
 
 .register { background: var(--paper); box-shadow: var(--lift) }
 .register li { padding-inline-end: 0.75rem; border-bottom: 1px solid var(--paper-rule) }
@@ -67,9 +64,10 @@ h4 {
 }
 
 .shelf { --silhouette-size: 2.3rem; box-shadow: 0 4px 0 var(--plank) }
-.shelf li { padding-inline: 0.4rem; background: var(--warning-soft) }
+.shelf a { padding-inline: 0.4rem; background: var(--warning-soft); color: inherit; text-decoration: none }
 .shelf .found { background: var(--muted) }
-.shelf li > :global(.tag) { flex: none; max-width: 45% }
+.shelf a:hover { background: var(--selected) }
+.shelf a > :global(.tag) { flex: none; max-width: 45% }
 
 footer { display: flex; flex-wrap: wrap; gap: 0.25rem 1.5rem; color: var(--muted-foreground); font-size: 0.8rem }
 .key { display: flex; align-items: center; gap: 0.5rem }
@@ -83,5 +81,5 @@ footer { display: flex; flex-wrap: wrap; gap: 0.25rem 1.5rem; color: var(--muted
   .register li { gap: 0.35rem; padding-inline-end: 0.2rem }
   .listed { min-width: 2.9rem; padding-inline: 0.25rem; font-size: 0.85rem }
   .script { font-size: 0.92rem }
-  .shelf li > :global(.tag) { flex: initial; max-width: none }
+  .shelf a > :global(.tag) { flex: initial; max-width: none }
 }

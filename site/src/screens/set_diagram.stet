@@ -1,4 +1,5 @@
 // One set, with a thread from each line of the register to its object on the shelves.
+import ../address
 import ../museum
 import ../parts/lineup { presence_of }
 import ../parts/silhouette { Silhouette }
@@ -110,14 +111,16 @@ view ShelfBox(shelf: Shelf, on.point: Int) {
     for position in shelf.objects {
       object = museum.survey.objects.get(position) else continue
       is_found = museum.outcome.matches.by_object.has(position)
-      <li
-        style.height="{rems(row_height)}rem"
-        class.found={is_found}
-        on.pointerenter={on.point(position)}
-      >
-        <Silhouette description={object.description} material={object.material}/>
-        <span class="words"><span>{object.description}</span><small>{object.name}</small></span>
-        <Tag label={object.label}/>
+      <li on.pointerenter={on.point(position)} on.focusin={on.point(position)}>
+        <a
+          href={address.of_object(object)}
+          class.found={is_found}
+          style.height="{rems(row_height)}rem"
+        >
+          <Silhouette description={object.description} material={object.material}/>
+          <span class="words"><span>{object.description}</span><small>{object.name}</small></span>
+          <Tag label={object.label}/>
+        </a>
       </li>
     }
   </ul>

@@ -1,0 +1,2 @@
+.more { justify-self: start }
+.ruled-out { display: flex; flex-wrap: wrap; align-items: center; gap: 0.5rem }

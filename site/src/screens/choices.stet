@@ -1,0 +1,115 @@
+// The entries that an unmatched object might be.
+import widgets/dialog
+import ../museum
+import ../rules/candidates { Candidate }
+import ../rules/inventory { Object }
+import ../rules/register { Entry }
+import ./comparison { Comparison }
+import ./desk { decide_about }
+
+const page_size = 12
+
+pub view Choices(position: Int, object: Object) {
+  var extra_shown = 0
+  live ranked = candidates.ranked(museum.survey, museum.ledger, museum.outcome.matches, position)
+  live front_runners = candidates.front_runners(@ranked).size
+  live shown = @ranked.first_items(@front_runners.clamp(1, page_size) + @extra_shown).list()
+
+  <p class="standing" role="status">{why_unmatched(position, object)}</p>
+  for i, candidate in @shown {
+    <Choice object={object} candidate={candidate} is_likeliest={i < @front_runners}/>
+  }
+  if @shown.size < @ranked.size {
+    <button class="more ghost" on.click={@extra_shown += page_size}>
+      "Show more candidates ({@ranked.size - @shown.size})"
+    </button>
+  }
+  <RuledOut object={object}/>
+}
+
+fn why_unmatched(position: Int, object: Object) -> Text {
+  if not object.label.has_number() { return "It has no number that can be read." }
+  match museum.survey.fitting.get(position) else [] {
+    [] => "Its label fits nothing in the register."
+    [only] => "Its label fits only {museum.survey.entries[only].number.text}, but {doubt_about(position, only)}."
+    several => "Its label fits {several.size} entries, so only you can say which it is."
+  }
+}
+
+fn doubt_about(position: Int, entry: Int) -> Text {
+  objects = museum.survey.objects
+  only = candidates.candidate(museum.survey, museum.outcome.matches, position, entry)
+  if museum.ledger.is_ruled_out(objects[position].id, museum.survey.entries[entry].number.key) {
+    return "you ruled that out"
+  }
+
+  if only.holder is some(holder) { return "{objects[holder].name} already fills that" }
+  if only.evidence.material == :differs or only.evidence.size == :differs {
+    return "the material or the size is against it"
+  }
+
+  if not only.evidence.is_convincing() {
+    return "the material and the size aren't enough to be sure"
+  }
+
+  for other, fitting in museum.survey.fitting {
+    is_rival =
+      other != position and fitting == [entry] and museum.outcome.standings[other].is_open()
+    if is_rival { return "so does the label on {objects[other].name}" }
+  }
+
+  "you had decided otherwise"
+}
+
+view Choice(object: Object, candidate: Candidate, is_likeliest: Bool) {
+  entry = museum.survey.entries.get(candidate.entry) else return
+  holder = museum.survey.objects.get(candidate.holder else -1)
+
+  <Comparison object={object} entry={entry} evidence={candidate.evidence}>
+    if holder is some(other) { <span class="badge">"Filled by {other.name}"</span> }
+    <button
+      class="ghost"
+      aria-label="Rule out {entry.number.text}"
+      on.click={decide_about(object, :rule_out(object.id, entry.number.key))}
+    >
+      "Rule out"
+    </button>
+    <button
+      class.primary={is_likeliest}
+      aria-label="Confirm {entry.number.text}"
+      on.click={confirm(object, entry, holder?.name)}
+    >
+      "Confirm"
+    </button>
+  </Comparison>
+}
+
+action confirm(object: Object, entry: Entry, holder: Text?) {
+  skip if running
+
+  if holder is some(name) {
+    question = "{entry.number.text} is filled by {name}. Give it to {object.name} instead?"
+    detail = "{name} will go back to the objects that are waiting."
+    if not await dialog.confirm(question, detail: detail, accept: "Replace it") { return }
+  }
+
+  decide_about(object, :confirm(object.id, entry.number.key))
+}
+
+view RuledOut(object: Object) {
+  keys = museum.ledger.ruled_out.get(object.id) else return
+  entries = museum.survey.entries.filter(entry => keys.has(entry.number.key))
+
+  if entries.is_empty() { return }
+  <p class="ruled-out">
+    <span class="muted">"Ruled out:"</span>
+    for entry in entries key entry.number.key {
+      <button
+        class="small"
+        on.click={decide_about(object, :reconsider(object.id, entry.number.key))}
+      >
+        "Reconsider {entry.number.text}"
+      </button>
+    }
+  </p>
+}

@@ -1,0 +1,97 @@
+import test_tabs { css, open_tab }
+import ../helpers { open_object, standing, totals }
+
+with test_tabs
+
+test "a label that fits several entries waits, with its evidence, until it's confirmed" {
+  tab = open_tab("/")
+  tab.click("Identify")
+  expect tab.texts(css(".queue h2")) == ["Might be in the register (9)", "No known history (3)"]
+  expect standing(tab) == "Its label fits 10 entries, so only you can say which it is."
+  expect tab.texts(css(".comparison h4")) == ["212d Cream jug"]
+  expect tab.texts(css(".comparison dt")) == ["Label could fit", "Material agrees", "Size agrees"]
+  expect tab.texts(css(".comparison dd"))
+    == ["1898.14d, by a renumbering", "China", "H 3½ in (8.9 cm)"]
+  expect tab.texts(css(".comparison ins")) == ["d"]
+
+  tab.click("Confirm 212d")
+  expect standing(tab) == "You confirmed that this is 212d."
+  expect tab.texts(css(".progress p")) == ["Tea service, Coalport has 6 of its 10 parts."]
+  tab.reload()
+  expect standing(tab) == "You confirmed that this is 212d."
+  tab.click("Next object")
+  expect tab.is_visible("S-04 · Bay 1, top")
+  expect totals(tab) == ["2 of 7", "24 of 36", "11 of 35", "0"]
+}
+
+test "deciding between two vases with one label completes their set, until it's taken back" {
+  tab = open_tab("/")
+  open_object(tab, "S-14")
+  expect standing(tab) == "Its label fits only 1911.8.2, but so does the label on S-04."
+  tab.click("Show more candidates (1)")
+  tab.click("Confirm 1911.8.3")
+  expect tab.texts(css(".progress p")) == ["Garniture of three vases is complete."]
+  tab.click("Take back")
+  expect totals(tab) == ["2 of 7", "23 of 36", "12 of 35", "0"]
+}
+
+test "a filled entry is only given away after asking, and its object goes back to wait" {
+  tab = open_tab("/")
+  open_object(tab, "S-21")
+  tab.click("Show more candidates (1)")
+  expect tab.is_visible("Filled by S-15")
+  tab.click("Confirm 415")
+  tab.click("Cancel")
+  expect standing(tab).starts_with("Its label fits 2 entries")
+  tab.click("Confirm 415")
+  tab.click("Replace it")
+  open_object(tab, "S-15")
+  expect standing(tab) == "Its label fits only 415, but S-21 already fills that."
+  expect totals(tab)[1] == "23 of 36"
+}
+
+test "ruling out the last candidate leaves no history, and can be reconsidered" {
+  tab = open_tab("/")
+  open_object(tab, "S-16")
+  expect standing(tab)
+    == "Its label fits only 1930.4.3, but the material or the size is against it."
+  tab.click("Rule out 1930.4.3")
+  expect tab.texts(css(".queue h2")) == ["Might be in the register (8)", "No known history (4)"]
+  tab.click("Reconsider 1930.4.3")
+  expect tab.texts(css(".queue h2")) == ["Might be in the register (9)", "No known history (3)"]
+}
+
+test "a double click makes one decision" {
+  tab = open_tab("/")
+  open_object(tab, "S-13")
+  tab.double_click("Rule out 212i")
+  expect tab.texts(css(".comparison h4")) == ["212j Saucer"]
+  tab.double_click("Confirm 212j")
+  expect standing(tab) == "You confirmed that this is 212j."
+}
+
+test "an automatic match can be opened from its set, and ruled out" {
+  tab = open_tab("/")
+  tab.click(css(".shelf a", showing: "S-12"))
+  expect standing(tab) == "Matched with 212c, the only entry that its label fits."
+  tab.click("Rule out")
+  expect standing(tab) == "Its label fits only 212c, but you ruled that out."
+  expect totals(tab)[1] == "22 of 36"
+}
+
+test "two tabs can't put one object in two entries, or two objects in one" {
+  (one, other) = (open_tab("/"), open_tab("/"))
+  open_object(one, "S-21")
+  open_object(other, "S-21")
+  other.click("Show more candidates (1)")
+  other.click("Confirm 415")
+  one.click("Confirm 416")
+  other.click("Replace it")
+  expect standing(one) == "You confirmed that this is 415."
+  expect totals(one)[1] == "23 of 36"
+}
+
+test "a link to an object that has gone says so" {
+  tab = open_tab("/?screen=identify&object=gone")
+  expect tab.is_visible("The object in that link isn't in the inventory.")
+}
