@@ -1,4 +1,5 @@
 // The entries that an object might be, for the registrar to choose from.
+import text_search
 import ./evidence { Evidence }
 import ./inventory { Object }
 import ./ledger { Ledger }
@@ -61,4 +62,17 @@ fn looks_like(object: Object, entry: Entry) -> Bool {
   if material == :agrees and size == :agrees { return true }
   (material != :unknown or size != :unknown)
     and evidence.share_a_word(entry.description, object.description)
+}
+
+// The first entries that have every typed word in a number of theirs, or in their description.
+pub fn search(entries: [Entry], typed: Str, limit: Int) -> List<Int> {
+  var found = List<Int>()
+  for position, entry in entries {
+    if typed.is_blank() or found.size == limit { break }
+    numbers = ([entry.number] + entry.aliases).map(number => number.text).join(" ")
+    searched = "{numbers} {entry.description}"
+    if typed.words().all(word => text_search.contains(searched, word)) { found.push(position) }
+  }
+
+  found
 }

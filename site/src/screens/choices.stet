@@ -1,4 +1,5 @@
 // The entries that an unmatched object might be.
+import widgets/combobox
 import widgets/dialog
 import ../museum
 import ../rules/candidates { Candidate }
@@ -25,6 +26,38 @@ pub view Choices(position: Int, object: Object) {
     </button>
   }
   <RuledOut object={object}/>
+  <EntrySearch position={position} object={object}/>
+}
+
+// The registrar may know better than both the label and the measurements.
+view EntrySearch(position: Int, object: Object) {
+  var typed = ""
+  var picked_key: Text? = none
+  live options = candidates.search(museum.survey.entries, @typed, 8)
+  live picked = museum.survey.entries.find_where(entry => entry.number.key == @picked_key)
+
+  <div class="search">
+    <combobox.Combobox
+      aria-label="Compare with another entry"
+      placeholder="Compare with another entry: type a number or a word"
+      text={@typed}
+      options={@options}
+      mode={:auto_highlight}
+      no_options={if @typed.is_blank() { none } else { some("Nothing in the register has that.") }}
+      on.input={@typed = value}
+      on.pick={(@typed, @picked_key) = ("", copy museum.survey.entries.get(value)?.number.key)}
+    >
+      view row(option) {
+        if museum.survey.entries.get(option) is some(entry) { "{entry.number.text} {entry.description}" }
+      }
+    </combobox.Combobox>
+  </div>
+  if @picked is some(entry) {
+    candidate = candidates.candidate(museum.survey, museum.outcome.matches, position, entry)
+    if not museum.ledger.is_ruled_out(object.id, @picked_key else "") {
+      <Choice object={object} candidate={candidate} is_likeliest={false}/>
+    }
+  }
 }
 
 fn why_unmatched(position: Int, object: Object) -> Text {

@@ -95,3 +95,16 @@ test "a link to an object that has gone says so" {
   tab = open_tab("/?screen=identify&object=gone")
   expect tab.is_visible("The object in that link isn't in the inventory.")
 }
+
+test "any entry can be looked up, compared and confirmed" {
+  tab = open_tab("/")
+  open_object(tab, "S-35")
+  tab.type("Compare with another entry", "1904.2.6 spoon")
+  expect tab.texts(css("[role=option]")) == ["306 Apostle spoons"]
+  tab.type("Compare with another entry", "fan")
+  tab.press("enter")
+  expect tab.texts(css(".comparison dt"))
+    == ["Label not compared", "Material differs", "Size differs"]
+  tab.click("Confirm 1931.2")
+  expect standing(tab) == "You confirmed that this is 1931.2."
+}
