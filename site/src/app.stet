@@ -2,6 +2,7 @@
 import icons { Icon }
 import site
 import widgets/dialog
+import widgets/toasts
 import ./address { Screen }
 import ./museum
 import ./screens/identify { IdentifyScreen }
@@ -32,6 +33,7 @@ view Page(screen: Screen = :sets, set: Text = "", object: Text = "") at "/" {
       }
     </main>
     <dialog.ConfirmDialog/>
+    <toasts.ToastList/>
   </div>
 }
 

@@ -1,7 +1,11 @@
 // The page's state, which is saved in the browser. Other files change it only through this one.
 import json { Json }
+import locale
 import storage
+import time
 import ./example
+import ./rules/inventory { Object }
+import ./rules/ledger { Issue, Serial, max_serial }
 import ./rules/outcome { Outcome }
 import ./rules/project { Decision, Project }
 import ./rules/survey { Survey }
@@ -12,6 +16,12 @@ data Saved is Json { own: Project, example: Project, shows_example: Bool }
 const first_visit = Saved { own: Project(), example: example.project(), shows_example: true }
 
 live store = storage.slot("museum", first_visit, area: :unsent)
+
+// A second record of how far the numbers have got. It's tiny, so it can still be saved when the
+// store can't, and it survives if the store is damaged.
+data Counters is Json { own: Serial = 0, example: Serial = 0 }
+
+live counters = storage.slot("highest-numbers", Counters {}, area: :unsent)
 
 pub live shows_example = @store.value.shows_example
 pub live project = if @shows_example { @store.value.example } else { @store.value.own }
@@ -28,3 +38,26 @@ fn change<R: Owned>(make_change: pure fn(edit Project) -> R) -> R {
 }
 
 pub fn decide(decision: Decision) { change(it => it.decide(decision)) }
+
+live highest = max(@ledger.highest, if @shows_example { @counters.value.example } else { @counters.value.own })
+
+// Returns false if the browser wouldn't save it.
+fn count_up_to(serial: Serial) -> Bool {
+  is_example = @shows_example
+  @counters.change(it => {
+    edit counter = if is_example { it.example } else { it.own }
+    counter = max(counter, serial)
+  })
+
+  not @counters.has_failed
+}
+
+// The numbers are saved as used before anyone sees them. If they can't be, none is issued, since a
+// reload would hand them out again.
+pub fn issue_numbers(objects: [Object]) -> List<Serial> {
+  floor = @highest
+  if not count_up_to(min(floor + objects.size, max_serial)) { return [] }
+  date = locale.local_date(Clock.now()) else time.date(Clock.now())
+  issues = objects.map(it => Issue { object: it.id, description: it.description, date })
+  change(it => it.issue(issues, floor))
+}

@@ -4,9 +4,11 @@ import widgets/dialog
 import ../museum
 import ../rules/candidates { Candidate }
 import ../rules/inventory { Object }
+import ../rules/ledger { temporary_number }
 import ../rules/register { Entry }
 import ./comparison { Comparison }
 import ./desk { decide_about }
+import ./numbering { retirement }
 
 const page_size = 12
 
@@ -124,6 +126,11 @@ action confirm(object: Object, entry: Entry, holder: Text?) {
     question = "{entry.number.text} is filled by {name}. Give it to {object.name} instead?"
     detail = "{name} will go back to the objects that are waiting."
     if not await dialog.confirm(question, detail: detail, accept: "Replace it") { return }
+  }
+
+  if museum.ledger.identities.get(object.id) is some(:temporary(serial)) {
+    question = "Confirm {entry.number.text}, and retire {temporary_number(serial)}?"
+    if not await dialog.confirm(question, detail: retirement, accept: "Confirm and retire") { return }
   }
 
   decide_about(object, :confirm(object.id, entry.number.key))

@@ -11,6 +11,7 @@ import ../rules/matching { Match }
 import ../rules/project { Decision }
 import ./choices { Choices }
 import ./comparison { Comparison }
+import ./numbering { NumberOffer, NumberHeld }
 
 // The object stays on the desk afterwards, so that the registrar sees what came of it.
 pub fn decide_about(object: Object, decision: Decision) {
@@ -26,8 +27,12 @@ pub view Desk(position: Int, object: Object, next: Int?) {
     <Exhibit object={object}/>
     if @found is some(matched) {
       <Matched object={object} found={matched}/>
+    } else if museum.outcome.standings.get(position) is some(:numbered(serial)) {
+      <NumberHeld object={object} serial={serial}/>
+      <Choices position={position} object={object}/>
     } else {
       <Choices position={position} object={object}/>
+      <NumberOffer position={position} object={object}/>
     }
     if next is some(other) and museum.survey.objects.get(other) is some(following) {
       is_open = museum.outcome.standings.get(position)?.is_open() else false

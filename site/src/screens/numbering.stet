@@ -1,0 +1,73 @@
+// Issuing and retiring temporary numbers.
+import router
+import widgets/dialog
+import widgets/toasts
+import ../address
+import ../museum
+import ../parts/tag { Tag }
+import ../rules/inventory { Object }
+import ../rules/label { Label }
+import ../rules/ledger { Serial, temporary_number }
+import ./desk { decide_about }
+
+pub const retirement = "A retired number stays in the book, and is never issued again."
+
+// Leaves out any object that has been decided since it was asked about, as in another tab.
+pub fn issue_to(ids: [Text]) {
+  wanted = Set.of(ids)
+  open = museum.outcome.objects_where(it => it.is_open()).map(it => copy museum.survey.objects[it])
+  objects = open.filter(object => wanted.has(object.id))
+  if museum.issue_numbers(objects).size < objects.size {
+    toasts.show(
+      "No number was issued, since the browser couldn't save it or none is left.",
+      kind: :error,
+    )
+  }
+}
+
+pub view NumberOffer(position: Int, object: Object) {
+  live has_candidates = museum.outcome.standings.get(position) == :doubtful
+
+  action issue() {
+    skip if running
+
+    if @has_candidates {
+      question = "Is {object.name} none of these entries?"
+      detail = "It will get a temporary number. You can still identify it later."
+      if not await dialog.confirm(question, detail: detail, accept: "Issue a number") { return }
+    }
+
+    router.replace(address.of_object(object))
+    issue_to([object.id])
+    Window.focus("desk")
+  }
+
+  <div class="offer">
+    <span>
+      if @has_candidates { "Is it none of these?" } else { "No entry is left that it looks like." }
+    </span>
+    <button class.primary={not @has_candidates} on.click={issue()}>
+      "Give it a temporary number"
+    </button>
+  </div>
+}
+
+pub view NumberHeld(object: Object, serial: Serial) {
+  action retire() {
+    skip if running
+
+    (held, holder) = (serial, copy object)
+    question = "Retire {temporary_number(held)}?"
+    if await dialog.confirm(question, detail: retirement, accept: "Retire it", is_destructive: true)
+        and museum.ledger.identities.get(holder.id) == :temporary(held) {
+      decide_about(holder, :reopen(holder.id))
+    }
+  }
+
+  <div class="offer held">
+    <span role="status">
+      "Its temporary number is " <Tag label={Label(temporary_number(serial))}/>
+    </span>
+    <button on.click={retire()}>"Retire this number"</button>
+  </div>
+}

@@ -1,0 +1,77 @@
+import test_tabs { BrowserTab, css, open_tab }
+import ../helpers { open_object, standing, totals }
+
+with test_tabs
+
+fn held(tab: BrowserTab) -> List<Text> { tab.texts(css(".held .tag")) }
+
+test "a stray gets the first number after those that the 1987 audit retired" {
+  tab = open_tab("/")
+  open_object(tab, "S-20")
+  tab.double_click("Give it a temporary number")
+  expect held(tab) == ["T.7"]
+  expect totals(tab) == ["2 of 7", "23 of 36", "11 of 35", "1"]
+}
+
+test "a retired number isn't issued again, even to the same object after a reload" {
+  tab = open_tab("/")
+  open_object(tab, "S-20")
+  tab.click("Give it a temporary number")
+  tab.click("Retire this number")
+  tab.click("Cancel")
+  expect held(tab) == ["T.7"]
+  tab.click("Retire this number")
+  tab.click("Retire it")
+  tab.reload()
+  tab.click("Give it a temporary number")
+  expect held(tab) == ["T.8"]
+}
+
+test "an object with candidates is asked about, and identifying it later retires its number" {
+  tab = open_tab("/")
+  open_object(tab, "S-17")
+  tab.click("Give it a temporary number")
+  tab.click("Issue a number")
+  expect held(tab) == ["T.7"]
+  tab.click("Confirm 212b")
+  expect tab.is_visible("Confirm 212b, and retire T.7?")
+  tab.click("Confirm and retire")
+  expect standing(tab) == "You confirmed that this is 212b."
+  expect totals(tab) == ["2 of 7", "24 of 36", "11 of 35", "0"]
+}
+
+test "two tabs share one series, and a stale question issues nothing" {
+  (one, other) = (open_tab("/"), open_tab("/"))
+  open_object(one, "S-17")
+  one.click("Give it a temporary number")
+  open_object(other, "S-20")
+  other.click("Give it a temporary number")
+  one.click("Issue a number")
+  expect held(other) == ["T.7"] and held(one) == ["T.8"]
+
+  open_object(one, "S-21")
+  one.click("Give it a temporary number")
+  open_object(other, "S-21")
+  other.click("Confirm 416")
+  if one.is_visible("Issue a number") { one.click("Issue a number") }
+  expect standing(one) == "You confirmed that this is 416."
+}
+
+test "no number is shown that couldn't be saved" {
+  tab = open_tab("/")
+  open_object(tab, "S-20")
+  tab.set_storage_full(true)
+  tab.click("Give it a temporary number")
+  expect held(tab) == []
+  expect tab.has_text(css(".toast"), "No number was issued")
+}
+
+test "the series goes on after the saved work is damaged" {
+  tab = open_tab("/")
+  open_object(tab, "S-20")
+  tab.click("Give it a temporary number")
+  tab.store(:unsent, "museum", "\{broken")
+  tab.reload()
+  tab.click("Give it a temporary number")
+  expect held(tab) == ["T.8"]
+}
