@@ -27,3 +27,7 @@ h1 { font-size: 1.85rem }
 .words { display: grid; flex: 1; min-width: 0; line-height: 1.2 }
 .words > * { overflow: hidden; text-overflow: ellipsis; white-space: nowrap }
 .words > small { color: var(--muted-foreground); font-size: 0.75rem }
+
+/* A table's cell with a silhouette before its words. */
+.pictured { --silhouette-size: 1.9rem; display: flex; align-items: center; gap: 0.6rem }
+td.accession { font-size: 0.95em }

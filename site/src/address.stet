@@ -4,6 +4,9 @@ import ./rules/inventory { Object }
 pub table Screen | title: Str {
   sets           | "Sets"
   identify       | "Identify"
+  missing        | "Missing"
+  shelves        | "Shelves"
+  numbers        | "Numbers"
 }
 
 pub fn of_screen(screen: Screen) -> Href { "?screen={screen.name}" }

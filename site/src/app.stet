@@ -6,7 +6,10 @@ import widgets/toasts
 import ./address { Screen }
 import ./museum
 import ./screens/identify { IdentifyScreen }
+import ./screens/missing { MissingScreen }
+import ./screens/numbers { NumbersScreen }
 import ./screens/sets { SetsScreen }
+import ./screens/shelves { ShelvesScreen }
 
 const config = site.Config { base: "./" }
 
@@ -30,6 +33,9 @@ view Page(screen: Screen = :sets, set: Text = "", object: Text = "") at "/" {
       match screen {
         :sets => <SetsScreen number={set}/>
         :identify => <IdentifyScreen id={object}/>
+        :missing => <MissingScreen/>
+        :shelves => <ShelvesScreen/>
+        :numbers => <NumbersScreen/>
       }
     </main>
     <dialog.ConfirmDialog/>
@@ -50,6 +56,9 @@ view Navigation(current: Screen) {
         match screen {
           :sets => <Icon name={icons.coffee}/>
           :identify => <Icon name={icons.scan_search}/>
+          :missing => <Icon name={icons.circle_dashed}/>
+          :shelves => <Icon name={icons.library}/>
+          :numbers => <Icon name={icons.tag}/>
         }
         {screen.title}
         if screen == :identify and @waiting > 0 { <span class="badge warning">{@waiting}</span> }

@@ -5,7 +5,7 @@ import storage
 import time
 import ./example
 import ./rules/inventory { Object }
-import ./rules/ledger { Issue, Serial, max_serial }
+import ./rules/ledger { Issue, Serial, max_serial, temporary_number }
 import ./rules/outcome { Outcome }
 import ./rules/project { Decision, Project }
 import ./rules/survey { Survey }
@@ -39,7 +39,10 @@ fn change<R: Owned>(make_change: pure fn(edit Project) -> R) -> R {
 
 pub fn decide(decision: Decision) { change(it => it.decide(decision)) }
 
-live highest = max(@ledger.highest, if @shows_example { @counters.value.example } else { @counters.value.own })
+live highest =
+  max(@ledger.highest, if @shows_example { @counters.value.example } else { @counters.value.own })
+
+pub live next_number = Serial.of(@highest + 1).map(serial => temporary_number(serial))
 
 // Returns false if the browser wouldn't save it.
 fn count_up_to(serial: Serial) -> Bool {

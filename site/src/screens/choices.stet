@@ -50,7 +50,9 @@ view EntrySearch(position: Int, object: Object) {
       on.pick={(@typed, @picked_key) = ("", copy museum.survey.entries.get(value)?.number.key)}
     >
       view row(option) {
-        if museum.survey.entries.get(option) is some(entry) { "{entry.number.text} {entry.description}" }
+        if museum.survey.entries.get(option) is some(entry) {
+          "{entry.number.text} {entry.description}"
+        }
       }
     </combobox.Combobox>
   </div>
@@ -130,7 +132,9 @@ action confirm(object: Object, entry: Entry, holder: Text?) {
 
   if museum.ledger.identities.get(object.id) is some(:temporary(serial)) {
     question = "Confirm {entry.number.text}, and retire {temporary_number(serial)}?"
-    if not await dialog.confirm(question, detail: retirement, accept: "Confirm and retire") { return }
+    if not await dialog.confirm(question, detail: retirement, accept: "Confirm and retire") {
+      return
+    }
   }
 
   decide_about(object, :confirm(object.id, entry.number.key))

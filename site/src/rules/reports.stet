@@ -1,0 +1,121 @@
+// The rows of the lists that the registrar takes away.
+import fields
+import time
+import ./ledger { Ledger, temporary_number }
+import ./outcome { Outcome }
+import ./survey { Survey }
+
+pub data MissingRow is fields.Fields {
+  entry: Int,
+  number: Text,
+  current: Text,
+  description: Text,
+  set: Text,
+  material: Text,
+  size: Text,
+  leads: Text,
+}
+
+pub fn missing_rows(survey: Survey, outcome: Outcome) -> List<MissingRow> {
+  sets = Set.of(outcome.sets.map(it => it.set))
+  outcome.missing.map(position => {
+    entry = survey.entries[position]
+    MissingRow {
+      entry: position,
+      number: entry.number.text,
+      current: entry.current_number().text,
+      description: entry.description,
+      set: if sets.has(entry.set) { survey.sets[entry.set].name } else { "Single objects" },
+      material: entry.material.written,
+      size: entry.size.written,
+      leads: outcome.leads_for(position).map(object => copy survey.objects[object].name).join(", "),
+    }
+  })
+}
+
+pub data ShelfRow is fields.Fields {
+  object: Int,
+  item: Text,
+  shelf: Text,
+  description: Text,
+  label: Text,
+  status: Text,
+  listed: Text,
+  current: Text,
+  set: Text,
+}
+
+pub fn shelf_rows(survey: Survey, outcome: Outcome) -> List<ShelfRow> {
+  List.filled_by(survey.objects.size, position => {
+    (object, standing) = (survey.objects[position], outcome.standings[position])
+    entry = survey.entries.get(outcome.matches.by_object.get(position)?.entry else -1)
+    tally = outcome.sets.first_where(it => it.set == entry?.set)
+    ShelfRow {
+      object: position,
+      item: object.name,
+      shelf: object.shelf,
+      description: object.description,
+      label: object.label.written,
+      status: status_of(standing),
+      listed: entry?.number.text else "",
+      current: if standing is :numbered(serial) {
+        temporary_number(serial)
+      } else {
+        entry?.current_number().text else ""
+      },
+      set: if tally is some(it) {
+        "{survey.sets[it.set].name} ({if it.is_complete { "complete" } else { "incomplete" }})"
+      } else {
+        ""
+      },
+    }
+  })
+}
+
+fn status_of(standing: outcome.Standing) -> Str {
+  match standing {
+    :matched(found) => if found.basis == :confirmed { "Confirmed" } else { "Matched by label" }
+    :numbered(_) => "Temporary number"
+    :doubtful => "To decide"
+    :no_history => "No known history"
+  }
+}
+
+pub data NumberRow is fields.Fields {
+  object: Int?,
+  number: Text,
+  description: Text,
+  item: Text,
+  shelf: Text,
+  issued: time.Date,
+  status: Text,
+  is_retired: Bool,
+}
+
+// Every number that has been issued, including those whose objects have left the inventory.
+pub fn number_rows(survey: Survey, ledger: Ledger) -> List<NumberRow> {
+  positions =
+    Map.of(List.filled_by(survey.objects.size, i => i), i => (copy survey.objects[i].id, i))
+  ledger.issues.keys().sorted().map(serial => {
+    issue = ledger.issues[serial]
+    position = positions.get(issue.object)
+    object = survey.objects.get(position else -1)
+    is_retired = ledger.identities.get(issue.object) != :temporary(serial)
+    NumberRow {
+      object: position,
+      number: temporary_number(serial),
+      description: issue.description,
+      item: object?.name else "",
+      shelf: object?.shelf else "",
+      issued: issue.date,
+      status: if is_retired {
+        "Retired"
+      } else if object is none {
+        "Not in the inventory"
+      } else {
+        "In use"
+      },
+      is_retired,
+    }
+  })
+}
