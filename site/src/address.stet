@@ -7,6 +7,7 @@ pub table Screen | title: Str {
   missing        | "Missing"
   shelves        | "Shelves"
   numbers        | "Numbers"
+  lists          | "Lists"
 }
 
 pub fn of_screen(screen: Screen) -> Href { "?screen={screen.name}" }

@@ -6,6 +6,8 @@ import widgets/toasts
 import ./address { Screen }
 import ./museum
 import ./screens/identify { IdentifyScreen }
+import ./screens/lists { ListsScreen }
+import ./screens/notices { NothingToMatch, Notices }
 import ./screens/missing { MissingScreen }
 import ./screens/numbers { NumbersScreen }
 import ./screens/sets { SetsScreen }
@@ -30,12 +32,15 @@ view Page(screen: Screen = :sets, set: Text = "", object: Text = "") at "/" {
       <Navigation current={screen}/>
     </header>
     <main class="flow">
+      <Notices screen={screen}/>
       match screen {
+        :lists => <ListsScreen/>
+        :numbers => <NumbersScreen/>
+        _ if not museum.has_both_lists => <NothingToMatch/>
         :sets => <SetsScreen number={set}/>
         :identify => <IdentifyScreen id={object}/>
         :missing => <MissingScreen/>
         :shelves => <ShelvesScreen/>
-        :numbers => <NumbersScreen/>
       }
     </main>
     <dialog.ConfirmDialog/>
@@ -59,9 +64,12 @@ view Navigation(current: Screen) {
           :missing => <Icon name={icons.circle_dashed}/>
           :shelves => <Icon name={icons.library}/>
           :numbers => <Icon name={icons.tag}/>
+          :lists => <Icon name={icons.clipboard_paste}/>
         }
         {screen.title}
-        if screen == :identify and @waiting > 0 { <span class="badge warning">{@waiting}</span> }
+        if screen == :identify and museum.has_both_lists and @waiting > 0 {
+          <span class="badge warning">{@waiting}</span>
+        }
       </a>
     }
   </nav>

@@ -8,7 +8,7 @@ import ./rules/inventory { Object }
 import ./rules/ledger { Issue, Serial, max_serial, temporary_number }
 import ./rules/outcome { Outcome }
 import ./rules/project { Decision, Project }
-import ./rules/survey { Survey }
+import ./rules/survey { Lists, Survey }
 
 // The example has a ledger of its own, so that playing with it uses up no real numbers.
 data Saved is Json { own: Project, example: Project, shows_example: Bool }
@@ -29,6 +29,7 @@ pub live lists = @project.lists
 pub live ledger = @project.ledger
 pub live survey = Survey(@lists)
 pub live outcome = Outcome(@survey, @ledger)
+pub live has_both_lists = not @survey.entries.is_empty() and not @survey.objects.is_empty()
 
 fn change<R: Owned>(make_change: pure fn(edit Project) -> R) -> R {
   is_example = @shows_example
@@ -64,3 +65,10 @@ pub fn issue_numbers(objects: [Object]) -> List<Serial> {
   issues = objects.map(it => Issue { object: it.id, description: it.description, date })
   change(it => it.issue(issues, floor))
 }
+
+pub fn set_lists(lists: Lists) {
+  change(it => it.set_lists(lists))
+  _ = count_up_to(@highest)
+}
+
+pub fn show_example(is_shown: Bool) { @store.change(saved => saved.shows_example = is_shown) }

@@ -9,7 +9,7 @@ pub type Mark =
   | gap               // Written * or …, for any number of characters, or none.
   | stop              // A full stop, a slash or the like.
 
-// A label has no readings if there's no digit on it.
+// A label has no readings if nothing of a number is left on it.
 pub type Label {
   pub readonly written: Text,
   pub readonly is_damaged: Bool,
@@ -18,19 +18,23 @@ pub type Label {
 
 pub fn Label.new(written: Str) -> Label {
   text = number.tidy(written)
-  if not text.bytes.any(byte => byte.is_digit()) {
+  marks = marks_of(text)
+  has_losses = marks.any(mark => mark is :either(_) | :unreadable | :gap)
+
+  // "…c" is the remains of a number, but "none" and "illegible…" are remarks.
+  is_remnant = has_losses and 1 <= marks.count(mark => mark is :known(_) | :either(_)) <= 2
+  if not is_remnant and not text.bytes.any(byte => byte.is_digit()) {
     return Label { written, is_damaged: false, readings: [] }
   }
 
   // A label such as "42a-f" is on every piece of its set, so it could be any one of them.
-  marks = marks_of(text)
   listed = notation.expand(text) catch _ { [] }
   var readings = [marks, without_padding(marks)].list()
   for each in listed { readings.push(marks_of(each.key)) }
 
   Label {
     written,
-    is_damaged: listed.size > 1 or marks.any(mark => mark is :either(_) | :unreadable | :gap),
+    is_damaged: listed.size > 1 or has_losses,
     readings: Set.of(readings).into_list(),
   }
 }

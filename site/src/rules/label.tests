@@ -45,8 +45,10 @@ test "a label with a range could be any number in it" {
   expect Label("42a-c").is_damaged
 }
 
-test "a label with no digit fits nothing" {
-  for label in ["", "none", "illegible", "???", "*"] {
+test "a part's letter may be all that's left" { expect fitted("…c", "42a-d, 7c") == "42c 7c" }
+
+test "a label with nothing of a number fits nothing" {
+  for label in ["", "none", "n/a", "illegible…", "illegible", "???", "*"] {
     expect not Label(label).has_number() and fitted(label, "1-200") == ""
   }
 }

@@ -85,7 +85,7 @@ pub fn apply(changes: [Change], edit entries: List<Entry>) -> List<Problem> {
 
       owner = owners.get_or_insert(move.number.key, entry.number.text)
       if owner != entry.number.text and not clashes.any(it => it.line == move.link.line) {
-        message = "{owner} and {entry.number.text} have both been {move.number.text}. A label with that number is left for you to decide."
+        message = "{owner} and {entry.number.text} have had the same number, so a label with it is left for you to decide."
         clashes.push(Problem { line: move.link.line, message })
       }
     }

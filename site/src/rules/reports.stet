@@ -1,8 +1,11 @@
 // The rows of the lists that the registrar takes away.
 import fields
 import time
+import ./inventory { Object }
 import ./ledger { Ledger, temporary_number }
 import ./outcome { Outcome }
+import ./register { Entry }
+import ./sets { Tally }
 import ./survey { Survey }
 
 pub data MissingRow is fields.Fields {
@@ -48,8 +51,8 @@ pub data ShelfRow is fields.Fields {
 pub fn shelf_rows(survey: Survey, outcome: Outcome) -> List<ShelfRow> {
   List.filled_by(survey.objects.size, position => {
     (object, standing) = (survey.objects[position], outcome.standings[position])
-    entry = survey.entries.get(outcome.matches.by_object.get(position)?.entry else -1)
-    tally = outcome.sets.first_where(it => it.set == entry?.set)
+    entry: read Entry? = survey.entries.get(outcome.matches.by_object.get(position)?.entry else -1)
+    tally: read Tally? = outcome.sets.first_where(it => it.set == entry?.set)
     ShelfRow {
       object: position,
       item: object.name,
@@ -99,7 +102,7 @@ pub fn number_rows(survey: Survey, ledger: Ledger) -> List<NumberRow> {
   ledger.issues.keys().sorted().map(serial => {
     issue = ledger.issues[serial]
     position = positions.get(issue.object)
-    object = survey.objects.get(position else -1)
+    object: read Object? = survey.objects.get(position else -1)
     is_retired = ledger.identities.get(issue.object) != :temporary(serial)
     NumberRow {
       object: position,

@@ -15,6 +15,7 @@ pub type Survey {
   pub readonly objects: List<Object>,
   // For each object, the positions of the entries that its label fits.
   pub readonly fitting: List<List<Int>>,
+  pub readonly problem_count: Int,
 }
   claim @fitting.size == @objects.size
   claim every i, object in @objects { lists_every_fit(@fitting[i], object.label, @entries) }
@@ -31,17 +32,16 @@ pub spec fn lists_every_fit(positions: [Int], label: Label, entries: [Entry]) ->
 
 pub fn Survey.new(lists: Lists) -> Survey {
   var listed = register.read(lists.register)
-  _ = renumbering.apply(renumbering.read(lists.renumberings).changes, edit listed.entries)
-  survey_of(listed.entries, listed.sets, inventory.read(lists.inventory).objects)
-}
-
-fn survey_of(
-  take entries: List<Entry>,
-  take sets: List<SetHeading>,
-  take objects: List<Object>,
-) -> Survey {
-  fitting = objects.map(object => positions_fitting(object.label, entries))
-  Survey { entries, sets, objects, fitting }
+  found = inventory.read(lists.inventory)
+  renumbered = renumbering.read(lists.renumberings)
+  clashes = renumbering.apply(renumbered.changes, edit listed.entries)
+  Survey {
+    problem_count: (listed.problems + found.problems + renumbered.problems + clashes).size,
+    fitting: found.objects.map(object => positions_fitting(object.label, listed.entries)),
+    entries: listed.entries,
+    sets: listed.sets,
+    objects: found.objects,
+  }
 }
 
 fn positions_fitting(label: Label, entries: [Entry]) -> List<Int> {

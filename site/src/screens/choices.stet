@@ -100,10 +100,10 @@ fn doubt_about(position: Int, entry: Int) -> Text {
 
 view Choice(object: Object, candidate: Candidate, is_likeliest: Bool) {
   entry = museum.survey.entries.get(candidate.entry) else return
-  holder = museum.survey.objects.get(candidate.holder else -1)
+  holder = candidate.holder.map(other => copy museum.survey.objects[other].name)
 
   <Comparison object={object} entry={entry} evidence={candidate.evidence}>
-    if holder is some(other) { <span class="badge">"Filled by {other.name}"</span> }
+    if holder is some(name) { <span class="badge">"Filled by {name}"</span> }
     <button
       class="ghost"
       aria-label="Rule out {entry.number.text}"
@@ -114,7 +114,7 @@ view Choice(object: Object, candidate: Candidate, is_likeliest: Bool) {
     <button
       class.primary={is_likeliest}
       aria-label="Confirm {entry.number.text}"
-      on.click={confirm(object, entry, holder?.name)}
+      on.click={confirm(object, entry, holder)}
     >
       "Confirm"
     </button>

@@ -45,7 +45,7 @@ pub view NumbersScreen() {
         if museum.next_number is some(next) { "The next will be {next}." } else { "None is left." }
       </p>
     </hgroup>
-    if @strays > 0 {
+    if museum.has_both_lists and @strays > 0 {
       <button class="primary" on.click={number_strays()}>
         "Number {@strays.with_noun("object", "objects")} with no history"
       </button>

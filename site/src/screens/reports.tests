@@ -1,12 +1,8 @@
 import csv
 import test_tabs { BrowserTab, css, open_tab }
-import ../helpers { open_object }
+import ../helpers { cells_in, open_object }
 
 with test_tabs
-
-fn column(tab: BrowserTab, number: Int) -> List<Text> {
-  tab.texts(css("tbody tr > :nth-child({number})"))
-}
 
 fn downloaded(tab: BrowserTab) -> List<Text> {
   tab.click("Download CSV")
@@ -17,17 +13,17 @@ fn downloaded(tab: BrowserTab) -> List<Text> {
 test "the missing list has every unfilled entry, with its number now and its leads" {
   tab = open_tab("/?screen=missing")
   expect tab.is_visible("Not yet found: 13 of the register's 36 entries.")
-  expect column(tab, 2).join(" ")
+  expect cells_in(tab, 2).join(" ")
     == "212b 212d 212f 212i 212j 305 306 416 1911.8.2 1911.8.3 1923.5d 1930.4.3 1931.2"
-  expect column(tab, 3)[5] == "1904.2.5"
-  expect column(tab, 7) == [
+  expect cells_in(tab, 3)[5] == "1904.2.5"
+  expect cells_in(tab, 7) == [
     "S-17", "S-02", "S-08", "S-13", "S-13", "S-27", "S-27", "S-21", "S-04, S-14", "", "", "", "",
   ]
 
   tab.click("S-21")
   tab.click("Confirm 416")
   tab.click("Missing")
-  expect not column(tab, 2).has("416")
+  expect not cells_in(tab, 2).has("416")
   lines = downloaded(tab)
   expect lines.size == 13
   expect lines[1] == "Teapot lid|212b|1898.14b|Tea service, Coalport|China|Diam 3¼ in|S-17"
@@ -38,8 +34,8 @@ test "the shelf list says what each object is, and its download has every page" 
   open_object(tab, "S-02")
   tab.click("Confirm 212d")
   tab.click("Shelves")
-  expect column(tab, 5)[..4] == ["Matched by label", "Confirmed", "Matched by label", "To decide"]
-  expect column(tab, 7)[..4] == ["1898.14a", "1898.14d", "1911.8.1", ""]
+  expect cells_in(tab, 5)[..4] == ["Matched by label", "Confirmed", "Matched by label", "To decide"]
+  expect cells_in(tab, 7)[..4] == ["1898.14a", "1898.14d", "1911.8.1", ""]
   lines = downloaded(tab)
   expect lines.size == 36
   expect lines[9]
@@ -52,13 +48,13 @@ test "the strays are numbered together, and a retired number stays in the book w
   expect tab.is_visible("No temporary number has been issued here yet.")
   tab.click("Number 3 objects with no history")
   tab.click("Issue")
-  expect column(tab, 1) == ["T.7", "T.8", "T.9"] and column(tab, 3) == ["S-20", "S-22", "S-35"]
+  expect cells_in(tab, 1) == ["T.7", "T.8", "T.9"] and cells_in(tab, 3) == ["S-20", "S-22", "S-35"]
 
   tab.click("Stoneware bottle")
   tab.click("Retire this number")
   tab.click("Retire it")
   tab.click("Numbers")
-  expect column(tab, 6) == ["In use", "Retired", "In use"]
+  expect cells_in(tab, 6) == ["In use", "Retired", "In use"]
   expect tab.texts(css(".tags strong")) == ["T.7", "T.9"]
   expect tab.is_visible("For objects with no known history. The next will be T.10.")
   expect tab.is_visible("Number 1 object with no history")

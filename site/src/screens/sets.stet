@@ -28,6 +28,10 @@ pub view SetsScreen(number: Str) {
       <SetDiagram key={tally.set} tally={tally}/>
       <SetList chosen={tally.set}/>
     </div>
+  } else {
+    <p class="empty">
+      "The register has no sets. A set is a number with parts, such as 212a-f, or a range, such as 301-306."
+    </p>
   }
 }
 

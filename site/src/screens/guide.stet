@@ -1,0 +1,55 @@
+// What each list may have in it.
+import ../rules/reading { Kind }
+
+pub table sample(kind: Kind) -> Str {
+  :register     => "Number | Description | Material | Size\n212a-f | Teacups     | China    | H 2¼ in"
+  :inventory    => "Item | Shelf | Label | Description | Material  | Size\nS-01 | Bay 1 | 21?c  | Cup         | Porcelain | H 5.7 cm"
+  :renumberings => "Old number | New number | Note\n212        | 1898.14    | 1952 catalogue"
+}
+
+table columns(kind: Kind) -> Str {
+  :register     => "Number, Description, Material and Size"
+  :inventory    => "Item, Shelf, Label, Description, Material and Size"
+  :renumberings => "Old number, New number and Note"
+}
+
+fn shorthand(kind: Kind) -> List<(Text, Text)> {
+  match kind {
+    :register => [
+      ("212a-f", "Six lettered parts"),
+      ("301-306", "A range, which is one set"),
+      ("1923.7.1-6a-b", "Six pieces, each in two parts"),
+      ("212a, c, e-g", "Only those parts"),
+      ("Pair: jug, bowl", "A name for each part"),
+      ("do.", "The same as the line above"),
+    ]
+    :inventory => [
+      ("19?1.4?", "Each ? is one character that can't be read"),
+      ("…14c or *14c", "Any amount is lost"),
+      ("30[38]", "It's a 3 or an 8"),
+      ("H 16.4 cm", "A size needs its unit, here or in the heading"),
+      ("S-01", "An item code keeps a decision with its object when it moves"),
+    ]
+    :renumberings => [
+      ("212 → 1898.14", "Its parts follow, so 212c becomes 1898.14c"),
+      ("301-3 → 7.1-3", "Ranges are paired in order"),
+      ("T.1-6 → retired", "Numbers that must never be issued"),
+    ]
+  }
+}
+
+pub view Guide(kind: Kind) {
+  <aside aria-label="How to write this list">
+    <p>
+      if kind == :renumberings { "This list is optional. " }
+      "The columns are " <strong>{columns(kind)}</strong> ", in that order or under headings. "
+      "Separate them with tabs, bars, commas or semicolons."
+    </p>
+    <dl>
+      for (written, meaning) in shorthand(kind) key written {
+        <dt class="accession">{written}</dt>
+        <dd>{meaning}</dd>
+      }
+    </dl>
+  </aside>
+}

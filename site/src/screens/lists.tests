@@ -1,0 +1,115 @@
+import test_tabs { css, open_tab }
+import ../helpers { cells_in, open_object, open_own, totals, write_list }
+
+with test_tabs
+
+const cups = "7a-b\tCups\tChina\t2 in"
+const shelves = "S1\tTop\t7a\tCup\nS2\tLow\t?b\tCup\tPorcelain\t5 cm"
+
+test "pasted lists are matched, and kept" {
+  tab = open_own(cups, shelves)
+  expect tab.texts(css(".summary")) == ["Complete. All 2 parts found, on 2 shelves."]
+  tab.reload()
+  expect totals(tab) == ["1 of 1", "2 of 2", "0 of 2", "0"]
+  tab.click("Identify")
+  expect tab.is_visible("No object is waiting.")
+}
+
+test "each list shows how it was read" {
+  tab = open_tab("/")
+  tab.click("Use my own lists")
+  write_list(tab, "Register", "No.|Name|Donor|Size\n7a-b|Pair: jug, bowl|Ames|7½ in\n8|Fan||12")
+  expect tab.is_visible("Read as 3 entries, with 1 set")
+    and tab.is_visible("Columns that aren't used: Donor.")
+  expect cells_in(tab, 2) == ["7a", "7b", "8"] and cells_in(tab, 3) == ["Jug", "Bowl", "Fan"]
+  expect cells_in(tab, 5)
+    == ["19.1 cm", "19.1 cm", "“12” isn't used, since it has no length with a unit"]
+  write_list(tab, "Inventory", "S1|Top|7a|Jug\nS2|Top|7b|Bowl")
+  expect tab.is_visible("Read as 2 objects on 1 shelf")
+  write_list(tab, "Renumberings", "8 → 7a\nT.1-2 → retired")
+  expect tab.is_visible("Read as 1 number changed, and 2 retired")
+  expect tab.texts(css(".problems li"))
+    == ["Line 1. 8 and 7a have had the same number, so a label with it is left for you to decide."]
+}
+
+test "a line that can't be read is pointed out, and keeps its set from being complete" {
+  tab = open_own("{cups}\n7f-c\tSaucers", shelves)
+  expect tab.texts(css(".summary")) == ["2 of 2 parts found, on 2 shelves."]
+  expect totals(tab)[0] == "0 of 1"
+  expect tab.has_text(css(".notices"), "The lists have 1 problem")
+  tab.click("Open the lists")
+  expect tab.texts(css(".problems li"))
+    == ["Line 2. The range runs backwards. If it's one number, write it with a full stop."]
+}
+
+test "unsaved changes survive a reload, match nothing, and can be discarded" {
+  tab = open_own(cups, shelves)
+  write_list(tab, "Register", "7a-c\tCups")
+  expect totals(tab)[1] == "2 of 2"
+  tab.reload()
+  tab.click("Open the lists")
+  expect tab.value("Register text") == "7a-c\tCups"
+  tab.click("Discard changes")
+  tab.click("Discard")
+  expect tab.value("Register text") == cups and tab.is_disabled("Save and match")
+}
+
+test "an automatic match goes when a new entry puts its label in doubt" {
+  tab = open_own(cups, shelves)
+  write_list(tab, "Register", "{cups}\n9b\tSword\tIron\t30 in")
+  tab.click("Save and match")
+  expect totals(tab) == ["0 of 1", "1 of 3", "1 of 2", "0"]
+}
+
+test "a confirmation follows an object that moves, but not its code to another object" {
+  tab = open_own(cups, "S1\tTop\t7?\tCup")
+  open_object(tab, "S1")
+  tab.click("Confirm 7b")
+  write_list(tab, "Inventory", "S1\tLow\t7?\tCup")
+  tab.click("Save and match")
+  expect totals(tab)[1] == "1 of 2"
+  write_list(tab, "Inventory", "S1\tLow\t7?\tSword")
+  tab.click("Save and match")
+  expect totals(tab)[1] == "0 of 2" and tab.has_text(css(".notices"), "Set aside: 1 confirmation")
+}
+
+test "a number isn't freed when its object leaves the inventory" {
+  tab = open_own(cups, "S1\tTop\tT.3\tBell")
+  open_object(tab, "S1")
+  tab.click("Give it a temporary number")
+  write_list(tab, "Inventory", "S1\tTop\t\tSword")
+  tab.click("Save and match")
+  open_object(tab, "S1")
+  tab.click("Give it a temporary number")
+  tab.click("Numbers")
+  expect cells_in(tab, 1) == ["T.4", "T.5"]
+    and cells_in(tab, 6) == ["Not in the inventory", "In use"]
+}
+
+test "two tabs that edit different lists keep both" {
+  one = open_own(cups, shelves)
+  other = open_tab("/")
+  write_list(one, "Register", "7a-c\tCups")
+  write_list(other, "Inventory", "S1\tTop\t7c\tCup")
+  other.click("Save and match")
+  one.click("Save and match")
+  expect totals(other) == ["0 of 1", "1 of 3", "0 of 1", "0"]
+}
+
+test "with only one list, every screen says what's needed" {
+  tab = open_own(cups, "")
+  expect tab.has_text(css(".toast"), "Matching starts once")
+  for screen in ["Sets", "Identify", "Missing", "Shelves"] {
+    tab.click(screen)
+    expect tab.is_visible("Nothing to match yet")
+  }
+
+  tab.click("See the example")
+  expect totals(tab)[0] == "2 of 7"
+}
+
+test "a register of single objects says that it has no sets" {
+  tab = open_own("7|Fan", "S1|Top|7|Fan")
+  expect totals(tab) == ["0 of 0", "1 of 1", "0 of 1", "0"]
+  expect tab.has_text(css(".empty"), "The register has no sets")
+}

@@ -1,0 +1,48 @@
+// What the registrar needs to know on every screen.
+import router
+import ../address { Screen }
+import ../drafts
+import ../museum
+
+pub fn use_own_lists() {
+  museum.show_example(false)
+  router.push(address.of_screen(if museum.has_both_lists { :sets } else { :lists }))
+}
+
+pub view Notices(screen: Screen) {
+  live set_aside = museum.outcome.set_aside(museum.ledger)
+
+  <div class="notices">
+    if museum.shows_example {
+      <p class="example">
+        <span>"This is an invented museum, to try things on."</span>
+        <button class="small primary" on.click={use_own_lists()}>"Use my own lists"</button>
+      </p>
+    }
+    if screen != :lists and drafts.has_changes {
+      <p>"Your changes to the lists aren't saved, so they aren't matched yet." <ToLists/></p>
+    }
+    if screen != :lists and museum.survey.problem_count > 0 {
+      <p>
+        "The lists have {museum.survey.problem_count.with_noun("problem", "problems")}, so these results may leave something out."
+        <ToLists/>
+      </p>
+    }
+    if screen is :sets | :lists and @set_aside > 0 {
+      <p>
+        "Set aside: {@set_aside.with_noun("confirmation", "confirmations")} whose object or entry was changed or removed. One counts again if its line is put back."
+      </p>
+    }
+  </div>
+}
+
+view ToLists() { <a href={address.of_screen(:lists)}>"Open the lists"</a> }
+
+pub view NothingToMatch() {
+  <div class="empty">
+    <h1>"Nothing to match yet"</h1>
+    <p>"Paste the old register and the new inventory, and the sets will appear here."</p>
+    <a class="button primary" href={address.of_screen(:lists)}>"Paste the lists"</a>
+    <button on.click={museum.show_example(true)}>"See the example"</button>
+  </div>
+}
