@@ -23,6 +23,7 @@ data Counters is Json { own: Serial = 0, example: Serial = 0 }
 
 live counters = storage.slot("highest-numbers", Counters {}, area: :unsent)
 
+pub live is_unreadable = @store.is_unreadable
 pub live shows_example = @store.value.shows_example
 pub live project = if @shows_example { @store.value.example } else { @store.value.own }
 pub live lists = @project.lists
@@ -72,3 +73,16 @@ pub fn set_lists(lists: Lists) {
 }
 
 pub fn show_example(is_shown: Bool) { @store.change(saved => saved.shows_example = is_shown) }
+
+pub fn restore(backup: Project) {
+  change(it => it.restore(backup))
+  _ = count_up_to(@highest)
+}
+
+// Even here, the numbers that were issued stay used.
+pub fn reset_example() {
+  @store.change(saved => {
+    saved.example.decide(:reopen_all)
+    saved.example.set_lists(example.lists)
+  })
+}

@@ -1,5 +1,4 @@
 // A table of results, which can be searched, sorted and downloaded.
-import browser
 import csv
 import fields
 import icons { Icon }
@@ -19,7 +18,7 @@ pub view Report<T: fields.Fields + Owned + Copy>(
     writer.write_row(columns.map(it => it.label))
     for row in table.matching_rows() { writer.write_row(table.cell_texts(row, columns)) }
 
-    Files.download(File(["\u{feff}{writer.take_text()}"], file_name))
+    Files.download(Files.from_bytes(file_name, "text/csv", "\u{feff}{writer.take_text()}"))
   }
 
   <DataTable table={table} label={label} empty={empty} cell={cell}>

@@ -4,12 +4,12 @@ import ./ledger { Issue, Ledger, Serial, never_reissues }
 import ./survey { Lists }
 import ./used_numbers
 
-pub type Project { pub readonly lists: Lists = Lists {}, pub readonly ledger: Ledger = Ledger() }
+pub type Project { pub readonly lists: Lists, pub readonly ledger: Ledger }
   claim every method { never_reissues((old self).ledger, @ledger) }
 
 pub Project is Json { is_saved = true }
 
-pub fn Project.new() -> Project { Project {} }
+pub fn Project.new() -> Project { Project { lists: Lists {}, ledger: Ledger() } }
 
 // A number that has once been in a list stays used, even if its line is deleted later.
 pub fn Project.set_lists(edit self, lists: Lists) {

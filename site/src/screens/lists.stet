@@ -10,6 +10,7 @@ import ../drafts
 import ../museum
 import ../rules/reading { Kind, Reading, text_of }
 import ./guide { Guide }
+import ./keeping { Keeping }
 
 action discard() {
   skip if running
@@ -57,6 +58,7 @@ pub view ListsScreen() {
     view label(each) { "{each.title}" }
   </tabs.Tabs>
   <tabs.Panel id="lists"><Editor key={(@kind, museum.shows_example)} kind={@kind}/></tabs.Panel>
+  <Keeping/>
 }
 
 view Editor(kind: Kind) {

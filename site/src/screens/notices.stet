@@ -13,6 +13,11 @@ pub view Notices(screen: Screen) {
   live set_aside = museum.outcome.set_aside(museum.ledger)
 
   <div class="notices">
+    if museum.is_unreadable {
+      <p role="alert">
+        "The work that was saved in this browser couldn't be read. If you have a backup, choose “Use my own lists” and restore it."
+      </p>
+    }
     if museum.shows_example {
       <p class="example">
         <span>"This is an invented museum, to try things on."</span>

@@ -1,0 +1,75 @@
+import test_tabs { BrowserTab, css, open_tab }
+import ../helpers { cells_in, open_object, open_own, totals }
+
+with test_tabs
+
+fn choose_backup(tab: BrowserTab, text: Str) {
+  tab.click("Lists")
+  tab.add_file("backup.json", "application/json", text.bytes)
+  tab.type(css("input[accept='.json']"), "backup.json")
+}
+
+test "a backup carries the work to another browser, and can't revive a number in this one" {
+  set_time_limit(2m)
+  tab = open_own("7a-b|Cups", "S1|Top|7?|Cup\nS2|Top||Bell")
+  open_object(tab, "S1")
+  tab.click("Confirm 7a")
+  open_object(tab, "S2")
+  tab.click("Give it a temporary number")
+  tab.click("Lists")
+  tab.click("Download a backup")
+  backup = tab.downloads()[0].text()
+
+  other = open_tab("/", browser: "laptop")
+  other.click("Use my own lists")
+  choose_backup(other, backup)
+  other.click("Restore")
+  expect other.value("Register text") == "7a-b|Cups"
+  expect totals(other) == ["0 of 1", "1 of 2", "0 of 2", "1"]
+
+  tab.click("Numbers")
+  tab.click("Bell")
+  tab.click("Retire this number")
+  tab.click("Retire it")
+  choose_backup(tab, backup)
+  tab.click("Restore")
+  tab.click("Numbers")
+  expect cells_in(tab, 6) == ["Retired"]
+  expect tab.is_visible("For objects with no known history. The next will be T.2.")
+}
+
+test "a file that isn't a backup changes nothing" {
+  tab = open_own("7a-b|Cups", "S1|Top|7a|Cup")
+  for text in ["hello", "\{}"] {
+    choose_backup(tab, text)
+    expect not tab.is_visible("Restore this backup?")
+    expect tab.count(css(".toast", showing: "That isn't a backup")) > 0
+  }
+
+  expect totals(tab)[1] == "1 of 2"
+}
+
+test "resetting the example undoes its decisions, but its numbers stay used" {
+  tab = open_tab("/")
+  open_object(tab, "S-02")
+  tab.click("Confirm 212d")
+  open_object(tab, "S-20")
+  tab.click("Give it a temporary number")
+  tab.click("Lists")
+  tab.click("Reset the example")
+  tab.click("Reset")
+  expect totals(tab) == ["2 of 7", "23 of 36", "12 of 35", "0"]
+  tab.click("Numbers")
+  expect tab.is_visible("For objects with no known history. The next will be T.8.")
+  tab.click("Use my own lists")
+  tab.click("Numbers")
+  expect tab.is_visible("For objects with no known history. The next will be T.1.")
+}
+
+test "the page says so when the saved work can't be read" {
+  tab = open_tab("/")
+  expect tab.count(css(".notices [role=alert]")) == 0
+  tab.store(:unsent, "museum", "\{broken")
+  tab.reload()
+  expect tab.has_text(css(".notices [role=alert]"), "couldn't be read")
+}
