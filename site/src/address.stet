@@ -1,4 +1,5 @@
 // The screen is in the query string, so that any static host can serve every address.
+import router
 import ./rules/inventory { Object }
 
 pub table Screen | title: Str {
@@ -10,8 +11,12 @@ pub table Screen | title: Str {
   lists          | "Lists"
 }
 
-pub fn of_screen(screen: Screen) -> Href { "?screen={screen.name}" }
+pub live screen = Screen.from_name(router.query("screen") else "") else :sets
+pub live set = router.query("set") else ""
+pub live object = router.query("object") else ""
+
+pub fn of_screen(wanted: Screen) -> Href { "?screen={wanted.name}" }
 
 pub fn of_set(number: Str) -> Href { "?set={number}" }
 
-pub fn of_object(object: Object) -> Href { "?screen=identify&object={object.id}" }
+pub fn of_object(wanted: Object) -> Href { "?screen=identify&object={wanted.id}" }

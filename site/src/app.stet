@@ -15,30 +15,30 @@ import ./screens/shelves { ShelvesScreen }
 
 const config = site.Config { base: "./" }
 
-view Page(screen: Screen = :sets, set: Text = "", object: Text = "") at "/" {
+view Page() {
   // Only the query string changes, which the router doesn't count as a new screen.
   task start_at_the_top {
-    restart on screen, set, object
+    restart on address.screen, address.set, address.object
 
     Window.scroll_to("top")
   }
 
-  <title>"{screen.title} · Old Register, Present Shelves"</title>
+  <title>"{address.screen.title} · Old Register, Present Shelves"</title>
   <div id="top" class="shell">
     <header>
       <a class="brand" href={address.of_screen(:sets)}>
         <Icon name={icons.landmark}/>"Old Register, Present Shelves"
       </a>
-      <Navigation current={screen}/>
+      <Navigation current={address.screen}/>
     </header>
     <main class="flow">
-      <Notices screen={screen}/>
-      match screen {
+      <Notices screen={address.screen}/>
+      match address.screen {
         :lists => <ListsScreen/>
         :numbers => <NumbersScreen/>
         _ if not museum.has_both_lists => <NothingToMatch/>
-        :sets => <SetsScreen number={set}/>
-        :identify => <IdentifyScreen id={object}/>
+        :sets => <SetsScreen number={address.set}/>
+        :identify => <IdentifyScreen id={address.object}/>
         :missing => <MissingScreen/>
         :shelves => <ShelvesScreen/>
       }
