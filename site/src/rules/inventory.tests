@@ -20,6 +20,10 @@ test "columns are found by their headings, or else taken in the usual order" {
     == ["Line 2/No shelf given/4/Cup//", "Line 3/No shelf given/5/Cup//"]
 }
 
+test "a first line that only sounds like headings is an object" {
+  expect cells("S1|Box 3|no label|Name plate") == ["S1/Box 3/no label/Name plate//"]
+}
+
 test "a ditto repeats the cell above, and an inch mark opens no quotation" {
   text = "S1\tB2\t1\tCup\tChina\t3\"\n\nS2\t\"\t2\tdo.\t\"\t4\"\nS3\tB3\t3\t\"Jug,\nchipped\""
   expect cells(text) == ["S1/B2/1/Cup/China/3\"", "S2/B2/2/Cup/China/4\"", "S3/B3/3/Jug, chipped//"]

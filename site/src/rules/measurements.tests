@@ -53,4 +53,9 @@ test "a size rounded to a quarter inch agrees with the true one" (size: u16) {
   expect compared("{quarters / 4} {quarters % 4}/4 in", "{millimetres} mm") == :agrees
 }
 
+test "an absurd amount is no panic" {
+  expect compared("{"9".repeat(400)} cm", "10 cm") != :agrees
+  _ = metric("{"9".repeat(400)} cm")
+}
+
 test "any text can be read" (written: Text) { _ = compared(written, "H 7½ in") }

@@ -17,7 +17,7 @@ pub fn Number.new(segments: [Text]) -> Number {
     segments,
     text: shown(segments),
     spelling: spelled(segments),
-    key: spelled(segments.map(segment => unpadded(segment))),
+    key: spelled(segments.map(segment => Text(unpadded(segment)))),
   }
 }
 
@@ -38,7 +38,8 @@ pub fn Number.root(self) -> Number { @wholes().last() else self }
 
 pub fn Number.extends(self, other: Number) -> Bool {
   size = other.segments.size
-  size < @segments.size and Number(@segments[..size]).key == other.key
+  size < @segments.size
+    and every i in 0..size { unpadded(@segments[i]) == unpadded(other.segments[i]) }
 }
 
 pub fn is_digits(segment: Text) -> Bool { segment.get(0) is some(first) and first.is_digit() }
@@ -106,7 +107,7 @@ fn spelled(segments: [Text]) -> Text {
   text
 }
 
-fn unpadded(segment: Str) -> Text {
+fn unpadded(segment: Str) -> Str {
   rest = segment.trim_start_chars(ascii_set("0"))
   if rest.is_empty() { "0" } else { rest }
 }

@@ -74,6 +74,7 @@ data Reader {
   register: Register = Register {},
   listed: Map<Text, Listed> = Map(),
   sets_by_root: Map<Text, Int> = Map(),
+  sets_by_line: List<(Int, Int)> = [],
   // The numbers that name a set without being an object themselves.
   titles: List<Number> = [],
 }
@@ -90,6 +91,7 @@ fn Reader.add_row(edit self, row: Row, next: read Row?) fails Unreadable {
 
   title = copy @titles.first_where(it => numbers[0].extends(it))
   sets = @sets_for(numbers, title else numbers[0], row)
+  @sets_by_line.push((row.line, sets[0]))
   if numbers.size == 1 and names_a_set(numbers[0], row, next) { return @titles.push(numbers[0]) }
 
   descriptions = descriptions_on(row, numbers.size)
@@ -139,10 +141,9 @@ fn Reader.sets_for(edit self, numbers: [Number], leader: Number, row: Row) -> Li
 
 // A line that can't be read may list a part of the set that it starts to name, or of a neighbour.
 fn Reader.hold_sets_near(edit self, row: Row) {
-  entries = @register.entries
   var sets = [
-    entries.filter(entry => entry.line < row.line).max_by(entry => entry.line)?.set,
-    entries.filter(entry => entry.line > row.line).min_by(entry => entry.line)?.set,
+    @sets_by_line.last_where(((line, _)) => line < row.line)?.1,
+    @sets_by_line.first_where(((line, _)) => line > row.line)?.1,
   ].list()
 
   if legible_start(row.cell(:number)) is some(start) {

@@ -121,9 +121,11 @@ fn columns_headed(cells: [Text], layout: Layout) -> List<Column?>? {
     }
   }
 
-  has_digits = cells.any(cell => cell.bytes.any(byte => byte.is_digit()))
+  // "S1, Box 3, no label, Name plate" has three of the words, but starts with a code.
+  numbered = cells.filter(cell => cell.bytes.any(byte => byte.is_digit()))
+  needed = if numbered.is_empty() { min(2, cells.size) } else { 3 }
   known = columns.count(column => column is not none)
-  if known >= (if has_digits { 3 } else { min(2, cells.size) }) { columns } else { none }
+  if known >= needed and not numbered.has(cells[0]) { columns } else { none }
 }
 
 fn row_of(line: Line, columns: [Column?], headings: [Text], above: read Row?) -> Row {
