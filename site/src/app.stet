@@ -49,8 +49,6 @@ view Page() {
 }
 
 view Navigation(current: Screen) {
-  live waiting = museum.outcome.standings.count(it => it.is_open())
-
   <nav>
     for screen in Screen.all {
       <a
@@ -67,8 +65,8 @@ view Navigation(current: Screen) {
           :lists => <Icon name={icons.clipboard_paste}/>
         }
         {screen.title}
-        if screen == :identify and museum.has_both_lists and @waiting > 0 {
-          <span class="badge warning">{@waiting}</span>
+        if screen == :identify and museum.has_both_lists and museum.waiting > 0 {
+          <span class="badge warning">{museum.waiting}</span>
         }
       </a>
     }

@@ -30,6 +30,7 @@ pub live lists = @project.lists
 pub live ledger = @project.ledger
 pub live survey = Survey(@lists)
 pub live outcome = Outcome(@survey, @ledger)
+pub live waiting = @outcome.standings.count(it => it.is_open())
 pub live has_both_lists = not @survey.entries.is_empty() and not @survey.objects.is_empty()
 
 fn change<R: Owned>(make_change: pure fn(edit Project) -> R) -> R {

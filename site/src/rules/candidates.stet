@@ -45,11 +45,14 @@ pub fn ranked(survey: Survey, ledger: Ledger, matches: Matches, object: Int) -> 
     .sorted_by(it => (not it.is_plausible(), -it.evidence.score()))
 }
 
-// The plausible candidates that have nearly as much going for them as the first. A word in the
-// description isn't enough to separate two.
+// The plausible candidates that have nearly as much going for them as the first, and any that the
+// object matches in everything but its label.
 pub fn front_runners(ranked: [Candidate]) -> List<Candidate> {
   best = ranked.first()?.evidence.score() else 0
-  ranked.filter(it => it.is_plausible() and it.evidence.score() >= best - 2)
+  ranked.filter(it => {
+    looks = [it.evidence.material, it.evidence.size, it.evidence.description]
+    it.is_plausible() and (it.evidence.score() >= best - 2 or looks.all(each => each == :agrees))
+  })
 }
 
 // Without a label to go on, two of the material, the size and the description have to agree, and

@@ -15,12 +15,15 @@ const page_size = 12
 pub view Choices(position: Int, object: Object) {
   var extra_shown = 0
   live ranked = candidates.ranked(museum.survey, museum.ledger, museum.outcome.matches, position)
-  live front_runners = candidates.front_runners(@ranked).size
-  live shown = @ranked.first_items(@front_runners.clamp(1, page_size) + @extra_shown).list()
+  live front_runners = candidates.front_runners(@ranked)
+  live others = @ranked.filter(it => not @front_runners.any(runner => runner.entry == it.entry))
+  live shown = (@front_runners + @others).first_items(
+    @front_runners.size.clamp(1, page_size) + @extra_shown
+  ).list()
 
   <p class="standing" role="status">{why_unmatched(position, object)}</p>
   for i, candidate in @shown {
-    <Choice object={object} candidate={candidate} is_likeliest={i < @front_runners}/>
+    <Choice object={object} candidate={candidate} is_likeliest={i < @front_runners.size}/>
   }
   if @shown.size < @ranked.size {
     <button class="more ghost" on.click={@extra_shown += page_size}>
@@ -126,7 +129,7 @@ action confirm(object: Object, entry: Entry, holder: Text?) {
 
   if holder is some(name) {
     question = "{entry.number.text} is filled by {name}. Give it to {object.name} instead?"
-    detail = "{name} will go back to the objects that are waiting."
+    detail = "An entry has only one object, so {name} will no longer fill it."
     if not await dialog.confirm(question, detail: detail, accept: "Replace it") { return }
   }
 

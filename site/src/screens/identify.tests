@@ -28,7 +28,7 @@ test "deciding between two vases with one label completes their set, until it's 
   tab = open_tab("/")
   open_object(tab, "S-14")
   expect standing(tab) == "Its label fits only 1911.8.2, but so does the label on S-04."
-  tab.click("Show more candidates (1)")
+  expect tab.texts(css(".comparison h4")) == ["1911.8.2 Side vase", "1911.8.3 Side vase"]
   tab.click("Confirm 1911.8.3")
   expect tab.texts(css(".progress p")) == ["Garniture of three vases is complete."]
   tab.click("Take back")

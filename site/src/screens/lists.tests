@@ -35,6 +35,7 @@ test "each list shows how it was read" {
 test "a line that can't be read is pointed out, and keeps its set from being complete" {
   tab = open_own("{cups}\n7f-c\tSaucers", shelves)
   expect tab.texts(css(".summary")) == ["2 of 2 parts found, on 2 shelves."]
+  expect tab.has_text(css(".diagram .alert"), "Line 2 of the register couldn't be read")
   expect totals(tab)[0] == "0 of 1"
   expect tab.has_text(css(".notices"), "The lists have 1 problem")
   tab.click("Open the lists")

@@ -32,8 +32,8 @@ pub view NumberOffer(position: Int, object: Object) {
     skip if running
 
     if @has_candidates {
-      question = "Is {object.name} none of these entries?"
-      detail = "It will get a temporary number. You can still identify it later."
+      question = "{object.name} might be in the register. Give it a temporary number anyway?"
+      detail = "Its candidates stay, so you can still identify it later."
       if not await dialog.confirm(question, detail: detail, accept: "Issue a number") { return }
     }
 
@@ -44,7 +44,11 @@ pub view NumberOffer(position: Int, object: Object) {
 
   <div class="offer">
     <span>
-      if @has_candidates { "Is it none of these?" } else { "No entry is left that it looks like." }
+      if @has_candidates {
+        "None of these, or no way to tell?"
+      } else {
+        "No entry is left that it looks like."
+      }
     </span>
     <button class.primary={not @has_candidates} on.click={issue()}>
       "Give it a temporary number"

@@ -17,7 +17,8 @@ test "the missing list has every unfilled entry, with its number now and its lea
     == "212b 212d 212f 212i 212j 305 306 416 1911.8.2 1911.8.3 1923.5d 1930.4.3 1931.2"
   expect cells_in(tab, 3)[5] == "1904.2.5"
   expect cells_in(tab, 7) == [
-    "S-17", "S-02", "S-08", "S-13", "S-13", "S-27", "S-27", "S-21", "S-04, S-14", "", "", "", "",
+    "S-17", "S-02", "S-08", "S-13", "S-13", "S-27", "S-27", "S-21", "S-04, S-14", "S-04, S-14", "",
+    "", "",
   ]
 
   tab.click("S-21")

@@ -82,7 +82,7 @@ view Heading(tally: Tally) {
       }
       if shelves.is_empty() { "." } else { ", on {shelves.size.with_noun("shelf", "shelves")}." }
     </p>
-    for line in heading.unread_lines {
+    if heading.unread_lines.first() is some(line) {
       <p class="alert warning">
         "Line {line} of the register couldn't be read, and may list more parts. This set can't be complete until it's corrected."
       </p>

@@ -16,11 +16,16 @@ pub view SetsScreen(number: Str) {
     it => museum.survey.sets[it.set].number == number
   ) else museum.outcome.sets.first())
 
-  <header class="intro">
+  <header>
     <hgroup>
       <h1>"What the register lists, and where it is now"</h1>
       <p>"Ranges, parts and old numbers are followed to the shelves. Doubts are left to you."</p>
     </hgroup>
+    if museum.waiting > 0 {
+      <a class="button primary" href={address.of_screen(:identify)}>
+        "Identify {museum.waiting.with_noun("object", "objects")}"
+      </a>
+    }
   </header>
   <Totals/>
   if @chosen is some(tally) {
@@ -38,7 +43,6 @@ pub view SetsScreen(number: Str) {
 view Totals() {
   live complete = museum.outcome.sets.count(it => it.is_complete)
   live found = museum.outcome.matches.by_entry.size
-  live open = museum.outcome.standings.count(it => it.is_open())
   live numbered = museum.outcome.standings.count(it => it is :numbered(_))
 
   <dl class="totals">
@@ -50,7 +54,7 @@ view Totals() {
     </div>
     <div>
       <dt>"Objects to identify"</dt>
-      <dd>"{@open}" <small>" of {museum.survey.objects.size}"</small></dd>
+      <dd>"{museum.waiting}" <small>" of {museum.survey.objects.size}"</small></dd>
     </div>
     <div><dt>"Temporary numbers"</dt><dd>"{@numbered}"</dd></div>
   </dl>
