@@ -31,3 +31,9 @@ h1 { font-size: 1.85rem }
 /* A table's cell with a silhouette before its words. */
 .pictured { --silhouette-size: 1.9rem; display: flex; align-items: center; gap: 0.6rem }
 td.accession { font-size: 0.95em }
+td.accession::before { font-family: var(--font-sans) }
+
+/* On a tablet there's room in the bar for the screens' names, but not their icons too. */
+@media (48rem <= width < 60rem) {
+  .shell > header nav svg { display: none }
+}

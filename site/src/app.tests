@@ -1,4 +1,5 @@
 import test_tabs { css, open_tab }
+import ./helpers { cells_in, open_object, totals }
 
 with test_tabs
 
@@ -42,4 +43,53 @@ test "pointing at an object lights only its threads" {
   tab = open_tab("/")
   tab.hover(css(".shelf li", showing: "S-13"))
   expect tab.count(css(".threads .lit")) == 2
+}
+
+test "the whole example can be worked through" {
+  set_time_limit(2m)
+  tab = open_tab("/")
+  identities = [
+    ("S-02", "212d"), ("S-08", "212f"), ("S-13", "212j"), ("S-14", "1911.8.3"), ("S-17", "212b"),
+    ("S-21", "416"), ("S-27", "305"),
+  ]
+  for (name, number) in identities {
+    open_object(tab, name)
+    tab.click("Confirm {number}")
+  }
+
+  open_object(tab, "S-16")
+  tab.click("Rule out 1930.4.3")
+  tab.click("Numbers")
+  tab.click("Number 4 objects with no history")
+  tab.click("Issue")
+  expect totals(tab) == ["3 of 7", "31 of 36", "0 of 35", "4"]
+  expect tab.texts(css(".summary")) == ["9 of 10 parts found, on 4 shelves."]
+  tab.click("Missing")
+  expect cells_in(tab, 2) == ["212i", "306", "1923.5d", "1930.4.3", "1931.2"]
+}
+
+test "every screen fits a phone and a tablet" {
+  set_time_limit(2m)
+  tab = open_tab("/")
+  for width in [360, 800] {
+    tab.resize(width, 740)
+    for screen in Screen.all {
+      tab.click(screen.title)
+      expect not tab.overflows_horizontally(css("html"))
+    }
+  }
+}
+
+test "Back returns to the screen before, and an unknown one shows the sets" {
+  tab = open_tab("/?screen=cellar&set=none")
+  tab.click("Identify 12 objects")
+  expect tab.texts(css("h1")) == ["Identify"]
+  tab.back()
+  expect tab.texts(css(".summary")) == ["5 of 10 parts found, on 4 shelves."]
+}
+
+test "clicking and typing at random breaks nothing" {
+  set_time_limit(3m)
+  screen = each(Screen.sets, :identify, :lists)
+  open_tab("/?screen={screen.name}").run_random_steps(40)
 }

@@ -1,6 +1,6 @@
 .silhouette {
   --tint: #d9d0bf;
-  --edge: light-dark(#39342c, #14120f);
+  --edge: #39342c;
   flex: none;
   width: var(--silhouette-size, 2.75rem);
   height: auto;
@@ -24,7 +24,7 @@
 .lines { fill: none }
 
 @media (prefers-color-scheme: dark) {
-  .silhouette { --edge: color-mix(in oklab, var(--tint) 62%, black) }
+  .silhouette { --edge: color-mix(in oklab, var(--tint) 74%, black) }
 }
 
 [data-presence=possible] { --tint: var(--warning-soft); stroke: var(--warning) }

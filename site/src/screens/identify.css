@@ -26,6 +26,10 @@ h2 { margin: 0 0 0.35rem 0.6rem; color: var(--muted-foreground); font: 600 0.8re
 .queue a[aria-current] { border-color: var(--border); background: var(--card); box-shadow: var(--lift) }
 .queue a > :global(.tag) { max-width: 40% }
 
+@media screen and (width >= 62rem) {
+  .queue { max-height: max(44rem, 80dvh); overflow-y: auto }
+}
+
 @media (width < 62rem) {
   .identify { grid-template-columns: minmax(0, 1fr) }
   .queue { order: 0 }

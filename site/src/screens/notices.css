@@ -14,6 +14,7 @@
 }
 
 .notices .example { background: var(--paper) }
+.example button { border: 1px solid var(--input); background: var(--card) }
 .example span { flex: 1 1 14rem }
 
 @media print {

@@ -7,7 +7,7 @@ h2 .accession { margin-inline-start: 0.6rem; color: var(--muted-foreground); fon
 
 .sides {
   display: grid;
-  grid-template-columns: minmax(0, 1fr) 20% minmax(0, 1.15fr);
+  grid-template-columns: minmax(0, 1fr) 16% minmax(0, 1.1fr);
   align-items: start;
 }
 
@@ -76,8 +76,10 @@ footer { display: flex; flex-wrap: wrap; gap: 0.25rem 1.5rem; color: var(--muted
 
 @media (width < 40rem) {
   .diagram { padding: 1rem 0.6rem }
-  .sides { grid-template-columns: minmax(0, 1.1fr) 11% minmax(0, 1fr) }
-  .size, .shelf .words { display: none }
+  .sides { grid-template-columns: minmax(0, 1fr) 11% minmax(0, 1fr) }
+  .size, .now, .shelf .words { display: none }
+  .shelf { --silhouette-size: 1.8rem; font-size: 0.8rem }
+  .shelf a { gap: 0.2rem; padding-inline: 0.15rem }
   .register li { gap: 0.35rem; padding-inline-end: 0.2rem }
   .listed { min-width: 2.9rem; padding-inline: 0.25rem; font-size: 0.85rem }
   .script { font-size: 0.92rem }

@@ -99,7 +99,9 @@ view PartLine(part: Int, ...li) {
       <span class="script">{entry.description} <span class="size">{entry.size.written}</span></span>
       <small>
         {presence.word}
-        if not entry.later.is_empty() { " · now {entry.current_number().text}" }
+        if not entry.later.is_empty() {
+          <span class="now">" · now {entry.current_number().text}"</span>
+        }
       </small>
     </span>
   </li>

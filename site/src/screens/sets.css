@@ -43,6 +43,11 @@
 .name { font: 1.05rem/1.3 var(--font-heading); overflow-wrap: anywhere }
 .name small { margin-inline-start: 0.4rem; color: var(--muted-foreground) }
 
+/* A long list scrolls by itself, so that choosing a set doesn't lose the place. */
+@media screen and (width >= 62rem) {
+  .set-list ul { max-height: max(44rem, 80dvh); overflow-y: auto }
+}
+
 @media (width < 62rem) {
   .sets { grid-template-columns: minmax(0, 1fr) }
   .set-list { order: 0 }
