@@ -41,6 +41,12 @@ test "nor is it settled once the other entries are filled or ruled out" {
   expect settled(survey, ledger) == ["S2 42c automatic"]
 }
 
+test "nor while an unread line might be a second fit, though a whole label still is" {
+  shelves = "S1|A|?2a|Pot|Porcelain|H 18 cm\nS2|A|9|Key"
+  expect settled(surveyed("{cups}\n52a-|Jugs", shelves)) == ["S2 9 automatic"]
+  expect settled(surveyed(cups, shelves, "42b|52a-")) == ["S2 9 automatic"]
+}
+
 test "another number of the entry's is a fit, and can be a second one" {
   expect settled(surveyed(cups, "S1|A|1898.3a|Pot", "42|1898.3")) == ["S1 42a automatic"]
   expect settled(surveyed(cups, "S1|A|9|Key", "9|42b")) == []

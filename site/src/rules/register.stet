@@ -183,8 +183,9 @@ const set_words = "service set pair suite garniture collection group lot kit pie
 // to be found.
 fn names_a_set(candidate: Number, row: Row, next: read Row?) -> Bool {
   below = numbers_on(next else return false) catch _ { return false }
+  name = row.cell(:description).cut(',').0
   below[0].extends(candidate)
-    and words_of(row.cell(:description)).any(word => set_words.words().any(it => it == word))
+    and words_of(name).any(word => set_words.words().any(it => it == word))
 }
 
 // "Cruet: stand, bottle, stopper" names its parts, if there's a name for each.

@@ -29,6 +29,7 @@ test "a title names a set, but a teapot above its lid is an object" {
   expect sets("42|Tea service\n42.1|Teapot\n43|Fan\n42.2|Jug")
     == ["42 Tea service: 42.1 42.2", "43 Fan: 43"]
   expect sets("42|Teapot\n42a|Lid") == ["42 Teapot: 42 42a"]
+  expect read("42|Teapot, from a set\n42a|Lid").entries.size == 2
   expect sets("42|Tea service\n43|Fan")[0] == "42 Tea service: 42"
   expect read("42|Tea service\n42.1|Teapot").entries[0].wholes.map(it => it.text) == ["42"]
 }

@@ -16,6 +16,8 @@ pub type Survey {
   // For each object, the positions of the entries that its label fits.
   pub readonly fitting: List<List<Int>>,
   pub readonly problem_count: Int,
+  // Whether a line that couldn't be read may hide an entry, or another number for one.
+  pub readonly may_hide_fits: Bool,
 }
   claim @fitting.size == @objects.size
   claim every i, object in @objects { lists_every_fit(@fitting[i], object.label, @entries) }
@@ -37,6 +39,7 @@ pub fn Survey.new(lists: Lists) -> Survey {
   clashes = renumbering.apply(renumbered.changes, edit listed.entries)
   Survey {
     problem_count: (listed.problems + found.problems + renumbered.problems + clashes).size,
+    may_hide_fits: not listed.problems.is_empty() or not renumbered.problems.is_empty(),
     fitting: found.objects.map(object => positions_fitting(object.label, listed.entries)),
     entries: listed.entries,
     sets: listed.sets,

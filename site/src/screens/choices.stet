@@ -92,6 +92,10 @@ fn doubt_about(position: Int, entry: Int) -> Text {
     return "the material and the size aren't enough to be sure"
   }
 
+  if museum.survey.may_hide_fits and objects[position].label.is_damaged {
+    return "it might also fit a line that couldn't be read"
+  }
+
   for other, fitting in museum.survey.fitting {
     is_rival =
       other != position and fitting == [entry] and museum.outcome.standings[other].is_open()

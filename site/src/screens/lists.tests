@@ -1,5 +1,5 @@
 import test_tabs { css, open_tab }
-import ../helpers { cells_in, open_object, open_own, totals, write_list }
+import ../helpers { cells_in, open_object, open_own, standing, totals, write_list }
 
 with test_tabs
 
@@ -34,6 +34,11 @@ test "each list shows how it was read" {
 
 test "a line that can't be read is pointed out, and keeps its set from being complete" {
   tab = open_own("{cups}\n7f-c\tSaucers", shelves)
+  open_object(tab, "S2")
+  expect standing(tab)
+    == "Its label fits only 7b, but it might also fit a line that couldn't be read."
+  tab.click("Confirm 7b")
+  tab.click("Sets")
   expect tab.texts(css(".summary")) == ["2 of 2 parts found, on 2 shelves."]
   expect tab.has_text(css(".diagram .alert"), "Line 2 of the register couldn't be read")
   expect totals(tab)[0] == "0 of 1"
