@@ -55,6 +55,9 @@ pub fn weigh(object: Object, entry: Entry) -> Evidence {
   }
 }
 
+// Whether the label is damaged, or has only the number of the entry's set.
+pub fn Evidence.is_partial(self) -> Bool { @label == :near }
+
 // A whole label is believed unless something contradicts it. A partial one needs both the material
 // and the size behind it.
 pub fn Evidence.is_convincing(self) -> Bool {

@@ -46,8 +46,9 @@ pub fn settle(survey: Survey, ledger: Ledger) -> Matches {
     invariant are_justified(survey, ledger, matches)
 
     entry = only else continue
-    if rivals.get(entry) == 1
-        and evidence.weigh(survey.objects[object], survey.entries[entry]).is_convincing() {
+    weighed = evidence.weigh(survey.objects[object], survey.entries[entry])
+    may_fit_more = survey.may_hide_fits and weighed.is_partial()
+    if rivals.get(entry) == 1 and weighed.is_convincing() and not may_fit_more {
       matches.add(object, Match { entry, basis: :automatic })
     }
   }
@@ -60,7 +61,6 @@ pub fn settle(survey: Survey, ledger: Ledger) -> Matches {
 fn only_fit(survey: Survey, ledger: Ledger, object: Int) -> Int? {
   id = survey.objects[object].id
   [entry] = survey.fitting[object] else return none
-  if survey.may_hide_fits and survey.objects[object].label.is_damaged { return none }
   is_decided =
     ledger.identities.has(id) or ledger.is_ruled_out(id, survey.entries[entry].number.key)
   if is_decided { none } else { entry }
@@ -83,7 +83,7 @@ pub spec fn is_justified(survey: Survey, ledger: Ledger, position: Int, found: M
       }
 
       is_only_fit
-        and not (survey.may_hide_fits and object.label.is_damaged)
+        and not (survey.may_hide_fits and evidence.weigh(object, entry).is_partial())
         and evidence.weigh(object, entry).is_convincing()
         and not ledger.identities.has(object.id)
         and not ledger.is_ruled_out(object.id, entry.number.key)

@@ -45,6 +45,11 @@ test "nor while an unread line might be a second fit, though a whole label still
   shelves = "S1|A|?2a|Pot|Porcelain|H 18 cm\nS2|A|9|Key"
   expect settled(surveyed("{cups}\n52a-|Jugs", shelves)) == ["S2 9 automatic"]
   expect settled(surveyed(cups, shelves, "42b|52a-")) == ["S2 9 automatic"]
+  expect settled(surveyed("7a|Jug|China|2 in\n7b-|Jugs", "S1|A|7|Jug|China|2 in")) == []
+}
+
+test "a partial label is still a rival while it waits for an unread line" {
+  expect settled(surveyed("{cups}\n52a-|Jugs", "S1|A|?2a|Pot\nS2|A|42a|Pot")) == []
 }
 
 test "another number of the entry's is a fit, and can be a second one" {

@@ -92,7 +92,7 @@ fn doubt_about(position: Int, entry: Int) -> Text {
     return "the material and the size aren't enough to be sure"
   }
 
-  if museum.survey.may_hide_fits and objects[position].label.is_damaged {
+  if museum.survey.may_hide_fits and only.evidence.is_partial() {
     return "it might also fit a line that couldn't be read"
   }
 
