@@ -7,8 +7,8 @@ import ./address { Screen }
 import ./museum
 import ./screens/identify { IdentifyScreen }
 import ./screens/lists { ListsScreen }
-import ./screens/notices { NothingToMatch, Notices }
 import ./screens/missing { MissingScreen }
+import ./screens/notices { NothingToMatch, Notices }
 import ./screens/numbers { NumbersScreen }
 import ./screens/sets { SetsScreen }
 import ./screens/shelves { ShelvesScreen }

@@ -8,6 +8,7 @@ test "the first screen has the example's totals and sets" {
   expect tab.texts(css(".totals dd")) == ["2 of 7", "23 of 36", "12 of 35", "0"]
   expect tab.texts(css(".set .badge"))
     == ["5 of 10", "Complete", "4 of 6", "1 of 3", "5 of 6", "Complete", "2 of 3"]
+  expect tab.texts(css("nav .badge")) == ["12"]
   expect tab.count(css(".set [data-presence=found]")) == 22
   expect tab.count(css(".set [aria-label='212b Teapot lid, possibly found']")) == 1
   expect tab.count(css(".set [aria-label='1923.5d Knight, missing']")) == 1
@@ -25,8 +26,10 @@ test "each thread runs from a part's line to its object's row" {
   tab = open_tab("/")
   expect tab.texts(css(".summary")) == ["5 of 10 parts found, on 4 shelves."]
   expect tab.count(css(".threads .found")) == 5 and tab.count(css(".threads path")) == 10
+  expect tab.texts(css(".shelf .found small")) == ["S-01", "S-06", "S-07", "S-12", "S-18"]
 
   tab.click(css(".set", showing: "Candlesticks"))
+  expect tab.count(css(".threads .found")) == 2
   expect tab.texts(css(".summary")) == ["Complete. All 2 parts found, on 2 shelves."]
   expect tab.texts(css(".register small")) == ["found · now 1901.6a", "found · now 1901.6b"]
   expect tab.texts(css(".diagram h4")) == ["Bay 2, middle", "Attic, crate 7"]

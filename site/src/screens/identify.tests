@@ -12,6 +12,8 @@ test "a label that fits several entries waits, with its evidence, until it's con
   expect tab.texts(css(".comparison dt")) == ["Label could fit", "Material agrees", "Size agrees"]
   expect tab.texts(css(".comparison dd"))
     == ["1898.14d, by a renumbering", "China", "H 3½ in (8.9 cm)"]
+  expect tab.texts(css(".comparison small"))
+    == ["Part of Tea service, Coalport · Became 1898.14d (1952 catalogue) · Line 6"]
   expect tab.texts(css(".comparison ins")) == ["d"]
 
   tab.click("Confirm 212d")

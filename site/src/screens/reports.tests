@@ -57,6 +57,7 @@ test "the strays are numbered together, and a retired number stays in the book w
   tab.click("Numbers")
   expect cells_in(tab, 6) == ["In use", "Retired", "In use"]
   expect tab.texts(css(".tags strong")) == ["T.7", "T.9"]
+  expect tab.texts(css(".tags small")) == ["S-20 · Attic, crate 7", "S-35 · Drawer 12"]
   expect tab.is_visible("For objects with no known history. The next will be T.10.")
   expect tab.is_visible("Number 1 object with no history")
 }
