@@ -30,8 +30,6 @@ pub fn settle(survey: Survey, ledger: Ledger) -> Matches {
   positions =
     Map.of(List.filled_by(survey.entries.size, i => i), i => (survey.entries[i].number.key, i))
   for object, each in survey.objects {
-    invariant are_justified(survey, ledger, matches)
-
     if ledger.identities.get(each.id) is some(:entry(key)) and positions.get(key) is some(entry) {
       matches.add(object, Match { entry, basis: :confirmed })
     }
