@@ -56,3 +56,63 @@ test "a confirmation whose object has gone is set aside" {
   ledger.confirm("gone", "9")
   expect Outcome(survey, ledger).set_aside(ledger) == 1
 }
+
+// Each object is a line of an inventory from its label on, as in "212|Teapot|Porcelain".
+fn surveyed(register: Str, objects: [Text], renumberings: Str = "") -> Survey {
+  inventory = List.filled_by(objects.size, i => "S{i}|A|{objects[i]}").join("\n")
+  Survey(Lists { register, inventory, renumberings })
+}
+
+fn porcelain(labels: [Str]) -> List<Text> { labels.map(label => "{label}|Thing|Porcelain") }
+
+// Where each object stands, as in "is 212.4", "waits for 212.1 212.2" or "no history".
+fn standings(survey: Survey, ledger: Ledger = Ledger()) -> List<Text> {
+  outcome = Outcome(survey, ledger)
+  List.filled_by(survey.objects.size, object => {
+    match outcome.standings[object] {
+      :matched(found) => "is {survey.entries[found.entry].number.text}"
+      :numbered(serial) => "is T.{serial}"
+      :doubtful => "waits for {ranked(survey, survey.objects[object].name, ledger: ledger)}"
+      :no_history => "no history"
+    }
+  })
+}
+
+fn fit_counts(survey: Survey) -> List<Int> { survey.fitting.map(entries => entries.size) }
+
+const tea_service = "Number | Description | Qty | Material\n212 | Tea service | 4 | China"
+const waits_for_tea = "waits for 212.1 212.2 212.3 212.4"
+
+test "a number with a count beside it fits each of its pieces" {
+  survey = surveyed(tea_service, porcelain(["212", "212", "2?2", "212/4"]))
+  expect fit_counts(survey) == [4, 4, 4, 1]
+  expect standings(survey) == [waits_for_tea, waits_for_tea, waits_for_tea, "is 212.4"]
+  expect Outcome(survey, Ledger()).sets.map(it => (it.found, it.parts.size)) == [(1, 4)]
+}
+
+test "counted pieces follow their set's renumbering" {
+  survey = surveyed(tea_service, porcelain(["1898.14.4", "1898.14"]), "212 | 1898.14")
+  expect fit_counts(survey) == [1, 4] and standings(survey) == ["is 212.4", waits_for_tea]
+  expect survey.entries[3].current_number().text == "1898.14.4"
+}
+
+test "a piece that's described again keeps its set's number, and a count can make a year one" {
+  register = "{tea_service}\n212.1 | Teapot | | China\n1911 | Cups | 2 | China"
+  survey = surveyed(register, porcelain(["212", "1911"]))
+  expect fit_counts(survey) == [4, 2] and survey.entries[0].description == "Teapot"
+  expect standings(survey) == [waits_for_tea, "waits for 1911.1 1911.2"]
+}
+
+test "a label that could be a set's number isn't settled as another entry" {
+  register = "212/1-4 | Teacups | China | H 2 in\n272 | Cup | China | H 2 in"
+  survey = surveyed(register, ["2?2|Cup|Porcelain|H 5.1 cm"])
+  expect fit_counts(survey) == [5] and standings(survey) == ["{waits_for_tea} 272"]
+  expect Outcome(survey, Ledger()).missing.size == 5
+}
+
+test "a line's pieces are numbered under their set's number, unless that's a year" {
+  register = "C.31.1-2 | Candlesticks | Brass\n1911.1-3 | Spoons | Silver"
+  survey = surveyed(register, porcelain(["C.31", "1911", "1911.99"]))
+  expect fit_counts(survey) == [2, 0, 0]
+  expect standings(survey) == ["waits for C.31.1 C.31.2", "no history", "no history"]
+}
