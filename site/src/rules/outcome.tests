@@ -116,3 +116,64 @@ test "a line's pieces are numbered under their set's number, unless that's a yea
   expect fit_counts(survey) == [2, 0, 0]
   expect standings(survey) == ["waits for C.31.1 C.31.2", "no history", "no history"]
 }
+
+// Ways to write the set numbered #, under the headings Number, Description and Qty, each with what
+// its pieces add to that number.
+const ways_to_list: List<(Text, Text)> = [
+  ("#a-c|Cups", "a b c"),
+  ("#|Cups|a-b", "a b"),
+  ("#|Cups|2", ".1 .2"),
+  ("#|Cups|2-3", ".2 .3"),
+  ("#a|Cups|2", "a.1 a.2"),
+  ("#/1-3|Cups", ".1 .2 .3"),
+  ("#.1-2|Cups|2", ".1 .2"),
+  ("#.1, 3|Cups", ".1 .3"),
+  ("#.1, #a|Cups", ".1 a"),
+  ("#.1-2a-b|Cups", ".1a .1b .2a .2b"),
+  ("#|Tea service\n#.1|Teapot\n#.2|Jug", ".1 .2"),
+  ("#|Cups|3\n#.1|Teapot\n#.2-3|Jugs", ".1 .2 .3"),
+  ("#/1-2|Cups\n#.2a|Lid", ".1 .2 .2a"),
+  ("#.2a|Lid\n#/1-2|Cups", ".2a .1 .2"),
+]
+
+// Renumberings of the set #, each with another number that they give it.
+const ways_to_renumber: List<(Text, Text)> = [
+  ("", "#"),
+  ("#|1898.14", "1898.14"),
+  ("D.9|77\n#|D.9", "77"),
+  ("640|#", "640"),
+]
+
+test "however a set is written, each number that it has had leads to all of its pieces" {
+  listed = each("212", "C.31", "052", "1699", "2101", "1923.7")
+  for (lines, endings) in ways_to_list {
+    for (changes, other) in ways_to_renumber {
+      register = "Number|Description|Qty\n{lines}".replace("#", listed)
+      known_as = other.replace("#", listed)
+      pieces = endings.words().list()
+      labels = [known_as, "?{known_as[1..]}"] + pieces.map(ending => "{known_as}{ending}")
+      survey = surveyed(register, labels, changes.replace("#", listed))
+      expect survey.problem_count == 0 and survey.entries.size == pieces.size
+
+      expect fit_counts(survey)[..2] == [pieces.size, pieces.size]
+      expect Outcome(survey, Ledger()).standings[..2] == [:doubtful, :doubtful]
+      for piece in 0..pieces.size { expect survey.fitting[2 + piece].has(piece) }
+    }
+  }
+}
+
+test "a year, a bare prefix, or a number that only one piece is under, is no set's number" {
+  (lines, label) = each(
+    ("1700.1-3|Cups", "1700"),
+    ("2100.1-3|Cups|3", "2100"),
+    ("1911|Cups|1-3", "1911"),
+    ("1911.A.1-3|Cups", "1911"),
+    ("T.1-6|Cups", "[ST]"),
+    ("52.1a-b|Cups", "52"),
+    ("52.1, 53.1-2|Cups", "52"),
+    ("52.1|Cup\n52.2|Jug", "52"),
+  )
+  survey = surveyed("Number|Description|Qty\n{lines}", [label])
+  expect survey.problem_count == 0 and survey.objects[0].label.has_number()
+  expect standings(survey) == ["no history"]
+}
