@@ -50,6 +50,13 @@ no lock on its storage, so two tabs that issued within a few milliseconds of eac
 - **Sets** are a number's lettered parts, the numbers that share their first two groups of digits,
   or a range on one line. A line such as "212 Tea service", with its parts below it, is a title and
   not an object. That takes a word such as service, set or pair.
+- **A set's number** is also one with a count of two or more beside it, in a Qty column, or one under
+  which a line numbers several pieces, as 212 is in 212/1-4 or "212.1, 3", and C.31 in C.31.1-2.
+  Without a count, a bare year from 1700 to 2100 (1911.1-3) isn't one, and nor is a prefix with no
+  digit (T.1-6). The lists can't tell whether 52.1-3 means the year 1952, so 52 is taken as a set's
+  number. A label that could be a set's number fits every piece, and the pieces follow its
+  renumberings, even if another line describes one of them. This adds nothing to a set, so a 212.5
+  on a line of its own stands alone.
 - **An unread line** keeps the set that it starts to name, and those on either side of it, from being
   complete until it's corrected.
 - **A decision** belongs to an item code and its description, or to the whole line if there's no

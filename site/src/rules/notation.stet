@@ -108,7 +108,7 @@ fn range(from: [Text], to: [Text]) -> List<List<Text>> {
   var last = last_digits.to_int() else fail Unclear.not_a_number
   if last < first and last_digits.size < first_digits.size {
     // "412-18" ends at 418, but "1923-45" is how some museums write 1923.45.
-    if stem.is_empty() and 1700 <= first <= 2100 { fail Unclear.year_or_range }
+    if stem.is_empty() and number.is_year(first) { fail Unclear.year_or_range }
     borrowed = first_digits[..first_digits.size - last_digits.size]
     last = "{borrowed}{last_digits}".to_int() else fail Unclear.not_a_number
   }

@@ -42,6 +42,28 @@ pub fn Number.extends(self, other: Number) -> Bool {
     and every i in 0..size { unpadded(@segments[i]) == unpadded(other.segments[i]) }
 }
 
+// The numbers under which one line lists several pieces, such as 212 in 212/1-4. A bare year isn't
+// one, and nor is a prefix with no digit.
+pub fn sets_among(pieces: [Number]) -> List<Number> {
+  var sets = List<Number>(), first_parts = Map<Text, Text>()
+  if pieces.size < 2 { return sets }
+  for piece in pieces {
+    for size in 1..piece.segments.size {
+      (whole, part) = (Number(piece.segments[..size]), unpadded(piece.segments[size]))
+      if first_parts.get_or_insert(whole.key, part) == part { continue }
+      for each in [whole] + whole.wholes() { add_new(edit sets, each) }
+    }
+  }
+
+  sets.filter(it => it.segments.any(is_digits) and not is_year(it.key.to_int()))
+}
+
+pub fn add_new(edit numbers: List<Number>, added: Number) {
+  if not numbers.any(it => it.key == added.key) { numbers.push(added) }
+}
+
+pub fn is_year(value: Int?) -> Bool { value is some(1700..=2100) }
+
 pub fn is_digits(segment: Text) -> Bool { segment.get(0) is some(first) and first.is_digit() }
 
 // Parts run from a to z, and then from aa to zz.

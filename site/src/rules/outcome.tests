@@ -106,7 +106,8 @@ test "a piece that's described again keeps its set's number, and a count can mak
 test "a label that could be a set's number isn't settled as another entry" {
   register = "212/1-4 | Teacups | China | H 2 in\n272 | Cup | China | H 2 in"
   survey = surveyed(register, ["2?2|Cup|Porcelain|H 5.1 cm"])
-  expect fit_counts(survey) == [5] and standings(survey) == ["{waits_for_tea} 272"]
+  expect fit_counts(survey) == [5]
+    and standings(survey) == ["waits for 272 212.1 212.2 212.3 212.4"]
   expect Outcome(survey, Ledger()).missing.size == 5
 }
 
@@ -128,7 +129,7 @@ const ways_to_list: List<(Text, Text)> = [
   ("#/1-3|Cups", ".1 .2 .3"),
   ("#.1-2|Cups|2", ".1 .2"),
   ("#.1, 3|Cups", ".1 .3"),
-  ("#.1, #a|Cups", ".1 a"),
+  ("#a, #.1|Cups", "a .1"),
   ("#.1-2a-b|Cups", ".1a .1b .2a .2b"),
   ("#|Tea service\n#.1|Teapot\n#.2|Jug", ".1 .2"),
   ("#|Cups|3\n#.1|Teapot\n#.2-3|Jugs", ".1 .2 .3"),

@@ -2,7 +2,7 @@
 import ./material { Material }
 import ./measurements { Measurements }
 import ./notation
-import ./number { Number }
+import ./number { Number, add_new }
 import ./sheet { Layout, Problem, Row }
 import ./words { words_of }
 
@@ -61,6 +61,7 @@ pub fn read(text: Str) -> Register {
   }
 
   for row in unread { reader.hold_sets_near(row) }
+  reader.give_set_numbers()
 
   Register { ..reader.register, unused_headings: pasted.unused_headings }
 }
@@ -77,6 +78,8 @@ data Reader {
   sets_by_line: List<(Int, Int)> = [],
   // The numbers that name a set without being an object themselves.
   titles: List<Number> = [],
+  // The numbers of the sets that each root has been listed under.
+  set_numbers: Map<Text, List<Number>> = Map(),
 }
 
 fn Reader.add_row(edit self, row: Row, next: read Row?) fails Unreadable {
@@ -89,18 +92,18 @@ fn Reader.add_row(edit self, row: Row, next: read Row?) fails Unreadable {
     }
   }
 
-  title = copy @titles.first_where(it => numbers[0].extends(it))
-  sets = @sets_for(numbers, title else numbers[0], row)
+  titles = @titles.filter(it => numbers[0].extends(it))
+  sets = @sets_for(numbers, titles.first() else numbers[0], row)
   @sets_by_line.push((row.line, sets[0]))
   if numbers.size == 1 and names_a_set(numbers[0], row, next) { return @titles.push(numbers[0]) }
 
+  set_numbers = set_numbers_on(row, numbers) + titles
   descriptions = descriptions_on(row, numbers.size)
   for i, each in numbers {
-    var wholes = each.wholes()
-    if title is some(whole) and each.extends(whole) and not wholes.has(whole) { wholes.push(whole) }
+    @set_numbers.get_or_insert(each.root().key, []) += set_numbers.filter(it => each.extends(it))
     entry = Entry {
       number: each,
-      wholes,
+      wholes: each.wholes(),
       set: sets[i],
       line: row.line,
       description: descriptions[i],
@@ -120,6 +123,16 @@ fn Reader.put(edit self, take entry: Entry, line_size: Int) {
     earlier = entry
   } else {
     @register.entries.push(entry)
+  }
+}
+
+// This waits for the last line, since a piece may be described again, or have a part of its own
+// listed, anywhere in the register.
+fn Reader.give_set_numbers(edit self) {
+  for edit entry in @register.entries {
+    for whole in @set_numbers[entry.number.root().key] {
+      if entry.number.extends(whole) { add_new(edit entry.wholes, whole) }
+    }
   }
 }
 
@@ -171,6 +184,13 @@ fn numbers_on(row: Row) -> List<Number> fails Unreadable {
   }
 
   expand(if parts.to_int() is none { "{written} {parts}" } else { "{written} 1-{parts}" })
+}
+
+// A count shows that the number beside it is a set's, even if it looks like a year.
+fn set_numbers_on(row: Row, numbers: [Number]) -> List<Number> fails Unreadable {
+  has_count = row.cell(:parts).to_int() is some(count) and count >= 2
+  if has_count and expand(row.cell(:number)) is [counted] { return [counted] + counted.wholes() }
+  number.sets_among(numbers)
 }
 
 fn expand(written: Str) -> List<Number> fails Unreadable {

@@ -34,6 +34,11 @@ test "a title names a set, but a teapot above its lid is an object" {
   expect read("42|Tea service\n42.1|Teapot").entries[0].wholes.map(it => it.text) == ["42"]
 }
 
+test "a piece under two titles has the numbers of both" {
+  entry = read("42|Tea service\n42a|Pair of jugs\n42a.1|Jug").entries[0]
+  expect entry.wholes.map(it => it.text) == ["42", "42a"]
+}
+
 test "a narrower line describes some of a range, and the rest stay listed" {
   expect described("42a-c|Tea service|China\n42b|Jug")
     == ["42a Tea service China", "42b Jug China", "42c Tea service China"]

@@ -1,6 +1,6 @@
 // Past renumberings, which give an entry other numbers that its label might have.
 import ./notation
-import ./number { Number }
+import ./number { Number, add_new }
 import ./register { Entry, Step }
 import ./sheet { Layout, Problem, Row }
 
@@ -92,10 +92,6 @@ pub fn apply(changes: [Change], edit entries: List<Entry>) -> List<Problem> {
   }
 
   clashes
-}
-
-fn add_new(edit numbers: List<Number>, added: Number) {
-  if not numbers.any(it => it.key == added.key) { numbers.push(added) }
 }
 
 // A change, read in one direction. It's filed under the key of the number that it starts from.

@@ -18,6 +18,7 @@ fn shorthand(kind: Kind) -> List<(Text, Text)> {
     :register => [
       ("212a-f", "Six lettered parts"),
       ("301-306", "A range, which is one set"),
+      ("212/1-4", "Four numbered pieces of the set 212"),
       ("1923.7.1-6a-b", "Six pieces, each in two parts"),
       ("212a, c, e-g", "Only those parts"),
       ("Pair: jug, bowl", "A name for each part"),
@@ -43,6 +44,10 @@ pub view Guide(kind: Kind) {
     <p>
       if kind == :renumberings { "This list is optional. " }
       "The columns are " <strong>{columns(kind)}</strong> ", in that order or under headings. "
+      if kind == :register {
+        "With headings, you can add a " <strong>"Qty"</strong> " column, where a 4 beside 212 "
+        "lists 212.1 to 212.4 as the set 212. "
+      }
       "Separate them with tabs, bars, commas or semicolons."
     </p>
     <dl>

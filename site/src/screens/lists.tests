@@ -119,3 +119,14 @@ test "a register of single objects says that it has no sets" {
   expect totals(tab) == ["0 of 0", "1 of 1", "0 of 1", "0"]
   expect tab.has_text(css(".empty"), "The register has no sets")
 }
+
+test "the help gives the Qty column, and a counted set knows its number" {
+  tab = open_own("Number|Description|Qty\n212|Tea service|4", "S1|Top|212|Teapot\nS2|Top|212/4|Cup")
+  expect tab.texts(css(".summary")) == ["1 of 4 parts found, on 1 shelf."]
+  open_object(tab, "S1")
+  expect tab.texts(css(".queue h2")) == ["Might be in the register (1)"]
+  expect standing(tab) == "Its label fits 4 entries, so only you can say which it is."
+  expect tab.texts(css(".comparison dd"))[0] == "212, the whole set's number"
+  tab.click("Lists")
+  expect tab.has_text(css("aside[aria-label='How to write this list']"), "add a Qty column")
+}
