@@ -178,3 +178,15 @@ test "a year, a bare prefix, or a number that only one piece is under, is no set
   expect survey.problem_count == 0 and survey.objects[0].label.has_number()
   expect standings(survey) == ["no history"]
 }
+
+test "a set that's renumbered piece by piece has the number that they're put under" {
+  lines = each("301-303", "212a-c", "212/1-3", "1923.7.1-3")
+  changes = each("#|C.31.1-3", "C.31.1-3|#", "#|1904.2.1-3\n1904.2|C.31")
+  survey = surveyed("{lines}|Spoons", ["C.31"], changes.replace("#", lines))
+  expect fit_counts(survey) == [3] and Outcome(survey, Ledger()).standings == [:doubtful]
+}
+
+test "a renumbered range doesn't make a set of separate entries, nor a set's number of a year" {
+  expect standings(surveyed("301|Fan\n302|Key", ["52"], "301-302|52.1-2")) == ["no history"]
+  expect standings(surveyed("301-302|Keys", ["1952"], "301-302|1952.1-2")) == ["no history"]
+}
