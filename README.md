@@ -56,7 +56,9 @@ no lock on its storage, so two tabs that issued within a few milliseconds of eac
   digit (T.1-6). The lists can't tell whether 52.1-3 means the year 1952, so 52 is taken as a set's
   number. A label that could be a set's number fits every piece, and the pieces follow its
   renumberings, even if another line describes one of them. This adds nothing to a set, so a 212.5
-  on a line of its own stands alone.
+  on a line of its own stands alone. If one renumbering puts a set's pieces under a number, as
+  301-303 → C.31.1-3 does, a label fits them all if it has C.31, or a number that C.31 has had.
+  Their own numbers then change again only by a line that names them.
 - **An unread line** keeps the set that it starts to name, and those on either side of it, from being
   complete until it's corrected.
 - **A decision** belongs to an item code and its description, or to the whole line if there's no

@@ -181,7 +181,7 @@ test "a year, a bare prefix, or a number that only one piece is under, is no set
 
 test "a set that's renumbered piece by piece has the number that they're put under" {
   lines = each("301-303", "212a-c", "212/1-3", "1923.7.1-3")
-  changes = each("#|C.31.1-3", "C.31.1-3|#", "#|1904.2.1-3\n1904.2|C.31")
+  changes = each("#|C.31.1-3", "C.31.1-3|#", "#|1904.2.1-3\n1904.2|C.31", "#|8.1-3\n8|C.31")
   survey = surveyed("{lines}|Spoons", ["C.31"], changes.replace("#", lines))
   expect fit_counts(survey) == [3] and Outcome(survey, Ledger()).standings == [:doubtful]
 }

@@ -68,8 +68,8 @@ fn expand(written: Str) -> List<Number> fails Unreadable {
 pub fn apply(changes: [Change], edit entries: List<Entry>) -> List<Problem> {
   (forward, backward) = (links(changes, is_forward: true), links(changes, is_forward: false))
   var owners = Map.of(entries, entry => (entry.number.key, entry.number.text))
-  var clashes = List<Problem>()
-  for edit entry in entries {
+  var clashes = List<Problem>(), moved_by_set_and_line = Map<(Int, Int), List<Moved>>()
+  for position, edit entry in entries {
     for whole in entry.wholes.reversed() {
       for move in reach(whole, entry.wholes, forward) + reach(whole, entry.wholes, backward) {
         add_new(edit entry.wholes, move.number)
@@ -82,6 +82,8 @@ pub fn apply(changes: [Change], edit entries: List<Entry>) -> List<Problem> {
       if move.number.key == entry.number.key { continue }
       add_new(edit entry.aliases, move.number)
       for whole in move.number.wholes() { add_new(edit entry.wholes, whole) }
+      moved = Moved { entry: position, number: move.number }
+      moved_by_set_and_line.get_or_insert((entry.set, move.link.line), []).push(moved)
 
       owner = owners.get_or_insert(move.number.key, entry.number.text)
       if owner != entry.number.text and not clashes.any(it => it.line == move.link.line) {
@@ -91,8 +93,22 @@ pub fn apply(changes: [Change], edit entries: List<Entry>) -> List<Problem> {
     }
   }
 
+  // After 301-303 → C.31.1-3, the set has the number C.31, and any other that C.31 has had.
+  for _, pieces in moved_by_set_and_line {
+    for whole in number.sets_among(pieces.map(it => it.number)) {
+      others = (reach(whole, [], forward) + reach(whole, [], backward)).map(it => it.number)
+      for piece in pieces {
+        edit wholes = entries[piece.entry].wholes
+        if not piece.number.extends(whole) or wholes.any(it => it.key == whole.key) { continue }
+        for each in [whole] + others { add_new(edit wholes, each) }
+      }
+    }
+  }
+
   clashes
 }
+
+data Moved { entry: Int, number: Number }
 
 // A change, read in one direction. It's filed under the key of the number that it starts from.
 data Link { id: Int, line: Int, to: Number, note: Text }
