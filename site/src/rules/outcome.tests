@@ -190,3 +190,28 @@ test "a renumbered range doesn't make a set of separate entries, nor a set's num
   expect standings(surveyed("301|Fan\n302|Key", ["52"], "301-302|52.1-2")) == ["no history"]
   expect standings(surveyed("301-302|Keys", ["1952"], "301-302|1952.1-2")) == ["no history"]
 }
+
+test "a label with a part that the register doesn't list waits for the rest of its number" {
+  survey = surveyed("212 | Tea service | China", ["212a|Teapot|Porcelain", "212/2|Jug|Porcelain"])
+  var ledger = Ledger()
+  expect standings(survey) == ["waits for 212", "waits for 212"]
+  expect Outcome(survey, ledger).missing == [0]
+  ledger.confirm(survey.objects[0].id, "212")
+  expect standings(survey, ledger: ledger) == ["is 212", "waits for 212"]
+  ledger.rule_out(survey.objects[1].id, "212")
+  expect standings(survey, ledger: ledger) == ["is 212", "no history"]
+}
+
+test "one part too many has all of its set as candidates, even a piece that's found" {
+  (cup, jug) = ("212a|Cup|Porcelain|H 5.1 cm", "212e|Jug|Porcelain|H 5.1 cm")
+  survey = surveyed("212a-d | Teacups | China | H 2 in", [cup, jug])
+  expect standings(survey) == ["is 212a", "waits for 212b 212c 212d 212a"]
+}
+
+test "an unlisted part is never matched, and doesn't stop another object from being matched" {
+  register = "415 | Teapot | China | H 6 in"
+  (teapot, lid) = ("415|Teapot|Porcelain|H 15.2 cm", "415a|Lid|Porcelain|H 15.2 cm")
+  expect standings(surveyed(register, [teapot, lid])) == ["is 415", "waits for 415"]
+  alone = surveyed(register, [lid])
+  expect standings(alone) == ["waits for 415"] and Outcome(alone, Ledger()).missing == [0]
+}

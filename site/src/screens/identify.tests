@@ -1,5 +1,5 @@
 import test_tabs { css, open_tab }
-import ../helpers { open_object, standing, totals }
+import ../helpers { open_object, open_own, standing, totals }
 
 with test_tabs
 
@@ -109,4 +109,26 @@ test "any entry can be looked up, compared and confirmed" {
     == ["Label not compared", "Material differs", "Size differs"]
   tab.click("Confirm 1931.2")
   expect standing(tab) == "You confirmed that this is 1931.2."
+}
+
+test "the desk says when the register has a label's number but not its part" {
+  shelves = "S1|Top|212a|Teapot|Porcelain\nS2|Top|212/2|Jug|Porcelain"
+  tab = open_own("212 | Tea service | China", shelves)
+  expect totals(tab)[1] == "0 of 1"
+  open_object(tab, "S1")
+  expect tab.texts(css(".queue h2")) == ["Might be in the register (2)"]
+  expect standing(tab) == "The register has the number 212, but not this part."
+  expect tab.texts(css(".comparison h4")) == ["212 Tea service"]
+  expect tab.texts(css(".comparison dt"))[0] == "Label could fit"
+  expect tab.texts(css(".comparison dd"))[0] == "212, but this part isn't listed"
+
+  tab.click("Confirm 212")
+  expect standing(tab) == "You confirmed that this is 212."
+  expect tab.texts(css(".comparison dt"))[0] == "Label could fit"
+
+  open_object(tab, "S2")
+  expect tab.texts(css(".queue h2")) == ["Might be in the register (1)"]
+  expect tab.is_visible("Filled by S1")
+  tab.click("Rule out 212")
+  expect tab.texts(css(".queue h2")) == ["No known history (1)"]
 }
