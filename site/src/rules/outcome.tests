@@ -215,3 +215,40 @@ test "an unlisted part is never matched, and doesn't stop another object from be
   alone = surveyed(register, [lid])
   expect standings(alone) == ["waits for 415"] and Outcome(alone, Ledger()).missing == [0]
 }
+
+// Each mark may be lost, in doubt, or in a stretch that's torn away.
+fn damaged(label: Str, harm: [u8]) -> Text {
+  var remains = ""
+  for i, byte in label.bytes {
+    remains.add(match harm[i] % 8 {
+      1 if byte != '.' => "?"
+      2 => "*"
+      3 if byte != '.' => "[{Char(byte)}8]"
+      else => "{Char(byte)}"
+    })
+  }
+
+  remains
+}
+
+test "whatever is left of a set's number, or of a part of it, has a history until it's ruled out" (
+  picks: [u8; 4],
+  harm: [u8; 12],
+) {
+  listed = ["212", "C.31", "052", "1923.7"][picks[0] % 4]
+  ways = ["#|Tea service"] + ways_to_list.map(it => it.0)
+  (changes, other) = ways_to_renumber[Int(picks[1]) % ways_to_renumber.size]
+  ending = ["k", "", "a", "zz", ".k", ".1", ".9", ".140"][picks[2] % 8]
+  survey = surveyed(
+    "Number|Description|Qty\n{ways[Int(picks[3]) % ways.size]}".replace("#", listed),
+    [damaged(other.replace("#", listed) + ending, harm)],
+    changes.replace("#", listed),
+  )
+  object = survey.objects[0]
+  if not object.label.has_number() { return }
+
+  var ledger = Ledger()
+  expect Outcome(survey, ledger).standings != [:no_history]
+  for entry in survey.entries { ledger.rule_out(object.id, entry.number.key) }
+  expect Outcome(survey, ledger).standings == [:no_history]
+}
