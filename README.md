@@ -59,6 +59,12 @@ no lock on its storage, so two tabs that issued within a few milliseconds of eac
   on a line of its own stands alone. If one renumbering puts a set's pieces under a number, as
   301-303 → C.31.1-3 does, a label fits them all if it has C.31, or a number that C.31 has had.
   Their own numbers then change again only by a line that names them.
+- **A part that the register doesn't list.** If a label fits no entry, and ends in a part letter or a
+  further group of digits, that one ending is taken off, so 212a and 212/2 lead to 212, though 212/2a
+  doesn't. Every entry that the rest fits is a candidate, filled or not, until it's ruled out. The
+  object waits under "Might be in the register". It's never matched automatically, and doesn't stop
+  another from being matched. A damaged label is cut wherever an ending could begin, so 212? leads to
+  212, and …c to every entry.
 - **An unread line** keeps the set that it starts to name, and those on either side of it, from being
   complete until it's corrected.
 - **A decision** belongs to an item code and its description, or to the whole line if there's no

@@ -16,9 +16,15 @@ pub data Candidate {
 
 pub fn candidate(survey: Survey, matches: Matches, object: Int, entry: Int) -> Candidate {
   holder = matches.by_entry.get(entry)
+  (found, listed) = (survey.objects[object], survey.entries[entry])
+  is_part = survey.part_of[object].has(entry)
   Candidate {
     entry,
-    evidence: evidence.weigh(survey.objects[object], survey.entries[entry]),
+    evidence: if is_part {
+      evidence.weigh_as_part(found, listed)
+    } else {
+      evidence.weigh(found, listed)
+    },
     holder: if holder == object { none } else { holder },
   }
 }
@@ -29,11 +35,11 @@ pub fn Candidate.is_plausible(self) -> Bool {
   @holder is none and @evidence.material != :differs and @evidence.size != :differs
 }
 
-// Every entry that the label fits, and every missing one that the object looks like, apart from
-// those that are ruled out. The likeliest comes first.
+// Every entry that the label fits or could be a part of, and every missing one that the object
+// looks like, apart from those that are ruled out. The likeliest comes first.
 pub fn ranked(survey: Survey, ledger: Ledger, matches: Matches, object: Int) -> List<Candidate> {
   found = survey.objects[object]
-  var entries = copy survey.fitting[object]
+  var entries = survey.fitting[object] + survey.part_of[object]
   for position, entry in survey.entries {
     if not matches.by_entry.has(position) and looks_like(found, entry) { entries.push(position) }
   }
@@ -43,6 +49,13 @@ pub fn ranked(survey: Survey, ledger: Ledger, matches: Matches, object: Int) -> 
     .filter(entry => not ledger.is_ruled_out(found.id, survey.entries[entry].number.key))
     .map(entry => candidate(survey, matches, object, entry))
     .sorted_by(it => (not it.is_plausible(), -it.evidence.score()))
+}
+
+// The numbers that the object's label could be an unlisted part of.
+pub fn numbers_with_part(survey: Survey, object: Int) -> List<Text> {
+  rest = survey.objects[object].label.without_ending()
+  fits = survey.part_of[object].filter_map(entry => evidence.fit_of(rest, survey.entries[entry]))
+  Map.of(fits, fit => (fit.number.key, fit.number.text)).values()
 }
 
 // The plausible candidates that have nearly as much going for them as the first, and any that the

@@ -15,10 +15,10 @@ pub fn fits(label: Label, entry: Entry) -> Bool {
 
 pub type NumberKind = listed | alias | whole
 
-// The number by which a label fits an entry.
-pub data Fit { number: Number, kind: NumberKind }
+// The number by which a label fits an entry. The label may go on to a part that isn't listed.
+pub data Fit { number: Number, kind: NumberKind, has_unlisted_part: Bool = false }
 
-fn fit_of(label: Label, entry: Entry) -> Fit? {
+pub fn fit_of(label: Label, entry: Entry) -> Fit? {
   claim (result is not none) == fits(label, entry)
 
   if label.could_be(entry.number) { return Fit { number: entry.number, kind: :listed } }
@@ -55,7 +55,14 @@ pub fn weigh(object: Object, entry: Entry) -> Evidence {
   }
 }
 
-// Whether the label is damaged, or has only the number of the entry's set.
+// For an entry that the label fits only without its ending.
+pub fn weigh_as_part(object: Object, entry: Entry) -> Evidence {
+  fit = fit_of(object.label.without_ending(), entry)
+    .map(it => Fit { ..it, has_unlisted_part: true })
+  Evidence { ..weigh(object, entry), fit, label: :near }
+}
+
+// Whether the label is damaged, has only the number of the entry's set, or has an unlisted part.
 pub fn Evidence.is_partial(self) -> Bool { @label == :near }
 
 // A whole label is believed unless something contradicts it. A partial one needs both the material

@@ -50,6 +50,46 @@ fn Label.could_spell(self, spelling: [u8]) -> Bool {
   @readings.any(marks => spells(marks, spelling))
 }
 
+// What's left once a part letter, or a further group of digits, is taken off the end. A damaged
+// label is cut wherever such an ending could begin. It has no number if there's no such place.
+pub fn Label.without_ending(self) -> Label {
+  var rests = Set<List<Mark>>()
+  for marks in @readings {
+    // A gap at the end may hide both the last of the number and its ending.
+    if marks.last() is some(:gap) { rests.add(marks) }
+    for cut in 1..marks.size {
+      if could_be_ending(marks[cut..], marks[cut - 1]) { rests.add(marks[..cut].list()) }
+    }
+  }
+
+  Label { ..self, readings: rests.into_list() }
+}
+
+const digits = "0123456789"
+const letters = "abcdefghijklmnopqrstuvwxyz"
+
+// An ending follows a stop, or begins where digits give way to letters or letters to digits.
+fn could_be_ending(ending: [Mark], before: Mark) -> Bool {
+  if ending[0] is :stop and could_be_letter(ending[1..]) { return true }
+  if could_show(ending[0], ".") and could_be_digits(ending[1..]) { return true }
+  if could_show(before, digits) and could_be_letter(ending) { return true }
+
+  // In 21?4, the ? goes with the ending, since 21? would fit 212 and 2124 is no part of that.
+  before is not :unreadable and could_show(before, letters) and could_be_digits(ending)
+}
+
+fn could_be_letter(marks: [Mark]) -> Bool {
+  letters.bytes.any(letter => spells(marks, [letter]) or spells(marks, [letter, letter]))
+}
+
+fn could_be_digits(marks: [Mark]) -> Bool {
+  not marks.is_empty() and marks.all(mark => could_show(mark, digits))
+}
+
+fn could_show(mark: Mark, choices: Str) -> Bool {
+  choices.bytes.any(byte => step(mark, [byte], 0) is not none)
+}
+
 // A stretch of a number, which either shows on the label or has to be supplied.
 pub data Stretch { text: Text, is_supplied: Bool }
 

@@ -53,6 +53,47 @@ test "a label with nothing of a number fits nothing" {
   }
 }
 
+fn parted(label: Str, numbers: Str) -> Text {
+  rest = Label(label).without_ending()
+  numbers.words().list().filter(each => rest.could_be(notation.expand(each)[0])).join(" ")
+}
+
+test "just one ending comes off, and only a part letter or a further group of digits" {
+  numbers = "2 21 212 212a 212.2 C.31"
+  for label in ["212a", "212 (B)", "0212zz", "212/2", "212-2", "212.140"] {
+    expect parted(label, numbers) == "212"
+  }
+
+  expect parted("212.2a", numbers) == "212.2" and parted("212a1", numbers) == "212a"
+  expect parted("c31/7", numbers) == "C.31"
+  expect parted("212b-d", numbers) == "212" and parted("212/1-4", numbers) == "212"
+  for label in ["212", "2124", "212ab", "212 lid", "212.2.3a", "C.31", "none", ""] {
+    expect parted(label, numbers) == ""
+  }
+}
+
+test "a damaged label is cut wherever an ending could begin" {
+  numbers = "2 21 212 212a 272"
+  for label in ["212?", "212[ab]", "212/1?", "212?4"] { expect parted(label, numbers) == "212" }
+
+  expect parted("2?2a", numbers) == "212 272" and parted("21?4", numbers) == "21"
+  expect parted("212[ab]4", numbers) == "212a" and parted("212[34]", numbers) == ""
+  expect parted("21…", numbers) == "21 212 212a" and parted("212.*", numbers) == "212 212a"
+  expect parted("212?a", numbers) == "212 212a" and parted("…c", numbers) == numbers
+}
+
+// The model tries every ending that the label's characters could make.
+test "the rest of a label fits a number just when the label could be a part of it" (
+  picks: [u8; 5],
+) {
+  endings = "a aa .1 .2 .11 .12 .21 .22 .111 .112 .121 .122 .211 .212 .221 .222".words().list()
+  label = Label(picks.map(pick => Text(["1", "2", "a", ".", "?", ""][pick % 6])).join(""))
+  for whole in ["1", "2", "12", "1.2", "121"] {
+    is_part = endings.any(ending => label.could_be(notation.expand("{whole}{ending}")[0]))
+    expect label.without_ending().could_be(notation.expand(whole)[0]) == is_part
+  }
+}
+
 fn restored(label: Str, candidate: Str) -> Text {
   stretches = Label(label).restore(notation.expand(candidate)[0])
   stretches.map(it => if it.is_supplied { "<{it.text}>" } else { it.text }).join("")

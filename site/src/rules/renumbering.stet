@@ -96,11 +96,12 @@ pub fn apply(changes: [Change], edit entries: List<Entry>) -> List<Problem> {
   // After 301-303 → C.31.1-3, the set has the number C.31, and any other that C.31 has had.
   for _, pieces in moved_by_set_and_line {
     for whole in number.sets_among(pieces.map(it => it.number)) {
-      others = (reach(whole, [], forward) + reach(whole, [], backward)).map(it => it.number)
+      others = reach(whole, [], forward) + reach(whole, [], backward)
       for piece in pieces {
         edit wholes = entries[piece.entry].wholes
         if not piece.number.extends(whole) or wholes.any(it => it.key == whole.key) { continue }
-        for each in [whole] + others { add_new(edit wholes, each) }
+        wholes.push(whole)
+        for move in others { add_new(edit wholes, move.number) }
       }
     }
   }

@@ -15,6 +15,8 @@ pub type Survey {
   pub readonly objects: List<Object>,
   // For each object, the positions of the entries that its label fits.
   pub readonly fitting: List<List<Int>>,
+  // For each object whose label fits none, the entries that it fits without its ending.
+  pub readonly part_of: List<List<Int>>,
   pub readonly problem_count: Int,
   // Whether a line that couldn't be read may hide an entry, or another number for one.
   pub readonly may_hide_fits: Bool,
@@ -37,10 +39,17 @@ pub fn Survey.new(lists: Lists) -> Survey {
   found = inventory.read(lists.inventory)
   renumbered = renumbering.read(lists.renumberings)
   clashes = renumbering.apply(renumbered.changes, edit listed.entries)
+  fitting = found.objects.map(object => positions_fitting(object.label, listed.entries))
+  part_of = List.filled_by(fitting.size, i => {
+    if not fitting[i].is_empty() { return [] }
+    positions_fitting(found.objects[i].label.without_ending(), listed.entries)
+  })
+
   Survey {
     problem_count: (listed.problems + found.problems + renumbered.problems + clashes).size,
     may_hide_fits: not listed.problems.is_empty() or not renumbered.problems.is_empty(),
-    fitting: found.objects.map(object => positions_fitting(object.label, listed.entries)),
+    fitting,
+    part_of,
     entries: listed.entries,
     sets: listed.sets,
     objects: found.objects,

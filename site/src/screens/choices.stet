@@ -70,7 +70,12 @@ view EntrySearch(position: Int, object: Object) {
 fn why_unmatched(position: Int, object: Object) -> Text {
   if not object.label.has_number() { return "It has no number that can be read." }
   match museum.survey.fitting.get(position) else [] {
-    [] => "Its label fits nothing in the register."
+    [] => match candidates.numbers_with_part(museum.survey, position) {
+      [] => "Its label fits nothing in the register."
+      [only] => "The register has the number {only}, but not this part."
+      several =>
+        "The register has {several.size} numbers that its label could have, but not this part."
+    }
     [only] => "Its label fits only {museum.survey.entries[only].number.text}, but {doubt_about(position, only)}."
     several => "Its label fits {several.size} entries, so only you can say which it is."
   }

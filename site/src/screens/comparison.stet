@@ -72,8 +72,9 @@ view Point(name: Str, verdict: Verdict, children: view()) {
 // The characters that the label lacks are filled in with red ink.
 view LabelFit(object: Object, evidence: Evidence) {
   if evidence.fit is some(fit) {
+    label = if fit.has_unlisted_part { object.label.without_ending() } else { object.label }
     <span class="accession">
-      for i, stretch in object.label.restore(fit.number) key i {
+      for i, stretch in label.restore(fit.number) key i {
         if stretch.is_supplied { <ins>{stretch.text}</ins> } else { {stretch.text} }
       }
     </span>
@@ -82,6 +83,7 @@ view LabelFit(object: Object, evidence: Evidence) {
       :alias => ", by a renumbering"
       :whole => ", the whole set's number"
     }
+    if fit.has_unlisted_part { ", but this part isn't listed" }
   } else if object.label.has_number() {
     "It's none of this entry's numbers"
   } else {

@@ -5,7 +5,7 @@ import ../museum
 import ../parts/lineup { Lineup }
 import ../parts/silhouette { Silhouette }
 import ../parts/tag { Tag }
-import ../rules/evidence
+import ../rules/candidates
 import ../rules/inventory { Object }
 import ../rules/matching { Match }
 import ../rules/project { Decision }
@@ -26,7 +26,7 @@ pub view Desk(position: Int, object: Object, next: Int?) {
   <article id="desk" class="desk card" tabindex="-1" aria-labelledby="object-name">
     <Exhibit object={object}/>
     if @found is some(matched) {
-      <Matched object={object} found={matched}/>
+      <Matched position={position} object={object} found={matched}/>
     } else if museum.outcome.standings.get(position) is some(:numbered(serial)) {
       <NumberHeld object={object} serial={serial}/>
       <Choices position={position} object={object}/>
@@ -60,8 +60,9 @@ view Exhibit(object: Object) {
   </div>
 }
 
-view Matched(object: Object, found: Match) {
+view Matched(position: Int, object: Object, found: Match) {
   entry = museum.survey.entries.get(found.entry) else return
+  chosen = candidates.candidate(museum.survey, museum.outcome.matches, position, found.entry)
 
   <p class="standing success" role="status">
     match found.basis {
@@ -69,7 +70,7 @@ view Matched(object: Object, found: Match) {
       :automatic => "Matched with {entry.number.text}, the only entry that its label fits."
     }
   </p>
-  <Comparison object={object} entry={entry} evidence={evidence.weigh(object, entry)}>
+  <Comparison object={object} entry={entry} evidence={chosen.evidence}>
     match found.basis {
       :confirmed => <button on.click={decide_about(object, :reopen(object.id))}>"Take back"</button>
       :automatic => {
