@@ -29,6 +29,7 @@ The claims are in site/src/rules. They hold for every call that returns.
 | One object never fills two entries | No object is matched with two entries, and no entry with two objects. | Telling the inventory's objects apart, so that an item code listed twice counts once. |
 | A set is complete only when every listed part is found | A set is complete just when it has parts, each has an object of its own, and no unread line is held against it. An entry is missing just when no object fills it. | Expanding ranges and letters, grouping them into sets, and choosing which sets an unread line is held against. |
 | A partial label that fits several entries is never settled automatically | Every match was either confirmed, or is the only entry in the register that the label fits. Entries that are filled or ruled out still count as fits. | Which numbers a label could be, following renumberings, and comparing materials and sizes. Also that clear labels and confirmations do get matched. |
+| An object whose label could be a set's number, or a part of it, has a known history | An object has no known history only if you have ruled out every entry that its label fits or, if it fits none, every one that it fits without its ending. | Which numbers are a set's, which numbers a label could be, and taking off the ending. Also that an object with no candidate is listed as having no history. |
 | No number, even a retired one, is issued again | A new number is above every one in the book, and above the highest that was found in the lists. No change to the book, including a restored backup, forgets an issue, gives its number to another object or brings it out of retirement. | Finding the numbers in the lists, and saving the book across reloads, tabs and full or damaged storage. |
 
 All that the page draws, and what its buttons do, is only tested.

@@ -1,6 +1,6 @@
 // The entries that an object might be, for the registrar to choose from.
 import text_search
-import ./evidence { Evidence }
+import ./evidence { Evidence, fits }
 import ./inventory { Object }
 import ./ledger { Ledger }
 import ./matching { Matches }
@@ -38,24 +38,64 @@ pub fn Candidate.is_plausible(self) -> Bool {
 // Every entry that the label fits or could be a part of, and every missing one that the object
 // looks like, apart from those that are ruled out. The likeliest comes first.
 pub fn ranked(survey: Survey, ledger: Ledger, matches: Matches, object: Int) -> List<Candidate> {
+  claim if result.is_empty() { has_no_history(survey, ledger, object) }
+
   found = survey.objects[object]
   var entries = survey.fitting[object] + survey.part_of[object]
   for position, entry in survey.entries {
+    invariant every known in survey.fitting[object] { entries.has(known) }
+    invariant every known in survey.part_of[object] { entries.has(known) }
+
     if not matches.by_entry.has(position) and looks_like(found, entry) { entries.push(position) }
   }
 
-  Set.of(entries)
-    .into_list()
-    .filter(entry => not ledger.is_ruled_out(found.id, survey.entries[entry].number.key))
+  prove every position, entry in survey.entries {
+    if fits(found.label, entry) { entries.has(position) }
+  }
+
+  prove if not survey.fitting[object].is_empty() {
+    fits(found.label, survey.entries[survey.fitting[object][0]])
+  }
+
+  prove if survey.fitting[object].is_empty() {
+    every position, entry in survey.entries {
+      if fits(found.label.without_ending(), entry) { entries.has(position) }
+    }
+  }
+
+  distinct = Set.of(entries).into_list()
+  prove every entry in entries { distinct.has(entry) }
+  open =
+    distinct.filter(entry => not ledger.is_ruled_out(found.id, survey.entries[entry].number.key))
+  prove if open.is_empty() {
+    every entry in entries {
+      ledger.is_ruled_out(found.id, survey.entries[entry].number.key)
+    }
+  }
+
+  prove if open.is_empty() { has_no_history(survey, ledger, object) }
+  open
     .map(entry => candidate(survey, matches, object, entry))
     .sorted_by(it => (not it.is_plausible(), -it.evidence.score()))
+}
+
+// The registrar has ruled out every entry that the label fits. If it fits none, she has ruled out
+// every one that it fits without its ending.
+pub spec fn has_no_history(survey: Survey, ledger: Ledger, position: Int) -> Bool {
+  object = survey.objects.get(position) else return false
+  fits_none = every entry in survey.entries { not fits(object.label, entry) }
+  every entry in survey.entries {
+    if fits(object.label, entry) or (fits_none and fits(object.label.without_ending(), entry)) {
+      ledger.is_ruled_out(object.id, entry.number.key)
+    }
+  }
 }
 
 // The numbers that the object's label could be an unlisted part of.
 pub fn numbers_with_part(survey: Survey, object: Int) -> List<Text> {
   rest = survey.objects[object].label.without_ending()
-  fits = survey.part_of[object].filter_map(entry => evidence.fit_of(rest, survey.entries[entry]))
-  Map.of(fits, fit => (fit.number.key, fit.number.text)).values()
+  found = survey.part_of[object].filter_map(entry => evidence.fit_of(rest, survey.entries[entry]))
+  Map.of(found, fit => (fit.number.key, fit.number.text)).values()
 }
 
 // The plausible candidates that have nearly as much going for them as the first, and any that the

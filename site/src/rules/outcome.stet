@@ -26,9 +26,19 @@ pub data Outcome {
 pub fn Outcome.new(survey: Survey, ledger: Ledger) -> Outcome {
   claim matching.are_justified(survey, ledger, result.matches)
 
+  // The harm: an object that the register knows is offered a number that can't be taken back.
+  claim every object, standing in result.standings {
+    if standing == :no_history { candidates.has_no_history(survey, ledger, object) }
+  }
+
   matches = matching.settle(survey, ledger)
   var standings = List<Standing>(), leads = Map<Int, List<Int>>()
   for object, each in survey.objects {
+    invariant standings.size == object
+    invariant every earlier, standing in standings {
+      if standing == :no_history { candidates.has_no_history(survey, ledger, earlier) }
+    }
+
     if matches.by_object.get(object) is some(found) {
       standings.push(:matched(found))
       continue

@@ -21,8 +21,15 @@ pub type Survey {
   // Whether a line that couldn't be read may hide an entry, or another number for one.
   pub readonly may_hide_fits: Bool,
 }
-  claim @fitting.size == @objects.size
+  claim @fitting.size == @objects.size and @part_of.size == @objects.size
   claim every i, object in @objects { lists_every_fit(@fitting[i], object.label, @entries) }
+  claim every i, object in @objects {
+    if @fitting[i].is_empty() {
+      lists_every_fit(@part_of[i], object.label.without_ending(), @entries)
+    } else {
+      @part_of[i].is_empty()
+    }
+  }
 
 pub spec fn lists_every_fit(positions: [Int], label: Label, entries: [Entry]) -> Bool {
   are_fits = every position in positions {
