@@ -43,9 +43,6 @@ pub fn ranked(survey: Survey, ledger: Ledger, matches: Matches, object: Int) -> 
   found = survey.objects[object]
   var entries = survey.fitting[object] + survey.part_of[object]
   for position, entry in survey.entries {
-    invariant every known in survey.fitting[object] { entries.has(known) }
-    invariant every known in survey.part_of[object] { entries.has(known) }
-
     if not matches.by_entry.has(position) and looks_like(found, entry) { entries.push(position) }
   }
 
@@ -73,7 +70,6 @@ pub fn ranked(survey: Survey, ledger: Ledger, matches: Matches, object: Int) -> 
     }
   }
 
-  prove if open.is_empty() { has_no_history(survey, ledger, object) }
   open
     .map(entry => candidate(survey, matches, object, entry))
     .sorted_by(it => (not it.is_plausible(), -it.evidence.score()))

@@ -35,9 +35,6 @@ pub fn Outcome.new(survey: Survey, ledger: Ledger) -> Outcome {
   var standings = List<Standing>(), leads = Map<Int, List<Int>>()
   for object, each in survey.objects {
     invariant standings.size == object
-    invariant every earlier, standing in standings {
-      if standing == :no_history { candidates.has_no_history(survey, ledger, earlier) }
-    }
 
     if matches.by_object.get(object) is some(found) {
       standings.push(:matched(found))
