@@ -59,7 +59,7 @@ no lock on its storage, so two tabs that issued within a few milliseconds of eac
   renumberings, even if another line describes one of them. This adds nothing to a set, so a 212.5
   on a line of its own stands alone. If one renumbering puts a set's pieces under a number, as
   301-303 → C.31.1-3 does, a label fits them all if it has C.31, or a number that C.31 has had.
-  Their own numbers then change again only by a line that names them.
+  But a change to C.31 alone doesn't then renumber the pieces.
 - **A part that the register doesn't list.** If a label fits no entry, and ends in a part letter or a
   further group of digits, that one ending is taken off, so 212a and 212/2 lead to 212, though 212/2a
   doesn't. Every entry that the rest fits is a candidate, filled or not, until it's ruled out. The
@@ -75,7 +75,8 @@ no lock on its storage, so two tabs that issued within a few milliseconds of eac
 - **Downloads** put a ' before a number such as 1911.10, which a spreadsheet would otherwise round.
 
 Every label is compared with every entry when the page opens or the lists are saved. In one trial,
-that took half a second for 2,000 objects, and eight seconds for 8,000.
+that took half a second for 2,000 objects, and eight seconds for 8,000. A label that fits nothing is
+compared again without its ending.
 
 ## The code
 

@@ -1,4 +1,6 @@
+import time
 import ../example
+import ./ledger { Issue }
 import ./survey { Lists }
 
 fn names(survey: Survey, objects: [Int]) -> Text {
@@ -251,4 +253,25 @@ test "whatever is left of a set's number, or of a part of it, has a history unti
   expect Outcome(survey, ledger).standings != [:no_history]
   for entry in survey.entries { ledger.rule_out(object.id, entry.number.key) }
   expect Outcome(survey, ledger).standings == [:no_history]
+}
+
+test "an ending comes off only if the label fits nothing as it stands, and only once" {
+  register = "212|Teapot\n212a|Lid\n9|Key"
+  survey = surveyed(register, ["212a", "212b", "1898.14b", "9/2a", "92"], "212|1898.14")
+  expect standings(survey)
+    == ["is 212a", "waits for 212 212a", "waits for 212 212a", "no history", "no history"]
+}
+
+test "a piece that already has a temporary number keeps it, and gains its candidates" {
+  survey = surveyed(tea_service, porcelain(["212", "212e"]))
+  date = time.date(Clock.now())
+  var ledger = Ledger()
+  for object in survey.objects {
+    _ = ledger.issue(Issue { object: object.id, description: object.description, date })
+  }
+
+  expect standings(survey, ledger: ledger) == ["is T.1", "is T.2"]
+  for name in ["S0", "S1"] {
+    expect ranked(survey, name, ledger: ledger) == "212.1 212.2 212.3 212.4"
+  }
 }

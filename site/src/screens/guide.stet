@@ -44,11 +44,11 @@ pub view Guide(kind: Kind) {
     <p>
       if kind == :renumberings { "This list is optional. " }
       "The columns are " <strong>{columns(kind)}</strong> ", in that order or under headings. "
-      if kind == :register {
-        "With headings, you can add a " <strong>"Qty"</strong> " column, where a 4 beside 212 "
-        "lists 212.1 to 212.4 as the set 212. "
-      }
       "Separate them with tabs, bars, commas or semicolons."
+      if kind == :register {
+        " With headings, you can add a " <strong>"Qty"</strong> " column, where a 4 beside 212 "
+        "lists 212.1 to 212.4 as the set 212."
+      }
     </p>
     <dl>
       for (written, meaning) in shorthand(kind) key written {

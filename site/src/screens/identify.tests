@@ -132,3 +132,15 @@ test "the desk says when the register has a label's number but not its part" {
   tab.click("Rule out 212")
   expect tab.texts(css(".queue h2")) == ["No known history (1)"]
 }
+
+test "a damaged label with an unlisted part shows each number that it could have" {
+  tab = open_own("212a-b|Cups\n272|Jug\n9|Key", "S1|Top|2?2e|Bowl\nS2|Top|92|Bell")
+  open_object(tab, "S1")
+  expect standing(tab) == "The register has 2 numbers that its label could have, but not this part."
+  expect tab.texts(css(".comparison h4")) == ["212a Cups", "212b Cups", "272 Jug"]
+  expect tab.texts(css(".comparison ins")) == ["1", "1", "7"]
+  expect tab.texts(css(".comparison dd"))[0]
+    == "212, the whole set's number, but this part isn't listed"
+  open_object(tab, "S2")
+  expect standing(tab) == "Its label fits nothing in the register."
+}
