@@ -50,6 +50,24 @@ fn Label.could_spell(self, spelling: [u8]) -> Bool {
   @readings.any(marks => spells(marks, spelling))
 }
 
+// For each reading that shows this letter first, the highest number that its next marks could be.
+// A gap is passed over, since it has no highest.
+pub fn Label.highest_after(self, letter: u8) -> List<Int> {
+  @readings.filter_map(marks => {
+    shown = marks.filter(mark => mark is not :gap)
+    if (try shown.first()) is :unreadable or step(shown[0], [letter], 0) is none { return none }
+
+    var highest = ""
+    for mark in shown[if shown.get(1) == :stop { 2 } else { 1 }..] {
+      highest.push_char(
+        Char(digits.bytes.last_where(it => step(mark, [it], 0) is not none) else break)
+      )
+    }
+
+    highest.to_int()
+  })
+}
+
 // What's left once a part letter, or a further group of digits, is taken off the end. A damaged
 // label is cut wherever such an ending could begin. It has no number if there's no such place.
 pub fn Label.without_ending(self) -> Label {

@@ -18,9 +18,8 @@ pub table explain(unclear: Unclear) -> Text {
 
 // Returns at least one number, in the order that they're written, or fails with Unclear.
 pub fn expand(written: Str) -> List<Number> {
-  var text = number.tidy(written).replace(" to ", "-")
+  text = with_commas(number.tidy(written).replace(" to ", "-"))
   if text.is_empty() { fail Unclear.blank }
-  for joiner in [" and ", "&", "+", ";"] { text = text.replace(joiner, ",") }
 
   var numbers = List<Number>(), keys = Set<Text>(), wholes = List<List<Text>>()
   for term in text.split(',') {
@@ -37,6 +36,14 @@ pub fn expand(written: Str) -> List<Number> {
   }
 
   numbers
+}
+
+// Puts a comma in place of every other way of joining a list.
+pub fn with_commas(list: Str) -> Text {
+  var text: Text = list
+  for joiner in [" and ", "&", "+", ";"] { text = text.replace(joiner, ",") }
+
+  text
 }
 
 // The segments on each side of a term's dashes.

@@ -14,6 +14,7 @@ pub fn Project.new() -> Project { Project { lists: Lists {}, ledger: Ledger() } 
 // A number that has once been in a list stays used, even if its line is deleted later.
 pub fn Project.set_lists(edit self, lists: Lists) {
   claim @lists == lists and @ledger.highest >= used_numbers.highest_in(lists)
+  claim used_numbers.has_none_above(lists, @ledger.highest)
 
   @lists = lists
   @ledger.reserve(used_numbers.highest_in(lists))
@@ -40,6 +41,7 @@ pub fn Project.decide(edit self, decision: Decision) {
 pub fn Project.issue(edit self, issues: [Issue], floor: Serial) -> List<Serial> {
   spec used = max(floor, max(old @ledger.highest, used_numbers.highest_in(old @lists)))
   claim every serial in result { serial > used and not (old @ledger.issues).has(serial) }
+  claim every serial in result { used_numbers.has_none_above(old @lists, serial - 1) }
 
   @ledger.reserve(max(floor, used_numbers.highest_in(@lists)))
   var serials = List<Serial>()

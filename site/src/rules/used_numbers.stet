@@ -1,38 +1,98 @@
-// Finds the temporary numbers that someone has used before. It looks in every cell of every list,
-// even on a line that can't be read, since skipping a number costs nothing.
+// Finds the temporary numbers that someone has used before. It asks each list's reader, and also
+// looks in every cell, even on a line that can't be read, since skipping a number costs nothing.
+import ./inventory
 import ./ledger { Serial, max_serial }
 import ./notation
-import ./number
+import ./number { Number }
+import ./register
+import ./renumbering { Change }
 import ./sheet
 import ./survey { Lists }
 
 pub fn highest_in(lists: Lists) -> Serial {
+  claim has_none_above(lists, result)
+
+  entries = register.read(lists.register).entries
+  changes = renumbering.read(lists.renumberings).changes
+  var highest: Serial = highest_mentioned_in(lists)
+  for at, entry in entries {
+    invariant every i in 0..at { not is_above(entries[i].number, highest) }
+
+    raise(edit highest, serial_of(entry.number))
+  }
+
+  spec after_register = highest
+  for at, change in changes {
+    invariant highest >= after_register and every i in 0..at { is_covered(changes[i], highest) }
+
+    raise(edit highest, serial_of(change.from))
+    if change.to is some(to) { raise(edit highest, serial_of(to)) }
+  }
+
+  highest
+}
+
+// No entry of the register, and no number on either side of a renumbering, is a later T number.
+pub spec fn has_none_above(lists: Lists, highest: Int) -> Bool {
+  in_register = every entry in register.read(lists.register).entries {
+    not is_above(entry.number, highest)
+  }
+
+  in_register
+    and every change in renumbering.read(lists.renumberings).changes { is_covered(change, highest) }
+}
+
+spec fn is_covered(change: Change, highest: Int) -> Bool {
+  not is_above(change.from, highest) and not (change.to is some(to) and is_above(to, highest))
+}
+
+// T.7a and T.7.2 use up T.7 too.
+spec fn is_above(listed: Number, highest: Int) -> Bool {
+  listed.segments.size >= 2
+    and listed.segments[0] == "t"
+    and listed.segments[1].to_int() is some(serial)
+    and highest < serial <= max_serial
+}
+
+fn serial_of(listed: Number) -> Int? {
+  if listed.segments.first() == "t" { listed.segments.get(1)?.to_int() } else { none }
+}
+
+// A number that's too large to be issued needn't be avoided.
+fn raise(edit highest: Serial, serial: Int?) {
+  highest = max(highest, Serial.of(serial else 0) else 0)
+}
+
+fn highest_mentioned_in(lists: Lists) -> Serial {
   var highest: Serial = 0
+  for object in inventory.read(lists.inventory).objects {
+    for serial in object.label.highest_after('t') { raise(edit highest, serial) }
+  }
+
   for text in [lists.register, lists.inventory, lists.renumberings] {
     for cell in sheet.all_cells(text) {
-      for serial in serials_in(cell.lower_ascii()) {
-        // A larger one can't be issued, so it needn't be avoided.
-        highest = max(highest, Serial.of(serial) else 0)
-      }
+      for serial in serials_in(cell.lower_ascii()) { raise(edit highest, serial) }
     }
   }
 
   highest
 }
 
-const separators = ascii_set(" ./:-")
+const separators = ascii_set(" ./:()-")
 const digits = ascii_set("0123456789?_")
 
 fn serials_in(cell: Str) -> List<Int> {
   var serials = List<Int>()
   for at, byte in cell.bytes {
-    if byte != 't' or (at > 0 and cell[at - 1] is 'a'..='z') { continue }
-    start = cell.bytes.skip(at + 1, separators)
-    written = cell[start..cell.bytes.skip(start, digits)]
+    is_in_word = cell.get(at - 1) is some('a'..='z') or cell.get(at + 1) is some('a'..='z')
+    if byte != 't' or is_in_word { continue }
+    rest = number.tidy(cell[at..])
+    start = rest.bytes.skip(1, separators)
+    written = rest[start..rest.bytes.skip(start, digits)]
 
     // A damaged T.1? could have been as high as T.19.
     serials.push(written.replace("?", "9").replace("_", "9").to_int() else continue)
-    serials += range_from(cell[at..])
+    serials += range_from(rest, start)
   }
 
   serials
@@ -40,14 +100,19 @@ fn serials_in(cell: Str) -> List<Int> {
 
 const range_characters = ascii_set("0123456789 .,-to")
 
-// The serials in a range or a list that starts the text, such as "t.1-40, 44 (lost)".
-fn range_from(text: Str) -> List<Int> {
-  plain = number.tidy(text)
-  written = plain[..plain.bytes.skip(0, range_characters)].trim_end_chars(ascii_set(" .,-to"))
-  numbers = notation.expand(written) catch _ {
-    // A range that's too long to expand still has an end.
-    return written.split_in(separators).filter_map(part => part.to_int())
-  }
+// The serials in a range or a list, such as "t.1-40, 44 (lost)", whose digits begin at `start`.
+fn range_from(text: Str, start: Int) -> List<Int> {
+  whole = notation.expand(text) catch _ { [] }
+  if not whole.is_empty() { return whole.filter_map(serial_of) }
 
-  numbers.filter_map(each => each.segments.get(1)?.to_int())
+  plain = notation.with_commas("t.{text[start..]}")
+  written = plain[..plain.bytes.skip(0, range_characters)].trim_end_chars(ascii_set(" .,-to"))
+  numbers = notation.expand(written) catch _ { return ends_in(written) }
+  numbers.filter_map(serial_of)
+}
+
+// A range that's too long to expand still has an end, which may be shortened, as in 5000-999.
+fn ends_in(range: Str) -> List<Int> {
+  ends = range.split_in(ascii_set(" .,-to")).filter(end => not end.is_empty())
+  ends.filter_map(end => "{ends[0][..max(ends[0].size - end.size, 0)]}{end}".to_int())
 }

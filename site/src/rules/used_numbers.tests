@@ -1,0 +1,70 @@
+import ./label { Label }
+
+fn in_register(text: Str) -> Int { highest_in(Lists { register: text }) }
+
+fn on_label(label: Str) -> Int { highest_in(Lists { inventory: "S1|A|{label}|Cup" }) }
+
+test "a T number is found however it's punctuated" {
+  written = each("T(7)", "T–7", "T\u{a0}7", "T.1 & 7", "T.1 and 7", "T.1+7", "T/1-7", "T.1a, 7")
+  expect in_register("{written}|Cup") == 7 and on_label(written) == 7
+  expect highest_in(Lists { renumberings: "{written}|retired" }) == 7
+
+  // The same goes for a remark, and for a line that has too many cells to be read.
+  expect in_register("9|Cup, formerly {written}") == 7
+  expect in_register("{written}|Cup|China|2 in|Fair") == 7
+}
+
+test "a range may go on in the column of parts" { expect in_register("No|Qty\nT.1|to 9") == 9 }
+
+test "a range that's too long to read counts to its end, even if that's shortened" {
+  expect in_register("T/1-4000|Cups") == 4000 and in_register("T.5000-999|Cups") == 5999
+}
+
+test on_label {
+  "T.[38]"   => 8
+  "T.1[8/3]" => 18
+  "T.[?]2"   => 92
+  "[T].7"    => 7
+  "[TI]7"    => 7
+  "T.…7"     => 7
+  "T.12*"    => 12
+  "?.7"      => 0
+  "T.7/1952" => 7
+}
+
+// Builds a number such as "t/7a & 12-30" from its punctuation and its digits.
+fn written_from(picks: [u8]) -> Text {
+  starts = ["T", "t.", "T/", "T:", "T ", "T(", "T-", "T–", "T\u{a0}", "No. T.", "#T", "C.4, T."]
+  joins = ["-", "–", " to ", ", ", " & ", " and ", "+", ";", "a, ", "a-c, ", ", T."]
+  serials = ["1", "07", "12", "30", "118", "400"]
+  var written = "{starts[picks[0] % 12]}{serials[picks[1] % 6]}"
+  for at in 0..Int(picks[2] % 3) {
+    written += "{joins[picks[3 + at] % 11]}{serials[picks[5 + at] % 6]}"
+  }
+
+  written
+}
+
+test "a number that could be read is found even on a line that can't be" (picks: [u8; 7]) {
+  written = written_from(picks)
+  found = in_register("{written}|Cup|China|2 in|Fair")
+  for each in notation.expand(written) catch _ { [] } {
+    if each.text.strip_prefix("T.") is some(rest) {
+      expect found >= (rest.trim_end_chars(ascii_set("abc")).cut('.').0.to_int() else 0)
+    }
+  }
+}
+
+test "no label that shows a T, and has no stretch torn away, could be a later number" {
+  marks = ["", "1", "0", "?", "_", "[38]", "[?]"]
+  numbers = notation.expand("T.1-120")
+  for start in ["T", "t.", "T-", "T (", "[T]", "[IT]/", "#T"] {
+    for first in marks {
+      for second in marks {
+        written = "{start}{first}{second}"
+        (label, highest) = (Label(written), on_label(written))
+        expect not numbers[highest..].any(later => label.could_be(later))
+      }
+    }
+  }
+}
