@@ -5,6 +5,8 @@ import widgets/dialog
 import widgets/toasts
 import ./address { Screen }
 import ./museum
+import ./rules/ledger { Ledger }
+import ./rules/project { Project }
 import ./screens/identify { IdentifyScreen }
 import ./screens/lists { ListsScreen }
 import ./screens/missing { MissingScreen }
@@ -14,6 +16,13 @@ import ./screens/sets { SetsScreen }
 import ./screens/shelves { ShelvesScreen }
 
 const config = site.Config { base: "./" }
+
+// A number is issued only once it has been saved as used.
+claim before Project.issue(_, _, issued) {
+  any museum.reserve returned some(saved) { saved == issued }
+}
+
+claim never uses Ledger.issue except [Project.issue]
 
 view Page() {
   // Only the query string changes, which the router doesn't count as a new screen.

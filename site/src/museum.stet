@@ -7,8 +7,9 @@ import ./example
 import ./rules/inventory { Object }
 import ./rules/ledger { Issue, Serial, max_serial, temporary_number }
 import ./rules/outcome { Outcome }
-import ./rules/project { Decision, Project }
+import ./rules/project { Decision, Project, Reserved }
 import ./rules/survey { Lists, Survey }
+import ./rules/used_numbers
 
 // The example has a ledger of its own, so that playing with it uses up no real numbers.
 data Saved is Json { own: Project, example: Project, shows_example: Bool }
@@ -42,42 +43,46 @@ fn change<R: Owned>(make_change: pure fn(edit Project) -> R) -> R {
 
 pub fn decide(decision: Decision) { change(it => it.decide(decision)) }
 
-live highest =
-  max(@ledger.highest, if @shows_example { @counters.value.example } else { @counters.value.own })
+// An earlier version of the page may have saved the lists without noticing one of their numbers.
+live highest_listed = used_numbers.highest_in(@lists)
+live counted = if @shows_example { @counters.value.example } else { @counters.value.own }
+live highest = max(@highest_listed, max(@ledger.highest, @counted))
 
 pub live next_number = Serial.of(@highest + 1).map(serial => temporary_number(serial))
 
-// Returns false if the browser wouldn't save it.
-fn count_up_to(serial: Serial) -> Bool {
+// Counts the next numbers above `used` as taken, or returns none if the browser wouldn't save that.
+// They follow the newest saved count, which this tab may not have heard of yet.
+fn reserve(count: Size, used: Serial) -> Reserved? {
   is_example = @shows_example
-  @counters.change(it => {
+  reserved = @counters.change(it => {
     edit counter = if is_example { it.example } else { it.own }
-    counter = max(counter, serial)
+    floor = max(counter, used)
+    counter = min(floor + count, max_serial)
+    Reserved { floor, last: counter }
   })
 
-  not @counters.has_failed
+  if @counters.has_failed { none } else { reserved }
 }
 
 // The numbers are saved as used before anyone sees them. If they can't be, none is issued, since a
 // reload would hand them out again.
 pub fn issue_numbers(objects: [Object]) -> List<Serial> {
-  floor = @highest
-  if not count_up_to(min(floor + objects.size, max_serial)) { return [] }
+  reserved = reserve(objects.size, @highest) else return []
   date = locale.local_date(Clock.now()) else time.date(Clock.now())
   issues = objects.map(it => Issue { object: it.id, description: it.description, date })
-  change(it => it.issue(issues, floor))
+  change(it => it.issue(issues, reserved))
 }
 
 pub fn set_lists(lists: Lists) {
   change(it => it.set_lists(lists))
-  _ = count_up_to(@highest)
+  _ = reserve(0, @ledger.highest)
 }
 
 pub fn show_example(is_shown: Bool) { @store.change(saved => saved.shows_example = is_shown) }
 
 pub fn restore(backup: Project) {
   change(it => it.restore(backup))
-  _ = count_up_to(@highest)
+  _ = reserve(0, @ledger.highest)
 }
 
 // Even here, the numbers that were issued stay used.

@@ -37,15 +37,24 @@ pub fn Project.decide(edit self, decision: Decision) {
   }
 }
 
-// Returns the numbers that were issued, which are all above `floor`.
-pub fn Project.issue(edit self, issues: [Issue], floor: Serial) -> List<Serial> {
-  spec used = max(floor, max(old @ledger.highest, used_numbers.highest_in(old @lists)))
+// The numbers above `floor`, up to and including `last`.
+pub data Reserved { floor: Serial, last: Serial }
+
+// Returns the numbers that were issued. It stops when the reserved ones run out.
+pub fn Project.issue(edit self, issues: [Issue], reserved: Reserved) -> List<Serial> {
+  spec used = max(old @ledger.highest, used_numbers.highest_in(old @lists))
   claim every serial in result { serial > used and not (old @ledger.issues).has(serial) }
   claim every serial in result { used_numbers.has_none_above(old @lists, serial - 1) }
+  claim every serial, _ in @ledger.issues { (old @ledger.issues).has(serial) or result.has(serial) }
+  claim every serial in result { reserved.floor < serial <= reserved.last }
+  claim every i in 1..result.size { result[i - 1] < result[i] }
 
-  @ledger.reserve(max(floor, used_numbers.highest_in(@lists)))
+  @ledger.reserve(max(reserved.floor, used_numbers.highest_in(@lists)))
   var serials = List<Serial>()
-  for issue in issues { serials.push(@ledger.issue(issue) else continue) }
+  for issue in issues {
+    if @ledger.highest >= reserved.last { break }
+    serials.push(@ledger.issue(issue) else continue)
+  }
 
   serials
 }

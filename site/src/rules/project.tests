@@ -1,8 +1,16 @@
 import time
 
-fn issue_to(edit project: Project, objects: [Str], floor: Serial = 0) -> List<Serial> {
+fn issue_to(
+  edit project: Project,
+  objects: [Str],
+  floor: Serial = 0,
+  last: Serial = 9999,
+) -> List<Serial> {
   date = time.Date.of(2027, 1, 9) else panic("that's a date")
-  project.issue(objects.map(object => Issue { object, description: "Key", date }), floor)
+  project.issue(objects.map(object => Issue { object, description: "Key", date }), Reserved {
+    floor,
+    last,
+  })
 }
 
 fn first_number_with(lists: Lists) -> Int {
@@ -37,6 +45,12 @@ test "a number stays used after its line is deleted" {
   project.set_lists(Lists {})
   expect issue_to(edit project, ["key", "key", "fan"]) == [10, 11]
   expect issue_to(edit project, ["box"], floor: 20) == [21]
+}
+
+test "only reserved numbers are issued" {
+  var project = Project()
+  expect issue_to(edit project, ["key", "fan", "box"], floor: 4, last: 6) == [5, 6]
+  expect issue_to(edit project, ["box"], floor: 4, last: 6) == []
 }
 
 test "restoring an old backup doesn't wind the numbers back" {

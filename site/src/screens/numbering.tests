@@ -1,4 +1,4 @@
-import test_tabs { BrowserTab, css, open_tab }
+import test_tabs { BrowserTab, css, open_tab, wait }
 import ../helpers { open_object, standing, totals }
 
 with test_tabs
@@ -64,6 +64,17 @@ test "no number is shown that couldn't be saved" {
   tab.click("Give it a temporary number")
   expect held(tab) == []
   expect tab.has_text(css(".toast"), "No number was issued")
+
+  // Trying again changes nothing until there's room.
+  wait(1s)
+  tab.click("Give it a temporary number")
+  expect held(tab) == []
+  tab.set_storage_full(false)
+  wait(1s)
+  tab.click("Give it a temporary number")
+  [shown] = held(tab) else panic("there's room now")
+  tab.reload()
+  expect held(tab) == [shown]
 }
 
 test "the series goes on after the saved work is damaged" {
@@ -74,4 +85,60 @@ test "the series goes on after the saved work is damaged" {
   tab.reload()
   tab.click("Give it a temporary number")
   expect held(tab) == ["T.8"]
+}
+
+// Gives one tab what another has saved, as if it had been asleep and hadn't heard.
+fn copy_unheard(from: BrowserTab, to: BrowserTab, keys: [Str]) {
+  for key in keys {
+    to.store(:unsent, key, from.stored(:unsent, key), is_heard: false)
+  }
+}
+
+fn number_the_bell() -> BrowserTab {
+  tab = open_tab("/", browser: "other")
+  open_object(tab, "S-20")
+  tab.click("Give it a temporary number")
+  expect held(tab) == ["T.7"]
+  tab
+}
+
+test "a tab that missed another's issue still counts its own, in case the work is damaged" {
+  tab = open_tab("/")
+  open_object(tab, "S-22")
+  copy_unheard(number_the_bell(), tab, ["museum", "highest-numbers"])
+  tab.click("Give it a temporary number")
+  expect held(tab) == ["T.8"]
+  tab.store(:unsent, "museum", "\{broken")
+  tab.reload()
+  tab.click("Give it a temporary number")
+  expect held(tab) == ["T.9"]
+}
+
+test "a number that another tab showed, but could only count, isn't issued again" {
+  tab = open_tab("/")
+  open_object(tab, "S-22")
+  copy_unheard(number_the_bell(), tab, ["highest-numbers"])
+  tab.click("Give it a temporary number")
+  expect held(tab) == ["T.8"]
+}
+
+test "the series goes on after its counter is damaged" {
+  tab = number_the_bell()
+  tab.store(:unsent, "highest-numbers", "\{broken")
+  tab.reload()
+  open_object(tab, "S-22")
+  tab.click("Give it a temporary number")
+  expect held(tab) == ["T.8"]
+}
+
+test "lists that were saved before one of their numbers was noticed still hold the series back" {
+  tab = number_the_bell()
+  saved = tab.stored(:unsent, "museum") else panic("issuing a number saves the work")
+  tab.store(:unsent, "museum", saved.replace("T.1-6", "T/1-40"))
+  tab.reload()
+  tab.click("Numbers")
+  expect tab.is_visible("For objects with no known history. The next will be T.41.")
+  open_object(tab, "S-22")
+  tab.click("Give it a temporary number")
+  expect held(tab) == ["T.41"]
 }
