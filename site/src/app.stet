@@ -4,9 +4,11 @@ import site
 import widgets/dialog
 import widgets/toasts
 import ./address { Screen }
+import ./drafts
 import ./museum
 import ./rules/ledger { Ledger }
 import ./rules/project { Project }
+import ./screens/confirming { ConfirmButton }
 import ./screens/identify { IdentifyScreen }
 import ./screens/lists { ListsScreen }
 import ./screens/missing { MissingScreen }
@@ -23,6 +25,17 @@ claim before Project.issue(_, _, issued) {
 }
 
 claim never uses Ledger.issue except [Project.issue]
+
+// Only the Confirm button confirms, apart from a backup that the registrar has agreed to restore.
+claim never uses Ledger.confirm except [ConfirmButton, museum.restore]
+claim before museum.restore(_) { dialog.confirm returned true }
+
+// Nothing is saved in any other way, and no handler starts the book afresh.
+claim never uses Ledger.new
+claim never uses Storage.set except [
+  museum.change, museum.reserve, museum.show_example, museum.reset_example, drafts.write,
+  drafts.discard,
+]
 
 view Page() {
   // Only the query string changes, which the router doesn't count as a new screen.

@@ -41,6 +41,8 @@ fn change<R: Owned>(make_change: pure fn(edit Project) -> R) -> R {
   })
 }
 
+pub fn confirm(object: Str, entry: Str) { change(it => it.confirm(object, entry)) }
+
 pub fn decide(decision: Decision) { change(it => it.decide(decision)) }
 
 // An earlier version of the page may have saved the lists without noticing one of their numbers.

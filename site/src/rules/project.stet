@@ -20,8 +20,14 @@ pub fn Project.set_lists(edit self, lists: Lists) {
   @ledger.reserve(used_numbers.highest_in(lists))
 }
 
+pub fn Project.confirm(edit self, object: Str, entry: Str) {
+  claim @ledger.identities.get(object) == :entry(entry)
+
+  @ledger.confirm(object, entry)
+}
+
+// A confirmation isn't one of these, so that the page can claim where it comes from.
 pub type Decision =
-  | confirm(object: Text, entry: Text)
   | rule_out(object: Text, entry: Text)
   | reconsider(object: Text, entry: Text)
   | reopen(object: Text)
@@ -29,7 +35,6 @@ pub type Decision =
 
 pub fn Project.decide(edit self, decision: Decision) {
   match decision {
-    :confirm(object, entry) => @ledger.confirm(object, entry)
     :rule_out(object, entry) => @ledger.rule_out(object, entry)
     :reconsider(object, entry) => @ledger.reconsider(object, entry)
     :reopen(object) => @ledger.reopen(object)

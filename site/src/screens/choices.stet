@@ -1,14 +1,11 @@
 // The entries that an unmatched object might be.
 import widgets/combobox
-import widgets/dialog
 import ../museum
 import ../rules/candidates { Candidate }
 import ../rules/inventory { Object }
-import ../rules/ledger { temporary_number }
-import ../rules/register { Entry }
 import ./comparison { Comparison }
+import ./confirming { ConfirmButton }
 import ./desk { decide_about }
-import ./numbering { retirement }
 
 const page_size = 12
 
@@ -123,33 +120,14 @@ view Choice(object: Object, candidate: Candidate, is_likeliest: Bool) {
     >
       "Rule out"
     </button>
-    <button
+    <ConfirmButton
+      object={object}
+      entry={entry}
+      holder={holder}
       class.primary={is_likeliest}
       aria-label="Confirm {entry.number.text}"
-      on.click={confirm(object, entry, holder)}
-    >
-      "Confirm"
-    </button>
+    />
   </Comparison>
-}
-
-action confirm(object: Object, entry: Entry, holder: Text?) {
-  skip if running
-
-  if holder is some(name) {
-    question = "{entry.number.text} is filled by {name}. Give it to {object.name} instead?"
-    detail = "An entry has only one object, so {name} will no longer fill it."
-    if not await dialog.confirm(question, detail: detail, accept: "Replace it") { return }
-  }
-
-  if museum.ledger.identities.get(object.id) is some(:temporary(serial)) {
-    question = "Confirm {entry.number.text}, and retire {temporary_number(serial)}?"
-    if not await dialog.confirm(question, detail: retirement, accept: "Confirm and retire") {
-      return
-    }
-  }
-
-  decide_about(object, :confirm(object.id, entry.number.key))
 }
 
 view RuledOut(object: Object) {

@@ -11,12 +11,17 @@ import ../rules/matching { Match }
 import ../rules/project { Decision }
 import ./choices { Choices }
 import ./comparison { Comparison }
+import ./confirming { ConfirmButton }
 import ./numbering { NumberOffer, NumberHeld }
 
-// The object stays on the desk afterwards, so that the registrar sees what came of it.
 pub fn decide_about(object: Object, decision: Decision) {
-  router.replace(address.of_object(object))
+  keep_on_desk(object)
   museum.decide(decision)
+}
+
+// The object stays on the desk after a decision, so that the registrar sees what came of it.
+pub fn keep_on_desk(object: Object) {
+  router.replace(address.of_object(object))
   Window.focus("desk")
 }
 
@@ -80,9 +85,7 @@ view Matched(position: Int, object: Object, found: Match) {
         >
           "Rule out"
         </button>
-        <button on.click={decide_about(object, :confirm(object.id, entry.number.key))}>
-          "Confirm"
-        </button>
+        <ConfirmButton object={object} entry={entry}/>
       }
     }
   </Comparison>

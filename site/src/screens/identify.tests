@@ -1,4 +1,4 @@
-import test_tabs { css, open_tab }
+import test_tabs { css, open_tab, wait }
 import ../helpers { open_object, open_own, standing, totals }
 
 with test_tabs
@@ -143,4 +143,41 @@ test "a damaged label with an unlisted part shows each number that it could have
     == "212, the whole set's number, but this part isn't listed"
   open_object(tab, "S2")
   expect standing(tab) == "Its label fits nothing in the register."
+}
+
+test "looking, searching and waiting decide nothing" {
+  tab = open_tab("/")
+  open_object(tab, "S-21")
+  tab.click("Show more candidates (1)")
+  tab.type("Compare with another entry", "fan")
+  tab.press("enter")
+  tab.click("Skip for now")
+  wait(2s)
+  expect tab.stored(:unsent, "museum") is none
+  tab.click("Give it a temporary number")
+  expect tab.stored(:unsent, "museum") is not none
+}
+
+test "an automatic match can be confirmed" {
+  tab = open_tab("/")
+  tab.click(css(".shelf a", showing: "S-12"))
+  tab.click("Confirm")
+  expect standing(tab) == "You confirmed that this is 212c."
+  expect tab.is_focused(css("#desk"))
+}
+
+test "an answer about the example changes nothing once another tab has left it" {
+  own = open_own("415|Sword", "S1|Top|41?|Sword")
+  open_object(own, "S1")
+  own.click("Confirm 415")
+  own.click("Lists")
+  own.click("See the example")
+
+  other = open_tab("/")
+  open_object(other, "S-21")
+  other.click("Show more candidates (1)")
+  other.click("Confirm 415")
+  own.click("Use my own lists")
+  other.click("Replace it")
+  expect totals(own)[1] == "1 of 1"
 }
