@@ -32,8 +32,13 @@ claim before museum.restore(_) { dialog.confirm returned true }
 
 // Nothing is saved in any other way, and no handler starts the book afresh.
 claim never uses Ledger.new
+
 claim never uses Storage.set except [
-  museum.change, museum.reserve, museum.show_example, museum.reset_example, drafts.write,
+  museum.change,
+  museum.reserve,
+  museum.show_example,
+  museum.reset_example,
+  drafts.write,
   drafts.discard,
 ]
 

@@ -25,6 +25,16 @@ pub data Outcome {
 
 pub fn Outcome.new(survey: Survey, ledger: Ledger) -> Outcome {
   claim matching.are_justified(survey, ledger, result.matches)
+  claim sets.are_all_sets(survey, result.matches, result.sets)
+  claim sets.are_all_missing(survey, result.matches, result.missing)
+  claim result.standings.size == survey.objects.size
+  claim every object, standing in result.standings {
+    match (result.matches.by_object.get(object), ledger.identities.get(survey.objects[object].id)) {
+      (some(found), _) => standing == :matched(found)
+      (none, some(:temporary(serial))) => standing == :numbered(serial)
+      else => standing is :doubtful | :no_history
+    }
+  }
 
   // The harm: an object that the register knows is offered a number that can't be taken back.
   claim every object, standing in result.standings {

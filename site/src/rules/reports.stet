@@ -20,6 +20,11 @@ pub data MissingRow is fields.Fields {
 }
 
 pub fn missing_rows(survey: Survey, outcome: Outcome) -> List<MissingRow> {
+  claim result.size == outcome.missing.size
+  claim every i, row in result {
+    row.entry == outcome.missing[i] and row.number == survey.entries.get(row.entry)?.number.text
+  }
+
   sets = Set.of(outcome.sets.map(it => it.set))
   outcome.missing.map(position => {
     entry = survey.entries[position]

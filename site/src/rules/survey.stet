@@ -41,6 +41,10 @@ pub spec fn lists_every_fit(positions: [Int], label: Label, entries: [Entry]) ->
   }
 }
 
+pub spec fn ascends(positions: [Int]) -> Bool {
+  every i in 1..positions.size { positions[i - 1] < positions[i] }
+}
+
 pub fn Survey.new(lists: Lists) -> Survey {
   var listed = register.read(lists.register)
   found = inventory.read(lists.inventory)
