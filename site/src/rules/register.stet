@@ -93,8 +93,8 @@ fn Reader.add_row(edit self, row: Row, next: read Row?) fails Unreadable {
   }
 
   titles = @titles.filter(it => numbers[0].extends(it))
-  sets = @sets_for(numbers, titles.first() else numbers[0], row)
-  @sets_by_line.push((row.line, sets[0]))
+  set = @set_for(numbers, titles.first() else numbers[0], row)
+  @sets_by_line.push((row.line, set))
   if numbers.size == 1 and names_a_set(numbers[0], row, next) { return @titles.push(numbers[0]) }
 
   set_numbers = set_numbers_on(row, numbers) + titles
@@ -104,7 +104,7 @@ fn Reader.add_row(edit self, row: Row, next: read Row?) fails Unreadable {
     entry = Entry {
       number: each,
       wholes: each.wholes(),
-      set: sets[i],
+      set,
       line: row.line,
       description: descriptions[i],
       material: Material(row.cell(:material)),
@@ -136,9 +136,9 @@ fn Reader.give_set_numbers(edit self) {
   }
 }
 
-// Numbers with the same root are always in one set, however far apart their lines are. A new root
-// joins the set of `leader`, which is its title or the first number on its line.
-fn Reader.sets_for(edit self, numbers: [Number], leader: Number, row: Row) -> List<Int> {
+// Numbers with the same root are always in one set, however far apart their lines are. All of a
+// line's roots join the set of `leader`, which is its title or its first number.
+fn Reader.set_for(edit self, numbers: [Number], leader: Number, row: Row) -> Int {
   first_root = leader.root()
   line_set = @sets_by_root.get(first_root.key) else @register.sets.size
   if line_set == @register.sets.size {
@@ -149,29 +149,51 @@ fn Reader.sets_for(edit self, numbers: [Number], leader: Number, row: Row) -> Li
     })
   }
 
-  numbers.map(each => @sets_by_root.get_or_insert(each.root().key, line_set))
+  for each in numbers {
+    @merge(copy @sets_by_root.get_or_insert(each.root().key, line_set), line_set)
+  }
+
+  line_set
 }
 
-// A line that can't be read may list a part of the set that it starts to name, or of a neighbour.
+// The heading of `from` is left with no entries.
+fn Reader.merge(edit self, from: Int, into: Int) {
+  if from == into { return }
+  for edit entry in @register.entries {
+    if entry.set == from { entry.set = into }
+  }
+
+  for _, edit set in @sets_by_root {
+    if set == from { set = into }
+  }
+
+  for edit placed in @sets_by_line {
+    if placed.1 == from { placed.1 = into }
+  }
+}
+
+// A line that can't be read may list a part of a set that it starts to name, or of a neighbour.
 fn Reader.hold_sets_near(edit self, row: Row) {
   var sets = [
     @sets_by_line.last_where(((line, _)) => line < row.line)?.1,
     @sets_by_line.first_where(((line, _)) => line > row.line)?.1,
   ].list()
 
-  if legible_start(row.cell(:number)) is some(start) {
-    sets.push(@sets_by_root.get(start.root().key))
+  for named in legible_start(row.cell(:number)) {
+    for each in [named] + @titles.filter(it => named.extends(it)) {
+      sets.push(@sets_by_root.get(each.root().key))
+    }
   }
 
   for set in Set.of(sets.filter_map(set => set)) { @register.sets[set].unread_lines.push(row.line) }
 }
 
-fn legible_start(written: Str) -> Number? {
+fn legible_start(written: Str) -> List<Number> {
   for size in reverse 1..=min(written.size, 40) {
-    return (notation.expand(written.first_bytes(size)) catch _ { continue }).first()
+    return notation.expand(written.first_bytes(size)) catch _ { continue }
   }
 
-  none
+  []
 }
 
 fn numbers_on(row: Row) -> List<Number> fails Unreadable {

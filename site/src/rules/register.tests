@@ -1,10 +1,12 @@
 // Each set, as in "42 Tea service: 42a 42b".
 fn sets(text: Str) -> List<Text> {
   register = read(text)
-  List.filled_by(register.sets.size, i => {
-    parts = register.entries.filter(entry => entry.set == i).map(entry => entry.number.text)
-    "{register.sets[i].number} {register.sets[i].name}: {parts.join(" ")}"
-  })
+  List
+    .filled_by(register.sets.size, i => {
+      parts = register.entries.filter(entry => entry.set == i).map(entry => entry.number.text)
+      "{register.sets[i].number} {register.sets[i].name}: {parts.join(" ")}"
+    })
+    .filter(set => not set.ends_with(": "))
 }
 
 fn described(text: Str) -> List<Text> {
@@ -23,6 +25,13 @@ test "parts gather under their number, even from a later page" {
 test "a range on one line is a set" {
   expect sets("301-303|Chairs\n304|Table\n302a|Cushion")
     == ["301-303 Chairs: 301 302 303 302a", "304 Table: 304"]
+}
+
+test "a piece that was listed earlier is still a part of its range, or of its title's set" {
+  expect sets("302a|Cushion\n301-303|Chairs") == ["301-303 Chairs: 302a 301 302 303"]
+  expect sets("303-306|Chairs\n301-303|Stools") == ["301-303 Stools: 303 304 305 306 301 302"]
+  expect sets("42.2a|Lid\n42|Tea service\n42.1|Teapot\n42.2|Jug")
+    == ["42 Tea service: 42.2a 42.1 42.2"]
 }
 
 test "a title names a set, but a teapot above its lid is an object" {
@@ -66,6 +75,43 @@ test "an unread line is held against its own set and its neighbours" {
   register = read("42a-b|Cups\n43|Vase\n44|Fan\n42c-?|Cups\n45|Key\n46|Box")
   expect register.problems.map(it => it.line) == [4]
   expect register.sets.map(it => it.unread_lines) == [[4], [], [4], [4], []]
+}
+
+test "an unread line is held against its title, and every set that it names" {
+  held = read("42|Tea service\n42.1|Teapot\n43|Vase\n44|Fan\n42.3-|Cups").sets
+  expect held.map(it => it.unread_lines) == [[5], [], [5]]
+  expect read("8a-b|Cups\n43|Vase\n44|Fan\n7-8?|Jugs").sets.map(it => it.unread_lines)
+    == [[4], [], [4]]
+}
+
+const forms: List<Text> = [
+  "#|Thing", "#a-b|Thing", "#c|Thing", "#.1|Thing", "#.2|Thing", "#.2a|Thing", "#.1-3|Thing",
+  "#-4|Thing", "#|Tea service", "#d, 5d|Thing",
+]
+
+fn lines_from(picks: [(u8, u8)]) -> List<Text> {
+  picks.map(((stem, form)) => forms[form % 10].replace("#", "{stem % 3 + 1}"))
+}
+
+fn parts_of(register: Register, set: Int) -> List<Text> {
+  register.entries.filter(it => it.set == set).map(it => it.number.key)
+}
+
+// The line is written again at the end, since an unread title lists no part, but changes how the
+// lines below it are grouped.
+test "a set that gains a part when an unread line is written out again was held until then" (
+  picks: [(u8, u8); 6],
+  pick: u8,
+) {
+  var lines = lines_from(picks)
+  line = replace(edit lines[pick % 6], "")
+  lines[pick % 6] = line.replace("|", "?|")
+  (before, after) = (read(lines.join("\n")), read((lines + ["9|Fan", line]).join("\n")))
+  for set, heading in before.sets {
+    parts = parts_of(before, set)
+    corrected = after.entries.first_where(it => it.number.key == parts.first()) else continue
+    if parts_of(after, corrected.set) != parts { expect not heading.unread_lines.is_empty() }
+  }
 }
 
 test "every number is one entry, in the set of its root" (lines: List<(u8, u8)>) {
