@@ -51,19 +51,92 @@ const layout = Layout {
 }
 
 pub fn read(text: Str) -> Register {
+  claim accounts_for(result, text)
+  claim has_no_repeats(result.entries)
+  claim every entry in result.entries { 0 <= entry.set < result.sets.size }
+
   pasted = sheet.read(text, layout)
-  var reader = Reader {}, unread = List<Row>()
+  var reader = Reader {}, problems = List<Problem>(), unread = List<Row>()
   for i, row in pasted.rows {
+    invariant every done in 0..i {
+      is_accounted_for(pasted.rows, done, reader.entries, problems)
+    }
+
     reader.add_row(row, pasted.rows.get(i + 1)) catch e {
-      reader.register.problems.push(Problem { line: row.line, message: e.message })
+      problems.push(Problem { line: row.line, message: e.message })
       unread.push(row)
     }
   }
 
-  for row in unread { reader.hold_sets_near(row) }
+  for row in unread {
+    for set in reader.sets_near(row) { reader.sets[set].unread_lines.push(row.line) }
+  }
+
   reader.give_set_numbers()
 
-  Register { ..reader.register, unused_headings: pasted.unused_headings }
+  Register {
+    entries: reader.entries,
+    sets: reader.sets,
+    problems,
+    unused_headings: pasted.unused_headings,
+  }
+}
+
+// The harm: a listed part vanishes, or strays from its set, and leaves that set complete.
+pub spec fn accounts_for(register: Register, text: Str) -> Bool {
+  rows = sheet.read(text, layout).rows
+  every i in 0..rows.size {
+    is_accounted_for(rows, i, register.entries, register.problems)
+  }
+}
+
+// A line is reported as unread, or is a title, or else its numbers are all entries of one set.
+spec fn is_accounted_for(rows: [Row], i: Int, entries: [Entry], problems: [Problem]) -> Bool {
+  row = rows.get(i) else return false
+  is_unread = any problem in problems { problem.line == row.line }
+  is_unread or is_title(row, rows.get(i + 1)) or is_listed(row, entries)
+}
+
+// A title is a lone number, with a part of it on the next line.
+spec fn is_title(row: Row, next: read Row?) -> Bool {
+  numbers_on(row) returns [only]
+    and next is some(below)
+    and numbers_on(below) returns [first, ..]
+    and first.extends(only)
+}
+
+spec fn is_listed(row: Row, entries: [Entry]) -> Bool {
+  numbers_on(row) returns numbers
+    and every each in numbers { share_a_set(entries, numbers[0].key, each.key) }
+}
+
+spec fn share_a_set(entries: [Entry], key: Str, other_key: Str) -> Bool {
+  any i in 0..entries.size {
+    entries[i].number.key == key and any j in 0..entries.size {
+      entries[j].number.key == other_key and entries[j].set == entries[i].set
+    }
+  }
+}
+
+// No entry is lost, and no set is split.
+spec fn keeps(before: [Entry], after: [Entry]) -> Bool {
+  before.size <= after.size and every i, entry in before {
+    after[i].number.key == entry.number.key and every j, other in before {
+      if entry.set == other.set { after[i].set == after[j].set }
+    }
+  }
+}
+
+pub spec fn are_same_parts(before: [Entry], after: [Entry]) -> Bool {
+  before.size == after.size and every i, entry in before {
+    after[i].number == entry.number and after[i].set == entry.set
+  }
+}
+
+pub spec fn has_no_repeats(entries: [Entry]) -> Bool {
+  every i, entry in entries {
+    every j, other in entries { i == j or entry.number.key != other.number.key }
+  }
 }
 
 data Unreadable { message: Text }
@@ -71,8 +144,9 @@ data Unreadable { message: Text }
 // Where a number's entry is, and how many numbers were on the line that described it.
 data Listed { entry: Int, line_size: Int }
 
-data Reader {
-  register: Register = Register {},
+type Reader {
+  entries: List<Entry> = [],
+  sets: List<SetHeading> = [],
   listed: Map<Text, Listed> = Map(),
   sets_by_root: Map<Text, Int> = Map(),
   sets_by_line: List<(Int, Int)> = [],
@@ -81,13 +155,20 @@ data Reader {
   // The numbers of the sets that each root has been listed under.
   set_numbers: Map<Text, List<Number>> = Map(),
 }
+  claim every key, at in @listed { @entries.get(at.entry)?.number.key == key }
+  claim every i, entry in @entries { @listed.get(entry.number.key)?.entry == i }
+  claim every entry in @entries { 0 <= entry.set < @sets.size }
+  claim every _, set in @sets_by_root { 0 <= set < @sets.size }
 
 fn Reader.add_row(edit self, row: Row, next: read Row?) fails Unreadable {
+  claim keeps(old @entries, @entries)
+  claim if succeeds { is_title(row, next) or is_listed(row, @entries) }
+
   numbers = numbers_on(row)
   for each in numbers {
     // A narrower line describes some of a range's parts more closely. Any other is a repeat.
     if @listed.get(each.key) is some(earlier) and earlier.line_size <= numbers.size {
-      line = @register.entries[earlier.entry].line
+      line = @entries[earlier.entry].line
       fail Unreadable { message: "{each.text} is already on line {line}." }
     }
   }
@@ -100,6 +181,9 @@ fn Reader.add_row(edit self, row: Row, next: read Row?) fails Unreadable {
   set_numbers = set_numbers_on(row, numbers) + titles
   descriptions = descriptions_on(row, numbers.size)
   for i, each in numbers {
+    invariant keeps(old @entries, @entries)
+    invariant every done in 0..i { has_entry(@entries, numbers[done].key, set) }
+
     @set_numbers.get_or_insert(each.root().key, []) += set_numbers.filter(it => each.extends(it))
     entry = Entry {
       number: each,
@@ -115,21 +199,38 @@ fn Reader.add_row(edit self, row: Row, next: read Row?) fails Unreadable {
   }
 }
 
+spec fn has_entry(entries: [Entry], key: Str, set: Int) -> Bool {
+  any i in 0..entries.size { entries[i].number.key == key and entries[i].set == set }
+}
+
 fn Reader.put(edit self, take entry: Entry, line_size: Int) {
-  position = @listed.get(entry.number.key)?.entry else @register.entries.size
+  proved require 0 <= entry.set < @sets.size
+  claim @sets.size == old @sets.size
+  claim keeps(old @entries, @entries)
+    and has_entry(@entries, (old entry).number.key, (old entry).set)
+  claim every i, earlier in old @entries {
+    if earlier.set == (old entry).set { @entries[i].set == earlier.set }
+  }
+
+  position = @listed.get(entry.number.key)?.entry else @entries.size
+
+  // The entry that this replaces may have brought others into its set.
+  if position < @entries.size { @merge(copy @entries[position].set, entry.set) }
   @listed[entry.number.key] = Listed { entry: position, line_size }
-  if edit @register.entries.get(position) is some(earlier) {
+  if edit @entries.get(position) is some(earlier) {
     if entry.material.written.is_empty() { entry.material = earlier.material }
     earlier = entry
   } else {
-    @register.entries.push(entry)
+    @entries.push(entry)
   }
 }
 
 // This waits for the last line, since a piece may be described again, or have a part of its own
 // listed, anywhere in the register.
 fn Reader.give_set_numbers(edit self) {
-  for edit entry in @register.entries {
+  claim keeps(old @entries, @entries)
+
+  for edit entry in @entries {
     for whole in @set_numbers[entry.number.root().key] {
       if entry.number.extends(whole) { add_new(edit entry.wholes, whole) }
     }
@@ -139,11 +240,13 @@ fn Reader.give_set_numbers(edit self) {
 // Numbers with the same root are always in one set, however far apart their lines are. All of a
 // line's roots join the set of `leader`, which is its title or its first number.
 fn Reader.set_for(edit self, numbers: [Number], leader: Number, row: Row) -> Int {
+  claim keeps(old @entries, @entries) and 0 <= result < @sets.size
+
   first_root = leader.root()
-  line_set = @sets_by_root.get(first_root.key) else @register.sets.size
-  if line_set == @register.sets.size {
+  line_set = @sets_by_root.get(first_root.key) else @sets.size
+  if line_set == @sets.size {
     last_root = numbers[numbers.size - 1].root()
-    @register.sets.push(SetHeading {
+    @sets.push(SetHeading {
       number: if last_root == first_root { first_root.text } else { row.cell(:number) },
       name: or_unnamed(row.cell(:description).cut(':').0),
     })
@@ -158,8 +261,16 @@ fn Reader.set_for(edit self, numbers: [Number], leader: Number, row: Row) -> Int
 
 // The heading of `from` is left with no entries.
 fn Reader.merge(edit self, from: Int, into: Int) {
+  proved require 0 <= into < @sets.size
+  claim @sets.size == old @sets.size
+  claim @entries.size == old @entries.size and identical(@listed, old @listed)
+  claim every i, entry in old @entries {
+    @entries[i].number == entry.number
+      and @entries[i].set == if entry.set == from { into } else { entry.set }
+  }
+
   if from == into { return }
-  for edit entry in @register.entries {
+  for edit entry in @entries {
     if entry.set == from { entry.set = into }
   }
 
@@ -173,7 +284,7 @@ fn Reader.merge(edit self, from: Int, into: Int) {
 }
 
 // A line that can't be read may list a part of a set that it starts to name, or of a neighbour.
-fn Reader.hold_sets_near(edit self, row: Row) {
+fn Reader.sets_near(self, row: Row) -> Set<Int> {
   var sets = [
     @sets_by_line.last_where(((line, _)) => line < row.line)?.1,
     @sets_by_line.first_where(((line, _)) => line > row.line)?.1,
@@ -185,7 +296,7 @@ fn Reader.hold_sets_near(edit self, row: Row) {
     }
   }
 
-  for set in Set.of(sets.filter_map(set => set)) { @register.sets[set].unread_lines.push(row.line) }
+  Set.of(sets.filter_map(set => set))
 }
 
 fn legible_start(written: Str) -> List<Number> {

@@ -66,6 +66,8 @@ fn expand(written: Str) -> List<Number> fails Unreadable {
 // Gives each entry its other numbers. If two entries turn out to share one, both keep it, so that a
 // label with that number fits them both. Those clashes are returned.
 pub fn apply(changes: [Change], edit entries: List<Entry>) -> List<Problem> {
+  claim register.are_same_parts(old entries, entries)
+
   (forward, backward) = (links(changes, is_forward: true), links(changes, is_forward: false))
   var owners = Map.of(entries, entry => (entry.number.key, entry.number.text))
   var clashes = List<Problem>(), moved_by_set_and_line = Map<(Int, Int), List<Moved>>()

@@ -29,3 +29,40 @@ test "a line that can't be read keeps its set from being complete" {
 }
 
 test "empty lists have no sets" { expect reported("", []) == ([], []) }
+
+// Ways to write the set numbered #, as its Number and its Qty, each with the parts that it lists.
+const ways: List<(Text, Text, Text)> = [
+  ("#a-c", "", "#a #b #c"),
+  ("# a & c", "2", "#a #c"),
+  ("#", "3", "#.1 #.2 #.3"),
+  ("#", "b-c", "#b #c"),
+  ("#/1 to 2a-b", "", "#.1a #.1b #.2a #.2b"),
+  ("#0–2", "", "#0 #1 #2"),
+  ("#1a-b", "", "#1a #1b"),
+  ("#1-3", "", "#1 #2 #3"),
+]
+
+test "with any one listed part gone from the shelves, no set that has its line is complete" (
+  picks: [(u8, u8); 4],
+  style: u8,
+) {
+  separator = ["|", "\t", ",", ";"][style % 4]
+  line_end = ["\n", "\r\n", "\n\n"][style / 4 % 3]
+  var register = ["No", "Qty", "Name"].join(separator), lines = List<List<Text>>()
+  for (stem, way) in picks {
+    (number, count, parts) = ways[way % 8]
+    name = ["Cups", "\"Cups\"", "Cups 3\"", "\""][stem / 2 % 4]
+    register += line_end + [number.replace("#", "{stem % 2 + 1}"), count, name].join(separator)
+    lines.push(parts.replace("#", "{stem % 2 + 1}").words().list().map(it => Text(it)))
+  }
+
+  all_parts = Set.of(lines.flat_map(parts => parts)).into_list()
+  for gone in all_parts {
+    inventory = all_parts.filter(it => it != gone).map(it => "S{it}|A|{it}|Cup").join("\n")
+    survey = Survey(Lists { register, inventory })
+    for set in tallies(survey, matching.settle(survey, Ledger())).filter(it => it.is_complete) {
+      found = set.parts.map(part => survey.entries[part].number.text)
+      expect not lines.any(parts => parts.has(gone) and parts.any(part => found.has(part)))
+    }
+  }
+}

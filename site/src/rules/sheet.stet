@@ -40,6 +40,11 @@ pub const extra_cells =
 pub data Sheet { rows: List<Row>, unused_headings: List<Text> }
 
 pub fn read(text: Str, layout: Layout) -> Sheet {
+  // Only a first line of headings is left out.
+  spec all = split(text)
+  claim all.size - 1 <= result.rows.size <= all.size
+  claim every i, row in result.rows { row.line == all[all.size - result.rows.size + i].number }
+
   var lines = split(text)
   var columns = layout.usual.map(column => some(column)), headings = List<Text>()
   if lines.first() is some(first) and columns_headed(first.cells, layout) is some(headed) {
@@ -51,7 +56,9 @@ pub fn read(text: Str, layout: Layout) -> Sheet {
     if columns[i] is none and not heading.is_empty() { sheet.unused_headings.push(heading) }
   }
 
-  for line in lines {
+  for at, line in lines {
+    invariant sheet.rows.size == at and every i in 0..at { sheet.rows[i].line == lines[i].number }
+
     row = row_of(line, columns, headings, sheet.rows.last())
     sheet.rows.push(row)
   }
