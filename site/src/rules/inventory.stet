@@ -38,26 +38,50 @@ const layout = Layout {
 }
 
 pub fn read(text: Str) -> Inventory {
+  claim have_own_ids(result.objects)
+  claim result.objects.size + result.problems.size == sheet.read(text, layout).rows.size
+
   pasted = sheet.read(text, layout)
-  var inventory = Inventory { objects: [], problems: [], unused_headings: pasted.unused_headings }
-  var lines_by_code = Map<Text, Int>(), lookalikes = Map<Text, Int>()
-  for row in pasted.rows {
-    code = code_of(row)
+  var objects = List<Object>(), problems = List<Problem>()
+  var lines_by_code = Map<Text, Int>(), lines_by_id = Map<Text, Int>()
+  var lookalikes = Map<Text, Int>()
+  for at, row in pasted.rows {
+    invariant have_own_ids(objects) and every object in objects { lines_by_id.has(object.id) }
+    invariant objects.size + problems.size == at
+
     if row.has_extra_cells {
-      inventory.problems.push(Problem { line: row.line, message: sheet.extra_cells })
-    } else if code is none {
-      inventory.objects.push(object_of(row, id_by_looks(row, edit lookalikes)))
-    } else if code is some(known) and lines_by_code.get(known) is some(line) {
+      problems.push(Problem { line: row.line, message: sheet.extra_cells })
+      continue
+    }
+
+    code = code_of(row)
+    id = match code {
+      some(known) => "{known}/{text_search.fold(row.cell(:description))}"
+      none => id_by_looks(row, edit lookalikes)
+    }
+
+    if code is some(known) and lines_by_code.get(known) is some(line) {
       // An object that was counted twice could otherwise fill two entries.
       message = "{row.cell(:item)} is already on line {line}, so this line is left out."
-      inventory.problems.push(Problem { line: row.line, message })
-    } else if code is some(known) {
-      lines_by_code[known] = row.line
-      inventory.objects.push(object_of(row, "{known}/{text_search.fold(row.cell(:description))}"))
+      problems.push(Problem { line: row.line, message })
+    } else if lines_by_id.get(id) is some(line) {
+      message = "It can't be told from line {line}, so it's left out. Reword its description."
+      problems.push(Problem { line: row.line, message })
+    } else {
+      if code is some(known) { lines_by_code[known] = row.line }
+      lines_by_id[id] = row.line
+      objects.push(object_of(row, id))
     }
   }
 
-  inventory
+  Inventory { objects, problems, unused_headings: pasted.unused_headings }
+}
+
+// Two objects with one id would share their decisions, and their temporary number.
+pub spec fn have_own_ids(objects: [Object]) -> Bool {
+  every i, object in objects {
+    every j, other in objects { i == j or object.id != other.id }
+  }
 }
 
 // A column headed "Item" sometimes says what the thing is, so a code has to have a digit.

@@ -42,6 +42,11 @@ test "an item that's listed twice is one object" {
     == [Problem { line: 2, message: "s1 is already on line 1, so this line is left out." }]
 }
 
+test "a code and a description that run together like another's don't share its decisions" {
+  inventory = read("1/2|A||Cup\n1|A||2/Cup")
+  expect inventory.objects.size == 1 and inventory.problems.map(it => it.line) == [2]
+}
+
 test "a line with too many cells is reported" {
   expect read("Shelf,Description\nA,Cup, blue\nB,Jug,,").problems.map(it => it.line) == [2]
 }

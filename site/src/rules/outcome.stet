@@ -41,6 +41,13 @@ pub fn Outcome.new(survey: Survey, ledger: Ledger) -> Outcome {
     if standing == :no_history { candidates.has_no_history(survey, ledger, object) }
   }
 
+  // And another: two objects are given tags with the same number.
+  claim every one, standing in result.standings {
+    every other in 0..one {
+      not (standing is :numbered(_) and standing == result.standings[other])
+    }
+  }
+
   matches = matching.settle(survey, ledger)
   var standings = List<Standing>(), leads = Map<Int, List<Int>>()
   for object, each in survey.objects {

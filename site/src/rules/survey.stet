@@ -21,7 +21,7 @@ pub type Survey {
   // Whether a line that couldn't be read may hide an entry, or another number for one.
   pub readonly may_hide_fits: Bool,
 }
-  claim register.has_no_repeats(@entries)
+  claim register.has_no_repeats(@entries) and inventory.have_own_ids(@objects)
   claim every entry in @entries { 0 <= entry.set < @sets.size }
   claim @fitting.size == @objects.size and @part_of.size == @objects.size
   claim every i, object in @objects { lists_every_fit(@fitting[i], object.label, @entries) }
@@ -50,6 +50,7 @@ pub spec fn ascends(positions: [Int]) -> Bool {
 pub fn Survey.new(lists: Lists) -> Survey {
   spec as_read = register.read(lists.register)
   claim register.are_same_parts(as_read.entries, result.entries) and result.sets == as_read.sets
+  claim identical(result.objects, inventory.read(lists.inventory).objects)
   claim result.may_hide_fits
     == (as_read.problems.size + renumbering.read(lists.renumberings).problems.size > 0)
 
