@@ -8,6 +8,9 @@ import ./words { words_of }
 
 // A label fits an entry if it could be any number that the entry has had, or its set's.
 pub fn fits(label: Label, entry: Entry) -> Bool {
+  claim result
+    == any number in [entry.number] + entry.aliases + entry.wholes { label.could_be(number) }
+
   label.could_be(entry.number)
     or entry.aliases.any(alias => label.could_be(alias))
     or entry.wholes.any(whole => label.could_be(whole))

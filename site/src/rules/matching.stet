@@ -1,6 +1,8 @@
 // Which object fills which entry. Objects and entries are named by their positions in the survey.
 import ./evidence { fits }
+import ./inventory { Object }
 import ./ledger { Ledger }
+import ./register { Entry }
 import ./survey { Survey }
 
 pub type Basis = confirmed | automatic
@@ -25,28 +27,33 @@ fn Matches.add(edit self, object: Int, found: Match) {
 // the lists puts it in doubt.
 pub fn settle(survey: Survey, ledger: Ledger) -> Matches {
   claim are_justified(survey, ledger, result)
+  claim honours_confirmations(survey, ledger, result)
+  claim settles_clear_labels(survey, ledger, result)
 
-  var matches = Matches {}
-  positions =
-    Map.of(List.filled_by(survey.entries.size, i => i), i => (survey.entries[i].number.key, i))
-  for object, each in survey.objects {
-    if ledger.identities.get(each.id) is some(:entry(key)) and positions.get(key) is some(entry) {
-      matches.add(object, Match { entry, basis: :confirmed })
-    }
-  }
+  var matches = confirmed_matches(survey, ledger)
 
   // Two objects that can only be the same entry are both left to the registrar.
   only_fits = List.filled_by(survey.objects.size, object => only_fit(survey, ledger, object))
-  var rivals = Map<Int, Int>()
-  for entry in only_fits { rivals.increment(entry else continue) }
-
+  contested = repeated_in(only_fits)
   for object, only in only_fits {
     invariant are_justified(survey, ledger, matches)
+    invariant honours_confirmations(survey, ledger, matches)
+    invariant every done, found in matches.by_object { done < object or found.basis == :confirmed }
+    invariant every done in 0..object { is_settled_if_clear(survey, ledger, matches, done) }
 
     entry = only else continue
     weighed = evidence.weigh(survey.objects[object], survey.entries[entry])
     may_fit_more = survey.may_hide_fits and weighed.is_partial()
-    if rivals.get(entry) == 1 and weighed.is_convincing() and not may_fit_more {
+    is_sure = not contested.has(entry) and weighed.is_convincing() and not may_fit_more
+    prove (weighed.is_convincing() and not may_fit_more)
+      == has_enough_evidence(survey.objects[object], survey.entries[entry], survey.may_hide_fits)
+    prove is_sure == is_clear(survey, ledger, object, entry)
+    if is_sure {
+      prove matches.by_object.get(object)?.basis != :confirmed
+      prove if matches.by_entry.get(entry) is some(holder) {
+        holder == object or is_confirmed(survey, ledger, holder, entry)
+      }
+
       matches.add(object, Match { entry, basis: :automatic })
     }
   }
@@ -54,9 +61,72 @@ pub fn settle(survey: Survey, ledger: Ledger) -> Matches {
   matches
 }
 
+fn confirmed_matches(survey: Survey, ledger: Ledger) -> Matches {
+  claim are_justified(survey, ledger, result) and honours_confirmations(survey, ledger, result)
+
+  var matches = Matches {}
+  positions =
+    Map.of(List.filled_by(survey.entries.size, i => i), i => (survey.entries[i].number.key, i))
+  prove every i, entry in survey.entries { positions.get(entry.number.key) == i }
+  prove every key, i in positions { survey.entries.get(i)?.number.key == key }
+  for object, each in survey.objects {
+    invariant every done, found in matches.by_object {
+      done < object
+        and found.basis == :confirmed
+        and is_confirmed(survey, ledger, done, found.entry)
+    }
+
+    invariant every done in 0..object {
+      every entry in 0..survey.entries.size {
+        if is_confirmed(survey, ledger, done, entry) {
+          matches.by_object.get(done) == Match { entry, basis: :confirmed }
+        }
+      }
+    }
+
+    if ledger.identities.get(each.id) is some(:entry(key)) and positions.get(key) is some(entry) {
+      prove not matches.by_entry.has(entry)
+      matches.add(object, Match { entry, basis: :confirmed })
+    }
+  }
+
+  matches
+}
+
+fn repeated_in(entries: [Int?]) -> Set<Int> {
+  claim every i, each in entries {
+    if each is some(entry) {
+      result.has(entry) == any j in 0..entries.size { j != i and entries[j] == entry }
+    }
+  }
+
+  var seen = Set<Int>(), repeated = Set<Int>()
+  for at, each in entries {
+    invariant every entry: Int {
+      seen.has(entry) == any i in 0..at { entries[i] == entry }
+    }
+
+    invariant every entry: Int {
+      repeated.has(entry) == any i in 0..at {
+        entries[i] == entry and any j in 0..i { entries[j] == entry }
+      }
+    }
+
+    entry = each else continue
+    if not seen.add(entry) { repeated.add(entry) }
+  }
+
+  repeated
+}
+
 // Entries that are filled or ruled out still count as fits, so that a doubtful label is never
 // settled by elimination.
 fn only_fit(survey: Survey, ledger: Ledger, object: Int) -> Int? {
+  require 0 <= object < survey.objects.size
+  claim every entry: Int {
+    (result == entry) == can_only_be(survey, ledger, object, entry)
+  }
+
   id = survey.objects[object].id
   [entry] = survey.fitting[object] else return none
   is_decided =
@@ -68,24 +138,72 @@ pub spec fn are_justified(survey: Survey, ledger: Ledger, matches: Matches) -> B
   every object, found in matches.by_object { is_justified(survey, ledger, object, found) }
 }
 
-// Either the registrar said so, or the label fits this entry and no other, the evidence is
-// convincing, and she has said nothing against it.
-pub spec fn is_justified(survey: Survey, ledger: Ledger, position: Int, found: Match) -> Bool {
-  object = survey.objects.get(position) else return false
-  entry = survey.entries.get(found.entry) else return false
+pub spec fn is_justified(survey: Survey, ledger: Ledger, object: Int, found: Match) -> Bool {
   match found.basis {
-    :confirmed => ledger.identities.get(object.id) == :entry(entry.number.key)
-    :automatic => {
-      is_only_fit = every i, other in survey.entries {
-        fits(object.label, other) == (i == found.entry)
-      }
+    :confirmed => is_confirmed(survey, ledger, object, found.entry)
+    :automatic => is_clear(survey, ledger, object, found.entry)
+  }
+}
 
-      is_only_fit
-        and not (survey.may_hide_fits and evidence.weigh(object, entry).is_partial())
-        and evidence.weigh(object, entry).is_convincing()
-        and not ledger.identities.has(object.id)
-        and not ledger.is_ruled_out(object.id, entry.number.key)
+// Every confirmation counts, as long as its object and its entry are listed.
+pub spec fn honours_confirmations(survey: Survey, ledger: Ledger, matches: Matches) -> Bool {
+  every object in 0..survey.objects.size {
+    every entry in 0..survey.entries.size {
+      if is_confirmed(survey, ledger, object, entry) {
+        matches.by_object.get(object) == Match { entry, basis: :confirmed }
+      }
     }
+  }
+}
+
+pub spec fn settles_clear_labels(survey: Survey, ledger: Ledger, matches: Matches) -> Bool {
+  every object in 0..survey.objects.size { is_settled_if_clear(survey, ledger, matches, object) }
+}
+
+// A clear label is matched, unless the registrar has given its entry to another object.
+spec fn is_settled_if_clear(survey: Survey, ledger: Ledger, matches: Matches, object: Int) -> Bool {
+  every entry in 0..survey.entries.size {
+    if is_clear(survey, ledger, object, entry) {
+      matches.by_object.get(object) == Match { entry, basis: :automatic }
+        or any other in 0..survey.objects.size { is_confirmed(survey, ledger, other, entry) }
+    }
+  }
+}
+
+spec fn is_confirmed(survey: Survey, ledger: Ledger, object: Int, entry: Int) -> Bool {
+  found = survey.objects.get(object) else return false
+  listed = survey.entries.get(entry) else return false
+  ledger.identities.get(found.id) == :entry(listed.number.key)
+}
+
+// The object can only be this entry, no other object can only be it, and there's evidence enough.
+spec fn is_clear(survey: Survey, ledger: Ledger, object: Int, entry: Int) -> Bool {
+  can_only_be(survey, ledger, object, entry)
+    and has_enough_evidence(survey.objects[object], survey.entries[entry], survey.may_hide_fits)
+    and every other in 0..survey.objects.size {
+      other == object or not can_only_be(survey, ledger, other, entry)
+    }
+}
+
+// The label fits this entry and no other, and the registrar has said nothing against it.
+spec fn can_only_be(survey: Survey, ledger: Ledger, object: Int, entry: Int) -> Bool {
+  found = survey.objects.get(object) else return false
+  listed = survey.entries.get(entry) else return false
+  is_only_fit = every i, other in survey.entries { fits(found.label, other) == (i == entry) }
+  is_only_fit
+    and not ledger.identities.has(found.id)
+    and not ledger.is_ruled_out(found.id, listed.number.key)
+}
+
+// This is written from the README, and mustn't call `weigh` or `is_convincing`, which it checks.
+spec fn has_enough_evidence(object: Object, entry: Entry, has_unread_line: Bool) -> Bool {
+  (material, size) = (entry.material.compare(object.material), entry.size.compare(object.size))
+  has_own_number = object.label.could_be(entry.number)
+    or any alias in entry.aliases { object.label.could_be(alias) }
+  if has_own_number and not object.label.is_damaged {
+    material != :differs and size != :differs
+  } else {
+    material == :agrees and size == :agrees and not has_unread_line
   }
 }
 

@@ -25,6 +25,8 @@ pub data Outcome {
 
 pub fn Outcome.new(survey: Survey, ledger: Ledger) -> Outcome {
   claim matching.are_justified(survey, ledger, result.matches)
+  claim matching.honours_confirmations(survey, ledger, result.matches)
+  claim matching.settles_clear_labels(survey, ledger, result.matches)
   claim sets.are_all_sets(survey, result.matches, result.sets)
   claim sets.are_all_missing(survey, result.matches, result.missing)
   claim result.standings.size == survey.objects.size

@@ -38,7 +38,7 @@ pub spec fn lists_every_fit(positions: [Int], label: Label, entries: [Entry]) ->
     0 <= position < entries.size and fits(label, entries[position])
   }
 
-  are_fits and every position, entry in entries {
+  are_fits and ascends(positions) and every position, entry in entries {
     if fits(label, entry) { positions.has(position) }
   }
 }
