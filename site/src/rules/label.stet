@@ -42,6 +42,11 @@ pub fn Label.new(written: Str) -> Label {
 pub fn Label.has_number(self) -> Bool { not @readings.is_empty() }
 
 pub fn Label.could_be(self, candidate: Number) -> Bool {
+  claim result == any marks in @readings {
+    reads_as(marks, candidate.spelling, 0, 0)
+      or (candidate.key.size != candidate.spelling.size and reads_as(marks, candidate.key, 0, 0))
+  }
+
   @could_spell(candidate.spelling)
     or (candidate.key.size != candidate.spelling.size and @could_spell(candidate.key))
 }
@@ -71,16 +76,84 @@ pub fn Label.highest_after(self, letter: u8) -> List<Int> {
 // What's left once a part letter, or a further group of digits, is taken off the end. A damaged
 // label is cut wherever such an ending could begin. It has no number if there's no such place.
 pub fn Label.without_ending(self) -> Label {
-  var rests = Set<List<Mark>>()
-  for marks in @readings {
-    // A gap at the end may hide both the last of the number and its ending.
-    if marks.last() is some(:gap) { rests.add(marks) }
-    for cut in 1..marks.size {
-      if could_be_ending(marks[cut..], marks[cut - 1]) { rests.add(marks[..cut].list()) }
+  claim every marks in @readings {
+    every cut in 1..=marks.size {
+      if may_end_at(marks, cut) { result.readings.has(marks[..cut]) }
     }
   }
 
-  Label { ..self, readings: rests.into_list() }
+  claim every rest in result.readings {
+    any marks in @readings { rest.is_prefix_of(marks) and may_end_at(marks, rest.size) }
+  }
+
+  rests = @readings.flat_map(marks => rests_of(marks))
+  Label { ..self, readings: Set.of(rests).into_list() }
+}
+
+fn rests_of(marks: [Mark]) -> List<List<Mark>> {
+  claim every cut in 1..=marks.size {
+    if may_end_at(marks, cut) { result.has(marks[..cut]) }
+  }
+
+  claim every rest in result { rest.is_prefix_of(marks) and may_end_at(marks, rest.size) }
+
+  var rests = List<List<Mark>>()
+  for cut in 1..marks.size {
+    invariant every done in 1..cut {
+      if may_end_at(marks, done) { rests.has(marks[..done]) }
+    }
+
+    invariant every rest in rests { rest.is_prefix_of(marks) and may_end_at(marks, rest.size) }
+
+    if could_be_ending(marks[cut..], marks[cut - 1]) { rests.push(marks[..cut].list()) }
+  }
+
+  // A gap at the end may hide both the last of the number and its ending.
+  if marks.last() is some(:gap) { rests.push(marks.list()) }
+  rests
+}
+
+// Whether a number could end after this many marks, with just one ending after it. It's the measure
+// of `without_ending`, so it shares no code with that.
+spec fn may_end_at(marks: [Mark], cut: Int) -> Bool {
+  last = marks.get(cut - 1) else return false
+  if cut == marks.size { last is :gap } else { is_ending(marks[cut..], last) }
+}
+
+spec fn is_ending(ending: [Mark], last: Mark) -> Bool {
+  first = ending.first() else return false
+  (any stop in 0..ending.size { ends_after_stop(ending, stop) })
+    or (may_be(first, '.', '.') and are_digits(ending[1..]))
+    or (may_be(last, '0', '9') and is_a_letter(ending))
+    or (last is not :unreadable and may_be(last, 'a', 'z') and are_digits(ending))
+}
+
+spec fn ends_after_stop(ending: [Mark], stop: Int) -> Bool {
+  ending.first() == :stop
+    and ending.get(stop) == :stop
+    and only_stops_and_gaps(ending, stop)
+    and (is_a_letter(ending[stop + 1..]) or are_digits(ending[stop + 1..]))
+}
+
+spec fn only_stops_and_gaps(marks: [Mark], count: Int) -> Bool {
+  every i in 0..count { marks.get(i) is some(:stop | :gap) }
+}
+
+spec fn is_a_letter(marks: [Mark]) -> Bool {
+  any letter: u8 {
+    letter is 'a'..='z'
+      and (reads_as(marks, [letter], 0, 0) or reads_as(marks, [letter, letter], 0, 0))
+  }
+}
+
+spec fn are_digits(marks: [Mark]) -> Bool {
+  marks.size > 0 and every mark in marks { may_be(mark, '0', '9') }
+}
+
+spec fn may_be(mark: Mark, low: u8, high: u8) -> Bool {
+  any byte: u8 {
+    low <= byte <= high and width_of(mark, [byte], 0) is not none
+  }
 }
 
 const digits = "0123456789"
@@ -88,7 +161,19 @@ const letters = "abcdefghijklmnopqrstuvwxyz"
 
 // An ending follows a stop, or begins where digits give way to letters or letters to digits.
 fn could_be_ending(ending: [Mark], before: Mark) -> Bool {
-  if ending[0] is :stop and could_be_letter(ending[1..]) { return true }
+  require not ending.is_empty()
+  claim result == is_ending(ending, before)
+
+  // In 212.….aa, there may be nothing between the two stops.
+  for at, mark in ending {
+    invariant only_stops_and_gaps(ending, at)
+    invariant every stop in 0..at { not ends_after_stop(ending, stop) }
+
+    if ending[0] is not :stop or mark is not (:stop | :gap) { break }
+    rest = ending[at + 1..]
+    if mark is :stop and (could_be_letter(rest) or could_be_digits(rest)) { return true }
+  }
+
   if could_show(ending[0], ".") and could_be_digits(ending[1..]) { return true }
   if could_show(before, digits) and could_be_letter(ending) { return true }
 
@@ -97,10 +182,14 @@ fn could_be_ending(ending: [Mark], before: Mark) -> Bool {
 }
 
 fn could_be_letter(marks: [Mark]) -> Bool {
+  claim result == is_a_letter(marks)
+
   letters.bytes.any(letter => spells(marks, [letter]) or spells(marks, [letter, letter]))
 }
 
 fn could_be_digits(marks: [Mark]) -> Bool {
+  claim result == are_digits(marks)
+
   not marks.is_empty() and marks.all(mark => could_show(mark, digits))
 }
 
@@ -179,13 +268,59 @@ fn without_padding(marks: [Mark]) -> List<Mark> {
   kept
 }
 
+// What it means for the marks from `next` on to be the characters from `at` on. It's the measure of
+// `spells`, so it shares no code with that.
+spec fn reads_as(marks: [Mark], spelling: [u8], next: Int, at: Int) -> Bool {
+  decreases marks.size - next
+
+  if next < 0 or next >= marks.size { return at == spelling.size }
+  if marks[next] is :gap {
+    return any end in at..=spelling.size { reads_as(marks, spelling, next + 1, end) }
+  }
+
+  width_of(marks[next], spelling, at) is some(width)
+    and reads_as(marks, spelling, next + 1, at + width)
+}
+
+// How many characters a mark stands for at this place, if it can be there at all. A stop stands for
+// none where a spelling leaves it out, which is between two characters that aren't both digits.
+spec fn width_of(mark: Mark, spelling: [u8], at: Int) -> Int? {
+  byte = try spelling.get(at)
+  match mark {
+    :known(known) => if known == byte { 1 } else { none }
+    :either(choices) => if choices.has(byte) { 1 } else { none }
+    :unreadable | :gap => 1
+    :stop if byte == '.' => 1
+    :stop => {
+      before = try spelling.get(at - 1)
+      if before == '.' or (before is '0'..='9' and byte is '0'..='9') { none } else { 0 }
+    }
+  }
+}
+
+spec fn reads_later(marks: [Mark], spelling: [u8], next: Int, from: Int) -> Bool {
+  any at in from..=spelling.size { reads_as(marks, spelling, next, at) }
+}
+
 // At a dead end, this lets the latest gap take one more character and tries again from there.
 // Earlier gaps never need a second try, so no label can make it slow.
 fn spells(marks: [Mark], spelling: [u8]) -> Bool {
+  claim result == reads_as(marks, spelling, 0, 0)
+
+  spec is_fit = reads_as(marks, spelling, 0, 0)
   var next = 0, at = 0, retry: (Int, Int)? = none
   while next < marks.size or at < spelling.size {
     invariant 0 <= next <= marks.size and 0 <= (retry?.1 else 0) <= at <= spelling.size
     invariant 0 <= (retry?.0 else 0) <= marks.size
+    invariant match retry {
+      none => is_fit == reads_as(marks, spelling, next, at)
+      some((after_gap, gap_end)) => is_fit
+        == (reads_as(marks, spelling, next, at)
+          or reads_later(marks, spelling, after_gap, gap_end + 1))
+    }
+
+    // Each mark has been put as early as it can go, so none has to be moved back.
+    invariant if is_fit { reads_later(marks, spelling, next, at) }
     decreases (spelling.size - (retry?.1 else 0), marks.size - next)
 
     if next < marks.size and marks[next] is :gap {
@@ -206,6 +341,8 @@ fn spells(marks: [Mark], spelling: [u8]) -> Bool {
 
 // Where a mark ends, if it can begin at `at`.
 fn step(mark: Mark, spelling: [u8], at: Int) -> Int? {
+  claim result == width_of(mark, spelling, at).map(width => at + width)
+
   byte = try spelling.get(at)
   if mark is :stop and is_unwritten_stop(spelling, at) { return at }
   is_match = match mark {

@@ -79,6 +79,7 @@ test "a damaged label is cut wherever an ending could begin" {
   expect parted("2?2a", numbers) == "212 272" and parted("21?4", numbers) == "21"
   expect parted("212[ab]4", numbers) == "212a" and parted("212[34]", numbers) == ""
   expect parted("21…", numbers) == "21 212 212a" and parted("212.*", numbers) == "212 212a"
+  expect parted("212.….aa", "21 212") == "212"
   expect parted("212?a", numbers) == "212 212a" and parted("…c", numbers) == numbers
 }
 
@@ -136,4 +137,30 @@ test "however a label is damaged, it still fits its own number" (harm: [u8; 10],
   }
 
   if Label(label).has_number() { expect fitted(label, original) == original }
+}
+
+// Every label of up to this many marks, from a few of each kind.
+fn all_labels(size: Int) -> List<Text> {
+  if size == 0 { return [""] }
+  shorter = all_labels(size - 1)
+  [""] + ["1", "a", ".", "?", "*", "[1a]"].flat_map(mark => shorter.map(rest => "{mark}{rest}"))
+}
+
+test "whatever label could be a part of a number fits that number without its ending" {
+  set_time_limit(2m)
+  wholes = ["1", "11", "1.1", "a1", "1a"].map(whole => {
+    endings = if whole == "1a" { ["1", "11"].list() } else { ["a", "aa", ".1", ".11"].list() }
+    (notation.expand(whole)[0], endings.map(ending => notation.expand("{whole}{ending}")[0]))
+  })
+
+  for written in all_labels(7) {
+    label = Label(written)
+    rest = label.without_ending()
+    for (whole, parts) in wholes {
+      if not parts.any(part => label.could_be(part)) { continue }
+
+      // The rest of 1?1 is 1, which fits the entry 1a as its set's number.
+      expect rest.could_be(whole) or rest.could_be(whole.root())
+    }
+  }
 }
