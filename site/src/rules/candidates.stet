@@ -38,41 +38,62 @@ pub fn Candidate.is_plausible(self) -> Bool {
 // Every entry that the label fits or could be a part of, and every missing one that the object
 // looks like, apart from those that are ruled out. The likeliest comes first.
 pub fn ranked(survey: Survey, ledger: Ledger, matches: Matches, object: Int) -> List<Candidate> {
+  require 0 <= object < survey.objects.size
   claim if result.is_empty() { has_no_history(survey, ledger, object) }
+  claim if has_no_history(survey, ledger, object) {
+    result.is_empty() == has_no_lookalike(survey, ledger, matches, object)
+  }
 
   found = survey.objects[object]
-  var entries = survey.fitting[object] + survey.part_of[object]
-  for position, entry in survey.entries {
-    if not matches.by_entry.has(position) and looks_like(found, entry) { entries.push(position) }
-  }
-
-  prove every position, entry in survey.entries {
-    if fits(found.label, entry) { entries.has(position) }
-  }
-
+  by_label = survey.fitting[object] + survey.part_of[object]
+  by_looks = missing_lookalikes(survey.entries, matches, found)
+  spec fits_none = every entry in survey.entries { not fits(found.label, entry) }
   prove if not survey.fitting[object].is_empty() {
     fits(found.label, survey.entries[survey.fitting[object][0]])
   }
 
-  prove if survey.fitting[object].is_empty() {
-    every position, entry in survey.entries {
-      if fits(found.label.without_ending(), entry) { entries.has(position) }
-    }
+  prove fits_none == survey.fitting[object].is_empty()
+  prove every position, entry in survey.entries {
+    by_label.has(position)
+      == (fits(found.label, entry) or (fits_none and fits(found.label.without_ending(), entry)))
   }
+
+  prove every entry in by_label { 0 <= entry < survey.entries.size }
+  prove has_no_history(survey, ledger, object) == are_ruled_out(survey, ledger, found, by_label)
+  prove has_no_lookalike(survey, ledger, matches, object) == are_ruled_out(survey, ledger, found, by_looks)
+
+  not_ruled_out(survey, ledger, found, by_label + by_looks)
+    .map(entry => candidate(survey, matches, object, entry))
+    .sorted_by(it => (not it.is_plausible(), -it.evidence.score()))
+}
+
+fn missing_lookalikes(entries: [Entry], matches: Matches, object: Object) -> List<Int> {
+  claim every position in result { 0 <= position < entries.size }
+  claim every position, entry in entries {
+    result.has(position) == (not matches.by_entry.has(position) and looks_like(object, entry))
+  }
+
+  var positions = List<Int>()
+  for position, entry in entries {
+    if not matches.by_entry.has(position) and looks_like(object, entry) { positions.push(position) }
+  }
+
+  positions
+}
+
+fn not_ruled_out(survey: Survey, ledger: Ledger, object: Object, entries: [Int]) -> List<Int> {
+  claim result.is_empty() == are_ruled_out(survey, ledger, object, entries)
 
   distinct = Set.of(entries).into_list()
   prove every entry in entries { distinct.has(entry) }
-  open =
-    distinct.filter(entry => not ledger.is_ruled_out(found.id, survey.entries[entry].number.key))
-  prove if open.is_empty() {
-    every entry in entries {
-      ledger.is_ruled_out(found.id, survey.entries[entry].number.key)
-    }
-  }
+  prove every entry in distinct { entries.has(entry) }
+  distinct.filter(entry => not ledger.is_ruled_out(object.id, survey.entries[entry].number.key))
+}
 
-  open
-    .map(entry => candidate(survey, matches, object, entry))
-    .sorted_by(it => (not it.is_plausible(), -it.evidence.score()))
+spec fn are_ruled_out(survey: Survey, ledger: Ledger, object: Object, entries: [Int]) -> Bool {
+  every entry in entries {
+    survey.entries.get(entry) is some(it) and ledger.is_ruled_out(object.id, it.number.key)
+  }
 }
 
 // The registrar has ruled out every entry that the label fits. If it fits none, she has ruled out
@@ -82,6 +103,16 @@ pub spec fn has_no_history(survey: Survey, ledger: Ledger, position: Int) -> Boo
   fits_none = every entry in survey.entries { not fits(object.label, entry) }
   every entry in survey.entries {
     if fits(object.label, entry) or (fits_none and fits(object.label.without_ending(), entry)) {
+      ledger.is_ruled_out(object.id, entry.number.key)
+    }
+  }
+}
+
+// She has ruled out every missing entry that the object looks like.
+pub spec fn has_no_lookalike(survey: Survey, ledger: Ledger, matches: Matches, position: Int) -> Bool {
+  object = survey.objects.get(position) else return false
+  every i, entry in survey.entries {
+    if not matches.by_entry.has(i) and looks_like(object, entry) {
       ledger.is_ruled_out(object.id, entry.number.key)
     }
   }

@@ -1,5 +1,6 @@
 // Where every object and every set stands, given the lists and the decisions so far.
 import ./candidates
+import ./evidence { fits }
 import ./ledger { Ledger, Serial }
 import ./matching { Match, Matches }
 import ./sets { Tally }
@@ -8,7 +9,7 @@ import ./survey { Survey }
 pub type Standing =
   | matched(Match)
   | numbered(Serial)
-  | doubtful    // There's an entry that it might be.
+  | doubtful    // There's an entry, or an unread line, that it might be.
   | no_history  // There's none.
 
 pub fn Standing.is_open(self) -> Bool { self is :doubtful | :no_history }
@@ -40,7 +41,18 @@ pub fn Outcome.new(survey: Survey, ledger: Ledger) -> Outcome {
 
   // The harm: an object that the register knows is offered a number that can't be taken back.
   claim every object, standing in result.standings {
-    if standing == :no_history { candidates.has_no_history(survey, ledger, object) }
+    if standing == :no_history {
+      candidates.has_no_history(survey, ledger, object) and not may_be_unread(survey, object)
+    }
+  }
+
+  // Nor is an object kept waiting for nothing.
+  claim every object, standing in result.standings {
+    if standing == :doubtful {
+      not candidates.has_no_history(survey, ledger, object)
+        or not candidates.has_no_lookalike(survey, ledger, result.matches, object)
+        or may_be_unread(survey, object)
+    }
   }
 
   // And another: two objects are given tags with the same number.
@@ -67,7 +79,11 @@ pub fn Outcome.new(survey: Survey, ledger: Ledger) -> Outcome {
 
     standings.push(match ledger.identities.get(each.id) {
       some(:temporary(serial)) => :numbered(serial)
-      else => if ranked.is_empty() { :no_history } else { :doubtful }
+      else => if ranked.is_empty() and not survey.waits_for_a_line(object) {
+        :no_history
+      } else {
+        :doubtful
+      }
     })
   }
 
@@ -77,6 +93,14 @@ pub fn Outcome.new(survey: Survey, ledger: Ledger) -> Outcome {
     missing: sets.missing(survey, matches),
     leads,
     matches,
+  }
+}
+
+// The label fits no entry, even without its ending, and there's a line that couldn't be read.
+spec fn may_be_unread(survey: Survey, object: Int) -> Bool {
+  label = survey.objects.get(object)?.label else return false
+  survey.may_hide_fits and label.has_number() and every entry in survey.entries {
+    not fits(label, entry) and not fits(label.without_ending(), entry)
   }
 }
 

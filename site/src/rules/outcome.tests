@@ -275,3 +275,13 @@ test "a piece that already has a temporary number keeps it, and gains its candid
     expect ranked(survey, name, ledger: ledger) == "212.1 212.2 212.3 212.4"
   }
 }
+
+test "a label that fits nothing waits while a line that might list it is unread" {
+  labels: List<Text> = ["212a|Cup", "none|Bell", "9|Key"]
+  expect standings(surveyed("9|Key", labels)) == ["no history", "no history", "is 9"]
+  for survey in [surveyed("9|Key\n212f-a|Cups", labels), surveyed("9|Key", labels, "9|212a-")] {
+    var ledger = Ledger()
+    ledger.rule_out(survey.objects[2].id, "9")
+    expect Outcome(survey, ledger).standings == [:doubtful, :no_history, :no_history]
+  }
+}

@@ -75,6 +75,14 @@ pub fn Survey.new(lists: Lists) -> Survey {
   }
 }
 
+// The object's label has a number that leads nowhere, but a line is yet to be read.
+pub fn Survey.waits_for_a_line(self, object: Int) -> Bool {
+  @may_hide_fits
+    and @objects[object].label.has_number()
+    and @fitting[object].is_empty()
+    and @part_of[object].is_empty()
+}
+
 fn positions_fitting(label: Label, entries: [Entry]) -> List<Int> {
   claim lists_every_fit(result, label, entries)
 

@@ -66,6 +66,10 @@ view EntrySearch(position: Int, object: Object) {
 
 fn why_unmatched(position: Int, object: Object) -> Text {
   if not object.label.has_number() { return "It has no number that can be read." }
+  if position < museum.survey.objects.size and museum.survey.waits_for_a_line(position) {
+    return "Its label fits nothing so far, but it might fit a line that couldn't be read."
+  }
+
   match museum.survey.fitting.get(position) else [] {
     [] => match candidates.numbers_with_part(museum.survey, position) {
       [] => "Its label fits nothing in the register."

@@ -48,6 +48,18 @@ test "a line that can't be read is pointed out, and keeps its set from being com
     == ["Line 2. The range runs backwards. If it's one number, write it with a full stop."]
 }
 
+test "a piece whose set is on an unread line isn't numbered with the strays" {
+  tab = open_own("9|Key\n212f-a|Cups", "S1|Top|212a|Cup\nS2|Top||Bell")
+  open_object(tab, "S1")
+  expect tab.texts(css(".queue h2")) == ["Might be in the register (1)", "No known history (1)"]
+  expect standing(tab)
+    == "Its label fits nothing so far, but it might fit a line that couldn't be read."
+  tab.click("Numbers")
+  tab.click("Number 1 object with no history")
+  tab.click("Issue")
+  expect cells_in(tab, 3) == ["S2"]
+}
+
 test "unsaved changes survive a reload, match nothing, and can be discarded" {
   tab = open_own(cups, shelves)
   write_list(tab, "Register", "7a-c\tCups")
