@@ -76,15 +76,19 @@ pub fn issue_numbers(objects: [Object]) -> List<Serial> {
 }
 
 pub fn set_lists(lists: Lists) {
+  count_up_to(@highest)
   change(it => it.set_lists(lists))
-  _ = reserve(0, @ledger.highest)
+  count_up_to(@ledger.highest)
 }
+
+fn count_up_to(used: Serial) { _ = reserve(0, used) }
 
 pub fn show_example(is_shown: Bool) { @store.change(saved => saved.shows_example = is_shown) }
 
 pub fn restore(backup: Project) {
+  count_up_to(@highest)
   change(it => it.restore(backup))
-  _ = reserve(0, @ledger.highest)
+  count_up_to(@ledger.highest)
 }
 
 // Even here, the numbers that were issued stay used.

@@ -77,6 +77,11 @@ pub fn read(text: Str) -> Inventory {
   Inventory { objects, problems, unused_headings: pasted.unused_headings }
 }
 
+// The label on every line, even one that's left out.
+pub fn written_labels(text: Str) -> List<Text> {
+  sheet.read(text, layout).rows.map(row => Text(row.cell(:label)))
+}
+
 // Two objects with one id would share their decisions, and their temporary number.
 pub spec fn have_own_ids(objects: [Object]) -> Bool {
   every i, object in objects {

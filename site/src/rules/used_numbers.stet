@@ -1,6 +1,7 @@
 // Finds the temporary numbers that someone has used before. It asks each list's reader, and also
 // looks in every cell, even on a line that can't be read, since skipping a number costs nothing.
 import ./inventory
+import ./label { Label }
 import ./ledger { Serial, max_serial }
 import ./notation
 import ./number { Number }
@@ -65,8 +66,9 @@ fn raise(edit highest: Serial, serial: Int?) {
 
 fn highest_mentioned_in(lists: Lists) -> Serial {
   var highest: Serial = 0
-  for object in inventory.read(lists.inventory).objects {
-    for serial in object.label.highest_after('t') { raise(edit highest, serial) }
+  for written in inventory.written_labels(lists.inventory) {
+    if not written.lower_ascii().has('t') { continue }
+    for serial in Label(written).highest_after('t') { raise(edit highest, serial) }
   }
 
   for text in [lists.register, lists.inventory, lists.renumberings] {

@@ -1,5 +1,3 @@
-import ./label { Label }
-
 fn in_register(text: Str) -> Int { highest_in(Lists { register: text }) }
 
 fn on_label(label: Str) -> Int { highest_in(Lists { inventory: "S1|A|{label}|Cup" }) }
@@ -18,6 +16,10 @@ test "a range may go on in the column of parts" { expect in_register("No|Qty\nT.
 
 test "a range that's too long to read counts to its end, even if that's shortened" {
   expect in_register("T/1-4000|Cups") == 4000 and in_register("T.5000-999|Cups") == 5999
+}
+
+test "a damaged label counts even on a line that's left out" {
+  expect highest_in(Lists { inventory: "S1|A|9|Key\nS1|A|T.[38]|Cup" }) == 8
 }
 
 test on_label {

@@ -1,5 +1,5 @@
 import test_tabs { BrowserTab, css, open_tab, wait }
-import ../helpers { open_object, standing, totals }
+import ../helpers { open_object, standing, totals, write_list }
 
 with test_tabs
 
@@ -138,6 +138,8 @@ test "lists that were saved before one of their numbers was noticed still hold t
   tab.reload()
   tab.click("Numbers")
   expect tab.is_visible("For objects with no known history. The next will be T.41.")
+  write_list(tab, "Renumberings", "")
+  tab.click("Save and match")
   open_object(tab, "S-22")
   tab.click("Give it a temporary number")
   expect held(tab) == ["T.41"]
