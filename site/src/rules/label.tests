@@ -164,3 +164,15 @@ test "whatever label could be a part of a number fits that number without its en
     }
   }
 }
+
+// The proofs take `is_damaged` as given, and an undamaged label needs less evidence.
+test "a label is damaged just when it has a loss, and otherwise fits one number at most" {
+  numbers = "1 11 111 1.1 1a 1aa 11a a1 1a1".words().list().map(it => notation.expand(it)[0])
+  for written in all_labels(4) {
+    label = Label(written)
+    if not label.has_number() { continue }
+    has_loss = ["?", "*", "[", "..."].any(sign => written.contains(sign))
+    expect label.is_damaged == has_loss
+    if not has_loss { expect numbers.count(it => label.could_be(it)) <= 1 }
+  }
+}
