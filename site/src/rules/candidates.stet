@@ -48,19 +48,11 @@ pub fn ranked(survey: Survey, ledger: Ledger, matches: Matches, object: Int) -> 
   by_label = survey.fitting[object] + survey.part_of[object]
   by_looks = missing_lookalikes(survey.entries, matches, found)
   spec fits_none = every entry in survey.entries { not fits(found.label, entry) }
-  prove if not survey.fitting[object].is_empty() {
-    fits(found.label, survey.entries[survey.fitting[object][0]])
-  }
 
-  prove fits_none == survey.fitting[object].is_empty()
   prove every position, entry in survey.entries {
     by_label.has(position)
       == (fits(found.label, entry) or (fits_none and fits(found.label.without_ending(), entry)))
   }
-
-  prove every entry in by_label { 0 <= entry < survey.entries.size }
-  prove has_no_history(survey, ledger, object) == are_ruled_out(survey, ledger, found, by_label)
-  prove has_no_lookalike(survey, ledger, matches, object) == are_ruled_out(survey, ledger, found, by_looks)
 
   not_ruled_out(survey, ledger, found, by_label + by_looks)
     .map(entry => candidate(survey, matches, object, entry))
@@ -85,8 +77,6 @@ fn not_ruled_out(survey: Survey, ledger: Ledger, object: Object, entries: [Int])
   claim result.is_empty() == are_ruled_out(survey, ledger, object, entries)
 
   distinct = Set.of(entries).into_list()
-  prove every entry in entries { distinct.has(entry) }
-  prove every entry in distinct { entries.has(entry) }
   distinct.filter(entry => not ledger.is_ruled_out(object.id, survey.entries[entry].number.key))
 }
 
@@ -109,7 +99,12 @@ pub spec fn has_no_history(survey: Survey, ledger: Ledger, position: Int) -> Boo
 }
 
 // She has ruled out every missing entry that the object looks like.
-pub spec fn has_no_lookalike(survey: Survey, ledger: Ledger, matches: Matches, position: Int) -> Bool {
+pub spec fn has_no_lookalike(
+  survey: Survey,
+  ledger: Ledger,
+  matches: Matches,
+  position: Int,
+) -> Bool {
   object = survey.objects.get(position) else return false
   every i, entry in survey.entries {
     if not matches.by_entry.has(i) and looks_like(object, entry) {

@@ -103,8 +103,6 @@ fn rests_of(marks: [Mark]) -> List<List<Mark>> {
       if may_end_at(marks, done) { rests.has(marks[..done]) }
     }
 
-    invariant every rest in rests { rest.is_prefix_of(marks) and may_end_at(marks, rest.size) }
-
     if could_be_ending(marks[cut..], marks[cut - 1]) { rests.push(marks[..cut].list()) }
   }
 
@@ -166,7 +164,6 @@ fn could_be_ending(ending: [Mark], before: Mark) -> Bool {
 
   // In 212.….aa, there may be nothing between the two stops.
   for at, mark in ending {
-    invariant only_stops_and_gaps(ending, at)
     invariant every stop in 0..at { not ends_after_stop(ending, stop) }
 
     if ending[0] is not :stop or mark is not (:stop | :gap) { break }

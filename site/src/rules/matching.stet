@@ -18,6 +18,15 @@ pub type Matches {
   claim every object, found in @by_object { @by_entry.get(found.entry) == object }
 
 fn Matches.add(edit self, object: Int, found: Match) {
+  claim every other, earlier in old @by_object { @by_object.get(other) == earlier }
+  claim if not (old @by_object).has(object) and not (old @by_entry).has(found.entry) {
+    @by_object.get(object) == found
+  }
+
+  claim every other, now in @by_object {
+    (old @by_object).get(other) == now or (other == object and now == found)
+  }
+
   if @by_object.has(object) or @by_entry.has(found.entry) { return }
   @by_object[object] = found
   @by_entry[found.entry] = object
@@ -56,6 +65,8 @@ pub fn settle(survey: Survey, ledger: Ledger) -> Matches {
 
       matches.add(object, Match { entry, basis: :automatic })
     }
+
+    prove is_settled_if_clear(survey, ledger, matches, object)
   }
 
   matches

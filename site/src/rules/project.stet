@@ -1,7 +1,7 @@
 // One museum's lists, and all that has been decided about them. This is what the page saves.
 import json { Json }
 import ./ledger { Issue, Ledger, Serial, never_reissues }
-import ./survey { Lists }
+import ./survey { Lists, ascends }
 import ./used_numbers
 
 pub type Project { pub readonly lists: Lists, pub readonly ledger: Ledger }
@@ -52,11 +52,13 @@ pub fn Project.issue(edit self, issues: [Issue], reserved: Reserved) -> List<Ser
   claim every serial in result { used_numbers.has_none_above(old @lists, serial - 1) }
   claim every serial, _ in @ledger.issues { (old @ledger.issues).has(serial) or result.has(serial) }
   claim every serial in result { reserved.floor < serial <= reserved.last }
-  claim every i in 1..result.size { result[i - 1] < result[i] }
+  claim ascends(result)
 
   @ledger.reserve(max(reserved.floor, used_numbers.highest_in(@lists)))
   var serials = List<Serial>()
   for issue in issues {
+    invariant ascends(serials) and every serial in serials { serial <= @ledger.highest }
+
     if @ledger.highest >= reserved.last { break }
     serials.push(@ledger.issue(issue) else continue)
   }
