@@ -22,17 +22,59 @@ To run it, with Node 22.15 or later:
 
 ## The rules that it keeps
 
-The claims are in site/src/rules. They hold for every call that returns.
+The claims are in site/src/rules, and those about the page's handlers are at the top of
+site/src/app.stet. They hold for every call that returns. The ledger's rules about who has which
+entry or number are also checked at run time, whenever saved work or a backup is read.
 
-| Rule | Proved | Only tested |
-|-|-|-|
-| One object never fills two entries | No object is matched with two entries, and no entry with two objects. | Telling the inventory's objects apart, so that an item code listed twice counts once. |
-| A set is complete only when every listed part is found | A set is complete just when it has parts, each has an object of its own, and no unread line is held against it. An entry is missing just when no object fills it. | Expanding ranges and letters, grouping them into sets, and choosing which sets an unread line is held against. |
-| A partial label that fits several entries is never settled automatically | Every match was either confirmed, or is the only entry in the register that the label fits. Entries that are filled or ruled out still count as fits. | Which numbers a label could be, following renumberings, and comparing materials and sizes. Also that clear labels and confirmations do get matched. |
-| An object whose label could be a set's number, or a part of it, has a known history | An object has no known history only if you have ruled out every entry that its label fits or, if it fits none, every one that it fits without its ending. | Which numbers are a set's, which numbers a label could be, and taking off the ending. Also that an object with no candidate is listed as having no history. |
-| No number, even a retired one, is issued again | A new number is above every one in the book, and above the highest that was found in the lists. No change to the book, including a restored backup, forgets an issue, gives its number to another object or brings it out of retirement. | Finding the numbers in the lists, and saving the book across reloads, tabs and full or damaged storage. |
+**One object never fills two entries.**
+- *Proved:* No object is matched with two entries, and no entry with two objects. The register has
+  no number twice, and no two objects share their decisions.
+- *Only tested:* That an item code listed twice counts once, and which spellings are the same number.
 
-All that the page draws, and what its buttons do, is only tested.
+**A set is complete only when every listed part is found.**
+- *Proved:* Each line of the register is reported as unread, or is a lone number that titles a part
+  on the next line, or else all of its numbers are entries of one set. Renumbering drops none of
+  them, and moves none to another set. The page is given every set of two or more entries, with its
+  parts and how many are found. A set is complete just when each part has an object of its own, and
+  no unread line is held against it. The missing list has just the entries that no object fills.
+- *Only tested:* Splitting the pasted text into lines and cells, telling headings from a first line,
+  and expanding a line's ranges, letters and count into its numbers. Also which words make a title,
+  gathering several lines into one set, and choosing which sets an unread line is held against.
+
+**A partial label that fits several entries is never settled automatically.**
+- *Proved:* Every match was either confirmed, or is the only entry in the register that the label
+  fits, with the evidence that "Automatic matches" asks for below. Entries that are filled or ruled
+  out still count as fits. Every such label is matched, unless its entry was confirmed for another
+  object, and so is every confirmation whose object and entry are listed. A label fits an entry just
+  when its marks could be one of that entry's numbers, however its gaps are filled.
+- *Proved of the page:* Nothing confirms but the view that draws the Confirm button, and restoring a
+  backup, which comes only after a yes in a dialog.
+- *Only tested:* Reading a label's text into marks, and whether it's damaged. Also finding an entry's
+  other numbers, by its set and by renumberings, and comparing materials and sizes. That the Confirm
+  button acts only when it's pressed, and on the right object and entry, is tested too.
+
+**An object whose label could be a set's number, or a part of it, has a known history.**
+- *Proved:* An object has no known history only if you have ruled out every entry that its label
+  fits or, if it fits none, every one that it fits without its ending. A label with a number that
+  fits none either way waits while a line is unread. An object waits only for that reason, or for a
+  candidate. A label is cut at just the places where its marks could be one ending.
+- *Only tested:* Which numbers are a set's, and which entries an object looks like. Also that those
+  cuts lead from any part to its number, which is tried on every label of up to seven marks, drawn
+  from one of each kind.
+
+**No number, even a retired one, is issued again.**
+- *Proved:* A new number is above every one in the book, and above every T number that's read as an
+  entry of the register or on either side of a renumbering. No two objects have the same one. No
+  change to the book, including a restored backup, forgets an issue, gives its number to another
+  object or brings it out of retirement.
+- *Proved of the page:* A number is issued only from those that the same handler has just reserved.
+  No handler makes a new book, and only six named functions write to the browser's storage.
+- *Only tested:* Finding the T numbers on labels, in remarks and on unread lines. Also that reserving
+  saves the count, and refuses if the browser won't, and that the book lasts across reloads, tabs and
+  full or damaged storage.
+
+All that the page draws, and the rest of what its buttons do, is only tested. The claims about
+handlers rest on Stet's experimental model of a page.
 
 The book of numbers is kept in one browser. Another browser knows only the numbers in its own lists
 and in the backups that it has restored, so issue them in one place, and keep a backup. A browser has
@@ -47,10 +89,12 @@ no lock on its storage, so two tabs that issued within a few milliseconds of eac
 - **Sizes** agree to 4% or 3.5 mm, and differ beyond 12% and 7 mm. One with no unit isn't used.
 - **Numbers.** 1911/042 C and 1911.42c are the same. A dash in the register is a range, of up to 500,
   and one such as 1923-45, which might be a single number, is refused. A line that's written more
-  narrowly than an earlier range describes those parts more closely.
+  narrowly than an earlier range describes those parts more closely. A lone number in a list goes on
+  from the one before, so "212.1, 3" has 212.3, and "212.1, 212a" has 212.212a.
 - **Sets** are a number's lettered parts, the numbers that share their first two groups of digits,
-  or a range on one line. A line such as "212 Tea service", with its parts below it, is a title and
-  not an object. That takes a word such as service, set or pair.
+  or a range or a list on one line. Sets that share an entry are one set, whichever is listed first.
+  A line such as "212 Tea service", with its parts below it, is a title and not an object. That takes
+  a word such as service, set or pair.
 - **A set's number** is also one with a count of two or more beside it, in a Qty column, or one under
   which a line numbers several pieces, as 212 is in 212/1-4 or "212.1, 3", and C.31 in C.31.1-2.
   Without a count, a bare year from 1700 to 2100 (1911.1-3) isn't one, and nor is a prefix with no
@@ -66,17 +110,22 @@ no lock on its storage, so two tabs that issued within a few milliseconds of eac
   object waits under "Might be in the register". It's never matched automatically, and doesn't stop
   another from being matched. A damaged label is cut wherever an ending could begin, so 212? leads to
   212, and …c to every entry.
-- **An unread line** keeps the set that it starts to name, and those on either side of it, from being
-  complete until it's corrected.
+- **An unread line** keeps the sets that it starts to name, and those on either side of it, from being
+  complete until it's corrected. While the register or the renumberings have one, an object whose
+  label has a number that fits nothing waits under "Might be in the register". A quoted cell may run
+  over several lines, so lines between two quotes are a part of that cell if none has a separator.
 - **A decision** belongs to an item code and its description, or to the whole line if there's no
   code. If those change, it's set aside, and counts again if they change back.
 - **Temporary numbers** are T.1, T.2 and so on, above any T number that the saved lists have ever had.
-  Identifying an object retires its number. The example has a series of its own.
+  A damaged label counts if it shows its T, as the highest that it could be, so T.1? holds back T.19.
+  A stretch that's torn away adds nothing. Identifying an object retires its number. The example has
+  a series of its own.
 - **Downloads** put a ' before a number such as 1911.10, which a spreadsheet would otherwise round.
 
 Every label is compared with every entry when the page opens or the lists are saved. In one trial,
 that took half a second for 2,000 objects, and eight seconds for 8,000. A label that fits nothing is
-compared again without its ending.
+compared again without its ending. Saving or issuing also searches the lists for T numbers, which
+took a fifth of a second for 4,000 objects.
 
 ## The code
 
