@@ -30,7 +30,7 @@ claim never uses Ledger.issue except [Project.issue]
 claim never uses Ledger.confirm except [ConfirmButton, museum.restore]
 claim before museum.restore(_) { dialog.confirm returned true }
 
-// Nothing is saved in any other way, and no handler starts the book afresh.
+// Nothing is saved in any other way, and no handler calls for an empty book.
 claim never uses Ledger.new
 
 claim never uses Storage.set except [

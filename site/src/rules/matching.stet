@@ -50,15 +50,15 @@ pub fn settle(survey: Survey, ledger: Ledger) -> Matches {
     invariant every done, found in matches.by_object { done < object or found.basis == :confirmed }
     invariant every done in 0..object { is_settled_if_clear(survey, ledger, matches, done) }
 
+    prove every entry in 0..survey.entries.size {
+      if is_clear(survey, ledger, object, entry) { only == entry }
+    }
+
     entry = only else continue
-    weighed = evidence.weigh(survey.objects[object], survey.entries[entry])
-    may_fit_more = survey.may_hide_fits and weighed.is_partial()
-    is_sure = not contested.has(entry) and weighed.is_convincing() and not may_fit_more
-    prove (weighed.is_convincing() and not may_fit_more)
-      == has_enough_evidence(survey.objects[object], survey.entries[entry], survey.may_hide_fits)
+    is_sure = not contested.has(entry) and is_believed(survey, object, entry)
     prove is_sure == is_clear(survey, ledger, object, entry)
     if is_sure {
-      prove matches.by_object.get(object)?.basis != :confirmed
+      prove not matches.by_object.has(object)
       prove if matches.by_entry.get(entry) is some(holder) {
         holder == object or is_confirmed(survey, ledger, holder, entry)
       }
@@ -70,6 +70,17 @@ pub fn settle(survey: Survey, ledger: Ledger) -> Matches {
   }
 
   matches
+}
+
+fn is_believed(survey: Survey, object: Int, entry: Int) -> Bool {
+  proved require 0 <= object < survey.objects.size and 0 <= entry < survey.entries.size
+  proved require fits(survey.objects[object].label, survey.entries[entry])
+  claim result
+    == has_enough_evidence(survey.objects[object], survey.entries[entry], survey.may_hide_fits)
+
+  weighed = evidence.weigh(survey.objects[object], survey.entries[entry])
+  may_fit_more = survey.may_hide_fits and weighed.is_partial()
+  weighed.is_convincing() and not may_fit_more
 }
 
 fn confirmed_matches(survey: Survey, ledger: Ledger) -> Matches {
@@ -198,6 +209,12 @@ spec fn is_clear(survey: Survey, ledger: Ledger, object: Int, entry: Int) -> Boo
 
 // The label fits this entry and no other, and the registrar has said nothing against it.
 spec fn can_only_be(survey: Survey, ledger: Ledger, object: Int, entry: Int) -> Bool {
+  opaque
+
+  claim if result {
+    0 <= object < survey.objects.size and 0 <= entry < survey.entries.size
+  }
+
   found = survey.objects.get(object) else return false
   listed = survey.entries.get(entry) else return false
   is_only_fit = every i, other in survey.entries { fits(found.label, other) == (i == entry) }
@@ -208,6 +225,8 @@ spec fn can_only_be(survey: Survey, ledger: Ledger, object: Int, entry: Int) -> 
 
 // This is written from the README, and mustn't call `weigh` or `is_convincing`, which it checks.
 spec fn has_enough_evidence(object: Object, entry: Entry, has_unread_line: Bool) -> Bool {
+  opaque
+
   (material, size) = (entry.material.compare(object.material), entry.size.compare(object.size))
   has_own_number = object.label.could_be(entry.number)
     or any alias in entry.aliases { object.label.could_be(alias) }
