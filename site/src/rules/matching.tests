@@ -106,3 +106,9 @@ test "every confirmation is honoured, and every clear label settled" (
     }
   }
 }
+
+test "nor is it settled when its loss is written in another way" {
+  register = "21|Cup|China|2 in\n212a-d|Cups|China|2 in\n312|Cup|China|2 in\n7.12|Cup|China|2 in"
+  label = each("212[illegible]", "....12", "21..", "21. . .", "21—", "21/")
+  expect settled(surveyed(register, "S1|A|{label}|Cup|China|2 in")) == []
+}
