@@ -176,3 +176,30 @@ test "a label is damaged just when it has a loss, and otherwise fits one number 
     if not has_loss { expect numbers.count(it => label.could_be(it)) <= 1 }
   }
 }
+
+const ways_to_tear: List<Text> = [
+  "*", "…", "..", "...", "....", ". . .", "--", "[]", "[ ]", "[…]", "[..]", "[*]", "[-]", "[torn]",
+  "[illegible]", "[rubbed off]",
+]
+
+test "whichever stretch is lost, and however that's written, a label fits its own number" {
+  original = each("212", "212c", "1911.42c", "C.112", "1923.7.20")
+  for start in 0..original.size {
+    for end in start + 1..=original.size {
+      (before, lost, after) = (original[..start], original[start..end], original[end..])
+      var signs = copy ways_to_tear
+      if before.is_empty() or after.is_empty() { signs += ["-", "—", "/"] }
+      if before.is_empty() { signs.push(".") }
+      if not lost.has('.') { signs.push("[{"?".repeat(lost.size)}]") }
+      if lost.size == 1 and lost[0].is_digit() { signs += ["[0-9]", "[8 or {lost}]", "[5, 0–9]"] }
+      if lost == "c" { signs.push("[a-d]") }
+
+      for sign in signs {
+        written = "{before}{sign}{after}"
+        if not "{before}{after}".bytes.any(byte => byte.is_digit()) { continue }
+        expect (written, fitted(written, original)) == (written, original)
+        expect Label(written).is_damaged
+      }
+    }
+  }
+}
