@@ -87,6 +87,9 @@ no lock on its storage, so two tabs that issued within a few milliseconds of eac
   differs. A partial one needs both to agree, and waits while the register or the renumberings have
   an unread line. Two objects that can only be the same entry both wait. An automatic match counts
   as found, and can be ruled out.
+- **Losses on a label.** ? or _ is one character, and [38], [3 or 8] or [a-d] is one of a choice. Any
+  amount is lost at a *, a row of dots or dashes, or other brackets such as [torn]. So it is before
+  a leading dot, dash or slash, and after a trailing dash or slash.
 - **Sizes** agree to 4% or 3.5 mm, and differ beyond 12% and 7 mm. One with no unit isn't used.
 - **Numbers.** 1911/042 C and 1911.42c are the same. A dash in the register is a range, of up to 500,
   and one such as 1923-45, which might be a single number, is refused. A line that's written more

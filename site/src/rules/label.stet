@@ -222,17 +222,14 @@ fn blotted(spelling: [u8], at: Int) -> List<u8> {
 }
 
 fn marks_of(text: Str) -> List<Mark> {
-  var plain: Text = text
-  for lost in ["[…]", "[...]", "[ ]", "[]", "…", "..."] { plain = plain.replace(lost, "*") }
-
   var marks = List<Mark>(), bracketed: List<u8>? = none
-  for byte in plain.bytes {
-    if edit bracketed is some(choices) and byte != ']' {
-      if byte is '0'..='9' | 'a'..='z' { choices.push(byte) }
+  for byte in with_stars(text).bytes {
+    if edit bracketed is some(inside) and byte != ']' {
+      inside.push(byte)
     } else if byte == '[' {
       bracketed = []
-    } else if bracketed.take() is some(choices) {
-      marks.push(if choices.is_empty() { :unreadable } else { :either(choices) })
+    } else if bracketed.take() is some(inside) {
+      marks += marks_in_brackets(inside)
     } else {
       mark = mark_for(byte)
       if mark != :stop or (marks.last() else :stop) != :stop { marks.push(mark) }
@@ -243,6 +240,49 @@ fn marks_of(text: Str) -> List<Mark> {
   if bracketed is not none { marks.push(:gap) }
   if marks.last() == :stop { marks.pop() }
   marks
+}
+
+// Puts a * for a row of dots or dashes, and for a stop that has lost what was on one side of it. A
+// full stop at the end is only punctuation.
+fn with_stars(text: Str) -> Text {
+  var plain: Text = text
+  while plain.contains(". .") { plain = plain.replace(". .", "..") }
+  for sign in [".", "-"] {
+    while plain.contains(sign.repeat(3)) { plain = plain.replace(sign.repeat(3), sign.repeat(2)) }
+    plain = plain.replace(sign.repeat(2), "*")
+  }
+
+  if plain.bytes.first() is some('.' | '-' | '/') { plain = "*{plain[1..]}" }
+  if plain.bytes.last() is some('-' | '/') { plain = "{plain[..plain.size - 1]}*" }
+  plain.replace("…", "*")
+}
+
+// Brackets that hold neither question marks nor a choice, such as [torn], hide an unknown amount.
+fn marks_in_brackets(inside: [u8]) -> List<Mark> {
+  if not inside.is_empty() and inside.all(byte => mark_for(byte) == :unreadable) {
+    return List.filled(inside.size, Mark.unreadable)
+  }
+
+  if choices_in(inside) is some(choices) { [:either(choices)] } else { [:gap] }
+}
+
+// The characters that are offered by [38], [3/8], [3 or 8] or [a-d]. Three letters are a word.
+fn choices_in(inside: [u8]) -> List<u8>? {
+  options = inside.replace(" or ", " ").replace(",", " ").replace("/", " ").words().list()
+  var choices = List<u8>()
+  for option in options {
+    if option is [first, '-', last] and first < last {
+      choices += "{digits}{letters}".bytes.filter(byte => first <= byte <= last)
+    } else if option.all(byte => byte is '0'..='9' | 'a'..='z')
+        and option.count(byte => byte is 'a'..='z') <= 2
+        and (option.size == 1 or options.size == 1) {
+      choices.extend(option)
+    } else {
+      return none
+    }
+  }
+
+  if choices.is_empty() { none } else { choices }
 }
 
 fn mark_for(byte: u8) -> Mark {

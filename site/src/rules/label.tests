@@ -87,7 +87,9 @@ test "a damaged label is cut wherever an ending could begin" {
 test "the rest of a label fits a number just when the label could be a part of it" (
   picks: [u8; 5],
 ) {
-  endings = "a aa .1 .2 .11 .12 .21 .22 .111 .112 .121 .122 .211 .212 .221 .222".words().list()
+  groups =
+    List.filled_by(2222, i => "{i + 1}").filter(it => it.bytes.all(byte => byte is '1' | '2'))
+  endings = ["a", "aa"] + groups.map(group => ".{group}")
   label = Label(picks.map(pick => Text(["1", "2", "a", ".", "?", ""][pick % 6])).join(""))
   for whole in ["1", "2", "12", "1.2", "121"] {
     is_part = endings.any(ending => label.could_be(notation.expand("{whole}{ending}")[0]))
@@ -171,7 +173,7 @@ test "a label is damaged just when it has a loss, and otherwise fits one number 
   for written in all_labels(4) {
     label = Label(written)
     if not label.has_number() { continue }
-    has_loss = ["?", "*", "[", "..."].any(sign => written.contains(sign))
+    has_loss = written.starts_with(".") or ["?", "*", "[", ".."].any(sign => written.contains(sign))
     expect label.is_damaged == has_loss
     if not has_loss { expect numbers.count(it => label.could_be(it)) <= 1 }
   }

@@ -64,6 +64,7 @@ test "no label that shows a T, and has no stretch torn away, could be a later nu
     for first in marks {
       for second in marks {
         written = "{start}{first}{second}"
+        if written is "T-" | "[IT]/" { continue }  // All of the digits are torn away.
         (label, highest) = (Label(written), on_label(written))
         expect not numbers[highest..].any(later => label.could_be(later))
       }
