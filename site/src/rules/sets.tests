@@ -66,3 +66,11 @@ test "with any one listed part gone from the shelves, no set that has its line i
     }
   }
 }
+
+test "a line that lists several parts isn't taken for one of them" {
+  expect reported("212-212c|Cups\n212d-e|Jugs", ["212c", "212d", "212e"]).0 == ["212: 2 of 2"]
+  expect reported("42a-b|Cups\n42c 42d|Jugs", ["42a", "42b"]).0 == ["42: 2 of 2"]
+  expect reported("No|Name|Qty\n212|Cups and jug|6 + 1", ["212.6", "212.1"]).0 == []
+  expect reported("No|Name|Qty\n212|Cups|(6)", []).1 == []
+  expect reported("212.1, 212a|Cups", []).1 == []
+}
