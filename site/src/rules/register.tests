@@ -131,3 +131,35 @@ test "every number is one entry, in the set of its root" (lines: List<(u8, u8)>)
     for each in notation.expand(line) { expect keys.has(each.key) }
   }
 }
+
+// What a clerk might write for the set numbered #, as its Number and its Qty, and the parts meant.
+const shorthands: List<(Text, Text, Text)> = [
+  ("#-#b", "", "# #a #b"),
+  ("# to #b", "", "# #a #b"),
+  ("#-b", "", "# #a #b"),
+  ("#a #b", "", "#a #b"),
+  ("#.1 #.2", "", "#.1 #.2"),
+  ("#a b", "", "#a #b"),
+  ("#a/b", "", "#a #b"),
+  ("#.1, #a", "", "#.1 #a"),
+  ("#.1-2 & #", "", "#.1 #.2 #"),
+  ("#", "2 + 1", "#.1 #.2 #.3"),
+  ("#", "2 and 1", "#.1 #.2 #.3"),
+  ("#", "(2)", "#.1 #.2"),
+  ("#", "2.", "#.1 #.2"),
+  ("#", "2.0", "#.1 #.2"),
+  ("#", "x2", "#.1 #.2"),
+  ("#", "2x", "#.1 #.2"),
+  ("#", "set of 2", "#.1 #.2"),
+  ("#", "pair", "#.1 #.2"),
+]
+
+test "however a line is written, it lists just the parts that were meant, or is unread" {
+  whole = each("42", "212", "C.31", "1923.7")
+  for (written, count, meant) in shorthands {
+    line = "{written}|{count}".replace("#", whole)
+    register = read("No|Qty\n{line}")
+    listed = register.entries.map(it => it.number.text).join(" ")
+    if register.problems.is_empty() { expect (line, listed) == (line, meant.replace("#", whole)) }
+  }
+}
