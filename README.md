@@ -94,7 +94,8 @@ no lock on its storage, so two tabs that issued within a few milliseconds of eac
 - **Numbers.** 1911/042 C and 1911.42c are the same. A dash in the register is a range, of up to 500,
   and one such as 1923-45, which might be a single number, is refused. A line that's written more
   narrowly than an earlier range describes those parts more closely. A lone number in a list goes on
-  from the one before, so "212.1, 3" has 212.3, and "212.1, 212a" has 212.212a.
+  from the one before, so "212.1, 3" has 212.3. A line that could be read in two ways is unread, as
+  are "212.1, 212a", "212-212c", "42c 42d" and a Qty of "(6)" or "6 + 1". "1911 42" is one number.
 - **Sets** are a number's lettered parts, the numbers that share their first two groups of digits,
   or a range or a list on one line. Sets that share an entry are one set, whichever is listed first.
   A line such as "212 Tea service", with its parts below it, is a title and not an object. That takes

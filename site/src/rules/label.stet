@@ -28,7 +28,7 @@ pub fn Label.new(written: Str) -> Label {
   }
 
   // A label such as "42a-f" is on every piece of its set, so it could be any one of them.
-  listed = notation.expand(text) catch _ { [] }
+  listed = numbers_listed(text)
   var readings = [marks, without_padding(marks)].list()
   for each in listed { readings.push(marks_of(each.key)) }
 
@@ -36,6 +36,15 @@ pub fn Label.new(written: Str) -> Label {
     written,
     is_damaged: listed.size > 1 or has_losses,
     readings: Set.of(readings).into_list(),
+  }
+}
+
+// A label such as "212.1, 212a" can't be sent back to be rewritten, so each number is read alone.
+fn numbers_listed(text: Str) -> List<Number> {
+  notation.expand(text) catch e {
+    if e is not (:no_first_letter | :one_or_two | :whole_or_piece) { return [] }
+    terms = notation.with_commas(text).split_in(ascii_set(" ,-"))
+    terms.flat_map(term => notation.expand(term) catch _ { [] })
   }
 }
 

@@ -5,15 +5,27 @@ import ./number { Number, is_digits, is_part_letter }
 // A longer range is far more likely to be a slip of the pen than a real set.
 pub const max_numbers = 500
 
-pub type Unclear = blank | not_a_number | backwards | too_many | year_or_range | repeated(Text)
+pub type Unclear =
+  | blank
+  | not_a_number
+  | backwards
+  | too_many
+  | year_or_range
+  | no_first_letter
+  | one_or_two
+  | whole_or_piece
+  | repeated(Text)
 
 pub table explain(unclear: Unclear) -> Text {
-  :blank          => "It has no number."
-  :not_a_number   => "That isn't a number, a range or a list of parts."
-  :backwards      => "The range runs backwards. If it's one number, write it with a full stop."
-  :too_many       => "That's more than {max_numbers} numbers. If it's right, split it over several lines."
-  :year_or_range  => "That could be a range or one number. Write both ends in full, or use a full stop."
-  :repeated(text) => "It lists {text} twice."
+  :blank           => "It has no number."
+  :not_a_number    => "That isn't a number, a range or a list of parts."
+  :backwards       => "The range runs backwards. If it's one number, write it with a full stop."
+  :too_many        => "That's more than {max_numbers} numbers. If it's right, split it over several lines."
+  :year_or_range   => "That could be a range or one number. Write both ends in full, or use a full stop."
+  :no_first_letter => "Say which letter it starts from, as in 42a-c. If 42 is an object too, write 42, a-c."
+  :one_or_two      => "That could be one number or two. Put a full stop or a comma in place of the space."
+  :whole_or_piece  => "That could be the set's own number or a piece's. Put it on a line of its own, in full."
+  :repeated(text)  => "It lists {text} twice."
 }
 
 // Returns at least one number, in the order that they're written, or fails with Unclear.
@@ -50,6 +62,7 @@ pub fn with_commas(list: Str) -> Text {
 fn ends_of(term: Str) -> List<List<Text>> {
   var ends = List<List<Text>>()
   for end in term.split('-') {
+    if may_be_two(end) { fail Unclear.one_or_two }
     ends.push(number.segments_of(end) else fail Unclear.not_a_number)
   }
 
@@ -62,12 +75,29 @@ fn ends_of(term: Str) -> List<List<Text>> {
   ends
 }
 
+// Only a space parts the numbers in "42c 42d". After a year, as in "1911 42", it's a stop.
+fn may_be_two(end: Str) -> Bool {
+  words = end.words().list()
+  if number.is_year(words.first()?.to_int()) { return false }
+  any i in 1..words.size {
+    (one, other) = (words[i - 1].bytes, words[i].bytes)
+    [one, other].all(word => word.any(byte => byte.is_digit()))
+      and not number.is_separator(one[one.size - 1])
+      and not number.is_separator(other[0])
+  }
+}
+
 // Takes the part letters off the end of a term, and returns all that they cover.
 fn take_letters(edit ends: List<List<Text>>) -> List<Text> {
   count = ends.size
   last = take_letter(edit ends[count - 1]) else return []
   if count == 1 { return [last] }
-  first = take_letter(edit ends[count - 2]) else return [last]
+  first = take_letter(edit ends[count - 2]) else {
+    // "42-42c" isn't just 42c, but it doesn't say whether 42 is an object too.
+    is_one_number = not ends[count - 1].is_empty() and ends[count - 2].ends_with(ends[count - 1])
+    if is_one_number { fail Unclear.no_first_letter }
+    return [last]
+  }
 
   // "42a-42c" may repeat its number, but "41a-42c" doesn't say where 41 ends.
   closing = ends.remove(count - 1)
@@ -100,7 +130,11 @@ fn wholes_of(ends: [List<Text>], earlier: [List<Text>]) -> List<List<Text>> {
 fn in_full(segments: [Text], earlier: [List<Text>]) -> List<Text> {
   if not is_digits(segments.last() else "") { fail Unclear.not_a_number }
   if segments.size == 1 and earlier.last() is some(before) {
-    return before[..before.size - 1] + segments
+    (stem, piece) = (before[..before.size - 1], before[before.size - 1])
+
+    // In "212.1, 212a", the second is hardly 212.212a.
+    if stem == segments and segments[0].size > piece.size { fail Unclear.whole_or_piece }
+    return stem + segments
   }
 
   segments

@@ -1,7 +1,9 @@
 fn expanded(written: Str) -> Text { expand(written).map(found => found.text).join(" ") }
 
 test "one number is read however it's punctuated" {
-  for written in ["1911.42c", "1911/42 C", "No. 1911.42.c", " 1911:42 (c) "] {
+  for written in [
+    "1911.42c", "1911/42 C", "No. 1911.42.c", "1911 42 c", "1911 / 42c", " 1911:42 (c) ",
+  ] {
     expect expanded(written) == "1911.42c"
   }
 
@@ -37,6 +39,11 @@ test "ranges and letters combine" {
 test "what could be read in two ways, or in none, is refused" {
   expect expand(" ") fails :blank
   expect expand("1923-45") fails :year_or_range
+  expect expand("42-42c") fails :no_first_letter
+  expect expanded("42, a-b") == "42 42a 42b"
+  expect expand("301 302") fails :one_or_two
+  expect expand("212.1, 212a") fails :whole_or_piece
+  expect expanded("3.1, 2, 3") == "3.1 3.2 3.3"
   expect expand("9-3") fails :backwards
   expect expand("42f-a") fails :backwards
   expect expand("42a-c, b") fails :repeated("42b")

@@ -316,7 +316,16 @@ fn numbers_on(row: Row) -> List<Number> fails Unreadable {
     fail Unreadable { message: "It counts {count} parts, but its numbers come to {numbers.size}." }
   }
 
-  expand(if parts.to_int() is none { "{written} {parts}" } else { "{written} 1-{parts}" })
+  if parts.to_int() is not none { return expand("{written}. 1-{parts}") }
+
+  // "(6)" and "6 + 1" are counts, which would otherwise be read as the numbers of pieces.
+  pieces = expand("{written}. {parts}")
+  has_digit = parts.bytes.any(byte => byte.is_digit())
+  if has_digit and (pieces.size == 1 or notation.with_commas(parts) != parts) {
+    fail Unreadable { message: "Write its parts as a count, such as 6, or a range, such as 1-6." }
+  }
+
+  pieces
 }
 
 // A count shows that the number beside it is a set's, even if it looks like a year.
