@@ -74,3 +74,9 @@ test "a line that lists several parts isn't taken for one of them" {
   expect reported("No|Name|Qty\n212|Cups|(6)", []).1 == []
   expect reported("212.1, 212a|Cups", []).1 == []
 }
+
+test "an unread line keeps a set from being complete, wherever on it the set is named" {
+  line = each("42c Jug 3 in, China", "9?, 42c|Jug", "4?c|Jug", "|42c|Jug")
+  register = "42a-b|Cups\n43|Fan\n44|Key\n{line}\n45|Box"
+  expect reported(register, ["42a", "42b"]).0 == ["42: 2 of 2"]
+}
