@@ -163,3 +163,29 @@ test "however a line is written, it lists just the parts that were meant, or is 
     if register.problems.is_empty() { expect (line, listed) == (line, meant.replace("#", whole)) }
   }
 }
+
+test "however a part's line is spoiled, it's held against its set, and not against others" {
+  (listed, part) = each(
+    ("42a-b|Cups", "42c"),
+    ("42a-b|Cups", "42c-e"),
+    ("42|Tea service\n42.1-2|Cups", "42.3"),
+    ("C.31a-b|Cups", "C.31c"),
+    ("1923.7.1-2|Cups", "1923/7/3a"),
+  )
+  ways = [
+    "#?|Jug",
+    "?#|Jug",
+    "9?, #|Jug",
+    "see #|Jug",
+    "# Jug 3 in",
+    "|#|Jug",
+    "Jug|blue|#|China|2 in",
+  ]
+  var lines = ways.map(way => way.replace("#", part))
+  for at in 0..part.size { lines.push("{part[..at]}?{part[at + 1..]}|Jug") }
+  for line in lines {
+    register = read("{listed}\n555|Fan\n556|Key\n{line}\n557|Box")
+    expect (line, register.problems.size) == (line, 1)
+    expect (line, register.sets.map(it => it.unread_lines.size)) == (line, [1, 0, 1, 1])
+  }
+}
