@@ -115,8 +115,8 @@ no lock on its storage, so two tabs that issued within a few milliseconds of eac
   object waits under "Might be in the register". It's never matched automatically, and doesn't stop
   another from being matched. A damaged label is cut wherever an ending could begin, so 212? leads to
   212, and …c to every entry.
-- **An unread line** keeps the sets that it starts to name, and those on either side of it, from being
-  complete until it's corrected. While the register or the renumberings have one, an object whose
+- **An unread line** keeps the sets that any number on it could belong to, and those on either side
+  of it, from being complete until it's corrected. While the register or the renumberings have one, an object whose
   label has a number that fits nothing waits under "Might be in the register". A quoted cell may run
   over several lines, so lines between two quotes are a part of that cell if none has a separator.
 - **A decision** belongs to an item code and its description, or to the whole line if there's no

@@ -1,4 +1,5 @@
 // The old register, with its ranges and parts expanded into one entry for each object.
+import ./label { Label }
 import ./material { Material }
 import ./measurements { Measurements }
 import ./notation
@@ -68,11 +69,10 @@ pub fn read(text: Str) -> Register {
     }
   }
 
+  reader.give_set_numbers()
   for row in unread {
     for set in reader.sets_near(row) { reader.sets[set].unread_lines.push(row.line) }
   }
-
-  reader.give_set_numbers()
 
   Register {
     entries: reader.entries,
@@ -283,20 +283,46 @@ fn Reader.merge(edit self, from: Int, into: Int) {
   }
 }
 
-// A line that can't be read may list a part of a set that it starts to name, or of a neighbour.
+// A line that can't be read may list a part of a neighbour, or of any set that it could be naming.
+// Its cells may be out of place, so all of them are searched.
 fn Reader.sets_near(self, row: Row) -> Set<Int> {
   var sets = [
     @sets_by_line.last_where(((line, _)) => line < row.line)?.1,
     @sets_by_line.first_where(((line, _)) => line > row.line)?.1,
   ].list()
 
-  for named in legible_start(row.cell(:number)) {
-    for each in [named] + @titles.filter(it => named.extends(it)) {
-      sets.push(@sets_by_root.get(each.root().key))
+  for stretch in Set.of(row.written.flat_map(cell => numbered_stretches(cell))) {
+    for named in stretch.split_in(ascii_set("?_*[]")).flat_map(piece => legible_start(piece)) {
+      for each in [named] + @titles.filter(it => named.extends(it)) {
+        sets.push(@sets_by_root.get(each.root().key))
+      }
     }
+
+    for set in @sets_fitting(Label(stretch)) { sets.push(set) }
   }
 
   Set.of(sets.filter_map(set => set))
+}
+
+// The sets that a smudged number could be a part of, as 4?c could be of 42, and 4?.1a too.
+fn Reader.sets_fitting(self, smudged: Label) -> List<Int> {
+  if not smudged.is_damaged { return [] }
+  labels = [smudged, smudged.without_ending(), smudged.without_ending().without_ending()]
+  @entries
+    .filter(
+      entry => labels.any(
+        it => it.could_be(entry.number) or entry.wholes.any(whole => it.could_be(whole))
+      )
+    )
+    .map(entry => entry.set)
+}
+
+// A cell's terms and its words, if they have a digit.
+fn numbered_stretches(cell: Str) -> List<Text> {
+  text = notation.with_commas(number.tidy(cell))
+  [ascii_set(","), ascii_set(", -")]
+    .flat_map(cut => text.split_in(cut).map(stretch => Text(stretch)))
+    .filter(stretch => stretch.bytes.any(byte => byte.is_digit()))
 }
 
 fn legible_start(written: Str) -> List<Number> {

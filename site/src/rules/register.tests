@@ -176,7 +176,7 @@ test "however a part's line is spoiled, it's held against its set, and not again
     "#?|Jug",
     "?#|Jug",
     "9?, #|Jug",
-    "see #|Jug",
+    "see # (lid)|Jug",
     "# Jug 3 in",
     "|#|Jug",
     "Jug|blue|#|China|2 in",

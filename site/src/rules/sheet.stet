@@ -29,6 +29,8 @@ pub data Problem { line: Int, message: Text }
 pub type Row {
   pub readonly line: Int,
   pub readonly has_extra_cells: Bool,
+  // Every cell as it was written, whatever its column.
+  pub readonly written: List<Text>,
   cells: Map<Column, Text>,
 }
 
@@ -151,7 +153,12 @@ fn row_of(line: Line, columns: [Column?], headings: [Text], above: read Row?) ->
   }
 
   last_filled = line.cells.find_last_where(cell => not cell.is_empty()) else 0
-  Row { line: line.number, has_extra_cells: last_filled >= columns.size, cells }
+  Row {
+    line: line.number,
+    has_extra_cells: last_filled >= columns.size,
+    written: line.cells,
+    cells,
+  }
 }
 
 fn is_ditto(cell: Str) -> Bool { cell.lower_ascii() is "do" | "do." | "ditto" }
