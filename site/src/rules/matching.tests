@@ -112,3 +112,8 @@ test "nor is it settled when its loss is written in another way" {
   label = each("212[illegible]", "....12", "21..", "21. . .", "21—", "21/")
   expect settled(surveyed(register, "S1|A|{label}|Cup|China|2 in")) == []
 }
+
+test "nor when the character that can't be read may be the stop beside a letter" {
+  register = "C.12|Cup|China|2 in\nC.112|Cup|China|2 in"
+  expect settled(surveyed(register, "S1|A|C?12|Cup|China|2 in")) == []
+}
