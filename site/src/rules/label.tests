@@ -207,3 +207,16 @@ test "whichever stretch is lost, and however that's written, a label fits its ow
     }
   }
 }
+
+test "whichever of its characters are smudged, stops and all, a label fits its own number" {
+  written = each("C.12", "1911.42.c", "C.31 a", "A/7/2", "42a.1")
+  listed = notation.expand(written)[0]
+  for smudged in 0..2.pow(written.size) {
+    marks =
+      List.filled_by(written.size, i => if (smudged >> i) & 1 == 1 { u8('?') } else { written[i] })
+    label = Label(marks.utf8_lossy())
+    if label.has_number() {
+      expect (label.written, label.could_be(listed)) == (label.written, true)
+    }
+  }
+}
