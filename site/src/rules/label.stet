@@ -29,7 +29,7 @@ pub fn Label.new(written: Str) -> Label {
 
   // A label such as "42a-f" is on every piece of its set, so it could be any one of them.
   listed = numbers_listed(text)
-  var readings = [marks, without_padding(marks)].list()
+  var readings = with_smudged_stops(marks).flat_map(it => [it, without_padding(it)])
   for each in listed { readings.push(marks_of(each.key)) }
 
   Label {
@@ -300,6 +300,28 @@ fn mark_for(byte: u8) -> Mark {
     '*' => :gap
     else => if byte == '-' or number.is_separator(byte) { :stop } else { :known(byte) }
   }
+}
+
+// No number is this long, so a longer label isn't worth more readings.
+const max_marks = 24
+
+// A ? may be a stop that a spelling leaves out, as in C?12. A number has two such stops at most,
+// after its prefix and before its part letter.
+fn with_smudged_stops(marks: [Mark]) -> List<List<Mark>> {
+  if marks.size > max_marks { return [marks.list()] }
+  once = with_one_more_stop(marks)
+  [marks.list()] + once + once.flat_map(it => with_one_more_stop(it))
+}
+
+fn with_one_more_stop(marks: [Mark]) -> List<List<Mark>> {
+  var readings = List<List<Mark>>()
+  for i in 1..marks.size - 1 {
+    if marks[i] is :unreadable and marks[i - 1] is not :stop and marks[i + 1] is not :stop {
+      readings.push(marks[..i] + [Mark.stop] + marks[i + 1..])
+    }
+  }
+
+  readings
 }
 
 // Drops the zeros that are certainly padding, as in 2001.00?.

@@ -16,7 +16,8 @@ test "a whole label fits only its own number" {
 test "a question mark is exactly one character" {
   expect fitted("4?", "4, 41, 49, 412, 4a") == "41 49 4a"
   expect fitted("1911.42.?", "1911.42a-b, 1911.421, 1911.42.1") == "1911.42a 1911.42b 1911.42.1"
-  expect fitted("c?12", "C.12, C.112, D.112") == "C.112"
+  expect fitted("c?12", "C.12, C.112, D.112") == "C.12 C.112"
+  expect fitted("c.?12", "C.12, C.112, D.112") == "C.112"
 }
 
 test "a gap is any number of characters" {
