@@ -64,3 +64,8 @@ test "any text can be read, and no two objects share an id" (picks: List<u8>) {
   objects = read(picks.map(pick => Text(pieces[pick % 11])).join("")).objects
   expect Set.of(objects.map(it => it.id)).size == objects.size
 }
+
+test "a cell that runs over two lines doesn't undo the quotes on other lines" {
+  text = "S1,A,7,\"Cup, blue\",China,5 cm\nS2,A,8,\"Jug, with\na lid, chipped\"\nS3,A,9,Key"
+  expect cells(text)[0] == "S1/A/7/Cup, blue/China/5 cm"
+}
