@@ -69,3 +69,14 @@ test "a cell that runs over two lines doesn't undo the quotes on other lines" {
   text = "S1,A,7,\"Cup, blue\",China,5 cm\nS2,A,8,\"Jug, with\na lid, chipped\"\nS3,A,9,Key"
   expect cells(text)[0] == "S1/A/7/Cup, blue/China/5 cm"
 }
+
+test "a line is read the same whatever the quotes on other lines do" {
+  separator = each(",", ";", "|", "\t")
+  line = each("S1#A#7#\"Cup# blue\"#China#5 cm", "\"S1\"#A#7#\"A \"\"cup\"\"\"#China#2\"")
+  other =
+    each("S2#A#8#\"Jug# with\na lid# chipped\"", "S2#A#8#\"Old jug#China", "S2#A#8#\"Jug\nS3#A#9\"")
+  alone = cells("S0#A#6#Pot\n{line}".replace("#", separator))[1]
+  for text in ["S0#A#6#Pot\n{line}\n{other}", "S0#A#6#Pot\n{other}\n{line}"] {
+    expect cells(text.replace("#", separator)).has(alone)
+  }
+}
