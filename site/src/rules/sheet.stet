@@ -86,7 +86,7 @@ fn split(text: Str) -> List<Line> {
 
   quoted = split_quoted(plain.join("\n"), separator) catch _ { [] }
   has_run_on = quoted.any(line => line.cells.any(cell => cell.has('\n') and cell.has(separator)))
-  lines = if quoted.is_empty() or has_run_on { split_plainly(plain, separator) } else { quoted }
+  lines = if quoted.is_empty() or has_run_on { split_singly(plain, separator) } else { quoted }
   lines
     .map(line => Line { ..line, cells: line.cells.map(cell => cleaned(cell)) })
     .filter(line => line.cells.any(cell => not cell.is_empty()))
@@ -109,9 +109,15 @@ fn split_quoted(text: Str, separator: csv.Separator) -> List<Line> {
   lines
 }
 
-fn split_plainly(lines: [Text], separator: csv.Separator) -> List<Line> {
+// No cell runs on to the next line, and a quote that isn't closed on its own line is just text.
+fn split_singly(lines: [Text], separator: csv.Separator) -> List<Line> {
   List.filled_by(lines.size, i => {
-    Line { number: i + 1, cells: lines[i].split(separator).list().map(cell => Text(cell)) }
+    cells = match split_quoted(lines[i], separator) catch _ { [] } {
+      [only] => only.cells
+      else => lines[i].split(separator).list().map(cell => Text(cell))
+    }
+
+    Line { number: i + 1, cells }
   })
 }
 
