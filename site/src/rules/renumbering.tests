@@ -66,3 +66,15 @@ test "an entry gets every number that leads to it or from it" (pairs: List<(u8, 
   expected = ahead.union(behind).into_list().filter(it => it != 0).map(it => "{it}a")
   expect texts(entry.aliases) == expected.sorted()
 }
+
+test "a range that's moved along by one line moves once" {
+  expect current("301-303|Spoons", "301-303|302-304") == ["302", "303", "304"]
+}
+
+test "a part that was relettered has its whole's later number" {
+  expect texts(renumbered("412a|Cup", "412a|412b\n412|7").0[0].aliases).has("7b")
+}
+
+test "pieces that were put under a number follow a change to it" {
+  expect current("301-302|Spoons", "301-302|C.31.1-2\nC.31|1901.6") == ["1901.6.1", "1901.6.2"]
+}
