@@ -78,3 +78,29 @@ test "a part that was relettered has its whole's later number" {
 test "pieces that were put under a number follow a change to it" {
   expect current("301-302|Spoons", "301-302|C.31.1-2\nC.31|1901.6") == ["1901.6.1", "1901.6.2"]
 }
+
+// The model keeps the numbers of two pieces as a registrar changes them, one line at a time.
+test "after any history, each piece has its last number, and knows all that it has had" (
+  picks: [u8; 4],
+) {
+  var whole = "412", first = 1, lines = List<Text>()
+  var histories: List<List<Text>> = [["412.1"], ["412.2"]]
+  for year, pick in picks {
+    (before, fresh) =
+      ("{whole}.{first}-{first + 1}", ["C.{year}", "1901.{year}", "7{year}"][pick / 4 % 3])
+    if pick % 4 == 0 { lines.push("{whole}|{fresh}") }
+    match pick % 4 {
+      0 | 1 => whole = fresh
+      2 => first += 1
+      else => first += 5
+    }
+
+    if pick % 4 != 0 { lines.push("{before}|{whole}.{first}-{first + 1}") }
+    for piece, edit history in histories { history.push("{whole}.{first + piece}") }
+  }
+
+  for piece, entry in renumbered("412.1-2|Cups", lines.join("\n")).0 {
+    expect [entry.number.text] + entry.later.map(it => it.number.text) == histories[piece]
+    for had in histories[piece][1..] { expect texts(entry.aliases).has(had) }
+  }
+}
