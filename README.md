@@ -107,8 +107,9 @@ no lock on its storage, so two tabs that issued within a few milliseconds of eac
   number. A label that could be a set's number fits every piece, and the pieces follow its
   renumberings, even if another line describes one of them. This adds nothing to a set, so a 212.5
   on a line of its own stands alone. If one renumbering puts a set's pieces under a number, as
-  301-303 → C.31.1-3 does, a label fits them all if it has C.31, or a number that C.31 has had.
-  But a change to C.31 alone doesn't then renumber the pieces.
+  301-303 → C.31.1-3 does, C.31 is the set's number too, and the pieces follow its changes.
+- **Renumberings** may be listed in any order. The changes on one line happen at once, so
+  301-303 → 302-304 moves each piece along by one.
 - **A part that the register doesn't list.** If a label fits no entry, and ends in a part letter or a
   further group of digits, that one ending is taken off, so 212a and 212/2 lead to 212, though 212/2a
   doesn't. Every entry that the rest fits is a candidate, filled or not, until it's ruled out. The

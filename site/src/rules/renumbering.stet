@@ -69,34 +69,61 @@ pub fn apply(changes: [Change], edit entries: List<Entry>) -> List<Problem> {
   claim register.are_same_parts(old entries, entries)
 
   (forward, backward) = (links(changes, is_forward: true), links(changes, is_forward: false))
-  var owners = Map.of(entries, entry => (entry.number.key, entry.number.text))
-  var clashes = List<Problem>(), moved_by_set_and_line = Map<(Int, Int), List<Moved>>()
-  for position, edit entry in entries {
+  for edit entry in entries {
     for whole in entry.wholes.reversed() {
       for move in reach(whole, entry.wholes, forward) + reach(whole, entry.wholes, backward) {
         add_new(edit entry.wholes, move.number)
       }
     }
+  }
 
+  // A set that gains a number may follow more changes, and so gain another.
+  loop {
+    invariant register.are_same_parts(old entries, entries)
+
+    moved = follow(edit entries, forward, backward)
+    if not gain_set_numbers(edit entries, moved, forward, backward) {
+      return clashes_in(entries, moved)
+    }
+  }
+}
+
+// Returns every move of every entry.
+fn follow(edit entries: List<Entry>, forward: Links, backward: Links) -> List<Moved> {
+  claim register.are_same_parts(old entries, entries)
+
+  var moved = List<Moved>()
+  for position, edit entry in entries {
     entry.later = trail(entry.number, entry.wholes, forward)
     for move in reach(entry.number, entry.wholes, forward)
         + reach(entry.number, entry.wholes, backward) {
       if move.number.key == entry.number.key { continue }
       add_new(edit entry.aliases, move.number)
       for whole in move.number.wholes() { add_new(edit entry.wholes, whole) }
-      moved = Moved { entry: position, number: move.number }
-      moved_by_set_and_line.get_or_insert((entry.set, move.link.line), []).push(moved)
-
-      owner = owners.get_or_insert(move.number.key, entry.number.text)
-      if owner != entry.number.text and not clashes.any(it => it.line == move.link.line) {
-        message = "{owner} and {entry.number.text} have had the same number, so a label with it is left for you to decide."
-        clashes.push(Problem { line: move.link.line, message })
-      }
+      moved.push(Moved {
+        entry: position,
+        set: entry.set,
+        line: move.link.line,
+        number: move.number,
+      })
     }
   }
 
-  // After 301-303 → C.31.1-3, the set has the number C.31, and any other that C.31 has had.
-  for _, pieces in moved_by_set_and_line {
+  moved
+}
+
+// After 301-303 → C.31.1-3, the set has the number C.31, and any other that C.31 has had. Returns
+// whether any set gained one.
+fn gain_set_numbers(
+  edit entries: List<Entry>,
+  moved: [Moved],
+  forward: Links,
+  backward: Links,
+) -> Bool {
+  claim register.are_same_parts(old entries, entries)
+
+  var has_gained = false
+  for _, pieces in moved.group_by(it => (it.set, it.line)) {
     for whole in number.sets_among(pieces.map(it => it.number)) {
       others = reach(whole, [], forward) + reach(whole, [], backward)
       for piece in pieces {
@@ -104,21 +131,39 @@ pub fn apply(changes: [Change], edit entries: List<Entry>) -> List<Problem> {
         if not piece.number.extends(whole) or wholes.any(it => it.key == whole.key) { continue }
         wholes.push(whole)
         for move in others { add_new(edit wholes, move.number) }
+        has_gained = true
       }
+    }
+  }
+
+  has_gained
+}
+
+fn clashes_in(entries: [Entry], moved: [Moved]) -> List<Problem> {
+  var owners = Map.of(entries, entry => (entry.number.key, entry.number.text))
+  var clashes = List<Problem>()
+  for move in moved {
+    listed = entries[move.entry].number.text
+    owner = owners.get_or_insert(move.number.key, listed)
+    if owner != listed and not clashes.any(it => it.line == move.line) {
+      message = "{owner} and {listed} have had the same number, so a label with it is left for you to decide."
+      clashes.push(Problem { line: move.line, message })
     }
   }
 
   clashes
 }
 
-data Moved { entry: Int, number: Number }
+data Moved { entry: Int, set: Int, line: Int, number: Number }
 
 // A change, read in one direction. It's filed under the key of the number that it starts from.
 data Link { id: Int, line: Int, to: Number, note: Text }
 
+type Links = Map<Text, List<Link>>
+
 data Move { number: Number, link: Link }
 
-fn links(changes: [Change], is_forward: Bool) -> Map<Text, List<Link>> {
+fn links(changes: [Change], is_forward: Bool) -> Links {
   var filed = Map<Text, List<Link>>()
   for id, change in changes {
     successor = change.to else continue
@@ -132,7 +177,7 @@ fn links(changes: [Change], is_forward: Bool) -> Map<Text, List<Link>> {
 
 // What one change could turn a number into. A part follows its whole, so 412 → 1898.3 makes 412b
 // into 1898.3b. A change to the part itself comes first.
-fn moves(from: Number, wholes: [Number], filed: Map<Text, List<Link>>) -> List<Move> {
+fn moves(from: Number, wholes: [Number], filed: Links) -> List<Move> {
   var starts = [from] + from.wholes()
   for whole in wholes {
     if filed.has(whole.key) and from.extends(whole) { add_new(edit starts, whole) }
@@ -153,13 +198,20 @@ fn moves(from: Number, wholes: [Number], filed: Map<Text, List<Link>>) -> List<M
   found
 }
 
-// Each change is followed only once, so a list that goes round in a circle still ends.
-fn reach(from: Number, wholes: [Number], filed: Map<Text, List<Link>>) -> List<Move> {
-  var found = List<Move>(), waiting = [from].list(), followed = Set<Int>()
-  while waiting.pop() is some(next) {
+// A part comes to its whole's change once for each letter or number that it has had there. No real
+// part has this many, and without a limit, a few lines that go round in circles would take hours.
+const max_visits = 8
+
+// A line's changes happen at once, so no route follows a line twice.
+fn reach(from: Number, wholes: [Number], filed: Links) -> List<Move> {
+  var found = List<Move>(), routes = [(from, List<Int>())].list()
+  var followed_from = Map<Int, Set<Text>>()
+  while routes.pop() is some((next, lines)) {
     for move in moves(next, wholes, filed) {
-      if not followed.add(move.link.id) { continue }
-      waiting.push(move.number)
+      if lines.has(move.link.line) { continue }
+      edit starts = followed_from.get_or_insert(move.link.id, Set())
+      if starts.size >= max_visits or not starts.add(next.key) { continue }
+      routes.push((move.number, lines + [move.link.line]))
       found.push(move)
     }
   }
@@ -167,12 +219,12 @@ fn reach(from: Number, wholes: [Number], filed: Map<Text, List<Link>>) -> List<M
   found
 }
 
-fn trail(from: Number, wholes: [Number], filed: Map<Text, List<Link>>) -> List<Step> {
+fn trail(from: Number, wholes: [Number], filed: Links) -> List<Step> {
   var steps = List<Step>(), followed = Set<Int>()
   loop {
     options = moves(steps.last()?.number else from, wholes, filed)
-    move = options.first_where(it => not followed.has(it.link.id)) else return steps
-    followed.add(move.link.id)
+    move = options.first_where(it => not followed.has(it.link.line)) else return steps
+    followed.add(move.link.line)
     steps.push(Step { number: move.number, note: move.link.note })
   }
 }

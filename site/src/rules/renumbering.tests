@@ -104,3 +104,8 @@ test "after any history, each piece has its last number, and knows all that it h
     for had in histories[piece][1..] { expect texts(entry.aliases).has(had) }
   }
 }
+
+test "changes that go round in circles, and grow each time, still end" {
+  lines = List.filled_by(10, i => "1.1|1.2.{i}\n1.2|1.1.{i}").join("\n")
+  expect texts(renumbered("1.1a-b|Cups", lines).0[0].aliases).has("1.2.0a")
+}
