@@ -80,3 +80,9 @@ test "a line is read the same whatever the quotes on other lines do" {
     expect cells(text.replace("#", separator)).has(alone)
   }
 }
+
+test "an item's or a box's number isn't taken for the label" {
+  expect cells("Item no|Shelf|Old number|Description\nS1|A|7|Cup") == ["S1/A/7/Cup//"]
+  expect cells("Shelf|Box no|Number|Description\nA|2|7|Cup") == ["Line 2/A/7/Cup//"]
+  expect cells("Item|Maker's mark|Label\nS1|2|7") == ["S1/No shelf given/7/Object//"]
+}

@@ -189,3 +189,7 @@ test "however a part's line is spoiled, it's held against its set, and not again
     expect (line, register.sets.map(it => it.unread_lines.size)) == (line, [1, 0, 1, 1])
   }
 }
+
+test "a page's number isn't taken for the object's" {
+  expect sets("Page no|Accession no|Name\n1|7|Cup") == ["7 Cup: 7"]
+}

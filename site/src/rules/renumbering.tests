@@ -109,3 +109,9 @@ test "changes that go round in circles, and grow each time, still end" {
   lines = List.filled_by(10, i => "1.1|1.2.{i}\n1.2|1.1.{i}").join("\n")
   expect texts(renumbered("1.1a-b|Cups", lines).0[0].aliases).has("1.2.0a")
 }
+
+test "numbers aren't retired because the heading over the new ones is unknown" {
+  found = read("Old number|Replaced by|Note\n412|7|1952")
+  expect found.changes == [] and found.problems.map(it => it.line) == [2]
+  expect read("Old number|Note\nT.4|Lost").changes.size == 1
+}
