@@ -86,3 +86,20 @@ test "an item's or a box's number isn't taken for the label" {
   expect cells("Shelf|Box no|Number|Description\nA|2|7|Cup") == ["Line 2/A/7/Cup//"]
   expect cells("Item|Maker's mark|Label\nS1|2|7") == ["S1/No shelf given/7/Object//"]
 }
+
+test "the label's column is found on either side of any other that has numbers in it" {
+  heading =
+    each("Label", "Old label", "Accession no.", "Number", "Old number", "Object no", "Marks")
+  others = [
+    "Item no", "Item number", "Box no", "Shelf number", "Shelf mark", "Maker's mark",
+    "Accession date",
+  ]
+  for other in others {
+    for text in [
+      "{heading}|{other}|Name|Location\n7|2|Cup|A",
+      "Location|{other}|{heading}|Name\nA|2|7|Cup",
+    ] {
+      expect (other, read(text).objects.map(it => it.label.written)) == (other, ["7"])
+    }
+  }
+}

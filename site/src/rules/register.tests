@@ -193,3 +193,11 @@ test "however a part's line is spoiled, it's held against its set, and not again
 test "a page's number isn't taken for the object's" {
   expect sets("Page no|Accession no|Name\n1|7|Cup") == ["7 Cup: 7"]
 }
+
+test "the number's column is found on either side of any other that has numbers in it" {
+  heading = each("Number", "No.", "Accession no.", "Ref")
+  other = each("Page no", "Folio ref", "Line number", "Photo no.", "Accession date", "No. of parts")
+  for text in ["{heading}|{other}|Name\n7|1|Cup", "{other}|{heading}|Name\n1|7|Cup"] {
+    expect sets(text) == ["7 Cup: 7"]
+  }
+}
