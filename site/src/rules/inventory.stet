@@ -3,7 +3,7 @@ import text_search
 import ./label { Label }
 import ./material { Material }
 import ./measurements { Measurements }
-import ./sheet { Layout, Problem, Row }
+import ./sheet { Heading, Layout, Problem, Row }
 
 pub data Object {
   // What decisions are filed under. It survives a move to another shelf if the object has an item
@@ -21,18 +21,29 @@ pub data Object {
 
 pub data Inventory { objects: List<Object>, problems: List<Problem>, unused_headings: List<Text> }
 
+const shelf_words = "shelf location place position bay box"
+
+// A box's number or a maker's mark would be matched with whichever entry has the same.
+const not_labels = "{shelf_words} maker makers date"
+
 const layout = Layout {
   headings: [
-    (:label, "label labels marking markings mark marks inscription accession"),
-    (:shelf, "shelf location place position bay box"),
-    (:material, "material materials medium"),
-    (:size, sheet.size_words),
-    (:description, "description name title"),
-    (:item, "id barcode code tag inventory ref"),
-    (:label, "number no"),
-    (:item, "number no"),
-    (:description, "object"),
-    (:item, "item"),
+    Heading { column: :label, words: "label labels accession", unless: not_labels },
+    Heading {
+      column: :label,
+      words: "marking markings mark marks inscription",
+      unless: not_labels,
+    },
+    Heading { column: :shelf, words: shelf_words },
+    Heading { column: :material, words: "material materials medium" },
+    Heading { column: :size, words: sheet.size_words },
+    Heading { column: :description, words: "description name title" },
+    Heading { column: :item, words: "id barcode code tag inventory ref" },
+    Heading { column: :label, words: "number no", unless: "{not_labels} item" },
+    Heading { column: :label, words: "number no", unless: not_labels },
+    Heading { column: :item, words: "number no", unless: not_labels },
+    Heading { column: :description, words: "object" },
+    Heading { column: :item, words: "item" },
   ],
   usual: [:item, :shelf, :label, :description, :material, :size],
 }

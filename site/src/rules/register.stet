@@ -4,8 +4,8 @@ import ./material { Material }
 import ./measurements { Measurements }
 import ./notation
 import ./number { Number, add_new }
-import ./sheet { Layout, Problem, Row }
-import ./words { words_of }
+import ./sheet { Heading, Layout, Problem, Row }
+import ./words { has_any }
 
 pub data Entry {
   number: Number,
@@ -41,12 +41,16 @@ pub data Register {
 
 const layout = Layout {
   headings: [
-    (:parts, "parts pieces count quantity qty"),
-    (:number, "number numbers no nos accession ref"),
-    (:material, "material materials medium"),
-    (:size, sheet.size_words),
-    (:description, "description name title"),
-    (:description, "object item"),
+    Heading { column: :parts, words: "parts pieces count quantity qty" },
+    Heading {
+      column: :number,
+      words: "number numbers no nos accession ref",
+      unless: "page folio line photo date",
+    },
+    Heading { column: :material, words: "material materials medium" },
+    Heading { column: :size, words: sheet.size_words },
+    Heading { column: :description, words: "description name title" },
+    Heading { column: :description, words: "object item" },
   ],
   usual: [:number, :description, :material, :size],
 }
@@ -372,8 +376,7 @@ const set_words = "service set pair suite garniture collection group lot kit pie
 fn names_a_set(candidate: Number, row: Row, next: read Row?) -> Bool {
   below = numbers_on(next else return false) catch _ { return false }
   name = row.cell(:description).cut(',').0
-  below[0].extends(candidate)
-    and words_of(name).any(word => set_words.words().any(it => it == word))
+  below[0].extends(candidate) and has_any(name, set_words)
 }
 
 // "Cruet: stand, bottle, stopper" names its parts, if there's a name for each.

@@ -2,7 +2,7 @@
 import ./notation
 import ./number { Number, add_new }
 import ./register { Entry, Step }
-import ./sheet { Layout, Problem, Row }
+import ./sheet { Heading, Layout, Problem, Row }
 
 // A number that was retired has no successor.
 pub data Change { line: Int, from: Number, to: Number?, note: Text }
@@ -15,9 +15,9 @@ pub data Renumberings {
 
 const layout = Layout {
   headings: [
-    (:old_number, "old former previous from was"),
-    (:new_number, "new current present to now became"),
-    (:note, "note notes year date when reason"),
+    Heading { column: :old_number, words: "old former previous from was" },
+    Heading { column: :new_number, words: "new current present to now became" },
+    Heading { column: :note, words: "note notes year date when reason" },
   ],
   usual: [:old_number, :new_number, :note],
 }
@@ -30,7 +30,13 @@ pub fn read(text: Str) -> Renumberings {
 
   pasted = sheet.read(plain, layout)
   var found = Renumberings { changes: [], problems: [], unused_headings: pasted.unused_headings }
+  may_hide_new = not pasted.columns.has(:new_number) and not pasted.unused_headings.is_empty()
   for row in pasted.rows {
+    if may_hide_new {
+      found.problems.push(Problem { line: row.line, message: "No column is headed “New number”." })
+      continue
+    }
+
     found.changes += changes_on(row) catch e {
       found.problems.push(Problem { line: row.line, message: e.message })
       continue

@@ -2,7 +2,7 @@
 import csv
 import unicode
 import ./measurements { Unit }
-import ./words { words_of }
+import ./words { has_any, words_of }
 
 pub type Column =
   | number
@@ -17,9 +17,12 @@ pub type Column =
   | new_number
   | note
 
-// Each of the `headings`, in turn, takes the first free column whose heading has one of its words.
-// A list with no headings has its columns in the `usual` order.
-pub data Layout { headings: List<(Column, Text)>, usual: List<Column> }
+// A column's heading has one of the `words`, and none of those in `unless`.
+pub data Heading { column: Column, words: Text, unless: Text = "" }
+
+// Each of the `headings`, in turn, takes the first free column that it describes. A list with no
+// headings has its columns in the `usual` order.
+pub data Layout { headings: List<Heading>, usual: List<Column> }
 
 pub const size_words = "size dimensions measurements height width length depth diameter"
 
@@ -39,7 +42,7 @@ pub fn Row.cell(self, column: Column) -> Str { @cells.get(column) else "" }
 pub const extra_cells =
   "It has more cells than there are columns. Put quotes around a cell that has a separator in it."
 
-pub data Sheet { rows: List<Row>, unused_headings: List<Text> }
+pub data Sheet { rows: List<Row>, columns: List<Column?>, unused_headings: List<Text> }
 
 pub fn read(text: Str, layout: Layout) -> Sheet {
   // Only a first line of headings is left out.
@@ -53,7 +56,7 @@ pub fn read(text: Str, layout: Layout) -> Sheet {
     (columns, headings) = (headed, lines.remove(0).cells)
   }
 
-  var sheet = Sheet { rows: [], unused_headings: [] }
+  var sheet = Sheet { rows: [], columns, unused_headings: [] }
   for i, heading in headings {
     if columns[i] is none and not heading.is_empty() { sheet.unused_headings.push(heading) }
   }
@@ -126,11 +129,12 @@ fn cleaned(cell: Str) -> Text { unicode.trim(cell).replace("\n", " ") }
 // It's none if the cells are a row of the list, and not its headings.
 fn columns_headed(cells: [Text], layout: Layout) -> List<Column?>? {
   var columns = List<Column?>.filled(cells.size, none)
-  for (column, keywords) in layout.headings {
+  for heading in layout.headings {
+    column = heading.column
     for i, cell in cells {
       // Height and width may have a column each.
       is_free = columns[i] is none and (column == :size or not columns.has(column))
-      if is_free and words_of(cell).any(word => keywords.words().any(it => it == word)) {
+      if is_free and has_any(cell, heading.words) and not has_any(cell, heading.unless) {
         columns[i] = column
       }
     }

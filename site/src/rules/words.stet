@@ -8,3 +8,8 @@ pub fn words_of(text: Str) -> List<Text> {
     .filter(word => not word.is_empty())
     .map(word => Text(word))
 }
+
+// The keywords are in lower case, with spaces between them.
+pub fn has_any(text: Str, keywords: Str) -> Bool {
+  words_of(text).any(word => keywords.words().any(it => it == word))
+}
