@@ -103,3 +103,8 @@ test "the label's column is found on either side of any other that has numbers i
     }
   }
 }
+
+test "a ditto under a label, or under one of two sizes, repeats just that cell" {
+  expect cells("S1|A|7|Cup\nS2|\"|\"|\"")[1] == "S2/A/7/Cup//"
+  expect cells("Label|Height (cm)|Width (cm)\n7|10|8\n8|20|do.")[1].ends_with("/H 20 cm, W 8 cm")
+}
