@@ -108,3 +108,20 @@ test "a ditto under a label, or under one of two sizes, repeats just that cell" 
   expect cells("S1|A|7|Cup\nS2|\"|\"|\"")[1] == "S2/A/7/Cup//"
   expect cells("Label|Height (cm)|Width (cm)\n7|10|8\n8|20|do.")[1].ends_with("/H 20 cm, W 8 cm")
 }
+
+test "a list with dittos is read as if they were written out" (picks: [[u8; 6]; 4]) {
+  var with_dittos = "Shelf|Label|Name|Material|Height (cm)|Width (in)", above = List<Text>()
+  var in_full = copy with_dittos
+  for line in picks {
+    row = line.map(pick => "{pick % 2 + 1}")
+    shortened = List.filled_by(
+      6,
+      i => Text(if above.get(i) == row[i] { ["do.", "\""][line[i] / 2 % 2] } else { row[i] }),
+    )
+    in_full += "\n{row.join("|")}"
+    with_dittos += "\n{shortened.join("|")}"
+    above = row
+  }
+
+  expect cells(with_dittos) == cells(in_full)
+}
