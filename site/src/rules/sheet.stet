@@ -32,7 +32,7 @@ pub data Problem { line: Int, message: Text }
 pub type Row {
   pub readonly line: Int,
   pub readonly has_extra_cells: Bool,
-  // Every cell as it was written, whatever its column.
+  // Every cell, whatever its column, with its dittos written out.
   pub readonly written: List<Text>,
   cells: Map<Column, Text>,
 }
@@ -148,13 +148,15 @@ fn columns_headed(cells: [Text], layout: Layout) -> List<Column?>? {
 }
 
 fn row_of(line: Line, columns: [Column?], headings: [Text], above: read Row?) -> Row {
-  var cells = Map<Column, Text>()
-  for i, cell in line.cells {
+  var cells = Map<Column, Text>(), written = copy line.cells
+  for i, edit cell in written {
     some(some(column)) = columns.get(i) else continue
+    if is_ditto(cell) and column is :shelf | :label | :description | :material | :size {
+      cell = above?.written.get(i) else ""
+    }
+
     if cell.is_empty() { continue }
-    if is_ditto(cell) and column is :shelf | :description | :material | :size {
-      cells[column] = above?.cell(column) else ""
-    } else if column == :size {
+    if column == :size {
       size = with_heading(cell, headings.get(i) else "")
       cells[column] = if cells.get(column) is some(earlier) { "{earlier}, {size}" } else { size }
     } else {
@@ -163,12 +165,7 @@ fn row_of(line: Line, columns: [Column?], headings: [Text], above: read Row?) ->
   }
 
   last_filled = line.cells.find_last_where(cell => not cell.is_empty()) else 0
-  Row {
-    line: line.number,
-    has_extra_cells: last_filled >= columns.size,
-    written: line.cells,
-    cells,
-  }
+  Row { line: line.number, has_extra_cells: last_filled >= columns.size, written, cells }
 }
 
 fn is_ditto(cell: Str) -> Bool { cell.lower_ascii() is "do" | "do." | "ditto" }
