@@ -125,3 +125,7 @@ test "a list with dittos is read as if they were written out" (picks: [[u8; 6]; 
 
   expect cells(with_dittos) == cells(in_full)
 }
+
+test "a height in centimetres isn't in inches" {
+  expect read("Name|Height in centimetres\nCup|10").objects[0].size.in_centimetres() == "10 cm"
+}

@@ -59,3 +59,8 @@ test "an absurd amount is no panic" {
 }
 
 test "any text can be read" (written: Text) { _ = compared(written, "H 7½ in") }
+
+test "a decimal or a foot isn't misread" {
+  expect metric(".75 in") == "1.9 cm" and metric("7·5 cm") == "7.5 cm"
+  expect metric("5’ 6”") == "167.6 cm"
+}
