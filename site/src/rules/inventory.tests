@@ -129,3 +129,22 @@ test "a list with dittos is read as if they were written out" (picks: [[u8; 6]; 
 test "a height in centimetres isn't in inches" {
   expect read("Name|Height in centimetres\nCup|10").objects[0].size.in_centimetres() == "10 cm"
 }
+
+test "a size is the same length however its amount and its unit are written" {
+  (units, length) = each(
+    ("mm millimetres millimeters", "0.1 cm"),
+    ("cm cms centimetre centimetres centimeter centimeters", "0.8 cm"),
+    ("m metre metres meter meters", "75 cm"),
+    ("in ins inch inches \" ” ''", "1.9 cm"),
+    ("ft foot feet ' ’", "22.9 cm"),
+  )
+  for unit in units.words() {
+    for amount in ["0.75", ".75", "0·75", "·75", "0,75", "¾", "3/4"] {
+      var lists = ["Name|Size\nCup|H {amount} {unit}", "Name|Height\nCup|{amount}{unit}"].list()
+      if unit[0] is 'a'..='z' { lists.push("Name|Height in {unit}\nCup|{amount}") }
+      for text in lists {
+        expect (text, read(text).objects[0].size.in_centimetres()) == (text, length)
+      }
+    }
+  }
+}
