@@ -10,9 +10,9 @@ pub data Extent { direction: Direction?, millimetres: F64 }
 pub type Measurements { pub readonly written: Text, pub readonly extents: List<Extent> }
 
 pub table Unit | millimetres: F64 | names: Str {
-  millimetre   | 1.0              | "mm"
-  centimetre   | 10.0             | "cm cms"
-  metre        | 1000.0           | "m"
+  millimetre   | 1.0              | "mm millimetre millimetres millimeter millimeters"
+  centimetre   | 10.0             | "cm cms centimetre centimetres centimeter centimeters"
+  metre        | 1000.0           | "m metre metres meter meters"
   inch         | 25.4             | "in ins inch inches"
   foot         | 304.8            | "ft foot feet"
 }
@@ -65,7 +65,7 @@ fn direction_at(tokens: [Token], at: Int) -> Direction? {
 const symbols: List<(Text, Text)> = [
   ("½", " 1/2"), ("¼", " 1/4"), ("¾", " 3/4"), ("⅛", " 1/8"), ("⅜", " 3/8"), ("⅝", " 5/8"),
   ("⅞", " 7/8"), ("''", " in "), ("\"", " in "), ("\u{2033}", " in "), ("”", " in "), ("'", " ft "),
-  ("′", " ft "), ("ø", " diam "), ("×", " x "),
+  ("′", " ft "), ("’’", " in "), ("’", " ft "), ("·", "."), ("ø", " diam "), ("×", " x "),
 ]
 
 const digits = ascii_set("0123456789")
@@ -78,7 +78,7 @@ fn tokens_of(written: Str) -> List<Token> {
   var tokens = List<Token>(), at = 0
   while text.get(at) is some(byte) {
     start = at
-    if digits.has(byte) {
+    if digits.has(byte) or starts_decimal(text, at) {
       at = amount_end(text, at)
       add_amount(edit tokens, text[start..at])
     } else if letters.has(byte) {
@@ -100,6 +100,13 @@ fn without_conversion(written: Str) -> Str {
     and rest.trim_end().find(')') == rest.trim_end().size - 1
     and rest.bytes.any(byte => digits.has(byte))
   if is_repeat and before.bytes.any(byte => digits.has(byte)) { before } else { written }
+}
+
+// The stop in "H .75 in" is a decimal point, and the one in "H.7 in" isn't.
+fn starts_decimal(text: [u8], at: Int) -> Bool {
+  text[at] == '.'
+    and digits.has(text.get(at + 1) else ' ')
+    and (text.get(at - 1) else ' ') is ' ' | '(' | 'x'
 }
 
 fn amount_end(text: [u8], start: Int) -> Int {

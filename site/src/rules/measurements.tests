@@ -3,7 +3,7 @@ fn metric(written: Str) -> Text { Measurements(written).in_centimetres() }
 fn compared(one: Str, other: Str) -> Verdict { Measurements(one).compare(Measurements(other)) }
 
 test "inches, fractions and feet are converted" {
-  for written in ["7½ in", "H. 7 1/2 ins.", "7.5\"", "7-1/2 inches"] {
+  for written in ["7½ in", "H. 7 1/2 ins.", "H.7½ in", "7.5\"", "7-1/2 inches"] {
     expect metric(written) == "19.1 cm"
   }
 
