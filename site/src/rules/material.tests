@@ -26,3 +26,7 @@ test "the order doesn't matter" (one: Substance, other: Substance) {
   expect compared(one.names, other.names) == compared(other.names, one.names)
   expect compared(one.name, one.names) == :agrees
 }
+
+test "two lists that both say n/a don't agree on a material" {
+  expect compared("n/a", "N/A") == :unknown
+}
