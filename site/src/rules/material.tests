@@ -30,3 +30,19 @@ test "the order doesn't matter" (one: Substance, other: Substance) {
 test "two lists that both say n/a don't agree on a material" {
   expect compared("n/a", "N/A") == :unknown
 }
+
+test "words that name no material say no more than a blank does" {
+  blank = each(
+    "-",
+    "?",
+    "N.A.",
+    "none",
+    "Not known",
+    "not recorded",
+    "Unidentified",
+    "Mixed",
+    "various",
+    "TBC",
+  )
+  for other in [blank, "China", "Shagreen", ""] { expect compared(blank, other) == :unknown }
+}
