@@ -1,6 +1,6 @@
 // Compares materials as two cataloguers might name them, a century apart.
 import ./verdict { Verdict }
-import ./words { words_of }
+import ./words { has_any, words_of }
 
 pub type Family = ceramic | metal | wood | bone | glass | stone | textile | paper | hide | plastic
 
@@ -56,12 +56,15 @@ const phrases: List<(Text, Text)> = [
   ("lead glazed", ""),
 ]
 
+// These fill a cell without naming anything.
+const fillers = "n a na nil none not known unknown given stated recorded unrecorded unidentified tbc mixed various other"
+
 pub type Material { pub readonly written: Text, words: List<Text>, substances: List<Substance> }
 
 pub fn Material.new(written: Str) -> Material {
   var text = words_of(written).join(" ")
   for (phrase, meaning) in phrases { text = text.replace(phrase, meaning) }
-  words = words_of(text).filter(word => word != "unknown")
+  words = words_of(text).filter(word => not has_any(word, fillers))
   substances = words.filter_map(word => {
     Substance.all.first_where(it => it.names.words().any(name => name == word))
   })
