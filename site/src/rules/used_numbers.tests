@@ -71,3 +71,7 @@ test "no label that shows a T, and has no stretch torn away, could be a later nu
     }
   }
 }
+
+test "a blank after a T doesn't use up every number" {
+  expect in_register("9|Cup, given by T. _________") == 0 and on_label("T?????????") == 0
+}
