@@ -75,3 +75,16 @@ test "no label that shows a T, and has no stretch torn away, could be a later nu
 test "a blank after a T doesn't use up every number" {
   expect in_register("9|Cup, given by T. _________") == 0 and on_label("T?????????") == 0
 }
+
+test "however much is lost, a T number holds back at most four more digits than it shows" {
+  (start, shown) = each(("T", 0), ("T. ", 0), ("T.7", 7), ("T.12", 12))
+  for sign in ["?", "_", "?_", "[?]"] {
+    for count in 1..=12 {
+      for written in ["{start}{sign.repeat(count)}", "{start}[{sign.repeat(count)}]"] {
+        for highest in [on_label(written), in_register("9|Cup, marked {written}")] {
+          expect shown <= highest < (shown + 1) * 10_000
+        }
+      }
+    }
+  }
+}
