@@ -124,7 +124,8 @@ no lock on its storage, so two tabs that issued within a few milliseconds of eac
   code. If those change, it's set aside, and counts again if they change back.
 - **Temporary numbers** are T.1, T.2 and so on, above any T number that the saved lists have ever had.
   A damaged label counts if it shows its T, as the highest that it could be, so T.1? holds back T.19.
-  A stretch that's torn away adds nothing. Identifying an object retires its number. The example has
+  A stretch that's torn away adds nothing, and a
+  row of lost digits counts for four at most. Identifying an object retires its number. The example has
   a series of its own.
 - **Downloads** put a ' before a number such as 1911.10, which a spreadsheet would otherwise round.
 

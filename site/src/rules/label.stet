@@ -73,13 +73,21 @@ pub fn Label.highest_after(self, letter: u8) -> List<Int> {
 
     var highest = ""
     for mark in shown[if shown.get(1) == :stop { 2 } else { 1 }..] {
-      highest.push_char(
-        Char(digits.bytes.last_where(it => step(mark, [it], 0) is not none) else break)
-      )
+      digit = digits.bytes.last_where(it => step(mark, [it], 0) is not none) else break
+      highest.push_char(if mark is :unreadable { '?' } else { Char(digit) })
     }
 
-    highest.to_int()
+    highest_value(highest)
   })
+}
+
+const max_lost_digits = 4
+
+// 1? could be as high as 19. A long row of ? is a blank or a tear, and adds nothing, since its
+// highest would leave no number free.
+pub fn highest_value(written: Str) -> Int? {
+  is_blank = written.bytes.count(byte => byte == '?') > max_lost_digits
+  written.replace("?", if is_blank { "" } else { "9" }).to_int()
 }
 
 // What's left once a part letter, or a further group of digits, is taken off the end. A damaged

@@ -91,9 +91,7 @@ fn serials_in(cell: Str) -> List<Int> {
     rest = number.tidy(cell[at..])
     start = rest.bytes.skip(1, separators)
     written = rest[start..rest.bytes.skip(start, digits)]
-
-    // A damaged T.1? could have been as high as T.19.
-    serials.push(written.replace("?", "9").replace("_", "9").to_int() else continue)
+    serials.push(label.highest_value(written.replace("_", "?")) else continue)
     serials += range_from(rest, start)
   }
 

@@ -73,7 +73,10 @@ test "no label that shows a T, and has no stretch torn away, could be a later nu
 }
 
 test "a blank after a T doesn't use up every number" {
-  expect in_register("9|Cup, given by T. _________") == 0 and on_label("T?????????") == 0
+  expect in_register("9|Cup, given by T. _________") == 0
+
+  // On a label, the fifth may be a stop, as in T9999/1987.
+  expect on_label("T?????????") == 9999
 }
 
 test "however much is lost, a T number holds back at most four more digits than it shows" {
