@@ -73,3 +73,34 @@ test "the page says so when the saved work can't be read" {
   tab.reload()
   expect tab.has_text(css(".notices [role=alert]"), "couldn't be read")
 }
+
+fn backup_from(tab: BrowserTab) -> Text {
+  tab.click("Lists")
+  tab.click("Download a backup")
+  tab.downloads().last()?.text() else panic("the button downloads a file")
+}
+
+fn restored_elsewhere(backup: Str) -> BrowserTab {
+  tab = open_tab("/", browser: "laptop")
+  tab.click("Use my own lists")
+  choose_backup(tab, backup)
+  tab.click("Restore")
+  tab
+}
+
+test "a backup made after the work was damaged still knows the numbers that were used" {
+  set_time_limit(2m)
+  tab = open_own("7a-b|Cups", "S1|Top||Bell")
+  early = backup_from(tab)
+  open_object(tab, "S1")
+  tab.click("Give it a temporary number")
+  tab.store(:unsent, "museum", "\{broken")
+  tab.reload()
+  tab.click("Use my own lists")
+  choose_backup(tab, early)
+  tab.click("Restore")
+
+  other = restored_elsewhere(backup_from(tab))
+  other.click("Numbers")
+  expect other.is_visible("For objects with no known history. The next will be T.2.")
+}
