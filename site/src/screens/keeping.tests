@@ -104,3 +104,14 @@ test "a backup made after the work was damaged still knows the numbers that were
   other.click("Numbers")
   expect other.is_visible("For objects with no known history. The next will be T.2.")
 }
+
+test "a backup's next number is this browser's, whichever record of it is highest" {
+  set_time_limit(2m)
+  (label, counted, next) = each(("T.3", 9, "T.10"), ("T.9", 3, "T.10"), ("", 0, "T.1"))
+  tab = open_own("7a-b|Cups", "S1|Top|{label}|Bell")
+  tab.store(:unsent, "highest-numbers", "\{\"own\":{counted}}")
+  for each in [tab, restored_elsewhere(backup_from(tab))] {
+    each.click("Numbers")
+    expect each.is_visible("For objects with no known history. The next will be {next}.")
+  }
+}
