@@ -26,7 +26,7 @@ live counters = storage.slot("highest-numbers", Counters {}, area: :unsent)
 
 pub live is_unreadable = @store.is_unreadable
 pub live shows_example = @store.value.shows_example
-pub live project = if @shows_example { @store.value.example } else { @store.value.own }
+live project = if @shows_example { @store.value.example } else { @store.value.own }
 pub live lists = @project.lists
 pub live ledger = @project.ledger
 pub live survey = Survey(@lists)
@@ -85,9 +85,11 @@ fn count_up_to(used: Serial) { _ = reserve(0, used) }
 
 pub fn show_example(is_shown: Bool) { @store.change(saved => saved.shows_example = is_shown) }
 
-pub fn restore(backup: Project) {
+pub fn backup() -> Project { @project.backup(@highest) }
+
+pub fn restore(restored: Project) {
   count_up_to(@highest)
-  change(it => it.restore(backup))
+  change(it => it.restore(restored))
   count_up_to(@ledger.highest)
 }
 

@@ -66,6 +66,15 @@ pub fn Project.issue(edit self, issues: [Issue], reserved: Reserved) -> List<Ser
   serials
 }
 
+// The browser may know of used numbers that this book has lost, and a backup has to carry those.
+pub fn Project.backup(self, used: Serial) -> Project {
+  claim result.ledger.highest >= used and never_reissues(@ledger, result.ledger)
+
+  var copied = copy self
+  copied.ledger.reserve(used)
+  copied
+}
+
 // Takes a backup's lists, and adds its decisions to these.
 pub fn Project.restore(edit self, backup: Project) {
   @ledger.merge(backup.ledger)

@@ -39,7 +39,7 @@ fn see_example() {
 
 fn download_backup() {
   Files.download(
-    Files.from_bytes("old-register-backup.json", "application/json", json.encode(museum.project))
+    Files.from_bytes("old-register-backup.json", "application/json", json.encode(museum.backup()))
   )
 }
 
