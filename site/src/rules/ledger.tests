@@ -76,3 +76,15 @@ test "no number is handed out twice, whatever is done in between" (acts: List<Ac
     }
   }
 }
+
+test "an old backup doesn't undo what has been decided since" {
+  var ledger = Ledger()
+  ledger.confirm("cup", "42a")
+  ledger.rule_out("mug", "42a")
+  backup = copy ledger
+  ledger.confirm("mug", "42a")
+  _ = ledger.issue(issue_for("cup"))
+  corrected = copy ledger
+  ledger.merge(backup)
+  expect ledger == corrected
+}
