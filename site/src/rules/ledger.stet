@@ -131,6 +131,7 @@ pub fn Ledger.issue(edit self, issue: Issue) -> Serial? {
 pub fn Ledger.merge(edit self, backup: Ledger) {
   claim @highest >= backup.highest
   claim every serial, _ in backup.issues { @issues.has(serial) }
+  claim keeps_decisions(old self, self, backup)
 
   @reserve(backup.highest)
   for serial, issue in backup.issues {
@@ -143,6 +144,20 @@ pub fn Ledger.merge(edit self, backup: Ledger) {
 
   for object, identity in backup.identities {
     if identity is :entry(entry) { @confirm(object, entry) }
+  }
+}
+
+// The harm: a restore undoes the registrar's work. It may only retire a number that it has retired.
+spec fn keeps_decisions(before: Ledger, after: Ledger, backup: Ledger) -> Bool {
+  keeps_identities = every object, identity in before.identities {
+    after.identities.get(object) == identity
+      or (identity is :temporary(serial)
+        and backup.issues.get(serial)?.object == object
+        and backup.identities.get(object) != identity)
+  }
+
+  keeps_identities and every object, entries in before.ruled_out {
+    every entry in entries { after.is_ruled_out(object, entry) }
   }
 }
 
