@@ -127,6 +127,8 @@ no lock on its storage, so two tabs that issued within a few milliseconds of eac
   A stretch that's torn away adds nothing, and a
   row of lost digits counts for four at most. Identifying an object retires its number. The example has
   a series of its own.
+- **Restoring a backup** replaces the lists, and adds its decisions. One that goes against a decision
+  here is left out, and the page says how many were. A number that either has retired stays retired.
 - **Downloads** put a ' before a number such as 1911.10, which a spreadsheet would otherwise round.
 
 Every label is compared with every entry when the page opens or the lists are saved. In one trial,

@@ -126,25 +126,92 @@ pub fn Ledger.issue(edit self, issue: Issue) -> Serial? {
   @highest
 }
 
-// Adds the decisions in a backup. A number that's already in this book keeps its own history, so an
-// old backup can't bring it out of retirement.
+// Adds the decisions in a backup, apart from those that go against one here. A number that's
+// already in this book keeps its own history, so an old backup can't bring it out of retirement.
 pub fn Ledger.merge(edit self, backup: Ledger) {
   claim @highest >= backup.highest
   claim every serial, _ in backup.issues { @issues.has(serial) }
   claim keeps_decisions(old self, self, backup)
 
   @reserve(backup.highest)
-  for serial, issue in backup.issues {
-    @merge_issue(serial, issue, backup.identities.get(issue.object) == :temporary(serial))
+  @identities.retain((object, identity) => not backup.has_retired(object, identity))
+  @merge_issues(backup)
+  @merge_rulings(backup)
+  @merge_confirmations(backup)
+}
+
+// No decision is changed or taken back.
+spec fn only_adds(before: Ledger, after: Ledger) -> Bool {
+  keeps_identities = every object, identity in before.identities {
+    after.identities.get(object) == identity
   }
+
+  keeps_identities and every object, entries in before.ruled_out {
+    every entry in entries { after.is_ruled_out(object, entry) }
+  }
+}
+
+fn Ledger.merge_issues(edit self, backup: Ledger) {
+  claim only_adds(old self, self)
+  claim every serial, _ in backup.issues { @issues.has(serial) }
+
+  for serial, issue in backup.issues {
+    invariant only_adds(old self, self) and never_reissues(old self, self)
+
+    if @issues.has(serial) { continue }
+    @highest = max(@highest, serial)
+    @issues[serial] = issue
+    is_in_use = backup.identities.get(issue.object) == :temporary(serial)
+    if is_in_use and not @identities.has(issue.object) {
+      @identities[issue.object] = :temporary(serial)
+    }
+  }
+}
+
+fn Ledger.merge_rulings(edit self, backup: Ledger) {
+  claim only_adds(old self, self)
 
   for object, entries in backup.ruled_out {
-    for entry in entries { @rule_out(object, entry) }
+    invariant only_adds(old self, self)
+
+    for entry in entries {
+      invariant only_adds(old self, self)
+
+      if @identities.get(object) != :entry(entry) {
+        @ruled_out.get_or_insert(object, Set()).add(entry)
+      }
+    }
   }
+}
+
+fn Ledger.merge_confirmations(edit self, backup: Ledger) {
+  claim only_adds(old self, self)
 
   for object, identity in backup.identities {
-    if identity is :entry(entry) { @confirm(object, entry) }
+    invariant only_adds(old self, self) and never_reissues(old self, self)
+
+    :entry(entry) = identity else continue
+    is_taken = @identities.has(object) or @identities.any((_, other) => other == identity)
+    if not is_taken and not @is_ruled_out(object, entry) { @confirm(object, entry) }
   }
+}
+
+fn Ledger.has_retired(self, object: Str, identity: Identity) -> Bool {
+  identity is :temporary(serial)
+    and @issues.get(serial)?.object == object
+    and @identities.get(object) != identity
+}
+
+// How many of the other's decisions this one doesn't have.
+pub fn Ledger.count_lacking(self, other: Ledger) -> Int {
+  var count = other.identities.count((object, identity) => @identities.get(object) != identity)
+  for object, entries in other.ruled_out {
+    for entry in entries {
+      if not @is_ruled_out(object, entry) { count += 1 }
+    }
+  }
+
+  count
 }
 
 // The harm: a restore undoes the registrar's work. It may only retire a number that it has retired.
@@ -158,15 +225,5 @@ spec fn keeps_decisions(before: Ledger, after: Ledger, backup: Ledger) -> Bool {
 
   keeps_identities and every object, entries in before.ruled_out {
     every entry in entries { after.is_ruled_out(object, entry) }
-  }
-}
-
-fn Ledger.merge_issue(edit self, serial: Serial, issue: Issue, is_in_use: Bool) {
-  if not @issues.has(serial) {
-    @highest = max(@highest, serial)
-    @issues[serial] = issue
-    if is_in_use { @identities[issue.object] = :temporary(serial) }
-  } else if not is_in_use and @identities.get(issue.object) == :temporary(serial) {
-    @identities.swap_remove(issue.object)
   }
 }

@@ -86,5 +86,13 @@ test "an old backup doesn't undo what has been decided since" {
   _ = ledger.issue(issue_for("cup"))
   corrected = copy ledger
   ledger.merge(backup)
-  expect ledger == corrected
+  expect ledger == corrected and ledger.count_lacking(backup) == 2
+}
+
+test "a number that two browsers gave to different objects is counted as left out" {
+  var ledger = Ledger(), backup = Ledger()
+  _ = ledger.issue(issue_for("key"))
+  _ = backup.issue(issue_for("fan"))
+  ledger.merge(backup)
+  expect ledger.identities.keys() == ["key"] and ledger.count_lacking(backup) == 1
 }

@@ -51,13 +51,19 @@ action restore(file: File) {
     kind: :error,
   )
 
-  detail =
-    "Its lists replace yours, and its decisions are added to yours. Retired numbers stay retired."
+  detail = "Its lists replace yours, and its decisions are added to yours. Where they disagree, yours stand. Retired numbers stay retired."
   if not await dialog.confirm("Restore this backup?", detail: detail, accept: "Restore") { return }
   museum.show_example(false)
   museum.restore(backup)
   drafts.discard()
-  toasts.show("The backup was restored.", kind: :success)
+  left_out = museum.ledger.count_lacking(backup.ledger)
+  if left_out == 0 {
+    return toasts.show("The backup was restored.", kind: :success)
+  }
+
+  toasts.show(
+    "The backup was restored, apart from {left_out.with_noun("decision", "decisions")} that yours overrule."
+  )
 }
 
 action reset_example() {

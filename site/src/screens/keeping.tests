@@ -24,6 +24,7 @@ test "a backup carries the work to another browser, and can't revive a number in
   other.click("Use my own lists")
   choose_backup(other, backup)
   other.click("Restore")
+  expect other.has_text(css(".toast"), "The backup was restored.")
   expect other.value("Register text") == "7a-b|Cups"
   expect totals(other) == ["0 of 1", "1 of 2", "0 of 2", "1"]
 
@@ -33,6 +34,7 @@ test "a backup carries the work to another browser, and can't revive a number in
   tab.click("Retire it")
   choose_backup(tab, backup)
   tab.click("Restore")
+  expect tab.has_text(css(".toast"), "apart from 1 decision that yours overrule")
   tab.click("Numbers")
   expect cells_in(tab, 6) == ["Retired"]
   expect tab.is_visible("For objects with no known history. The next will be T.2.")
