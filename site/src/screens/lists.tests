@@ -142,3 +142,56 @@ test "the help gives the Qty column, and a counted set knows its number" {
   tab.click("Lists")
   expect tab.has_text(css("aside[aria-label='How to write this list']"), "add a Qty column")
 }
+
+const typed = "7a-c\tCups"
+
+test "lists that don't fit in the browser's storage are still there after a reload" {
+  tab = open_own(cups, shelves)
+  tab.store(:local, "filler", "x".repeat(5_220_000))
+  register = "7\t{"Cup ".repeat(8000)}"
+  write_list(tab, "Register", "")
+  tab.paste("Register text", register)
+  tab.click("Save and match")
+  expect tab.is_visible("Your changes couldn't be saved on this device.")
+  tab.reload()
+  tab.click("Lists")
+  expect tab.value("Register text").size == register.size
+}
+
+test "discarding the example's changes doesn't discard your own" {
+  tab = open_own(cups, shelves)
+  write_list(tab, "Register", typed)
+  other = open_tab("/?screen=lists")
+  other.click("See the example")
+  write_list(tab, "Register", "9|Key")
+  tab.click("Discard changes")
+  other.click("Use my own lists")
+  tab.click("Discard")
+  expect tab.value("Register text") == typed
+}
+
+test "a list that another tab has saved meanwhile is only replaced after asking" {
+  one = open_own(cups, shelves)
+  other = open_tab("/")
+  write_list(one, "Register", typed)
+  write_list(other, "Register", "7a-d\tCups")
+  other.click("Save and match")
+  one.click("Save and match")
+  expect totals(other)[1] == "2 of 4"
+  one.click("Cancel")
+  expect one.value("Register text") == typed
+  one.click("Save and match")
+  one.click("Replace")
+  expect totals(other)[1] == "1 of 3"
+}
+
+test "the browser asks before unsaved lists are left, and only then" {
+  tab = open_own(cups, shelves)
+  tab.reload()
+  expect tab.browser_messages() == []
+  write_list(tab, "Register", typed)
+  tab.click("Missing")
+  expect tab.is_visible("Still missing") and tab.browser_messages() == []
+  tab.reload()
+  expect tab.browser_messages() == ["Leave site?"]
+}
