@@ -30,6 +30,11 @@ claim never uses Ledger.issue except [Project.issue]
 claim never uses Ledger.confirm except [ConfirmButton, museum.restore]
 claim before museum.restore(_) { dialog.confirm returned true }
 
+// Lists that were typed in go only once they're saved, or she has agreed.
+claim before drafts.discard() {
+  museum.set_lists returned true or dialog.confirm returned true
+}
+
 // Nothing is saved in any other way, and no handler calls for an empty book.
 claim never uses Ledger.new
 

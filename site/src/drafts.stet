@@ -32,7 +32,7 @@ pub fn write(kind: Kind, text: Str) {
 }
 
 pub fn save() {
-  museum.set_lists(copy @lists)
+  _ = museum.set_lists(copy @lists)
   discard()
 }
 

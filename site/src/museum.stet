@@ -75,10 +75,12 @@ pub fn issue_numbers(objects: [Object]) -> List<Serial> {
   change(it => it.issue(issues, reserved))
 }
 
-pub fn set_lists(lists: Lists) {
+// Returns false if the browser wouldn't save them.
+pub fn set_lists(lists: Lists) -> Bool {
   count_up_to(@highest)
   change(it => it.set_lists(lists))
   count_up_to(@ledger.highest)
+  not @store.has_failed
 }
 
 fn count_up_to(used: Serial) { _ = reserve(0, used) }
