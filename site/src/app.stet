@@ -1,5 +1,6 @@
 // Matches a museum's old register with the objects that are found in its storage.
 import icons { Icon }
+import router
 import site
 import widgets/dialog
 import widgets/toasts
@@ -48,6 +49,15 @@ claim never uses Storage.set except [
 ]
 
 view Page() {
+  // Drafts go with their tab, so the browser asks before it's left. They outlast the page's own links.
+  live leaving = router.hold_before_leaving(drafts.would_be_lost, "Leave without saving the lists?")
+
+  task follow_links {
+    run while @leaving.is_held
+
+    @leaving.go_on()
+  }
+
   // Only the query string changes, which the router doesn't count as a new screen.
   task start_at_the_top {
     restart on address.screen, address.set, address.object

@@ -5,7 +5,11 @@ import ./museum
 import ./rules/reading { Kind, text_of }
 import ./rules/survey { Lists }
 
-data Drafts is Json { texts: Map<Text, Text> = Map() }
+data Drafts is Json {
+  texts: Map<Text, Text> = Map(),
+  // What was saved when each was begun.
+  originals: Map<Text, Text> = Map(),
+}
 
 live drafts = storage.slot("drafts", Drafts {}, area: :session)
 
@@ -25,18 +29,36 @@ pub live lists = Lists {
 
 pub live has_changes = @lists != museum.lists
 
+// This counts her own drafts while the example is shown, and any that the browser wouldn't save.
+pub live would_be_lost = not @drafts.value.texts.is_empty()
+
+// Whether saving would replace a list that another tab has saved since its draft was begun.
+pub live is_overtaken = Kind.all.any(kind => {
+  saved = text_of(museum.lists, kind)
+  drafted(kind) != saved and (@drafts.value.originals.get(key_for(kind)) else saved) != saved
+})
+
 pub fn write(kind: Kind, text: Str) {
   if text == drafted(kind) { return }
-  (key, is_saved) = (key_for(kind), text == text_of(museum.lists, kind))
-  @drafts.change(it => if is_saved { _ = it.texts.swap_remove(key) } else { it.texts[key] = text })
+  (key, saved) = (key_for(kind), Text(text_of(museum.lists, kind)))
+  is_new = drafted(kind) == saved
+  @drafts.change(it => {
+    if text == saved { return it.forget(key) }
+    it.texts[key] = text
+    if is_new { it.originals[key] = saved }
+  })
 }
 
 pub fn save() {
-  _ = museum.set_lists(copy @lists)
-  discard()
+  if museum.set_lists(copy @lists) { discard() }
 }
 
 pub fn discard() {
   keys = Kind.all.map(kind => key_for(kind))
-  @drafts.change(it => it.texts.retain((key, _) => not keys.has(key)))
+  @drafts.change(it => for key in keys { it.forget(key) })
+}
+
+fn Drafts.forget(edit self, key: Str) {
+  @texts.swap_remove(key)
+  @originals.swap_remove(key)
 }

@@ -15,19 +15,24 @@ import ./keeping { Keeping }
 action discard() {
   skip if running
 
-  if await dialog.confirm(
-    "Discard your changes to the lists?",
-    accept: "Discard",
-    is_destructive: true,
-  ) {
-    drafts.discard()
-  }
+  if await agrees_to("Discard your changes to the lists?", "Discard") { drafts.discard() }
+}
+
+// A yes doesn't count if another tab has gone to or from the example meanwhile.
+fn agrees_to(question: Str, accept: Str) -> Bool {
+  was_example = museum.shows_example
+  await dialog.confirm(question, accept: accept, is_destructive: true)
+    and museum.shows_example == was_example
 }
 
 pub view ListsScreen() {
   var kind = Kind.register
 
-  fn save() {
+  action save() {
+    skip if running
+
+    question = "Another tab has saved a list that you were changing. Replace it with yours?"
+    if drafts.is_overtaken and not await agrees_to(question, "Replace") { return }
     drafts.save()
     if museum.has_both_lists { return router.push(address.of_screen(:sets)) }
     toasts.show("Saved. Matching starts once there's a register and an inventory.")

@@ -177,7 +177,7 @@ test "a list that another tab has saved meanwhile is only replaced after asking"
   write_list(other, "Register", "7a-d\tCups")
   other.click("Save and match")
   one.click("Save and match")
-  expect totals(other)[1] == "2 of 4"
+  expect totals(other)[1] == "1 of 4"
   one.click("Cancel")
   expect one.value("Register text") == typed
   one.click("Save and match")
@@ -191,7 +191,9 @@ test "the browser asks before unsaved lists are left, and only then" {
   expect tab.browser_messages() == []
   write_list(tab, "Register", typed)
   tab.click("Missing")
-  expect tab.is_visible("Still missing") and tab.browser_messages() == []
+  expect tab.is_visible("Still missing")
+  tab.back()
+  expect tab.value("Register text") == typed and tab.browser_messages() == []
   tab.reload()
   expect tab.browser_messages() == ["Leave site?"]
 }
