@@ -49,7 +49,8 @@ claim never uses Storage.set except [
 ]
 
 view Page() {
-  // Drafts go with their tab, so the browser asks before it's left. They outlast the page's own links.
+  // Drafts go with their tab, so the browser asks before it's left. They outlast the page's own
+  // links.
   live leaving = router.hold_before_leaving(drafts.would_be_lost, "Leave without saving the lists?")
 
   task follow_links {

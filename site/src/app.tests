@@ -1,5 +1,5 @@
 import test_tabs { css, open_tab }
-import ./helpers { cells_in, open_object, totals }
+import ./helpers { cells_in, open_object, open_own, totals }
 
 with test_tabs
 
@@ -95,4 +95,10 @@ test "clicking and typing at random breaks nothing" {
   set_time_limit(3m)
   screen = each(Screen.sets, :identify, :lists)
   open_tab("/?screen={screen.name}").run_random_steps(40)
+}
+
+test "the second of two sets with one number can be opened" {
+  tab = open_own("No|Name|Qty\n212|Cups|2\n212a-b|Jugs", "S1|Top|7|Key")
+  tab.click(css(".set", showing: "Jugs"))
+  expect tab.has_text(css("#set-name"), "Jugs")
 }
