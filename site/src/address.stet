@@ -1,6 +1,7 @@
 // The screen is in the query string, so that any static host can serve every address.
 import router
 import ./rules/inventory { Object }
+import ./rules/register { Entry }
 
 pub table Screen | title: Str {
   sets           | "Sets"
@@ -17,6 +18,7 @@ pub live object = router.query("object") else ""
 
 pub fn of_screen(wanted: Screen) -> Href { "?screen={wanted.name}" }
 
-pub fn of_set(number: Str) -> Href { "?set={number}" }
+// Two sets may have the same heading, so a set goes by one of its parts, which no other has.
+pub fn of_set(part: Entry) -> Href { "?set={part.number.key}" }
 
 pub fn of_object(wanted: Object) -> Href { "?screen=identify&object={wanted.id}" }

@@ -80,7 +80,7 @@ view Page() {
         :lists => <ListsScreen/>
         :numbers => <NumbersScreen/>
         _ if not museum.has_both_lists => <NothingToMatch/>
-        :sets => <SetsScreen number={address.set}/>
+        :sets => <SetsScreen part={address.set}/>
         :identify => <IdentifyScreen id={address.object}/>
         :missing => <MissingScreen/>
         :shelves => <ShelvesScreen/>

@@ -9,6 +9,7 @@ import ../rules/candidates
 import ../rules/inventory { Object }
 import ../rules/matching { Match }
 import ../rules/project { Decision }
+import ../rules/register { Entry }
 import ./choices { Choices }
 import ./comparison { Comparison }
 import ./confirming { ConfirmButton }
@@ -89,16 +90,16 @@ view Matched(position: Int, object: Object, found: Match) {
       }
     }
   </Comparison>
-  <SetProgress set={entry.set}/>
+  <SetProgress part={entry}/>
 }
 
-view SetProgress(set: Int) {
-  tally = museum.outcome.sets.first_where(it => it.set == set) else return
-  heading = museum.survey.sets.get(set) else return
+view SetProgress(part: Entry) {
+  tally = museum.outcome.sets.first_where(it => it.set == part.set) else return
+  heading = museum.survey.sets.get(part.set) else return
 
   <div class="progress">
     <p>
-      <a href={address.of_set(heading.number)}>{heading.name}</a>
+      <a href={address.of_set(part)}>{heading.name}</a>
       if tally.is_complete {
         " is complete."
       } else {

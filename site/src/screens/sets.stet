@@ -11,10 +11,10 @@ table Shown | label: Str {
   short     | "Incomplete"
 }
 
-pub view SetsScreen(number: Str) {
-  live chosen = copy (museum.outcome.sets.first_where(
-    it => museum.survey.sets[it.set].number == number
-  ) else museum.outcome.sets.first())
+pub view SetsScreen(part: Str) {
+  live asked_for = museum.survey.entries.first_where(entry => entry.number.key == part)?.set
+  live chosen = copy (museum.outcome.sets.first_where(it => it.set == @asked_for)
+    else museum.outcome.sets.first())
 
   <header>
     <hgroup>
@@ -85,9 +85,10 @@ view SetList(chosen: Int) {
 
 view SetRow(tally: Tally, is_chosen: Bool) {
   heading = museum.survey.sets.get(tally.set) else return
+  first = museum.survey.entries.get(tally.parts[0]) else return
 
   <li>
-    <a class="set" href={address.of_set(heading.number)} aria-current={if is_chosen { "true" }}>
+    <a class="set" href={address.of_set(first)} aria-current={if is_chosen { "true" }}>
       <span class="name">{heading.name} <small class="accession">{heading.number}</small></span>
       if tally.is_complete {
         <span class="badge success">"Complete"</span>
