@@ -44,7 +44,8 @@ fn numbers_listed(text: Str) -> List<Number> {
   notation.expand(text) catch e {
     if e is not (:no_first_letter | :one_or_two | :whole_or_piece) { return [] }
     terms = notation.with_commas(text).split_in(ascii_set(" ,-"))
-    terms.flat_map(term => notation.expand(term) catch _ { [] })
+    numbered = terms.filter(term => term.bytes.any(byte => byte.is_digit()))
+    numbered.flat_map(term => notation.expand(term)) catch _ { [] }
   }
 }
 

@@ -46,6 +46,7 @@ test "a label with a range could be any number in it" {
   expect Label("42a-c").is_damaged
   expect fitted("42.1, 42a", "42a-b, 42.1-2") == "42a 42.1"
   expect fitted("42a 42b", "42a-c") == "42a 42b" and fitted("42-42b", "42, 43") == "42"
+  expect fitted("19?1 42", "42, 1911.42") == "1911.42"
 }
 
 test "a part's letter may be all that's left" { expect fitted("…c", "42a-d, 7c") == "42c 7c" }
