@@ -1,4 +1,5 @@
 // The old register, with its ranges and parts expanded into one entry for each object.
+import ./evidence
 import ./label { Label }
 import ./material { Material }
 import ./measurements { Measurements }
@@ -312,13 +313,8 @@ fn Reader.sets_near(self, row: Row) -> Set<Int> {
 fn Reader.sets_fitting(self, smudged: Label) -> List<Int> {
   if not smudged.is_damaged { return [] }
   labels = [smudged, smudged.without_ending(), smudged.without_ending().without_ending()]
-  @entries
-    .filter(
-      entry => labels.any(
-        it => it.could_be(entry.number) or entry.wholes.any(whole => it.could_be(whole))
-      )
-    )
-    .map(entry => entry.set)
+  fitting = @entries.filter(entry => labels.any(label => evidence.fits(label, entry)))
+  fitting.map(entry => entry.set)
 }
 
 // A cell's terms and its words, if they have a digit.
