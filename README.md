@@ -20,6 +20,37 @@ To run it, with Node 22.15 or later:
     stet prove          # proves the claims
     stet release        # writes site/dist, for any folder of a static host
 
+## Questions for the owner
+
+The brief doesn't settle these. Each has been tried, and can give a wrong answer today.
+
+1. **Should every number under a set's number belong to that set?** With `212/1-2` on one line and
+   `212.5` or `212a` on another, 212 is complete without the second, and `212a-b` is a second set.
+   Joining them would also join every `52.x`, where 52 may be a year.
+2. **Is "412 Pair of scissors", above "412a Sheath", a title?** It's taken for one, so the scissors
+   are never looked for. A line with a size could count as an object, but then "Pair of vases, H 9
+   in" would never be complete.
+3. **Should a number that's on two lines be unread?** The narrower line describes it, so
+   `303-306 Chairs` and `301-303 Stools` come to six objects, and not seven.
+4. **Should a label with words or a second number on it be searched for one?** `212a (faint)`,
+   `Acc. 212a` and `212a / 1898.14a` fit nothing, and have no known history unless they look like an
+   entry. Any word may be a prefix, so `see 42c` in the register is a number too, outside the set 42.
+5. **Are labels ever padded where the register isn't?** `?12` is never taken for 012, so it can be
+   matched with 212 though there's a 12. And `[42]` is a 4 or a 2, never a restored 42.
+6. **Does `301-303a` include a plain 301?** It's read as 301a, 302a and 303a. It could be unread.
+7. **May a description run over several lines?** Lines between two quotes are one cell if none has a
+   separator, so stray quotes can swallow lines that have only a number. If one has a separator,
+   each line is a row of its own, and the tail of a description may be read as a number.
+8. **Does the order of the renumberings matter?** It doesn't now, so after `303 → 304` and then
+   `302 → 303`, both are shown as 304, and the clash is reported.
+9. **Should the example's lists be read-only?** Real lists that are pasted over them get T numbers
+   from the example's series, which your own will issue again, and have no backup.
+10. **Should a very high T number be skipped, and not counted up to?** One T999999999 in a saved
+    list, even as an item code, ends the series for good.
+11. **Should a T number on a label lead to its issue?** An object with no item code loses its number
+    when its line changes, even just to record the new tag, and is offered another.
+12. **How large is the largest museum?** See the times under "What it decides".
+
 ## The rules that it keeps
 
 The claims are in site/src/rules, and those about the page's handlers are at the top of
@@ -74,6 +105,14 @@ entry or number are also checked at run time, whenever saved work or a backup is
   saves the count, and refuses if the browser won't, and that the book lasts across reloads, tabs and
   full or damaged storage.
 
+**Your work isn't lost.**
+- *Proved:* Restoring a backup changes no confirmation, ruling out or temporary number that's here,
+  except to retire a number that the backup has retired.
+- *Proved of the page:* The function that discards unsaved lists is called only after a yes in a
+  dialog, or once saving them has reported success.
+- *Only tested:* That a backup's other decisions are added, and that it has the browser's count of
+  used numbers. Also asking before a tab with unsaved lists is left, or replaces another tab's list.
+
 All that the page draws, and the rest of what its buttons do, is only tested. The claims about
 handlers rest on Stet's experimental model of a page.
 
@@ -87,9 +126,11 @@ no lock on its storage, so two tabs that issued within a few milliseconds of eac
   differs. A partial one needs both to agree, and waits while the register or the renumberings have
   an unread line. Two objects that can only be the same entry both wait. An automatic match counts
   as found, and can be ruled out.
-- **Losses on a label.** ? or _ is one character, and [38], [3 or 8] or [a-d] is one of a choice. Any
-  amount is lost at a *, a row of dots or dashes, or other brackets such as [torn]. So it is before
-  a leading dot, dash or slash, and after a trailing dash or slash.
+- **Losses on a label.** ? or _ is one character, even a stop, and [38], [3 or 8] or [a-d] is one of
+  a choice. Any amount is lost at a *, a row of dots or dashes, or other brackets such as [torn]. So
+  it is before a leading dot, dash or slash, and after a trailing dash or slash.
+- **Headings.** A column about a shelf, a box, a maker or a date is never the label, and one about a
+  page or a photo is never the register's number. A ditto repeats the cell above it.
 - **Sizes** agree to 4% or 3.5 mm, and differ beyond 12% and 7 mm. One with no unit isn't used.
 - **Numbers.** 1911/042 C and 1911.42c are the same. A dash in the register is a range, of up to 500,
   and one such as 1923-45, which might be a single number, is refused. A line that's written more
@@ -117,23 +158,22 @@ no lock on its storage, so two tabs that issued within a few milliseconds of eac
   another from being matched. A damaged label is cut wherever an ending could begin, so 212? leads to
   212, and …c to every entry.
 - **An unread line** keeps the sets that any number on it could belong to, and those on either side
-  of it, from being complete until it's corrected. While the register or the renumberings have one, an object whose
-  label has a number that fits nothing waits under "Might be in the register". A quoted cell may run
-  over several lines, so lines between two quotes are a part of that cell if none has a separator.
+  of it, from being complete until it's corrected. While the register or the renumberings have one,
+  an object whose label has a number that fits nothing waits under "Might be in the register".
 - **A decision** belongs to an item code and its description, or to the whole line if there's no
   code. If those change, it's set aside, and counts again if they change back.
-- **Temporary numbers** are T.1, T.2 and so on, above any T number that the saved lists have ever had.
-  A damaged label counts if it shows its T, as the highest that it could be, so T.1? holds back T.19.
-  A stretch that's torn away adds nothing, and a
-  row of lost digits counts for four at most. Identifying an object retires its number. The example has
-  a series of its own.
+- **Temporary numbers** are T.1, T.2 and so on, above any T number that the saved lists have ever
+  had. A damaged label counts if it shows its T, as the highest that it could be, so T.1? holds back
+  T.19. A stretch that's torn away adds nothing, and a row of lost digits counts for four at most.
+  Identifying an object retires its number. The example has a series of its own.
 - **Restoring a backup** replaces the lists, and adds its decisions. One that goes against a decision
   here is left out, and the page says how many were. A number that either has retired stays retired.
 - **Downloads** put a ' before a number such as 1911.10, which a spreadsheet would otherwise round.
 
-Every label is compared with every entry when the page opens or the lists are saved. In one trial,
-that took half a second for 2,000 objects, and eight seconds for 8,000. A label that fits nothing is
-compared again without its ending. Saving or issuing also searches the lists for T numbers, which
+Every label is compared with every entry when the page opens or the lists are saved, and every
+unmatched object with every missing entry at each decision. In one trial, with a third of the objects
+unlabelled, the page opened in a second or two for 2,000 objects. For 8,000 it took 20 seconds, and
+each decision took three. Saving or issuing also searches the lists for T numbers, which
 took a fifth of a second for 4,000 objects.
 
 ## The code
