@@ -163,7 +163,7 @@ fn clashes_in(entries: [Entry], moved: [Moved]) -> List<Problem> {
 data Moved { entry: Int, set: Int, line: Int, number: Number }
 
 // A change, read in one direction. It's filed under the key of the number that it starts from.
-data Link { id: Int, line: Int, to: Number, note: Text }
+data Link { id: Int, line: Int, from: Text, to: Number, note: Text }
 
 type Links = Map<Text, List<Link>>
 
@@ -175,7 +175,8 @@ fn links(changes: [Change], is_forward: Bool) -> Links {
     successor = change.to else continue
     from = if is_forward { change.from } else { successor }
     to = if is_forward { successor } else { change.from }
-    filed.get_or_insert(from.key, []).push(Link { id, line: change.line, to, note: change.note })
+    filed.get_or_insert(from.key, [])
+      .push(Link { id, line: change.line, from: from.key, to, note: change.note })
   }
 
   filed
@@ -205,19 +206,20 @@ fn moves(from: Number, wholes: [Number], filed: Links) -> List<Move> {
 }
 
 // A part comes to its whole's change once for each letter or number that it has had there. No real
-// part has this many, and without a limit, a few lines that go round in circles would take hours.
+// part has this many, and without a limit, a few lines that branch at every step could take hours.
 const max_visits = 8
 
-// A line's changes happen at once, so no route follows a line twice.
+// A line's changes happen at once, so no route follows a line twice. Nor does it leave a number
+// twice.
 fn reach(from: Number, wholes: [Number], filed: Links) -> List<Move> {
-  var found = List<Move>(), routes = [(from, List<Int>())].list()
+  var found = List<Move>(), routes = [(from, List<Link>())].list()
   var followed_from = Map<Int, Set<Text>>()
-  while routes.pop() is some((next, lines)) {
+  while routes.pop() is some((next, route)) {
     for move in moves(next, wholes, filed) {
-      if lines.has(move.link.line) { continue }
+      if route.any(it => it.line == move.link.line or it.from == move.link.from) { continue }
       edit starts = followed_from.get_or_insert(move.link.id, Set())
       if starts.size >= max_visits or not starts.add(next.key) { continue }
-      routes.push((move.number, lines + [move.link.line]))
+      routes.push((move.number, route + [move.link]))
       found.push(move)
     }
   }

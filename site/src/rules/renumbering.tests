@@ -115,3 +115,8 @@ test "numbers aren't retired because the heading over the new ones is unknown" {
   expect found.changes == [] and found.problems.map(it => it.line) == [2]
   expect read("Old number|Note\nT.4|Lost").changes.size == 1
 }
+
+test "a number that's split in two, on line after line, doesn't go on growing" {
+  lines = "7.2|7.2.1\n7.2|7.2.2\n".repeat(30)
+  expect texts(renumbered("7.2a-b|Cups", lines).0[0].aliases) == ["7.2.1a", "7.2.2a"]
+}
