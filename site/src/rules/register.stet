@@ -309,9 +309,12 @@ fn Reader.sets_near(self, row: Row) -> Set<Int> {
   Set.of(sets.filter_map(set => set))
 }
 
+// No number is longer, and each way of cutting a stretch is tried.
+const max_number_size = 40
+
 // The sets that a smudged number could be a part of, as 4?c could be of 42, and 4?.1a too.
 fn Reader.sets_fitting(self, smudged: Label) -> List<Int> {
-  if not smudged.is_damaged { return [] }
+  if not smudged.is_damaged or smudged.written.size > max_number_size { return [] }
   labels = [smudged, smudged.without_ending(), smudged.without_ending().without_ending()]
   fitting = @entries.filter(entry => labels.any(label => evidence.fits(label, entry)))
   fitting.map(entry => entry.set)
@@ -326,7 +329,7 @@ fn numbered_stretches(cell: Str) -> List<Text> {
 }
 
 fn legible_start(written: Str) -> List<Number> {
-  for size in reverse 1..=min(written.size, 40) {
+  for size in reverse 1..=min(written.size, max_number_size) {
     return notation.expand(written.first_bytes(size)) catch _ { continue }
   }
 

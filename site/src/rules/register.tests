@@ -201,3 +201,9 @@ test "the number's column is found on either side of any other that has numbers 
     expect sets(text) == ["7 Cup: 7"]
   }
 }
+
+test "a long smudge on an unread line is soon passed over" {
+  for size in [22, 38, 5000] {
+    expect read("7|Cup\n1{"?".repeat(size)}|Jug").problems.size == 1
+  }
+}
