@@ -173,8 +173,8 @@ no lock on its storage, so two tabs that issued within a few milliseconds of eac
 Every label is compared with every entry when the page opens or the lists are saved, and every
 unmatched object with every missing entry at each decision. In one trial, with a third of the objects
 unlabelled, the page opened in a second or two for 2,000 objects. For 8,000 it took 20 seconds, and
-each decision took three. Saving or issuing also searches the lists for T numbers, which
-took a fifth of a second for 4,000 objects.
+each decision took three. Saving or issuing also searches the lists for T numbers, which took a
+fifth of a second for 4,000 objects.
 
 ## The code
 

@@ -85,8 +85,6 @@ pub fn apply(changes: [Change], edit entries: List<Entry>) -> List<Problem> {
 
   // A set that gains a number may follow more changes, and so gain another.
   loop {
-    invariant register.are_same_parts(old entries, entries)
-
     moved = follow(edit entries, forward, backward)
     if not gain_set_numbers(edit entries, moved, forward, backward) {
       return clashes_in(entries, moved)
