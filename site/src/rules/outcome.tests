@@ -285,3 +285,29 @@ test "a label that fits nothing waits while a line that might list it is unread"
     expect Outcome(survey, ledger).standings == [:doubtful, :no_history, :no_history]
   }
 }
+
+// Each set, as in "212 Cups: 2 of 6".
+fn sets_in(survey: Survey) -> List<Text> {
+  Outcome(survey, Ledger()).sets.map(it => {
+    heading = survey.sets[it.set]
+    count = "{it.found} of {it.parts.size}{if it.is_complete { ", complete" } else { "" }}"
+    "{heading.number} {heading.name}: {count}"
+  })
+}
+
+test "a set has every line that's under its number, and they follow its renumbering" {
+  register = "212/1-2 | Cups\n300 | Jug\n212/3-4 | Saucers\n212/5 | Teapot\n212a | Tray"
+  survey = surveyed(register, ["212/1", "212/2", "212"])
+  expect sets_in(survey) == ["212 Cups: 2 of 6"]
+  expect fit_counts(survey)[2] == 6 and standings(survey)[2].starts_with("waits")
+
+  renumbered = surveyed(register, ["212/1", "212/2", "212", "1898.14.5"], "212 | 1898.14")
+  expect standings(renumbered)[3] == "is 212.5"
+}
+
+test "a set has the entry with its own number, but a year or a lone piece gathers nothing" {
+  register =
+    "1911.1-2 | Spoons\n1911.3 | Fan\n52.1 | Bell\n52.2 | Key\n412 | Teapot\n412/1-2 | Cups"
+  expect sets_in(surveyed(register, ["1911.1", "1911.2", "412/1", "412/2"]))
+    == ["1911.1-2 Spoons: 2 of 2, complete", "412 Teapot: 2 of 3"]
+}
