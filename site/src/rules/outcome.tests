@@ -311,3 +311,62 @@ test "a set has the entry with its own number, but a year or a lone piece gather
   expect sets_in(surveyed(register, ["1911.1", "1911.2", "412/1", "412/2"]))
     == ["1911.1-2 Spoons: 2 of 2, complete", "412 Teapot: 2 of 3"]
 }
+
+// Lines under the number #, each with what its entries add to that, and whether it shows that # is
+// a set's number.
+const lines_under: List<(Text, List<Text>, Bool)> = [
+  ("#/1-2|Cups", [".1", ".2"], true),
+  ("#.3, 4|Saucers", [".3", ".4"], true),
+  ("#a|Tray", ["a"], true),
+  ("#b|Forks|2", ["b.1", "b.2"], true),
+  ("#.5|Teapot", [".5"], false),
+  ("#.6a-b|Spoons", [".6a", ".6b"], false),
+  ("#.7|Pair of bowls\n#.7.1-2|Bowl", [".7.1", ".7.2"], false),
+]
+
+test "whatever is listed under a set's number, in any order, is a part of that set" (
+  picks: [u8; 4],
+  style: [u8; 4],
+) {
+  listed = ["212", "C.31", "052", "2101"][style[0] % 4]
+  var chosen = Set.of(picks.map(pick => pick % 7)).into_list().map(it => copy lines_under[it])
+  own_line: (Text, List<Text>, Bool) = if style[1] % 2 == 0 {
+    ("#|Jug", [""], false)
+  } else {
+    ("#|Tea service\n#.8|Pot", [".8"], true)
+  }
+
+  if Int(style[2] % 6) <= chosen.size { chosen.insert(style[2] % 6, own_line) }
+  if not chosen.any(it => it.2) { return }
+
+  (changes, other) = ways_to_renumber[style[3] % 4]
+  var register = "Number|Description|Qty"
+  for i, (lines, _, _) in chosen { register += "\n{lines}\n#{i}|Stranger" }
+  endings = chosen.flat_map(it => it.1)
+  labels = ([Text("")] + endings).map(ending => "{other}{ending}".replace("#", listed))
+  survey = surveyed(register.replace("#", listed), labels, changes.replace("#", listed))
+  expect survey.problem_count == 0
+
+  sets = Outcome(survey, Ledger()).sets
+  expect sets.map(it => it.parts.size) == [endings.size]
+  expect survey.fitting[0] == sets[0].parts
+  for i, part in sets[0].parts { expect survey.fitting[1 + i].has(part) }
+
+  first_name = chosen[0].0.split_in(ascii_set("|\n"))[1]
+  name = if register.contains("Tea service") { "Tea service" } else { first_name }
+  expect survey.sets[sets[0].set].name == name
+}
+
+test "a year gathers nothing from another line, even with a count beside it" {
+  year = each("1700", "1911", "2100")
+  line = each("#.1-2|Cups", "#|Cups|2", "#a-b|Cups")
+  survey = surveyed("Number|Description|Qty\n#.7|Fan\n{line}\n#.8|Key".replace("#", year), [])
+  expect Outcome(survey, Ledger()).sets.map(it => it.parts) == [[1, 2]]
+}
+
+test "no set under a number is complete while a line under that number is unread" {
+  listed = each("212/1-2|Cups", "212.1a-b|Cups", "212a-b|Cups")
+  unread = each("212/5-?|Jugs", "212.5?|Jug", "212f-c|Jugs", "212|Jugs||2 in|Fair")
+  survey = surveyed("{listed}\n8|Fan\n{unread}\n9|Key", [])
+  expect survey.sets[survey.entries[0].set].unread_lines == [3]
+}
