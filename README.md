@@ -24,9 +24,6 @@ To run it, with Node 22.15 or later:
 
 The brief doesn't settle these. Each has been tried, and can give a wrong answer today.
 
-1. **Should every number under a set's number belong to that set?** With `212/1-2` on one line and
-   `212.5` or `212a` on another, 212 is complete without the second, and `212a-b` is a second set.
-   Joining them would also join every `52.x`, where 52 may be a year.
 2. **Is "412 Pair of scissors", above "412a Sheath", a title?** It's taken for one, so the scissors
    are never looked for. A line with a size could count as an object, but then "Pair of vases, H 9
    in" would never be complete.
@@ -145,9 +142,10 @@ no lock on its storage, so two tabs that issued within a few milliseconds of eac
   which a line numbers several pieces, as 212 is in 212/1-4 or "212.1, 3", and C.31 in C.31.1-2.
   Without a count, a bare year from 1700 to 2100 (1911.1-3) isn't one, and nor is a prefix with no
   digit (T.1-6). The lists can't tell whether 52.1-3 means the year 1952, so 52 is taken as a set's
-  number. A label that could be a set's number fits every piece, and the pieces follow its
-  renumberings, even if another line describes one of them. This adds nothing to a set, so a 212.5
-  on a line of its own stands alone. If one renumbering puts a set's pieces under a number, as
+  number. Every entry whose number is a set's number, or goes on from one, is a part of that set,
+  wherever it's listed. A bare year gathers no such entries, unless it's a title and they're below
+  it. A label that could be a set's number fits every part, and the parts follow its renumberings.
+  A set is named by its title, or else by its first line. If one renumbering puts a set's pieces under a number, as
   301-303 → C.31.1-3 does, C.31 is the set's number too, and the pieces follow its changes.
 - **Renumberings** may be listed in any order. The changes on one line happen at once, so
   301-303 → 302-304 moves each piece along by one.

@@ -98,14 +98,14 @@ test "clicking and typing at random breaks nothing" {
 }
 
 test "the second of two sets with one number can be opened" {
-  tab = open_own("No|Name|Qty\n212|Cups|2\n212a-b|Jugs", "S1|Top|7|Key")
+  tab = open_own("No|Name|Qty\n1911|Cups|2\n1911a-b|Jugs", "S1|Top|7|Key")
   tab.click(css(".set", showing: "Jugs"))
   expect tab.has_text(css("#set-name"), "Jugs")
 }
 
 test "every set's link opens that set, however alike they're written" {
   set_time_limit(2m)
-  lines = ["7|Cups|1-2", "7|Jugs|3-4", "7a-b|Lids", "8 & 9|Keys", "C.4+5|Fans", "#10-11|Pots"]
+  lines = ["1911|Cups|1-2", "1911|Jugs|3-4", "1911a-b|Lids", "8 & 9|Keys", "C.4+5|Fans", "#10-11|Pots"]
   tab = open_own("No|Name|Qty\n{lines.join("\n")}", "S1|Top|7|Bell")
   for name in ["Pots", "Fans", "Keys", "Lids", "Jugs", "Cups"] {
     tab.click(css(".set", showing: name))

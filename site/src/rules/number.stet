@@ -36,14 +36,29 @@ pub fn Number.wholes(self) -> List<Number> {
 // The outermost number that this one is a part of, or else the number itself.
 pub fn Number.root(self) -> Number { @wholes().last() else self }
 
+// Each number that this one goes on from, shortest first, and then itself.
+pub fn Number.starts(self) -> List<Number> {
+  List.filled_by(@segments.size, i => Number(@segments[..i + 1]))
+}
+
+// The shortest number under which another line could show this one to be a part of a set.
+pub fn Number.stem(self) -> Number {
+  root = @root()
+  root.starts().first_where(it => it.may_head_a_set()) else root
+}
+
+// A bare year can't, and nor can a prefix with no digit.
+fn Number.may_head_a_set(self) -> Bool { @segments.any(is_digits) and not @is_bare_year() }
+
+pub fn Number.is_bare_year(self) -> Bool { is_year(@key.to_int()) }
+
 pub fn Number.extends(self, other: Number) -> Bool {
   size = other.segments.size
   size < @segments.size
     and every i in 0..size { unpadded(@segments[i]) == unpadded(other.segments[i]) }
 }
 
-// The numbers under which one line lists several pieces, such as 212 in 212/1-4. A bare year isn't
-// one, and nor is a prefix with no digit.
+// The numbers under which one line lists several pieces, such as 212 in 212/1-4.
 pub fn sets_among(pieces: [Number]) -> List<Number> {
   var sets = List<Number>(), first_parts = Map<Text, Text>()
   if pieces.size < 2 { return sets }
@@ -55,7 +70,7 @@ pub fn sets_among(pieces: [Number]) -> List<Number> {
     }
   }
 
-  sets.filter(it => it.segments.any(is_digits) and not is_year(it.key.to_int()))
+  sets.filter(it => it.may_head_a_set())
 }
 
 pub fn add_new(edit numbers: List<Number>, added: Number) {

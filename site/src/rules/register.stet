@@ -1,6 +1,5 @@
 // The old register, with its ranges and parts expanded into one entry for each object.
-import ./evidence
-import ./label { Label }
+import ./gathering
 import ./material { Material }
 import ./measurements { Measurements }
 import ./notation
@@ -31,11 +30,26 @@ pub fn Entry.current_number(self) -> read Number {
 }
 
 // Every entry is in a set, even if it's alone there. `unread_lines` may list more of its parts.
-pub data SetHeading { number: Text, name: Text, unread_lines: List<Int> = [] }
+pub data SetHeading { number: Text, name: Text, first_line: Int, unread_lines: List<Int> = [] }
+
+// Of two sets that turn out to be one, the one that was listed first gives the name.
+pub fn SetHeading.absorb(edit self, other: SetHeading) {
+  if other.first_line < @first_line { (@name, @first_line) = (other.name, other.first_line) }
+  for line in other.unread_lines { @hold(line) }
+}
+
+pub fn SetHeading.hold(edit self, line: Int) {
+  if not @unread_lines.has(line) { @unread_lines.push(line) }
+}
+
+// A line that names a set without being an object itself.
+pub data Title { line: Int, number: Number, name: Text }
 
 pub data Register {
   entries: List<Entry> = [],
   sets: List<SetHeading> = [],
+  titles: List<Title> = [],
+  unread: List<Row> = [],
   problems: List<Problem> = [],
   unused_headings: List<Text> = [],
 }
@@ -76,15 +90,20 @@ pub fn read(text: Str) -> Register {
 
   reader.give_set_numbers()
   for row in unread {
-    for set in reader.sets_near(row) { reader.sets[set].unread_lines.push(row.line) }
+    for set in reader.sets_beside(row) { reader.sets[set].hold(row.line) }
   }
 
-  Register {
+  var register = Register {
     entries: reader.entries,
     sets: reader.sets,
+    titles: reader.titles,
+    unread,
     problems,
     unused_headings: pasted.unused_headings,
   }
+
+  gathering.gather_listed(edit register)
+  register
 }
 
 // The harm: a listed part vanishes, or strays from its set, and leaves that set complete.
@@ -155,8 +174,7 @@ type Reader {
   listed: Map<Text, Listed> = Map(),
   sets_by_root: Map<Text, Int> = Map(),
   sets_by_line: List<(Int, Int)> = [],
-  // The numbers that name a set without being an object themselves.
-  titles: List<Number> = [],
+  titles: List<Title> = [],
   // The numbers of the sets that each root has been listed under.
   set_numbers: Map<Text, List<Number>> = Map(),
 }
@@ -178,10 +196,12 @@ fn Reader.add_row(edit self, row: Row, next: read Row?) fails Unreadable {
     }
   }
 
-  titles = @titles.filter(it => numbers[0].extends(it))
+  titles = @titles.filter(it => numbers[0].extends(it.number)).map(it => copy it.number)
   set = @set_for(numbers, titles.first() else numbers[0], row)
   @sets_by_line.push((row.line, set))
-  if numbers.size == 1 and names_a_set(numbers[0], row, next) { return @titles.push(numbers[0]) }
+  if numbers.size == 1 and names_a_set(numbers[0], row, next) {
+    return @titles.push(Title { line: row.line, number: numbers[0], name: name_on(row) })
+  }
 
   set_numbers = set_numbers_on(row, numbers) + titles
   descriptions = descriptions_on(row, numbers.size)
@@ -253,7 +273,8 @@ fn Reader.set_for(edit self, numbers: [Number], leader: Number, row: Row) -> Int
     last_root = numbers[numbers.size - 1].root()
     @sets.push(SetHeading {
       number: if last_root == first_root { first_root.text } else { row.cell(:number) },
-      name: or_unnamed(row.cell(:description).cut(':').0),
+      name: name_on(row),
+      first_line: row.line,
     })
   }
 
@@ -275,6 +296,7 @@ fn Reader.merge(edit self, from: Int, into: Int) {
   }
 
   if from == into { return }
+  @sets[into].absorb(copy @sets[from])
   for edit entry in @entries {
     if entry.set == from { entry.set = into }
   }
@@ -288,52 +310,12 @@ fn Reader.merge(edit self, from: Int, into: Int) {
   }
 }
 
-// A line that can't be read may list a part of a neighbour, or of any set that it could be naming.
-// Its cells may be out of place, so all of them are searched.
-fn Reader.sets_near(self, row: Row) -> Set<Int> {
-  var sets = [
+// A line that can't be read may list a part of a neighbour.
+fn Reader.sets_beside(self, row: Row) -> List<Int> {
+  [
     @sets_by_line.last_where(((line, _)) => line < row.line)?.1,
     @sets_by_line.first_where(((line, _)) => line > row.line)?.1,
-  ].list()
-
-  for stretch in Set.of(row.written.flat_map(cell => numbered_stretches(cell))) {
-    for named in stretch.split_in(ascii_set("?_*[]")).flat_map(piece => legible_start(piece)) {
-      for each in [named] + @titles.filter(it => named.extends(it)) {
-        sets.push(@sets_by_root.get(each.root().key))
-      }
-    }
-
-    for set in @sets_fitting(Label(stretch)) { sets.push(set) }
-  }
-
-  Set.of(sets.filter_map(set => set))
-}
-
-// No number is longer, and each way of cutting a stretch is tried.
-const max_number_size = 40
-
-// The sets that a smudged number could be a part of, as 4?c could be of 42, and 4?.1a too.
-fn Reader.sets_fitting(self, smudged: Label) -> List<Int> {
-  if not smudged.is_damaged or smudged.written.size > max_number_size { return [] }
-  labels = [smudged, smudged.without_ending(), smudged.without_ending().without_ending()]
-  fitting = @entries.filter(entry => labels.any(label => evidence.fits(label, entry)))
-  fitting.map(entry => entry.set)
-}
-
-// A cell's terms and its words, if they have a digit.
-fn numbered_stretches(cell: Str) -> List<Text> {
-  text = notation.with_commas(number.tidy(cell))
-  [ascii_set(","), ascii_set(", -")]
-    .flat_map(cut => text.split_in(cut).map(stretch => Text(stretch)))
-    .filter(stretch => stretch.bytes.any(byte => byte.is_digit()))
-}
-
-fn legible_start(written: Str) -> List<Number> {
-  for size in reverse 1..=min(written.size, max_number_size) {
-    return notation.expand(written.first_bytes(size)) catch _ { continue }
-  }
-
-  []
+  ].filter_map(set => set)
 }
 
 fn numbers_on(row: Row) -> List<Number> fails Unreadable {
@@ -377,6 +359,8 @@ fn names_a_set(candidate: Number, row: Row, next: read Row?) -> Bool {
   name = row.cell(:description).cut(',').0
   below[0].extends(candidate) and has_any(name, set_words)
 }
+
+fn name_on(row: Row) -> Text { or_unnamed(row.cell(:description).cut(':').0) }
 
 // "Cruet: stand, bottle, stopper" names its parts, if there's a name for each.
 fn descriptions_on(row: Row, count: Int) -> List<Text> {
