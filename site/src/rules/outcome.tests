@@ -371,3 +371,8 @@ test "no set under a number is complete while a line under that number is unread
   survey = surveyed("{listed}\n8|Fan\n{unread}\n9|Key", [])
   expect survey.sets[survey.entries[0].set].unread_lines == [3]
 }
+
+test "a set isn't complete without a part that's listed under its new number" {
+  survey = surveyed("301-302|Spoons\nC.31.3|Ladle", ["301", "302"], "301-302|C.31.1-2")
+  expect sets_in(survey) == ["301-302 Spoons: 2 of 3"]
+}
