@@ -376,3 +376,35 @@ test "a set isn't complete without a part that's listed under its new number" {
   survey = surveyed("301-302|Spoons\nC.31.3|Ladle", ["301", "302"], "301-302|C.31.1-2")
   expect sets_in(survey) == ["301-302 Spoons: 2 of 3"]
 }
+
+// A set of two, and renumberings by which it has had the numbers 77 and D.9.
+const histories: List<(Text, Text)> = [
+  ("212a-b", "212|77\n77|D.9"),
+  ("212/1-2", "77|D.9\n212|77"),
+  ("212/1-2", "77|D.9\nD.9|212"),
+  ("301-302", "301-302|77.1-2\n77|D.9"),
+  ("212a-b", "212a-b|D.9.1-2\nD.9|77"),
+]
+
+test "whatever is listed under any number that a set has had is a part of that set" {
+  (lines, changes) = histories[each(0..histories.size)]
+  other = each("77", "D.9")
+  for (ending, count) in [("", 1), ("k", 1), (".5", 1), (".5a-b", 2), ("/5-7", 3)] {
+    (set, more) = ("{lines}|Cups", "{other}{ending}|Jug")
+    for (register, name) in [("{set}\n8|Fan\n{more}", "Cups"), ("{more}\n8|Fan\n{set}", "Jug")] {
+      survey = surveyed(register, ["77", "D.9"], changes)
+      sets = Outcome(survey, Ledger()).sets
+      expect sets.map(it => (survey.sets[it.set].name, it.parts.size)) == [(name, 2 + count)]
+      expect survey.fitting == [sets[0].parts, sets[0].parts]
+    }
+
+    unread = surveyed("{set}\n8|Fan\n{other}{ending}?|Jug", [], changes)
+    expect unread.sets[unread.entries[0].set].unread_lines == [3]
+  }
+}
+
+test "a number that passed from one set to another, or to a single part, joins no sets" {
+  changes = each("212-214|213-215", "212a|213k", "214|213k")
+  survey = surveyed("212a-b|Cups\n213/1-2|Jugs\n214|Fan", [], changes)
+  expect Outcome(survey, Ledger()).sets.map(it => it.parts) == [[0, 1], [2, 3]]
+}
