@@ -61,8 +61,8 @@ entry or number are also checked at run time, whenever saved work or a backup is
 
 **A set is complete only when every listed part is found.**
 - *Proved:* Each line of the register is reported as unread, or is a lone number that titles a part
-  on the next line, or else all of its numbers are entries of one set. Renumbering drops none of
-  them, and moves none to another set. The page is given every set of two or more entries, with its
+  on the next line, or else all of its numbers are entries of one set. Gathering and renumbering
+  may join sets, but drop no entry, split no set and forget no unread line. The page is given every set of two or more entries, with its
   parts and how many are found. A set is complete just when each part has an object of its own, and
   no unread line is held against it. The missing list has just the entries that no object fills.
 - *Only tested:* Splitting the pasted text into lines and cells, telling headings from a first line,
@@ -146,7 +146,8 @@ no lock on its storage, so two tabs that issued within a few milliseconds of eac
   wherever it's listed. A bare year gathers no such entries, unless it's a title and they're below
   it. A label that could be a set's number fits every part, and the parts follow its renumberings.
   A set is named by its title, or else by its first line. If one renumbering puts a set's pieces under a number, as
-  301-303 → C.31.1-3 does, C.31 is the set's number too, and the pieces follow its changes.
+  301-303 → C.31.1-3 does, C.31 is the set's number too, and the pieces follow its changes. Such a
+  number gathers a listed C.31.4 as well, unless it went on to another number without the pieces.
 - **Renumberings** may be listed in any order. The changes on one line happen at once, so
   301-303 → 302-304 moves each piece along by one.
 - **A part that the register doesn't list.** If a label fits no entry, and ends in a part letter or a

@@ -87,8 +87,8 @@ fn read_inventory(text: Str) -> Reading {
 
 fn read_renumberings(lists: Lists) -> Reading {
   found = renumbering.read(lists.renumberings)
-  var entries = register.read(lists.register).entries
-  clashes = renumbering.apply(found.changes, edit entries)
+  var listed = register.read(lists.register)
+  clashes = renumbering.apply(found.changes, edit listed)
   rows = found.changes.map(change => ReadRow {
     id: "{change.line}/{change.from.key}",
     line: change.line,

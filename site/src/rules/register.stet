@@ -29,6 +29,14 @@ pub fn Entry.current_number(self) -> read Number {
   if @later.last() is some(step) { step.number } else { @number }
 }
 
+// Makes it a part of a number, and of that number's others. Returns false if it already was.
+pub fn Entry.gain_whole(edit self, whole: Number, others: [Number]) -> Bool {
+  if @wholes.any(it => it.key == whole.key) { return false }
+  @wholes.push(whole)
+  for other in others { add_new(edit @wholes, other) }
+  true
+}
+
 // Every entry is in a set, even if it's alone there. `unread_lines` may list more of its parts.
 pub data SetHeading { number: Text, name: Text, first_line: Int, unread_lines: List<Int> = [] }
 
@@ -102,7 +110,7 @@ pub fn read(text: Str) -> Register {
     unused_headings: pasted.unused_headings,
   }
 
-  gathering.gather_listed(edit register)
+  _ = gathering.gather(edit register, gathering.listed_numbers(register))
   register
 }
 
@@ -143,7 +151,7 @@ spec fn share_a_set(entries: [Entry], key: Str, other_key: Str) -> Bool {
 }
 
 // No entry is lost, and no set is split.
-spec fn keeps(before: [Entry], after: [Entry]) -> Bool {
+pub spec fn keeps(before: [Entry], after: [Entry]) -> Bool {
   before.size <= after.size and every i, entry in before {
     after[i].number.key == entry.number.key and every j, other in before {
       if entry.set == other.set { after[i].set == after[j].set }

@@ -1,7 +1,8 @@
 // Past renumberings, which give an entry other numbers that its label might have.
+import ./gathering { SetNumber }
 import ./notation
 import ./number { Number, add_new }
-import ./register { Entry, Step }
+import ./register { Entry, Register, Step }
 import ./sheet { Heading, Layout, Problem, Row }
 
 // A number that was retired has no successor.
@@ -71,11 +72,12 @@ fn expand(written: Str) -> List<Number> fails Unreadable {
 
 // Gives each entry its other numbers. If two entries turn out to share one, both keep it, so that a
 // label with that number fits them both. Those clashes are returned.
-pub fn apply(changes: [Change], edit entries: List<Entry>) -> List<Problem> {
-  claim register.are_same_parts(old entries, entries)
+pub fn apply(changes: [Change], edit listed: Register) -> List<Problem> {
+  claim gathering.only_joins(old listed, listed)
 
+  if changes.is_empty() { return [] }
   (forward, backward) = (links(changes, is_forward: true), links(changes, is_forward: false))
-  for edit entry in entries {
+  for edit entry in listed.entries {
     for whole in entry.wholes.reversed() {
       for move in reach(whole, entry.wholes, forward) + reach(whole, entry.wholes, backward) {
         add_new(edit entry.wholes, move.number)
@@ -83,12 +85,12 @@ pub fn apply(changes: [Change], edit entries: List<Entry>) -> List<Problem> {
     }
   }
 
-  // A set that gains a number may follow more changes, and so gain another.
+  // A set that gains a number, or a part, may follow more changes, and so gain another.
   loop {
-    moved = follow(edit entries, forward, backward)
-    if not gain_set_numbers(edit entries, moved, forward, backward) {
-      return clashes_in(entries, moved)
-    }
+    moved = follow(edit listed.entries, forward, backward)
+    has_gained = gain_set_numbers(edit listed.entries, moved, forward, backward)
+    has_gathered = gathering.gather(edit listed, set_numbers(listed.entries, forward, backward))
+    if not has_gained and not has_gathered { return clashes_in(listed.entries, moved) }
   }
 }
 
@@ -129,18 +131,42 @@ fn gain_set_numbers(
   var has_gained = false
   for _, pieces in moved.group_by(it => (it.set, it.line)) {
     for whole in number.sets_among(pieces.map(it => it.number)) {
-      others = reach(whole, [], forward) + reach(whole, [], backward)
+      others = other_numbers(whole, forward, backward)
       for piece in pieces {
-        edit wholes = entries[piece.entry].wholes
-        if not piece.number.extends(whole) or wholes.any(it => it.key == whole.key) { continue }
-        wholes.push(whole)
-        for move in others { add_new(edit wholes, move.number) }
-        has_gained = true
+        if piece.number.extends(whole) and entries[piece.entry].gain_whole(whole, others) {
+          has_gained = true
+        }
       }
     }
   }
 
   has_gained
+}
+
+// The numbers that several parts of one set have been under. That leaves out one that went on to
+// another number without them, as 213 does when 212-213 → 213-214 hands it from set to set.
+fn set_numbers(entries: [Entry], forward: Links, backward: Links) -> List<SetNumber> {
+  var found = List<SetNumber>(), counts = Map<(Int, Text), Int>()
+  for position, entry in entries {
+    for whole in entry.wholes {
+      if trail(whole, [], forward).last() is some(end)
+          and not entry.current_number().extends(end.number) {
+        continue
+      }
+
+      edit count = counts.get_or_insert((entry.set, whole.key), 0)
+      count += 1
+      if count != 2 { continue }
+      others = other_numbers(whole, forward, backward)
+      found.push(SetNumber { number: whole, part: position, others })
+    }
+  }
+
+  found
+}
+
+fn other_numbers(whole: Number, forward: Links, backward: Links) -> List<Number> {
+  (reach(whole, [], forward) + reach(whole, [], backward)).map(move => move.number)
 }
 
 fn clashes_in(entries: [Entry], moved: [Moved]) -> List<Problem> {

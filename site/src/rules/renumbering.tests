@@ -1,7 +1,7 @@
 fn renumbered(listed: Str, changed: Str) -> (List<Entry>, List<Problem>) {
-  var entries = register.read(listed).entries
-  clashes = apply(read(changed).changes, edit entries)
-  (entries, clashes)
+  var found = register.read(listed)
+  clashes = apply(read(changed).changes, edit found)
+  (found.entries, clashes)
 }
 
 fn current(listed: Str, changed: Str) -> List<Text> {

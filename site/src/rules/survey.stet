@@ -1,9 +1,10 @@
 // All that follows from the three lists, before any decision is made.
 import json { Json }
 import ./evidence { fits }
+import ./gathering
 import ./inventory { Object }
 import ./label { Label }
-import ./register { Entry, SetHeading }
+import ./register { Entry, Register, SetHeading }
 import ./renumbering
 
 // The lists as they were pasted.
@@ -49,7 +50,7 @@ pub spec fn ascends(positions: [Int]) -> Bool {
 
 pub fn Survey.new(lists: Lists) -> Survey {
   spec as_read = register.read(lists.register)
-  claim register.are_same_parts(as_read.entries, result.entries) and result.sets == as_read.sets
+  claim gathering.only_joins(as_read, Register { entries: result.entries, sets: result.sets })
   claim identical(result.objects, inventory.read(lists.inventory).objects)
   claim result.may_hide_fits
     == (as_read.problems.size + renumbering.read(lists.renumberings).problems.size > 0)
@@ -57,7 +58,7 @@ pub fn Survey.new(lists: Lists) -> Survey {
   var listed = register.read(lists.register)
   found = inventory.read(lists.inventory)
   renumbered = renumbering.read(lists.renumberings)
-  clashes = renumbering.apply(renumbered.changes, edit listed.entries)
+  clashes = renumbering.apply(renumbered.changes, edit listed)
   fitting = found.objects.map(object => positions_fitting(object.label, listed.entries))
   part_of = List.filled_by(fitting.size, i => {
     if not fitting[i].is_empty() { return [] }
