@@ -408,3 +408,16 @@ test "a number that passed from one set to another, or to a single part, joins n
   survey = surveyed("212a-b|Cups\n213/1-2|Jugs\n214|Fan", [], changes)
   expect Outcome(survey, Ledger()).sets.map(it => it.parts) == [[0, 1], [2, 3]]
 }
+
+test "a label with words on it waits for the numbers among them" {
+  labels = ["212a", "212a (faint)", "Acc. 212b", "212c / 1898.14a", "212e in red", "Lot 77"]
+  survey = surveyed("212a-c | Cups\n1898.14a | Bowl", labels.map(label => "{label}|Vase"))
+  var ledger = Ledger()
+  expect standings(survey) == [
+    "is 212a", "waits for 212a", "waits for 212b", "waits for 212c 1898.14a",
+    "waits for 212b 212c 212a", "no history",
+  ]
+  expect Outcome(survey, ledger).missing == [1, 2, 3]
+  ledger.rule_out(survey.objects[2].id, "212b")
+  expect standings(survey, ledger: ledger)[2] == "no history"
+}
