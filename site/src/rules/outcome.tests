@@ -421,3 +421,56 @@ test "a label with words on it waits for the numbers among them" {
   ledger.rule_out(survey.objects[2].id, "212b")
   expect standings(survey, ledger: ledger)[2] == "no history"
 }
+
+// What may be written around a number on a label.
+const wordings: List<Text> = [
+  "# (faint)",
+  "Acc. #",
+  "was #, in red",
+  "see(#)",
+  "#;Lot 77",
+  "Lot 77,#",
+  "# / 1950.3",
+  "in\u{a0}#",
+  "old no. # [torn] ink",
+  "#\tpencil",
+]
+
+test "whatever words are around a number, its candidates wait until they're ruled out" {
+  register = "212a-c|Cups|China|2 in\n9|Key|China|2 in\nC.31|Jug|China|2 in"
+  (written, meant) = each(
+    ("212b", [1].list()),
+    ("1898/14b", [1].list()),
+    ("2?2b", [1].list()),
+    ("212", [0, 1, 2].list()),
+    ("212e", [0, 1, 2].list()),
+    ("C.31", [4].list()),
+    ("C31/2", [4].list()),
+  )
+  for wording in wordings {
+    // Both objects look just like the entries, and the second has a plain label.
+    labels = ["\"{wording.replace("#", written)}\"", "212b"]
+    survey = surveyed(register, labels.map(it => "{it}|Thing|China|2 in"), "212|1898.14")
+    var ledger = Ledger()
+    for entry in 0..5 {
+      if not meant.has(entry) {
+        ledger.rule_out(survey.objects[0].id, survey.entries[entry].number.key)
+      }
+    }
+
+    for entry in meant {
+      found = standings(survey, ledger: ledger)
+      expect (wording, found[0].starts_with("waits"), found[1]) == (wording, true, "is 212b")
+      ledger.rule_out(survey.objects[0].id, survey.entries[entry].number.key)
+    }
+
+    expect standings(survey, ledger: ledger)[0] == "no history"
+  }
+}
+
+test "a label is split only if it fits nothing, and a piece is cut only if that fits nothing" {
+  labels: List<Text> = ["C 9", "Acc. 212a", "Acc. 212/2a", "9 and 212e lid"]
+  survey = surveyed("212a-b|Cups\n9|Key\nC.9|Fan", labels)
+  expect standings(survey) == ["is C.9", "waits for 212a", "no history", "waits for 9 212a 212b"]
+  expect ranked(survey, "S0") == "C.9"
+}
