@@ -29,9 +29,6 @@ The brief doesn't settle these. Each has been tried, and can give a wrong answer
    in" would never be complete.
 3. **Should a number that's on two lines be unread?** The narrower line describes it, so
    `303-306 Chairs` and `301-303 Stools` come to six objects, and not seven.
-4. **Should a label with words or a second number on it be searched for one?** `212a (faint)`,
-   `Acc. 212a` and `212a / 1898.14a` fit nothing, and have no known history unless they look like an
-   entry. Any word may be a prefix, so `see 42c` in the register is a number too, outside the set 42.
 5. **Are labels ever padded where the register isn't?** `?12` is never taken for 012, so it can be
    matched with 212 though there's a 12. And `[42]` is a 4 or a 2, never a restored 42.
 6. **Does `301-303a` include a plain 301?** It's read as 301a, 302a and 303a. It could be unread.
@@ -81,14 +78,16 @@ entry or number are also checked at run time, whenever saved work or a backup is
   other numbers, by its set and by renumberings, and comparing materials and sizes. That the Confirm
   button acts only when it's pressed, and on the right object and entry, is tested too.
 
-**An object whose label could be a set's number, or a part of it, has a known history.**
+**An object whose label could be a set's number, or a part of it, or has a register number among
+its words, has a known history.**
 - *Proved:* An object has no known history only if you have ruled out every entry that its label
-  fits or, if it fits none, every one that it fits without its ending. A label with a number that
-  fits none either way waits while a line is unread. An object waits only for that reason, or for a
-  candidate. A label is cut at just the places where its marks could be one ending.
-- *Only tested:* Which numbers are a set's, and which entries an object looks like. Also that those
-  cuts lead from any part to its number, which is tried on every label of up to seven marks, drawn
-  from one of each kind.
+  fits or, if it fits none, every one that it fits without its ending, and every one that any of its
+  pieces leads to in those ways. A label with a number that fits none, with or without its ending,
+  waits while a line is unread. An object waits only for that reason, or for a candidate. A label is
+  cut at just the places where its marks could be one ending.
+- *Only tested:* Splitting a label into pieces, which numbers are a set's, and which entries an
+  object looks like. Also that those cuts lead from any part to its number, which is tried on every
+  label of up to seven marks, drawn from one of each kind.
 
 **No number, even a retired one, is issued again.**
 - *Proved:* A new number is above every one in the book, and above every T number that's read as an
@@ -156,6 +155,10 @@ no lock on its storage, so two tabs that issued within a few milliseconds of eac
   object waits under "Might be in the register". It's never matched automatically, and doesn't stop
   another from being matched. A damaged label is cut wherever an ending could begin, so 212? leads to
   212, and …c to every entry.
+- **Words on a label.** A label that fits nothing as it stands is split at spaces, commas, semicolons
+  and round brackets. Each piece with a digit is tried as a label, and without its ending if it fits
+  nothing. What they lead to are candidates until they're ruled out, and the page says which piece
+  led there. The object is never matched automatically, and doesn't stop another from being matched.
 - **An unread line** keeps the sets that any number on it could belong to, and those on either side
   of it, from being complete until it's corrected. While the register or the renumberings have one,
   an object whose label has a number that fits nothing waits under "Might be in the register".

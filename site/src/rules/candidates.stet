@@ -1,11 +1,12 @@
 // The entries that an object might be, for the registrar to choose from.
 import text_search
-import ./evidence { Evidence, fits }
+import ./evidence { Evidence }
 import ./inventory { Object }
 import ./ledger { Ledger }
 import ./matching { Matches }
 import ./register { Entry }
-import ./survey { Survey }
+import ./label { Label }
+import ./survey { Survey, fits_none, leads_to }
 
 pub data Candidate {
   key entry: Int,
@@ -18,10 +19,13 @@ pub fn candidate(survey: Survey, matches: Matches, object: Int, entry: Int) -> C
   holder = matches.by_entry.get(entry)
   (found, listed) = (survey.objects[object], survey.entries[entry])
   is_part = survey.part_of[object].has(entry)
+  pieces = survey.pieces[object].filter(it => it.entries.has(entry))
   Candidate {
     entry,
     evidence: if is_part {
       evidence.weigh_as_part(found, listed)
+    } else if pieces.min_by(it => it.is_cut) is some(piece) {
+      evidence.weigh_by_piece(found, listed, piece.label, piece.is_cut)
     } else {
       evidence.weigh(found, listed)
     },
@@ -35,7 +39,7 @@ pub fn Candidate.is_plausible(self) -> Bool {
   @holder is none and @evidence.material != :differs and @evidence.size != :differs
 }
 
-// Every entry that the label fits or could be a part of, and every missing one that the object
+// Every entry that the label or one of its pieces leads to, and every missing one that the object
 // looks like, apart from those that are ruled out. The likeliest comes first.
 pub fn ranked(survey: Survey, ledger: Ledger, matches: Matches, object: Int) -> List<Candidate> {
   require 0 <= object < survey.objects.size
@@ -45,13 +49,12 @@ pub fn ranked(survey: Survey, ledger: Ledger, matches: Matches, object: Int) -> 
   }
 
   found = survey.objects[object]
-  by_label = survey.fitting[object] + survey.part_of[object]
+  by_pieces = survey.pieces[object].flat_map(it => it.entries)
+  by_label = survey.fitting[object] + survey.part_of[object] + by_pieces
   by_looks = missing_lookalikes(survey.entries, matches, found)
-  spec fits_none = every entry in survey.entries { not fits(found.label, entry) }
 
   prove every position, entry in survey.entries {
-    by_label.has(position)
-      == (fits(found.label, entry) or (fits_none and fits(found.label.without_ending(), entry)))
+    by_label.has(position) == is_on_label(found.label, entry, survey.entries)
   }
 
   not_ruled_out(survey, ledger, found, by_label + by_looks)
@@ -86,13 +89,18 @@ spec fn are_ruled_out(survey: Survey, ledger: Ledger, object: Object, entries: [
   }
 }
 
-// The registrar has ruled out every entry that the label fits. If it fits none, she has ruled out
-// every one that it fits without its ending.
+// The label leads to the entry or, if it fits none as it stands, one of its pieces does.
+spec fn is_on_label(label: Label, entry: Entry, entries: [Entry]) -> Bool {
+  leads_to(label, entry, entries)
+    or (fits_none(label, entries)
+      and any piece in label.pieces() { leads_to(piece, entry, entries) })
+}
+
+// The registrar has ruled out every entry that's on the label.
 pub spec fn has_no_history(survey: Survey, ledger: Ledger, position: Int) -> Bool {
   object = survey.objects.get(position) else return false
-  fits_none = every entry in survey.entries { not fits(object.label, entry) }
   every entry in survey.entries {
-    if fits(object.label, entry) or (fits_none and fits(object.label.without_ending(), entry)) {
+    if is_on_label(object.label, entry, survey.entries) {
       ledger.is_ruled_out(object.id, entry.number.key)
     }
   }
@@ -118,6 +126,12 @@ pub fn numbers_with_part(survey: Survey, object: Int) -> List<Text> {
   rest = survey.objects[object].label.without_ending()
   found = survey.part_of[object].filter_map(entry => evidence.fit_of(rest, survey.entries[entry]))
   Map.of(found, fit => (fit.number.key, fit.number.text)).values()
+}
+
+// The pieces of the object's label that lead to an entry, as they're written.
+pub fn leading_pieces(survey: Survey, object: Int) -> List<Text> {
+  leading = survey.pieces[object].filter(it => not it.entries.is_empty())
+  Set.of(leading.map(it => copy it.label.written)).into_list()
 }
 
 // The plausible candidates that have nearly as much going for them as the first, and any that the

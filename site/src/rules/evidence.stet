@@ -18,8 +18,14 @@ pub fn fits(label: Label, entry: Entry) -> Bool {
 
 pub type NumberKind = listed | alias | whole
 
-// The number by which a label fits an entry. The label may go on to a part that isn't listed.
-pub data Fit { number: Number, kind: NumberKind, has_unlisted_part: Bool = false }
+// The number by which a label fits an entry. The label may go on to a part that isn't listed, and
+// it may be just one `piece` of it that fits.
+pub data Fit {
+  number: Number,
+  kind: NumberKind,
+  has_unlisted_part: Bool = false,
+  piece: Label? = none,
+}
 
 pub fn fit_of(label: Label, entry: Entry) -> Fit? {
   claim (result is not none) == fits(label, entry)
@@ -62,6 +68,13 @@ pub fn weigh(object: Object, entry: Entry) -> Evidence {
 pub fn weigh_as_part(object: Object, entry: Entry) -> Evidence {
   fit = fit_of(object.label.without_ending(), entry)
     .map(it => Fit { ..it, has_unlisted_part: true })
+  Evidence { ..weigh(object, entry), fit, label: :near }
+}
+
+// For an entry that only one piece of the label fits, which may have to be cut.
+pub fn weigh_by_piece(object: Object, entry: Entry, piece: Label, is_cut: Bool) -> Evidence {
+  fit = fit_of(if is_cut { piece.without_ending() } else { piece }, entry)
+    .map(it => Fit { ..it, has_unlisted_part: is_cut, piece })
   Evidence { ..weigh(object, entry), fit, label: :near }
 }
 

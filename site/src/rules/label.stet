@@ -1,4 +1,5 @@
 // What can still be read on an object's label, and which numbers that could be.
+import unicode
 import ./notation
 import ./number { Number }
 
@@ -50,6 +51,13 @@ fn numbers_listed(text: Str) -> List<Number> {
 }
 
 pub fn Label.has_number(self) -> Bool { not @readings.is_empty() }
+
+// Each of its words that has a digit, as a label by itself. A label of one word has no pieces.
+pub fn Label.pieces(self) -> List<Label> {
+  words = unicode.split_where(@written, c => c.is_space() or c is ',' | ';' | '(' | ')')
+  if words.size < 2 { return [] }
+  words.filter(word => word.bytes.any(byte => byte.is_digit())).map(word => Label(word))
+}
 
 pub fn Label.could_be(self, candidate: Number) -> Bool {
   claim result == any marks in @readings {

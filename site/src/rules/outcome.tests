@@ -428,8 +428,8 @@ const wordings: List<Text> = [
   "Acc. #",
   "was #, in red",
   "see(#)",
-  "#;Lot 77",
-  "Lot 77,#",
+  "#;lid",
+  "Lot 77?,#",
   "# / 1950.3",
   "in\u{a0}#",
   "old no. # [torn] ink",

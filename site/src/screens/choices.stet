@@ -66,13 +66,10 @@ view EntrySearch(position: Int, object: Object) {
 
 fn why_unmatched(position: Int, object: Object) -> Text {
   if not object.label.has_number() { return "It has no number that can be read." }
-  if position < museum.survey.objects.size and museum.survey.waits_for_a_line(position) {
-    return "Its label fits nothing so far, but it might fit a line that couldn't be read."
-  }
 
   match museum.survey.fitting.get(position) else [] {
     [] => match candidates.numbers_with_part(museum.survey, position) {
-      [] => "Its label fits nothing in the register."
+      [] => why_no_fit(position)
       [only] => "The register has the number {only}, but not this part."
       several =>
         "The register has {several.size} numbers that its label could have, but not this part."
@@ -80,6 +77,19 @@ fn why_unmatched(position: Int, object: Object) -> Text {
     [only] => "Its label fits only {museum.survey.entries[only].number.text}, but {doubt_about(position, only)}."
     several => "Its label fits {several.size} entries, so only you can say which it is."
   }
+}
+
+fn why_no_fit(position: Int) -> Text {
+  pieces = candidates.leading_pieces(museum.survey, position).map(it => "“{it}”")
+  is_waiting = museum.survey.waits_for_a_line(position)
+  if pieces.is_empty() {
+    if not is_waiting { return "Its label fits nothing in the register." }
+    return "Its label fits nothing so far, but it might fit a line that couldn't be read."
+  }
+
+  leads = "{pieces.join(" and ")} {if pieces.size == 1 { "leads" } else { "lead" }} to the register"
+  also = if is_waiting { " It might also fit a line that couldn't be read." } else { "" }
+  "Its label fits nothing as it stands, but {leads}.{also}"
 }
 
 fn doubt_about(position: Int, entry: Int) -> Text {

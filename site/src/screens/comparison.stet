@@ -72,7 +72,8 @@ view Point(name: Str, verdict: Verdict, children: view()) {
 // The characters that the label lacks are filled in with red ink.
 view LabelFit(object: Object, evidence: Evidence) {
   if evidence.fit is some(fit) {
-    label = if fit.has_unlisted_part { object.label.without_ending() } else { object.label }
+    written = fit.piece else object.label
+    label = if fit.has_unlisted_part { written.without_ending() } else { written }
     <span class="accession">
       for i, stretch in label.restore(fit.number) key i {
         if stretch.is_supplied { <ins>{stretch.text}</ins> } else { {stretch.text} }
@@ -84,6 +85,7 @@ view LabelFit(object: Object, evidence: Evidence) {
       :whole => ", the whole set's number"
     }
     if fit.has_unlisted_part { ", but this part isn't listed" }
+    if fit.piece is some(piece) { " (from “{piece.written}” on the label)" }
   } else if object.label.has_number() {
     "It's none of this entry's numbers"
   } else {

@@ -181,3 +181,28 @@ test "an answer about the example changes nothing once another tab has left it" 
   other.click("Replace it")
   expect totals(own)[1] == "1 of 1"
 }
+
+test "the desk says which piece of a label led to each candidate" {
+  labels = ["212a", "212a (faint)", "Acc. 212b", "212c / 1898.14a", "212e in red", "Lot 77"]
+  shelves = List.filled_by(6, i => "S{i}|Top|{labels[i]}|Vase").join("\n")
+  tab = open_own("212a-c | Cups\n1898.14a | Bowl", shelves)
+  expect totals(tab)[1] == "1 of 4"
+  open_object(tab, "S1")
+  expect tab.texts(css(".queue h2")) == ["Might be in the register (4)", "No known history (1)"]
+  expect standing(tab) == "Its label fits nothing as it stands, but “212a” leads to the register."
+  expect tab.texts(css(".comparison dd"))[0] == "212a (from “212a” on the label)"
+  expect tab.is_visible("Filled by S0")
+
+  open_object(tab, "S3")
+  expect standing(tab).ends_with("but “212c” and “1898.14a” lead to the register.")
+  expect tab.texts(css(".comparison h4")) == ["212c Cups", "1898.14a Bowl"]
+  expect tab.texts(css(".comparison dd"))[3] == "1898.14a (from “1898.14a” on the label)"
+
+  open_object(tab, "S4")
+  expect tab.texts(css(".comparison dd"))[0]
+    == "212, the whole set's number, but this part isn't listed (from “212e” on the label)"
+
+  open_object(tab, "S2")
+  tab.click("Rule out 212b")
+  expect tab.texts(css(".queue h2")) == ["Might be in the register (3)", "No known history (2)"]
+}
