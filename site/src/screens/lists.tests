@@ -197,3 +197,28 @@ test "the browser asks before unsaved lists are left, and only then" {
   tab.reload()
   expect tab.browser_messages() == ["Leave site?"]
 }
+
+test "the example's lists can be read but not changed, and your own can" {
+  set_time_limit(2m)
+  tab = open_tab("/?screen=lists")
+  for title in ["Register", "Inventory", "Renumberings"] {
+    tab.click(title)
+    shown = tab.value("{title} text")
+    expect shown.lines().size > 5
+    tab.press_in("{title} text", "x")
+    tab.paste("{title} text", "9|Key")
+    expect tab.value("{title} text") == shown and not tab.is_visible("Save and match")
+  }
+
+  expect tab.has_text(css("main > header"), "can be read and copied, but not changed")
+  tab.click("Use my own lists")
+  for title in ["Register", "Inventory", "Renumberings"] {
+    tab.click(title)
+    expect tab.value("{title} text") == ""
+  }
+
+  write_list(tab, "Register", cups)
+  write_list(tab, "Inventory", shelves)
+  tab.click("Save and match")
+  expect totals(tab)[1] == "2 of 2"
+}
