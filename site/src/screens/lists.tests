@@ -1,4 +1,5 @@
 import test_tabs { css, open_tab }
+import ../example
 import ../helpers { cells_in, open_object, open_own, standing, totals, write_list }
 
 with test_tabs
@@ -221,4 +222,52 @@ test "the example's lists can be read but not changed, and your own can" {
   write_list(tab, "Inventory", shelves)
   tab.click("Save and match")
   expect totals(tab)[1] == "2 of 2"
+}
+
+test "no key changes one of the example's lists, or leaves a draft of it" {
+  set_time_limit(2m)
+  title = each("Register", "Inventory", "Renumberings")
+  tab = open_tab("/?screen=lists")
+  tab.click(title)
+  shown = tab.value("{title} text")
+  for key in ["9", "enter", "backspace", "delete", "tab", "shift+tab", "control+a", "control+x"] {
+    tab.press_in("{title} text", key)
+    expect (key, tab.value("{title} text") == shown) == (key, true)
+  }
+
+  expect tab.stored(:session, "drafts") is none and tab.stored(:unsent, "museum") is none
+}
+
+test "a save that's still being asked about can't reach the example" {
+  one = open_own(cups, shelves)
+  other = open_tab("/")
+  write_list(one, "Register", typed)
+  write_list(other, "Register", "7a-d\tCups")
+  other.click("Save and match")
+  one.click("Save and match")
+  other.click("Lists")
+  other.click("See the example")
+  one.click("Replace")
+  expect totals(other)[1] == "23 of 36"
+}
+
+test "what was once pasted over the example stays, saved or not, until it's reset" {
+  set_time_limit(2m)
+  tab = open_tab("/")
+  open_object(tab, "S-20")
+  tab.click("Give it a temporary number")
+  saved = tab.stored(:unsent, "museum") else panic("issuing a number saves the work")
+  tab.store(:unsent, "museum", saved.replace("Mantel clock", "Sundial"))
+  tab.store(:session, "drafts", `{"texts":{"example/inventory":"S1|Top|415|Sundial"}}`)
+  tab.reload()
+  tab.click("Lists")
+  expect tab.value("Register text").contains("Sundial") and not tab.is_visible("Save and match")
+  tab.click("Inventory")
+  expect tab.value("Inventory text") == "S1|Top|415|Sundial"
+
+  tab.click("Reset the example")
+  tab.click("Reset")
+  expect tab.value("Inventory text") == example.lists.inventory
+  tab.click("Register")
+  expect tab.value("Register text") == example.lists.register
 }
