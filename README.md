@@ -4,7 +4,8 @@ A web page that matches a museum's old register with the objects found in its st
 the sets that have been scattered. It has no server, and nothing leaves the browser. It's written in
 Stet, whose pages are experimental.
 
-It opens on an invented museum. To work on a real one, choose **Use my own lists**.
+It opens on an invented museum, whose lists can be read and copied, but not changed. To work on a
+real one, choose **Use my own lists**.
 
 1. In **Lists**, paste the register, the inventory and any past renumberings. Check how each was
    read, and save.
@@ -37,8 +38,6 @@ The brief doesn't settle these. Each has been tried, and can give a wrong answer
    each line is a row of its own, and the tail of a description may be read as a number.
 8. **Does the order of the renumberings matter?** It doesn't now, so after `303 → 304` and then
    `302 → 303`, both are shown as 304, and the clash is reported.
-9. **Should the example's lists be read-only?** Real lists that are pasted over them get T numbers
-   from the example's series, which your own will issue again, and have no backup.
 10. **Should a very high T number be skipped, and not counted up to?** One T999999999 in a saved
     list, even as an item code, ends the series for good.
 11. **Should a T number on a label lead to its issue?** An object with no item code loses its number
@@ -167,7 +166,8 @@ no lock on its storage, so two tabs that issued within a few milliseconds of eac
 - **Temporary numbers** are T.1, T.2 and so on, above any T number that the saved lists have ever
   had. A damaged label counts if it shows its T, as the highest that it could be, so T.1? holds back
   T.19. A stretch that's torn away adds nothing, and a row of lost digits counts for four at most.
-  Identifying an object retires its number. The example has a series of its own.
+  Identifying an object retires its number. The example has a series of its own. Anything that an
+  earlier version let you paste over its lists stays there until the example is reset.
 - **Restoring a backup** replaces the lists, and adds its decisions. One that goes against a decision
   here is left out, and the page says how many were. A number that either has retired stays retired.
 - **Downloads** put a ' before a number such as 1911.10, which a spreadsheet would otherwise round.

@@ -13,6 +13,7 @@ data Drafts is Json {
 
 live drafts = storage.slot("drafts", Drafts {}, area: :session)
 
+// An earlier version of the page may have left a draft of the example, which stays until it's reset.
 fn key_for(kind: Kind) -> Text {
   "{if museum.shows_example { "example" } else { "own" }}/{kind.name}"
 }
@@ -39,7 +40,7 @@ pub live is_overtaken = Kind.all.any(kind => {
 })
 
 pub fn write(kind: Kind, text: Str) {
-  if text == drafted(kind) { return }
+  if museum.shows_example or text == drafted(kind) { return }
   (key, saved) = (key_for(kind), Text(text_of(museum.lists, kind)))
   is_new = drafted(kind) == saved
   @drafts.change(it => {

@@ -75,8 +75,10 @@ pub fn issue_numbers(objects: [Object]) -> List<Serial> {
   change(it => it.issue(issues, reserved))
 }
 
-// Returns false if the browser wouldn't save them.
+// Returns false if they weren't saved. The example's never are, since real objects there would get
+// numbers that her own series issues again.
 pub fn set_lists(lists: Lists) -> Bool {
+  if @shows_example { return false }
   count_up_to(@highest)
   change(it => it.set_lists(lists))
   count_up_to(@ledger.highest)

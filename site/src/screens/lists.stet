@@ -11,6 +11,7 @@ import ../museum
 import ../rules/reading { Kind, Reading, text_of }
 import ./guide { Guide }
 import ./keeping { Keeping }
+import ./notices { use_own_lists }
 
 action discard() {
   skip if running
@@ -40,18 +41,24 @@ pub view ListsScreen() {
   }
 
   <header>
-    <hgroup>
-      <h1>
-        if museum.shows_example { "The example's lists" } else { "Your lists" }
-      </h1>
-      <p>"Paste from a spreadsheet, or type. Nothing leaves this browser."</p>
-    </hgroup>
-    <button class="ghost" disabled={not drafts.has_changes} on.click={discard()}>
-      "Discard changes"
-    </button>
-    <button class="primary" disabled={not drafts.has_changes} on.click={save()}>
-      "Save and match"
-    </button>
+    if museum.shows_example {
+      <hgroup>
+        <h1>"The example's lists"</h1>
+        <p>"These can be read and copied, but not changed."</p>
+      </hgroup>
+      <button class="primary" on.click={use_own_lists()}>"Use my own lists"</button>
+    } else {
+      <hgroup>
+        <h1>"Your lists"</h1>
+        <p>"Paste from a spreadsheet, or type. Nothing leaves this browser."</p>
+      </hgroup>
+      <button class="ghost" disabled={not drafts.has_changes} on.click={discard()}>
+        "Discard changes"
+      </button>
+      <button class="primary" disabled={not drafts.has_changes} on.click={save()}>
+        "Save and match"
+      </button>
+    }
   </header>
   <tabs.Tabs
     id="lists"
@@ -91,6 +98,7 @@ view Editor(kind: Kind) {
         aria-label="{kind.title} text"
         placeholder={guide.sample(kind)}
         marks={@marks}
+        readonly={museum.shows_example}
         value={edit @text}
       />
       <Remarks reading={@found}/>

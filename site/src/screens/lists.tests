@@ -159,15 +159,15 @@ test "lists that don't fit in the browser's storage are still there after a relo
   expect tab.value("Register text").size == register.size
 }
 
-test "discarding the example's changes doesn't discard your own" {
+test "resetting the example doesn't discard your own changes" {
   tab = open_own(cups, shelves)
   write_list(tab, "Register", typed)
   other = open_tab("/?screen=lists")
   other.click("See the example")
-  write_list(tab, "Register", "9|Key")
-  tab.click("Discard changes")
+  tab.click("Lists")
+  tab.click("Reset the example")
   other.click("Use my own lists")
-  tab.click("Discard")
+  tab.click("Reset")
   expect tab.value("Register text") == typed
 }
 

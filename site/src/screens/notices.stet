@@ -21,7 +21,9 @@ pub view Notices(screen: Screen) {
     if museum.shows_example {
       <p class="example">
         <span>"This is an invented museum, to try things on."</span>
-        <button class="small" on.click={use_own_lists()}>"Use my own lists"</button>
+        if screen != :lists {
+          <button class="small" on.click={use_own_lists()}>"Use my own lists"</button>
+        }
       </p>
     }
     if screen != :lists and drafts.has_changes {

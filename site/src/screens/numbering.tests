@@ -1,5 +1,5 @@
 import test_tabs { BrowserTab, css, open_tab, wait }
-import ../helpers { open_object, standing, totals, write_list }
+import ../helpers { open_object, open_own, standing, totals, write_list }
 
 with test_tabs
 
@@ -132,15 +132,15 @@ test "the series goes on after its counter is damaged" {
 }
 
 test "lists that were saved before one of their numbers was noticed still hold the series back" {
-  tab = number_the_bell()
-  saved = tab.stored(:unsent, "museum") else panic("issuing a number saves the work")
-  tab.store(:unsent, "museum", saved.replace("T.1-6", "T/1-40"))
+  tab = open_own("T.1-6|Cups", "S1|Top||Bell")
+  saved = tab.stored(:unsent, "museum") else panic("the lists were saved")
+  tab.store(:unsent, "museum", saved.replace("T.1-6|Cups", "T/1-40|Cups"))
   tab.reload()
   tab.click("Numbers")
   expect tab.is_visible("For objects with no known history. The next will be T.41.")
-  write_list(tab, "Renumberings", "")
+  write_list(tab, "Register", "9|Key")
   tab.click("Save and match")
-  open_object(tab, "S-22")
+  open_object(tab, "S1")
   tab.click("Give it a temporary number")
   expect held(tab) == ["T.41"]
 }
