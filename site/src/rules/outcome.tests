@@ -474,3 +474,12 @@ test "a label is split only if it fits nothing, and a piece is cut only if that 
   expect standings(survey) == ["is C.9", "waits for 212a", "no history", "waits for 9 212a 212b"]
   expect ranked(survey, "S0") == "C.9"
 }
+
+test "a pair of scissors with a size is a part of its set, and without one is its title" {
+  parts = "412a | Sheath\n412b | Chain"
+  survey = surveyed("412 | Pair of scissors | Steel | L 5 in\n{parts}", ["412a", "412b"])
+  expect sets_in(survey) == ["412 Pair of scissors: 2 of 3"]
+  expect Outcome(survey, Ledger()).missing.map(it => survey.entries[it].number.text) == ["412"]
+  expect sets_in(surveyed("412 | Pair of scissors | Steel\n{parts}", ["412a", "412b"]))
+    == ["412 Pair of scissors: 2 of 2, complete"]
+}
