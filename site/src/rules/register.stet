@@ -129,9 +129,10 @@ spec fn is_accounted_for(rows: [Row], i: Int, entries: [Entry], problems: [Probl
   is_unread or is_title(row, rows.get(i + 1)) or is_listed(row, entries)
 }
 
-// A title is a lone number, with a part of it on the next line.
+// A title is a lone number with no size, and with a part of it on the next line.
 spec fn is_title(row: Row, next: read Row?) -> Bool {
-  numbers_on(row) returns [only]
+  Measurements(row.cell(:size)).extents.is_empty()
+    and numbers_on(row) returns [only]
     and next is some(below)
     and numbers_on(below) returns [first, ..]
     and first.extends(only)

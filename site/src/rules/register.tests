@@ -1,3 +1,6 @@
+import ./evidence
+import ./label { Label }
+
 // Each set, as in "42 Tea service: 42a 42b".
 fn sets(text: Str) -> List<Text> {
   register = read(text)
@@ -205,5 +208,18 @@ test "the number's column is found on either side of any other that has numbers 
 test "a long smudge on an unread line is soon passed over" {
   for size in [22, 38, 5000] {
     expect read("7|Cup\n1{"?".repeat(size)}|Jug").problems.size == 1
+  }
+}
+
+test "a size that can be read makes a title an object, and its set keeps its other parts" {
+  whole = each("42", "C.31", "1911")
+  ending = each("a", ".1")
+  sizes = [("L 5 in", true), ("12 x 8 cm", true), ("do.", true), ("12", false), ("small", false)]
+  for (size, is_object) in sizes {
+    lines = "9|Key||4 in\n#|Pair of tongs||{size}\n#{ending}|Case\n8|Fan\n#.2|Chain"
+    entries = read(lines.replace("#", whole)).entries.filter(it => it.set == 1)
+    parts = (if is_object { "# #{ending} #.2" } else { "#{ending} #.2" }).replace("#", whole)
+    expect entries.map(it => it.number.text).join(" ") == parts
+    expect entries.all(it => evidence.fits(Label(whole), it))
   }
 }
