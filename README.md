@@ -25,9 +25,6 @@ To run it, with Node 22.15 or later:
 
 The brief doesn't settle these. Each has been tried, and can give a wrong answer today.
 
-2. **Is "412 Pair of scissors", above "412a Sheath", a title?** It's taken for one, so the scissors
-   are never looked for. A line with a size could count as an object, but then "Pair of vases, H 9
-   in" would never be complete.
 3. **Should a number that's on two lines be unread?** The narrower line describes it, so
    `303-306 Chairs` and `301-303 Stools` come to six objects, and not seven.
 5. **Are labels ever padded where the register isn't?** `?12` is never taken for 012, so it can be
@@ -56,8 +53,8 @@ entry or number are also checked at run time, whenever saved work or a backup is
 - *Only tested:* That an item code listed twice counts once, and which spellings are the same number.
 
 **A set is complete only when every listed part is found.**
-- *Proved:* Each line of the register is reported as unread, or is a lone number that titles a part
-  on the next line, or else all of its numbers are entries of one set. Gathering and renumbering
+- *Proved:* Each line of the register is reported as unread, or is a lone number with no size that
+  titles a part on the next line, or else all of its numbers are entries of one set. Gathering and renumbering
   may join sets, but drop no entry, split no set and forget no unread line. The page is given every set of two or more entries, with its
   parts and how many are found. A set is complete just when each part has an object of its own, and
   no unread line is held against it. The missing list has just the entries that no object fills.
@@ -135,7 +132,8 @@ no lock on its storage, so two tabs that issued within a few milliseconds of eac
 - **Sets** are a number's lettered parts, the numbers that share their first two groups of digits,
   or a range or a list on one line. Sets that share an entry are one set, whichever is listed first.
   A line such as "212 Tea service", with its parts below it, is a title and not an object. That takes
-  a word such as service, set or pair.
+  a word such as service, set or pair, and no size that the page can read. With a size, it's one more
+  part of the set. Lists shows each title, marked as one.
 - **A set's number** is also one with a count of two or more beside it, in a Qty column, or one under
   which a line numbers several pieces, as 212 is in 212/1-4 or "212.1, 3", and C.31 in C.31.1-2.
   Without a count, a bare year from 1700 to 2100 (1911.1-3) isn't one, and nor is a prefix with no

@@ -52,7 +52,7 @@ pub fn read(lists: Lists, kind: Kind) -> Reading {
 fn read_register(text: Str) -> Reading {
   found = register.read(text)
   parts = found.entries.group_by(entry => entry.set)
-  rows = found.entries.map(entry => ReadRow {
+  var rows = found.entries.map(entry => ReadRow {
     id: entry.number.key,
     line: entry.line,
     number: entry.number.text,
@@ -62,8 +62,20 @@ fn read_register(text: Str) -> Reading {
     size: understood(entry.size),
   })
 
+  for title in found.titles {
+    above = rows.find_last_where(row => row.line < title.line) else -1
+    rows.insert(above + 1, ReadRow {
+      id: "title/{title.line}",
+      line: title.line,
+      number: title.number.text,
+      place: "Title, not an object",
+      description: title.name,
+    })
+  }
+
   sets = parts.count((_, entries) => entries.size > 1)
-  summary = "{rows.size.with_noun("entry", "entries")}, with {sets.with_noun("set", "sets")}"
+  summary =
+    "{found.entries.size.with_noun("entry", "entries")}, with {sets.with_noun("set", "sets")}"
   Reading { summary, rows, problems: found.problems, unused_headings: found.unused_headings }
 }
 

@@ -57,6 +57,8 @@ pub data Register {
   entries: List<Entry> = [],
   sets: List<SetHeading> = [],
   titles: List<Title> = [],
+  // The number of each title, and of each line that only its size keeps from being one.
+  heads: List<Number> = [],
   unread: List<Row> = [],
   problems: List<Problem> = [],
   unused_headings: List<Text> = [],
@@ -105,6 +107,7 @@ pub fn read(text: Str) -> Register {
     entries: reader.entries,
     sets: reader.sets,
     titles: reader.titles,
+    heads: reader.heads,
     unread,
     problems,
     unused_headings: pasted.unused_headings,
@@ -184,6 +187,7 @@ type Reader {
   sets_by_root: Map<Text, Int> = Map(),
   sets_by_line: List<(Int, Int)> = [],
   titles: List<Title> = [],
+  heads: List<Number> = [],
   // The numbers of the sets that each root has been listed under.
   set_numbers: Map<Text, List<Number>> = Map(),
 }
@@ -205,14 +209,18 @@ fn Reader.add_row(edit self, row: Row, next: read Row?) fails Unreadable {
     }
   }
 
-  titles = @titles.filter(it => numbers[0].extends(it.number)).map(it => copy it.number)
-  set = @set_for(numbers, titles.first() else numbers[0], row)
+  heads = @heads.filter(it => numbers[0].extends(it))
+  set = @set_for(numbers, heads.first() else numbers[0], row)
   @sets_by_line.push((row.line, set))
+  size = Measurements(row.cell(:size))
   if numbers.size == 1 and names_a_set(numbers[0], row, next) {
-    return @titles.push(Title { line: row.line, number: numbers[0], name: name_on(row) })
+    @heads.push(numbers[0])
+    if size.extents.is_empty() {
+      return @titles.push(Title { line: row.line, number: numbers[0], name: name_on(row) })
+    }
   }
 
-  set_numbers = set_numbers_on(row, numbers) + titles
+  set_numbers = set_numbers_on(row, numbers) + heads
   descriptions = descriptions_on(row, numbers.size)
   for i, each in numbers {
     invariant keeps(old @entries, @entries)
@@ -226,7 +234,7 @@ fn Reader.add_row(edit self, row: Row, next: read Row?) fails Unreadable {
       line: row.line,
       description: descriptions[i],
       material: Material(row.cell(:material)),
-      size: Measurements(row.cell(:size)),
+      size,
     }
 
     @put(entry, numbers.size)
@@ -361,8 +369,8 @@ fn expand(written: Str) -> List<Number> fails Unreadable {
 
 const set_words = "service set pair suite garniture collection group lot kit pieces parts"
 
-// "412 Tea service" above "412a" is a title. "412 Teapot" above "412a Lid" is an object, which has
-// to be found.
+// "412 Tea service" above "412a" names a set, and is its title unless it has a size. "412 Teapot"
+// above "412a Lid" is an object, which has to be found.
 fn names_a_set(candidate: Number, row: Row, next: read Row?) -> Bool {
   below = numbers_on(next else return false) catch _ { return false }
   name = row.cell(:description).cut(',').0

@@ -22,6 +22,7 @@ fn shorthand(kind: Kind) -> List<(Text, Text)> {
       ("1923.7.1-6a-b", "Six pieces, each in two parts"),
       ("212a, c, e-g", "Only those parts"),
       ("Pair: jug, bowl", "A name for each part"),
+      ("212 Tea service", "Above its parts, a title. With a size, an object"),
       ("do.", "The same as the line above"),
     ]
     :inventory => [

@@ -271,3 +271,17 @@ test "what was once pasted over the example stays, saved or not, until it's rese
   tab.click("Register")
   expect tab.value("Register text") == example.lists.register
 }
+
+test "the register's titles are shown, and a line with a size isn't one" {
+  tab = open_tab("/")
+  tab.click("Use my own lists")
+  parts = "412a | Sheath\n412b | Chain"
+  write_list(tab, "Register", "9 | Key\n412 | Pair of scissors | Steel\n{parts}")
+  expect tab.is_visible("Read as 3 entries, with 1 set")
+  expect cells_in(tab, 1) == ["1", "2", "3", "4"] and cells_in(tab, 2)[1] == "412"
+  expect cells_in(tab, 6) == ["", "Title, not an object", "Pair of scissors", "Pair of scissors"]
+
+  write_list(tab, "Register", "412 | Pair of scissors | Steel | L 5 in\n{parts}")
+  expect tab.is_visible("Read as 3 entries, with 1 set")
+  expect cells_in(tab, 6) == ["Pair of scissors", "Pair of scissors", "Pair of scissors"]
+}
