@@ -1,6 +1,7 @@
 import time
 import ../example
 import ./ledger { Issue }
+import ./register
 import ./survey { Lists }
 
 fn names(survey: Survey, objects: [Int]) -> Text {
@@ -482,4 +483,20 @@ test "a pair of scissors with a size is a part of its set, and without one is it
   expect Outcome(survey, Ledger()).missing.map(it => survey.entries[it].number.text) == ["412"]
   expect sets_in(surveyed("412 | Pair of scissors | Steel\n{parts}", ["412a", "412b"]))
     == ["412 Pair of scissors: 2 of 2, complete"]
+}
+
+test "a line that overlaps another, or a range with one letter, is unread" {
+  labels: List<Text> = ["303", "304", "305", "306"]
+  lines = "303-306 | Chairs\n301-303 | Stools\n401-403a | Plates"
+  expect register.read(lines).problems.map(it => "{it.line}: {it.message}") == [
+    "2: 303 is already on line 1, but 301 is new, so two objects may have one number. Put the new numbers on a line of their own.",
+    "3: That letter could go with every number of the range, or only with the last. Write the numbers out, as in 301a, 302a or 301, 302a.",
+  ]
+
+  survey = surveyed(lines, labels)
+  expect survey.entries.map(it => it.description) == ["Chairs", "Chairs", "Chairs", "Chairs"]
+  expect sets_in(survey) == ["303-306 Chairs: 4 of 4"]
+
+  described = surveyed("303-306 | Chairs\n304-305 | Armchairs", labels)
+  expect described.problem_count == 0 and sets_in(described) == ["303-306 Chairs: 4 of 4, complete"]
 }
