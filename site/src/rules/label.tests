@@ -222,3 +222,7 @@ test "whichever of its characters are smudged, stops and all, a label fits its o
     }
   }
 }
+
+test "a label with a range and one letter still could be any number with that letter" {
+  expect fitted("301-303a", "301a, 302a, 303a, 304a") == "301a 302a 303a"
+}

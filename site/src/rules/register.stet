@@ -200,6 +200,13 @@ fn Reader.add_row(edit self, row: Row, next: read Row?) fails Unreadable {
   claim keeps(old @entries, @entries)
   claim if succeeds { is_title(row, next) or is_listed(row, @entries) }
 
+  // The harm: a line of new objects takes over an entry that's another object's.
+  claim if succeeds {
+    numbers_on(row) returns listed and every one in listed {
+      every other in listed { (old @listed).has(one.key) == (old @listed).has(other.key) }
+    }
+  }
+
   numbers = numbers_on(row)
   for each in numbers {
     // A narrower line describes some of a range's parts more closely. Any other is a repeat.

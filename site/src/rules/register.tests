@@ -223,3 +223,34 @@ test "a size that can be read makes a title an object, and its set keeps its oth
     expect entries.all(it => evidence.fits(Label(whole), it))
   }
 }
+
+test "a line is read just when all of its numbers are new, or it describes a longer line's" (
+  ranges: List<(u8, u8)>,
+) {
+  var lines = List<Text>(), unread = List<Int>(), line_sizes = Map<Int, Int>()
+  for (start, more) in ranges {
+    numbers = List.filled_by(more % 4 + 1, i => 301 + Int(start % 12) + i)
+    lines.push("{numbers[0]}-{numbers[numbers.size - 1]}|Chairs")
+    is_new = numbers.all(it => not line_sizes.has(it))
+    if is_new or numbers.all(it => (line_sizes.get(it) else 0) > numbers.size) {
+      for each in numbers { line_sizes[each] = numbers.size }
+    } else {
+      unread.push(lines.size)
+    }
+  }
+
+  register = read(lines.join("\n"))
+  expect register.problems.map(it => it.line) == unread
+  expect register.entries.size == line_sizes.size
+}
+
+test "a range is unread with one letter after it, however it's written, and read with two" {
+  range = each("301-303", "301 to 3", "C.1-3", "7.1–7.3", "9, 11-13")
+  for line in ["#a|", "# B|", "#(cc)|", "#.a|", "#|a", "#a, 500|"] {
+    expect (line, read("No|Qty\n{line}".replace("#", range)).problems.size) == (line, 1)
+  }
+
+  for line in ["#a-b|", "#a, b|", "# a & c|", "#|a-b"] {
+    expect (line, read("No|Qty\n{line}".replace("#", range)).problems.size) == (line, 0)
+  }
+}

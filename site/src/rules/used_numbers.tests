@@ -91,3 +91,7 @@ test "however much is lost, a T number holds back at most four more digits than 
     }
   }
 }
+
+test "the numbers after a range with one letter are used, though its line is unread" {
+  expect in_register("T.1-3a, 7|Cups") == 7
+}
