@@ -25,11 +25,8 @@ To run it, with Node 22.15 or later:
 
 The brief doesn't settle these. Each has been tried, and can give a wrong answer today.
 
-3. **Should a number that's on two lines be unread?** The narrower line describes it, so
-   `303-306 Chairs` and `301-303 Stools` come to six objects, and not seven.
 5. **Are labels ever padded where the register isn't?** `?12` is never taken for 012, so it can be
    matched with 212 though there's a 12. And `[42]` is a 4 or a 2, never a restored 42.
-6. **Does `301-303a` include a plain 301?** It's read as 301a, 302a and 303a. It could be unread.
 7. **May a description run over several lines?** Lines between two quotes are one cell if none has a
    separator, so stray quotes can swallow lines that have only a number. If one has a separator,
    each line is a row of its own, and the tail of a description may be read as a number.
@@ -54,7 +51,8 @@ entry or number are also checked at run time, whenever saved work or a backup is
 
 **A set is complete only when every listed part is found.**
 - *Proved:* Each line of the register is reported as unread, or is a lone number with no size that
-  titles a part on the next line, or else all of its numbers are entries of one set. Gathering and renumbering
+  titles a part on the next line, or else all of its numbers are entries of one set. A line that's
+  read has either no number that's already an entry, or only such numbers. Gathering and renumbering
   may join sets, but drop no entry, split no set and forget no unread line. The page is given every set of two or more entries, with its
   parts and how many are found. A set is complete just when each part has an object of its own, and
   no unread line is held against it. The missing list has just the entries that no object fills.
@@ -126,9 +124,11 @@ no lock on its storage, so two tabs that issued within a few milliseconds of eac
 - **Sizes** agree to 4% or 3.5 mm, and differ beyond 12% and 7 mm. One with no unit isn't used.
 - **Numbers.** 1911/042 C and 1911.42c are the same. A dash in the register is a range, of up to 500,
   and one such as 1923-45, which might be a single number, is refused. A line that's written more
-  narrowly than an earlier range describes those parts more closely. A lone number in a list goes on
+  narrowly than an earlier range describes those parts more closely, but one that repeats some
+  numbers and also brings new ones is unread. A lone number in a list goes on
   from the one before, so "212.1, 3" has 212.3. A line that could be read in two ways is unread, as
-  are "212.1, 212a", "212-212c", "42c 42d" and a Qty of "(6)" or "6 + 1". "1911 42" is one number.
+  are "212.1, 212a", "212-212c", "42c 42d", a range with just one letter after it ("301-303a", in
+  the renumberings too) and a Qty of "(6)" or "6 + 1". "1911 42" is one number.
 - **Sets** are a number's lettered parts, the numbers that share their first two groups of digits,
   or a range or a list on one line. Sets that share an entry are one set, whichever is listed first.
   A line such as "212 Tea service", with its parts below it, is a title and not an object. That takes

@@ -42,7 +42,7 @@ pub fn Label.new(written: Str) -> Label {
 
 // A label such as "212.1, 212a" can't be sent back to be rewritten, so each number is read alone.
 fn numbers_listed(text: Str) -> List<Number> {
-  notation.expand(text) catch e {
+  notation.expand(text, allows_one_letter: true) catch e {
     if e is not (:no_first_letter | :one_or_two | :whole_or_piece) { return [] }
     terms = notation.with_commas(text).split_in(ascii_set(" ,-"))
     numbered = terms.filter(term => term.bytes.any(byte => byte.is_digit()))

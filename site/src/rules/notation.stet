@@ -12,6 +12,7 @@ pub type Unclear =
   | too_many
   | year_or_range
   | no_first_letter
+  | one_letter
   | one_or_two
   | whole_or_piece
   | repeated(Text)
@@ -23,22 +24,33 @@ pub table explain(unclear: Unclear) -> Text {
   :too_many        => "That's more than {max_numbers} numbers. If it's right, split it over several lines."
   :year_or_range   => "That could be a range or one number. Write both ends in full, or use a full stop."
   :no_first_letter => "Say which letter it starts from, as in 42a-c. If 42 is an object too, write 42, a-c."
+  :one_letter      => "That letter could go with every number of the range, or only with the last. Write the numbers out, as in 301a, 302a or 301, 302a."
   :one_or_two      => "That could be one number or two. Put a full stop or a comma in place of the space."
   :whole_or_piece  => "That could be the set's own number or a piece's. Put it on a line of its own, in full."
   :repeated(text)  => "It lists {text} twice."
 }
 
-// Returns at least one number, in the order that they're written, or fails with Unclear.
-pub fn expand(written: Str) -> List<Number> {
+// Returns at least one number, in the order that they're written, or fails with Unclear. Text that
+// can't be sent back to be rewritten `allows_one_letter`, which reads 301-302a as 301a and 302a.
+pub fn expand(written: Str, allows_one_letter: Bool = false) -> List<Number> {
   text = with_commas(number.tidy(written).replace(" to ", "-"))
   if text.is_empty() { fail Unclear.blank }
 
   var numbers = List<Number>(), keys = Set<Text>(), wholes = List<List<Text>>()
-  for term in text.split(',') {
+  terms = text.split(',').list()
+  for i, term in terms {
     var ends = ends_of(term)
     letters = take_letters(edit ends)
     if ends == [[]] and letters.is_empty() { fail Unclear.not_a_number }
     wholes = wholes_of(ends, wholes)
+
+    // In "301-303a, b", the range has a second letter.
+    has_more_letters =
+      terms.get(i + 1) is some(next) and not next.bytes.any(byte => byte.is_digit())
+    if ends.size > 1 and letters.size == 1 and not has_more_letters and not allows_one_letter {
+      fail Unclear.one_letter
+    }
+
     if numbers.size + wholes.size * max(letters.size, 1) > max_numbers { fail Unclear.too_many }
 
     for found in wholes.flat_map(whole => with_letters(whole, letters)) {

@@ -32,7 +32,7 @@ test "lettered parts are listed one by one" {
 
 test "ranges and letters combine" {
   expect expanded("7.1-2a-b") == "7.1a 7.1b 7.2a 7.2b"
-  expect expanded("7.1-2b") == "7.1b 7.2b"
+  expect expand("7.1-2b") fails :one_letter
   expect expanded("1923.7.1a, b, 4") == "1923.7.1a 1923.7.1b 1923.7.4"
 }
 

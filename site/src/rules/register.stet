@@ -208,12 +208,17 @@ fn Reader.add_row(edit self, row: Row, next: read Row?) fails Unreadable {
   }
 
   numbers = numbers_on(row)
+  unlisted = numbers.find_where(it => not @listed.has(it.key))
   for each in numbers {
-    // A narrower line describes some of a range's parts more closely. Any other is a repeat.
-    if @listed.get(each.key) is some(earlier) and earlier.line_size <= numbers.size {
-      line = @entries[earlier.entry].line
-      fail Unreadable { message: "{each.text} is already on line {line}." }
+    earlier = @listed.get(each.key) else continue
+    repeat = "{each.text} is already on line {@entries[earlier.entry].line}"
+    if unlisted is some(fresh) {
+      advice = "so two objects may have one number. Put the new numbers on a line of their own."
+      fail Unreadable { message: "{repeat}, but {numbers[fresh].text} is new, {advice}" }
     }
+
+    // A narrower line describes some of a range's parts more closely. Any other is a repeat.
+    if earlier.line_size <= numbers.size { fail Unreadable { message: "{repeat}." } }
   }
 
   heads = @heads.filter(it => numbers[0].extends(it))

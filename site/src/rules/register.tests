@@ -32,7 +32,8 @@ test "a range on one line is a set" {
 
 test "a piece that was listed earlier is still a part of its range, or of its title's set" {
   expect sets("302a|Cushion\n301-303|Chairs") == ["301-303 Cushion: 302a 301 302 303"]
-  expect sets("303-306|Chairs\n301-303|Stools") == ["301-303 Chairs: 303 304 305 306 301 302"]
+  expect sets("304-306|Chairs\n301-303|Stools\n303-304|Carved")
+    == ["301-303 Chairs: 304 305 306 301 302 303"]
   expect sets("42.2a|Lid\n42|Tea service\n42.1|Teapot\n42.2|Jug")
     == ["42 Tea service: 42.2a 42.1 42.2"]
 }

@@ -102,7 +102,7 @@ const range_characters = ascii_set("0123456789 .,-to")
 
 // The serials in a range or a list, such as "t.1-40, 44 (lost)", whose digits begin at `start`.
 fn range_from(text: Str, start: Int) -> List<Int> {
-  whole = notation.expand(text) catch _ { [] }
+  whole = notation.expand(text, allows_one_letter: true) catch _ { [] }
   if not whole.is_empty() { return whole.filter_map(serial_of) }
 
   plain = notation.with_commas("t.{text[start..]}")
