@@ -500,3 +500,10 @@ test "a line that overlaps another, or a range with one letter, is unread" {
   described = surveyed("303-306 | Chairs\n304-305 | Armchairs", labels)
   expect described.problem_count == 0 and sets_in(described) == ["303-306 Chairs: 4 of 4, complete"]
 }
+
+test "characters that run together in brackets may be a restored number, and not only a choice" {
+  register = "1911.2 | Cup | China | H 2 in\n1911.42 | Cup | China | H 2 in"
+  restored = surveyed(register, ["1911.[42]|Cup|Porcelain|H 5.1 cm"])
+  expect fit_counts(restored) == [2] and standings(restored) == ["waits for 1911.2 1911.42"]
+  expect standings(surveyed(register, ["1911.[4 or 2]|Cup|Porcelain|H 5.1 cm"])) == ["is 1911.2"]
+}
