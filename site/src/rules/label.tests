@@ -226,3 +226,43 @@ test "whichever of its characters are smudged, stops and all, a label fits its o
 test "a label with a range and one letter still could be any number with that letter" {
   expect fitted("301-303a", "301a, 302a, 303a, 304a") == "301a 302a 303a"
 }
+
+test "whichever stretches are restored in brackets, beside any choices, a label fits its number" (
+  picks: [u8; 12],
+  pick: u8,
+) {
+  original = ["1911.42c", "C.112a", "2001.010.3", "0412", "19231107.2bb"][pick % 5]
+  var label = "", at = 0
+  while at < original.size {
+    pair = original[at..min(at + 2, original.size)]
+    stretch = if picks[at] % 4 == 1 and not pair.has('.') { pair } else { original[at..at + 1] }
+    label.add(match picks[at] % 4 {
+      _ if stretch == "." => "."
+      1 => "[{stretch}]"
+      2 | 3 => "[{stretch}8]"
+      else => "{stretch}"
+    })
+
+    at += stretch.size
+  }
+
+  expect fitted(label, original) == original
+}
+
+test "brackets are all of their characters only if nothing is between them, and only in order" {
+  numbers = "7.2, 7.4, 7.24, 7.42, 7.422"
+  for label in ["7.[42]", "7.[ 42 ]"] { expect fitted(label, numbers) == "7.2 7.4 7.42" }
+
+  for label in ["7.[4 or 2]", "7.[4/2]", "7.[4,2]", "7.[4 2]", "7.[2-4]"] {
+    expect fitted(label, numbers) == "7.2 7.4"
+  }
+
+  expect fitted("[212a]", "2, 21, 212, 212a") == "2 212a"
+  expect fitted("[12].[34]", "1.3, 1.34, 12.4, 12.34, 12.43") == "1.3 1.34 12.4 12.34"
+}
+
+test "a label with a great many brackets is soon read, and still fits" {
+  number = "12".repeat(9)
+  expect fitted("[12]".repeat(9), number) == number
+  expect Label("[12]".repeat(2000)).is_damaged
+}
