@@ -26,7 +26,7 @@ To run it, with Node 22.15 or later:
 The brief doesn't settle these. Each has been tried, and can give a wrong answer today.
 
 5. **Are labels ever padded where the register isn't?** `?12` is never taken for 012, so it can be
-   matched with 212 though there's a 12. And `[42]` is a 4 or a 2, never a restored 42.
+   matched with 212 though there's a 12.
 7. **May a description run over several lines?** Lines between two quotes are one cell if none has a
    separator, so stray quotes can swallow lines that have only a number. If one has a separator,
    each line is a row of its own, and the tail of a description may be read as a number.
@@ -117,7 +117,7 @@ no lock on its storage, so two tabs that issued within a few milliseconds of eac
   an unread line. Two objects that can only be the same entry both wait. An automatic match counts
   as found, and can be ruled out.
 - **Losses on a label.** ? or _ is one character, even a stop, and [38], [3 or 8] or [a-d] is one of
-  a choice. Any amount is lost at a *, a row of dots or dashes, or other brackets such as [torn]. So
+  a choice. With nothing between its characters, [38] could also be a restored 38. Any amount is lost at a *, a row of dots or dashes, or other brackets such as [torn]. So
   it is before a leading dot, dash or slash, and after a trailing dash or slash.
 - **Headings.** A column about a shelf, a box, a maker or a date is never the label, and one about a
   page or a photo is never the register's number. A ditto repeats the cell above it.

@@ -30,7 +30,9 @@ pub fn Label.new(written: Str) -> Label {
 
   // A label such as "42a-f" is on every piece of its set, so it could be any one of them.
   listed = numbers_listed(text)
-  var readings = with_smudged_stops(marks).flat_map(it => [it, without_padding(it)])
+  var readings = with_restorations(text)
+    .flat_map(way => with_smudged_stops(marks_of(way)))
+    .flat_map(it => [it, without_padding(it)])
   for each in listed { readings.push(marks_of(each.key)) }
 
   Label {
@@ -245,6 +247,30 @@ fn blotted(spelling: [u8], at: Int) -> List<u8> {
   var changed = spelling.list()
   changed[at] = 0
   changed
+}
+
+// Each pair of brackets that may be restored doubles the ways to read a label.
+const max_ways = 64
+
+// [42] is a 4 or a 2, or else a 42 that someone has restored. Once there are too many ways, such a
+// choice has a gap after it, which fits all that either would.
+fn with_restorations(text: Str) -> List<Text> {
+  var ways: List<Text> = [""], rest = text
+  while rest.cut('[') is (before, some(opened)) and opened.cut(']') is (inside, some(after)) {
+    (kept, run) = ("{before}[{inside}]", inside.trim())
+    endings: List<Text> = if run.size < 2 or choices_in(run) != run.bytes.list() {
+      [kept]
+    } else if ways.size < max_ways {
+      [kept, "{before}{run}"]
+    } else {
+      ["{kept}*"]
+    }
+
+    ways = ways.flat_map(way => endings.map(ending => "{way}{ending}"))
+    rest = after
+  }
+
+  ways.map(way => "{way}{rest}")
 }
 
 fn marks_of(text: Str) -> List<Mark> {

@@ -19,11 +19,11 @@ test "a range that's too long to read counts to its end, even if that's shortene
 }
 
 test "a damaged label counts even on a line that's left out" {
-  expect highest_in(Lists { inventory: "S1|A|9|Key\nS1|A|T.[38]|Cup" }) == 8
+  expect highest_in(Lists { inventory: "S1|A|9|Key\nS1|A|T.[38]|Cup" }) == 38
 }
 
 test on_label {
-  "T.[38]"   => 8
+  "T.[38]"   => 38
   "T.1[8/3]" => 18
   "T.[?]2"   => 92
   "[T].7"    => 7
@@ -59,7 +59,7 @@ test "a number that could be read is found even on a line that can't be" (picks:
 
 test "no label that shows a T, and has no stretch torn away, could be a later number" {
   marks = ["", "1", "0", "?", "_", "[38]", "[?]"]
-  numbers = notation.expand("T.1-120")
+  numbers = List.filled_by(4000, i => Number(["t", "{i + 1}"]))
   for start in ["T", "t.", "T-", "T (", "[T]", "[IT]/", "#T"] {
     for first in marks {
       for second in marks {

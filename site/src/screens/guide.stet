@@ -28,7 +28,7 @@ fn shorthand(kind: Kind) -> List<(Text, Text)> {
     :inventory => [
       ("19?1.4?", "Each ? is one character that can't be read"),
       ("…14c or *14c", "Any amount is lost, as it is in [torn]14c"),
-      ("30[38]", "It's a 3 or an 8"),
+      ("30[3 or 8]", "One or the other. 30[38] could also be 3038"),
       ("H 16.4 cm", "A size needs its unit, here or in the heading"),
       ("S-01", "An item code keeps a decision with its object when it moves"),
     ]
