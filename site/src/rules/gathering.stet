@@ -1,0 +1,152 @@
+// Gathers all that's listed under a set's number into that set, wherever it is in the register.
+import ./evidence
+import ./label { Label }
+import ./notation
+import ./number { Number }
+import ./register { Entry, Register }
+
+// A set may have no part that's listed under a number which a renumbering gave it. So `part` is
+// one of its entries, and `others` are the numbers that this one was before and after.
+pub data SetNumber { number: Number, part: Int? = none, others: List<Number> = [] }
+
+// The sets' numbers as the register itself gives them.
+pub fn listed_numbers(listed: Register) -> List<SetNumber> {
+  numbers = listed.heads + listed.entries.flat_map(it => it.wholes)
+  Map.of(numbers, it => (it.key, SetNumber { number: it })).values()
+}
+
+// Returns whether any entry changed its set, or gained a number.
+pub fn gather(edit listed: Register, numbers: [SetNumber]) -> Bool {
+  claim only_joins(old listed, listed)
+
+  under = positions_under(listed.entries)
+  var has_changed = false
+  for each in numbers {
+    if each.number.is_bare_year() { continue }
+    parts = under.get(each.number.key) else continue
+    if join(edit listed, parts, each) { has_changed = true }
+    for part in parts {
+      edit entry = listed.entries[part]
+      if entry.number.extends(each.number) and entry.gain_whole(each.number, each.others) {
+        has_changed = true
+      }
+    }
+  }
+
+  name_by_titles(edit listed)
+  hold_unread_lines(edit listed)
+  has_changed
+}
+
+// No entry is lost, no set is split, and no unread line is forgotten.
+pub spec fn only_joins(before: Register, after: Register) -> Bool {
+  before.sets.size == after.sets.size
+    and before.entries.size == after.entries.size
+    and register.keeps(before.entries, after.entries)
+    and every i, entry in before.entries {
+      if before.sets.get(entry.set) is some(heading) {
+        after.sets.get(after.entries[i].set) is some(now)
+          and (heading.unread_lines.is_empty() or not now.unread_lines.is_empty())
+      }
+    }
+}
+
+// For each number's key, the entries whose number is that one, or goes on from it.
+fn positions_under(entries: [Entry]) -> Map<Text, List<Int>> {
+  var under = Map<Text, List<Int>>()
+  for position, entry in entries {
+    for start in entry.number.starts() { under.get_or_insert(start.key, []).push(position) }
+  }
+
+  under
+}
+
+// Makes one set of the number's own and those that these parts are in. Returns whether there were
+// several.
+fn join(edit listed: Register, parts: [Int], whole: SetNumber) -> Bool {
+  var sets = Set.of(parts.map(part => listed.entries[part].set))
+  if whole.part is some(part) { sets.add(listed.entries[part].set) }
+  if sets.size < 2 { return false }
+  into = (copy sets).into_list().min() else panic("there are several sets")
+  for edit entry in listed.entries {
+    if sets.has(entry.set) { entry.set = into }
+  }
+
+  for set in sets { listed.sets[into].absorb(copy listed.sets[set]) }
+
+  // A range such as 301-303 keeps its own number when it gains 302.1-2.
+  if listed.entries.count(entry => entry.set == into) == parts.size {
+    listed.sets[into].number = whole.number.text
+  }
+
+  true
+}
+
+// A title names a set if it's the title of every part, and not just of some.
+fn name_by_titles(edit listed: Register) {
+  titles = Map.of(listed.titles.reversed(), title => (title.number.key, title))
+  if titles.is_empty() { return }
+  numbers = listed.entries.map(entry => (entry.set, [entry.number] + entry.wholes))
+  for set, parts in numbers.group_by(it => it.0) {
+    shared = parts[0].1.filter(whole => parts.all(part => part.1.any(it => it.key == whole.key)))
+    named = shared.filter_map(it => copy titles.get(it.key))
+    title = named.min_by(it => it.number.segments.size) else continue
+    listed.sets[set].name = title.name
+  }
+}
+
+// A line that can't be read may list a part of any set that it could be naming. Its cells may be
+// out of place, so all of them are searched.
+fn hold_unread_lines(edit listed: Register) {
+  if listed.unread.is_empty() { return }
+  var sets_by_stem = Map<Text, Set<Int>>()
+  for entry in listed.entries {
+    for each in [entry.number] + entry.wholes {
+      sets_by_stem.get_or_insert(each.stem().key, Set()).add(entry.set)
+    }
+  }
+
+  years = listed.heads.filter(it => it.is_bare_year())
+  for row in listed.unread {
+    for stretch in Set.of(row.written.flat_map(cell => numbered_stretches(cell))) {
+      var sets = sets_fitting(listed.entries, Label(stretch))
+      for named in stretch.split_in(ascii_set("?_*[]")).flat_map(piece => legible_start(piece)) {
+        // A year is no stem, but it may head a set.
+        for each in [named.stem()] + years.filter(it => named.extends(it)) {
+          for set in sets_by_stem.get(each.key) else continue { sets.push(set) }
+        }
+      }
+
+      for set in sets { listed.sets[set].hold(row.line) }
+    }
+  }
+
+  for edit heading in listed.sets { heading.unread_lines.sort() }
+}
+
+// No number is longer, and each way of cutting a stretch is tried.
+const max_number_size = 40
+
+// The sets that a smudged number could be a part of, as 4?c could be of 42, and 4?.1a too.
+fn sets_fitting(entries: [Entry], smudged: Label) -> List<Int> {
+  if not smudged.is_damaged or smudged.written.size > max_number_size { return [] }
+  labels = [smudged, smudged.without_ending(), smudged.without_ending().without_ending()]
+  fitting = entries.filter(entry => labels.any(label => evidence.fits(label, entry)))
+  fitting.map(entry => entry.set)
+}
+
+// A cell's terms and its words, if they have a digit.
+fn numbered_stretches(cell: Str) -> List<Text> {
+  text = notation.with_commas(number.tidy(cell))
+  [ascii_set(","), ascii_set(", -")]
+    .flat_map(cut => text.split_in(cut).map(stretch => Text(stretch)))
+    .filter(stretch => stretch.bytes.any(byte => byte.is_digit()))
+}
+
+fn legible_start(written: Str) -> List<Number> {
+  for size in reverse 1..=min(written.size, max_number_size) {
+    return notation.expand(written.first_bytes(size)) catch _ { continue }
+  }
+
+  []
+}
