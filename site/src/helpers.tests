@@ -32,3 +32,10 @@ pub fn open_own(register: Str, inventory: Str) -> BrowserTab {
 pub fn cells_in(tab: BrowserTab, number: Int) -> List<Text> {
   tab.texts(css("tbody tr > :nth-child({number})"))
 }
+
+// Gives one tab what another has saved, as if it had been asleep and hadn't heard.
+pub fn copy_unheard(from: BrowserTab, to: BrowserTab, keys: [Str]) {
+  for key in keys {
+    to.store(:unsent, key, from.stored(:unsent, key), is_heard: false)
+  }
+}

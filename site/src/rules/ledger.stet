@@ -113,6 +113,7 @@ pub fn Ledger.issue(edit self, issue: Issue) -> Serial? {
   spec has_one = (old @identities).get(issue.object) is some(:temporary(_))
   claim (result is none) == (has_one or old @highest == max_serial)
   claim if result is none { identical(self, old self) }
+  claim only_adds(old self, self)
   claim if result is some(serial) {
     serial > old @highest
       and not (old @issues).has(serial)

@@ -1,5 +1,5 @@
 import test_tabs { BrowserTab, css, open_tab }
-import ../helpers { open_object, open_own, standing, write_list }
+import ../helpers { copy_unheard, open_object, open_own, standing, write_list }
 
 with test_tabs
 
@@ -60,4 +60,91 @@ test "a confirmation that's set aside isn't lost to a temporary number" {
   tab.click("Give it a temporary number")
   tab.click("Issue a number")
   expect held(tab) == ["T.3"]
+}
+
+// An object with a temporary number isn't in the queue.
+fn visit_sword(tab: BrowserTab, item: Str) {
+  tab.visit("/?screen=identify&object={item.lower_ascii()}%2Fsword")
+}
+
+// What the other tab decides while this one's question is open.
+table Meanwhile    | item: Str | number: Str {
+  takes_the_entry  | "S2"      | "415"
+  moves_the_object | "S1"      | "416"
+}
+
+test "whatever was asked, and whether or not the tab has heard, a new confirmation is asked about" {
+  set_time_limit(3m)
+  (first_answer, is_heard) =
+    each(("Confirm and retire", false), ("Replace it", true), ("Replace it", false))
+  meanwhile = each(Meanwhile.takes_the_entry, :moves_the_object)
+  is_filled = first_answer == "Replace it"
+  one = open_own(swords, "{shelves}\nS3|Top|{if is_filled { "415" } else { "" }}|Sword")
+  open_object(one, "S1")
+  if is_filled {
+    one.click("Show more candidates (1)")
+  } else {
+    one.click("Give it a temporary number")
+    one.click("Issue a number")
+  }
+
+  one.click("Confirm 415")
+  other = if is_heard { open_tab("/") } else { open_tab("/", browser: "other") }
+  if not is_heard {
+    other.store(:unsent, "museum", one.stored(:unsent, "museum"))
+  }
+
+  visit_sword(other, meanwhile.item)
+  if is_filled { other.click("Show more candidates (1)") }
+  other.click("Confirm {meanwhile.number}")
+  for answer in ["Replace it", "Confirm and retire"] {
+    if other.is_visible(answer) { other.click(answer) }
+  }
+
+  if not is_heard { copy_unheard(other, one, ["museum"]) }
+  saved = other.stored(:unsent, "museum")
+  one.click(first_answer)
+  expect one.stored(:unsent, "museum") == saved
+  expect question(one).starts_with(
+    if meanwhile == :takes_the_entry { "415 is filled by S2." } else { "S1 was confirmed as 416." }
+  )
+}
+
+test "a confirmation that's set aside is replaced only after asking" {
+  set_time_limit(2m)
+  (title, text, number, asked) = each(
+    (
+      "Inventory",
+      "S2|Top|41?|Sword",
+      "415",
+      "415 was confirmed for “s1, sword”. Give it to S2 instead?",
+    ),
+    ("Register", "416|Sword", "416", "S1 was confirmed as 415. Confirm it as 416 instead?"),
+  )
+  tab = open_own(swords, shelves)
+  open_object(tab, "S1")
+  tab.click("Confirm 415")
+  save_list(tab, title, text)
+  tab.click("Identify")
+  tab.click("Confirm {number}")
+  expect question(tab) == asked
+  tab.click("Replace it")
+  expect standing(tab) == "You confirmed that this is {number}."
+}
+
+test "a tab that missed a confirmation doesn't retire it in place of a number" {
+  set_time_limit(2m)
+  one = open_own(swords, shelves)
+  open_object(one, "S1")
+  one.click("Give it a temporary number")
+  one.click("Issue a number")
+  one.click("Retire this number")
+  other = open_tab("/", browser: "other")
+  other.store(:unsent, "museum", one.stored(:unsent, "museum"))
+  visit_sword(other, "S1")
+  other.click("Confirm 415")
+  other.click("Confirm and retire")
+  copy_unheard(other, one, ["museum"])
+  one.click("Retire it")
+  expect standing(one) == "You confirmed that this is 415."
 }

@@ -1,5 +1,5 @@
 import test_tabs { BrowserTab, css, open_tab, wait }
-import ../helpers { open_object, open_own, standing, totals, write_list }
+import ../helpers { copy_unheard, open_object, open_own, standing, totals, write_list }
 
 with test_tabs
 
@@ -85,13 +85,6 @@ test "the series goes on after the saved work is damaged" {
   tab.reload()
   tab.click("Give it a temporary number")
   expect held(tab) == ["T.8"]
-}
-
-// Gives one tab what another has saved, as if it had been asleep and hadn't heard.
-fn copy_unheard(from: BrowserTab, to: BrowserTab, keys: [Str]) {
-  for key in keys {
-    to.store(:unsent, key, from.stored(:unsent, key), is_heard: false)
-  }
 }
 
 fn number_the_bell() -> BrowserTab {
