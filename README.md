@@ -95,6 +95,14 @@ its words, has a known history.**
   saves the count, and refuses if the browser won't, and that the book lasts across reloads, tabs and
   full or damaged storage.
 
+**No confirmation is replaced without your being asked.**
+- *Proved:* Confirming takes an entry or a number from an object only if that very loss is among
+  those that you agreed to, and otherwise changes nothing and returns one that's in the way. Issuing
+  a number, or ruling out, takes nothing from any object. Taking back takes only what it names.
+- *Only tested:* That agreeing takes a yes to a question that names the object, or the temporary
+  number, and that the page looks again after each answer. Also asking before a confirmation displaces
+  an automatic match.
+
 **Your work isn't lost.**
 - *Proved:* Restoring a backup changes no confirmation, ruling out or temporary number that's here,
   except to retire a number that the backup has retired.
@@ -160,7 +168,8 @@ no lock on its storage, so two tabs that issued within a few milliseconds of eac
   of it, from being complete until it's corrected. While the register or the renumberings have one,
   an object whose label has a number that fits nothing waits under "Might be in the register".
 - **A decision** belongs to an item code and its description, or to the whole line if there's no
-  code. If those change, it's set aside, and counts again if they change back.
+  code. If those change, it's set aside, and counts again if they change back. A confirmation that's
+  set aside is replaced only after asking, so its object isn't numbered with the other strays.
 - **Temporary numbers** are T.1, T.2 and so on, above any T number that the saved lists have ever
   had. A damaged label counts if it shows its T, as the highest that it could be, so T.1? holds back
   T.19. A stretch that's torn away adds nothing, and a row of lost digits counts for four at most.

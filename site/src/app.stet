@@ -29,6 +29,7 @@ claim never uses Ledger.issue except [Project.issue]
 
 // Only the Confirm button confirms, apart from a backup that the registrar has agreed to restore.
 claim never uses Ledger.confirm except [ConfirmButton, museum.restore]
+claim never uses Ledger.confirm except [Project.confirm, Ledger.merge]
 claim before museum.restore(_) { dialog.confirm returned true }
 
 // Lists that were typed in go only once they're saved, or she has agreed.

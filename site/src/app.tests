@@ -105,7 +105,9 @@ test "the second of two sets with one number can be opened" {
 
 test "every set's link opens that set, however alike they're written" {
   set_time_limit(2m)
-  lines = ["1911|Cups|1-2", "1911|Jugs|3-4", "1911a-b|Lids", "8 & 9|Keys", "C.4+5|Fans", "#10-11|Pots"]
+  lines = [
+    "1911|Cups|1-2", "1911|Jugs|3-4", "1911a-b|Lids", "8 & 9|Keys", "C.4+5|Fans", "#10-11|Pots",
+  ]
   tab = open_own("No|Name|Qty\n{lines.join("\n")}", "S1|Top|7|Bell")
   for name in ["Pots", "Fans", "Keys", "Lids", "Jugs", "Cups"] {
     tab.click(css(".set", showing: name))

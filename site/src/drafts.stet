@@ -13,7 +13,8 @@ data Drafts is Json {
 
 live drafts = storage.slot("drafts", Drafts {}, area: :session)
 
-// An earlier version of the page may have left a draft of the example, which stays until it's reset.
+// An earlier version of the page may have left a draft of the example, which stays until it's
+// reset.
 fn key_for(kind: Kind) -> Text {
   "{if museum.shows_example { "example" } else { "own" }}/{kind.name}"
 }

@@ -5,7 +5,7 @@ import storage
 import time
 import ./example
 import ./rules/inventory { Object }
-import ./rules/ledger { Issue, Serial, max_serial, temporary_number }
+import ./rules/ledger { Holding, Issue, Serial, in_the_way, max_serial, temporary_number }
 import ./rules/outcome { Outcome }
 import ./rules/project { Decision, Project, Reserved }
 import ./rules/survey { Lists, Survey }
@@ -41,7 +41,13 @@ fn change<R: Owned>(make_change: pure fn(edit Project) -> R) -> R {
   })
 }
 
-pub fn confirm(object: Str, entry: Str) { change(it => it.confirm(object, entry)) }
+// If that would undo something that she hasn't `agreed` to, this returns it instead. The project
+// looks again as it saves, since this tab may not have heard of another's decision yet.
+pub fn confirm(object: Str, entry: Str, agreed: [Holding]) -> Holding? {
+  holdings = @ledger.holdings() + @outcome.automatic_holdings(@survey)
+  if in_the_way(holdings, object, entry, agreed) is some(held) { return held }
+  change(it => it.confirm(object, entry, agreed))
+}
 
 pub fn decide(decision: Decision) { change(it => it.decide(decision)) }
 

@@ -100,6 +100,11 @@ pub spec fn have_own_ids(objects: [Object]) -> Bool {
   }
 }
 
+// All that's known of an object that has left the inventory, as in "s1, sword".
+pub fn words_in_id(id: Str) -> Text {
+  id.trim_suffix("#1").split('/').list().filter(part => not part.is_empty()).join(", ")
+}
+
 // A column headed "Item" sometimes says what the thing is, so a code has to have a digit.
 fn code_of(row: Row) -> Text? {
   item = row.cell(:item)

@@ -148,3 +148,8 @@ test "a size is the same length however its amount and its unit are written" {
     }
   }
 }
+
+test "an object that has gone can still be named from its id" {
+  objects = read("S1|Top|41?|Sword\n|Top|41?|Sword||L 9 cm").objects
+  expect objects.map(it => words_in_id(it.id)) == ["s1, sword", "top, 41?, sword, l 9 cm"]
+}

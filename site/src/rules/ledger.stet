@@ -10,6 +10,9 @@ pub type Serial = Int where 0 <= it <= max_serial
 
 pub type Identity = entry(Text) | temporary(Serial)
 
+// That an object has an entry, or a temporary number.
+pub data Holding { object: Text, identity: Identity }
+
 pub data Issue { object: Text, description: Text, date: time.Date }
 
 // A temporary number is retired if it has been issued and no object has it.
@@ -56,6 +59,17 @@ pub fn temporary_number(serial: Serial) -> Text { "T.{serial}" }
 
 pub fn Ledger.is_ruled_out(self, object: Str, entry: Str) -> Bool {
   @ruled_out.get(object) is some(entries) and entries.has(entry)
+}
+
+pub fn Ledger.holdings(self) -> List<Holding> {
+  @identities.map((object, identity) => Holding { object, identity })
+}
+
+// A holding that confirming would undo, and that the registrar hasn't agreed to. Another object's
+// comes before this one's own.
+pub fn in_the_way(holdings: [Holding], object: Str, entry: Str, agreed: [Holding]) -> Holding? {
+  undone = holdings.filter(it => (it.object == object) != (it.identity == :entry(entry)))
+  undone.filter(it => not agreed.has(it)).min_by(it => it.object == object)
 }
 
 // Any other object that had the entry loses it, and a temporary number that this one had is
@@ -108,10 +122,9 @@ pub fn Ledger.reserve(edit self, serial: Serial) {
   @highest = max(@highest, serial)
 }
 
-// Returns none if the object already has a temporary number, or if they have run out.
+// Returns none if the object already has an entry or a number, or if the numbers have run out.
 pub fn Ledger.issue(edit self, issue: Issue) -> Serial? {
-  spec has_one = (old @identities).get(issue.object) is some(:temporary(_))
-  claim (result is none) == (has_one or old @highest == max_serial)
+  claim (result is none) == ((old @identities).has(issue.object) or old @highest == max_serial)
   claim if result is none { identical(self, old self) }
   claim only_adds(old self, self)
   claim if result is some(serial) {
@@ -120,7 +133,7 @@ pub fn Ledger.issue(edit self, issue: Issue) -> Serial? {
       and @identities.get(issue.object) == :temporary(serial)
   }
 
-  if @identities.get(issue.object) is some(:temporary(_)) or @highest == max_serial { return none }
+  if @identities.has(issue.object) or @highest == max_serial { return none }
   @highest += 1
   @issues[@highest] = issue
   @identities[issue.object] = :temporary(@highest)
@@ -142,7 +155,7 @@ pub fn Ledger.merge(edit self, backup: Ledger) {
 }
 
 // No decision is changed or taken back.
-spec fn only_adds(before: Ledger, after: Ledger) -> Bool {
+pub spec fn only_adds(before: Ledger, after: Ledger) -> Bool {
   keeps_identities = every object, identity in before.identities {
     after.identities.get(object) == identity
   }

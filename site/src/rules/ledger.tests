@@ -26,6 +26,8 @@ test "numbers go on from the highest, whatever has been retired" {
   expect ledger.issue(issue_for("key")) == 5
   expect ledger.issue(issue_for("key")) is none
   ledger.confirm("key", "9")
+  expect ledger.issue(issue_for("key")) is none
+  ledger.reopen("key")
   expect ledger.issue(issue_for("key")) == 6
   ledger.reopen_all()
   expect ledger.issue(issue_for("fan")) == 7

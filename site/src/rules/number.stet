@@ -125,6 +125,9 @@ pub fn segments_of(text: Str) -> List<Text>? {
   segments
 }
 
+// How the page shows a number that's known only by its key.
+pub fn text_of_key(key: Str) -> Text { segments_of(key).map(segments => shown(segments)) else key }
+
 fn shown(segments: [Text]) -> Text {
   if segments.size > 1 and segments.last() is some(last) and is_part_letter(last) {
     return segments[..segments.size - 1].join(".").upper_ascii() + last

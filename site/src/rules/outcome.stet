@@ -1,7 +1,7 @@
 // Where every object and every set stands, given the lists and the decisions so far.
 import ./candidates
 import ./evidence { fits }
-import ./ledger { Ledger, Serial }
+import ./ledger { Holding, Ledger, Serial }
 import ./matching { Match, Matches }
 import ./sets { Tally }
 import ./survey { Survey }
@@ -109,6 +109,16 @@ pub fn Outcome.objects_where(self, is_wanted: fn(Standing) -> Bool) -> List<Int>
 }
 
 pub fn Outcome.leads_for(self, entry: Int) -> List<Int> { @leads.get(entry) else [] }
+
+// The entries that objects have without a confirmation, which the ledger knows nothing of.
+pub fn Outcome.automatic_holdings(self, survey: Survey) -> List<Holding> {
+  @matches.by_object
+    .filter((_, found) => found.basis == :automatic)
+    .map((object, found) => Holding {
+      object: survey.objects[object].id,
+      identity: :entry(survey.entries[found.entry].number.key),
+    })
+}
 
 // Confirmations whose object or entry is no longer in the lists. They count again if it comes back.
 pub fn Outcome.set_aside(self, ledger: Ledger) -> Int {

@@ -1,6 +1,6 @@
 // One museum's lists, and all that has been decided about them. This is what the page saves.
 import json { Json }
-import ./ledger { Issue, Ledger, Serial, never_reissues }
+import ./ledger { Holding, Issue, Ledger, Serial, in_the_way, never_reissues, only_adds }
 import ./survey { Lists, ascends }
 import ./used_numbers
 
@@ -20,24 +20,49 @@ pub fn Project.set_lists(edit self, lists: Lists) {
   @ledger.reserve(used_numbers.highest_in(lists))
 }
 
-pub fn Project.confirm(edit self, object: Str, entry: Str) {
-  claim @ledger.identities.get(object) == :entry(entry)
+// If that would undo something that the registrar hasn't `agreed` to, this returns it instead.
+pub fn Project.confirm(edit self, object: Str, entry: Str, agreed: [Holding]) -> Holding? {
+  claim match result {
+    none => @ledger.identities.get(object) == :entry(entry)
+    some(held) => identical(self, old self)
+      and @ledger.identities.get(held.object) == held.identity
+      and (held.object == object) != (held.identity == :entry(entry))
+      and not agreed.has(held)
+  }
 
+  // The harm: a confirmation is replaced without her being asked.
+  claim every other, identity in (old @ledger).identities {
+    @ledger.identities.get(other) == identity or agreed.has(Holding { object: other, identity })
+  }
+
+  if in_the_way(@ledger.holdings(), object, entry, agreed) is some(held) { return held }
   @ledger.confirm(object, entry)
+  none
 }
 
 // A confirmation isn't one of these, so that the page can claim where it comes from.
 pub type Decision =
   | rule_out(object: Text, entry: Text)
   | reconsider(object: Text, entry: Text)
-  | reopen(object: Text)
+  | reopen(held: Holding)
   | reopen_all
 
 pub fn Project.decide(edit self, decision: Decision) {
+  claim every other, identity in (old @ledger).identities {
+    @ledger.identities.get(other) == identity
+      or decision == :reopen(Holding { object: other, identity })
+      or decision == :reopen_all
+  }
+
+  // The tab that decided may not have heard of a confirmation yet.
   match decision {
-    :rule_out(object, entry) => @ledger.rule_out(object, entry)
+    :rule_out(object, entry) => if @ledger.identities.get(object) != :entry(entry) {
+      @ledger.rule_out(object, entry)
+    }
     :reconsider(object, entry) => @ledger.reconsider(object, entry)
-    :reopen(object) => @ledger.reopen(object)
+    :reopen(held) => if @ledger.identities.get(held.object) == held.identity {
+      @ledger.reopen(held.object)
+    }
     :reopen_all => @ledger.reopen_all()
   }
 }
@@ -53,6 +78,7 @@ pub fn Project.issue(edit self, issues: [Issue], reserved: Reserved) -> List<Ser
   claim every serial, _ in @ledger.issues { (old @ledger.issues).has(serial) or result.has(serial) }
   claim every serial in result { reserved.floor < serial <= reserved.last }
   claim ascends(result)
+  claim only_adds(old @ledger, @ledger)
 
   @ledger.reserve(max(reserved.floor, used_numbers.highest_in(@lists)))
   var serials = List<Serial>()

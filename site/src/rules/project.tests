@@ -67,3 +67,12 @@ test "restoring an old backup doesn't wind the numbers back" {
 test "any text can be searched for numbers" (text: Text) {
   _ = used_numbers.highest_in(Lists { register: "t{text}|t.1{text}" })
 }
+
+test "ruling out an entry, or retiring a number, leaves a confirmation that came first" {
+  var project = Project()
+  expect project.confirm("cup", "42a", []) is none
+  confirmed = copy project
+  project.decide(:rule_out("cup", "42a"))
+  project.decide(:reopen(Holding { object: "cup", identity: :temporary(1) }))
+  expect project == confirmed
+}

@@ -137,7 +137,6 @@ view Choice(object: Object, candidate: Candidate, is_likeliest: Bool) {
     <ConfirmButton
       object={object}
       entry={entry}
-      holder={holder}
       class.primary={is_likeliest}
       aria-label="Confirm {entry.number.text}"
     />

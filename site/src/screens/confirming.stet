@@ -2,34 +2,61 @@
 import widgets/dialog
 import ../museum
 import ../rules/inventory { Object }
-import ../rules/ledger { temporary_number }
+import ../rules/ledger { Holding, temporary_number }
+import ../rules/number
 import ../rules/register { Entry }
 import ./desk { keep_on_desk }
 import ./numbering { retirement }
 
-// `holder` names another object that fills the entry now.
-pub view ConfirmButton(object: Object, entry: Entry, holder: Text? = none, ...button) {
-  <button on.click={confirm(object, entry, holder)} ...>"Confirm"</button>
+pub view ConfirmButton(object: Object, entry: Entry, ...button) {
+  <button on.click={confirm(object, entry)} ...>"Confirm"</button>
 }
 
-action confirm(object: Object, entry: Entry, holder: Text?) {
+// While a question is open, another tab may decide something, change the lists, or go to or from
+// the example. So this looks again after each answer.
+action confirm(object: Object, entry: Entry) {
   skip if running
 
-  if holder is some(name) {
-    question = "{entry.number.text} is filled by {name}. Give it to {object.name} instead?"
-    detail = "An entry has only one object, so {name} will no longer fill it."
-    if not await dialog.confirm(question, detail: detail, accept: "Replace it") { return }
+  was_example = museum.shows_example
+  var agreed = List<Holding>()
+  while museum.shows_example == was_example
+      and museum.survey.objects.any(it => it.id == object.id) {
+    held = museum.confirm(object.id, entry.number.key, agreed) else return keep_on_desk(object)
+    if not await agrees_to_undo(held, object, entry.number.text) { return }
+    agreed.push(held)
   }
+}
 
-  if museum.ledger.identities.get(object.id) is some(:temporary(serial)) {
-    question = "Confirm {entry.number.text}, and retire {temporary_number(serial)}?"
-    if not await dialog.confirm(question, detail: retirement, accept: "Confirm and retire") {
-      return
+fn agrees_to_undo(held: Holding, object: Object, wanted: Str) -> Bool {
+  match held.identity {
+    :temporary(serial) => await dialog.confirm(
+      "Confirm {wanted}, and retire {temporary_number(serial)}?",
+      detail: retirement,
+      accept: "Confirm and retire",
+    )
+    :entry(key) if held.object == object.id => {
+      had = number.text_of_key(key)
+      how = if museum.ledger.identities.has(object.id) { "confirmed as" } else { "matched with" }
+      await agrees_to_replace(
+        "{object.name} was {how} {had}. Confirm it as {wanted} instead?",
+        "An object fills only one entry, so it will no longer be {had}.",
+      )
+    }
+    :entry(_) => if museum.survey.objects.first_where(it => it.id == held.object)?.name
+        is some(name) {
+      await agrees_to_replace(
+        "{wanted} is filled by {name}. Give it to {object.name} instead?",
+        "An entry has only one object, so {name} will no longer fill it.",
+      )
+    } else {
+      await agrees_to_replace(
+        "{wanted} was confirmed for “{inventory.words_in_id(held.object)}”. Give it to {object.name} instead?",
+        "That object's line was changed or removed. It will no longer fill {wanted} if the line is put back.",
+      )
     }
   }
+}
 
-  // Another tab may have changed the lists meanwhile, or gone to or from the example.
-  if not museum.survey.objects.any(it => it.id == object.id) { return }
-  keep_on_desk(object)
-  museum.confirm(object.id, entry.number.key)
+fn agrees_to_replace(question: Str, detail: Str) -> Bool {
+  await dialog.confirm(question, detail: detail, accept: "Replace it")
 }

@@ -26,6 +26,7 @@ test "a yes to retiring a number doesn't undo what another tab has confirmed mea
 
   if each(true, false) {
     one.click("Replace it")
+    other.click("Show more candidates (1)")
     expect standing(one) == "You confirmed that this is 415." and other.is_visible("Filled by S1")
   } else {
     one.click("Cancel")

@@ -7,6 +7,7 @@ import ../parts/silhouette { Silhouette }
 import ../parts/tag { Tag }
 import ../rules/candidates
 import ../rules/inventory { Object }
+import ../rules/ledger { Holding }
 import ../rules/matching { Match }
 import ../rules/project { Decision }
 import ../rules/register { Entry }
@@ -78,7 +79,10 @@ view Matched(position: Int, object: Object, found: Match) {
   </p>
   <Comparison object={object} entry={entry} evidence={chosen.evidence}>
     match found.basis {
-      :confirmed => <button on.click={decide_about(object, :reopen(object.id))}>"Take back"</button>
+      :confirmed => {
+        held = Holding { object: object.id, identity: :entry(entry.number.key) }
+        <button on.click={decide_about(object, :reopen(held))}>"Take back"</button>
+      }
       :automatic => {
         <button
           class="ghost"

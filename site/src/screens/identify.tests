@@ -89,6 +89,8 @@ test "two tabs can't put one object in two entries, or two objects in one" {
   other.click("Confirm 415")
   one.click("Confirm 416")
   other.click("Replace it")
+  expect other.is_visible("S-21 was confirmed as 416. Confirm it as 415 instead?")
+  other.click("Replace it")
   expect standing(one) == "You confirmed that this is 415."
   expect totals(one)[1] == "23 of 36"
 }

@@ -7,7 +7,8 @@ import ../museum
 import ../parts/tag { Tag }
 import ../rules/inventory { Object }
 import ../rules/label { Label }
-import ../rules/ledger { Serial, temporary_number }
+import ../rules/ledger { Holding, Serial, temporary_number }
+import ../rules/number
 import ./desk { decide_about }
 
 pub const retirement = "A retired number stays in the book, and is never issued again."
@@ -31,7 +32,14 @@ pub view NumberOffer(position: Int, object: Object) {
   action issue() {
     skip if running
 
-    if @has_candidates {
+    // An object that waits has a confirmation only if that has been set aside.
+    if copy museum.ledger.identities.get(object.id) is some(:entry(key)) {
+      had = number.text_of_key(key)
+      question = "{object.name} was confirmed as {had}. Give it a temporary number instead?"
+      detail = "That entry's line was changed or removed. The confirmation will no longer count if the line is put back."
+      if not await dialog.confirm(question, detail: detail, accept: "Issue a number") { return }
+      museum.decide(:reopen(Holding { object: object.id, identity: :entry(key) }))
+    } else if @has_candidates {
       question = "{object.name} might be in the register. Give it a temporary number anyway?"
       detail = "Its candidates stay, so you can still identify it later."
       if not await dialog.confirm(question, detail: detail, accept: "Issue a number") { return }
@@ -62,9 +70,13 @@ pub view NumberHeld(object: Object, serial: Serial) {
 
     (held, holder) = (serial, copy object)
     question = "Retire {temporary_number(held)}?"
-    if await dialog.confirm(question, detail: retirement, accept: "Retire it", is_destructive: true)
-        and museum.ledger.identities.get(holder.id) == :temporary(held) {
-      decide_about(holder, :reopen(holder.id))
+    if await dialog.confirm(
+      question,
+      detail: retirement,
+      accept: "Retire it",
+      is_destructive: true,
+    ) {
+      decide_about(holder, :reopen(Holding { object: holder.id, identity: :temporary(held) }))
     }
   }
 

@@ -8,8 +8,11 @@ import ../parts/report { Report }
 import ../rules/reports { NumberRow }
 import ./numbering
 
+// One with a confirmation that's set aside is left out, since that has to be asked about by name.
 fn stray_ids() -> List<Text> {
-  museum.outcome.objects_where(it => it is :no_history).map(it => copy museum.survey.objects[it].id)
+  strays = museum.outcome.objects_where(it => it is :no_history)
+  ids = strays.map(it => copy museum.survey.objects[it].id)
+  ids.filter(id => not museum.ledger.identities.has(id))
 }
 
 action number_strays() {
