@@ -53,12 +53,14 @@ entry or number are also checked at run time, whenever saved work or a backup is
 - *Proved:* Each line of the register is reported as unread, or is a lone number with no size that
   titles a part on the next line, or else all of its numbers are entries of one set. A line that's
   read has either no number that's already an entry, or only such numbers. Gathering and renumbering
-  may join sets, but drop no entry, split no set and forget no unread line. The page is given every set of two or more entries, with its
+  may join sets, but drop no entry, split no set and free none that an unread line holds. Once a
+  number other than a year is taken for a set's, all the entries at it or under it are in one set. The page is given every set of two or more entries, with its
   parts and how many are found. A set is complete just when each part has an object of its own, and
   no unread line is held against it. The missing list has just the entries that no object fills.
 - *Only tested:* Splitting the pasted text into lines and cells, telling headings from a first line,
   and expanding a line's ranges, letters and count into its numbers. Also which words make a title,
-  gathering several lines into one set, and choosing which sets an unread line is held against.
+  which numbers are taken for a set's, joining the parts that a renumbering put under one, what a set
+  is named, and choosing which sets an unread line is held against.
 
 **A partial label that fits several entries is never settled automatically.**
 - *Proved:* Every match was either confirmed, or is the only entry in the register that the label

@@ -3,7 +3,7 @@ import ./evidence
 import ./label { Label }
 import ./notation
 import ./number { Number }
-import ./register { Entry, Register }
+import ./register { Entry, Register, SetHeading }
 
 // A set may have no part that's listed under a number which a renumbering gave it. So `part` is
 // one of its entries, and `others` are the numbers that this one was before and after.
@@ -18,24 +18,38 @@ pub fn listed_numbers(listed: Register) -> List<SetNumber> {
 // Returns whether any entry changed its set, or gained a number.
 pub fn gather(edit listed: Register, numbers: [SetNumber]) -> Bool {
   claim only_joins(old listed, listed)
+  claim every each in numbers { is_gathered(listed.entries, each.number) }
 
   under = positions_under(listed.entries)
   var has_changed = false
-  for each in numbers {
+  for at, each in numbers {
+    invariant only_joins(old listed, listed)
+    invariant every done in 0..at { is_gathered(listed.entries, numbers[done].number) }
+
     if each.number.is_bare_year() { continue }
     parts = under.get(each.number.key) else continue
     if join(edit listed, parts, each) { has_changed = true }
-    for part in parts {
-      edit entry = listed.entries[part]
-      if entry.number.extends(each.number) and entry.gain_whole(each.number, each.others) {
-        has_changed = true
-      }
-    }
+    if give_number(edit listed.entries, parts, each) { has_changed = true }
   }
 
   name_by_titles(edit listed)
   hold_unread_lines(edit listed)
   has_changed
+}
+
+// The harm: a set is complete without something that's listed under its number.
+spec fn is_gathered(entries: [Entry], whole: Number) -> Bool {
+  whole.is_bare_year() or every one in entries {
+    every other in entries {
+      if is_under(one.number, whole.key) and is_under(other.number, whole.key) {
+        one.set == other.set
+      }
+    }
+  }
+}
+
+spec fn is_under(part: Number, key: Str) -> Bool {
+  any start in part.starts() { start.key == key }
 }
 
 // No entry is lost, no set is split, and no unread line is forgotten.
@@ -44,15 +58,29 @@ pub spec fn only_joins(before: Register, after: Register) -> Bool {
     and before.entries.size == after.entries.size
     and register.keeps(before.entries, after.entries)
     and every i, entry in before.entries {
-      if before.sets.get(entry.set) is some(heading) {
-        after.sets.get(after.entries[i].set) is some(now)
-          and (heading.unread_lines.is_empty() or not now.unread_lines.is_empty())
-      }
+      after.entries[i].number == entry.number
+        and if before.sets.get(entry.set) is some(heading) {
+          after.sets.get(after.entries[i].set) is some(now) and stays_held(heading, now)
+        }
     }
+}
+
+spec fn stays_held(before: SetHeading, after: SetHeading) -> Bool {
+  before.unread_lines.is_empty() or not after.unread_lines.is_empty()
+}
+
+spec fn all_stay_held(before: [SetHeading], after: [SetHeading]) -> Bool {
+  before.size == after.size and every set, heading in before { stays_held(heading, after[set]) }
 }
 
 // For each number's key, the entries whose number is that one, or goes on from it.
 fn positions_under(entries: [Entry]) -> Map<Text, List<Int>> {
+  claim every position, entry in entries {
+    every start in entry.number.starts() {
+      result.get(start.key) is some(positions) and positions.has(position)
+    }
+  }
+
   var under = Map<Text, List<Int>>()
   for position, entry in entries {
     for start in entry.number.starts() { under.get_or_insert(start.key, []).push(position) }
@@ -64,15 +92,23 @@ fn positions_under(entries: [Entry]) -> Map<Text, List<Int>> {
 // Makes one set of the number's own and those that these parts are in. Returns whether there were
 // several.
 fn join(edit listed: Register, parts: [Int], whole: SetNumber) -> Bool {
+  claim only_joins(old listed, listed)
+  claim every one in parts {
+    every other in parts {
+      listed.entries.get(one)?.set == listed.entries.get(other)?.set
+    }
+  }
+
   var sets = Set.of(parts.map(part => listed.entries[part].set))
   if whole.part is some(part) { sets.add(listed.entries[part].set) }
+  prove every part in parts { listed.entries.get(part) is some(it) and sets.has(it.set) }
   if sets.size < 2 { return false }
-  into = (copy sets).into_list().min() else panic("there are several sets")
+  into = join_headings(edit listed.sets, (copy sets).into_list())
   for edit entry in listed.entries {
     if sets.has(entry.set) { entry.set = into }
   }
 
-  for set in sets { listed.sets[into].absorb(copy listed.sets[set]) }
+  prove every part in parts { listed.entries.get(part)?.set == into }
 
   // A range such as 301-303 keeps its own number when it gains 302.1-2.
   if listed.entries.count(entry => entry.set == into) == parts.size {
@@ -82,8 +118,48 @@ fn join(edit listed: Register, parts: [Int], whole: SetNumber) -> Bool {
   true
 }
 
+// Returns the first of the sets, whose heading now stands for them all.
+fn join_headings(edit headings: List<SetHeading>, sets: [Int]) -> Int {
+  claim sets.has(result) and 0 <= result < headings.size and all_stay_held(old headings, headings)
+  claim every set in sets {
+    (old headings).get(set) is some(it) and stays_held(it, headings[result])
+  }
+
+  into = sets.min() else panic("there are several sets")
+  for at, set in sets {
+    invariant all_stay_held(old headings, headings)
+    invariant every done in sets[..at] {
+      (old headings).get(done) is some(it)
+        and headings.get(into) is some(now)
+        and stays_held(it, now)
+    }
+
+    headings[into].absorb(copy headings[set])
+  }
+
+  into
+}
+
+// Returns whether any of the parts lacked it.
+fn give_number(edit entries: List<Entry>, parts: [Int], whole: SetNumber) -> Bool {
+  claim register.are_same_parts(old entries, entries)
+
+  var has_gained = false
+  for part in parts {
+    edit entry = entries[part]
+    if entry.number.extends(whole.number) and entry.gain_whole(whole.number, whole.others) {
+      has_gained = true
+    }
+  }
+
+  has_gained
+}
+
 // A title names a set if it's the title of every part, and not just of some.
 fn name_by_titles(edit listed: Register) {
+  claim identical(listed.entries, old listed.entries)
+    and all_stay_held(old listed.sets, listed.sets)
+
   titles = Map.of(listed.titles.reversed(), title => (title.number.key, title))
   if titles.is_empty() { return }
   numbers = listed.entries.map(entry => (entry.set, [entry.number] + entry.wholes))
@@ -98,6 +174,9 @@ fn name_by_titles(edit listed: Register) {
 // A line that can't be read may list a part of any set that it could be naming. Its cells may be
 // out of place, so all of them are searched.
 fn hold_unread_lines(edit listed: Register) {
+  claim identical(listed.entries, old listed.entries)
+    and all_stay_held(old listed.sets, listed.sets)
+
   if listed.unread.is_empty() { return }
   var sets_by_stem = Map<Text, Set<Int>>()
   for entry in listed.entries {

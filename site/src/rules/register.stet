@@ -42,6 +42,8 @@ pub data SetHeading { number: Text, name: Text, first_line: Int, unread_lines: L
 
 // Of two sets that turn out to be one, the one that was listed first gives the name.
 pub fn SetHeading.absorb(edit self, other: SetHeading) {
+  claim every line in old @unread_lines + other.unread_lines { @unread_lines.has(line) }
+
   if other.first_line < @first_line { (@name, @first_line) = (other.name, other.first_line) }
   for line in other.unread_lines { @hold(line) }
 }
