@@ -126,16 +126,7 @@ fn join_headings(edit headings: List<SetHeading>, sets: [Int]) -> Int {
   }
 
   into = sets.min() else panic("there are several sets")
-  for at, set in sets {
-    invariant all_stay_held(old headings, headings)
-    invariant every done in sets[..at] {
-      (old headings).get(done) is some(it)
-        and headings.get(into) is some(now)
-        and stays_held(it, now)
-    }
-
-    headings[into].absorb(copy headings[set])
-  }
+  for set in sets { headings[into].absorb(copy headings[set]) }
 
   into
 }

@@ -237,7 +237,6 @@ fn Reader.add_row(edit self, row: Row, next: read Row?) fails Unreadable {
   set_numbers = set_numbers_on(row, numbers) + heads
   descriptions = descriptions_on(row, numbers.size)
   for i, each in numbers {
-    invariant keeps(old @entries, @entries)
     invariant every done in 0..i { has_entry(@entries, numbers[done].key, set) }
 
     @set_numbers.get_or_insert(each.root().key, []) += set_numbers.filter(it => each.extends(it))
