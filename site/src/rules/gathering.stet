@@ -200,7 +200,9 @@ const max_number_size = 40
 // The sets that a smudged number could be a part of, as 4?c could be of 42, and 4?.1a too.
 fn sets_fitting(entries: [Entry], smudged: Label) -> List<Int> {
   if not smudged.is_damaged or smudged.written.size > max_number_size { return [] }
-  labels = [smudged, smudged.without_ending(), smudged.without_ending().without_ending()]
+  labels = [smudged, smudged.without_ending(), smudged.without_ending().without_ending()].filter(
+    label => label.has_number()
+  )
   fitting = entries.filter(entry => labels.any(label => evidence.fits(label, entry)))
   fitting.map(entry => entry.set)
 }

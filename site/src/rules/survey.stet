@@ -132,6 +132,7 @@ fn follow(piece: Label, entries: [Entry]) -> Piece {
 fn positions_fitting(label: Label, entries: [Entry]) -> List<Int> {
   claim lists_every_fit(result, label, entries)
 
+  if not label.has_number() { return [] }
   var positions = List<Int>()
   for position, entry in entries {
     if fits(label, entry) { positions.push(position) }
