@@ -21,22 +21,34 @@ To run it, with Node 22.15 or later:
     stet prove          # proves the claims
     stet release        # writes site/dist, for any folder of a static host
 
-## Questions for the owner
+## Limits
 
-The brief doesn't settle these. Each has been tried, and can give a wrong answer today.
-
-5. **Are labels ever padded where the register isn't?** `?12` is never taken for 012, so it can be
-   matched with 212 though there's a 12.
-7. **May a description run over several lines?** Lines between two quotes are one cell if none has a
-   separator, so stray quotes can swallow lines that have only a number. If one has a separator,
-   each line is a row of its own, and the tail of a description may be read as a number.
-8. **Does the order of the renumberings matter?** It doesn't now, so after `303 → 304` and then
-   `302 → 303`, both are shown as 304, and the clash is reported.
-10. **Should a very high T number be skipped, and not counted up to?** One T999999999 in a saved
-    list, even as an item code, ends the series for good.
-11. **Should a T number on a label lead to its issue?** An object with no item code loses its number
-    when its line changes, even just to record the new tag, and is offered another.
-12. **How large is the largest museum?** See the times under "What it decides".
+- **A short year gathers like a set's number.** The lists can't tell whether `52.1-3` means the year
+  1952, so it makes one set of every 52.x. A number in a range isn't a set's number, so a lone
+  `302.1` is no part of `301-303`.
+- **A title can't always be told from an object.** With no size, "412 Pair of scissors" above "412a
+  Sheath" is a title, and the scissors are never looked for. With one, "Pair of vases, H 9 in" above
+  its two vases is a third object, and the set is never complete. Look at the titles in Lists, and
+  add or remove the size.
+- **A label is split only at spaces, commas, semicolons and round brackets,** and only if it fits
+  nothing. So `Acc.212a`, `212a-faint` and `“212a”` lead nowhere. In the register any word may be a
+  prefix, so `see 42c` is a number of its own, outside the set 42.
+- **A label isn't taken to be padded.** `?12` is never read as 012, so it can be matched with 212
+  though there's a 12.
+- **A description on several lines may be misread.** Lines between two quotes are one cell if none
+  has a separator, so stray quotes can swallow lines that have only a number. If one has a
+  separator, each line is a row of its own, and the tail of a description may be read as a number.
+- **The order of the renumberings isn't used.** After `303 → 304` and then `302 → 303`, both are
+  shown as 304, and the clash is reported. If 302 is a set, whatever is listed under 303 joins it.
+- **A very high T number is counted up to.** One T999999999 in a saved list, even as an item code,
+  ends the series for good.
+- **A T number on a label doesn't lead to its issue.** An object with no item code loses its number
+  when its line changes, even just to record the new tag, and is offered another.
+- **It's meant for a museum of up to 3,000 objects.** Every label is compared with every entry when
+  the page opens or the lists are saved, and every unmatched object with every missing entry at each
+  decision. In trials of that size, with a third of the objects unlabelled, it opened in a second or
+  two, and a decision took a fifth of a second. With words and a second number on every label, it
+  took about ten seconds to open, and up to one for a decision.
 
 ## The rules that it keeps
 
@@ -54,13 +66,14 @@ entry or number are also checked at run time, whenever saved work or a backup is
   titles a part on the next line, or else all of its numbers are entries of one set. A line that's
   read has either no number that's already an entry, or only such numbers. Gathering and renumbering
   may join sets, but drop no entry, split no set and free none that an unread line holds. Once a
-  number other than a year is taken for a set's, all the entries at it or under it are in one set. The page is given every set of two or more entries, with its
-  parts and how many are found. A set is complete just when each part has an object of its own, and
-  no unread line is held against it. The missing list has just the entries that no object fills.
+  number other than a year is taken for a set's, all the entries at it or under it are in one set.
+  The page is given every set of two or more entries, with its parts and how many are found. A set
+  is complete just when each part has an object of its own, and no unread line is held against it.
+  The missing list has just the entries that no object fills.
 - *Only tested:* Splitting the pasted text into lines and cells, telling headings from a first line,
   and expanding a line's ranges, letters and count into its numbers. Also which words make a title,
-  which numbers are taken for a set's, joining the parts that a renumbering put under one, what a set
-  is named, and choosing which sets an unread line is held against.
+  which numbers are taken for a set's, which go on from them, joining the parts that a renumbering
+  put under one, what a set is named, and choosing which sets an unread line is held against.
 
 **A partial label that fits several entries is never settled automatically.**
 - *Proved:* Every match was either confirmed, or is the only entry in the register that the label
@@ -98,12 +111,13 @@ its words, has a known history.**
   full or damaged storage.
 
 **No confirmation is replaced without your being asked.**
-- *Proved:* Confirming takes an entry or a number from an object only if that very loss is among
-  those that you agreed to, and otherwise changes nothing and returns one that's in the way. Issuing
-  a number, or ruling out, takes nothing from any object. Taking back takes only what it names.
+- *Proved:* Confirming takes a confirmed entry or a temporary number from an object only if that
+  very loss is among those that you agreed to, and otherwise changes nothing and returns one that's
+  in the way. Issuing a number, or ruling out, takes neither from any object. Taking back takes only
+  what it names.
 - *Only tested:* That agreeing takes a yes to a question that names the object, or the temporary
-  number, and that the page looks again after each answer. Also asking before a confirmation displaces
-  an automatic match.
+  number, and that the page looks again after each answer. Also asking before a confirmation
+  displaces an automatic match.
 
 **Your work isn't lost.**
 - *Proved:* Restoring a backup changes no confirmation, ruling out or temporary number that's here,
@@ -127,33 +141,34 @@ no lock on its storage, so two tabs that issued within a few milliseconds of eac
   an unread line. Two objects that can only be the same entry both wait. An automatic match counts
   as found, and can be ruled out.
 - **Losses on a label.** ? or _ is one character, even a stop, and [38], [3 or 8] or [a-d] is one of
-  a choice. With nothing between its characters, [38] could also be a restored 38. Any amount is lost at a *, a row of dots or dashes, or other brackets such as [torn]. So
-  it is before a leading dot, dash or slash, and after a trailing dash or slash.
+  a choice. With nothing between its characters, [38] could also be a restored 38. Any amount is
+  lost at a *, a row of dots or dashes, or other brackets such as [torn]. So it is before a leading
+  dot, dash or slash, and after a trailing dash or slash.
 - **Headings.** A column about a shelf, a box, a maker or a date is never the label, and one about a
   page or a photo is never the register's number. A ditto repeats the cell above it.
 - **Sizes** agree to 4% or 3.5 mm, and differ beyond 12% and 7 mm. One with no unit isn't used.
-- **Numbers.** 1911/042 C and 1911.42c are the same. A dash in the register is a range, of up to 500,
-  and one such as 1923-45, which might be a single number, is refused. A line that's written more
-  narrowly than an earlier range describes those parts more closely, but one that repeats some
-  numbers and also brings new ones is unread. A lone number in a list goes on
-  from the one before, so "212.1, 3" has 212.3. A line that could be read in two ways is unread, as
-  are "212.1, 212a", "212-212c", "42c 42d", a range with just one letter after it ("301-303a", in
-  the renumberings too) and a Qty of "(6)" or "6 + 1". "1911 42" is one number.
+- **Numbers.** 1911/042 C and 1911.42c are the same. A dash in the register is a range, of up to
+  500, and one such as 1923-45, which might be a single number, is refused. A line that's written
+  more narrowly than an earlier range describes those parts more closely, but one that repeats some
+  numbers and also brings new ones is unread. A lone number in a list goes on from the one before,
+  so "212.1, 3" has 212.3. A line that could be read in two ways is unread, as are "212.1, 212a",
+  "212-212c", "42c 42d", a range with just one letter after it ("301-303a", in the renumberings too)
+  and a Qty of "(6)" or "6 + 1". "1911 42" is one number.
 - **Sets** are a number's lettered parts, the numbers that share their first two groups of digits,
   or a range or a list on one line. Sets that share an entry are one set, whichever is listed first.
-  A line such as "212 Tea service", with its parts below it, is a title and not an object. That takes
-  a word such as service, set or pair, and no size that the page can read. With a size, it's one more
-  part of the set. Lists shows each title, marked as one.
-- **A set's number** is also one with a count of two or more beside it, in a Qty column, or one under
-  which a line numbers several pieces, as 212 is in 212/1-4 or "212.1, 3", and C.31 in C.31.1-2.
-  Without a count, a bare year from 1700 to 2100 (1911.1-3) isn't one, and nor is a prefix with no
-  digit (T.1-6). The lists can't tell whether 52.1-3 means the year 1952, so 52 is taken as a set's
-  number. Every entry whose number is a set's number, or goes on from one, is a part of that set,
-  wherever it's listed. A bare year gathers no such entries, unless it's a title and they're below
-  it. A label that could be a set's number fits every part, and the parts follow its renumberings.
-  A set is named by its title, or else by its first line. If one renumbering puts a set's pieces under a number, as
-  301-303 → C.31.1-3 does, C.31 is the set's number too, and the pieces follow its changes. Such a
-  number gathers a listed C.31.4 as well, unless it went on to another number without the pieces.
+  A line such as "212 Tea service", with its parts below it, is a title and not an object. That
+  takes a word such as service, set or pair, and no size that the page can read. With a size, it's
+  one more part of the set. Lists shows each title, marked as one.
+- **A set's number** is also one with a count of two or more beside it, in a Qty column, or one
+  under which a line numbers several pieces, as 212 is in 212/1-4 or "212.1, 3", and C.31 in
+  C.31.1-2. Without a count, a bare year from 1700 to 2100 (1911.1-3) isn't one, and nor is a prefix
+  with no digit (T.1-6). Every entry whose number is a set's number, or goes on from one, is a part
+  of that set, wherever it's listed. A bare year gathers no such entries, unless it's a title and
+  they're below it. A label that could be a set's number fits every part, and the parts follow its
+  renumberings. A set is named by its title, or else by its first line. If one renumbering puts a
+  set's pieces under a number, as 301-303 → C.31.1-3 does, C.31 is the set's number too, and the
+  pieces follow its changes. Such a number gathers a listed C.31.4 as well, unless it went on to
+  another number without the pieces.
 - **Renumberings** may be listed in any order. The changes on one line happen at once, so
   301-303 → 302-304 moves each piece along by one.
 - **A part that the register doesn't list.** If a label fits no entry, and ends in a part letter or a
@@ -162,10 +177,11 @@ no lock on its storage, so two tabs that issued within a few milliseconds of eac
   object waits under "Might be in the register". It's never matched automatically, and doesn't stop
   another from being matched. A damaged label is cut wherever an ending could begin, so 212? leads to
   212, and …c to every entry.
-- **Words on a label.** A label that fits nothing as it stands is split at spaces, commas, semicolons
-  and round brackets. Each piece with a digit is tried as a label, and without its ending if it fits
-  nothing. What they lead to are candidates until they're ruled out, and the page says which piece
-  led there. The object is never matched automatically, and doesn't stop another from being matched.
+- **Words on a label.** A label that fits nothing as it stands is split at spaces, commas,
+  semicolons and round brackets. Each piece with a digit is tried as a label, and without its ending
+  if it fits nothing. What they lead to are candidates until they're ruled out, and the page says
+  which piece led there. The object is never matched automatically, and doesn't stop another from
+  being matched.
 - **An unread line** keeps the sets that any number on it could belong to, and those on either side
   of it, from being complete until it's corrected. While the register or the renumberings have one,
   an object whose label has a number that fits nothing waits under "Might be in the register".
@@ -181,17 +197,12 @@ no lock on its storage, so two tabs that issued within a few milliseconds of eac
   here is left out, and the page says how many were. A number that either has retired stays retired.
 - **Downloads** put a ' before a number such as 1911.10, which a spreadsheet would otherwise round.
 
-Every label is compared with every entry when the page opens or the lists are saved, and every
-unmatched object with every missing entry at each decision. In one trial, with a third of the objects
-unlabelled, the page opened in a second or two for 2,000 objects. For 8,000 it took 20 seconds, and
-each decision took three. Saving or issuing also searches the lists for T numbers, which took a
-fifth of a second for 4,000 objects.
-
 ## The code
 
 In site/src, rules/ has no vars or views. Its files lead from the pasted text (`sheet`, `register`,
-`inventory`, `renumbering`) through `survey` and `matching` to `outcome`, and `ledger` has the
-decisions. museum.stet is the saved state, screens/ has the views, and parts/ those that they share.
+`inventory`, `renumbering`) through `gathering`, `survey` and `matching` to `outcome`, and `ledger`
+has the decisions. museum.stet is the saved state, screens/ has the views, and parts/ those that
+they share.
 
 The page uses Stet's look, data_table, code_view, tabs, dialog, toasts, combobox, uploads and icons.
 It leaves tree_view, since a set's threads need every row at a known height, and extra/undo, since
