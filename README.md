@@ -13,6 +13,8 @@ real one, choose **Use my own lists**.
    and the size agree, with the label's lost characters restored in red.
 3. **Sets** shows which are complete, with a thread from each part to its shelf. **Missing** and
    **Shelves** can be downloaded, and **Numbers** issues temporary numbers and prints their tags.
+4. Also in **Sets**, **itemise** a service that the register gives one number, and **place** a set's
+   missing pieces together.
 
 To run it, with Node 22.15 or later:
 
@@ -26,6 +28,8 @@ To run it, with Node 22.15 or later:
 - **A short year gathers like a set's number.** The lists can't tell whether `52.1-3` means the year
   1952, so it makes one set of every 52.x. A number in a range isn't a set's number, so a lone
   `302.1` is no part of `301-303`.
+- **Your count of pieces isn't checked against the description.** "Tea service, 12 pieces" can be
+  itemised as five, and is complete once those five are found.
 - **A title can't always be told from an object.** With no size, "412 Pair of scissors" above "412a
   Sheath" is a title, and the scissors are never looked for. With one, "Pair of vases, H 9 in" above
   its two vases is a third object, and the set is never complete. Look at the titles in Lists, and
@@ -193,8 +197,30 @@ no lock on its storage, so two tabs that issued within a few milliseconds of eac
   T.19. A stretch that's torn away adds nothing, and a row of lost digits counts for four at most.
   Identifying an object retires its number. The example has a series of its own. Anything that an
   earlier version let you paste over its lists stays there until the example is reset.
+- **Itemising** takes an entry that stands alone, with nothing listed under any number that it has
+  had. It always has 2 to 500 pieces, so to go below two, undo it. Sets offers an entry with a
+  title's word anywhere in its description, or that two labels lead to and nowhere else, until an
+  object is confirmed as it. An itemising belongs to the entry's number, and is set aside with its
+  confirmations while that's gone or doesn't qualify. It can be undone even then. If another tab
+  changes the pieces while you're editing them, yours aren't saved, and you start again from those.
+- **An itemised piece** is numbered above every piece that its entry has had, and above any number
+  under one of the entry's in the renumberings. It follows the entry's renumberings, but not one of
+  its own number. Every label that led to the entry leads to it, and still leads wherever else it
+  did. A label with the piece's own number is better evidence, but is never matched automatically.
+  Ruling the entry out holds for all its pieces, even later ones, and is reconsidered for all at
+  once. Missing and Shelves have a column that marks pieces, whenever there are any.
+- **Placing** proposes an object only if its label leads to the part and nowhere outside the set,
+  counting entries that are filled or ruled out. Neither the material nor the size may differ, and
+  the size has to agree or the descriptions share a word. Better evidence goes first, and then the
+  lists' order. A choice is left out if its object or part has been decided since the screen opened,
+  or reads differently, even by its shelf, or if the one was ruled out of the other. One question
+  names any set-aside confirmations that the choices would replace, and a no confirms nothing.
 - **Restoring a backup** replaces the lists, and adds its decisions. One that goes against a decision
   here is left out, and the page says how many were. A number that either has retired stays retired.
+  Its itemising is left out, with all that it decided about those pieces, if yours differs in any
+  piece, if it has a number that a removed piece had here, or if an object here is confirmed as the
+  whole entry. Its numbers are used up even so, though the same backup can be restored again once
+  nothing is in its way. Its confirmation of a whole entry that's itemised here is left out too.
 - **Downloads** put a ' before a number such as 1911.10, which a spreadsheet would otherwise round.
 
 ## The code
