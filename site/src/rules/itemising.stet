@@ -1,0 +1,56 @@
+// The pieces into which the registrar has divided one entry of the register.
+import json { Json }
+import ./ledger { Serial }
+
+pub const min_pieces = 2
+pub const max_pieces = 500
+
+// The piece 212.3 has the serial 3.
+pub data Piece is Json { serial: Serial, name: Text, material: Text, size: Text }
+
+// It has no pieces once it's undone, but it still knows which numbers they used.
+pub type Itemising {
+  pub readonly pieces: List<Piece> = [],
+  // No number up to this one is free, whether its piece was here or only in a backup.
+  pub readonly highest: Serial = 0,
+}
+  claim are_in_order(@pieces) and every piece in @pieces { 0 < piece.serial <= @highest }
+  claim @pieces.is_empty() or min_pieces <= @pieces.size <= max_pieces
+  claim every method { never_reuses(old self, self) }
+
+pub Itemising is Json
+
+pub fn Itemising.new() -> Itemising { Itemising {} }
+
+// The harm: the number of a piece that was removed is given to another.
+pub spec fn never_reuses(before: Itemising, after: Itemising) -> Bool {
+  after.highest >= before.highest and every piece in after.pieces {
+    piece.serial > before.highest or has_serial(before.pieces, piece.serial)
+  }
+}
+
+pub fn has_serial(pieces: [Piece], serial: Int) -> Bool { pieces.any(it => it.serial == serial) }
+
+fn are_in_order(pieces: [Piece]) -> Bool {
+  every i in 1..pieces.size { pieces[i - 1].serial < pieces[i].serial }
+}
+
+// Corrects, adds and removes pieces, so that it has just these. With none, it's undone. Returns
+// false if there are too few or too many, or if a new piece has a number that was used.
+pub fn Itemising.revise(edit self, pieces: [Piece]) -> Bool {
+  claim result
+    == ((pieces.is_empty() or 2 <= pieces.size <= 500)
+      and are_in_order(pieces)
+      and every piece in pieces {
+        piece.serial > old @highest or has_serial(old @pieces, piece.serial)
+      })
+
+  claim if result { @pieces == pieces } else { identical(self, old self) }
+
+  is_sized = pieces.is_empty() or min_pieces <= pieces.size <= max_pieces
+  are_free = pieces.all(it => it.serial > @highest or has_serial(@pieces, it.serial))
+  if not (is_sized and are_free and are_in_order(pieces)) { return false }
+  @pieces = pieces
+  for piece in pieces { @highest = max(@highest, piece.serial) }
+  true
+}
