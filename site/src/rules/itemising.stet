@@ -8,6 +8,22 @@ pub const max_pieces = 500
 // The piece 212.3 has the serial 3.
 pub data Piece is Json { serial: Serial, name: Text, material: Text, size: Text }
 
+// What decisions about a piece are filed under. No number's key has a #, so they can't pass to a
+// 212.3 that the register lists.
+pub fn piece_id(entry: Str, serial: Serial) -> Text { "{entry}#{serial}" }
+
+// The entry that a piece is of. Any other id is left as it is.
+pub fn whole_of(id: Str) -> Str { id.cut('#').0 }
+
+// The pieces as she last saw them, and as she wants them.
+pub data Revision { entry: Text, from: List<Piece>, to: List<Piece> }
+
+// The ids that no object could fill afterwards.
+pub fn Revision.removed_ids(self) -> List<Text> {
+  if @from.is_empty() and not @to.is_empty() { return [@entry] }
+  @from.filter(it => not has_serial(@to, it.serial)).map(it => piece_id(@entry, it.serial))
+}
+
 // It has no pieces once it's undone, but it still knows which numbers they used.
 pub type Itemising {
   pub readonly pieces: List<Piece> = [],
@@ -22,11 +38,22 @@ pub Itemising is Json
 
 pub fn Itemising.new() -> Itemising { Itemising {} }
 
+pub fn Itemising.undo(edit self) {
+  claim @pieces.is_empty()
+
+  @pieces.clear()
+}
+
 // The harm: the number of a piece that was removed is given to another.
 pub spec fn never_reuses(before: Itemising, after: Itemising) -> Bool {
   after.highest >= before.highest and every piece in after.pieces {
     piece.serial > before.highest or has_serial(before.pieces, piece.serial)
   }
+}
+
+// The same of every entry, none of which forgets the numbers that it has used.
+pub spec fn none_reuses(before: Map<Text, Itemising>, after: Map<Text, Itemising>) -> Bool {
+  every entry, earlier in before { after.get(entry) is some(now) and never_reuses(earlier, now) }
 }
 
 pub fn has_serial(pieces: [Piece], serial: Int) -> Bool { pieces.any(it => it.serial == serial) }

@@ -1,4 +1,4 @@
-pub fn named(name: Str, serials: [Serial]) -> List<Piece> {
+fn named(name: Str, serials: [Serial]) -> List<Piece> {
   serials.map(serial => Piece { serial, name, material: "", size: "" })
 }
 

@@ -1,7 +1,8 @@
 // The registrar's decisions, and the book of temporary numbers. Objects are named by their ids, and
-// entries by their numbers' keys.
+// entries by their numbers' keys, or by `piece_id` if they were itemised.
 import json { Json }
 import time
+import ./itemising { Itemising, Piece, Revision, has_serial, none_reuses, piece_id, whole_of }
 
 // Temporary numbers are T.1, T.2 and so on.
 pub const max_serial = 999_999_999
@@ -24,6 +25,7 @@ pub type Ledger {
   pub readonly issues: Map<Serial, Issue> = Map(),
   // No number up to this one is free, whether it was issued here or only seen in a list.
   pub readonly highest: Serial = 0,
+  pub readonly itemisings: Map<Text, Itemising> = Map(),
 }
   // No two objects are confirmed as the same entry.
   // allow(slow-guard): Each confirmation is made by hand, so there are a few thousand at most.
@@ -38,6 +40,7 @@ pub type Ledger {
   }
   claim every serial, _ in @issues { serial <= @highest }
   claim every method { never_reissues(old self, self) }
+  claim every method { none_reuses(old @itemisings, @itemisings) }
 
 pub Ledger is Json
 
@@ -57,9 +60,17 @@ pub fn Ledger.new() -> Ledger { Ledger {} }
 
 pub fn temporary_number(serial: Serial) -> Text { "T.{serial}" }
 
+// An object that's ruled out of an entry is ruled out of all its pieces.
 pub fn Ledger.is_ruled_out(self, object: Str, entry: Str) -> Bool {
-  @ruled_out.get(object) is some(entries) and entries.has(entry)
+  @ruled_out.get(object) is some(entries) and (entries.has(entry) or entries.has(whole_of(entry)))
 }
+
+// Whether the object is confirmed as the entry, or as one of its pieces.
+pub fn Ledger.is_confirmed_within(self, object: Str, entry: Str) -> Bool {
+  @identities.get(object) is some(:entry(id)) and (id == entry or whole_of(id) == entry)
+}
+
+pub fn Ledger.pieces_of(self, entry: Str) -> List<Piece> { @itemisings.get(entry)?.pieces else [] }
 
 pub fn Ledger.holdings(self) -> List<Holding> {
   @identities.map((object, identity) => Holding { object, identity })
@@ -82,7 +93,7 @@ pub fn Ledger.confirm(edit self, object: Str, entry: Str) {
 
   @identities.retain((_, identity) => identity != :entry(entry))
   @identities[object] = :entry(entry)
-  if edit @ruled_out.get(object) is some(entries) { entries.swap_remove(entry) }
+  @reconsider(object, entry)
 }
 
 pub fn Ledger.rule_out(edit self, object: Str, entry: Str) {
@@ -95,7 +106,55 @@ pub fn Ledger.rule_out(edit self, object: Str, entry: Str) {
 pub fn Ledger.reconsider(edit self, object: Str, entry: Str) {
   claim not @is_ruled_out(object, entry)
 
-  if edit @ruled_out.get(object) is some(entries) { entries.swap_remove(entry) }
+  if edit @ruled_out.get(object) is some(entries) {
+    entries.swap_remove(entry)
+    entries.swap_remove(whole_of(entry))
+  }
+}
+
+// A revision is overtaken if the pieces, or the numbers that are free, aren't as she saw them.
+pub type Revised = saved | overtaken | would_undo(List<Holding>)
+
+// Saves an entry's pieces, unless that would undo a confirmation that she hasn't `agreed` to lose.
+pub fn Ledger.itemise(edit self, revision: Revision, agreed: [Holding]) -> Revised {
+  claim if result is :saved {
+    (old self).pieces_of(revision.entry) == revision.from
+      and @pieces_of(revision.entry) == revision.to
+  } else {
+    identical(self, old self)
+  }
+
+  // No object is left as the whole of a new set, or as a piece that has been removed.
+  claim if result is :saved and revision.from.is_empty() and not revision.to.is_empty() {
+    every _, identity in @identities { identity != :entry(revision.entry) }
+  }
+
+  claim every piece in revision.from {
+    if result is :saved and not has_serial(revision.to, piece.serial) {
+      every _, identity in @identities {
+        identity != :entry(piece_id(revision.entry, piece.serial))
+      }
+    }
+  }
+
+  // The harms: a confirmation passes to something else, or is lost without her being asked.
+  claim every object, identity in @identities { (old @identities).get(object) == identity }
+  claim every object, identity in old @identities {
+    @identities.get(object) == identity or agreed.has(Holding { object, identity })
+  }
+
+  var revised = copy @itemisings.get(revision.entry) else Itemising()
+  if revised.pieces != revision.from or not revised.revise(revision.to) { return :overtaken }
+  removed = revision.removed_ids()
+  unasked = @holdings().filter(it => is_among(it.identity, removed) and not agreed.has(it))
+  if not unasked.is_empty() { return :would_undo(unasked) }
+  @identities.retain((_, identity) => not is_among(identity, removed))
+  @itemisings[revision.entry] = revised
+  :saved
+}
+
+fn is_among(identity: Identity, entries: [Text]) -> Bool {
+  identity is :entry(id) and entries.has(id)
 }
 
 // Takes back a confirmation, or retires a temporary number.
@@ -113,6 +172,7 @@ pub fn Ledger.reopen_all(edit self) {
 
   @identities.clear()
   @ruled_out.clear()
+  for _, edit each in @itemisings { each.undo() }
 }
 
 // Notes that the numbers up to `serial` have been used elsewhere.

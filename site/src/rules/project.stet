@@ -1,11 +1,15 @@
 // One museum's lists, and all that has been decided about them. This is what the page saves.
 import json { Json }
-import ./ledger { Holding, Issue, Ledger, Serial, in_the_way, never_reissues, only_adds }
+import ./itemising { Revision, none_reuses }
+import ./ledger { Holding, Issue, Ledger, Revised, Serial, in_the_way, never_reissues, only_adds }
 import ./survey { Lists, ascends }
 import ./used_numbers
 
 pub type Project { pub readonly lists: Lists, pub readonly ledger: Ledger }
   claim every method { never_reissues((old self).ledger, @ledger) }
+  claim every method {
+    none_reuses((old self).ledger.itemisings, @ledger.itemisings)
+  }
 
 pub Project is Json { is_saved = true }
 
@@ -40,6 +44,10 @@ pub fn Project.confirm(edit self, object: Str, entry: Str, agreed: [Holding]) ->
   none
 }
 
+pub fn Project.itemise(edit self, revision: Revision, agreed: [Holding]) -> Revised {
+  @ledger.itemise(revision, agreed)
+}
+
 // A confirmation isn't one of these, so that the page can claim where it comes from.
 pub type Decision =
   | rule_out(object: Text, entry: Text)
@@ -56,7 +64,7 @@ pub fn Project.decide(edit self, decision: Decision) {
 
   // The tab that decided may not have heard of a confirmation yet.
   match decision {
-    :rule_out(object, entry) => if @ledger.identities.get(object) != :entry(entry) {
+    :rule_out(object, entry) => if not @ledger.is_confirmed_within(object, entry) {
       @ledger.rule_out(object, entry)
     }
     :reconsider(object, entry) => @ledger.reconsider(object, entry)

@@ -76,3 +76,11 @@ test "ruling out an entry, or retiring a number, leaves a confirmation that came
   project.decide(:reopen(Holding { object: "cup", identity: :temporary(1) }))
   expect project == confirmed
 }
+
+test "a tab that missed an itemising doesn't rule a confirmed piece out of its entry" {
+  var project = Project()
+  expect project.confirm("cup", "212#1", []) is none
+  confirmed = copy project
+  project.decide(:rule_out("cup", "212"))
+  expect project == confirmed
+}
