@@ -19,6 +19,6 @@ pub live object = router.query("object") else ""
 pub fn of_screen(wanted: Screen) -> Href { "?screen={wanted.name}" }
 
 // Two sets may have the same heading, so a set goes by one of its parts, which no other has.
-pub fn of_set(part: Entry) -> Href { "?set={part.number.key}" }
+pub fn of_set(part: Entry) -> Href { "?set={part.id()}" }
 
 pub fn of_object(wanted: Object) -> Href { "?screen=identify&object={wanted.id}" }

@@ -29,7 +29,8 @@ pub live shows_example = @store.value.shows_example
 live project = if @shows_example { @store.value.example } else { @store.value.own }
 pub live lists = @project.lists
 pub live ledger = @project.ledger
-pub live survey = Survey(@lists)
+live itemisings = @ledger.itemisings
+pub live survey = Survey(@lists, @itemisings)
 pub live outcome = Outcome(@survey, @ledger)
 pub live waiting = @outcome.standings.count(it => it.is_open())
 pub live has_both_lists = not @survey.entries.is_empty() and not @survey.objects.is_empty()

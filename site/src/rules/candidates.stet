@@ -1,6 +1,6 @@
 // The entries that an object might be, for the registrar to choose from.
 import text_search
-import ./evidence { Evidence }
+import ./evidence { Evidence, fits }
 import ./inventory { Object }
 import ./ledger { Ledger }
 import ./matching { Matches }
@@ -18,14 +18,15 @@ pub data Candidate {
 pub fn candidate(survey: Survey, matches: Matches, object: Int, entry: Int) -> Candidate {
   holder = matches.by_entry.get(entry)
   (found, listed) = (survey.objects[object], survey.entries[entry])
-  is_part = survey.part_of[object].has(entry)
+  is_fit = fits(found.label, listed)
+  is_part = not is_fit and survey.part_of[object].has(entry)
   pieces = survey.pieces[object].filter(it => it.entries.has(entry))
   Candidate {
     entry,
     evidence: if is_part {
       evidence.weigh_as_part(found, listed)
-    } else if pieces.min_by(it => it.is_cut) is some(piece) {
-      evidence.weigh_by_piece(found, listed, piece.label, piece.is_cut)
+    } else if not is_fit and pieces.min_by(it => not fits(it.label, listed)) is some(piece) {
+      evidence.weigh_by_piece(found, listed, piece.label)
     } else {
       evidence.weigh(found, listed)
     },
@@ -49,8 +50,7 @@ pub fn ranked(survey: Survey, ledger: Ledger, matches: Matches, object: Int) -> 
   }
 
   found = survey.objects[object]
-  by_pieces = survey.pieces[object].flat_map(it => it.entries)
-  by_label = survey.fitting[object] + survey.part_of[object] + by_pieces
+  by_label = survey.led_to_by(object)
   by_looks = missing_lookalikes(survey.entries, matches, found)
 
   prove every position, entry in survey.entries {
@@ -80,12 +80,12 @@ fn not_ruled_out(survey: Survey, ledger: Ledger, object: Object, entries: [Int])
   claim result.is_empty() == are_ruled_out(survey, ledger, object, entries)
 
   distinct = Set.of(entries).into_list()
-  distinct.filter(entry => not ledger.is_ruled_out(object.id, survey.entries[entry].number.key))
+  distinct.filter(entry => not ledger.is_ruled_out(object.id, survey.entries[entry].id()))
 }
 
 spec fn are_ruled_out(survey: Survey, ledger: Ledger, object: Object, entries: [Int]) -> Bool {
   every entry in entries {
-    survey.entries.get(entry) is some(it) and ledger.is_ruled_out(object.id, it.number.key)
+    survey.entries.get(entry) is some(it) and ledger.is_ruled_out(object.id, it.id())
   }
 }
 
@@ -101,7 +101,7 @@ pub spec fn has_no_history(survey: Survey, ledger: Ledger, position: Int) -> Boo
   object = survey.objects.get(position) else return false
   every entry in survey.entries {
     if is_on_label(object.label, entry, survey.entries) {
-      ledger.is_ruled_out(object.id, entry.number.key)
+      ledger.is_ruled_out(object.id, entry.id())
     }
   }
 }
@@ -116,7 +116,7 @@ pub spec fn has_no_lookalike(
   object = survey.objects.get(position) else return false
   every i, entry in survey.entries {
     if not matches.by_entry.has(i) and looks_like(object, entry) {
-      ledger.is_ruled_out(object.id, entry.number.key)
+      ledger.is_ruled_out(object.id, entry.id())
     }
   }
 }

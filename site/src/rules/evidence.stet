@@ -16,6 +16,11 @@ pub fn fits(label: Label, entry: Entry) -> Bool {
     or entry.wholes.any(whole => label.could_be(whole))
 }
 
+// The same by the register's own numbers, which leave out those that the registrar gave to pieces.
+pub fn fits_as_listed(label: Label, entry: Entry) -> Bool {
+  if entry.is_itemised() { entry.wholes.any(it => label.could_be(it)) } else { fits(label, entry) }
+}
+
 pub type NumberKind = listed | alias | whole
 
 // The number by which a label fits an entry. The label may go on to a part that isn't listed, and
@@ -72,7 +77,8 @@ pub fn weigh_as_part(object: Object, entry: Entry) -> Evidence {
 }
 
 // For an entry that only one piece of the label fits, which may have to be cut.
-pub fn weigh_by_piece(object: Object, entry: Entry, piece: Label, is_cut: Bool) -> Evidence {
+pub fn weigh_by_piece(object: Object, entry: Entry, piece: Label) -> Evidence {
+  is_cut = not fits(piece, entry)
   fit = fit_of(if is_cut { piece.without_ending() } else { piece }, entry)
     .map(it => Fit { ..it, has_unlisted_part: is_cut, piece })
   Evidence { ..weigh(object, entry), fit, label: :near }

@@ -69,12 +69,12 @@ spec fn stays_held(before: SetHeading, after: SetHeading) -> Bool {
   before.unread_lines.is_empty() or not after.unread_lines.is_empty()
 }
 
-spec fn all_stay_held(before: [SetHeading], after: [SetHeading]) -> Bool {
+pub spec fn all_stay_held(before: [SetHeading], after: [SetHeading]) -> Bool {
   before.size == after.size and every set, heading in before { stays_held(heading, after[set]) }
 }
 
 // For each number's key, the entries whose number is that one, or goes on from it.
-fn positions_under(entries: [Entry]) -> Map<Text, List<Int>> {
+pub fn positions_under(entries: [Entry]) -> Map<Text, List<Int>> {
   claim every position, entry in entries {
     every start in entry.number.starts() {
       result.get(start.key) is some(positions) and positions.has(position)
@@ -164,7 +164,7 @@ fn name_by_titles(edit listed: Register) {
 
 // A line that can't be read may list a part of any set that it could be naming. Its cells may be
 // out of place, so all of them are searched.
-fn hold_unread_lines(edit listed: Register) {
+pub fn hold_unread_lines(edit listed: Register) {
   claim identical(listed.entries, old listed.entries)
     and all_stay_held(old listed.sets, listed.sets)
 

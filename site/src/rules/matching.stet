@@ -87,10 +87,9 @@ fn confirmed_matches(survey: Survey, ledger: Ledger) -> Matches {
   claim are_justified(survey, ledger, result) and honours_confirmations(survey, ledger, result)
 
   var matches = Matches {}
-  positions =
-    Map.of(List.filled_by(survey.entries.size, i => i), i => (survey.entries[i].number.key, i))
-  prove every i, entry in survey.entries { positions.get(entry.number.key) == i }
-  prove every key, i in positions { survey.entries.get(i)?.number.key == key }
+  positions = Map.of(List.filled_by(survey.entries.size, i => i), i => (survey.entries[i].id(), i))
+  prove every i, entry in survey.entries { positions.get(entry.id()) == i }
+  prove every key, i in positions { survey.entries.get(i)?.id() == key }
   for object, each in survey.objects {
     invariant every done, found in matches.by_object {
       done < object
@@ -142,7 +141,7 @@ fn repeated_in(entries: [Int?]) -> Set<Int> {
 }
 
 // Entries that are filled or ruled out still count as fits, so that a doubtful label is never
-// settled by elimination.
+// settled by elimination. A piece's number is the registrar's own, so no label vouches for it.
 fn only_fit(survey: Survey, ledger: Ledger, object: Int) -> Int? {
   require 0 <= object < survey.objects.size
   claim every entry: Int {
@@ -151,9 +150,8 @@ fn only_fit(survey: Survey, ledger: Ledger, object: Int) -> Int? {
 
   id = survey.objects[object].id
   [entry] = survey.fitting[object] else return none
-  is_decided =
-    ledger.identities.has(id) or ledger.is_ruled_out(id, survey.entries[entry].number.key)
-  if is_decided { none } else { entry }
+  is_decided = ledger.identities.has(id) or ledger.is_ruled_out(id, survey.entries[entry].id())
+  if is_decided or survey.entries[entry].is_itemised() { none } else { entry }
 }
 
 pub spec fn are_justified(survey: Survey, ledger: Ledger, matches: Matches) -> Bool {
@@ -195,7 +193,7 @@ spec fn is_settled_if_clear(survey: Survey, ledger: Ledger, matches: Matches, ob
 spec fn is_confirmed(survey: Survey, ledger: Ledger, object: Int, entry: Int) -> Bool {
   found = survey.objects.get(object) else return false
   listed = survey.entries.get(entry) else return false
-  ledger.identities.get(found.id) == :entry(listed.number.key)
+  ledger.identities.get(found.id) == :entry(listed.id())
 }
 
 // The object can only be this entry, no other object can only be it, and there's evidence enough.
@@ -207,7 +205,7 @@ spec fn is_clear(survey: Survey, ledger: Ledger, object: Int, entry: Int) -> Boo
     }
 }
 
-// The label fits this entry and no other, and the registrar has said nothing against it.
+// The label fits this listed entry and no other, and the registrar has said nothing against it.
 spec fn can_only_be(survey: Survey, ledger: Ledger, object: Int, entry: Int) -> Bool {
   opaque
 
@@ -219,8 +217,9 @@ spec fn can_only_be(survey: Survey, ledger: Ledger, object: Int, entry: Int) -> 
   listed = survey.entries.get(entry) else return false
   is_only_fit = every i, other in survey.entries { fits(found.label, other) == (i == entry) }
   is_only_fit
+    and listed.piece_id is none
     and not ledger.identities.has(found.id)
-    and not ledger.is_ruled_out(found.id, listed.number.key)
+    and not ledger.is_ruled_out(found.id, listed.id())
 }
 
 // This is written from the README, and mustn't call `weigh` or `is_convincing`, which it checks.
@@ -235,6 +234,13 @@ spec fn has_enough_evidence(object: Object, entry: Entry, has_unread_line: Bool)
   } else {
     material == :agrees and size == :agrees and not has_unread_line
   }
+}
+
+// The harm: a piece is counted as found on the strength of a number that was made up for it.
+pub proof fn never_matches_a_piece(survey: Survey, ledger: Ledger, object: Int, piece: Int) {
+  require 0 <= piece < survey.entries.size and survey.entries[piece].piece_id is not none
+
+  claim settle(survey, ledger).by_object.get(object) != Match { entry: piece, basis: :automatic }
 }
 
 // The harms themselves, in the words of the brief.

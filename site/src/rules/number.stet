@@ -36,6 +36,8 @@ pub fn Number.wholes(self) -> List<Number> {
 // The outermost number that this one is a part of, or else the number itself.
 pub fn Number.root(self) -> Number { @wholes().last() else self }
 
+pub fn Number.piece(self, serial: Int) -> Number { Number(@segments + ["{serial}"]) }
+
 // Each number that this one goes on from, shortest first, and then itself.
 pub fn Number.starts(self) -> List<Number> {
   List.filled_by(@segments.size, i => Number(@segments[..i + 1]))

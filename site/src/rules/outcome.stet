@@ -116,7 +116,7 @@ pub fn Outcome.automatic_holdings(self, survey: Survey) -> List<Holding> {
     .filter((_, found) => found.basis == :automatic)
     .map((object, found) => Holding {
       object: survey.objects[object].id,
-      identity: :entry(survey.entries[found.entry].number.key),
+      identity: :entry(survey.entries[found.entry].id()),
     })
 }
 

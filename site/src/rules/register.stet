@@ -21,9 +21,20 @@ pub data Entry {
   aliases: List<Number> = [],
   // The numbers that it was given after the register's, in order.
   later: List<Step> = [],
+  // Only a piece that the registrar has itemised has one.
+  piece_id: Text? = none,
 }
 
 pub data Step { number: Number, note: Text }
+
+// What decisions about it are filed under.
+pub fn Entry.id(self) -> Str {
+  if @piece_id is some(id) { id } else { @number.key }
+}
+
+pub fn Entry.is_itemised(self) -> Bool { @piece_id is not none }
+
+pub fn Entry.own_numbers(self) -> List<Number> { [@number] + @aliases }
 
 pub fn Entry.current_number(self) -> read Number {
   if @later.last() is some(step) { step.number } else { @number }

@@ -1,46 +1,60 @@
-// All that follows from the three lists, before any decision is made.
+// All that follows from the three lists and the itemisings, before any object is decided.
 import json { Json }
-import ./evidence { fits }
+import ./evidence { fits, fits_as_listed }
 import ./gathering
 import ./inventory { Object }
+import ./itemised
+import ./itemising { Itemising }
 import ./label { Label }
 import ./register { Entry, Register, SetHeading }
 import ./renumbering
+import ./sheet { Problem }
 
 // The lists as they were pasted.
 pub data Lists is Json { register: Text = "", inventory: Text = "", renumberings: Text = "" }
 
-// A word of a label, and the entries that it fits. If it fits none, it's cut, and they're those
-// that it fits without its ending.
-pub data Piece { label: Label, is_cut: Bool, entries: List<Int> }
+// A word of a label, and the entries that it fits. If it fits none that's listed, it's cut, and
+// they include those that it fits without its ending.
+pub data Piece { label: Label, entries: List<Int> }
 
 pub type Survey {
+  // An itemised entry isn't among these, but its pieces are.
   pub readonly entries: List<Entry>,
+  // The entries that can be itemised, or have been, as the register lists them.
+  pub readonly itemisable: Map<Text, Entry>,
   pub readonly sets: List<SetHeading>,
   pub readonly objects: List<Object>,
   // For each object, the positions of the entries that its label fits.
   pub readonly fitting: List<List<Int>>,
-  // For each object whose label fits none, the entries that it fits without its ending.
+  // For each object whose label fits none that's listed, the entries that it fits without its
+  // ending.
   pub readonly part_of: List<List<Int>>,
-  // For each object whose label fits none, where its pieces lead.
+  // For each object whose label fits none that's listed, where its pieces lead.
   pub readonly pieces: List<List<Piece>>,
   pub readonly problem_count: Int,
   // Whether a line that couldn't be read may hide an entry, or another number for one.
   pub readonly may_hide_fits: Bool,
 }
-  claim register.has_no_repeats(@entries) and inventory.have_own_ids(@objects)
+  claim have_own_ids(@entries) and inventory.have_own_ids(@objects)
   claim every entry in @entries { 0 <= entry.set < @sets.size }
   claim @fitting.size == @objects.size and @part_of.size == @objects.size
   claim @pieces.size == @objects.size
   claim every i, object in @objects { lists_every_fit(@fitting[i], object.label, @entries) }
   claim every i, object in @objects {
-    if @fitting[i].is_empty() {
+    if fits_none(object.label, @entries) {
       lists_every_fit(@part_of[i], object.label.without_ending(), @entries)
         and are_followed(@pieces[i], object.label.pieces(), @entries)
     } else {
       @part_of[i].is_empty() and @pieces[i].is_empty()
     }
   }
+
+// Two entries with one id would share their decisions.
+spec fn have_own_ids(entries: [Entry]) -> Bool {
+  every i, entry in entries {
+    every j, other in entries { i == j or entry.id() != other.id() }
+  }
+}
 
 pub spec fn lists_every_fit(positions: [Int], label: Label, entries: [Entry]) -> Bool {
   are_fits = every position in positions {
@@ -52,8 +66,9 @@ pub spec fn lists_every_fit(positions: [Int], label: Label, entries: [Entry]) ->
   }
 }
 
+// A piece's own number doesn't count, so that itemising takes nothing from where a label leads.
 pub spec fn fits_none(label: Label, entries: [Entry]) -> Bool {
-  every entry in entries { not fits(label, entry) }
+  every entry in entries { not fits_as_listed(label, entry) }
 }
 
 // The label fits the entry or, if it fits none, does so without its ending.
@@ -76,25 +91,39 @@ pub spec fn ascends(positions: [Int]) -> Bool {
   every i in 1..positions.size { positions[i - 1] < positions[i] }
 }
 
-pub fn Survey.new(lists: Lists) -> Survey {
+// The register with its renumberings applied, and the clashes among those.
+pub fn listed_in(lists: Lists) -> (Register, List<Problem>) {
   spec as_read = register.read(lists.register)
-  claim gathering.only_joins(as_read, Register { entries: result.entries, sets: result.sets })
+  claim gathering.only_joins(as_read, result.0) and register.has_no_repeats(result.0.entries)
+  claim result.0.problems == as_read.problems
+
+  var listed = register.read(lists.register)
+  clashes = renumbering.apply(renumbering.read(lists.renumberings).changes, edit listed)
+  (listed, clashes)
+}
+
+pub fn Survey.new(lists: Lists, itemisings: Map<Text, Itemising> = Map()) -> Survey {
+  spec as_read = register.read(lists.register)
+  spec surveyed = Register { entries: result.entries, sets: result.sets }
+  claim itemised.stands_in(listed_in(lists).0, itemisings, surveyed)
   claim identical(result.objects, inventory.read(lists.inventory).objects)
   claim result.may_hide_fits
     == (as_read.problems.size + renumbering.read(lists.renumberings).problems.size > 0)
 
-  var listed = register.read(lists.register)
+  var (listed, clashes) = listed_in(lists)
   found = inventory.read(lists.inventory)
   renumbered = renumbering.read(lists.renumberings)
-  clashes = renumbering.apply(renumbered.changes, edit listed)
+  itemisable = itemised.itemisable(listed.entries)
+  itemised.apply(itemisings, itemisable, edit listed)
+  check_ids(listed.entries)
   fitting = found.objects.map(object => positions_fitting(object.label, listed.entries))
   part_of = List.filled_by(fitting.size, i => {
-    if not fitting[i].is_empty() { return [] }
+    if has_listed_fit(found.objects[i].label, fitting[i], listed.entries) { return [] }
     positions_fitting(found.objects[i].label.without_ending(), listed.entries)
   })
 
   pieces = List.filled_by(fitting.size, i => {
-    if not fitting[i].is_empty() { return [] }
+    if has_listed_fit(found.objects[i].label, fitting[i], listed.entries) { return [] }
     found.objects[i].label.pieces().map(piece => follow(piece, listed.entries))
   })
 
@@ -104,9 +133,23 @@ pub fn Survey.new(lists: Lists) -> Survey {
     fitting,
     part_of,
     pieces,
+    itemisable,
     entries: listed.entries,
     sets: listed.sets,
     objects: found.objects,
+  }
+}
+
+fn check_ids(entries: [Entry]) {
+  claim have_own_ids(entries)
+
+  var positions = Map<Text, Int>()
+  for at, entry in entries {
+    if positions.has(entry.id()) {
+      panic("no listed number has a #, and no two pieces have one serial")
+    }
+
+    positions[entry.id()] = at
   }
 }
 
@@ -122,11 +165,20 @@ fn follow(piece: Label, entries: [Entry]) -> Piece {
   claim is_followed(result, piece, entries)
 
   fitting = positions_fitting(piece, entries)
-  if not fitting.is_empty() {
-    return Piece { label: piece, is_cut: false, entries: fitting }
-  }
+  if has_listed_fit(piece, fitting, entries) { return Piece { label: piece, entries: fitting } }
+  Piece { label: piece, entries: fitting + positions_fitting(piece.without_ending(), entries) }
+}
 
-  Piece { label: piece, is_cut: true, entries: positions_fitting(piece.without_ending(), entries) }
+fn has_listed_fit(label: Label, fitting: [Int], entries: [Entry]) -> Bool {
+  proved require lists_every_fit(fitting, label, entries)
+  claim result == not fits_none(label, entries)
+
+  fitting.any(it => fits_as_listed(label, entries[it]))
+}
+
+// Every entry that the object's label, or one of its pieces, leads to. One may be there twice.
+pub fn Survey.led_to_by(self, object: Int) -> List<Int> {
+  @fitting[object] + @part_of[object] + @pieces[object].flat_map(it => it.entries)
 }
 
 fn positions_fitting(label: Label, entries: [Entry]) -> List<Int> {

@@ -36,7 +36,7 @@ view EntrySearch(position: Int, object: Object) {
   var typed = ""
   var picked_key: Text? = none
   live options = candidates.search(museum.survey.entries, @typed, 8)
-  live picked = museum.survey.entries.find_where(entry => entry.number.key == @picked_key)
+  live picked = museum.survey.entries.find_where(entry => entry.id() == @picked_key)
 
   <div class="search">
     <combobox.Combobox
@@ -47,7 +47,7 @@ view EntrySearch(position: Int, object: Object) {
       mode={:auto_highlight}
       no_options={if @typed.is_blank() { none } else { some("Nothing in the register has that.") }}
       on.input={@typed = value}
-      on.pick={(@typed, @picked_key) = ("", copy museum.survey.entries.get(value)?.number.key)}
+      on.pick={(@typed, @picked_key) = ("", copy museum.survey.entries.get(value)?.id())}
     >
       view row(option) {
         if museum.survey.entries.get(option) is some(entry) {
@@ -95,7 +95,7 @@ fn why_no_fit(position: Int) -> Text {
 fn doubt_about(position: Int, entry: Int) -> Text {
   objects = museum.survey.objects
   only = candidates.candidate(museum.survey, museum.outcome.matches, position, entry)
-  if museum.ledger.is_ruled_out(objects[position].id, museum.survey.entries[entry].number.key) {
+  if museum.ledger.is_ruled_out(objects[position].id, museum.survey.entries[entry].id()) {
     return "you ruled that out"
   }
 
@@ -130,7 +130,7 @@ view Choice(object: Object, candidate: Candidate, is_likeliest: Bool) {
     <button
       class="ghost"
       aria-label="Rule out {entry.number.text}"
-      on.click={decide_about(object, :rule_out(object.id, entry.number.key))}
+      on.click={decide_about(object, :rule_out(object.id, entry.id()))}
     >
       "Rule out"
     </button>
@@ -145,16 +145,13 @@ view Choice(object: Object, candidate: Candidate, is_likeliest: Bool) {
 
 view RuledOut(object: Object) {
   keys = museum.ledger.ruled_out.get(object.id) else return
-  entries = museum.survey.entries.filter(entry => keys.has(entry.number.key))
+  entries = museum.survey.entries.filter(entry => keys.has(entry.id()))
 
   if entries.is_empty() { return }
   <p class="ruled-out">
     <span class="muted">"Ruled out:"</span>
-    for entry in entries key entry.number.key {
-      <button
-        class="small"
-        on.click={decide_about(object, :reconsider(object.id, entry.number.key))}
-      >
+    for entry in entries key entry.id() {
+      <button class="small" on.click={decide_about(object, :reconsider(object.id, entry.id()))}>
         "Reconsider {entry.number.text}"
       </button>
     }

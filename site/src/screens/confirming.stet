@@ -21,7 +21,7 @@ action confirm(object: Object, entry: Entry) {
   var agreed = List<Holding>()
   while museum.shows_example == was_example
       and museum.survey.objects.any(it => it.id == object.id) {
-    held = museum.confirm(object.id, entry.number.key, agreed) else return keep_on_desk(object)
+    held = museum.confirm(object.id, entry.id(), agreed) else return keep_on_desk(object)
     if not await agrees_to_undo(held, object, entry.number.text) { return }
     agreed.push(held)
   }

@@ -80,14 +80,11 @@ view Matched(position: Int, object: Object, found: Match) {
   <Comparison object={object} entry={entry} evidence={chosen.evidence}>
     match found.basis {
       :confirmed => {
-        held = Holding { object: object.id, identity: :entry(entry.number.key) }
+        held = Holding { object: object.id, identity: :entry(entry.id()) }
         <button on.click={decide_about(object, :reopen(held))}>"Take back"</button>
       }
       :automatic => {
-        <button
-          class="ghost"
-          on.click={decide_about(object, :rule_out(object.id, entry.number.key))}
-        >
+        <button class="ghost" on.click={decide_about(object, :rule_out(object.id, entry.id()))}>
           "Rule out"
         </button>
         <ConfirmButton object={object} entry={entry}/>

@@ -12,7 +12,7 @@ table Shown | label: Str {
 }
 
 pub view SetsScreen(part: Str) {
-  live asked_for = museum.survey.entries.first_where(entry => entry.number.key == part)?.set
+  live asked_for = museum.survey.entries.first_where(entry => entry.id() == part)?.set
   live chosen = copy (museum.outcome.sets.first_where(it => it.set == @asked_for)
     else museum.outcome.sets.first())
 
