@@ -29,9 +29,15 @@ pub type Itemising {
   pub readonly pieces: List<Piece> = [],
   // No number up to this one is free, whether its piece was here or only in a backup.
   pub readonly highest: Serial = 0,
+  // A backup's pieces that were left out, but never removed, and so may yet be restored.
+  pub readonly left_out: List<Piece> = [],
 }
   claim are_in_order(@pieces) and every piece in @pieces { 0 < piece.serial <= @highest }
   claim @pieces.is_empty() or min_pieces <= @pieces.size <= max_pieces
+  // allow(slow-guard): Each of these lists has 500 pieces at most.
+  claim every piece in @left_out {
+    piece.serial <= @highest and not has_serial(@pieces, piece.serial)
+  }
   claim every method { never_reuses(old self, self) }
 
 pub Itemising is Json
@@ -46,9 +52,15 @@ pub fn Itemising.undo(edit self) {
 
 // The harm: the number of a piece that was removed is given to another.
 pub spec fn never_reuses(before: Itemising, after: Itemising) -> Bool {
-  after.highest >= before.highest and every piece in after.pieces {
-    piece.serial > before.highest or has_serial(before.pieces, piece.serial)
+  keeps_removed = every serial in 1..=before.highest {
+    if is_removed(before, serial) { is_removed(after, serial) }
   }
+
+  keeps_removed and after.highest >= before.highest
+}
+
+spec fn is_removed(itemising: Itemising, serial: Int) -> Bool {
+  not has_serial(itemising.pieces, serial) and not has_serial(itemising.left_out, serial)
 }
 
 // The same of every entry, none of which forgets the numbers that it has used.
@@ -80,4 +92,24 @@ pub fn Itemising.revise(edit self, pieces: [Piece]) -> Bool {
   @pieces = pieces
   for piece in pieces { @highest = max(@highest, piece.serial) }
   true
+}
+
+// Takes a backup's pieces if there are none here, and no other piece has had one of their numbers.
+// Either way, its numbers are used up.
+pub fn Itemising.merge(edit self, backup: Itemising, is_allowed: Bool) {
+  spec are_new = every piece in backup.pieces {
+    piece.serial > old @highest or (old @left_out).has(piece)
+  }
+
+  claim @pieces
+    == if is_allowed and (old @pieces).is_empty() and are_new { backup.pieces } else { old @pieces }
+  claim @highest >= backup.highest
+
+  free = backup.pieces.filter(it => it.serial > @highest or @left_out.has(it))
+  @highest = max(@highest, backup.highest)
+  if is_allowed and @pieces.is_empty() and backup.pieces.all(it => free.has(it)) {
+    (@pieces, @left_out) = (backup.pieces, [])
+  } else {
+    @left_out = free
+  }
 }

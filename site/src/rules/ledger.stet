@@ -202,16 +202,30 @@ pub fn Ledger.issue(edit self, issue: Issue) -> Serial? {
 
 // Adds the decisions in a backup, apart from those that go against one here. A number that's
 // already in this book keeps its own history, so an old backup can't bring it out of retirement.
-pub fn Ledger.merge(edit self, backup: Ledger) {
+// `set_aside` has the entries whose itemisings don't count with the backup's lists.
+pub fn Ledger.merge(edit self, backup: Ledger, set_aside: [Text] = []) {
   claim @highest >= backup.highest
   claim every serial, _ in backup.issues { @issues.has(serial) }
   claim keeps_decisions(old self, self, backup)
+  claim keeps_pieces(old self, self)
+  claim every entry, theirs in backup.itemisings {
+    @itemisings.get(entry) is some(it) and it.highest >= theirs.highest
+  }
+
+  // The harm: a backup's confirmation passes to another piece that has the same number here.
+  claim every object, identity in @identities {
+    if identity is :entry(id) and whole_of(id) != id {
+      (old @identities).get(object) == identity
+        or @pieces_of(whole_of(id)) == backup.pieces_of(whole_of(id))
+    }
+  }
 
   @reserve(backup.highest)
   @identities.retain((object, identity) => not backup.has_retired(object, identity))
   @merge_issues(backup)
+  @merge_itemisings(backup)
   @merge_rulings(backup)
-  @merge_confirmations(backup)
+  @merge_confirmations(backup, set_aside)
 }
 
 // No decision is changed or taken back.
@@ -242,6 +256,39 @@ fn Ledger.merge_issues(edit self, backup: Ledger) {
   }
 }
 
+// The harm: a restore changes the pieces here, or itemises an entry that an object is all of.
+spec fn keeps_pieces(before: Ledger, after: Ledger) -> Bool {
+  every entry, now in after.itemisings {
+    now.pieces == before.pieces_of(entry)
+      or (before.pieces_of(entry).is_empty()
+        and every _, identity in before.identities { identity != :entry(entry) })
+  }
+}
+
+fn Ledger.merge_itemisings(edit self, backup: Ledger) {
+  claim keeps_pieces(old self, self)
+  claim every entry, theirs in backup.itemisings {
+    @itemisings.get(entry) is some(it) and it.highest >= theirs.highest
+  }
+
+  for entry, theirs in backup.itemisings {
+    is_filled = @identities.any((_, identity) => identity == :entry(entry))
+    @itemisings.get_or_insert(entry, Itemising()).merge(theirs, not is_filled)
+  }
+}
+
+// False for a piece that has been removed.
+fn Ledger.may_have(self, id: Str) -> Bool {
+  (entry, some(serial)) = id.cut('#') else return true
+  @pieces_of(entry).any(piece => piece.serial == serial.to_int())
+}
+
+// Whether the id is a listed entry's, or stands for the same piece in both.
+fn Ledger.means_the_same(self, other: Ledger, id: Str) -> Bool {
+  entry = whole_of(id)
+  entry == id or (other.may_have(id) and @pieces_of(entry) == other.pieces_of(entry))
+}
+
 fn Ledger.merge_rulings(edit self, backup: Ledger) {
   claim only_adds(old self, self)
 
@@ -251,20 +298,24 @@ fn Ledger.merge_rulings(edit self, backup: Ledger) {
     for entry in entries {
       invariant only_adds(old self, self)
 
-      if @identities.get(object) != :entry(entry) {
+      if not @is_confirmed_within(object, entry) and @means_the_same(backup, entry) {
         @ruled_out.get_or_insert(object, Set()).add(entry)
       }
     }
   }
 }
 
-fn Ledger.merge_confirmations(edit self, backup: Ledger) {
+fn Ledger.merge_confirmations(edit self, backup: Ledger, set_aside: [Text]) {
   claim only_adds(old self, self)
 
   for object, identity in backup.identities {
     invariant only_adds(old self, self) and never_reissues(old self, self)
 
     :entry(entry) = identity else continue
+    is_divided = not set_aside.has(entry)
+      and not @pieces_of(entry).is_empty()
+      and @pieces_of(entry) != backup.pieces_of(entry)
+    if is_divided or not @means_the_same(backup, entry) { continue }
     is_taken = @identities.has(object) or @identities.any((_, other) => other == identity)
     if not is_taken and not @is_ruled_out(object, entry) { @confirm(object, entry) }
   }
@@ -278,10 +329,18 @@ fn Ledger.has_retired(self, object: Str, identity: Identity) -> Bool {
 
 // How many of the other's decisions this one doesn't have.
 pub fn Ledger.count_lacking(self, other: Ledger) -> Int {
-  var count = other.identities.count((object, identity) => @identities.get(object) != identity)
+  var count = other.itemisings.count(
+    (entry, it) => not it.pieces.is_empty() and it.pieces != @pieces_of(entry)
+  )
+  for object, identity in other.identities {
+    is_another = identity is :entry(id) and not @means_the_same(other, id)
+    if is_another or @identities.get(object) != identity { count += 1 }
+  }
+
   for object, entries in other.ruled_out {
     for entry in entries {
-      if not @is_ruled_out(object, entry) { count += 1 }
+      is_here = @is_ruled_out(object, entry) and @means_the_same(other, entry)
+      if other.may_have(entry) and not is_here { count += 1 }
     }
   }
 

@@ -1,5 +1,6 @@
 // One museum's lists, and all that has been decided about them. This is what the page saves.
 import json { Json }
+import ./itemised
 import ./itemising { Revision, none_reuses }
 import ./ledger { Holding, Issue, Ledger, Revised, Serial, in_the_way, never_reissues, only_adds }
 import ./survey { Lists, ascends }
@@ -111,6 +112,7 @@ pub fn Project.backup(self, used: Serial) -> Project {
 
 // Takes a backup's lists, and adds its decisions to these.
 pub fn Project.restore(edit self, backup: Project) {
-  @ledger.merge(backup.ledger)
+  allowed = itemised.itemisable(survey.listed_in(backup.lists).0.entries)
+  @ledger.merge(backup.ledger, @ledger.itemisings.keys().filter(entry => not allowed.has(entry)))
   @set_lists(backup.lists)
 }

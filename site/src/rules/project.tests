@@ -84,3 +84,19 @@ test "a tab that missed an itemising doesn't rule a confirmed piece out of its e
   project.decide(:rule_out("cup", "212"))
   expect project == confirmed
 }
+
+test "an old backup's confirmation is restored if its lists set the itemising here aside" {
+  (register, is_restored) = each(("212|Service", false), ("212|Teapot\n212a|Lid", true))
+  var project = Project()
+  to = [1, 2].map(serial => itemising.Piece { serial, name: "Cup", material: "", size: "" })
+  expect project.itemise(Revision { entry: "212", from: [], to }, []) == :saved
+  project.restore(
+    json.decode<Project>(
+      json.fill(
+        `{"lists":{"register":?},"ledger":{"identities":{"pot":{"entry":"212"}}}}`,
+        register,
+      )
+    )
+  )
+  expect project.ledger.identities.has("pot") == is_restored
+}
