@@ -4,6 +4,7 @@ import ./label { Label }
 import ./notation
 import ./number { Number }
 import ./register { Entry, Register, SetHeading }
+import ./sheet { Row }
 
 // A set may have no part that's listed under a number which a renumbering gave it. So `part` is
 // one of its entries, and `others` are the numbers that this one was before and after.
@@ -205,6 +206,12 @@ fn sets_fitting(entries: [Entry], smudged: Label) -> List<Int> {
   )
   fitting = entries.filter(entry => labels.any(label => evidence.fits(label, entry)))
   fitting.map(entry => entry.set)
+}
+
+// The numbers that can be made out in a line that couldn't be read as a whole.
+pub fn legible_in(row: Row) -> List<Number> {
+  stretches = row.written + row.written.flat_map(cell => numbered_stretches(cell))
+  stretches.flat_map(stretch => legible_start(stretch))
 }
 
 // A cell's terms and its words, if they have a digit.

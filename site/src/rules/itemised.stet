@@ -1,9 +1,14 @@
-// Puts the pieces that the registrar has itemised in the place of their entries.
+// Which entries the registrar can itemise, and the entries that their pieces become.
 import ./gathering
 import ./itemising { Itemising, Piece, piece_id }
+import ./ledger { Serial, max_serial }
 import ./material { Material }
 import ./measurements { Measurements }
+import ./number { Number }
 import ./register { Entry, Register, Step }
+import ./renumbering
+import ./survey { Survey }
+import ./words { has_any }
 
 // The entries that are in no set, and have nothing listed under any of their numbers, by their
 // keys.
@@ -78,4 +83,59 @@ pub fn entry_for(piece: Piece, whole: Entry) -> Entry {
     later: whole.later.map(step => Step { ..step, number: step.number.piece(piece.serial) }),
     piece_id: piece_id(whole.number.key, piece.serial),
   }
+}
+
+// The entries that could be itemised, and have a title's word or are all that two labels lead to.
+pub fn likely(survey: Survey) -> List<Int> {
+  var labels = Map<Int, Int>()
+  for object in 0..survey.objects.size {
+    if Set.of(survey.led_to_by(object)).into_list() is [only] { labels.increment(only) }
+  }
+
+  List.filled_by(survey.entries.size, i => i).filter(position => {
+    entry = survey.entries[position]
+    survey.itemisable.has(entry.id())
+      and ((labels.get(position) else 0) >= 2 or has_any(entry.description, register.set_words))
+  })
+}
+
+// A new piece of this entry has to be numbered above this.
+pub fn highest_serial(whole: Entry, renumberings: Str, itemisings: Map<Text, Itemising>) -> Serial {
+  claim result >= (itemisings.get(whole.number.key)?.highest else 0)
+
+  // The harm: a piece is given a number that's retired, or that was another object's.
+  claim every own in [whole.number] + whole.aliases {
+    every change in renumbering.read(renumberings).changes {
+      not is_above(change.from, own, result)
+        and not (change.to is some(to) and is_above(to, own, result))
+    }
+  }
+
+  used = renumbering.numbers_in(renumberings)
+  var highest: Serial = 0
+  for own in whole.own_numbers() {
+    highest = max(highest, max(itemisings.get(own.key)?.highest else 0, highest_under(own, used)))
+  }
+
+  highest
+}
+
+// 212.3a uses up 212.3 too. A number that's too large to be given needn't be avoided.
+spec fn is_above(used: Number, whole: Number, highest: Int) -> Bool {
+  used.extends(whole)
+    and used.segments.get(whole.segments.size)?.to_int() is some(serial)
+    and highest < serial <= max_serial
+}
+
+fn highest_under(whole: Number, used: [Number]) -> Serial {
+  claim every each in used { not is_above(each, whole, result) }
+
+  var highest: Serial = 0
+  for each in used {
+    if not each.extends(whole) { continue }
+    serial = each.segments[whole.segments.size].to_int() else continue
+    highest = max(highest, Serial.of(serial) else continue)
+  }
+
+  highest
 }

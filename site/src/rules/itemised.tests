@@ -86,3 +86,30 @@ test "a label that led to the entry leads to all its pieces, and still wherever 
   for id in ["213", "214.1", "214.2"] { expect after.has(id) == before.has(id) }
   if before.has("212") { expect ["212#1", "212#2", "212#3"].all(id => after.has(id)) }
 }
+
+fn offered(register: Str, labels: [Text], ledger: Ledger = Ledger()) -> List<Text> {
+  survey = Survey(lists(register, labels), ledger.itemisings)
+  likely(survey).map(it => survey.entries[it].number.text)
+}
+
+test "an entry is likely if it has a title's word, or two labels lead to it and nowhere else" {
+  register = "212|Tea service\n240|Vases, a pair\n300|Jug\n301|Key\n50a-b|Set of vases"
+  expect offered(register, []) == ["212", "240"]
+  expect offered(register, ["300", "30?", "300 or 301", "50a", "50a"]) == ["212", "240"]
+  expect offered(register, ["300a", "Acc. 300, 300"]) == ["212", "240", "300"]
+  expect offered(register, [], with_cups("212", 2)) == ["240"]
+}
+
+fn highest_with(renumberings: Str, ledger: Ledger = Ledger()) -> Int {
+  survey = Survey(lists("212|Service", [], renumberings), ledger.itemisings)
+  highest_serial(survey.itemisable["212"], renumberings, ledger.itemisings)
+}
+
+test "a new piece is above any number under the entry's in the renumberings, and any earlier piece" {
+  expect highest_with("") == 0 and highest_with("213.9|retired\n212a|retired\n2121|9") == 0
+  expect highest_with("212.3|retired") == 3 and highest_with("300|0212/4a") == 4
+  expect highest_with("212|77\n77.2-6|retired") == 6 and highest_with("5|212\n300|5.8") == 8
+  expect highest_with("212.1, 5|300") == 5 and highest_with("212.7 (lost!)|retired") == 7
+  expect highest_with("212.3|retired", with_cups("212", 5)) == 5
+  expect highest_with("77|212", with_cups("77", 2)) == 2
+}

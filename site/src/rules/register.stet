@@ -391,7 +391,7 @@ fn expand(written: Str) -> List<Number> fails Unreadable {
   notation.expand(written) catch e { fail Unreadable { message: notation.explain(e) } }
 }
 
-const set_words = "service set pair suite garniture collection group lot kit pieces parts"
+pub const set_words = "service set pair suite garniture collection group lot kit pieces parts"
 
 // "412 Tea service" above "412a" names a set, and is its title unless it has a size. "412 Teapot"
 // above "412a Lid" is an object, which has to be found.

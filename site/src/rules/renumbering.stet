@@ -10,6 +10,7 @@ pub data Change { line: Int, from: Number, to: Number?, note: Text }
 
 pub data Renumberings {
   changes: List<Change>,
+  unread: List<Row> = [],
   problems: List<Problem>,
   unused_headings: List<Text>,
 }
@@ -35,16 +36,30 @@ pub fn read(text: Str) -> Renumberings {
   for row in pasted.rows {
     if may_hide_new {
       found.problems.push(Problem { line: row.line, message: "No column is headed “New number”." })
+      found.unread.push(row)
       continue
     }
 
     found.changes += changes_on(row) catch e {
       found.problems.push(Problem { line: row.line, message: e.message })
+      found.unread.push(row)
       continue
     }
   }
 
   found
+}
+
+// Every number on either side of a change, and any that can be made out on an unread line.
+pub fn numbers_in(text: Str) -> List<Number> {
+  claim every change in read(text).changes {
+    result.has(change.from) and if change.to is some(to) { result.has(to) }
+  }
+
+  found = read(text)
+  found.changes.map(it => it.from)
+    + found.changes.filter_map(it => it.to)
+    + found.unread.flat_map(row => gathering.legible_in(row))
 }
 
 data Unreadable { message: Text }
