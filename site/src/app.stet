@@ -11,6 +11,7 @@ import ./rules/ledger { Ledger }
 import ./rules/project { Project }
 import ./screens/confirming { ConfirmButton }
 import ./screens/identify { IdentifyScreen }
+import ./screens/itemise { ItemiseScreen }
 import ./screens/lists { ListsScreen }
 import ./screens/missing { MissingScreen }
 import ./screens/notices { NothingToMatch, Notices }
@@ -62,7 +63,7 @@ view Page() {
 
   // Only the query string changes, which the router doesn't count as a new screen.
   task start_at_the_top {
-    restart on address.screen, address.set, address.object
+    restart on address.screen, address.set, address.object, address.itemised
 
     Window.scroll_to("top")
   }
@@ -81,6 +82,7 @@ view Page() {
         :lists => <ListsScreen/>
         :numbers => <NumbersScreen/>
         _ if not museum.has_both_lists => <NothingToMatch/>
+        :sets if not address.itemised.is_empty() => <ItemiseScreen entry={address.itemised}/>
         :sets => <SetsScreen part={address.set}/>
         :identify => <IdentifyScreen id={address.object}/>
         :missing => <MissingScreen/>

@@ -20,11 +20,17 @@ pub fn write_list(tab: BrowserTab, title: Str, text: Str) {
   tab.type("{title} text", text)
 }
 
-pub fn open_own(register: Str, inventory: Str) -> BrowserTab {
-  tab = open_tab("/")
+pub fn open_own(
+  register: Str,
+  inventory: Str,
+  renumberings: Str = "",
+  browser: Str? = none,
+) -> BrowserTab {
+  tab = if browser is some(name) { open_tab("/", browser: name) } else { open_tab("/") }
   tab.click("Use my own lists")
   write_list(tab, "Register", register)
   write_list(tab, "Inventory", inventory)
+  if not renumberings.is_empty() { write_list(tab, "Renumberings", renumberings) }
   tab.click("Save and match")
   tab
 }
@@ -39,3 +45,37 @@ pub fn copy_unheard(from: BrowserTab, to: BrowserTab, keys: [Str]) {
     to.store(:unsent, key, from.stored(:unsent, key), is_heard: false)
   }
 }
+
+pub const tea_register = "212 | Tea service, 5 pieces | China\n300 | Jug"
+
+pub const tea_shelves = """
+  S1 | Top | 212  | Teapot | Porcelain
+  S2 | Top | 212  | Cup    | Porcelain
+  S3 | Low | 212a | Cup    | Porcelain
+  S4 | Low | 21?  | Saucer | Porcelain
+  """
+
+// Types rows such as "2 Cup", the first of them into the editor's last row.
+pub fn type_rows(tab: BrowserTab, rows: [Str]) {
+  for i, row in rows {
+    if i > 0 { tab.click("Add a row") }
+    (count, name) = row.cut(' ')
+    place = tab.count(css(".pieces li"))
+    tab.type("Name in row {place}", name else "")
+    tab.type("Count in row {place}", count)
+  }
+}
+
+pub fn itemise(tab: BrowserTab, entry: Str, rows: [Str]) {
+  tab.visit("/?itemise={entry}")
+  type_rows(tab, rows)
+  tab.click("Save the pieces")
+}
+
+// The open set's parts, as in "212.1 Teapot".
+pub fn parts(tab: BrowserTab) -> List<Text> {
+  (numbers, names) = (tab.texts(css(".register .listed")), tab.texts(css(".register .script")))
+  List.filled_by(numbers.size, i => "{numbers[i]} {names[i].trim()}")
+}
+
+pub fn asked(tab: BrowserTab) -> Text { tab.texts(css("dialog h2, dialog p")).join(" ").trim() }

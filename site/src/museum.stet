@@ -5,9 +5,12 @@ import storage
 import time
 import ./example
 import ./rules/inventory { Object }
-import ./rules/ledger { Holding, Issue, Serial, in_the_way, max_serial, temporary_number }
+import ./rules/itemised
+import ./rules/itemising { Revision }
+import ./rules/ledger { Holding, Issue, Revised, Serial, in_the_way, max_serial, temporary_number }
 import ./rules/outcome { Outcome }
 import ./rules/project { Decision, Project, Reserved }
+import ./rules/register { Entry }
 import ./rules/survey { Lists, Survey }
 import ./rules/used_numbers
 
@@ -48,6 +51,27 @@ pub fn confirm(object: Str, entry: Str, agreed: [Holding]) -> Holding? {
   holdings = @ledger.holdings() + @outcome.automatic_holdings(@survey)
   if in_the_way(holdings, object, entry, agreed) is some(held) { return held }
   change(it => it.confirm(object, entry, agreed))
+}
+
+// Reads what other tabs have saved, which this one may not have heard of. Returns false if one has
+// gone to or from the example.
+pub fn catch_up(was_example: Bool) -> Bool {
+  @store.read_again()
+  @shows_example == was_example
+}
+
+pub fn highest_serial(whole: Entry) -> Serial {
+  itemised.highest_serial(whole, @lists.renumberings, @itemisings)
+}
+
+// The lists may have changed since the pieces were numbered. An itemising can always be undone.
+pub fn itemise(revision: Revision, agreed: [Holding]) -> Revised {
+  if not revision.to.is_empty() {
+    used = highest_serial(@survey.itemisable.get(revision.entry) else return :overtaken)
+    if not revision.adds_only_above(used) { return :overtaken }
+  }
+
+  change(it => it.itemise(revision, agreed))
 }
 
 pub fn decide(decision: Decision) { change(it => it.decide(decision)) }

@@ -1,6 +1,7 @@
 // The pieces into which the registrar has divided one entry of the register.
 import json { Json }
 import ./ledger { Serial }
+import ./number
 
 pub const min_pieces = 2
 pub const max_pieces = 500
@@ -15,8 +16,18 @@ pub fn piece_id(entry: Str, serial: Serial) -> Text { "{entry}#{serial}" }
 // The entry that a piece is of. Any other id is left as it is.
 pub fn whole_of(id: Str) -> Str { id.cut('#').0 }
 
+// How the page shows an entry that's known only by its id.
+pub fn text_of_id(id: Str) -> Text {
+  (entry, some(serial)) = id.cut('#') else return number.text_of_key(id)
+  "{number.text_of_key("{entry}.{serial}")} (itemised)"
+}
+
 // The pieces as she last saw them, and as she wants them.
 pub data Revision { entry: Text, from: List<Piece>, to: List<Piece> }
+
+pub fn Revision.adds_only_above(self, highest: Serial) -> Bool {
+  @to.all(it => it.serial > highest or has_serial(@from, it.serial))
+}
 
 // The ids that no object could fill afterwards.
 pub fn Revision.removed_ids(self) -> List<Text> {

@@ -145,12 +145,17 @@ pub fn Ledger.itemise(edit self, revision: Revision, agreed: [Holding]) -> Revis
 
   var revised = copy @itemisings.get(revision.entry) else Itemising()
   if revised.pieces != revision.from or not revised.revise(revision.to) { return :overtaken }
-  removed = revision.removed_ids()
-  unasked = @holdings().filter(it => is_among(it.identity, removed) and not agreed.has(it))
+  unasked = @undone_by(revision).filter(it => not agreed.has(it))
   if not unasked.is_empty() { return :would_undo(unasked) }
+  removed = revision.removed_ids()
   @identities.retain((_, identity) => not is_among(identity, removed))
   @itemisings[revision.entry] = revised
   :saved
+}
+
+pub fn Ledger.undone_by(self, revision: Revision) -> List<Holding> {
+  removed = revision.removed_ids()
+  @holdings().filter(it => is_among(it.identity, removed))
 }
 
 fn is_among(identity: Identity, entries: [Text]) -> Bool {

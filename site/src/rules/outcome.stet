@@ -110,6 +110,10 @@ pub fn Outcome.objects_where(self, is_wanted: fn(Standing) -> Bool) -> List<Int>
 
 pub fn Outcome.leads_for(self, entry: Int) -> List<Int> { @leads.get(entry) else [] }
 
+pub fn Outcome.is_confirmed(self, entry: Int) -> Bool {
+  @matches.by_entry.get(entry) is some(object) and @matches.by_object[object].basis == :confirmed
+}
+
 // The entries that objects have without a confirmation, which the ledger knows nothing of.
 pub fn Outcome.automatic_holdings(self, survey: Survey) -> List<Holding> {
   @matches.by_object

@@ -2,8 +2,8 @@
 import widgets/dialog
 import ../museum
 import ../rules/inventory { Object }
+import ../rules/itemising { text_of_id }
 import ../rules/ledger { Holding, temporary_number }
-import ../rules/number
 import ../rules/register { Entry }
 import ./desk { keep_on_desk }
 import ./numbering { retirement }
@@ -35,7 +35,7 @@ fn agrees_to_undo(held: Holding, object: Object, wanted: Str) -> Bool {
       accept: "Confirm and retire",
     )
     :entry(key) if held.object == object.id => {
-      had = number.text_of_key(key)
+      had = text_of_id(key)
       how = if museum.ledger.identities.has(object.id) { "confirmed as" } else { "matched with" }
       await agrees_to_replace(
         "{object.name} was {how} {had}. Confirm it as {wanted} instead?",
@@ -59,4 +59,14 @@ fn agrees_to_undo(held: Holding, object: Object, wanted: Str) -> Bool {
 
 fn agrees_to_replace(question: Str, detail: Str) -> Bool {
   await dialog.confirm(question, detail: detail, accept: "Replace it")
+}
+
+// As in "S1 was confirmed as 212". Its object may have left the inventory.
+pub fn describe(held: Holding) -> Text {
+  name = museum.survey.objects.first_where(it => it.id == held.object)?.name
+    else "“{inventory.words_in_id(held.object)}”"
+  match held.identity {
+    :entry(id) => "{name} was confirmed as {text_of_id(id)}"
+    :temporary(serial) => "{name} has the number {temporary_number(serial)}"
+  }
 }

@@ -6,9 +6,9 @@ import ../address
 import ../museum
 import ../parts/tag { Tag }
 import ../rules/inventory { Object }
+import ../rules/itemising { text_of_id }
 import ../rules/label { Label }
 import ../rules/ledger { Holding, Serial, temporary_number }
-import ../rules/number
 import ./desk { decide_about }
 
 pub const retirement = "A retired number stays in the book, and is never issued again."
@@ -34,7 +34,7 @@ pub view NumberOffer(position: Int, object: Object) {
 
     // An object that waits has a confirmation only if that has been set aside.
     if copy museum.ledger.identities.get(object.id) is some(:entry(key)) {
-      had = number.text_of_key(key)
+      had = text_of_id(key)
       question = "{object.name} was confirmed as {had}. Give it a temporary number instead?"
       detail = "That entry's line was changed or removed. The confirmation will no longer count if the line is put back."
       if not await dialog.confirm(question, detail: detail, accept: "Issue a number") { return }

@@ -5,6 +5,9 @@ h2 { font-size: 1.45rem; overflow-wrap: anywhere }
 h2 .accession { margin-inline-start: 0.6rem; color: var(--muted-foreground); font-size: 0.7em }
 .summary:not(.success) { color: var(--muted-foreground) }
 
+.actions { margin-top: 0.35rem }
+.actions:empty { display: none }
+
 .sides {
   display: grid;
   grid-template-columns: minmax(0, 1fr) 16% minmax(0, 1.1fr);

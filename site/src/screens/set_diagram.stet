@@ -5,6 +5,7 @@ import ../parts/lineup { presence_of }
 import ../parts/silhouette { Silhouette }
 import ../parts/tag { Tag }
 import ../rules/diagram { Diagram, Shelf, Thread, row_height, shelf_name_height }
+import ../rules/itemising { whole_of }
 import ../rules/sets { Tally }
 
 // What the pointer or the focus is on. Its threads stand out.
@@ -87,7 +88,18 @@ view Heading(tally: Tally) {
         "Line {line} of the register couldn't be read, and may list more parts. This set can't be complete until it's corrected."
       </p>
     }
+    <Actions tally={tally}/>
   </header>
+}
+
+view Actions(tally: Tally) {
+  first = museum.survey.entries.get(tally.parts[0]) else return
+
+  <div class="row actions">
+    if first.is_itemised() {
+      <a class="button" href={address.of_itemising(whole_of(first.id()))}>"Change the pieces"</a>
+    }
+  </div>
 }
 
 view PartLine(part: Int, ...li) {

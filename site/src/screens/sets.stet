@@ -3,6 +3,7 @@ import ../address
 import ../museum
 import ../parts/lineup { Lineup }
 import ../rules/sets { Tally }
+import ./offers { Offers }
 import ./set_diagram { SetDiagram }
 
 table Shown | label: Str {
@@ -38,6 +39,7 @@ pub view SetsScreen(part: Str) {
       "The register has no sets. A set is a number with parts, such as 212a-f, or a range, such as 301-306."
     </p>
   }
+  <Offers/>
 }
 
 view Totals() {

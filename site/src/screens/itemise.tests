@@ -1,0 +1,146 @@
+import test_tabs { BrowserTab, css, open_tab }
+import ../helpers {
+  asked, copy_unheard, itemise, open_object, open_own, parts, standing, tea_register, tea_shelves,
+  totals, type_rows, write_list,
+}
+
+with test_tabs
+
+fn offered(tab: BrowserTab) -> List<Text> {
+  tab.click("Sets")
+  tab.texts(css(".offers li .accession"))
+}
+
+fn problem(tab: BrowserTab) -> Text { tab.texts(css(".pieces [role=alert]")).join(" ") }
+
+test "a service is offered, and becomes a set whose numbers are shown first" {
+  set_time_limit(2m)
+  tab = open_own(tea_register, tea_shelves)
+  expect offered(tab) == ["212"]
+  tab.type("Itemise another entry", "jug")
+  tab.press("enter")
+  expect tab.texts(css("h1")) == ["Itemise 300"]
+
+  tab.click("Leave")
+  tab.click("Itemise 212")
+  type_rows(tab, ["1 Teapot", "2 Cup", "2 Saucer"])
+  expect tab.texts(css(".numbers")) == ["212.1", "212.2 to 212.3", "212.4 to 212.5"]
+  expect tab.value("Material in row 3") == "China"
+  tab.click("Save the pieces")
+  expect tab.texts(css(".set .name")) == ["Tea service, 5 pieces212"]
+  expect parts(tab) == ["212.1 Teapot", "212.2 Cup", "212.3 Cup", "212.4 Saucer", "212.5 Saucer"]
+  expect totals(tab) == ["0 of 1", "0 of 6", "4 of 4", "0"] and offered(tab) == []
+  tab.click("Lists")
+  expect tab.value("Register text") == tea_register
+}
+
+test "bad rows are refused, and a confirmed object is named before its entry is itemised" {
+  set_time_limit(2m)
+  tab = open_own("212|Tea service\n50a-b|Vases\n52|Bell\n52.1|Key", "S1|A|212|Cup\nS2|A|212|Cup")
+  for entry in ["50a", "52"] {
+    tab.visit("/?itemise={entry}")
+    expect tab.texts(css("h1")) == ["This entry can't be itemised"]
+  }
+
+  expect offered(tab) == ["212"]
+  open_object(tab, "S1")
+  tab.click("Confirm 212")
+  open_object(tab, "S2")
+  tab.click("Rule out 212")
+  expect offered(tab) == []
+
+  saved = tab.stored(:unsent, "museum")
+  bad_count = "The count in row 1 has to be a whole number above 0."
+  for (row, reason) in [
+    ("1 Cup", "A set needs at least 2 pieces."),
+    ("501 Cup", "A set can have at most 500 pieces."),
+    ("0 Cup", bad_count),
+    ("1.5 Cup", bad_count),
+    ("2  ", "Row 1 needs a name."),
+  ] {
+    itemise(tab, "212", [row])
+    expect problem(tab) == reason
+  }
+
+  itemise(tab, "212", ["2 Cup"])
+  expect asked(tab) == "S1 was confirmed as 212. Itemise it anyway? It will wait again."
+  tab.click("Cancel")
+  expect tab.stored(:unsent, "museum") == saved
+  tab.click("Save the pieces")
+  tab.click("Itemise it")
+  expect parts(tab) == ["212.1 Cup", "212.2 Cup"]
+  open_object(tab, "S1")
+  expect tab.texts(css(".comparison .number")) == ["212.1", "212.2"]
+  expect tab.texts(css("[aria-label='No known history'] small")) == ["S2"]
+}
+
+test "a corrected piece keeps its object, and a removed one is asked about and keeps its number" {
+  set_time_limit(2m)
+  tab = open_own(tea_register, tea_shelves)
+  itemise(tab, "212", ["1 Teapot", "2 Cup"])
+  for (name, number) in [("S2", "212.2"), ("S3", "212.3")] {
+    open_object(tab, name)
+    tab.click("Confirm {number}")
+  }
+
+  tab.click("Sets")
+  tab.click("Change the pieces")
+  tab.type("Name in row 2", "Teacup")
+  tab.click("Remove 212.3")
+  tab.click("Save the pieces")
+  expect asked(tab).starts_with("Remove 1 confirmed piece of 212? S3 was confirmed as 212.3")
+  tab.click(css("dialog button", text: "Remove"))
+  expect parts(tab) == ["212.1 Teapot", "212.2 Teacup"] and totals(tab)[1] == "1 of 3"
+
+  tab.click("Change the pieces")
+  tab.click("Remove 212.1")
+  tab.click("Save the pieces")
+  expect problem(tab) == "A set needs at least 2 pieces."
+  tab.click("Add a row")
+  type_rows(tab, ["1 Bowl"])
+  tab.click("Save the pieces")
+  expect parts(tab) == ["212.2 Teacup", "212.4 Bowl"]
+}
+
+test "the first piece is above a number that was retired" {
+  tab = open_own(tea_register, tea_shelves, "212.3 | retired")
+  itemise(tab, "212", ["2 Cup"])
+  expect parts(tab) == ["212.4 Cup", "212.5 Cup"]
+}
+
+test "pieces aren't saved over what another tab has saved, though this one hadn't heard" {
+  set_time_limit(2m)
+  (one, other) =
+    (open_own(tea_register, tea_shelves), open_own(tea_register, tea_shelves, browser: "other"))
+  one.click("Itemise 212")
+  type_rows(one, ["2 Cup"])
+  is_itemised = each(true, false)
+  if is_itemised {
+    itemise(other, "212", ["2 Plate"])
+  } else {
+    write_list(other, "Renumberings", "212.1 | retired")
+    other.click("Save and match")
+  }
+
+  copy_unheard(other, one, ["museum"])
+  one.click("Save the pieces")
+  expect problem(one).starts_with("Another tab has changed this entry")
+  expect one.stored(:unsent, "museum") == other.stored(:unsent, "museum")
+  expect (one.value("Name in row 1"), one.texts(css(".numbers")).join(", "))
+    == if is_itemised { ("Plate", "212.1, 212.2") } else { ("Cup", "212.2 to 212.3") }
+}
+
+test "a yes to undoing doesn't cover what another tab has confirmed meanwhile" {
+  set_time_limit(2m)
+  one = open_own(tea_register, tea_shelves)
+  itemise(one, "212", ["2 Cup"])
+  one.click("Change the pieces")
+  one.click("Undo the itemising")
+  other = open_tab("/")
+  open_object(other, "S2")
+  other.click("Confirm 212.1")
+  one.click("Undo it")
+  expect asked(one).contains("S2 was confirmed as 212.1")
+  one.click("Cancel")
+  expect standing(other) == "You confirmed that this is 212.1."
+}
