@@ -36,6 +36,7 @@ live itemisings = @ledger.itemisings
 pub live survey = Survey(@lists, @itemisings)
 pub live outcome = Outcome(@survey, @ledger)
 pub live waiting = @outcome.standings.count(it => it.is_open())
+pub live has_pieces = @survey.entries.any(it => it.is_itemised())
 pub live has_both_lists = not @survey.entries.is_empty() and not @survey.objects.is_empty()
 
 fn change<R: Owned>(make_change: pure fn(edit Project) -> R) -> R {
@@ -58,6 +59,12 @@ pub fn confirm(object: Str, entry: Str, agreed: [Holding]) -> Holding? {
 pub fn catch_up(was_example: Bool) -> Bool {
   @store.read_again()
   @shows_example == was_example
+}
+
+// Whether it's a piece that has been removed, or an entry that has been itemised.
+pub fn was_revised_away(entry: Entry) -> Bool {
+  if entry.is_itemised() { return not @ledger.may_have(entry.id()) }
+  @survey.itemisable.has(entry.id()) and not @ledger.pieces_of(entry.id()).is_empty()
 }
 
 pub fn highest_serial(whole: Entry) -> Serial {

@@ -2,7 +2,12 @@
 import csv
 import fields
 import icons { Icon }
-import extra/data_table { DataTable }
+import extra/data_table { Column, DataTable }
+
+// The column that marks itemised pieces, which a museum with none does without.
+pub fn note_columns(has_pieces: Bool) -> List<Column> {
+  if has_pieces { [data_table.column("note", "Note")] } else { [] }
+}
 
 pub view Report<T: fields.Fields + Owned + Copy>(
   table: data_table.table<T>,

@@ -139,3 +139,8 @@ fn highest_under(whole: Number, used: [Number]) -> Serial {
 
   highest
 }
+
+// The keys of the entries whose pieces don't count, as they're gone or no longer qualify.
+pub fn set_aside(itemisings: Map<Text, Itemising>, allowed: Map<Text, Entry>) -> List<Text> {
+  itemisings.filter((entry, it) => not it.pieces.is_empty() and not allowed.has(entry)).keys()
+}

@@ -283,7 +283,7 @@ fn Ledger.merge_itemisings(edit self, backup: Ledger) {
 }
 
 // False for a piece that has been removed.
-fn Ledger.may_have(self, id: Str) -> Bool {
+pub fn Ledger.may_have(self, id: Str) -> Bool {
   (entry, some(serial)) = id.cut('#') else return true
   @pieces_of(entry).any(piece => piece.serial == serial.to_int())
 }

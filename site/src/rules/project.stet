@@ -113,6 +113,6 @@ pub fn Project.backup(self, used: Serial) -> Project {
 // Takes a backup's lists, and adds its decisions to these.
 pub fn Project.restore(edit self, backup: Project) {
   allowed = itemised.itemisable(survey.listed_in(backup.lists).0.entries)
-  @ledger.merge(backup.ledger, @ledger.itemisings.keys().filter(entry => not allowed.has(entry)))
+  @ledger.merge(backup.ledger, itemised.set_aside(@ledger.itemisings, allowed))
   @set_lists(backup.lists)
 }

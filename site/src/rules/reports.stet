@@ -17,6 +17,7 @@ pub data MissingRow is fields.Fields {
   material: Text,
   size: Text,
   leads: Text,
+  note: Text,
 }
 
 pub fn missing_rows(survey: Survey, outcome: Outcome) -> List<MissingRow> {
@@ -37,8 +38,15 @@ pub fn missing_rows(survey: Survey, outcome: Outcome) -> List<MissingRow> {
       material: entry.material.written,
       size: entry.size.written,
       leads: outcome.leads_for(position).map(object => copy survey.objects[object].name).join(", "),
+      note: note_on(entry),
     }
   })
+}
+
+pub const itemised_mark = "Itemised by you"
+
+fn note_on(entry: Entry) -> Str {
+  if entry.is_itemised() { itemised_mark } else { "" }
 }
 
 pub data ShelfRow is fields.Fields {
@@ -51,6 +59,7 @@ pub data ShelfRow is fields.Fields {
   listed: Text,
   current: Text,
   set: Text,
+  note: Text,
 }
 
 pub fn shelf_rows(survey: Survey, outcome: Outcome) -> List<ShelfRow> {
@@ -76,6 +85,7 @@ pub fn shelf_rows(survey: Survey, outcome: Outcome) -> List<ShelfRow> {
       } else {
         ""
       },
+      note: if entry is some(it) { note_on(it) } else { "" },
     }
   })
 }

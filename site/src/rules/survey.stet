@@ -4,7 +4,7 @@ import ./evidence { fits, fits_as_listed }
 import ./gathering
 import ./inventory { Object }
 import ./itemised
-import ./itemising { Itemising }
+import ./itemising { Itemising, whole_of }
 import ./label { Label }
 import ./register { Entry, Register, SetHeading }
 import ./renumbering
@@ -151,6 +151,17 @@ fn check_ids(entries: [Entry]) {
 
     positions[entry.id()] = at
   }
+}
+
+// The entries that have these ids. One that's been itemised is there once, in place of its pieces.
+pub fn Survey.entries_among(self, ids: Set<Text>) -> List<Entry> {
+  found = @entries.filter_map(entry => {
+    whole = whole_of(entry.id())
+    if entry.is_itemised() and ids.has(whole) { return copy @itemisable.get(whole) }
+    if ids.has(entry.id()) { entry } else { none }
+  })
+
+  Map.of(found, entry => (Text(entry.id()), entry)).values()
 }
 
 // The object's label has a number that leads nowhere as a whole, but a line is yet to be read.

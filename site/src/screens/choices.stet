@@ -52,6 +52,7 @@ view EntrySearch(position: Int, object: Object) {
       view row(option) {
         if museum.survey.entries.get(option) is some(entry) {
           "{entry.number.text} {entry.description}"
+          if entry.is_itemised() { " (itemised by you)" }
         }
       }
     </combobox.Combobox>
@@ -99,6 +100,7 @@ fn doubt_about(position: Int, entry: Int) -> Text {
     return "you ruled that out"
   }
 
+  if museum.survey.entries[entry].is_itemised() { return "you gave that number yourself" }
   if only.holder is some(holder) { return "{objects[holder].name} already fills that" }
   if only.evidence.material == :differs or only.evidence.size == :differs {
     return "the material or the size is against it"
@@ -145,7 +147,7 @@ view Choice(object: Object, candidate: Candidate, is_likeliest: Bool) {
 
 view RuledOut(object: Object) {
   keys = museum.ledger.ruled_out.get(object.id) else return
-  entries = museum.survey.entries.filter(entry => keys.has(entry.id()))
+  entries = museum.survey.entries_among(keys)
 
   if entries.is_empty() { return }
   <p class="ruled-out">

@@ -4,6 +4,7 @@ import ../museum
 import ../rules/evidence { Evidence }
 import ../rules/inventory { Object }
 import ../rules/register { Entry }
+import ../rules/reports { itemised_mark }
 import ../rules/verdict { Verdict }
 
 pub view Comparison(object: Object, entry: Entry, evidence: Evidence, children: view()) {
@@ -36,6 +37,7 @@ fn provenance(entry: Entry) -> Text {
     facts.push("Part of {set.name}")
   }
 
+  if entry.is_itemised() { facts.push(itemised_mark) }
   for step in entry.later {
     facts.push(
       if step.note.is_empty() {

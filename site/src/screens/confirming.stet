@@ -12,15 +12,16 @@ pub view ConfirmButton(object: Object, entry: Entry, ...button) {
   <button on.click={confirm(object, entry)} ...>"Confirm"</button>
 }
 
-// While a question is open, another tab may decide something, change the lists, or go to or from
-// the example. So this looks again after each answer.
+// While a question is open, another tab may decide something, change the lists or pieces, or go to
+// or from the example. So this looks again after each answer.
 action confirm(object: Object, entry: Entry) {
   skip if running
 
   was_example = museum.shows_example
   var agreed = List<Holding>()
-  while museum.shows_example == was_example
-      and museum.survey.objects.any(it => it.id == object.id) {
+  while museum.catch_up(was_example)
+      and museum.survey.objects.any(it => it.id == object.id)
+      and not museum.was_revised_away(entry) {
     held = museum.confirm(object.id, entry.id(), agreed) else return keep_on_desk(object)
     if not await agrees_to_undo(held, object, entry.number.text) { return }
     agreed.push(held)

@@ -144,3 +144,57 @@ test "a yes to undoing doesn't cover what another tab has confirmed meanwhile" {
   one.click("Cancel")
   expect standing(other) == "You confirmed that this is 212.1."
 }
+
+test "an entry that was ruled out is reconsidered for all of its pieces at once" {
+  tab = open_own(tea_register, tea_shelves)
+  open_object(tab, "S2")
+  tab.click("Rule out 212")
+  itemise(tab, "212", ["2 Cup"])
+  open_object(tab, "S2")
+  expect tab.texts(css(".ruled-out button")) == ["Reconsider 212"]
+  tab.click("Reconsider 212")
+  tab.click("Rule out 212.1")
+  expect tab.texts(css(".comparison .number")) == ["212.2"]
+  expect tab.texts(css(".ruled-out button")) == ["Reconsider 212.1"]
+}
+
+test "a tab that hadn't heard confirms neither an entry that's been itemised nor a removed piece" {
+  set_time_limit(2m)
+  one = open_own(tea_register, tea_shelves)
+  number = each("212", "212.2")
+  if number != "212" { itemise(one, "212", ["3 Cup"]) }
+  open_object(one, "S2")
+  other = open_tab("/", browser: "other")
+  other.store(:unsent, "museum", one.stored(:unsent, "museum"))
+  other.visit("/?itemise=212")
+  if number == "212" { type_rows(other, ["2 Cup"]) } else { other.click("Remove 212.2") }
+  other.click("Save the pieces")
+  copy_unheard(other, one, ["museum"])
+  one.click("Confirm {number}")
+  expect one.stored(:unsent, "museum") == other.stored(:unsent, "museum")
+  expect not one.texts(css(".comparison .number")).has(number)
+}
+
+test "an itemising that's set aside is reported, and can still be undone" {
+  tab = open_own(tea_register, tea_shelves)
+  itemise(tab, "212", ["2 Cup"])
+  write_list(tab, "Register", "300 | Jug")
+  tab.click("Save and match")
+  expect tab.has_text(css(".notices"), "Set aside: 1 itemising")
+  tab.click(css(".notices a", text: "212"))
+  tab.click("Undo the itemising")
+  tab.click("Undo it")
+  expect not tab.has_text(css("main"), "Set aside")
+}
+
+test "the example can be itemised, until it's reset" {
+  tab = open_tab("/")
+  itemise(tab, "415", ["1 Clock", "1 Key"])
+  expect totals(tab) == ["2 of 8", "22 of 37", "13 of 35", "0"]
+  tab.click("Lists")
+  tab.click("Reset the example")
+  tab.click("Reset")
+  expect totals(tab) == ["2 of 7", "23 of 36", "12 of 35", "0"]
+  itemise(tab, "415", ["2 Key"])
+  expect tab.texts(css(".register .listed")) == ["415.3", "415.4"]
+}

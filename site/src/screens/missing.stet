@@ -3,7 +3,7 @@ import extra/data_table { column }
 import ../address
 import ../museum
 import ../parts/lineup { presence_of }
-import ../parts/report { Report }
+import ../parts/report { Report, note_columns }
 import ../parts/silhouette { Silhouette }
 import ../rules/reports { MissingRow }
 
@@ -17,7 +17,7 @@ pub view MissingScreen() {
     column("material", "Material"),
     column("size", "Size", sortable: false),
     column("leads", "Might be"),
-  ]
+  ] + note_columns(museum.has_pieces)
   live table = data_table.table(@rows, row => "{row.entry}", @columns)
 
   <header>

@@ -3,6 +3,8 @@ import router
 import ../address { Screen }
 import ../drafts
 import ../museum
+import ../rules/itemised
+import ../rules/number
 
 pub fn use_own_lists() {
   museum.show_example(false)
@@ -11,6 +13,7 @@ pub fn use_own_lists() {
 
 pub view Notices(screen: Screen) {
   live set_aside = museum.outcome.set_aside(museum.ledger)
+  live itemisings = itemised.set_aside(museum.ledger.itemisings, museum.survey.itemisable)
 
   <div class="notices">
     if museum.is_unreadable {
@@ -33,6 +36,14 @@ pub view Notices(screen: Screen) {
       <p>
         "The lists have {museum.survey.problem_count.with_noun("problem", "problems")}, so these results may leave something out."
         <ToLists/>
+      </p>
+    }
+    if screen is :sets | :lists and not @itemisings.is_empty() {
+      <p>
+        "Set aside: {@itemisings.size.with_noun("itemising", "itemisings")} whose entry is gone, or can no longer be itemised. One counts again, with its confirmations, if the lists are put back."
+        for entry in @itemisings {
+          <a href={address.of_itemising(entry)}>{number.text_of_key(entry)}</a>
+        }
       </p>
     }
     if screen is :sets | :lists and @set_aside > 0 {

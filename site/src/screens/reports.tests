@@ -1,6 +1,6 @@
 import csv
 import test_tabs { BrowserTab, css, open_tab }
-import ../helpers { cells_in, open_object }
+import ../helpers { cells_in, itemise, open_object, open_own }
 
 with test_tabs
 
@@ -60,4 +60,25 @@ test "the strays are numbered together, and a retired number stays in the book w
   expect tab.texts(css(".tags small")) == ["S-20 · Attic, crate 7", "S-35 · Drawer 12"]
   expect tab.is_visible("For objects with no known history. The next will be T.10.")
   expect tab.is_visible("Number 1 object with no history")
+}
+
+test "pieces are in both downloads, with their numbers now, and are marked as itemised" {
+  tab = open_own("240|Pair of vases|Brass|H 9 in\n300|Jug", "S1|Top|240|Vase", "240|1902.7")
+  itemise(tab, "240", ["2 Vase"])
+  expect tab.texts(css(".register small"))[0] == "possibly found · itemised by you · now 1902.7.1"
+  open_object(tab, "S1")
+  expect tab.has_text(css(".comparison", showing: "240.1"), "Itemised by you")
+  tab.click("Confirm 240.1")
+  if each(true, false) {
+    tab.click("Missing")
+    expect cells_in(tab, 8) == ["Itemised by you", ""]
+    expect downloaded(tab)[1..] == [
+      "Vase|240.2|1902.7.2|Pair of vases|Brass|H 9 in||Itemised by you",
+      "Jug|300|300|Single objects||||",
+    ]
+  } else {
+    tab.click("Shelves")
+    expect downloaded(tab)[1]
+      == "Vase|S1|Top|240|Confirmed|240.1|1902.7.1|Pair of vases (incomplete)|Itemised by you"
+  }
 }

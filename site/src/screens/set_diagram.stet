@@ -111,6 +111,7 @@ view PartLine(part: Int, ...li) {
       <span class="script">{entry.description} <span class="size">{entry.size.written}</span></span>
       <small>
         {presence.word}
+        if entry.is_itemised() { " · itemised by you" }
         if not entry.later.is_empty() {
           <span class="now">" · now {entry.current_number().text}"</span>
         }

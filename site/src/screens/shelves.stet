@@ -2,7 +2,7 @@
 import extra/data_table { column }
 import ../address
 import ../museum
-import ../parts/report { Report }
+import ../parts/report { Report, note_columns }
 import ../parts/silhouette { Silhouette }
 import ../parts/tag { Tag }
 import ../rules/reports { ShelfRow }
@@ -18,7 +18,7 @@ pub view ShelvesScreen() {
     column("listed", "In the register", cell_class: "accession"),
     column("current", "Number now", cell_class: "accession"),
     column("set", "Set"),
-  ]
+  ] + note_columns(museum.has_pieces)
   live table = data_table.table(@rows, row => "{row.object}", @columns)
 
   <header>
