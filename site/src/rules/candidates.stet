@@ -90,7 +90,7 @@ spec fn are_ruled_out(survey: Survey, ledger: Ledger, object: Object, entries: [
 }
 
 // The label leads to the entry or, if it fits none as it stands, one of its pieces does.
-spec fn is_on_label(label: Label, entry: Entry, entries: [Entry]) -> Bool {
+pub spec fn is_on_label(label: Label, entry: Entry, entries: [Entry]) -> Bool {
   leads_to(label, entry, entries)
     or (fits_none(label, entries)
       and any piece in label.pieces() { leads_to(piece, entry, entries) })
