@@ -45,6 +45,22 @@ pub fn Project.confirm(edit self, object: Str, entry: Str, agreed: [Holding]) ->
   none
 }
 
+// Confirms each of these, apart from any that would undo something that she hasn't `agreed` to.
+pub fn Project.confirm_all(edit self, chosen: [Holding], agreed: [Holding]) {
+  // The harms: something is confirmed that she didn't choose, or replaced without her being asked.
+  claim every object, identity in @ledger.identities {
+    (old @ledger).identities.get(object) == identity or chosen.has(Holding { object, identity })
+  }
+
+  claim every object, identity in (old @ledger).identities {
+    @ledger.identities.get(object) == identity or agreed.has(Holding { object, identity })
+  }
+
+  for each in chosen {
+    if each.identity is :entry(entry) { _ = @confirm(each.object, entry, agreed) }
+  }
+}
+
 pub fn Project.itemise(edit self, revision: Revision, agreed: [Holding]) -> Revised {
   @ledger.itemise(revision, agreed)
 }

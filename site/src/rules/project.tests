@@ -100,3 +100,17 @@ test "an old backup's confirmation is restored if its lists set the itemising he
   )
   expect project.ledger.identities.has("pot") == is_restored
 }
+
+test "confirming several leaves out one that would replace a confirmation unasked" {
+  var project = Project()
+  expect project.confirm("cup", "42a", []) is none
+  chosen = [("mug", "42a"), ("jug", "42b")].map(((object, entry)) => Holding {
+    object,
+    identity: :entry(entry),
+  })
+
+  project.confirm_all(chosen, [])
+  expect project.ledger.identities.keys() == ["cup", "jug"]
+  project.confirm_all(chosen, project.ledger.holdings())
+  expect project.ledger.identities.keys().sorted() == ["jug", "mug"]
+}
