@@ -16,6 +16,7 @@ import ./screens/lists { ListsScreen }
 import ./screens/missing { MissingScreen }
 import ./screens/notices { NothingToMatch, Notices }
 import ./screens/numbers { NumbersScreen }
+import ./screens/place { ConfirmChoices, PlaceScreen }
 import ./screens/sets { SetsScreen }
 import ./screens/shelves { ShelvesScreen }
 
@@ -28,8 +29,9 @@ claim before Project.issue(_, _, issued) {
 
 claim never uses Ledger.issue except [Project.issue]
 
-// Only the Confirm button confirms, apart from a backup that the registrar has agreed to restore.
-claim never uses Ledger.confirm except [ConfirmButton, museum.restore]
+// Only the two Confirm buttons confirm, apart from a backup that she has agreed to restore. So a
+// proposal counts for nothing until then.
+claim never uses Ledger.confirm except [ConfirmButton, ConfirmChoices, museum.restore]
 claim never uses Ledger.confirm except [Project.confirm, Ledger.merge]
 claim before museum.restore(_) { dialog.confirm returned true }
 
@@ -63,7 +65,7 @@ view Page() {
 
   // Only the query string changes, which the router doesn't count as a new screen.
   task start_at_the_top {
-    restart on address.screen, address.set, address.object, address.itemised
+    restart on address.screen, address.set, address.object, address.itemised, address.placed
 
     Window.scroll_to("top")
   }
@@ -83,6 +85,10 @@ view Page() {
         :numbers => <NumbersScreen/>
         _ if not museum.has_both_lists => <NothingToMatch/>
         :sets if not address.itemised.is_empty() => <ItemiseScreen entry={address.itemised}/>
+        :sets if not address.placed.is_empty() => <PlaceScreen
+          key={(address.placed, museum.shows_example)}
+          part={address.placed}
+        />
         :sets => <SetsScreen part={address.set}/>
         :identify => <IdentifyScreen id={address.object}/>
         :missing => <MissingScreen/>

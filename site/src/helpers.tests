@@ -79,3 +79,32 @@ pub fn parts(tab: BrowserTab) -> List<Text> {
 }
 
 pub fn asked(tab: BrowserTab) -> Text { tab.texts(css("dialog h2, dialog p")).join(" ").trim() }
+
+// The choices on the screen, as in "S2 for 212.2" or "None for 212.5".
+pub fn choices(tab: BrowserTab) -> List<Text> {
+  List.filled_by(tab.count(css(".gap")), i => {
+    tab.attribute(css(".gap:nth-of-type({i + 1}) input:checked"), "aria-label") else ""
+  })
+}
+
+// The tea service, itemised as five pieces, with its four objects placed.
+pub fn open_tea_service() -> BrowserTab {
+  tab = open_own(tea_register, tea_shelves)
+  itemise(tab, "212", ["1 Teapot", "2 Cup", "2 Saucer"])
+  tab.click("Place pieces")
+  expect choices(tab)
+    == ["S1 for 212.1", "S2 for 212.2", "S3 for 212.3", "S4 for 212.4", "None for 212.5"]
+  tab.click("Confirm 4 choices")
+  tab
+}
+
+// What each object fills, in the inventory's order.
+pub fn filled(tab: BrowserTab) -> List<Text> {
+  tab.click("Shelves")
+  cells_in(tab, 6)
+}
+
+pub fn badges(tab: BrowserTab) -> List<Text> {
+  tab.click("Sets")
+  tab.texts(css(".set .badge"))
+}

@@ -9,6 +9,7 @@ import ./rules/itemised
 import ./rules/itemising { Revision }
 import ./rules/ledger { Holding, Issue, Revised, Serial, in_the_way, max_serial, temporary_number }
 import ./rules/outcome { Outcome }
+import ./rules/placing { Placement, Snapshot }
 import ./rules/project { Decision, Project, Reserved }
 import ./rules/register { Entry }
 import ./rules/survey { Lists, Survey }
@@ -52,6 +53,23 @@ pub fn confirm(object: Str, entry: Str, agreed: [Holding]) -> Holding? {
   holdings = @ledger.holdings() + @outcome.automatic_holdings(@survey)
   if in_the_way(holdings, object, entry, agreed) is some(held) { return held }
   change(it => it.confirm(object, entry, agreed))
+}
+
+pub fn snapshot() -> Snapshot {
+  Snapshot { survey: @survey, ledger: @ledger, outcome: @outcome }
+}
+
+pub fn still_allowed(chosen: [Placement]) -> List<Placement> {
+  now = snapshot()
+  chosen.filter(it => now.allows(it))
+}
+
+// Confirms the choices in one save, and returns those that had to be left out.
+pub fn place(chosen: [Placement], agreed: [Holding]) -> List<Placement> {
+  allowed = still_allowed(chosen).map(it => it.holding())
+  change(it => it.confirm_all(allowed, agreed))
+  confirmed = @ledger.holdings().filter(it => allowed.has(it))
+  chosen.filter(it => not confirmed.has(it.holding()))
 }
 
 // Reads what other tabs have saved, which this one may not have heard of. Returns false if one has

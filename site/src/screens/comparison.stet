@@ -59,16 +59,20 @@ fn or_not_given(written: Str) -> Str {
 view Point(name: Str, verdict: Verdict, children: view()) {
   <div data-verdict={verdict}>
     <dt>
-      match verdict {
-        :agrees => <Icon name={icons.check}/>
-        :near => <Icon name={icons.equal_approximately}/>
-        :unknown => <Icon name={icons.minus}/>
-        :differs => <Icon name={icons.x}/>
-      }
+      <VerdictIcon verdict={verdict}/>
       "{name} {verdict.phrase}"
     </dt>
     <dd>children()</dd>
   </div>
+}
+
+pub view VerdictIcon(verdict: Verdict) {
+  match verdict {
+    :agrees => <Icon name={icons.check}/>
+    :near => <Icon name={icons.equal_approximately}/>
+    :unknown => <Icon name={icons.minus}/>
+    :differs => <Icon name={icons.x}/>
+  }
 }
 
 // The characters that the label lacks are filled in with red ink.

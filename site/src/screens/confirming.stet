@@ -1,4 +1,4 @@
-// The one way to confirm that an object is an entry.
+// Confirms that one object is an entry.
 import widgets/dialog
 import ../museum
 import ../rules/inventory { Object }

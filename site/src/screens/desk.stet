@@ -94,7 +94,7 @@ view Matched(position: Int, object: Object, found: Match) {
   <SetProgress part={entry}/>
 }
 
-view SetProgress(part: Entry) {
+pub view SetProgress(part: Entry) {
   tally = museum.outcome.sets.first_where(it => it.set == part.set) else return
   heading = museum.survey.sets.get(part.set) else return
 

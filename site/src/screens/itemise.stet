@@ -3,7 +3,7 @@ import icons { Icon }
 import router
 import ../address
 import ../museum
-import ../rules/itemising { Revision }
+import ../rules/itemising { Revision, piece_id }
 import ../rules/number
 import ../rules/piece_rows { PieceRow }
 import ../rules/register { Entry }
@@ -60,7 +60,7 @@ view Editor(whole: Entry) {
     @problem = ""
     revision = Revision { entry: whole.number.key, from: @seen, to }
     match await revising.save(revision, []) {
-      :saved => router.push(address.of_piece(revision.entry, revision.to[0]))
+      :saved => router.push(address.of_set_with(piece_id(revision.entry, revision.to[0].serial)))
       :would_undo(_) => {}
       :overtaken => {
         @problem = "{revising.overtaken} Check the pieces and their numbers, and try again."

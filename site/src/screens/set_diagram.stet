@@ -96,6 +96,9 @@ view Actions(tally: Tally) {
   first = museum.survey.entries.get(tally.parts[0]) else return
 
   <div class="row actions">
+    if tally.found < tally.parts.size {
+      <a class="button" href={address.of_placing(first)}>"Place pieces"</a>
+    }
     if first.is_itemised() {
       <a class="button" href={address.of_itemising(whole_of(first.id()))}>"Change the pieces"</a>
     }
