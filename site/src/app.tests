@@ -80,6 +80,11 @@ test "every screen fits a phone and a tablet" {
       tab.click(screen.title)
       expect not tab.overflows_horizontally(css("html"))
     }
+
+    for query in ["itemise=415", "place=212a"] {
+      tab.visit("/?{query}")
+      expect not tab.overflows_horizontally(css("html"))
+    }
   }
 }
 
@@ -95,6 +100,11 @@ test "clicking and typing at random breaks nothing" {
   set_time_limit(3m)
   screen = each(Screen.sets, :identify, :lists)
   open_tab("/?screen={screen.name}").run_random_steps(40)
+}
+
+test "nor does it while itemising or placing" {
+  set_time_limit(3m)
+  open_tab("/?{each("itemise=415", "place=212a")}").run_random_steps(40)
 }
 
 test "the second of two sets with one number can be opened" {

@@ -1,5 +1,8 @@
 import test_tabs { BrowserTab, css, open_tab }
-import ../helpers { cells_in, open_object, open_own, totals }
+import ../helpers {
+  asked, badges, cells_in, filled, itemise, open_object, open_own, open_tea_service, parts,
+  tea_register, tea_shelves, totals, type_rows,
+}
 
 with test_tabs
 
@@ -116,4 +119,71 @@ test "a backup's next number is this browser's, whichever record of it is highes
     each.click("Numbers")
     expect each.is_visible("For objects with no known history. The next will be {next}.")
   }
+}
+
+fn add_piece(tab: BrowserTab, name: Str) {
+  tab.click("Sets")
+  tab.click("Change the pieces")
+  tab.click("Add a row")
+  type_rows(tab, ["1 {name}"])
+  tab.click("Save the pieces")
+}
+
+test "neither a removal, an undoing nor a restore frees a piece's number" {
+  set_time_limit(3m)
+  tab = open_tea_service()
+  backup = backup_from(tab)
+  tab.click("Sets")
+  tab.click("Change the pieces")
+  tab.click("Remove 212.2")
+  tab.click("Save the pieces")
+  expect ["S1", "S2", "S3", "S4"].filter(name => asked(tab).contains(name)) == ["S2"]
+  tab.click(css("dialog button", text: "Remove"))
+  expect badges(tab) == ["3 of 4"] and filled(tab) == ["212.1", "", "212.3", "212.4"]
+
+  add_piece(tab, "Sugar bowl")
+  expect parts(tab).last() == "212.6 Sugar bowl"
+  tab.click("Change the pieces")
+  tab.click("Undo the itemising")
+  expect ["S1", "S2", "S3", "S4"].filter(name => asked(tab).contains(name)) == ["S1", "S3", "S4"]
+  tab.click("Undo it")
+  expect totals(tab) == ["0 of 0", "0 of 2", "4 of 4", "0"]
+
+  choose_backup(tab, backup)
+  tab.click("Restore")
+  expect totals(tab) == ["0 of 0", "0 of 2", "4 of 4", "0"]
+  itemise(tab, "212", ["2 Plate"])
+  expect parts(tab) == ["212.7 Plate", "212.8 Plate"] and badges(tab) == ["0 of 2"]
+}
+
+test "a backup carries an itemising to an empty browser, but not over one that differs" {
+  set_time_limit(3m)
+  backup = backup_from(open_tea_service())
+  empty = restored_elsewhere(backup)
+  expect empty.has_text(css(".toast"), "The backup was restored.") and badges(empty) == ["4 of 5"]
+
+  tab = open_own(tea_register, tea_shelves, browser: "other")
+  itemise(tab, "212", ["3 Plate"])
+  choose_backup(tab, backup)
+  tab.click("Restore")
+  expect tab.has_text(css(".toast"), "apart from 5 decisions that yours overrule")
+  expect badges(tab) == ["0 of 3"]
+  add_piece(tab, "Bowl")
+  expect parts(tab) == ["212.1 Plate", "212.2 Plate", "212.3 Plate", "212.6 Bowl"]
+}
+
+const before_itemising = `{"lists":{"register":"7a-b|Cups","inventory":"S1|Top|7?|Cup","renumberings":""},"ledger":{"identities":{"s1/cup":{"entry":"7b"}},"ruled_out":{"s1/cup":["7a"]},"issues":[],"highest":4}}`
+
+test "a backup and saved work from before there was itemising still open" {
+  restored = restored_elsewhere(before_itemising)
+  expect restored.has_text(css(".toast"), "The backup was restored.") and filled(restored) == ["7b"]
+
+  tab = open_tab("/")
+  tab.store(
+    :unsent,
+    "museum",
+    "\{\"own\":{before_itemising},\"example\":{before_itemising},\"shows_example\":false}",
+  )
+  tab.reload()
+  expect filled(tab) == ["7b"]
 }
