@@ -5,8 +5,7 @@ import ./inventory { Object }
 import ./ledger { Ledger }
 import ./matching { Matches }
 import ./register { Entry }
-import ./label { Label }
-import ./survey { Survey, fits_none, leads_to }
+import ./survey { Survey, is_on_label }
 
 pub data Candidate {
   key entry: Int,
@@ -53,10 +52,6 @@ pub fn ranked(survey: Survey, ledger: Ledger, matches: Matches, object: Int) -> 
   by_label = survey.led_to_by(object)
   by_looks = missing_lookalikes(survey.entries, matches, found)
 
-  prove every position, entry in survey.entries {
-    by_label.has(position) == is_on_label(found.label, entry, survey.entries)
-  }
-
   not_ruled_out(survey, ledger, found, by_label + by_looks)
     .map(entry => candidate(survey, matches, object, entry))
     .sorted_by(it => (not it.is_plausible(), -it.evidence.score()))
@@ -87,13 +82,6 @@ spec fn are_ruled_out(survey: Survey, ledger: Ledger, object: Object, entries: [
   every entry in entries {
     survey.entries.get(entry) is some(it) and ledger.is_ruled_out(object.id, it.id())
   }
-}
-
-// The label leads to the entry or, if it fits none as it stands, one of its pieces does.
-pub spec fn is_on_label(label: Label, entry: Entry, entries: [Entry]) -> Bool {
-  leads_to(label, entry, entries)
-    or (fits_none(label, entries)
-      and any piece in label.pieces() { leads_to(piece, entry, entries) })
 }
 
 // The registrar has ruled out every entry that's on the label.

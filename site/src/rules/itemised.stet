@@ -5,7 +5,7 @@ import ./ledger { Serial, max_serial }
 import ./material { Material }
 import ./measurements { Measurements }
 import ./number { Number }
-import ./register { Entry, Register, Step }
+import ./register { Entry, Register, SetHeading, Step }
 import ./renumbering
 import ./survey { Survey }
 import ./words { has_any }
@@ -32,26 +32,51 @@ pub fn itemisable(entries: [Entry]) -> Map<Text, Entry> {
 // An itemising whose entry isn't `allowed` is set aside.
 pub fn apply(itemisings: Map<Text, Itemising>, allowed: Map<Text, Entry>, edit listed: Register) {
   claim stands_in(old listed, itemisings, listed)
-
-  var entries = List<Entry>(), has_pieces = false
-  for entry in listed.entries {
-    pieces = itemisings.get(entry.number.key)?.pieces else []
-    if pieces.is_empty() or not allowed.has(entry.number.key) {
-      entries.push(entry)
-      continue
-    }
-
-    for piece in pieces { entries.push(entry_for(piece, entry)) }
-    listed.sets[entry.set].number = entry.number.text
-    listed.sets[entry.set].name = entry.description
-    has_pieces = true
+  claim every each in listed.entries {
+    any entry in old listed.entries { entry.set == each.set }
   }
 
-  if not has_pieces { return }
-  listed.entries = entries
+  wholes =
+    listed.entries.filter(entry => not pieces_in_force(entry, itemisings, allowed).is_empty())
+  if wholes.is_empty() { return }
+  name_sets(edit listed.sets, wholes)
+  listed.entries = with_pieces(listed.entries, itemisings, allowed)
 
   // An unread line under one of the entry's other numbers may list a part of the new set.
   gathering.hold_unread_lines(edit listed)
+}
+
+fn pieces_in_force(
+  entry: Entry,
+  itemisings: Map<Text, Itemising>,
+  allowed: Map<Text, Entry>,
+) -> List<Piece> {
+  if allowed.has(entry.number.key) { itemisings.get(entry.number.key)?.pieces else [] } else { [] }
+}
+
+fn name_sets(edit sets: List<SetHeading>, wholes: [Entry]) {
+  claim gathering.all_stay_held(old sets, sets)
+
+  for whole in wholes {
+    sets[whole.set].number = whole.number.text
+    sets[whole.set].name = whole.description
+  }
+}
+
+fn with_pieces(
+  listed: [Entry],
+  itemisings: Map<Text, Itemising>,
+  allowed: Map<Text, Entry>,
+) -> List<Entry> {
+  claim every entry in listed { is_there(entry, itemisings, result) }
+  claim every each in result {
+    any entry in listed { entry.set == each.set }
+  }
+
+  listed.flat_map(entry => {
+    pieces = pieces_in_force(entry, itemisings, allowed)
+    if pieces.is_empty() { [entry].list() } else { pieces.map(piece => entry_for(piece, entry)) }
+  })
 }
 
 // The harm: an entry or a piece vanishes, or strays from its set, and leaves that set complete.
@@ -60,11 +85,16 @@ pub spec fn stands_in(before: Register, itemisings: Map<Text, Itemising>, after:
     and every entry in before.entries { is_there(entry, itemisings, after.entries) }
 }
 
+// The entry is still in its set, or else it has pieces, and they all are.
 spec fn is_there(entry: Entry, itemisings: Map<Text, Itemising>, entries: [Entry]) -> Bool {
-  if entries.has(entry) { return true }
+  if entries.any(it => it.number == entry.number and it.set == entry.set) { return true }
   itemisings.get(entry.number.key) is some(itemising)
     and itemising.pieces.size >= 2
-    and every piece in itemising.pieces { entries.has(entry_for(piece, entry)) }
+    and every piece in itemising.pieces {
+      any it in entries {
+        it.piece_id == piece_id(entry.number.key, piece.serial) and it.set == entry.set
+      }
+    }
 }
 
 pub fn entry_for(piece: Piece, whole: Entry) -> Entry {
@@ -113,7 +143,9 @@ pub fn highest_serial(whole: Entry, renumberings: Str, itemisings: Map<Text, Ite
 
   used = renumbering.numbers_in(renumberings)
   var highest: Serial = 0
-  for own in whole.own_numbers() {
+  for at, own in whole.own_numbers() {
+    invariant at == 0 or highest >= (itemisings.get(whole.number.key)?.highest else 0)
+
     highest = max(highest, max(itemisings.get(own.key)?.highest else 0, highest_under(own, used)))
   }
 

@@ -217,13 +217,7 @@ pub fn Ledger.merge(edit self, backup: Ledger, set_aside: [Text] = []) {
     @itemisings.get(entry) is some(it) and it.highest >= theirs.highest
   }
 
-  // The harm: a backup's confirmation passes to another piece that has the same number here.
-  claim every object, identity in @identities {
-    if identity is :entry(id) and whole_of(id) != id {
-      (old @identities).get(object) == identity
-        or @pieces_of(whole_of(id)) == backup.pieces_of(whole_of(id))
-    }
-  }
+  claim adds_only_same_pieces(old self, self, backup)
 
   @reserve(backup.highest)
   @identities.retain((object, identity) => not backup.has_retired(object, identity))
@@ -247,6 +241,9 @@ pub spec fn only_adds(before: Ledger, after: Ledger) -> Bool {
 fn Ledger.merge_issues(edit self, backup: Ledger) {
   claim only_adds(old self, self)
   claim every serial, _ in backup.issues { @issues.has(serial) }
+  claim every object, identity in @identities {
+    identity is :temporary(_) or (old @identities).get(object) == identity
+  }
 
   for serial, issue in backup.issues {
     invariant only_adds(old self, self) and never_reissues(old self, self)
@@ -270,6 +267,15 @@ spec fn keeps_pieces(before: Ledger, after: Ledger) -> Bool {
   }
 }
 
+// The harm: a backup's confirmation passes to another piece that has the same number here.
+spec fn adds_only_same_pieces(before: Ledger, after: Ledger, backup: Ledger) -> Bool {
+  every object, identity in after.identities {
+    if identity is :entry(id) and whole_of(id) != id and before.identities.get(object) != identity {
+      after.pieces_of(whole_of(id)) == backup.pieces_of(whole_of(id))
+    }
+  }
+}
+
 fn Ledger.merge_itemisings(edit self, backup: Ledger) {
   claim keeps_pieces(old self, self)
   claim every entry, theirs in backup.itemisings {
@@ -277,6 +283,11 @@ fn Ledger.merge_itemisings(edit self, backup: Ledger) {
   }
 
   for entry, theirs in backup.itemisings {
+    invariant keeps_pieces(old self, self) and none_reuses(old @itemisings, @itemisings)
+    invariant every done, merged in backup.itemisings {
+      _rest.has(done) or (@itemisings.get(done) is some(it) and it.highest >= merged.highest)
+    }
+
     is_filled = @identities.any((_, identity) => identity == :entry(entry))
     @itemisings.get_or_insert(entry, Itemising()).merge(theirs, not is_filled)
   }
@@ -311,9 +322,10 @@ fn Ledger.merge_rulings(edit self, backup: Ledger) {
 }
 
 fn Ledger.merge_confirmations(edit self, backup: Ledger, set_aside: [Text]) {
-  claim only_adds(old self, self)
+  claim only_adds(old self, self) and adds_only_same_pieces(old self, self, backup)
 
   for object, identity in backup.identities {
+    invariant adds_only_same_pieces(old self, self, backup)
     invariant only_adds(old self, self) and never_reissues(old self, self)
 
     :entry(entry) = identity else continue

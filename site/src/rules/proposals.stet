@@ -3,7 +3,7 @@ import ./candidates
 import ./evidence
 import ./ledger { Ledger }
 import ./outcome { Outcome }
-import ./survey { Survey }
+import ./survey { Survey, is_on_label }
 
 // The object that's chosen for each part, both by their positions in the survey.
 pub type Choices { pub readonly by_part: Map<Int, Int> = Map() }
@@ -54,7 +54,7 @@ fn in_turn(pairs: [Pair]) -> Choices {
   choices
 }
 
-// This is written from the README, and mustn't call `pairs_for`, which it checks.
+// These three are written from the README, and mustn't call the code below, which they check.
 spec fn may_propose(
   survey: Survey,
   ledger: Ledger,
@@ -63,18 +63,33 @@ spec fn may_propose(
   part: Int,
   object: Int,
 ) -> Bool {
+  waits_within(survey, outcome, object, set) and could_fill(survey, ledger, outcome, object, part)
+}
+
+spec fn waits_within(survey: Survey, outcome: Outcome, object: Int, set: Int) -> Bool {
+  opaque
+
+  label = survey.objects.get(object)?.label else return false
+  outcome.standings.get(object) is some(:doubtful | :no_history) and every entry in survey.entries {
+    if is_on_label(label, entry, survey.entries) { entry.set == set }
+  }
+}
+
+spec fn could_fill(
+  survey: Survey,
+  ledger: Ledger,
+  outcome: Outcome,
+  object: Int,
+  part: Int,
+) -> Bool {
+  opaque
+
   found = survey.objects.get(object) else return false
   entry = survey.entries.get(part) else return false
   (material, size) = (entry.material.compare(found.material), entry.size.compare(found.size))
-  stays_in_set = every other in survey.entries {
-    if candidates.is_on_label(found.label, other, survey.entries) { other.set == set }
-  }
-
-  outcome.standings.get(object) is some(:doubtful | :no_history)
+  is_on_label(found.label, entry, survey.entries)
     and not outcome.matches.by_entry.has(part)
     and not ledger.is_ruled_out(found.id, entry.id())
-    and candidates.is_on_label(found.label, entry, survey.entries)
-    and stays_in_set
     and material != :differs
     and size != :differs
     and (size == :agrees or evidence.share_a_word(entry.description, found.description))
@@ -83,6 +98,8 @@ spec fn may_propose(
 // The set that a waiting object's label leads to, if it leads nowhere else. Entries that are filled
 // or ruled out still count.
 fn only_set(survey: Survey, outcome: Outcome, object: Int) -> Int? {
+  claim if result is some(set) { waits_within(survey, outcome, object, set) }
+
   if not outcome.standings[object].is_open() { return none }
   entries = survey.led_to_by(object)
   set = survey.entries[try entries.first()].set
@@ -90,6 +107,10 @@ fn only_set(survey: Survey, outcome: Outcome, object: Int) -> Int? {
 }
 
 fn pairs_for(survey: Survey, ledger: Ledger, outcome: Outcome, object: Int) -> List<Pair> {
+  claim every pair in result {
+    pair.object == object and could_fill(survey, ledger, outcome, object, pair.part)
+  }
+
   var pairs = List<Pair>()
   for part in survey.led_to_by(object) {
     is_ruled_out = ledger.is_ruled_out(survey.objects[object].id, survey.entries[part].id())

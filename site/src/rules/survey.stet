@@ -76,6 +76,13 @@ pub spec fn leads_to(label: Label, entry: Entry, entries: [Entry]) -> Bool {
   fits(label, entry) or (fits_none(label, entries) and fits(label.without_ending(), entry))
 }
 
+// The label leads to the entry or, if it fits none as it stands, one of its pieces does.
+pub spec fn is_on_label(label: Label, entry: Entry, entries: [Entry]) -> Bool {
+  leads_to(label, entry, entries)
+    or (fits_none(label, entries)
+      and any piece in label.pieces() { leads_to(piece, entry, entries) })
+}
+
 pub spec fn are_followed(pieces: [Piece], labels: [Label], entries: [Entry]) -> Bool {
   pieces.size == labels.size and every i, piece in pieces { is_followed(piece, labels[i], entries) }
 }
@@ -189,6 +196,12 @@ fn has_listed_fit(label: Label, fitting: [Int], entries: [Entry]) -> Bool {
 
 // Every entry that the object's label, or one of its pieces, leads to. One may be there twice.
 pub fn Survey.led_to_by(self, object: Int) -> List<Int> {
+  require 0 <= object < @objects.size
+  claim every position in result { 0 <= position < @entries.size }
+  claim every position, entry in @entries {
+    result.has(position) == is_on_label(@objects[object].label, entry, @entries)
+  }
+
   @fitting[object] + @part_of[object] + @pieces[object].flat_map(it => it.entries)
 }
 
