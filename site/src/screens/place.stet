@@ -8,8 +8,8 @@ import ../rules/proposals { Choices }
 import ./confirming { describe }
 import ./gap { GapChoices }
 
-// What came of confirming. `part` is the id of one that she chose, by which to find the set.
-data Placed { part: Text, count: Int, left_out: List<Placement> }
+// What came of confirming.
+data Placed { count: Int, left_out: List<Placement> }
 
 // It shows the museum as it was when she began, so that nothing moves while she chooses.
 pub view PlaceScreen(part: Str) {
@@ -18,7 +18,7 @@ pub view PlaceScreen(part: Str) {
   live set = @seen.survey.entries.first_where(it => it.id() == part)?.set
 
   if @placed is some(result) {
-    <Result placed={result}/>
+    <Result part={part} placed={result}/>
   } else if @set is some(set) {
     <Placing seen={@seen} set={set} part={part} on.placed={@placed = value}/>
   } else {
@@ -62,7 +62,6 @@ pub view ConfirmChoices(seen: Snapshot, choices: Choices, on.placed: Placed) {
     skip if running
 
     (was_example, chosen) = (museum.shows_example, seen.placements(choices))
-    first = chosen.first() else return
     if not museum.catch_up(was_example) { return }
     replaced = seen.replaced_by(museum.still_allowed(chosen))
     if not replaced.is_empty() {
@@ -77,7 +76,7 @@ pub view ConfirmChoices(seen: Snapshot, choices: Choices, on.placed: Placed) {
     }
 
     left_out = museum.place(chosen, replaced)
-    await on.placed(Placed { part: first.entry.id(), count: chosen.size - left_out.size, left_out })
+    await on.placed(Placed { count: chosen.size - left_out.size, left_out })
   }
 
   <button class="primary" disabled={choices.by_part.is_empty()} on.click={confirm()}>
@@ -85,9 +84,9 @@ pub view ConfirmChoices(seen: Snapshot, choices: Choices, on.placed: Placed) {
   </button>
 }
 
-view Result(placed: Placed) {
-  live set = museum.survey.entries.first_where(it => it.id() == placed.part)?.set
-  live next = proposals.next_set(museum.survey, museum.ledger, museum.outcome, @set else -1)
+view Result(part: Str, placed: Placed) {
+  live entry = copy museum.survey.entries.first_where(it => it.id() == part)
+  live next = proposals.next_set(museum.survey, museum.ledger, museum.outcome, @entry?.set else -1)
 
   task announce {
     Window.scroll_to("top")
@@ -101,9 +100,7 @@ view Result(placed: Placed) {
         "Your choice of {choice.object.name} for {choice.entry.number.text} was left out, since another tab has decided or changed one of them."
       </p>
     }
-    if museum.survey.entries.first_where(it => it.id() == placed.part) is some(entry) {
-      <SetProgress part={entry}/>
-    }
+    if @entry is some(entry) { <SetProgress part={entry}/> }
     <div class="row">
       if museum.outcome.sets.first_where(it => it.set == @next) is some(tally) {
         heading = museum.survey.sets[tally.set]
@@ -113,7 +110,7 @@ view Result(placed: Placed) {
       } else {
         <span class="muted">"No other set has proposals."</span>
       }
-      <a class="button" href={address.of_set_with(placed.part)}>"Back to the sets"</a>
+      <a class="button" href={address.of_set_with(part)}>"Back to the sets"</a>
     </div>
   </article>
 }
