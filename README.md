@@ -108,7 +108,7 @@ its words, has a known history.**
   change to the book, including a restored backup, forgets an issue, gives its number to another
   object or brings it out of retirement.
 - *Proved of the page:* A number is issued only from those that the same handler has just reserved.
-  Only six named functions write to the browser's storage. That they add to the saved book, and don't
+  Only seven named functions write to the browser's storage. That they add to the saved book, and don't
   put another in its place, is only tested.
 - *Only tested:* Finding the T numbers on labels, in remarks and on unread lines. Also that reserving
   saves the count, and refuses if the browser won't, and that the book lasts across reloads, tabs and

@@ -46,6 +46,7 @@ claim never uses Ledger.new
 claim never uses Storage.set except [
   museum.change,
   museum.reserve,
+  museum.count_pieces,
   museum.show_example,
   museum.reset_example,
   drafts.write,

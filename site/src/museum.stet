@@ -24,7 +24,12 @@ live store = storage.slot("museum", first_visit, area: :unsent)
 
 // A second record of how far the numbers have got. It's tiny, so it can still be saved when the
 // store can't, and it survives if the store is damaged.
-data Counters is Json { own: Serial = 0, example: Serial = 0 }
+data Counters is Json {
+  own: Serial = 0,
+  example: Serial = 0,
+  // For each entry of her own that has been itemised.
+  pieces: Map<Text, Serial> = Map(),
+}
 
 live counters = storage.slot("highest-numbers", Counters {}, area: :unsent)
 
@@ -85,8 +90,21 @@ pub fn was_revised_away(entry: Entry) -> Bool {
   @survey.itemisable.has(entry.id()) and not @ledger.pieces_of(entry.id()).is_empty()
 }
 
+live counted_pieces = if @shows_example { Map<Text, Serial>() } else { @counters.value.pieces }
+
 pub fn highest_serial(whole: Entry) -> Serial {
-  itemised.highest_serial(whole, @lists.renumberings, @itemisings)
+  known = itemised.highest_serial(whole, @lists.renumberings, @itemisings)
+  max(known, @counted_pieces.get(whole.number.key) else 0)
+}
+
+fn count_pieces() {
+  if @shows_example { return }
+  used = @itemisings.map((entry, it) => (copy entry, it.highest))
+  @counters.change(
+    it => for (entry, serial) in used {
+      it.pieces[entry] = max(it.pieces.get(entry) else 0, serial)
+    }
+  )
 }
 
 // The lists may have changed since the pieces were numbered. An itemising can always be undone.
@@ -96,7 +114,9 @@ pub fn itemise(revision: Revision, agreed: [Holding]) -> Revised {
     if not revision.adds_only_above(used) { return :overtaken }
   }
 
-  change(it => it.itemise(revision, agreed))
+  revised = change(it => it.itemise(revision, agreed))
+  count_pieces()
+  revised
 }
 
 pub fn decide(decision: Decision) { change(it => it.decide(decision)) }
@@ -145,12 +165,13 @@ fn count_up_to(used: Serial) { _ = reserve(0, used) }
 
 pub fn show_example(is_shown: Bool) { @store.change(saved => saved.shows_example = is_shown) }
 
-pub fn backup() -> Project { @project.backup(@highest) }
+pub fn backup() -> Project { @project.backup(@highest, @counted_pieces) }
 
 pub fn restore(restored: Project) {
   count_up_to(@highest)
   change(it => it.restore(restored))
   count_up_to(@ledger.highest)
+  count_pieces()
 }
 
 // Even here, the numbers that were issued stay used.

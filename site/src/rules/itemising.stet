@@ -55,6 +55,9 @@ pub Itemising is Json
 
 pub fn Itemising.new() -> Itemising { Itemising {} }
 
+// Notes that the numbers up to `serial` have been used, though this record has lost them.
+pub fn Itemising.reserve(edit self, serial: Serial) { @highest = max(@highest, serial) }
+
 pub fn Itemising.undo(edit self) {
   claim @pieces.is_empty()
 

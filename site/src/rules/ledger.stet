@@ -187,6 +187,10 @@ pub fn Ledger.reserve(edit self, serial: Serial) {
   @highest = max(@highest, serial)
 }
 
+pub fn Ledger.reserve_pieces(edit self, entry: Str, serial: Serial) {
+  @itemisings.get_or_insert(entry, Itemising()).reserve(serial)
+}
+
 // Returns none if the object already has an entry or a number, or if the numbers have run out.
 pub fn Ledger.issue(edit self, issue: Issue) -> Serial? {
   claim (result is none) == ((old @identities).has(issue.object) or old @highest == max_serial)

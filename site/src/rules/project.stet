@@ -118,11 +118,13 @@ pub fn Project.issue(edit self, issues: [Issue], reserved: Reserved) -> List<Ser
 }
 
 // The browser may know of used numbers that this book has lost, and a backup has to carry those.
-pub fn Project.backup(self, used: Serial) -> Project {
+pub fn Project.backup(self, used: Serial, used_by_pieces: Map<Text, Serial>) -> Project {
   claim result.ledger.highest >= used and never_reissues(@ledger, result.ledger)
 
   var copied = copy self
   copied.ledger.reserve(used)
+  for entry, serial in used_by_pieces { copied.ledger.reserve_pieces(entry, serial) }
+
   copied
 }
 

@@ -187,3 +187,19 @@ test "a backup and saved work from before there was itemising still open" {
   tab.reload()
   expect filled(tab) == ["7b"]
 }
+
+test "a piece's number stays used when the work is damaged and an older backup is restored" {
+  set_time_limit(3m)
+  tab = open_tea_service()
+  early = backup_from(tab)
+  add_piece(tab, "Sugar bowl")
+  tab.store(:unsent, "museum", "\{broken")
+  tab.reload()
+  tab.click("Use my own lists")
+  choose_backup(tab, early)
+  tab.click("Restore")
+  for each in [restored_elsewhere(backup_from(tab)), tab] {
+    add_piece(each, "Tray")
+    expect parts(each)[4..] == ["212.5 Saucer", "212.7 Tray"]
+  }
+}
