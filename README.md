@@ -52,7 +52,9 @@ To run it, with Node 22.15 or later:
   the page opens or the lists are saved, and every unmatched object with every missing entry at each
   decision. In trials of that size, with a third of the objects unlabelled, it opened in a second or
   two, and a decision took a fifth of a second. With words and a second number on every label, it
-  took about ten seconds to open, and up to one for a decision.
+  took about ten seconds to open, and up to one for a decision. Saving an itemising takes as long
+  as opening. With 500 pieces and 500 objects that could each be any of them, saving, changing and
+  placing took about three seconds each.
 
 ## The rules that it keeps
 
@@ -63,6 +65,7 @@ entry or number are also checked at run time, whenever saved work or a backup is
 **One object never fills two entries.**
 - *Proved:* No object is matched with two entries, and no entry with two objects. The register has
   no number twice, and no two objects share their decisions.
+- *Checked whenever the lists are read:* No piece shares its decisions with another piece or entry.
 - *Only tested:* That an item code listed twice counts once, and which spellings are the same number.
 
 **A set is complete only when every listed part is found.**
@@ -71,36 +74,40 @@ entry or number are also checked at run time, whenever saved work or a backup is
   read has either no number that's already an entry, or only such numbers. Gathering and renumbering
   may join sets, but drop no entry, split no set and free none that an unread line holds. Once a
   number other than a year is taken for a set's, all the entries at it or under it are in one set.
+  Each entry then stays in its set, or all the pieces that it's itemised as are there in its place.
   The page is given every set of two or more entries, with its parts and how many are found. A set
   is complete just when each part has an object of its own, and no unread line is held against it.
   The missing list has just the entries that no object fills.
 - *Only tested:* Splitting the pasted text into lines and cells, telling headings from a first line,
   and expanding a line's ranges, letters and count into its numbers. Also which words make a title,
   which numbers are taken for a set's, which go on from them, joining the parts that a renumbering
-  put under one, what a set is named, and choosing which sets an unread line is held against.
+  put under one, what a set is named, and choosing which sets an unread line is held against. So are
+  which entries can be itemised, which are offered, and when an itemising is set aside.
 
 **A partial label that fits several entries is never settled automatically.**
 - *Proved:* Every match was either confirmed, or is the only entry in the register that the label
   fits, with the evidence that "Automatic matches" asks for below. Entries that are filled or ruled
-  out still count as fits. Every such label is matched, unless its entry was confirmed for another
-  object, and so is every confirmation whose object and entry are listed. A label fits an entry just
-  when its marks could be one of that entry's numbers, however its gaps are filled.
-- *Proved of the page:* Nothing confirms but the view that draws the Confirm button, and restoring a
-  backup, which comes only after a yes in a dialog.
+  out still count as fits. An itemised piece is never matched automatically. Every other such label
+  is matched, unless its entry was confirmed for another object, and so is every confirmation whose
+  object and entry are listed. A label fits an entry just when its marks could be one of that
+  entry's numbers, however its gaps are filled.
+- *Proved of the page:* Nothing confirms but the views that draw the two Confirm buttons, in Identify
+  and Place pieces, and restoring a backup, which comes only after a yes in a dialog.
 - *Only tested:* Reading a label's text into marks, and whether it's damaged. Also finding an entry's
-  other numbers, by its set and by renumberings, and comparing materials and sizes. That the Confirm
+  other numbers, by its set and by renumberings, and comparing materials and sizes. That each Confirm
   button acts only when it's pressed, and on the right object and entry, is tested too.
 
 **An object whose label could be a set's number, or a part of it, or has a register number among
 its words, has a known history.**
 - *Proved:* An object has no known history only if you have ruled out every entry that its label
-  fits or, if it fits none, every one that it fits without its ending, and every one that any of its
-  pieces leads to in those ways. A label with a number that fits none, with or without its ending,
-  waits while a line is unread. An object waits only for that reason, or for a candidate. A label is
-  cut at just the places where its marks could be one ending.
+  fits and, if it fits none of the register's own numbers, every one that it fits without its ending,
+  and every one that any of its pieces leads to in those ways. A label with a number that fits none,
+  with or without its ending, waits while a line is unread. An object waits only for that reason, or
+  for a candidate. A label is cut at just the places where its marks could be one ending.
 - *Only tested:* Splitting a label into pieces, which numbers are a set's, and which entries an
   object looks like. Also that those cuts lead from any part to its number, which is tried on every
-  label of up to seven marks, drawn from one of each kind.
+  label of up to seven marks, drawn from one of each kind, and that a label which led to an entry
+  leads to all of its itemised pieces.
 
 **No number, even a retired one, is issued again.**
 - *Proved:* A new number is above every one in the book, and above every T number that's read as an
@@ -108,24 +115,44 @@ its words, has a known history.**
   change to the book, including a restored backup, forgets an issue, gives its number to another
   object or brings it out of retirement.
 - *Proved of the page:* A number is issued only from those that the same handler has just reserved.
-  Only seven named functions write to the browser's storage. That they add to the saved book, and don't
-  put another in its place, is only tested.
+  Only seven named functions write to the browser's storage. That they add to the saved book, and
+  don't put another in its place, is only tested.
 - *Only tested:* Finding the T numbers on labels, in remarks and on unread lines. Also that reserving
   saves the count, and refuses if the browser won't, and that the book lasts across reloads, tabs and
   full or damaged storage.
+
+**No piece's number is used for a second piece, and no confirmation passes to another.**
+- *Proved:* No change to the ledger, including a restored backup, brings back the number of a removed
+  piece, or lowers the count of an entry's used numbers. A piece that you add is above that count,
+  and a backup's count is added to it. The number that new pieces start from is also above any
+  under one of the entry's numbers on a line of the renumberings that could be read. Saving pieces
+  makes no confirmation, and leaves none on a removed piece, or on the entry that has just become a
+  set. A backup's confirmation of a piece is added only if the entry's pieces are the same here.
+- *Only tested:* That the page numbers new pieces from there, and that the count outlasts damaged
+  storage. Also that a piece's decisions are filed apart from a listed number that's spelled the
+  same, and that a backup's rulings don't pass to another piece.
+
+**A proposal counts for nothing until you confirm it.**
+- *Proved:* An object is proposed only if it waits, and meets the conditions under "Placing" below.
+  No object is chosen for two parts. Confirming the choices makes no confirmation but those.
+- *Only tested:* That every object which could be proposed is, and in which order, against a plain
+  model. Also which objects can be chosen, which set is next, and leaving out a choice that another
+  tab has overtaken.
 
 **No confirmation is replaced without your being asked.**
 - *Proved:* Confirming takes a confirmed entry or a temporary number from an object only if that
   very loss is among those that you agreed to, and otherwise changes nothing and returns one that's
   in the way. Issuing a number, or ruling out, takes neither from any object. Taking back takes only
-  what it names.
+  what it names. Saving or undoing pieces, and confirming a set's choices, take only what you agreed
+  to lose.
 - *Only tested:* That agreeing takes a yes to a question that names the object, or the temporary
   number, and that the page looks again after each answer. Also asking before a confirmation
   displaces an automatic match.
 
 **Your work isn't lost.**
 - *Proved:* Restoring a backup changes no confirmation, ruling out or temporary number that's here,
-  except to retire a number that the backup has retired.
+  except to retire a number that the backup has retired. It changes no pieces that are here, and
+  itemises no entry that an object here is confirmed as.
 - *Proved of the page:* The function that discards unsaved lists is called only after a yes in a
   dialog, or once saving them has reported success.
 - *Only tested:* That a backup's other decisions are added, and that it has the browser's count of
@@ -134,9 +161,10 @@ its words, has a known history.**
 All that the page draws, and the rest of what its buttons do, is only tested. The claims about
 handlers rest on Stet's experimental model of a page.
 
-The book of numbers is kept in one browser. Another browser knows only the numbers in its own lists
-and in the backups that it has restored, so issue them in one place, and keep a backup. A browser has
-no lock on its storage, so two tabs that issued within a few milliseconds of each other could clash.
+The book of numbers, like the count of pieces' numbers, is kept in one browser. Another browser
+knows only the numbers in its own lists and in the backups that it has restored, so issue them in
+one place, and keep a backup. A browser has no lock on its storage, so two tabs that issued within a
+few milliseconds of each other could clash.
 
 ## What it decides where the brief is silent
 
@@ -208,7 +236,8 @@ no lock on its storage, so two tabs that issued within a few milliseconds of eac
   its own number. Every label that led to the entry leads to it, and still leads wherever else it
   did. A label with the piece's own number is better evidence, but is never matched automatically.
   Ruling the entry out holds for all its pieces, even later ones, and is reconsidered for all at
-  once. Missing and Shelves have a column that marks pieces, whenever there are any.
+  once. Missing and Shelves have a column that marks pieces, whenever there are any. Resetting the
+  example undoes its itemisings, but their numbers stay used.
 - **Placing** proposes an object only if its label leads to the part and nowhere outside the set,
   counting entries that are filled or ruled out. Neither the material nor the size may differ, and
   the size has to agree or the descriptions share a word. Better evidence goes first, and then the
@@ -227,11 +256,14 @@ no lock on its storage, so two tabs that issued within a few milliseconds of eac
 
 In site/src, rules/ has no vars or views. Its files lead from the pasted text (`sheet`, `register`,
 `inventory`, `renumbering`) through `gathering`, `survey` and `matching` to `outcome`, and `ledger`
-has the decisions. museum.stet is the saved state, screens/ has the views, and parts/ those that
-they share.
+has the decisions. `itemising` is the saved record of an entry's pieces, which `itemised` turns into
+entries, and `proposals` and `placing` are behind Place pieces. museum.stet is the saved state,
+screens/ has the views, and parts/ those that they share.
 
 The page uses Stet's look, data_table, code_view, tabs, dialog, toasts, combobox, uploads and icons.
 It leaves tree_view, since a set's threads need every row at a known height, and extra/undo, since
 going back to an earlier ledger would free a number. It leaves panes and shortcuts too, having
-nothing worth resizing and no decision that should be one stray key away. The silhouettes are drawn
+nothing worth resizing and no decision that should be one stray key away. It leaves data_table's
+grid for an entry's pieces, which are a short form that's checked and saved as a whole, and
+data_table for Place pieces, whose rows are radio buttons. The silhouettes are drawn
 here, since they have to be filled and to stand on a shelf, which the icons can't.

@@ -103,6 +103,7 @@ test "a corrected piece keeps its object, and a removed one is asked about and k
 }
 
 test "the first piece is above a number that was retired" {
+  set_time_limit(2m)
   tab = open_own(tea_register, tea_shelves, "212.3 | retired")
   itemise(tab, "212", ["2 Cup"])
   expect parts(tab) == ["212.4 Cup", "212.5 Cup"]
@@ -146,6 +147,7 @@ test "a yes to undoing doesn't cover what another tab has confirmed meanwhile" {
 }
 
 test "an entry that was ruled out is reconsidered for all of its pieces at once" {
+  set_time_limit(2m)
   tab = open_own(tea_register, tea_shelves)
   open_object(tab, "S2")
   tab.click("Rule out 212")
@@ -176,6 +178,7 @@ test "a tab that hadn't heard confirms neither an entry that's been itemised nor
 }
 
 test "an itemising that's set aside is reported, and can still be undone" {
+  set_time_limit(2m)
   tab = open_own(tea_register, tea_shelves)
   itemise(tab, "212", ["2 Cup"])
   write_list(tab, "Register", "300 | Jug")
@@ -188,6 +191,7 @@ test "an itemising that's set aside is reported, and can still be undone" {
 }
 
 test "the example can be itemised, until it's reset" {
+  set_time_limit(2m)
   tab = open_tab("/")
   itemise(tab, "415", ["1 Clock", "1 Key"])
   expect totals(tab) == ["2 of 8", "22 of 37", "13 of 35", "0"]

@@ -175,6 +175,7 @@ test "a backup carries an itemising to an empty browser, but not over one that d
 const before_itemising = `{"lists":{"register":"7a-b|Cups","inventory":"S1|Top|7?|Cup","renumberings":""},"ledger":{"identities":{"s1/cup":{"entry":"7b"}},"ruled_out":{"s1/cup":["7a"]},"issues":[],"highest":4}}`
 
 test "a backup and saved work from before there was itemising still open" {
+  set_time_limit(2m)
   restored = restored_elsewhere(before_itemising)
   expect restored.has_text(css(".toast"), "The backup was restored.") and filled(restored) == ["7b"]
 

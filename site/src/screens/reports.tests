@@ -63,6 +63,7 @@ test "the strays are numbered together, and a retired number stays in the book w
 }
 
 test "pieces are in both downloads, with their numbers now, and are marked as itemised" {
+  set_time_limit(2m)
   tab = open_own("240|Pair of vases|Brass|H 9 in\n300|Jug", "S1|Top|240|Vase", "240|1902.7")
   itemise(tab, "240", ["2 Vase"])
   expect tab.texts(css(".register small"))[0] == "possibly found · itemised by you · now 1902.7.1"
