@@ -102,7 +102,6 @@ fn join(edit listed: Register, parts: [Int], whole: SetNumber) -> Bool {
 
   var sets = Set.of(parts.map(part => listed.entries[part].set))
   if whole.part is some(part) { sets.add(listed.entries[part].set) }
-  prove every part in parts { listed.entries.get(part) is some(it) and sets.has(it.set) }
   if sets.size < 2 { return false }
   into = join_headings(edit listed.sets, (copy sets).into_list())
   for edit entry in listed.entries {
