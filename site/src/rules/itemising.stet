@@ -70,7 +70,8 @@ pub spec fn never_reuses(before: Itemising, after: Itemising) -> Bool {
     if is_removed(before, serial) { is_removed(after, serial) }
   }
 
-  keeps_removed and after.highest >= before.highest
+  leaves_out_none = every piece in after.left_out { not has_serial(before.pieces, piece.serial) }
+  keeps_removed and leaves_out_none and after.highest >= before.highest
 }
 
 spec fn is_removed(itemising: Itemising, serial: Int) -> Bool {
