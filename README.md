@@ -248,8 +248,8 @@ few milliseconds of each other could clash.
   here is left out, and the page says how many were. A number that either has retired stays retired.
   Its itemising is left out, with all that it decided about those pieces, if yours differs in any
   piece, if it has a number that a removed piece had here, or if an object here is confirmed as the
-  whole entry. Its numbers are used up even so, though the same backup can be restored again once
-  nothing is in its way. Its confirmation of a whole entry that's itemised here is left out too.
+  whole entry. Its numbers are used up even so, though the latest such backup can be restored again
+  once nothing is in its way. Its confirmation of an entry that's itemised here is left out too.
 - **Downloads** put a ' before a number such as 1911.10, which a spreadsheet would otherwise round.
 
 ## The code
