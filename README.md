@@ -46,8 +46,10 @@ To run it, with Node 22.15 or later:
   shown as 304, and the clash is reported. If 302 is a set, whatever is listed under 303 joins it.
 - **A very high T number is counted up to.** One T999999999 in a saved list, even as an item code,
   ends the series for good.
-- **A T number on a label doesn't lead to its issue.** An object with no item code loses its number
-  when its line changes, even just to record the new tag, and is offered another.
+- **A tag is followed only while it's on the label.** With no item code and no tag recorded, an
+  object loses its number when its line changes, and is offered another. A tag that's typed on the
+  wrong line is believed, unless "Tags" below gives a reason not to. One that's run together with
+  something else, as in `41/T.1`, isn't seen.
 - **It's meant for a museum of up to 3,000 objects.** Every label is compared with every entry when
   the page opens or the lists are saved, and every unmatched object with every missing entry at each
   decision. In trials of that size, with a third of the objects unlabelled, it opened in a second or
@@ -225,6 +227,22 @@ few milliseconds of each other could clash.
   T.19. A stretch that's torn away adds nothing, and a row of lost digits counts for four at most.
   Identifying an object retires its number. The example has a series of its own. Anything that an
   earlier version let you paste over its lists stays there until the example is reset.
+- **Tags.** An object whose label has a number that was issued here, or in a restored backup, has
+  that number, however its line has changed. The tag may be one word of the label, and T.1, T1, T 1
+  and t.01 are the same. Only the number follows it, so what you ruled out stays with the old line.
+  Identify says why a tag isn't followed, which is when:
+  - it's damaged, or the label has another T number. A bare `T.?` beside a whole tag isn't one.
+  - the register lists the number, even as a set's or by a renumbering, or it wasn't issued here.
+  - the object has a confirmation, even one that's set aside, or another number.
+  - the number is retired, or the object that it was issued to is still listed as it was.
+  - another object that could take the number has the tag too. If just one of them is the numbered
+    line with only its label changed, that one has it.
+- **Lines that read the same,** with no item code, can't be told apart. So a tag takes its number
+  from such a line even if one is still listed, unless the two are of different materials and their
+  descriptions share no word. The lines that are left keep their own numbers and decisions.
+- **A part's possible objects,** in a set's threads and in Missing, begin with the one that Place
+  pieces proposes, even if it's likelier to be another part. The others go by better evidence, and
+  then in the inventory's order.
 - **Itemising** takes an entry that stands alone, with nothing listed under any number that it has
   had. It always has 2 to 500 pieces, so to go below two, undo it. Sets offers an entry with a
   title's word anywhere in its description, or that two labels lead to and nowhere else, until an
