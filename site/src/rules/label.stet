@@ -56,9 +56,13 @@ pub fn Label.has_number(self) -> Bool { not @readings.is_empty() }
 
 // Each of its words that has a digit, as a label by itself. A label of one word has no pieces.
 pub fn Label.pieces(self) -> List<Label> {
-  words = unicode.split_where(@written, c => c.is_space() or c is ',' | ';' | '(' | ')')
+  words = split_words(@written)
   if words.size < 2 { return [] }
   words.filter(word => word.bytes.any(byte => byte.is_digit())).map(word => Label(word))
+}
+
+pub fn split_words(written: Str) -> List<Str> {
+  unicode.split_where(written, c => c.is_space() or c is ',' | ';' | '(' | ')')
 }
 
 pub fn Label.could_be(self, candidate: Number) -> Bool {
