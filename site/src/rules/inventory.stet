@@ -4,6 +4,7 @@ import ./label { Label }
 import ./material { Material }
 import ./measurements { Measurements }
 import ./sheet { Heading, Layout, Problem, Row }
+import ./tag_reading { TagReading }
 
 pub data Object {
   // What decisions are filed under. It survives a move to another shelf if the object has an item
@@ -14,6 +15,7 @@ pub data Object {
   name: Text,
   shelf: Text,
   label: Label,
+  tag: TagReading?,
   description: Text,
   material: Material,
   size: Measurements,
@@ -105,6 +107,16 @@ pub fn words_in_id(id: Str) -> Text {
   id.trim_suffix("#1").split('/').list().filter(part => not part.is_empty()).join(", ")
 }
 
+// Whether its line, but for the label, reads like the one with no item code that had this id.
+pub fn Object.is_relabelled(self, id: Str) -> Bool {
+  label = "/{text_search.fold(@label.written)}/"
+  (before, some(after)) = looks_in(@id).cut_text(label) else return false
+  looks_in(id).starts_with("{before}/") and looks_in(id).ends_with("/{after}")
+}
+
+// Lines that have no item code, and read the same, differ only in how their ids end.
+fn looks_in(id: Str) -> Str { id.cut_last('#').0 }
+
 // A column headed "Item" sometimes says what the thing is, so a code has to have a digit.
 fn code_of(row: Row) -> Text? {
   item = row.cell(:item)
@@ -132,6 +144,7 @@ fn object_of(row: Row, id: Str) -> Object {
     name: if has_code { row.cell(:item) } else { "Line {row.line}" },
     shelf: or_else(row.cell(:shelf), "No shelf given"),
     label: Label(row.cell(:label)),
+    tag: tag_reading.read(row.cell(:label)),
     description: or_else(described, "Object"),
     material: Material(row.cell(:material)),
     size: Measurements(row.cell(:size)),

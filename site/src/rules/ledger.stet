@@ -209,6 +209,26 @@ pub fn Ledger.issue(edit self, issue: Issue) -> Serial? {
   @highest
 }
 
+// Whether the number has been issued, and isn't retired.
+pub fn Ledger.is_in_use(self, serial: Serial) -> Bool {
+  @issues.get(serial) is some(issue) and @identities.get(issue.object) == :temporary(serial)
+}
+
+// A copy in which these objects' numbers are filed under the ids that they have now. It's for
+// reading, and a Project has no way to save it.
+pub fn Ledger.refiled(self, numbers: Map<Text, Serial>) -> Ledger {
+  var (identities, issues) = (copy @identities, copy @issues)
+  for object, serial in numbers {
+    issue = copy issues.get(serial) else continue
+    if identities.has(object) or identities.get(issue.object) != :temporary(serial) { continue }
+    identities.swap_remove(issue.object)
+    identities[object] = :temporary(serial)
+    issues[serial] = Issue { ..issue, object }
+  }
+
+  Ledger { ..self, identities, issues }
+}
+
 // Adds the decisions in a backup, apart from those that go against one here. A number that's
 // already in this book keeps its own history, so an old backup can't bring it out of retirement.
 // `set_aside` has the entries whose itemisings don't count with the backup's lists.

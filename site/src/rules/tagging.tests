@@ -1,0 +1,106 @@
+import time
+import ./ledger { Issue }
+import ./outcome { Outcome }
+import ./survey { Lists }
+
+const jug = "300|Jug|Pewter"
+
+// Each line is an item code, which may be blank, a shelf, a label, a description and a material.
+fn surveyed(lines: [Text], register: Str = jug, renumberings: Str = "") -> Survey {
+  inventory = "Item|Shelf|Label|Description|Material\n{lines.join("\n")}"
+  Survey(Lists { register, inventory, renumberings })
+}
+
+// A book in which these lines were given T.1, T.2 and so on.
+fn numbered(lines: [Text]) -> Ledger {
+  var book = Ledger()
+  date = time.Date.of(2027, 1, 9) else panic("that's a date")
+  for object in surveyed(lines).objects {
+    _ = book.issue(Issue { object: object.id, description: object.description, date })
+  }
+
+  book
+}
+
+// Each object's temporary number or entry, or "" if it waits.
+fn numbers(survey: Survey, book: Ledger) -> List<Text> {
+  Outcome(survey, book.refiled(Tags(survey, book).followed)).standings.map(it => match it {
+    :numbered(serial) => temporary_number(serial)
+    :matched(found) => copy survey.entries[found.entry].number.text
+    else => ""
+  })
+}
+
+fn refusals(survey: Survey, book: Ledger) -> List<Refusal?> {
+  refused = Tags(survey, book).refused
+  List.filled_by(survey.objects.size, object => copy refused.get(object))
+}
+
+const key_and_bell: List<Text> = ["|Top||Key|Iron", "|Low||Bell|Brass"]
+
+test "a tag is followed whatever the rest of its line has become" {
+  before = each("|Top||Key|Iron", "S1|Top||Key|Iron")
+  after = each("|Top|T.1|Key|Iron", "S1|Top|T1|Key|Iron", "S1|Top|T.1|Latch", "B70|Bay|t.01|Hook")
+  (survey, book) = (surveyed([after]), numbered([before]))
+  expect numbers(survey, book) == ["T.1"] and refusals(survey, book) == [none]
+}
+
+test "a damaged or doubled tag isn't followed, nor one that wasn't issued" {
+  survey = surveyed(["T.?", "T.1 or T.2", "T.40", "T.1a"].map(label => "|Top|{label}|Key|Iron"))
+  book = numbered(key_and_bell)
+  expect numbers(survey, book) == ["", "", "", ""]
+  expect refusals(survey, book) == [:damaged, :several, :not_issued("T.40"), :not_issued("T.1a")]
+}
+
+test "a number that the register lists is the register's" {
+  (register, renumberings, label, filled) = each(
+    ("T.1|Key", "", "T.1", "T.1"),
+    ("T.01|Key", "", "T.1 tied on", ""),
+    ("T.1a-b|Keys", "", "T.1", ""),
+    ("9|Key", "T.1|9", "T.1", "9"),
+    ("1911.T.1|Key", "", "1911 T 1", "1911.T.1"),
+  )
+  survey = surveyed(["|Top|{label}|Key|Iron"], register, renumberings)
+  book = numbered(key_and_bell)
+  expect numbers(survey, book) == [filled] and refusals(survey, book) == [:in_register]
+}
+
+test "a tag doesn't bring a number out of retirement" {
+  var book = numbered(key_and_bell)
+  key = book.issues[1].object
+  if each(true, false) { book.reopen(key) } else { book.confirm(key, "300") }
+  survey = surveyed(["|Top|T.1|Key|Iron"])
+  expect numbers(survey, book) == [""] and refusals(survey, book) == [:retired(1)]
+}
+
+test "an object keeps its confirmation or its own number, and is no rival for the tag" {
+  var book = numbered(["S1|Top||Key", "S2|Low||Bell"])
+  book.confirm("s3/jug", "300")
+  book.confirm("s4/fan", "gone")
+  survey = surveyed(["S2|Low|T.1|Bell", "S3|Low|T.1|Jug", "S4|Low|T.1|Fan", "B70|Top|T.1|Key"])
+  expect numbers(survey, book) == ["T.2", "300", "", "T.1"]
+  expect refusals(survey, book) == [:has_another(2), :confirmed, :confirmed, none]
+}
+
+test "an object that's still listed keeps its number from another with its tag" {
+  key = each("S1|Top||Key|Iron", "S1|Top|T.1|Key|Iron", "|Top||Key|Iron")
+  (survey, book) = (surveyed(["|Low|T.1|Bell|Brass", key]), numbered([key]))
+  expect numbers(survey, book) == ["", "T.1"]
+    and refusals(survey, book) == [:still_listed(1, 1), none]
+}
+
+test "two objects with one tag both wait, unless one is the numbered line with its tag recorded" {
+  book = numbered(["|Bay 1/2||Key|Iron"])
+  moved = surveyed(["|Low|T.1|Key|Iron", "|Top|t1|Key|Iron"])
+  expect numbers(moved, book) == ["", ""]
+    and refusals(moved, book) == [:shared(1, 1), :shared(1, 0)]
+  recorded = surveyed(["|Low|T.1|Key|Iron", "|Bay 1/2|T/1|Key|Iron"])
+  expect numbers(recorded, book) == ["", "T.1"]
+    and refusals(recorded, book) == [:shared(1, 1), none]
+}
+
+test "a tagged object isn't matched automatically, like any that has a number" {
+  register = "41|Key|Iron|4 in"
+  survey = Survey(Lists { register, inventory: "B70|Top|41, T.1|Key|Iron|4 in" })
+  expect numbers(survey, Ledger()) == ["41"] and numbers(survey, numbered(key_and_bell)) == ["T.1"]
+}
