@@ -1,4 +1,5 @@
 // Steps that the page tests share.
+import csv
 import test_tabs { BrowserTab, css, open_tab }
 
 pub fn open_object(tab: BrowserTab, name: Str) {
@@ -37,6 +38,20 @@ pub fn open_own(
 
 pub fn cells_in(tab: BrowserTab, number: Int) -> List<Text> {
   tab.texts(css("tbody tr > :nth-child({number})"))
+}
+
+// The rows of the screen's download, with bars between their cells.
+pub fn downloaded(tab: BrowserTab) -> List<Text> {
+  tab.click("Download CSV")
+  text = tab.downloads().last()?.text() else panic("nothing was downloaded")
+  rows = csv.rows(text, ',') catch e { panic("the download isn't CSV") }
+  rows.map(row => row.map(cell => csv.unescape_formula(cell)).join("|"))
+}
+
+pub fn choose_backup(tab: BrowserTab, text: Str) {
+  tab.click("Lists")
+  tab.add_file("backup.json", "application/json", text.bytes)
+  tab.type(css("input[accept='.json']"), "backup.json")
 }
 
 // Gives one tab what another has saved, as if it had been asleep and hadn't heard.

@@ -13,6 +13,7 @@ import ./rules/placing { Placement, Snapshot }
 import ./rules/project { Decision, Project, Reserved }
 import ./rules/register { Entry }
 import ./rules/survey { Lists, Survey }
+import ./rules/tagging { Tags }
 import ./rules/used_numbers
 
 // The example has a ledger of its own, so that playing with it uses up no real numbers.
@@ -37,9 +38,13 @@ pub live is_unreadable = @store.is_unreadable
 pub live shows_example = @store.value.shows_example
 live project = if @shows_example { @store.value.example } else { @store.value.own }
 pub live lists = @project.lists
-pub live ledger = @project.ledger
-live itemisings = @ledger.itemisings
+pub live book = @project.ledger
+live itemisings = @book.itemisings
 pub live survey = Survey(@lists, @itemisings)
+pub live tags = Tags(@survey, @book)
+
+// The book as the screens read it, in which a number is with the object that bears its tag.
+pub live ledger = @book.refiled(@tags.followed)
 pub live outcome = Outcome(@survey, @ledger)
 pub live waiting = @outcome.standings.count(it => it.is_open())
 pub live has_pieces = @survey.entries.any(it => it.is_itemised())
@@ -57,7 +62,7 @@ fn change<R: Owned>(make_change: pure fn(edit Project) -> R) -> R {
 pub fn confirm(object: Str, entry: Str, agreed: [Holding]) -> Holding? {
   holdings = @ledger.holdings() + @outcome.automatic_holdings(@survey)
   if in_the_way(holdings, object, entry, agreed) is some(held) { return held }
-  change(it => it.confirm(object, entry, agreed))
+  change(it => it.confirm_tagged(object, entry, agreed))
 }
 
 pub fn snapshot() -> Snapshot {

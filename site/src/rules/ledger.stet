@@ -172,6 +172,15 @@ pub fn Ledger.reopen(edit self, object: Str) {
   @identities.swap_remove(object)
 }
 
+pub fn Ledger.retire(edit self, serial: Serial) {
+  claim not @is_in_use(serial)
+  claim every object, identity in old @identities {
+    identity == :temporary(serial) or @identities.get(object) == identity
+  }
+
+  @identities.retain((_, identity) => identity != :temporary(serial))
+}
+
 pub fn Ledger.reopen_all(edit self) {
   claim @identities.is_empty()
 

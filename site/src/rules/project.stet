@@ -45,6 +45,17 @@ pub fn Project.confirm(edit self, object: Str, entry: Str, agreed: [Holding]) ->
   none
 }
 
+// The same for an object that may have its number by a tag. The book has that under another id, so
+// confirming alone wouldn't retire it.
+pub fn Project.confirm_tagged(edit self, object: Str, entry: Str, agreed: [Holding]) -> Holding? {
+  if @confirm(object, entry, agreed) is some(held) { return held }
+  for each in agreed {
+    if each.identity is :temporary(serial) { @ledger.retire(serial) }
+  }
+
+  none
+}
+
 // Confirms each of these, apart from any that would undo something that she hasn't `agreed` to.
 pub fn Project.confirm_all(edit self, chosen: [Holding], agreed: [Holding]) {
   // The harms: something is confirmed that she didn't choose, or replaced without her being asked.
@@ -70,12 +81,14 @@ pub type Decision =
   | rule_out(object: Text, entry: Text)
   | reconsider(object: Text, entry: Text)
   | reopen(held: Holding)
+  | retire(Serial)
   | reopen_all
 
 pub fn Project.decide(edit self, decision: Decision) {
   claim every other, identity in (old @ledger).identities {
     @ledger.identities.get(other) == identity
       or decision == :reopen(Holding { object: other, identity })
+      or (decision is :retire(serial) and identity == :temporary(serial))
       or decision == :reopen_all
   }
 
@@ -88,6 +101,7 @@ pub fn Project.decide(edit self, decision: Decision) {
     :reopen(held) => if @ledger.identities.get(held.object) == held.identity {
       @ledger.reopen(held.object)
     }
+    :retire(serial) => @ledger.retire(serial)
     :reopen_all => @ledger.reopen_all()
   }
 }

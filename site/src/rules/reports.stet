@@ -122,7 +122,7 @@ pub fn number_rows(survey: Survey, ledger: Ledger) -> List<NumberRow> {
     NumberRow {
       object: position,
       number: temporary_number(serial),
-      description: issue.description,
+      description: object?.description else issue.description,
       item: object?.name else "",
       shelf: object?.shelf else "",
       issued: issue.date,

@@ -1,16 +1,10 @@
 import test_tabs { BrowserTab, css, open_tab }
 import ../helpers {
-  asked, badges, cells_in, filled, itemise, open_object, open_own, open_tea_service, parts,
+  asked, badges, cells_in, choose_backup, filled, itemise, open_object, open_own, open_tea_service, parts,
   tea_register, tea_shelves, totals, type_rows,
 }
 
 with test_tabs
-
-fn choose_backup(tab: BrowserTab, text: Str) {
-  tab.click("Lists")
-  tab.add_file("backup.json", "application/json", text.bytes)
-  tab.type(css("input[accept='.json']"), "backup.json")
-}
 
 test "a backup carries the work to another browser, and can't revive a number in this one" {
   set_time_limit(2m)

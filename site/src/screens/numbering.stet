@@ -76,7 +76,7 @@ pub view NumberHeld(object: Object, serial: Serial) {
       accept: "Retire it",
       is_destructive: true,
     ) {
-      decide_about(holder, :reopen(Holding { object: holder.id, identity: :temporary(held) }))
+      decide_about(holder, :retire(held))
     }
   }
 

@@ -1,14 +1,7 @@
-import csv
-import test_tabs { BrowserTab, css, open_tab }
-import ../helpers { cells_in, itemise, open_object, open_own }
+import test_tabs { css, open_tab }
+import ../helpers { cells_in, downloaded, itemise, open_object, open_own }
 
 with test_tabs
-
-fn downloaded(tab: BrowserTab) -> List<Text> {
-  tab.click("Download CSV")
-  rows = csv.rows(tab.downloads()[0].text(), ',') catch e { panic("the download isn't CSV") }
-  rows.map(row => row.map(cell => csv.unescape_formula(cell)).join("|"))
-}
 
 test "the missing list has every unfilled entry, with its number now and its leads" {
   tab = open_tab("/?screen=missing")

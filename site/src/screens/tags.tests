@@ -1,0 +1,150 @@
+import test_tabs { BrowserTab, css, open_tab, wait }
+import ../helpers {
+  asked, cells_in, choose_backup, copy_unheard, downloaded, open_object, open_own, standing, totals,
+  write_list,
+}
+
+with test_tabs
+
+const jug = "300 | Jug | Pewter"
+const headings = "Shelf | Label | Description | Material"
+const untagged = "{headings}\nTop | | Key | Iron\nLow | | Bell | Brass"
+const tagged = "{headings}\nBay 4 | T.1 | Door key | Iron\nLow | t02 | Bell | Brass"
+
+// Every object is given a number, in the inventory's order.
+fn open_numbered(inventory: Str, browser: Str? = none) -> BrowserTab {
+  tab = open_own(jug, inventory, browser: browser)
+  tab.click("Numbers")
+  tab.click(css("header .primary"))
+  tab.click("Issue")
+  tab
+}
+
+fn relist(tab: BrowserTab, inventory: Str) {
+  write_list(tab, "Inventory", inventory)
+  tab.click("Save and match")
+}
+
+// The book, as in "T.1 Key, Top: In use".
+fn book(tab: BrowserTab) -> List<Text> {
+  tab.click("Numbers")
+  [numbers, names, shelves, states] = [1, 2, 4, 6].map(it => cells_in(tab, it)) else return []
+  List.filled_by(numbers.size, i => "{numbers[i]} {names[i]}, {shelves[i]}: {states[i]}")
+}
+
+fn backup_of(tab: BrowserTab) -> Text {
+  tab.click("Lists")
+  tab.click("Download a backup")
+  tab.downloads().last()?.text() else panic("nothing was downloaded")
+}
+
+fn restore(tab: BrowserTab, backup: Str) {
+  choose_backup(tab, backup)
+  tab.click("Restore")
+}
+
+test "recorded tags keep their numbers and dates, after a reload and in a restored backup too" {
+  set_time_limit(3m)
+  first = open_numbered(untagged)
+  dates = cells_in(first, 5)
+  wait(48h)
+  relist(first, tagged)
+  is_restored = each(false, true)
+  tab = if is_restored { open_tab("/", browser: "laptop") } else { open_tab("/") }
+  if is_restored {
+    tab.click("Use my own lists")
+    restore(tab, backup_of(first))
+    expect tab.has_text(css(".toast"), "The backup was restored.")
+  }
+
+  tab.reload()
+  expect totals(tab)[2..] == ["0 of 2", "2"]
+  expect book(tab) == ["T.1 Door key, Bay 4: In use", "T.2 Bell, Low: In use"]
+  expect cells_in(tab, 5) == dates
+  expect downloaded(tab)[1] == "T.1|Door key|Line 2|Bay 4|2027-03-01|In use"
+  expect tab.texts(css(".tags li:first-child > *")) == ["T.1", "Door key", "Line 2 · Bay 4"]
+  expect tab.is_visible("For objects with no known history. The next will be T.3.")
+}
+
+test "a number follows its tag to another shelf, and goes back to the line that it was issued to" {
+  set_time_limit(3m)
+  tab = open_numbered(untagged)
+  relist(tab, tagged)
+  relist(tab, tagged.replace("Bay 4", "Bay 9"))
+  expect book(tab) == ["T.1 Door key, Bay 9: In use", "T.2 Bell, Low: In use"]
+  relist(tab, "{headings}\nLow | t02 | Bell | Brass")
+  expect book(tab) == ["T.1 Key, : Not in the inventory", "T.2 Bell, Low: In use"]
+  relist(tab, untagged)
+  expect book(tab) == ["T.1 Key, Top: In use", "T.2 Bell, Low: In use"]
+}
+
+test "a number follows its tag to another item code" {
+  set_time_limit(2m)
+  tab = open_numbered("S1 | Top | | Key | Iron")
+  relist(tab, "B70 | Top | T.1 | Key | Iron")
+  tab.click("Shelves")
+  expect [2, 5, 7].flat_map(it => cells_in(tab, it)) == ["B70", "Temporary number", "T.1"]
+  expect downloaded(tab)[1] == "Key|B70|Top|T.1|Temporary number||T.1|"
+}
+
+fn open_doubtful_key() -> BrowserTab {
+  tab = open_own("41 | Key\n42 | Key", "{headings}\nTop | 4? | Key | Iron")
+  open_object(tab, "Line 2")
+  tab.click("Give it a temporary number")
+  tab.click("Issue a number")
+  relist(tab, "{headings}\nTop | 4?; T.1 | Key | Iron")
+  tab.click("Numbers")
+  tab.click("Key")
+  tab
+}
+
+test "an object with a tag among its label's words doesn't wait, and keeps its candidates" {
+  set_time_limit(2m)
+  tab = open_doubtful_key()
+  expect tab.texts(css(".held .tag")) == ["T.1"] and tab.is_visible("No object is waiting.")
+  expect tab.texts(css(".comparison .number")) == ["41", "42"]
+  tab.click("Missing")
+  expect cells_in(tab, 2) == ["41", "42"] and cells_in(tab, 7) == ["Line 2", "Line 2"]
+}
+
+test "identifying a tagged object retires its number, after asking, and for good" {
+  set_time_limit(3m)
+  tab = open_doubtful_key()
+  tab.click("Confirm 41")
+  expect asked(tab).starts_with("Confirm 41, and retire T.1?")
+  tab.click("Cancel")
+  expect tab.texts(css(".held .tag")) == ["T.1"]
+  tab.click("Confirm 41")
+  tab.click("Confirm and retire")
+  tab.reload()
+  expect standing(tab) == "You confirmed that this is 41."
+  tab.click("Take back")
+  expect totals(tab)[1..] == ["0 of 2", "1 of 1", "0"] and book(tab) == ["T.1 Key, : Retired"]
+}
+
+test "a tagged object's number can be retired, and an older backup doesn't bring it back" {
+  set_time_limit(3m)
+  tab = open_numbered(untagged)
+  relist(tab, tagged)
+  backup = backup_of(tab)
+  tab.click("Numbers")
+  tab.click("Door key")
+  tab.click("Retire this number")
+  tab.click("Retire it")
+  restore(tab, backup)
+  expect tab.has_text(css(".toast"), "apart from 1 decision that yours overrule")
+  open_object(tab, "Door key")
+  tab.click("Give it a temporary number")
+  expect book(tab) == ["T.1 Key, : Retired", "T.2 Bell, Low: In use", "T.3 Door key, Bay 4: In use"]
+}
+
+test "a tab that hadn't heard of a tag's number asks before it confirms the object" {
+  set_time_limit(3m)
+  other = open_numbered(untagged, browser: "other")
+  relist(other, tagged.replace("T.1", "30?; T.1"))
+  tab = open_own(jug, tagged.replace("T.1", "30?; T.1"))
+  open_object(tab, "Door key")
+  copy_unheard(other, tab, ["museum"])
+  tab.click("Confirm 300")
+  expect asked(tab).starts_with("Confirm 300, and retire T.1?")
+}
