@@ -14,7 +14,7 @@ import ../rules/register { Entry }
 import ./choices { Choices }
 import ./comparison { Comparison }
 import ./confirming { ConfirmButton }
-import ./numbering { NumberOffer, NumberHeld }
+import ./numbering { NumberOffer, NumberHeld, TagRefusal }
 
 pub fn decide_about(object: Object, decision: Decision) {
   keep_on_desk(object)
@@ -32,6 +32,7 @@ pub view Desk(position: Int, object: Object, next: Int?) {
 
   <article id="desk" class="desk card" tabindex="-1" aria-labelledby="object-name">
     <Exhibit object={object}/>
+    <TagRefusal position={position}/>
     if @found is some(matched) {
       <Matched position={position} object={object} found={matched}/>
     } else if museum.outcome.standings.get(position) is some(:numbered(serial)) {

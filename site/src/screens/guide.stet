@@ -31,6 +31,7 @@ fn shorthand(kind: Kind) -> List<(Text, Text)> {
       ("30[3 or 8]", "One or the other. 30[38] could also be 3038"),
       ("H 16.4 cm", "A size needs its unit, here or in the heading"),
       ("S-01", "An item code keeps a decision with its object when it moves"),
+      ("4?; T.1", "A tag on the label keeps its temporary number with the object"),
     ]
     :renumberings => [
       ("212 → 1898.14", "Its parts follow, so 212c becomes 1898.14c"),

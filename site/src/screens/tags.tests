@@ -148,3 +148,71 @@ test "a tab that hadn't heard of a tag's number asks before it confirms the obje
   tab.click("Confirm 300")
   expect asked(tab).starts_with("Confirm 300, and retire T.1?")
 }
+
+// What Identify says of the tag on the object with this description.
+fn why_unfollowed(tab: BrowserTab, description: Str) -> Text {
+  tab.click("Shelves")
+  tab.click(css("tbody a", showing: description))
+  tab.texts(css(".unfollowed")).join(" ")
+}
+
+test "Identify says that a tag is damaged, wasn't issued here, or is one of two" {
+  set_time_limit(3m)
+  tab = open_numbered(untagged)
+  relist(tab, "{headings}\nTop | T.? | Key | Iron\nLow | T.40 | Bell | Brass")
+  expect why_unfollowed(tab, "Key") == "Its tag is damaged, so it isn't followed."
+  expect why_unfollowed(tab, "Bell")
+    == "T.40 wasn't issued here or in a restored backup, so its tag isn't followed."
+  expect tab.texts(css(".queue h2")) == ["No known history (2)"]
+  expect book(tab) == ["T.1 Key, : Not in the inventory", "T.2 Bell, : Not in the inventory"]
+  expect tab.is_visible("For objects with no known history. The next will be T.41.")
+
+  relist(tab, "{headings}\nTop | T.1 or T.2 | Key | Iron")
+  expect why_unfollowed(tab, "Key")
+    == "Its label has two different T numbers, so neither is followed."
+  expect totals(tab)[2..] == ["1 of 1", "0"]
+}
+
+test "an object keeps its own number from another's tag, and Identify says why" {
+  set_time_limit(2m)
+  tab = open_numbered("S1 | Top | | Key | Iron\nS2 | Low | | Bell | Brass")
+  relist(tab, "S2 | Low | T.1 | Bell | Brass")
+  expect why_unfollowed(tab, "Bell")
+    == "It already has T.2, and keeps that, so its tag isn't followed."
+  expect book(tab) == ["T.1 Key, : Not in the inventory", "T.2 Bell, Low: In use"]
+}
+
+test "Identify gives each other reason, and says nothing of a tag that's followed" {
+  set_time_limit(3m)
+  tab = open_numbered("S1|A||Key\nS2|A||Bell\nS3|A||Fan\nS4|A||Hat\nS5|A||Pin")
+  tab.click("Pin")
+  tab.click("Retire this number")
+  tab.click("Retire it")
+  write_list(tab, "Register", "{jug}\nT.9 | Urn")
+  lines = [
+    "S1|A||Key", "B1|A|T.1|Lamp", "B2|A|T.2|Bell", "B3|A|T.3|Fan", "B4|A|T.3|Comb", "S5|A|T.5|Pin",
+    "B6|A|T.9|Urn",
+  ]
+  relist(tab, lines.join("\n"))
+  expect ["Lamp", "Bell", "Fan", "Pin", "Urn"].map(it => why_unfollowed(tab, it)) == [
+    "T.1 belongs to S1, which is still in the inventory, so this tag isn't followed.",
+    "",
+    "B4 is tagged T.3 too, so this tag isn't followed.",
+    "T.5 is retired, so its tag isn't followed.",
+    "The register lists the T number on its label, so that isn't followed as a tag.",
+  ]
+}
+
+test "a tag on a confirmed object leaves its confirmation, and the number, alone" {
+  set_time_limit(3m)
+  tab = open_own(jug, "S1|A||Key\nS2|A|30?|Jug")
+  open_object(tab, "S2")
+  tab.click("Confirm 300")
+  open_object(tab, "S1")
+  tab.click("Give it a temporary number")
+  relist(tab, "S2|A|T.1|Jug")
+  expect why_unfollowed(tab, "Jug")
+    == "It has a confirmation, and keeps that, so its tag isn't followed."
+  expect standing(tab) == "You confirmed that this is 300."
+  expect book(tab) == ["T.1 Key, : Not in the inventory"]
+}
