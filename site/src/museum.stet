@@ -40,7 +40,9 @@ live project = if @shows_example { @store.value.example } else { @store.value.ow
 pub live lists = @project.lists
 pub live book = @project.ledger
 live itemisings = @book.itemisings
-pub live survey = Survey(@lists, @itemisings)
+live as_pasted = Survey(@lists, @itemisings)
+live vacated = tagging.vacated(@as_pasted, @book)
+pub live survey = @as_pasted.skipping(@vacated)
 pub live tags = Tags(@survey, @book)
 
 // The book as the screens read it, in which a number is with the object that bears its tag.

@@ -11,6 +11,7 @@ pub data Object {
   // code, and it never passes to something that's described differently.
   key id: Text,
   line: Int,
+  has_code: Bool,
   // Its item code, or else its line.
   name: Text,
   shelf: Text,
@@ -115,7 +116,13 @@ pub fn Object.is_relabelled(self, id: Str) -> Bool {
 }
 
 // Lines that have no item code, and read the same, differ only in how their ids end.
-fn looks_in(id: Str) -> Str { id.cut_last('#').0 }
+pub fn looks_in(id: Str) -> Str { id.cut_last('#').0 }
+
+// The id of the next line that reads the same.
+pub fn id_after(id: Str) -> Text {
+  (looks, count) = id.cut_last('#')
+  "{looks}#{(count?.to_int() else 1) + 1}"
+}
 
 // A column headed "Item" sometimes says what the thing is, so a code has to have a digit.
 fn code_of(row: Row) -> Text? {
@@ -141,6 +148,7 @@ fn object_of(row: Row, id: Str) -> Object {
   Object {
     id,
     line: row.line,
+    has_code,
     name: if has_code { row.cell(:item) } else { "Line {row.line}" },
     shelf: or_else(row.cell(:shelf), "No shelf given"),
     label: Label(row.cell(:label)),

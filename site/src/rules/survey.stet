@@ -147,6 +147,18 @@ pub fn Survey.new(lists: Lists, itemisings: Map<Text, Itemising> = Map()) -> Sur
   }
 }
 
+// Lines that read the same get their ids by counting. So when one of them leaves, the rest would
+// each take over the decisions of the one before, unless its id is skipped.
+pub fn Survey.skipping(self, ids: Set<Text>) -> Survey {
+  var objects = copy @objects, taken = copy ids
+  for edit object in objects {
+    while taken.has(object.id) { object.id = inventory.id_after(object.id) }
+    taken.add(object.id)
+  }
+
+  Survey { ..self, objects }
+}
+
 fn check_ids(entries: [Entry]) {
   claim have_own_ids(entries)
 

@@ -1,5 +1,7 @@
 // Knows a numbered object by its tag. Like an automatic match, that's worked out afresh and never
 // saved, so the book still has each number under the id that it was issued to.
+import ./evidence
+import ./inventory { Object, looks_in }
 import ./ledger { Ledger, Serial, temporary_number }
 import ./survey { Survey }
 import ./tag_reading { number_of }
@@ -43,6 +45,42 @@ pub fn Tags.new(survey: Survey, book: Ledger) -> Tags {
   }
 
   Tags { followed, refused }
+}
+
+// The ids that tagged objects have left behind among lines that read the same, which no other line
+// should take. One stays vacant once its number is retired, so that retiring moves nothing.
+pub fn vacated(survey: Survey, book: Ledger) -> Set<Text> {
+  (bearers, refused) = bearers_in(survey, book)
+  var tagged = bearers.filter_map((serial, objects) => {
+    (try choose(survey, objects, book.issues[serial].object), serial)
+  })
+
+  for object, refusal in refused {
+    if refusal is :retired(serial) and not book.identities.has(book.issues[serial].object) {
+      tagged.push((object, serial))
+    }
+  }
+
+  var ids = Set<Text>(), uncoded = Map<Text, Int>()
+  if tagged.is_empty() { return ids }
+  for position, object in survey.objects {
+    if not object.has_code { uncoded[looks_in(object.id)] = position }
+  }
+
+  for (object, serial) in tagged {
+    id = book.issues[serial].object
+    left = uncoded.get(looks_in(id)) else continue
+    if could_have_been(survey.objects[object], survey.objects[left]) { ids.add(id) }
+  }
+
+  ids
+}
+
+// An object can be moved and described again, but a brass bell never was an iron key.
+fn could_have_been(tagged: Object, other: Object) -> Bool {
+  looks_in(tagged.id) != looks_in(other.id)
+    and (tagged.material.compare(other.material) is :agrees | :unknown
+      or evidence.share_a_word(tagged.description, other.description))
 }
 
 // For each number in use, the objects that bear its tag and are free to take it. And for each other

@@ -23,7 +23,8 @@ fn numbered(lines: [Text]) -> Ledger {
 }
 
 // Each object's temporary number or entry, or "" if it waits.
-fn numbers(survey: Survey, book: Ledger) -> List<Text> {
+fn numbers(pasted: Survey, book: Ledger) -> List<Text> {
+  survey = pasted.skipping(vacated(pasted, book))
   Outcome(survey, book.refiled(Tags(survey, book).followed)).standings.map(it => match it {
     :numbered(serial) => temporary_number(serial)
     :matched(found) => copy survey.entries[found.entry].number.text
@@ -31,7 +32,8 @@ fn numbers(survey: Survey, book: Ledger) -> List<Text> {
   })
 }
 
-fn refusals(survey: Survey, book: Ledger) -> List<Refusal?> {
+fn refusals(pasted: Survey, book: Ledger) -> List<Refusal?> {
+  survey = pasted.skipping(vacated(pasted, book))
   refused = Tags(survey, book).refused
   List.filled_by(survey.objects.size, object => copy refused.get(object))
 }
@@ -103,4 +105,56 @@ test "a tagged object isn't matched automatically, like any that has a number" {
   register = "41|Key|Iron|4 in"
   survey = Survey(Lists { register, inventory: "B70|Top|41, T.1|Key|Iron|4 in" })
   expect numbers(survey, Ledger()) == ["41"] and numbers(survey, numbered(key_and_bell)) == ["T.1"]
+}
+
+const spoon = "|Top||Spoon|Silver"
+
+test "tagging one of several lines that read the same leaves the others their own decisions" {
+  var book = numbered([spoon, spoon, spoon])
+  book.confirm(book.issues[2].object, "300")
+  survey = surveyed([each("|Top|T.1|Spoon|Silver", "B7|Bay|T.1|Ladle|Silver"), spoon, spoon])
+  expect numbers(survey, book) == ["T.1", "300", "T.3"]
+  book.retire(1)
+  expect numbers(survey, book) == ["", "300", "T.3"]
+}
+
+test "a line that was never numbered doesn't take the number of one that read the same" {
+  survey = surveyed(["|Bay|T.1|Old spoon|Pewter", spoon])
+  expect numbers(survey, numbered([spoon])) == ["T.1", ""]
+}
+
+test "a tag that isn't followed takes nothing from a line that has no item code" {
+  book = numbered([spoon, "S2|Low||Spoon|Silver"])
+  expect numbers(surveyed([spoon, "S2|Low|T.1|Spoon|Silver"]), book) == ["T.1", "T.2"]
+  expect numbers(surveyed([spoon, "|A|T.1|Spoon", "|B|T.1|Spoon"]), book) == ["T.1", "", ""]
+}
+
+type Fate = waits | is_numbered | is_confirmed | is_retired
+
+data Thing { has_code: Bool, is_key: Bool, fate: Fate, is_tagged: Bool, is_moved: Bool }
+
+// The model is the ticket's own: nothing changes. Most of these lines read the same as another.
+test "recording any objects' own tags changes no one's number or confirmation" (
+  things: [Thing; 6],
+) {
+  register = "1-6|Fans"
+  before = List.filled_by(6, i => {
+    code = if things[i].has_code { "S{i}" } else { "" }
+    "{code}|Top||{if things[i].is_key { "Key|Iron" } else { "Bell" }}"
+  })
+
+  var book = Ledger(), after = copy before
+  date = time.Date.of(2027, 1, 9) else panic("that's a date")
+  for i, object in surveyed(before, register).objects {
+    if things[i].fate == :is_confirmed { book.confirm(object.id, "{i + 1}") }
+    if things[i].fate is :waits | :is_confirmed { continue }
+    serial = book.issue(Issue { object: object.id, description: "", date }) else panic("it's open")
+    if things[i].fate == :is_retired { book.retire(serial) }
+    if things[i].is_tagged { after[i] = after[i].replace("Top||", "Top|T.{serial}|") }
+    if things[i].is_tagged and things[i].is_moved {
+      after[i] = after[i].replace("S", "B").replace("Top", "Bay").replace("Key", "Latch")
+    }
+  }
+
+  expect numbers(surveyed(after, register), book) == numbers(surveyed(before, register), book)
 }

@@ -216,3 +216,18 @@ test "a tag on a confirmed object leaves its confirmation, and the number, alone
   expect standing(tab) == "You confirmed that this is 300."
   expect book(tab) == ["T.1 Key, : Not in the inventory"]
 }
+
+test "keys that read the same are tagged one at a time, and each keeps its number" {
+  set_time_limit(3m)
+  key = "Top | | Key | Iron"
+  tab = open_numbered([headings, key, key, key].join("\n"))
+  relist(tab, [headings, "Bay 4 | T.1 | Key | Iron", key, key].join("\n"))
+  expect book(tab) == ["T.1 Key, Bay 4: In use", "T.2 Key, Top: In use", "T.3 Key, Top: In use"]
+  expect cells_in(tab, 3) == ["Line 2", "Line 3", "Line 4"]
+
+  tab.click(css("tbody tr:first-child a"))
+  tab.click("Retire this number")
+  tab.click("Retire it")
+  tab.click("Shelves")
+  expect cells_in(tab, 7) == ["", "T.2", "T.3"]
+}
