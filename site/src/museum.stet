@@ -11,6 +11,7 @@ import ./rules/ledger { Holding, Issue, Revised, Serial, in_the_way, max_serial,
 import ./rules/outcome { Outcome }
 import ./rules/placing { Placement, Snapshot }
 import ./rules/project { Decision, Project, Reserved }
+import ./rules/proposals
 import ./rules/register { Entry }
 import ./rules/survey { Lists, Survey }
 import ./rules/tagging { Tags }
@@ -48,6 +49,7 @@ pub live tags = Tags(@survey, @book)
 // The book as the screens read it, in which a number is with the object that bears its tag.
 pub live ledger = @book.refiled(@tags.followed)
 pub live outcome = Outcome(@survey, @ledger)
+pub live proposed = proposals.propose_all(@survey, @ledger, @outcome)
 pub live waiting = @outcome.standings.count(it => it.is_open())
 pub live has_pieces = @survey.entries.any(it => it.is_itemised())
 pub live has_both_lists = not @survey.entries.is_empty() and not @survey.objects.is_empty()

@@ -5,7 +5,7 @@ const max_shown = 24
 
 pub fn presence_of(entry: Int) -> Presence {
   if museum.outcome.matches.by_entry.has(entry) { return :found }
-  if museum.outcome.leads.has(entry) { :possible } else { :missing }
+  if museum.outcome.leads.has(entry) or museum.proposed.has(entry) { :possible } else { :missing }
 }
 
 // A set's parts, standing in a row.

@@ -15,8 +15,8 @@ pub data Diagram { shelves: List<Shelf>, threads: List<Thread>, part_height: Int
 // With many lookalikes, more threads than this to one part would only be a tangle.
 const max_leads = 3
 
-pub fn Diagram.new(survey: Survey, outcome: Outcome, parts: [Int]) -> Diagram {
-  var threads = parts.flat_map(entry => threads_from(outcome, entry))
+pub fn Diagram.new(survey: Survey, outcome: Outcome, proposed: Map<Int, Int>, parts: [Int]) -> Diagram {
+  var threads = parts.flat_map(entry => threads_from(outcome, proposed, entry))
   objects = Set.of(threads.map(it => it.object)).into_list().sorted()
   shelves = objects
     .group_by(object => copy survey.objects[object].shelf)
@@ -41,12 +41,12 @@ pub fn Diagram.new(survey: Survey, outcome: Outcome, parts: [Int]) -> Diagram {
   Diagram { shelves, threads, part_height, height: max(bottom, parts.size * part_height) }
 }
 
-fn threads_from(outcome: Outcome, entry: Int) -> List<Thread> {
+fn threads_from(outcome: Outcome, proposed: Map<Int, Int>, entry: Int) -> List<Thread> {
   if outcome.matches.by_entry.get(entry) is some(object) {
     return [Thread { entry, object, is_found: true }]
   }
 
-  outcome.leads_for(entry)
+  outcome.leads_for(entry, proposed)
     .first_items(max_leads)
     .map(object => Thread { entry, object, is_found: false })
 }

@@ -20,7 +20,8 @@ pub data Outcome {
   standings: List<Standing>,
   sets: List<Tally>,
   missing: List<Int>,
-  // For a missing entry, the unmatched objects for which it's a front runner.
+  // For a missing entry, the unmatched objects for which it's a front runner. Better evidence
+  // goes first, and ties go in the inventory's order.
   leads: Map<Int, List<Int>>,
 }
 
@@ -63,7 +64,7 @@ pub fn Outcome.new(survey: Survey, ledger: Ledger) -> Outcome {
   }
 
   matches = matching.settle(survey, ledger)
-  var standings = List<Standing>(), leads = Map<Int, List<Int>>()
+  var standings = List<Standing>(), leads = Map<Int, List<(Int, Int)>>()
   for object, each in survey.objects {
     invariant standings.size == object
 
@@ -74,7 +75,7 @@ pub fn Outcome.new(survey: Survey, ledger: Ledger) -> Outcome {
 
     ranked = candidates.ranked(survey, ledger, matches, object)
     for candidate in candidates.front_runners(ranked) {
-      leads.get_or_insert(candidate.entry, []).push(object)
+      leads.get_or_insert(candidate.entry, []).push((-candidate.evidence.score(), object))
     }
 
     standings.push(match ledger.identities.get(each.id) {
@@ -91,9 +92,16 @@ pub fn Outcome.new(survey: Survey, ledger: Ledger) -> Outcome {
     standings,
     sets: sets.tallies(survey, matches),
     missing: sets.missing(survey, matches),
-    leads,
+    leads: in_order(leads),
     matches,
   }
+}
+
+fn in_order(leads: Map<Int, List<(Int, Int)>>) -> Map<Int, List<Int>> {
+  var ordered = Map<Int, List<Int>>()
+  for entry, found in leads { ordered[entry] = found.sorted().map(it => it.1) }
+
+  ordered
 }
 
 // The label fits no entry, even without its ending, and there's a line that couldn't be read.
@@ -108,7 +116,12 @@ pub fn Outcome.objects_where(self, is_wanted: fn(Standing) -> Bool) -> List<Int>
   List.filled_by(@standings.size, object => object).filter(object => is_wanted(@standings[object]))
 }
 
-pub fn Outcome.leads_for(self, entry: Int) -> List<Int> { @leads.get(entry) else [] }
+// The object that's `proposed` for the entry comes first, even if it's no front runner.
+pub fn Outcome.leads_for(self, entry: Int, proposed: Map<Int, Int>) -> List<Int> {
+  leads = @leads.get(entry) else []
+  first = proposed.get(entry) else return leads
+  [first] + leads.filter(object => object != first)
+}
 
 pub fn Outcome.is_confirmed(self, entry: Int) -> Bool {
   @matches.by_entry.get(entry) is some(object) and @matches.by_object[object].basis == :confirmed

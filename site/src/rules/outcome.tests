@@ -39,7 +39,7 @@ test "an object whose entries are all ruled out has no known history" {
   survey = Survey(Lists { register: "9|Key|Iron|4 in", inventory: "S1|A||Key|Steel|10 cm" })
   var ledger = Ledger()
   expect Outcome(survey, ledger).standings == [:doubtful]
-    and Outcome(survey, ledger).leads_for(0) == [0]
+    and Outcome(survey, ledger).leads_for(0, Map()) == [0]
   ledger.rule_out(survey.objects[0].id, "9")
   expect Outcome(survey, ledger).standings == [:no_history]
     and Outcome(survey, ledger).leads.is_empty()

@@ -37,8 +37,18 @@ pub fn propose(survey: Survey, ledger: Ledger, outcome: Outcome, set: Int) -> Ch
     .filled_by(survey.objects.size, object => object)
     .filter(object => only_set(survey, outcome, object) == set)
     .flat_map(object => pairs_for(survey, ledger, outcome, object))
-    .sorted_by(it => (-it.score, it.part, it.object))
   in_turn(pairs)
+}
+
+// What's proposed for each part, in all the sets. No object has pairs in two sets, so they can
+// share one round. An entry that stands alone is never placed.
+pub fn propose_all(survey: Survey, ledger: Ledger, outcome: Outcome) -> Map<Int, Int> {
+  sets = Set.of(outcome.sets.map(it => it.set))
+  pairs = List
+    .filled_by(survey.objects.size, object => object)
+    .filter(object => only_set(survey, outcome, object) is some(set) and sets.has(set))
+    .flat_map(object => pairs_for(survey, ledger, outcome, object))
+  in_turn(pairs).by_part
 }
 
 fn in_turn(pairs: [Pair]) -> Choices {
@@ -47,7 +57,7 @@ fn in_turn(pairs: [Pair]) -> Choices {
   }
 
   var choices = Choices()
-  for pair in pairs {
+  for pair in pairs.sorted_by(it => (-it.score, it.part, it.object)) {
     if not choices.by_part.has(pair.part) { choices.choose(pair.part, pair.object) }
   }
 

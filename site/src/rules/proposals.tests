@@ -83,3 +83,46 @@ test "the proposals are those of a plain model" (picks: [(u8, u8, u8); 6]) {
 
   expect proposed(survey) == expected.sorted()
 }
+
+// Each missing entry's possible objects, as in "50a: S2 S1".
+fn leads(survey: Survey) -> List<Text> {
+  outcome = Outcome(survey, Ledger())
+  all = propose_all(survey, Ledger(), outcome)
+  outcome.missing.map(entry => {
+    names = outcome.leads_for(entry, all).map(it => copy survey.objects[it].name)
+    "{survey.entries[entry].number.text}: {names.join(" ")}"
+  })
+}
+
+test "the proposed object leads, and then come better evidence and the inventory's order" {
+  objects: List<Text> = ["50|Ladle", "50|Spoon", "50|Spoon|Silver", "50|Spoon"]
+  expect leads(surveyed("50a-b|Spoon|Silver", objects)) == ["50a: S3 S2 S4 S1", "50b: S2 S3 S4 S1"]
+}
+
+test "an entry that stands alone has no proposal, so better evidence leads" {
+  survey = surveyed("50|Spoon|Silver", ["5?|Spoon", "50a|Ladle|Silver"])
+  expect leads(survey) == ["50: S2 S1"]
+}
+
+test "an object leads for the part that it's proposed for, though it's likelier to be another" {
+  twice = List.filled(2, Text("50|Spoon|Silver|L 5 in"))
+  expect leads(surveyed("50a|Spoon|Silver|L 5 in\n50b|Spoon", twice)) == ["50a: S1 S2", "50b: S2"]
+}
+
+test "the proposals for all the sets are those for each" (picks: [(u8, u8); 8]) {
+  labels = ["50", "50[ab]", "60", "60c", "?0", "70?", "70", ""]
+  objects = picks.map(((label, looks)) => {
+    "{labels[label % 8]}|{["Spoon", "Fork|Silver", "Spoon|Silver|L 5 in"][looks % 3]}"
+  })
+
+  survey = surveyed("50a-b|Spoon|Silver|L 5 in\n60a|Fork\n60b|Spoon\n70|Spoon", objects)
+  outcome = Outcome(survey, Ledger())
+  var expected = Map<Int, Int>()
+  for tally in outcome.sets {
+    for part, object in propose(survey, Ledger(), outcome, tally.set).by_part {
+      expected[part] = object
+    }
+  }
+
+  expect propose_all(survey, Ledger(), outcome) == expected
+}

@@ -20,7 +20,7 @@ pub data MissingRow is fields.Fields {
   note: Text,
 }
 
-pub fn missing_rows(survey: Survey, outcome: Outcome) -> List<MissingRow> {
+pub fn missing_rows(survey: Survey, outcome: Outcome, proposed: Map<Int, Int>) -> List<MissingRow> {
   claim result.size == outcome.missing.size
   claim every i, row in result {
     row.entry == outcome.missing[i] and row.number == survey.entries.get(row.entry)?.number.text
@@ -37,7 +37,7 @@ pub fn missing_rows(survey: Survey, outcome: Outcome) -> List<MissingRow> {
       set: if sets.has(entry.set) { survey.sets[entry.set].name } else { "Single objects" },
       material: entry.material.written,
       size: entry.size.written,
-      leads: outcome.leads_for(position).map(object => copy survey.objects[object].name).join(", "),
+      leads: outcome.leads_for(position, proposed).map(object => copy survey.objects[object].name).join(", "),
       note: note_on(entry),
     }
   })

@@ -8,7 +8,7 @@ import ../parts/silhouette { Silhouette }
 import ../rules/reports { MissingRow }
 
 pub view MissingScreen() {
-  live rows = reports.missing_rows(museum.survey, museum.outcome)
+  live rows = reports.missing_rows(museum.survey, museum.outcome, museum.proposed)
   live columns = [
     column("description", "Description"),
     column("number", "In the register", cell_class: "accession"),
@@ -58,7 +58,7 @@ view Described(row: MissingRow) {
 }
 
 view Leads(entry: Int) {
-  leads = museum.outcome.leads_for(entry)
+  leads = museum.outcome.leads_for(entry, museum.proposed)
 
   for i, lead in leads.first_items(3) key lead {
     object = museum.survey.objects.get(lead) else continue

@@ -1,5 +1,7 @@
 import test_tabs { css, open_tab }
-import ../helpers { cells_in, downloaded, itemise, open_object, open_own }
+import ../helpers {
+  cells_in, downloaded, itemise, open_object, open_own, tea_register, tea_shelves,
+}
 
 with test_tabs
 
@@ -75,4 +77,24 @@ test "pieces are in both downloads, with their numbers now, and are marked as it
     expect downloaded(tab)[1]
       == "Vase|S1|Top|240|Confirmed|240.1|1902.7.1|Pair of vases (incomplete)|Itemised by you"
   }
+}
+
+test "an itemised service shows all its objects, each first for the piece that it's proposed for" {
+  set_time_limit(2m)
+  tab = open_own(tea_register, tea_shelves)
+  itemise(tab, "212", ["1 Teapot", "2 Cup", "2 Saucer"])
+  expect tab.texts(css(".shelf small")) == ["S1", "S2", "S3", "S4"]
+  expect tab.texts(css(".set .badge")) == ["0 of 5"]
+  tab.click("Missing")
+  expect cells_in(tab, 7)[2..5]
+    == ["S3, S2, S1 and 1 more", "S4, S1, S2 and 1 more", "S4, S1, S2 and 1 more"]
+  expect downloaded(tab)[1..6].map(row => Text(row.split('|').list()[6]))
+    == ["S1, S2, S3, S4", "S2, S3, S1, S4", "S3, S2, S1, S4", "S4, S1, S2, S3", "S4, S1, S2, S3"]
+}
+
+test "a part that only a proposal leads to is drawn as possibly found" {
+  spoon = "Top|50|Spoon|Silver|L 5 in"
+  tab = open_own("50a|Spoon|Silver|L 5 in\n50b|Spoon", "S1|{spoon}\nS2|{spoon}")
+  expect tab.texts(css(".register small")) == ["possibly found", "possibly found"]
+  expect tab.count(css(".threads path")) == 3
 }

@@ -19,7 +19,7 @@ fn rems(quarters: Int) -> F64 { F64(quarters) / 4.0 }
 
 pub view SetDiagram(tally: Tally) {
   var pointed = Pointed.nothing
-  live drawn = Diagram(museum.survey, museum.outcome, tally.parts)
+  live drawn = Diagram(museum.survey, museum.outcome, museum.proposed, tally.parts)
 
   <article class="diagram card" aria-labelledby="set-name">
     <Heading tally={tally}/>
