@@ -56,9 +56,11 @@ fn in_turn(pairs: [Pair]) -> Choices {
     any pair in pairs { pair.part == part and pair.object == object }
   }
 
-  var choices = Choices()
+  // `choose` would refuse a taken object too, but only by searching all the choices.
+  var choices = Choices(), taken = Set<Int>()
   for pair in pairs.sorted_by(it => (-it.score, it.part, it.object)) {
-    if not choices.by_part.has(pair.part) { choices.choose(pair.part, pair.object) }
+    if choices.by_part.has(pair.part) or not taken.add(pair.object) { continue }
+    choices.choose(pair.part, pair.object)
   }
 
   choices
