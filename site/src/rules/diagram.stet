@@ -15,7 +15,12 @@ pub data Diagram { shelves: List<Shelf>, threads: List<Thread>, part_height: Int
 // With many lookalikes, more threads than this to one part would only be a tangle.
 const max_leads = 3
 
-pub fn Diagram.new(survey: Survey, outcome: Outcome, proposed: Map<Int, Int>, parts: [Int]) -> Diagram {
+pub fn Diagram.new(
+  survey: Survey,
+  outcome: Outcome,
+  proposed: Map<Int, Int>,
+  parts: [Int],
+) -> Diagram {
   var threads = parts.flat_map(entry => threads_from(outcome, proposed, entry))
   objects = Set.of(threads.map(it => it.object)).into_list().sorted()
   shelves = objects

@@ -48,6 +48,18 @@ pub fn Project.confirm(edit self, object: Str, entry: Str, agreed: [Holding]) ->
 // The same for an object that may have its number by a tag. The book has that under another id, so
 // confirming alone wouldn't retire it.
 pub fn Project.confirm_tagged(edit self, object: Str, entry: Str, agreed: [Holding]) -> Holding? {
+  claim if result is none {
+    @ledger.identities.get(object) == :entry(entry)
+  } else {
+    identical(self, old self)
+  }
+
+  claim every other, identity in (old @ledger).identities {
+    @ledger.identities.get(other) == identity
+      or agreed.has(Holding { object: other, identity })
+      or (identity is :temporary(_) and any each in agreed { each.identity == identity })
+  }
+
   if @confirm(object, entry, agreed) is some(held) { return held }
   for each in agreed {
     if each.identity is :temporary(serial) { @ledger.retire(serial) }

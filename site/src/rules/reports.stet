@@ -37,7 +37,9 @@ pub fn missing_rows(survey: Survey, outcome: Outcome, proposed: Map<Int, Int>) -
       set: if sets.has(entry.set) { survey.sets[entry.set].name } else { "Single objects" },
       material: entry.material.written,
       size: entry.size.written,
-      leads: outcome.leads_for(position, proposed).map(object => copy survey.objects[object].name).join(", "),
+      leads: outcome.leads_for(position, proposed)
+        .map(object => copy survey.objects[object].name)
+        .join(", "),
       note: note_on(entry),
     }
   })

@@ -150,10 +150,19 @@ pub fn Survey.new(lists: Lists, itemisings: Map<Text, Itemising> = Map()) -> Sur
 // Lines that read the same get their ids by counting. So when one of them leaves, the rest would
 // each take over the decisions of the one before, unless its id is skipped.
 pub fn Survey.skipping(self, ids: Set<Text>) -> Survey {
-  var objects = copy @objects, taken = copy ids
-  for edit object in objects {
-    while taken.has(object.id) { object.id = inventory.id_after(object.id) }
-    taken.add(object.id)
+  claim identical(result, Survey { ..self, objects: result.objects })
+  claim every i, object in result.objects {
+    identical(object, Object { ..@objects[i], id: object.id })
+  }
+
+  var objects = List<Object>(), taken = copy ids
+  for object in @objects {
+    invariant inventory.have_own_ids(objects) and every done in objects { taken.has(done.id) }
+
+    var id = copy object.id
+    while taken.has(id) { id = inventory.id_after(id) }
+    taken.add(id)
+    objects.push(Object { ..object, id })
   }
 
   Survey { ..self, objects }

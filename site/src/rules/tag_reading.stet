@@ -27,7 +27,7 @@ pub fn read(written: Str) -> TagReading? {
   }
 }
 
-pub fn number_of(serial: Serial) -> Number { Number(["t", "{serial}"]) }
+fn number_of(serial: Serial) -> Number { Number(["t", "{serial}"]) }
 
 // The space in "T 1" and "T. 1" is a part of the tag.
 fn words_in(written: Str) -> List<Text> {

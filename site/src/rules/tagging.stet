@@ -3,8 +3,7 @@
 import ./evidence
 import ./inventory { Object, looks_in }
 import ./ledger { Ledger, Serial, temporary_number }
-import ./survey { Survey }
-import ./tag_reading { number_of }
+import ./survey { Survey, ascends }
 
 // Why a tag isn't followed. Objects are named by their positions in the survey.
 pub type Refusal =
@@ -25,26 +24,77 @@ pub data Tags {
 }
 
 pub fn Tags.new(survey: Survey, book: Ledger) -> Tags {
+  claim are_justified(survey, book, result.followed)
+  claim every position, object in survey.objects {
+    if object.tag is some(:whole(serial)) and is_clear(survey, book, position, serial) {
+      result.followed.get(object.id) == serial
+    }
+  }
+
   var (bearers, refused) = bearers_in(survey, book)
   var followed = Map<Text, Serial>()
   positions =
     Map.of(List.filled_by(survey.objects.size, i => i), i => (survey.objects[i].id[..], i))
+  prove every object in survey.objects { positions.has(object.id) }
+  prove every id, i in positions { survey.objects.get(i)?.id == id }
   for serial, objects in bearers {
-    issued_to = book.issues[serial].object
-    chosen = choose(survey, objects, issued_to)
-    for object in objects {
-      if positions.get(issued_to) is some(holder) {
-        refused[object] = :still_listed(serial, holder)
-      } else if object == chosen {
-        followed[survey.objects[object].id] = serial
-      } else {
-        rival = chosen else objects[if object == objects[0] { 1 } else { 0 }]
-        refused[object] = :shared(serial, rival)
+    invariant are_justified(survey, book, followed)
+    invariant every position, object in survey.objects {
+      if object.tag is some(:whole(done)) and is_clear(survey, book, position, done) {
+        _rest.has(done) or followed.get(object.id) == done
       }
+    }
+
+    prove every position in 0..survey.objects.size {
+      if is_clear(survey, book, position, serial) { objects[0] == position and objects.size == 1 }
+    } by {
+      prove objects.size < 2 or objects[0] < objects[1]
+    }
+
+    issued_to = book.issues[serial].object
+    if positions.get(issued_to) is some(holder) {
+      for object in objects { refused[object] = :still_listed(serial, holder) }
+      continue
+    }
+
+    chosen = choose(survey, objects, issued_to)
+    if chosen is some(object) { followed[survey.objects[object].id] = serial }
+    for object in objects.filter(it => it != chosen) {
+      rival = chosen else objects[if object == objects[0] { 1 } else { 0 }]
+      refused[object] = :shared(serial, rival)
     }
   }
 
   Tags { followed, refused }
+}
+
+spec fn are_justified(survey: Survey, book: Ledger, followed: Map<Text, Serial>) -> Bool {
+  every id, serial in followed {
+    has_left(survey, book, serial) and any position, object in survey.objects {
+      object.id == id and may_bear(survey, book, position, serial)
+    }
+  }
+}
+
+// The object may bear the number, no other has that tag, and the line that had it has gone.
+spec fn is_clear(survey: Survey, book: Ledger, position: Int, serial: Serial) -> Bool {
+  may_bear(survey, book, position, serial)
+    and has_left(survey, book, serial)
+    and every other, object in survey.objects { other == position or object.tag != :whole(serial) }
+}
+
+spec fn has_left(survey: Survey, book: Ledger, serial: Serial) -> Bool {
+  every object in survey.objects { object.id != book.issues.get(serial)?.object }
+}
+
+// Its tag is whole, in use and not the register's, and it has no confirmation or number.
+spec fn may_bear(survey: Survey, book: Ledger, position: Int, serial: Serial) -> Bool {
+  object = survey.objects.get(position) else return false
+  object.tag == :whole(serial)
+    and book.is_in_use(serial)
+    and not book.identities.has(object.id)
+    and not listed_keys(survey).has(key_of(serial))
+    and not is_plain_fit(survey, position)
 }
 
 // The ids that tagged objects have left behind among lines that read the same, which no other line
@@ -86,9 +136,13 @@ fn could_have_been(tagged: Object, other: Object) -> Bool {
 // For each number in use, the objects that bear its tag and are free to take it. And for each other
 // object with a tag, what's in its way.
 fn bearers_in(survey: Survey, book: Ledger) -> (Map<Serial, List<Int>>, Map<Int, Refusal>) {
+  claim lists_bearers(survey, book, result.0, survey.objects.size)
+
   var bearers = Map<Serial, List<Int>>(), refused = Map<Int, Refusal>()
   listed = listed_keys(survey)
   for position, object in survey.objects {
+    invariant lists_bearers(survey, book, bearers, position)
+
     match object.tag else continue {
       :damaged => refused[position] = :damaged
       :several => refused[position] = :several
@@ -98,7 +152,7 @@ fn bearers_in(survey: Survey, book: Ledger) -> (Map<Serial, List<Int>>, Map<Int,
         :not_issued(number)
       }
       :whole(serial) if book.identities.get(object.id) == :temporary(serial) => continue
-      :whole(serial) => if listed.has(number_of(serial).key) or is_plain_fit(survey, position) {
+      :whole(serial) => if listed.has(key_of(serial)) or is_plain_fit(survey, position) {
         refused[position] = :in_register
       } else if refusal_by(book, object.id, serial) is some(refusal) {
         refused[position] = refusal
@@ -110,6 +164,30 @@ fn bearers_in(survey: Survey, book: Ledger) -> (Map<Serial, List<Int>>, Map<Int,
 
   (bearers, refused)
 }
+
+// It has just the objects before `end` that may bear each number, and each of them once.
+spec fn lists_bearers(
+  survey: Survey,
+  book: Ledger,
+  bearers: Map<Serial, List<Int>>,
+  end: Int,
+) -> Bool {
+  has_only_those = every serial, objects in bearers {
+    not objects.is_empty()
+      and ascends(objects)
+      and every position in objects { position < end and may_bear(survey, book, position, serial) }
+  }
+
+  has_only_those and every position in 0..end {
+    every serial: Serial {
+      if may_bear(survey, book, position, serial) {
+        bearers.get(serial) is some(objects) and objects.has(position)
+      }
+    }
+  }
+}
+
+fn key_of(serial: Serial) -> Text { "t{serial}" }
 
 // Every T number that an entry or its set has had.
 fn listed_keys(survey: Survey) -> Set<Text> {
@@ -139,7 +217,48 @@ fn refusal_by(book: Ledger, object: Str, serial: Serial) -> Refusal? {
 
 // Of several with one tag, it can only be the numbered line with nothing but its label changed.
 fn choose(survey: Survey, bearers: [Int], issued_to: Str) -> Int? {
+  claim if result is some(chosen) { bearers.has(chosen) } else { bearers.size != 1 }
+
   if bearers is [only] { return only }
   [only] = bearers.filter(it => survey.objects[it].is_relabelled(issued_to)) else return none
   only
+}
+
+// A clear tag gives its object the number, however the rest of its line reads.
+pub proof fn keeps_its_number(survey: Survey, book: Ledger, position: Int, serial: Serial) {
+  require 0 <= position < survey.objects.size and is_clear(survey, book, position, serial)
+
+  claim if Tags(survey, book) returns tags {
+    book.refiled(tags.followed).identities.get(survey.objects[position].id) == :temporary(serial)
+  }
+}
+
+// The harms, in the words of the ticket and the brief.
+pub proof fn takes_nothing(survey: Survey, book: Ledger, followed: Map<Text, Serial>) {
+  require are_justified(survey, book, followed)
+
+  spec seen = book.refiled(followed)
+
+  // A tag never makes, changes or takes back a confirmation.
+  claim every id, identity in seen.identities {
+    if identity is :entry(_) { book.identities.get(id) == identity }
+  }
+
+  claim every id, identity in book.identities {
+    if identity is :entry(_) { seen.identities.get(id) == identity }
+  }
+
+  // No listed object loses its number, and none gains one but by a whole tag.
+  claim every object in survey.objects {
+    seen.identities.get(object.id) == book.identities.get(object.id)
+      or (not book.identities.has(object.id)
+        and object.tag is some(:whole(serial))
+        and seen.identities.get(object.id) == :temporary(serial))
+  }
+
+  // No number comes out of retirement, or has its date changed.
+  claim every serial: Serial {
+    seen.is_in_use(serial) == book.is_in_use(serial)
+      and seen.issues.get(serial)?.date == book.issues.get(serial)?.date
+  }
 }

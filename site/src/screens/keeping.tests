@@ -1,7 +1,7 @@
 import test_tabs { BrowserTab, css, open_tab }
 import ../helpers {
-  asked, badges, cells_in, choose_backup, filled, itemise, open_object, open_own, open_tea_service, parts,
-  tea_register, tea_shelves, totals, type_rows,
+  asked, badges, cells_in, choose_backup, filled, itemise, open_object, open_own, open_tea_service,
+  parts, tea_register, tea_shelves, totals, type_rows,
 }
 
 with test_tabs

@@ -96,15 +96,15 @@ pub view TagRefusal(position: Int) {
 }
 
 table explain(refusal: Refusal) -> Text {
-  :damaged => "Its tag is damaged, so it isn't followed."
-  :several => "Its label has two different T numbers, so neither is followed."
-  :in_register => "The register lists the T number on its label, so that isn't followed as a tag."
-  :not_issued(number) => "{number} wasn't issued here or in a restored backup, so its tag isn't followed."
-  :retired(serial) => "{temporary_number(serial)} is retired, so its tag isn't followed."
-  :confirmed => "It has a confirmation, and keeps that, so its tag isn't followed."
-  :has_another(own) => "It already has {temporary_number(own)}, and keeps that, so its tag isn't followed."
+  :damaged                      => "Its tag is damaged, so it isn't followed."
+  :several                      => "Its label has two different T numbers, so neither is followed."
+  :in_register                  => "The register lists the T number on its label, so that isn't followed as a tag."
+  :not_issued(number)           => "{number} wasn't issued here or in a restored backup, so its tag isn't followed."
+  :retired(serial)              => "{temporary_number(serial)} is retired, so its tag isn't followed."
+  :confirmed                    => "It has a confirmation, and keeps that, so its tag isn't followed."
+  :has_another(own)             => "It already has {temporary_number(own)}, and keeps that, so its tag isn't followed."
   :still_listed(serial, holder) => "{temporary_number(serial)} belongs to {name_of(holder)}, which is still in the inventory, so this tag isn't followed."
-  :shared(serial, rival) => "{name_of(rival)} is tagged {temporary_number(serial)} too, so this tag isn't followed."
+  :shared(serial, rival)        => "{name_of(rival)} is tagged {temporary_number(serial)} too, so this tag isn't followed."
 }
 
 fn name_of(position: Int) -> Text { museum.survey.objects[position].name }
