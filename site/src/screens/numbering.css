@@ -11,3 +11,5 @@
 
 .held { background: var(--selected) }
 .held > span { font: 1.25rem var(--font-heading) }
+
+.unfollowed { max-width: none }

@@ -231,3 +231,14 @@ test "keys that read the same are tagged one at a time, and each keeps its numbe
   tab.click("Shelves")
   expect cells_in(tab, 7) == ["", "T.2", "T.3"]
 }
+
+test "a tag is followed in a backup from before tags were" {
+  set_time_limit(2m)
+  lists = `{"register":"300|Jug","inventory":"B70|Bay 4|T1|Door key"}`
+  issues = `[[1,{"object":"/top//key/iron/#1","description":"Key","date":"2026-05-04"}]]`
+  identities = `{"/top//key/iron/#1":{"temporary":1}}`
+  ledger = "\{\"identities\":{identities},\"issues\":{issues},\"highest\":1}"
+  tab = open_own(jug, untagged)
+  restore(tab, "\{\"lists\":{lists},\"ledger\":{ledger}}")
+  expect book(tab) == ["T.1 Door key, Bay 4: In use"] and cells_in(tab, 5)[0].contains("2026")
+}
