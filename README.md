@@ -13,6 +13,7 @@ real one, choose **Use my own lists**.
    and the size agree, with the label's lost characters restored in red.
 3. **Sets** shows which are complete, with a thread from each part to its shelf. **Missing** and
    **Shelves** can be downloaded, and **Numbers** issues temporary numbers and prints their tags.
+   Record a tag as the object's label, and its number follows it wherever it goes.
 4. Also in **Sets**, **itemise** a service that the register gives one number, and **place** a set's
    missing pieces together.
 
@@ -49,7 +50,8 @@ To run it, with Node 22.15 or later:
 - **A tag is followed only while it's on the label.** With no item code and no tag recorded, an
   object loses its number when its line changes, and is offered another. A tag that's typed on the
   wrong line is believed, unless "Tags" below gives a reason not to. One that's run together with
-  something else, as in `41/T.1`, isn't seen.
+  something else, as in `41/T.1`, isn't seen. If one of several lines that read the same goes, or
+  its tag does, each of the rest takes the decisions of the one before. Item codes prevent that.
 - **It's meant for a museum of up to 3,000 objects.** Every label is compared with every entry when
   the page opens or the lists are saved, and every unmatched object with every missing entry at each
   decision. In trials of that size, with a third of the objects unlabelled, it opened in a second or
@@ -123,6 +125,16 @@ its words, has a known history.**
   saves the count, and refuses if the browser won't, and that the book lasts across reloads, tabs and
   full or damaged storage.
 
+**A tag keeps an object's number, and never makes, changes or takes back a confirmation.**
+- *Proved:* An object with no confirmation or number has the one on its whole tag, if that's in use
+  and not the register's, no other object has the tag, and the line that it was issued to has gone.
+  No object gains a number but by its own whole tag. Following tags changes no confirmation, takes
+  no number from an object that's listed, brings none out of retirement and changes no date of issue.
+- *Only tested:* Reading a tag from a label, which T numbers the register lists, choosing between two
+  objects with one tag, and the reason that Identify gives. So is telling which of several lines that
+  read the same has gone. For that, objects are numbered and confirmed at random, and recording their
+  own tags has to change nothing.
+
 **No piece's number is used for a second piece, and no confirmation passes to another.**
 - *Proved:* No change to the ledger, including a restored backup, brings back the number of a removed
   piece, or lowers the count of an entry's used numbers. A piece that you add is above that count,
@@ -138,8 +150,8 @@ its words, has a known history.**
 - *Proved:* An object is proposed only if it waits, and meets the conditions under "Placing" below.
   No object is chosen for two parts. Confirming the choices makes no confirmation but those.
 - *Only tested:* That every object which could be proposed is, and in which order, against a plain
-  model. Also which objects can be chosen, which set is next, and leaving out a choice that another
-  tab has overtaken.
+  model. Also the order of a part's possible objects, which objects can be chosen, which set is
+  next, and leaving out a choice that another tab has overtaken.
 
 **No confirmation is replaced without your being asked.**
 - *Proved:* Confirming takes a confirmed entry or a temporary number from an object only if that
@@ -149,12 +161,12 @@ its words, has a known history.**
   to lose.
 - *Only tested:* That agreeing takes a yes to a question that names the object, or the temporary
   number, and that the page looks again after each answer. Also asking before a confirmation
-  displaces an automatic match.
+  displaces an automatic match, and before it retires a number that an object has by its tag.
 
 **Your work isn't lost.**
-- *Proved:* Restoring a backup changes no confirmation, ruling out or temporary number that's here,
-  except to retire a number that the backup has retired. It changes no pieces that are here, and
-  itemises no entry that an object here is confirmed as.
+- *Proved:* Restoring a backup changes no confirmation, ruling out or temporary number that's saved
+  here, except to retire a number that the backup has retired. It changes no pieces that are here,
+  and itemises no entry that an object here is confirmed as.
 - *Proved of the page:* The function that discards unsaved lists is called only after a yes in a
   dialog, or once saving them has reported success.
 - *Only tested:* That a backup's other decisions are added, and that it has the browser's count of
@@ -230,10 +242,11 @@ few milliseconds of each other could clash.
 - **Tags.** An object whose label has a number that was issued here, or in a restored backup, has
   that number, however its line has changed. The tag may be one word of the label, and T.1, T1, T 1
   and t.01 are the same. Only the number follows it, so what you ruled out stays with the old line.
-  Identify says why a tag isn't followed, which is when:
+  Tags are followed afresh from the lists, and nothing about them is saved. Identify says why one
+  isn't followed, which is when:
   - it's damaged, or the label has another T number. A bare `T.?` beside a whole tag isn't one.
   - the register lists the number, even as a set's or by a renumbering, or it wasn't issued here.
-  - the object has a confirmation, even one that's set aside, or another number.
+  - the object has a confirmation or another number, even one that's set aside or from a backup.
   - the number is retired, or the object that it was issued to is still listed as it was.
   - another object that could take the number has the tag too. If just one of them is the numbered
     line with only its label changed, that one has it.
@@ -275,8 +288,9 @@ few milliseconds of each other could clash.
 In site/src, rules/ has no vars or views. Its files lead from the pasted text (`sheet`, `register`,
 `inventory`, `renumbering`) through `gathering`, `survey` and `matching` to `outcome`, and `ledger`
 has the decisions. `itemising` is the saved record of an entry's pieces, which `itemised` turns into
-entries, and `proposals` and `placing` are behind Place pieces. museum.stet is the saved state,
-screens/ has the views, and parts/ those that they share.
+entries, and `proposals` and `placing` are behind Place pieces. `tag_reading` finds a label's tag,
+and `tagging` follows it. museum.stet is the saved state, screens/ has the views, and parts/ those
+that they share.
 
 The page uses Stet's look, data_table, code_view, tabs, dialog, toasts, combobox, uploads and icons.
 It leaves tree_view, since a set's threads need every row at a known height, and extra/undo, since
