@@ -130,10 +130,10 @@ its words, has a known history.**
   and not the register's, no other object has the tag, and the line that it was issued to has gone.
   No object gains a number but by its own whole tag. Following tags changes no confirmation, takes
   no number from an object that's listed, brings none out of retirement and changes no date of issue.
-- *Only tested:* Reading a tag from a label, which T numbers the register lists, choosing between two
-  objects with one tag, and the reason that Identify gives. So is telling which of several lines that
-  read the same has gone. For that, objects are numbered and confirmed at random, and recording their
-  own tags has to change nothing.
+- *Only tested:* Reading a tag from a label, which T numbers the register lists, choosing between
+  two objects with one tag, and the reason that Identify gives. So is deciding that a line with no
+  item code has gone though one like it is listed, which the proofs above take as given. For that,
+  objects are numbered and confirmed at random, and recording their own tags has to change nothing.
 
 **No piece's number is used for a second piece, and no confirmation passes to another.**
 - *Proved:* No change to the ledger, including a restored backup, brings back the number of a removed
