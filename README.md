@@ -63,8 +63,18 @@ To run it, with Node 22.15 or later:
 ## The rules that it keeps
 
 The claims are in site/src/rules, and those about the page's handlers are at the top of
-site/src/app.stet. They hold for every call that returns. The ledger's rules about who has which
-entry or number are also checked at run time, whenever saved work or a backup is read.
+site/src/app.stet. They hold for every call that returns. The rules about who has which entry or
+number are also checked whenever saved work or a backup is read.
+
+Two gaps are shared by all the rules below.
+- **Reading what you paste is only tested.** The proofs begin once the text has been split into lines
+  and cells, and its numbers, labels, tags, materials and sizes have been read.
+- **Which line a saved decision belongs to is only tested.** A decision is filed under an item code
+  and its description, or under the whole line if there's no code. The proofs show that it stays
+  filed there. They don't show that it stays with the same thing on the shelf when the inventory
+  changes, and without item codes it may not. Changing, tagging or deleting one line can move a
+  confirmation or a number to another line, or set it aside, without your being asked. REVIEWS.md has
+  examples.
 
 **One object never fills two entries.**
 - *Proved:* No object is matched with two entries, and no entry with two objects. The register has
@@ -73,92 +83,93 @@ entry or number are also checked at run time, whenever saved work or a backup is
 - *Only tested:* That an item code listed twice counts once, and which spellings are the same number.
 
 **A set is complete only when every listed part is found.**
-- *Proved:* Each line of the register is reported as unread, or is a lone number with no size that
-  titles a part on the next line, or else all of its numbers are entries of one set. A line that's
-  read has either no number that's already an entry, or only such numbers. Gathering and renumbering
-  may join sets, but drop no entry, split no set and free none that an unread line holds. Once a
-  number other than a year is taken for a set's, all the entries at it or under it are in one set.
-  Each entry then stays in its set, or all the pieces that it's itemised as are there in its place.
-  The page is given every set of two or more entries, with its parts and how many are found. A set
-  is complete just when each part has an object of its own, and no unread line is held against it.
-  The missing list has just the entries that no object fills.
-- *Only tested:* Splitting the pasted text into lines and cells, telling headings from a first line,
-  and expanding a line's ranges, letters and count into its numbers. Also which words make a title,
-  which numbers are taken for a set's, which go on from them, joining the parts that a renumbering
-  put under one, what a set is named, and choosing which sets an unread line is held against. So are
-  which entries can be itemised, which are offered, and when an itemising is set aside.
+- *Proved:* A set is complete just when each part has an object of its own, and no unread line is
+  held against it. Every set of two or more entries is counted, and the missing list has just the
+  entries that no object fills.
+- *Proved:* No line of the register is dropped. Each is reported as unread, or is a title, or has all
+  its numbers in one set. A title is a lone number with no size, and a part of it on the next line. A
+  line that's read never mixes new numbers with ones that are already listed.
+- *Proved:* All that's listed under a set's number is in one set, unless that number is a year. Sets
+  may be joined, but none is split, loses an entry or stops waiting for an unread line. An itemised
+  entry's pieces all take its place in its set.
+- *Only tested:* Expanding ranges, letters and counts. Also which words make a title, which numbers
+  are a set's and which are under it, joining the parts that a renumbering put under one number, a
+  set's name, and which sets an unread line is held against. So are which entries can be itemised or
+  are offered, and when an itemising is set aside.
 
 **A partial label that fits several entries is never settled automatically.**
-- *Proved:* Every match was either confirmed, or is the only entry in the register that the label
-  fits, with the evidence that "Automatic matches" asks for below. Entries that are filled or ruled
-  out still count as fits. An itemised piece is never matched automatically. Every other such label
-  is matched, unless its entry was confirmed for another object, and so is every confirmation whose
-  object and entry are listed. A label fits an entry just when its marks could be one of that
-  entry's numbers, however its gaps are filled.
-- *Proved of the page:* Nothing confirms but the views that draw the two Confirm buttons, in Identify
-  and Place pieces, and restoring a backup, which comes only after a yes in a dialog.
-- *Only tested:* Reading a label's text into marks, and whether it's damaged. Also finding an entry's
-  other numbers, by its set and by renumberings, and comparing materials and sizes. That each Confirm
-  button acts only when it's pressed, and on the right object and entry, is tested too.
+- *Proved:* A label is matched automatically only if it fits just one entry, with the evidence that
+  "Automatic matches" asks for below. Entries that are filled or ruled out still count as fits, and a
+  damaged label fits every number that its gaps could be filled to make. An itemised piece is never
+  matched automatically.
+- *Proved:* A label that meets those conditions is matched, unless one of your decisions is in the
+  way, or another undecided object can only be the same entry. Every confirmation counts while its
+  object and its entry are listed.
+- *Proved of the page:* A confirmation is saved only by the code behind the Confirm buttons, in
+  Identify and Place pieces, or by restoring a backup after a yes in a dialog.
+- *Only tested:* Whether a label is damaged, finding an entry's other numbers by its set and by
+  renumberings, and comparing materials and sizes. Also that a Confirm button acts only when it's
+  pressed, and on the right object and entry.
 
 **An object whose label could be a set's number, or a part of it, or has a register number among
 its words, has a known history.**
-- *Proved:* An object has no known history only if you have ruled out every entry that its label
-  fits and, if it fits none of the register's own numbers, every one that it fits without its ending,
-  and every one that any of its pieces leads to in those ways. A label with a number that fits none,
-  with or without its ending, waits while a line is unread. An object waits only for that reason, or
-  for a candidate. A label is cut at just the places where its marks could be one ending.
-- *Only tested:* Splitting a label into pieces, which numbers are a set's, and which entries an
-  object looks like. Also that those cuts lead from any part to its number, which is tried on every
-  label of up to seven marks, drawn from one of each kind, and that a label which led to an entry
-  leads to all of its itemised pieces.
+- *Proved:* An object has no known history only once you have ruled out every entry that its label
+  leads to. A label leads to each entry that it fits. If it fits none of the register's own numbers,
+  it's also tried without its ending, and word by word. Every place where one ending could begin is
+  tried, and no other.
+- *Proved:* While a line is unread, an object waits if its label has a number that fits nothing, with
+  or without its ending. Otherwise it waits only if it has a candidate.
+- *Only tested:* Splitting a label into words, which numbers are a set's, and which entries an object
+  looks like. Also that taking off an ending leads from any part to its number, and that a label
+  which led to an entry leads to all of its itemised pieces.
 
 **No number, even a retired one, is issued again.**
-- *Proved:* A new number is above every one in the book, and above every T number that's read as an
-  entry of the register or on either side of a renumbering. No two objects have the same one. No
-  change to the book, including a restored backup, forgets an issue, gives its number to another
-  object or brings it out of retirement.
-- *Proved of the page:* A number is issued only from those that the same handler has just reserved.
-  Only seven named functions write to the browser's storage. That they add to the saved book, and
-  don't put another in its place, is only tested.
+- *Proved:* A new number is above every one in the book of issued numbers. It's also above every T
+  number that's read as an entry of the register, or on either side of a renumbering. No two objects
+  have the same one. No change to the book, including a restored backup, forgets an issue, rewrites
+  it or brings it out of retirement.
+- *Proved of the page:* A number is reserved before it's issued. Only seven named functions write to
+  the browser's storage.
 - *Only tested:* Finding the T numbers on labels, in remarks and on unread lines. Also that reserving
-  saves the count, and refuses if the browser won't, and that the book lasts across reloads, tabs and
-  full or damaged storage.
+  saves the count, and refuses if the browser won't, that saving never puts another book in place of
+  yours, and that the book lasts across reloads, tabs and full or damaged storage.
 
-**A tag keeps an object's number, and never makes, changes or takes back a confirmation.**
-- *Proved:* An object with no confirmation or number has the one on its whole tag, if that's in use
-  and not the register's, no other object has the tag, and the line that it was issued to has gone.
-  No object gains a number but by its own whole tag. Following tags changes no confirmation, takes
-  no number from an object that's listed, brings none out of retirement and changes no date of issue.
-- *Only tested:* Reading a tag from a label, which T numbers the register lists, choosing between
-  two objects with one tag, and the reason that Identify gives. So is deciding that a line with no
-  item code has gone though one like it is listed, which the proofs above take as given. For that,
-  objects are numbered and confirmed at random, and recording their own tags has to change nothing.
+**A tag keeps an object's number, and never makes, changes or takes back a confirmation.** Only a
+part of this is proved, and without item codes it doesn't always hold, because of the second gap
+above.
+- *Proved:* An object gets the number on its whole tag, if it has no confirmation or number already,
+  and no other object has that tag. The number has to be in use and not in the register, and the line
+  that it was issued to has to count as gone.
+- *Proved:* Handing over a number changes no confirmation, brings no number out of retirement and
+  changes no date of issue. It goes only to an object that has its tag, and only from a line that
+  counts as gone.
+- *Only tested:* Whether a line with no item code counts as gone while one like it is listed, and
+  which decisions the remaining lines then have. Also which T numbers the register lists, choosing
+  between two objects with one tag, and the reason that Identify gives.
 
 **No piece's number is used for a second piece, and no confirmation passes to another.**
-- *Proved:* No change to the ledger, including a restored backup, brings back the number of a removed
-  piece, or lowers the count of an entry's used numbers. A piece that you add is above that count,
-  and a backup's count is added to it. The number that new pieces start from is also above any
-  under one of the entry's numbers on a line of the renumberings that could be read. Saving pieces
-  makes no confirmation, and leaves none on a removed piece, or on the entry that has just become a
-  set. A backup's confirmation of a piece is added only if the entry's pieces are the same here.
-- *Only tested:* That the page numbers new pieces from there, and that the count outlasts damaged
-  storage. Also that a piece's decisions are filed apart from a listed number that's spelled the
-  same, and that a backup's rulings don't pass to another piece.
+- *Proved:* A removed piece's number never comes back, even from a backup. A piece that you add is
+  numbered above all that its entry has used, here or in a restored backup. The first free number is
+  also above any that a readable line of the renumberings has under that entry.
+- *Proved:* Saving pieces makes no confirmation, and leaves none on a removed piece, or on the entry
+  that has just become a set. A backup's confirmation of a piece is added only if the entry's pieces
+  are the same here.
+- *Only tested:* That the page starts new pieces at that first free number, and that the count
+  outlasts damaged storage. Also that a piece's decisions are filed apart from a listed number that's
+  spelled the same, and that what a backup ruled out doesn't pass to another piece.
 
 **A proposal counts for nothing until you confirm it.**
-- *Proved:* An object is proposed only if it waits, and meets the conditions under "Placing" below.
-  No object is chosen for two parts. Confirming the choices makes no confirmation but those.
-- *Only tested:* That every object which could be proposed is, and in which order, against a plain
-  model. Also the order of a part's possible objects, which objects can be chosen, which set is
-  next, and leaving out a choice that another tab has overtaken.
+- *Proved:* Place pieces proposes an object only if it waits, and meets the conditions under
+  "Placing" below. No object is chosen for two parts. Confirming the choices makes no confirmation
+  but those.
+- *Only tested:* That every object which could be proposed is, and in which order. Also the order of
+  a part's possible objects, which objects can be chosen, which set is next, and leaving out a choice
+  that another tab has overtaken.
 
 **No confirmation is replaced without your being asked.**
-- *Proved:* Confirming takes a confirmed entry or a temporary number from an object only if that
-  very loss is among those that you agreed to, and otherwise changes nothing and returns one that's
-  in the way. Issuing a number, or ruling out, takes neither from any object. Taking back takes only
-  what it names. Saving or undoing pieces, and confirming a set's choices, take only what you agreed
-  to lose.
+- *Proved:* Confirming, placing, and saving or undoing pieces take a confirmation or a temporary
+  number from an object only if you agreed to that very loss. Issuing a number, or ruling out, takes
+  neither from any object. Taking back takes only what it names.
 - *Only tested:* That agreeing takes a yes to a question that names the object, or the temporary
   number, and that the page looks again after each answer. Also asking before a confirmation
   displaces an automatic match, and before it retires a number that an object has by its tag.
@@ -167,8 +178,10 @@ its words, has a known history.**
 - *Proved:* Restoring a backup changes no confirmation, ruling out or temporary number that's saved
   here, except to retire a number that the backup has retired. It changes no pieces that are here,
   and itemises no entry that an object here is confirmed as.
-- *Proved of the page:* The function that discards unsaved lists is called only after a yes in a
-  dialog, or once saving them has reported success.
+- *Not covered:* A number that an object has only by its tag. A backup's confirmation of that object,
+  or another number for it, takes its place.
+- *Proved of the page:* The step that discards unsaved lists runs only after a yes in a dialog, or
+  once saving them has reported success.
 - *Only tested:* That a backup's other decisions are added, and that it has the browser's count of
   used numbers. Also asking before a tab with unsaved lists is left, or replaces another tab's list.
 
