@@ -242,3 +242,90 @@ test "a tag is followed in a backup from before tags were" {
   restore(tab, "\{\"lists\":{lists},\"ledger\":{ledger}}")
   expect book(tab) == ["T.1 Door key, Bay 4: In use"] and cells_in(tab, 5)[0].contains("2026")
 }
+
+fn listing(lines: [Text]) -> Text { "{headings}\n{lines.join("\n")}" }
+
+// What each line is confirmed or matched as, or else its temporary number.
+fn numbers_now(tab: BrowserTab) -> List<Text> {
+  tab.click("Shelves")
+  cells_in(tab, 7)
+}
+
+fn number_anyway(tab: BrowserTab, name: Str) {
+  open_object(tab, name)
+  tab.click("Give it a temporary number")
+  tab.click("Issue a number")
+}
+
+fn confirm_as(tab: BrowserTab, name: Str, entry: Str) {
+  open_object(tab, name)
+  tab.click("Confirm {entry}")
+}
+
+const case_key = "Case | 41a | Key | Iron"
+const plain_key = "Top | | Key | Iron"
+const door_key = "Bay 4 | T.1 | Door key | Iron"
+
+test "a key keeps its confirmation when a tagged one, which once read like it, goes" {
+  set_time_limit(5m)
+  first = open_own("41a-b | Key | Iron", listing([case_key, plain_key]))
+  number_anyway(first, "Line 3")
+  relist(first, listing([case_key, door_key]))
+  relist(first, listing([case_key, door_key, plain_key]))
+  confirm_as(first, "Line 4", "41b")
+  expect numbers_now(first) == ["41a", "T.1", "41b"]
+
+  left: List<Text> = if each(true, false) { [] } else { [door_key.replace("T.1", "T.?")] }
+  relist(first, listing([Text(case_key)] + left + [Text(plain_key)]))
+  other = open_tab("/", browser: "laptop")
+  other.click("Use my own lists")
+  restore(other, backup_of(first))
+  first.reload()
+  for tab in [first, other] {
+    expect totals(tab)[0] == "1 of 1" and tab.count(css(".notices p")) == 0
+    expect numbers_now(tab).last() == "41b" and book(tab) == ["T.1 Key, : Not in the inventory"]
+  }
+}
+
+// As the page made it when it didn't yet save which line was which.
+const after_confirming = `{"lists":{"register":"41a-b | Key | Iron","inventory":"Shelf | Label | Description | Material\nCase | 41a | Key | Iron\nBay 4 | T.1 | Door key | Iron\nTop | | Key | Iron","renumberings":""},"ledger":{"identities":{"/top//key/iron/#1":{"temporary":1},"/top//key/iron/#2":{"entry":"41b"}},"ruled_out":{},"issues":[[1,{"object":"/top//key/iron/#1","description":"Key","date":"2027-03-01"}]],"highest":1,"itemisings":{}}}`
+
+test "earlier work with a tagged key opens as it was, and the other key outlasts that one" {
+  set_time_limit(3m)
+  tab = open_tab("/")
+  if each(true, false) {
+    tab.click("Use my own lists")
+    restore(tab, after_confirming)
+  } else {
+    saved = "\{\"own\":{after_confirming},\"example\":{after_confirming},\"shows_example\":false}"
+    tab.store(:unsent, "museum", saved)
+    tab.reload()
+  }
+
+  expect numbers_now(tab) == ["41a", "T.1", "41b"]
+  relist(tab, listing([case_key, plain_key]))
+  expect numbers_now(tab) == ["41a", "41b"]
+}
+
+test "a tag on the wrong line takes nothing from lines that read as before, and Identify says why" {
+  set_time_limit(4m)
+  (count, expected) = each((3, "T.1,41,42,"), (1, "T.1,"))
+  keys = List.filled(count, Text("Top | 4? | Key | Iron"))
+  tab = open_own("41 | Key | Iron\n42 | Key | Iron", listing(keys + ["Low | | Lock | Iron"]))
+  number_anyway(tab, "Line 2")
+  for i in 1..count { confirm_as(tab, "Line {i + 2}", "4{i}") }
+
+  relist(tab, listing(keys + ["Low | T.1 | Lock | Iron"]))
+  expect numbers_now(tab).join(",") == expected
+  expect why_unfollowed(tab, "Lock")
+    == "T.1 belongs to Line 2, which is still in the inventory, so this tag isn't followed."
+}
+
+test "a tag says which of two keys went, whatever its description and material have become" {
+  set_time_limit(3m)
+  tab = open_own("41 | Key | Iron", listing([plain_key, plain_key]))
+  number_anyway(tab, "Line 2")
+  confirm_as(tab, "Line 3", "41")
+  relist(tab, listing(["Top | T.1 | Latch lifter | Brass", plain_key]))
+  expect numbers_now(tab) == ["T.1", "41"]
+}
