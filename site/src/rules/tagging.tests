@@ -1,6 +1,8 @@
+import json
 import time
 import ./ledger { Issue }
 import ./outcome { Outcome }
+import ./project { Project, Reserved }
 import ./survey { Lists }
 
 const jug = "300|Jug|Pewter"
@@ -157,4 +159,95 @@ test "recording any objects' own tags changes no one's number or confirmation" (
   }
 
   expect numbers(surveyed(after, register), book) == numbers(surveyed(before, register), book)
+}
+
+fn survey_of(work: Project) -> Survey {
+  pasted = Survey(work.lists)
+  pasted.skipping(vacated(pasted, work.ledger))
+}
+
+fn shown(work: Project) -> List<Text> { numbers(Survey(work.lists), work.ledger) }
+
+fn save(edit work: Project, lines: [Text]) {
+  inventory = "Item|Shelf|Label|Description|Material\n{lines.join("\n")}"
+  work.set_lists(Lists { register: "1-40|Fans", inventory })
+}
+
+// Gives a waiting line the next number, or confirms it as an entry.
+fn decide(edit work: Project, line: Int, entry: Int? = none) {
+  object = survey_of(work).objects[line].id
+  if entry is some(it) {
+    expect work.confirm(object, "{it}", []) is none
+  } else {
+    date = time.Date.of(2027, 1, 9) else panic("that's a date")
+    _ = work.issue([Issue { object, description: "", date }], Reserved { floor: 0, last: 99 })
+  }
+}
+
+type Step =
+  | add_key
+  | number
+  | confirm
+  | record_tag
+  | redescribe_with_tag
+  | untag
+  | damage_tag
+  | delete_tagged
+  | tag_the_lock
+  | restore_elsewhere
+
+// The model is the harm: whatever is done with one line's tag, the other lines keep what they had.
+test "over any history of tags, a line that isn't touched keeps its confirmation or its number" (
+  steps: [(Step, u8); 16],
+) {
+  key = "|Top||Key|Iron"
+  var work = Project(), lines: List<Text> = [key, key, "|Low||Lock|Iron", key]
+  save(edit work, lines)
+  decide(edit work, 0)
+  decide(edit work, 1, entry: 40)
+  for turn, (step, pick) in steps {
+    var had = shown(work), at = Int(pick) % lines.size
+    lock = lines.find_where(it => it.contains("Lock")) else panic("the lock never goes")
+    is_tagged = at != lock and lines[at] != key
+    may_be_tagged = lines[at] == key and had[at].starts_with("T.")
+    match step {
+      :add_key => {
+        at = lines.size
+        lines.push(key)
+      }
+      :number if had[at].is_empty() and at != lock => decide(edit work, at)
+      :confirm if had[at].is_empty() and at != lock => decide(edit work, at, entry: turn + 1)
+      :record_tag if may_be_tagged => lines[at] = "|Top|{had[at]}|Key|Iron"
+      :redescribe_with_tag if may_be_tagged => lines[at] = "|Bay {turn}|{had[at]}|Latch|Brass"
+      :untag if is_tagged => lines[at] = key
+      :damage_tag if is_tagged => lines[at] = "|Bay {turn}|T.?|Key|Iron"
+      :delete_tagged if is_tagged => {
+        lines.remove(at)
+        had.remove(at)
+        at = -1
+      }
+      :tag_the_lock => {
+        at = lock
+        lines[at] = "|Low|{["", "T.1", "T.2"][pick % 3]}|Lock|Iron"
+      }
+      :restore_elsewhere => {
+        backup = json.decode<Project>(json.encode(work.backup(0, Map())))
+        work = Project()
+        work.restore(backup)
+        at = -1
+      }
+      else => continue
+    }
+
+    save(edit work, lines)
+    now = shown(work)
+    for i, line in lines {
+      // A number that two lines are tagged with is in doubt, even for the one that had it.
+      is_tagged_twice = i < had.size and lines.count(it => it.contains("|{had[i]}|")) > 1
+      if line != key and is_tagged_twice and had[i].starts_with("T.") { continue }
+      is_recorded = i == at and step is :record_tag | :redescribe_with_tag
+      was_decided = i != at and (line == key or not had[i].is_empty())
+      if is_recorded or was_decided { expect (i, now[i]) == (i, had[i]) }
+    }
+  }
 }
