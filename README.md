@@ -50,8 +50,12 @@ To run it, with Node 22.15 or later:
 - **A tag is followed only while it's on the label.** With no item code and no tag recorded, an
   object loses its number when its line changes, and is offered another. A tag that's typed on the
   wrong line is believed, unless "Tags" below gives a reason not to. One that's run together with
-  something else, as in `41/T.1`, isn't seen. If one of several lines that read the same goes, or
-  its tag does, each of the rest takes the decisions of the one before. Item codes prevent that.
+  something else, as in `41/T.1`, isn't seen.
+- **Of lines that read the same, only a tag can say which went, and only in the same save.** If one
+  goes and no tag says which, each of the rest takes the decisions of the one before, until it's put
+  back. A tag that's recorded in a later save, or in one that also adds such a line, is too late to
+  take its number from a line that's listed. A tag that's typed on the wrong line, in the save in
+  which one goes, is believed. Item codes prevent all of this.
 - **It's meant for a museum of up to 3,000 objects.** Every label is compared with every entry when
   the page opens or the lists are saved, and every unmatched object with every missing entry at each
   decision. In trials of that size, with a third of the objects unlabelled, it opened in a second or
@@ -72,9 +76,8 @@ Two gaps are shared by all the rules below.
 - **Which line a saved decision belongs to is only tested.** A decision is filed under an item code
   and its description, or under the whole line if there's no code. The proofs show that it stays
   filed there. They don't show that it stays with the same thing on the shelf when the inventory
-  changes, and without item codes it may not. Changing, tagging or deleting one line can move a
-  confirmation or a number to another line, or set it aside, without your being asked. REVIEWS.md has
-  examples.
+  changes, and without item codes it may not. Changing or deleting one of several lines that read
+  the same can move a confirmation or a number to another, as "Limits" says.
 
 **One object never fills two entries.**
 - *Proved:* No object is matched with two entries, and no entry with two objects. The register has
@@ -134,9 +137,8 @@ its words, has a known history.**
   saves the count, and refuses if the browser won't, that saving never puts another book in place of
   yours, and that the book lasts across reloads, tabs and full or damaged storage.
 
-**A tag keeps an object's number, and never makes, changes or takes back a confirmation.** Only a
-part of this is proved, and without item codes it doesn't always hold, because of the second gap
-above.
+**A tag keeps an object's number, and never makes, changes or takes back another object's
+confirmation.** Only a part of this is proved, because of the second gap above.
 - *Proved:* An object gets the number on its whole tag, if it has no confirmation or number already,
   and no other object has that tag. The number has to be in use and not in the register, and the line
   that it was issued to has to count as gone.
@@ -144,7 +146,8 @@ above.
   changes no date of issue. It goes only to an object that has its tag, and only from a line that
   counts as gone.
 - *Only tested:* Whether a line with no item code counts as gone while one like it is listed, and
-  which decisions the remaining lines then have. Also which T numbers the register lists, choosing
+  which decisions the remaining lines then have. That's tested over drawn histories of tagging,
+  mistagging, untagging, deleting and restoring. Also which T numbers the register lists, choosing
   between two objects with one tag, and the reason that Identify gives.
 
 **No piece's number is used for a second piece, and no confirmation passes to another.**
@@ -255,17 +258,21 @@ few milliseconds of each other could clash.
 - **Tags.** An object whose label has a number that was issued here, or in a restored backup, has
   that number, however its line has changed. The tag may be one word of the label, and T.1, T1, T 1
   and t.01 are the same. Only the number follows it, so what you ruled out stays with the old line.
-  Tags are followed afresh from the lists, and nothing about them is saved. Identify says why one
-  isn't followed, which is when:
+  Tags are followed afresh from the lists. Identify says why one isn't followed, which is when:
   - it's damaged, or the label has another T number. A bare `T.?` beside a whole tag isn't one.
   - the register lists the number, even as a set's or by a renumbering, or it wasn't issued here.
   - the object has a confirmation or another number, even one that's set aside or from a backup.
   - the number is retired, or the object that it was issued to is still listed as it was.
   - another object that could take the number has the tag too. If just one of them is the numbered
     line with only its label changed, that one has it.
-- **Lines that read the same,** with no item code, can't be told apart. So a tag takes its number
-  from such a line even if one is still listed, unless the two are of different materials and their
-  descriptions share no word. The lines that are left keep their own numbers and decisions.
+- **Lines that read the same,** with no item code, are told apart by comparing each saved inventory
+  with the one before. If they're no fewer, they keep their own confirmations and numbers, and no tag
+  takes a number from them. If one goes in the save that records its tag, the tag says which went,
+  whatever its description and material have become. A line that's added is told from the others by
+  where it stands, or else is the last. It takes up the decisions of one that has gone, unless
+  another line has that one's tag. A backup says which line is which, except among lines that have a
+  confirmation or a number here that it lacks. Work that was saved before the page kept track of
+  this opens as it did then.
 - **A part's possible objects,** in a set's threads and in Missing, begin with the one that Place
   pieces proposes, even if it's likelier to be another part. The others go by better evidence, and
   then in the inventory's order.
@@ -302,7 +309,7 @@ In site/src, rules/ has no vars or views. Its files lead from the pasted text (`
 `inventory`, `renumbering`) through `gathering`, `survey` and `matching` to `outcome`, and `ledger`
 has the decisions. `itemising` is the saved record of an entry's pieces, which `itemised` turns into
 entries, and `proposals` and `placing` are behind Place pieces. `tag_reading` finds a label's tag,
-and `tagging` follows it. museum.stet is the saved state, screens/ has the views, and parts/ those
+and `tagging` follows it. `lookalikes` keeps track of lines that read the same. museum.stet is the saved state, screens/ has the views, and parts/ those
 that they share.
 
 The page uses Stet's look, data_table, code_view, tabs, dialog, toasts, combobox, uploads and icons.

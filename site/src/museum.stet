@@ -42,8 +42,8 @@ pub live lists = @project.lists
 pub live book = @project.ledger
 live itemisings = @book.itemisings
 live as_pasted = Survey(@lists, @itemisings)
-live vacated = tagging.vacated(@as_pasted, @book)
-pub live survey = @as_pasted.skipping(@vacated)
+live order = @project.order()
+pub live survey = @as_pasted.in_order(@order)
 pub live tags = Tags(@survey, @book)
 
 // The book as the screens read it, in which a number is with the object that bears its tag.
@@ -57,7 +57,9 @@ pub live has_both_lists = not @survey.entries.is_empty() and not @survey.objects
 fn change<R: Owned>(make_change: pure fn(edit Project) -> R) -> R {
   is_example = @shows_example
   @store.change(saved => {
-    if is_example { make_change(edit saved.example) } else { make_change(edit saved.own) }
+    edit changed = if is_example { saved.example } else { saved.own }
+    changed.fix_order()
+    make_change(edit changed)
   })
 }
 

@@ -1,12 +1,19 @@
 // One museum's lists, and all that has been decided about them. This is what the page saves.
 import json { Json }
+import ./inventory
 import ./itemised
 import ./itemising { Revision, none_reuses }
 import ./ledger { Holding, Issue, Ledger, Revised, Serial, in_the_way, never_reissues, only_adds }
+import ./lookalikes
 import ./survey { Lists, ascends }
 import ./used_numbers
 
-pub type Project { pub readonly lists: Lists, pub readonly ledger: Ledger }
+pub type Project {
+  pub readonly lists: Lists,
+  pub readonly ledger: Ledger,
+  // The ids of the inventory's lines that read the same. Earlier versions didn't save them.
+  line_order: List<Text>? = none,
+}
   claim every method { never_reissues((old self).ledger, @ledger) }
   claim every method {
     none_reuses((old self).ledger.itemisings, @ledger.itemisings)
@@ -14,13 +21,29 @@ pub type Project { pub readonly lists: Lists, pub readonly ledger: Ledger }
 
 pub Project is Json { is_saved = true }
 
-pub fn Project.new() -> Project { Project { lists: Lists {}, ledger: Ledger() } }
+pub fn Project.new() -> Project {
+  Project { lists: Lists {}, ledger: Ledger(), line_order: [] }
+}
+
+pub fn Project.order(self) -> List<Text> { @line_order else lookalikes.inferred(@lists, @ledger) }
+
+// An order that's only inferred depends on the book, so it has to be fixed before that changes.
+pub fn Project.fix_order(edit self) {
+  if @line_order is none { @line_order = @order() }
+}
+
+fn Project.order_for(self, pasted: Str) -> List<Text> {
+  if pasted == @lists.inventory { return @order() }
+  (before, after) = (inventory.read(@lists.inventory), inventory.read(pasted))
+  lookalikes.carried(@order(), before.objects, after.objects, @ledger)
+}
 
 // A number that has once been in a list stays used, even if its line is deleted later.
 pub fn Project.set_lists(edit self, lists: Lists) {
   claim @lists == lists and @ledger.highest >= used_numbers.highest_in(lists)
   claim used_numbers.has_none_above(lists, @ledger.highest)
 
+  @line_order = @order_for(lists.inventory)
   @lists = lists
   @ledger.reserve(used_numbers.highest_in(lists))
 }
@@ -157,6 +180,8 @@ pub fn Project.backup(self, used: Serial, used_by_pieces: Map<Text, Serial>) -> 
 // Takes a backup's lists, and adds its decisions to these.
 pub fn Project.restore(edit self, backup: Project) {
   allowed = itemised.itemisable(survey.listed_in(backup.lists).0.entries)
+  @fix_order()
   @ledger.merge(backup.ledger, itemised.set_aside(@ledger.itemisings, allowed))
   @set_lists(backup.lists)
+  @line_order = lookalikes.restored(@order(), backup.order(), @ledger, backup.ledger)
 }

@@ -147,19 +147,23 @@ pub fn Survey.new(lists: Lists, itemisings: Map<Text, Itemising> = Map()) -> Sur
   }
 }
 
-// Lines that read the same get their ids by counting. So when one of them leaves, the rest would
-// each take over the decisions of the one before, unless its id is skipped.
-pub fn Survey.skipping(self, ids: Set<Text>) -> Survey {
+// Lines that read the same are read with ids that count up. This gives them those in `order`.
+pub fn Survey.in_order(self, order: [Text]) -> Survey {
   claim identical(result, Survey { ..self, objects: result.objects })
   claim every i, object in result.objects {
     identical(object, Object { ..@objects[i], id: object.id })
   }
 
-  var objects = List<Object>(), taken = copy ids
+  var unused = order.reversed().group_by(id => Text(inventory.looks_in(id)))
+  var objects = List<Object>(), taken = Set<Text>()
   for object in @objects {
     invariant inventory.have_own_ids(objects) and every done in objects { taken.has(done.id) }
 
     var id = copy object.id
+    if not object.has_code and edit unused.get(inventory.looks_in(object.id)) is some(ids) {
+      id = ids.pop() else id
+    }
+
     while taken.has(id) { id = inventory.id_after(id) }
     taken.add(id)
     objects.push(Object { ..object, id })

@@ -97,8 +97,8 @@ spec fn may_bear(survey: Survey, book: Ledger, position: Int, serial: Serial) ->
     and not is_plain_fit(survey, position)
 }
 
-// The ids that tagged objects have left behind among lines that read the same, which no other line
-// should take. One stays vacant once its number is retired, so that retiring moves nothing.
+// The ids that tagged objects seem to have left behind among lines that read the same. Work that
+// was saved without its order of lines was decided on this guess, so the guess mustn't change.
 pub fn vacated(survey: Survey, book: Ledger) -> Set<Text> {
   (bearers, refused) = bearers_in(survey, book)
   var tagged = bearers.filter_map((serial, objects) => {
