@@ -1,6 +1,6 @@
-import test_tabs { css, open_tab }
+import test_tabs { BrowserTab, css, open_tab }
 import ../example
-import ../helpers { cells_in, open_object, open_own, standing, totals, write_list }
+import ../helpers { badges, cells_in, filled, open_object, open_own, standing, totals, write_list }
 
 with test_tabs
 
@@ -284,4 +284,47 @@ test "the register's titles are shown, and a line with a size isn't one" {
   write_list(tab, "Register", "412 | Pair of scissors | Steel | L 5 in\n{parts}")
   expect tab.is_visible("Read as 3 entries, with 1 set")
   expect cells_in(tab, 6) == ["Pair of scissors", "Pair of scissors", "Pair of scissors"]
+}
+
+const fire_irons = "1-3 | Fire irons: poker, tongs, shovel | Iron"
+const numbered_lines = "1 | Top | 2 | Tongs\n2 | Top | 3 | Shovel\n3 | Low | | Horseshoe"
+
+// What Sets and Lists say at the top, which is the same on both.
+fn notices(tab: BrowserTab) -> List<Text> {
+  tab.click("Lists")
+  said = tab.texts(css(".notices p"))
+  tab.click("Sets")
+  expect tab.texts(css(".notices p")) == said
+  said
+}
+
+test "a column of line numbers or of cabinets isn't taken for the labels" {
+  set_time_limit(3m)
+  tab = open_own(fire_irons, "No. | Shelf | Old number | Description\n{numbered_lines}")
+  expect filled(tab) == ["2", "3", ""] and cells_in(tab, 5).last() == "No known history"
+  expect badges(tab) == ["2 of 3"] and notices(tab) == []
+
+  write_list(tab, "Inventory", "Cabinet no. | Number | Description\n1 | 2 | Tongs\n1 | 3 | Shovel")
+  tab.click("Save and match")
+  expect filled(tab) == ["2", "3"] and notices(tab) == []
+}
+
+test "a register's line numbers aren't taken for its accession numbers" {
+  set_time_limit(2m)
+  register = "No. | Accession number | Description\n1 | 212a | Cup\n2 | 212b | Cup"
+  tab = open_own(register, "S1 | Top | 212a | Cup\nS2 | Top | 212b | Cup")
+  expect filled(tab) == ["212a", "212b"] and badges(tab) == ["Complete"] and notices(tab) == []
+}
+
+test "where two columns could equally be the label or the number, Lists and Sets say which is used" {
+  set_time_limit(3m)
+  tab = open_own(fire_irons, "No. | Shelf | Object no. | Description\n{numbered_lines}")
+  of_labels = "In the inventory, “No.” and “Object no.” could equally be the label. “No.” is used, since it comes first. If that's wrong, head the right one “Label”."
+  expect filled(tab) == ["1", "2", "3"] and notices(tab) == [of_labels]
+
+  write_list(tab, "Register", "Ref | Number | Description\n1 | 7 | Poker")
+  of_numbers = "In the register, “Ref” and “Number” could equally be the number. “Ref” is used, since it comes first. If that's wrong, head the right one “Accession number”."
+  expect tab.texts(css(".notices p")) == [of_numbers, of_labels]
+  tab.click("Save and match")
+  expect notices(tab) == [of_numbers, of_labels]
 }
