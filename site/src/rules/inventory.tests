@@ -153,3 +153,26 @@ test "an object that has gone can still be named from its id" {
   objects = read("S1|Top|41?|Sword\n|Top|41?|Sword||L 9 cm").objects
   expect objects.map(it => words_in_id(it.id)) == ["s1, sword", "top, 41?, sword, l 9 cm"]
 }
+
+// Each group says more surely than those below it that its column has the labels.
+const label_headings: List<List<Text>> = [
+  ["Label", "Old label"],
+  ["Accession no."],
+  ["Old number", "Former number", "Old no.", "Former No", "Old #"],
+  ["No.", "Object no.", "Number", "Serial number"],
+  ["Cabinet no.", "Drawer no.", "Box no.", "Drawer label", "Old cabinet number", "Former owner"],
+]
+
+test "the labels are read from the surest column, wherever it stands" (picks: [(u8, u8); 3]) {
+  drawn = picks.map(((group, pick)) => (Int(group % 5), Int(pick)))
+  headings = drawn.map(((group, pick)) => label_headings[group][pick % label_headings[group].size])
+  surest = drawn.find_min_by(it => it.0) else panic("there are three")
+  found = read("{headings.join("|")}|Name|Material\n0|1|2|Cup|China")
+  expect found.objects[0].label.written == if drawn[surest].0 == 4 { "" } else { "{surest}" }
+}
+
+test "a cabinet or a drawer is a place, if there's no shelf" {
+  place = each("Cabinet", "Drawer no.")
+  expect cells("{place}|Label|Name\n3|7|Cup") == ["Line 2/3/7/Cup//"]
+  expect cells("{place}|Shelf|Label|Name\n3|Top|7|Cup") == ["Line 2/Top/7/Cup//"]
+}

@@ -255,3 +255,19 @@ test "a range is unread with one letter after it, however it's written, and read
     expect (line, read("No|Qty\n{line}".replace("#", range)).problems.size) == (line, 0)
   }
 }
+
+// Each group says more surely than those below it that its column has the numbers.
+const number_headings: List<List<Text>> = [
+  ["Accession number", "Accession no.", "Accession"],
+  ["No.", "Object no.", "Number", "Old number", "Ref", "Accession year"],
+  ["Cabinet no.", "Drawer no.", "Box no."],
+]
+
+test "the numbers are read from the surest column, wherever it stands" (picks: [(u8, u8); 3]) {
+  drawn = picks.map(((group, pick)) => (Int(group % 3), Int(pick)))
+  headings =
+    drawn.map(((group, pick)) => number_headings[group][pick % number_headings[group].size])
+  surest = drawn.find_min_by(it => it.0) else panic("there are three")
+  found = read("{headings.join("|")}|Name\n0|1|2|Cup")
+  expect found.entries[0].number.text == "{surest}"
+}
