@@ -206,8 +206,12 @@ few milliseconds of each other could clash.
   a choice. With nothing between its characters, [38] could also be a restored 38. Any amount is
   lost at a *, a row of dots or dashes, or other brackets such as [torn]. So it is before a leading
   dot, dash or slash, and after a trailing dash or slash.
-- **Headings.** A column about a shelf, a box, a maker or a date is never the label, and one about a
-  page or a photo is never the register's number. A ditto repeats the cell above it.
+- **Headings.** The label is the column headed Label, or else Accession, then Marks, then Old number
+  or Former number, and last No., Object no. and the like. A column about a shelf, a box, a cabinet,
+  a drawer, a maker or a date is never the label. A cabinet or a drawer is the shelf if no other
+  column is. The register's number is its Accession number, or else No. and the like. A column about
+  a place is only its last resort, and one about a page or a photo is never it. Of two columns that
+  are equally likely, the first is used, and Lists and Sets say so. A ditto repeats the cell above it.
 - **Sizes** agree to 4% or 3.5 mm, and differ beyond 12% and 7 mm. One with no unit isn't used.
 - **Numbers.** 1911/042 C and 1911.42c are the same. A dash in the register is a range, of up to
   500, and one such as 1923-45, which might be a single number, is refused. A line that's written

@@ -24,24 +24,30 @@ pub data Object {
 
 pub data Inventory { objects: List<Object>, problems: List<Problem>, unused_headings: List<Text> }
 
-const shelf_words = "shelf location place position bay box"
-
 // A box's number or a maker's mark would be matched with whichever entry has the same.
-const not_labels = "{shelf_words} maker makers date"
+const not_labels = "{sheet.place_words} maker makers date"
 
 const layout = Layout {
   headings: [
-    Heading { column: :label, words: "label labels accession", unless: not_labels },
+    Heading { column: :label, words: "label labels", unless: not_labels },
+    Heading { column: :label, words: "accession", unless: not_labels },
     Heading {
       column: :label,
       words: "marking markings mark marks inscription",
       unless: not_labels,
     },
-    Heading { column: :shelf, words: shelf_words },
+    Heading { column: :shelf, words: sheet.shelf_words },
+    Heading { column: :shelf, words: sheet.furniture_words },
     Heading { column: :material, words: "material materials medium" },
     Heading { column: :size, words: sheet.size_words },
     Heading { column: :description, words: "description name title" },
     Heading { column: :item, words: "id barcode code tag inventory ref" },
+    Heading {
+      column: :label,
+      words: "old former",
+      beside: "number numbers no nos",
+      unless: "{not_labels} item",
+    },
     Heading { column: :label, words: "number no", unless: "{not_labels} item" },
     Heading { column: :label, words: "number no", unless: not_labels },
     Heading { column: :item, words: "number no", unless: not_labels },
@@ -90,6 +96,8 @@ pub fn read(text: Str) -> Inventory {
 
   Inventory { objects, problems, unused_headings: pasted.unused_headings }
 }
+
+pub fn rival_headings(text: Str) -> List<Text> { sheet.rivals_for(:label, text, layout) }
 
 // The label on every line, even one that's left out.
 pub fn written_labels(text: Str) -> List<Text> {

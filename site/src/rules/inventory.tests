@@ -167,8 +167,12 @@ test "the labels are read from the surest column, wherever it stands" (picks: [(
   drawn = picks.map(((group, pick)) => (Int(group % 5), Int(pick)))
   headings = drawn.map(((group, pick)) => label_headings[group][pick % label_headings[group].size])
   surest = drawn.find_min_by(it => it.0) else panic("there are three")
-  found = read("{headings.join("|")}|Name|Material\n0|1|2|Cup|China")
-  expect found.objects[0].label.written == if drawn[surest].0 == 4 { "" } else { "{surest}" }
+  text = "{headings.join("|")}|Name|Material\n0|1|2|Cup|China"
+  expect read(text).objects[0].label.written == if drawn[surest].0 == 4 { "" } else { "{surest}" }
+
+  // Any that are as sure are named.
+  equals = [0, 1, 2].filter(i => drawn[i].0 == drawn[surest].0 and drawn[i].0 != 4)
+  expect rival_headings(text) == if equals.size > 1 { equals.map(i => headings[i]) } else { [] }
 }
 
 test "a cabinet or a drawer is a place, if there's no shelf" {

@@ -77,14 +77,19 @@ pub data Register {
   unused_headings: List<Text> = [],
 }
 
+const number_words = "number numbers no nos ref"
+const not_numbers = "page folio line photo date"
+
 const layout = Layout {
   headings: [
     Heading { column: :parts, words: "parts pieces count quantity qty" },
+    Heading { column: :number, words: "accession", beside: number_words, unless: not_numbers },
     Heading {
       column: :number,
-      words: "number numbers no nos accession ref",
-      unless: "page folio line photo date",
+      words: "{number_words} accession",
+      unless: "{not_numbers} {sheet.place_words}",
     },
+    Heading { column: :number, words: "{number_words} accession", unless: not_numbers },
     Heading { column: :material, words: "material materials medium" },
     Heading { column: :size, words: sheet.size_words },
     Heading { column: :description, words: "description name title" },
@@ -129,6 +134,8 @@ pub fn read(text: Str) -> Register {
   _ = gathering.gather(edit register, gathering.listed_numbers(register))
   register
 }
+
+pub fn rival_headings(text: Str) -> List<Text> { sheet.rivals_for(:number, text, layout) }
 
 // The harm: a listed part vanishes, or strays from its set, and leaves that set complete.
 pub spec fn accounts_for(register: Register, text: Str) -> Bool {

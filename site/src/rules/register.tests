@@ -268,6 +268,10 @@ test "the numbers are read from the surest column, wherever it stands" (picks: [
   headings =
     drawn.map(((group, pick)) => number_headings[group][pick % number_headings[group].size])
   surest = drawn.find_min_by(it => it.0) else panic("there are three")
-  found = read("{headings.join("|")}|Name\n0|1|2|Cup")
-  expect found.entries[0].number.text == "{surest}"
+  text = "{headings.join("|")}|Name\n0|1|2|Cup"
+  expect read(text).entries[0].number.text == "{surest}"
+
+  // Any that are as sure are named.
+  equals = [0, 1, 2].filter(i => drawn[i].0 == drawn[surest].0)
+  expect rival_headings(text) == if equals.size > 1 { equals.map(i => headings[i]) } else { [] }
 }

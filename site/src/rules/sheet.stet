@@ -17,14 +17,24 @@ pub type Column =
   | new_number
   | note
 
-// A column's heading has one of the `words`, and none of those in `unless`.
-pub data Heading { column: Column, words: Text, unless: Text = "" }
+// A column's heading has one of the `words`, and none of those in `unless`. If there are any in
+// `beside`, it has one of those too, or else no other word.
+pub data Heading { column: Column, words: Text, beside: Text = "", unless: Text = "" }
+
+fn Heading.describes(self, cell: Str) -> Bool {
+  has_any(cell, @words)
+    and not has_any(cell, @unless)
+    and (@beside.is_empty() or has_any(cell, @beside) or words_of(cell).size == 1)
+}
 
 // Each of the `headings`, in turn, takes the first free column that it describes. A list with no
 // headings has its columns in the `usual` order.
 pub data Layout { headings: List<Heading>, usual: List<Column> }
 
 pub const size_words = "size dimensions measurements height width length depth diameter"
+pub const shelf_words = "shelf location place position bay box"
+pub const furniture_words = "cabinet drawer"
+pub const place_words = "{shelf_words} {furniture_words}"
 
 // Something that the registrar should look at. Lines count from 1.
 pub data Problem { line: Int, message: Text }
@@ -52,8 +62,8 @@ pub fn read(text: Str, layout: Layout) -> Sheet {
 
   var lines = split(text)
   var columns = layout.usual.map(column => some(column)), headings = List<Text>()
-  if lines.first() is some(first) and columns_headed(first.cells, layout) is some(headed) {
-    (columns, headings) = (headed, lines.remove(0).cells)
+  if lines.first() is some(first) and headings_in(first.cells, layout) is some(headed) {
+    (columns, headings) = (headed.columns, lines.remove(0).cells)
   }
 
   var sheet = Sheet { rows: [], columns, unused_headings: [] }
@@ -69,6 +79,13 @@ pub fn read(text: Str, layout: Layout) -> Sheet {
   }
 
   sheet
+}
+
+// The headings that describe a column equally well, if several do. The first is the one that's used.
+pub fn rivals_for(column: Column, text: Str, layout: Layout) -> List<Text> {
+  first = split(text).first() else return []
+  rivals = headings_in(first.cells, layout)?.rivals.get(column) else []
+  if rivals.size > 1 { rivals } else { [] }
 }
 
 // Every cell of a list, whatever its column.
@@ -126,17 +143,21 @@ fn split_singly(lines: [Text], separator: csv.Separator) -> List<Line> {
 
 fn cleaned(cell: Str) -> Text { unicode.trim(cell).replace("\n", " ") }
 
+// `rivals` has all the headings that each column was chosen from.
+data Headed { columns: List<Column?>, rivals: Map<Column, List<Text>> }
+
 // It's none if the cells are a row of the list, and not its headings.
-fn columns_headed(cells: [Text], layout: Layout) -> List<Column?>? {
-  var columns = List<Column?>.filled(cells.size, none)
+fn headings_in(cells: [Text], layout: Layout) -> Headed? {
+  var columns = List<Column?>.filled(cells.size, none), rivals = Map<Column, List<Text>>()
   for heading in layout.headings {
     column = heading.column
+    if columns.has(column) { continue }
     for i, cell in cells {
+      if columns[i] is not none or not heading.describes(cell) { continue }
+      rivals.get_or_insert(column, []).push(cell)
+
       // Height and width may have a column each.
-      is_free = columns[i] is none and (column == :size or not columns.has(column))
-      if is_free and has_any(cell, heading.words) and not has_any(cell, heading.unless) {
-        columns[i] = column
-      }
+      if column == :size or not columns.has(column) { columns[i] = column }
     }
   }
 
@@ -144,7 +165,7 @@ fn columns_headed(cells: [Text], layout: Layout) -> List<Column?>? {
   numbered = cells.filter(cell => cell.bytes.any(byte => byte.is_digit()))
   needed = if numbered.is_empty() { min(2, cells.size) } else { 3 }
   known = columns.count(column => column is not none)
-  if known >= needed and not numbered.has(cells[0]) { columns } else { none }
+  if known >= needed and not numbered.has(cells[0]) { Headed { columns, rivals } } else { none }
 }
 
 fn row_of(line: Line, columns: [Column?], headings: [Text], above: read Row?) -> Row {

@@ -319,11 +319,11 @@ test "a register's line numbers aren't taken for its accession numbers" {
 test "where two columns could equally be the label or the number, Lists and Sets say which is used" {
   set_time_limit(3m)
   tab = open_own(fire_irons, "No. | Shelf | Object no. | Description\n{numbered_lines}")
-  of_labels = "In the inventory, “No.” and “Object no.” could equally be the label. “No.” is used, since it comes first. If that's wrong, head the right one “Label”."
+  of_labels = "In the inventory, “No.” and “Object no.” could equally be the label. “No.” is used, since it comes first. If that's wrong, head only the right one “Label”."
   expect filled(tab) == ["1", "2", "3"] and notices(tab) == [of_labels]
 
   write_list(tab, "Register", "Ref | Number | Description\n1 | 7 | Poker")
-  of_numbers = "In the register, “Ref” and “Number” could equally be the number. “Ref” is used, since it comes first. If that's wrong, head the right one “Accession number”."
+  of_numbers = "In the register, “Ref” and “Number” could equally be the number. “Ref” is used, since it comes first. If that's wrong, head only the right one “Accession number”."
   expect tab.texts(css(".notices p")) == [of_numbers, of_labels]
   tab.click("Save and match")
   expect notices(tab) == [of_numbers, of_labels]

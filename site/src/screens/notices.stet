@@ -3,8 +3,10 @@ import router
 import ../address { Screen }
 import ../drafts
 import ../museum
+import ../rules/inventory
 import ../rules/itemised
 import ../rules/number
+import ../rules/register
 
 pub fn use_own_lists() {
   museum.show_example(false)
@@ -38,6 +40,7 @@ pub view Notices(screen: Screen) {
         <ToLists/>
       </p>
     }
+    if screen is :sets | :lists { <ColumnsInDoubt is_draft={screen == :lists}/> }
     if screen is :sets | :lists and not @itemisings.is_empty() {
       <p>
         "Set aside: {@itemisings.size.with_noun("itemising", "itemisings")} whose entry is gone, or can no longer be itemised. One counts again, with its confirmations, if the lists are put back."
@@ -52,6 +55,25 @@ pub view Notices(screen: Screen) {
       </p>
     }
   </div>
+}
+
+view ColumnsInDoubt(is_draft: Bool) {
+  live entries = Text(if is_draft { drafts.lists.register } else { museum.lists.register })
+  live objects = Text(if is_draft { drafts.lists.inventory } else { museum.lists.inventory })
+  live numbers = register.rival_headings(@entries)
+  live labels = inventory.rival_headings(@objects)
+
+  <Rivals headings={@numbers} list="register" role="number" surest="Accession number"/>
+  <Rivals headings={@labels} list="inventory" role="label" surest="Label"/>
+}
+
+view Rivals(headings: [Text], list: Str, role: Str, surest: Str) {
+  [used, ..] = headings else return
+  named = headings.map(it => "“{it}”").join(" and ")
+
+  <p>
+    "In the {list}, {named} could equally be the {role}. “{used}” is used, since it comes first. If that's wrong, head only the right one “{surest}”."
+  </p>
 }
 
 view ToLists() { <a href={address.of_screen(:lists)}>"Open the lists"</a> }
