@@ -2,9 +2,9 @@ import ./ledger { Ledger }
 import ./survey { Lists }
 
 // Each set, as in "42: 2 of 3", and then the numbers that are missing.
-fn reported(register: Str, labels: [Str]) -> (List<Text>, List<Text>) {
+fn reported(register: Str, labels: [Str], renumberings: Str = "") -> (List<Text>, List<Text>) {
   inventory = List.filled_by(labels.size, i => "S{i}|A|{labels[i]}|Thing").join("\n")
-  survey = Survey(Lists { register, inventory })
+  survey = Survey(Lists { register, inventory, renumberings })
   matches = matching.settle(survey, Ledger())
   sets = tallies(survey, matches).map(it => {
     "{survey.sets[it.set].number}: {it.found} of {it.parts.size}{if it.is_complete { ", complete" } else { "" }}"
@@ -79,4 +79,17 @@ test "an unread line keeps a set from being complete, wherever on it the set is 
   line = each("42c Jug 3 in, China", "9?, 42c|Jug", "4?c|Jug", "|42c|Jug")
   register = "42a-b|Cups\n43|Fan\n44|Key\n{line}\n45|Box"
   expect reported(register, ["42a", "42b"]).0 == ["42: 2 of 2"]
+}
+
+const cups_and_saucer = "212a-b | Cup\n300 | Saucer"
+
+test "an entry that was renumbered as one more part of a set has to be found too" {
+  changes = each("300 → 212c", "212a-b, 300 → 500a-c", "212 → 500\n300 → 500c")
+  expect reported(cups_and_saucer, ["212a", "212b"], changes) == (["212: 2 of 3"], ["300"])
+  expect reported(cups_and_saucer, ["212a", "212b", "300"], changes).0 == ["212: 3 of 3, complete"]
+}
+
+test "an entry that has left the set again, or only shares its accession, stays apart" {
+  changes = each("300 → 212c\n212c → 700", "212 → 1923.7.1\n300 → 1923.7.2")
+  expect reported(cups_and_saucer, ["212a", "212b"], changes).0 == ["212: 2 of 2, complete"]
 }

@@ -1,6 +1,7 @@
 import test_tabs { css, open_tab }
 import ../helpers {
-  cells_in, downloaded, itemise, open_object, open_own, tea_register, tea_shelves,
+  badges, cells_in, downloaded, itemise, open_object, open_own, tea_register, tea_shelves,
+  write_list,
 }
 
 with test_tabs
@@ -97,4 +98,17 @@ test "a part that only a proposal leads to is drawn as possibly found" {
   tab = open_own("50a|Spoon|Silver|L 5 in\n50b|Spoon", "S1|{spoon}\nS2|{spoon}")
   expect tab.texts(css(".register small")) == ["possibly found", "possibly found"]
   expect tab.count(css(".threads path")) == 3
+}
+
+test "a set isn't complete without an entry that was renumbered into it" {
+  set_time_limit(3m)
+  cups = "S1 | Top | 212a | Cup\nS2 | Top | 212b | Cup"
+  tab = open_own("212a-b | Cup\n300 | Saucer", cups, "300 → 212c")
+  expect badges(tab) == ["2 of 3"]
+  tab.click("Missing")
+  expect [1, 2, 3, 4].flat_map(it => cells_in(tab, it)) == ["Saucer", "300", "212c", "Cup"]
+
+  write_list(tab, "Inventory", "{cups}\nS3 | Low | 300 | Saucer")
+  tab.click("Save and match")
+  expect badges(tab) == ["Complete"]
 }
