@@ -93,3 +93,49 @@ test "an entry that has left the set again, or only shares its accession, stays 
   changes = each("300 → 212c\n212c → 700", "212 → 1923.7.1\n300 → 1923.7.2")
   expect reported(cups_and_saucer, ["212a", "212b"], changes).0 == ["212: 2 of 2, complete"]
 }
+
+type SetHistory = kept | moved_whole | moved_by_pieces | moved_singly
+type Destination = old_number | new_number | next_accession | there_and_on
+
+test "a set has every entry that's now one of its parts, however they came together, and no other" (
+  history: SetHistory,
+  destination: Destination,
+  picks: [u8; 2],
+  is_in_a_set: Bool,
+  is_listed_first: Bool,
+) {
+  (old_number, first, second, third) = [
+    ("212", "a", "b", "c"),
+    ("212", ".1", ".2", ".3"),
+    ("1850", "a", "b", "c"),
+    ("1923.7", ".1", ".2", ".5"),
+    ("1923.7.4", "a", "b", "c"),
+  ][picks[0] % 5]
+  (fresh, next) = [("500", "501"), ("C.31", "C.32"), ("1950.4.1", "1950.4.2")][picks[1] % 3]
+  parts = "{old_number}{first}, {old_number}{second}"
+  var changes: List<Text> = match history {
+    :kept => []
+    :moved_whole => ["{old_number}|{fresh}"]
+    :moved_by_pieces => ["{parts}|{fresh}{first}, {fresh}{second}"]
+    :moved_singly => [first, second].map(part => "{old_number}{part}|{fresh}{part}")
+  }
+
+  new_number = if history == :kept { old_number } else { fresh }
+  changes += match destination {
+    :old_number => ["400|{old_number}{third}"]
+    :new_number => ["400|{new_number}{third}"]
+    :next_accession => ["400|{next}"]
+    :there_and_on => ["400|{new_number}{third}", "{new_number}{third}|700"]
+  }
+
+  var lines: List<Text> = ["{parts}|Cups", if is_in_a_set { "400-401|Jugs" } else { "400|Jug" }]
+  if is_listed_first {
+    lines.reverse()
+    changes.reverse()
+  }
+
+  survey = Survey(Lists { register: lines.join("\n"), renumberings: changes.join("\n") })
+  cups = survey.entries.first_where(it => it.description == "Cups")?.set else -1
+  size = if destination is :old_number | :new_number { survey.entries.size } else { 2 }
+  expect (survey.entries.count(it => it.set == cups), survey.sets[cups].name) == (size, "Cups")
+}
