@@ -96,8 +96,8 @@ Two gaps are shared by all the rules below.
   may be joined, but none is split, loses an entry or stops waiting for an unread line. An itemised
   entry's pieces all take its place in its set.
 - *Only tested:* Expanding ranges, letters and counts. Also which words make a title, which numbers
-  are a set's and which are under it, joining the parts that a renumbering put under one number, a
-  set's name, and which sets an unread line is held against. So are which entries can be itemised or
+  are a set's and which are under it, joining the parts that a renumbering put under one number,
+  which entries it made parts of a set, a set's name, and which sets an unread line is held against. So are which entries can be itemised or
   are offered, and when an itemising is set aside.
 
 **A partial label that fits several entries is never settled automatically.**
@@ -235,6 +235,12 @@ few milliseconds of each other could clash.
   set's pieces under a number, as 301-303 → C.31.1-3 does, C.31 is the set's number too, and the
   pieces follow its changes. Such a number gathers a listed C.31.4 as well, unless it went on to
   another number without the pieces.
+- **An entry that's renumbered into a set** belongs to it if its number now is one more part beside
+  the set's own, under any number that the set has had, as 212c is beside 212a-b. That goes for an
+  itemised set too. If the entry was in another set, the two are one, and the set that it joined
+  keeps its name. Entries that only came to share an accession stay apart, as 1923.7.2 does from a
+  set that became 1923.7.1a-b. So does one that has the very number of a part, which is reported as
+  a clash, or whose set took over the other's number on the line that moved that one on.
 - **Renumberings** may be listed in any order. The changes on one line happen at once, so
   301-303 → 302-304 moves each piece along by one.
 - **A part that the register doesn't list.** If a label fits no entry, and ends in a part letter or a
@@ -310,7 +316,7 @@ few milliseconds of each other could clash.
 ## The code
 
 In site/src, rules/ has no vars or views. Its files lead from the pasted text (`sheet`, `register`,
-`inventory`, `renumbering`) through `gathering`, `survey` and `matching` to `outcome`, and `ledger`
+`inventory`, `renumbering`) through `gathering`, `newcomers`, `survey` and `matching` to `outcome`, and `ledger`
 has the decisions. `itemising` is the saved record of an entry's pieces, which `itemised` turns into
 entries, and `proposals` and `placing` are behind Place pieces. `tag_reading` finds a label's tag,
 and `tagging` follows it. `lookalikes` keeps track of lines that read the same. museum.stet is the saved state, screens/ has the views, and parts/ those

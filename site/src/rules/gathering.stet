@@ -118,6 +118,21 @@ fn join(edit listed: Register, parts: [Int], whole: SetNumber) -> Bool {
   true
 }
 
+// Makes one set of those that these parts are in, and gives them its number. It keeps the name and
+// the number that the first part's set is shown with.
+pub fn take_in(edit listed: Register, parts: [Int], whole: Number, others: [Number]) {
+  claim only_joins(old listed, listed)
+
+  host = copy listed.sets[listed.entries[parts[0]].set]
+  _ = join(edit listed, parts, SetNumber { number: whole })
+  edit heading = listed.sets[listed.entries[parts[0]].set]
+  (heading.name, heading.number) = (host.name, host.number)
+  for part in parts {
+    edit entry = listed.entries[part]
+    if entry.own_numbers().any(it => it.extends(whole)) { _ = entry.gain_whole(whole, others) }
+  }
+}
+
 // Returns the first of the sets, whose heading now stands for them all.
 fn join_headings(edit headings: List<SetHeading>, sets: [Int]) -> Int {
   claim sets.has(result) and 0 <= result < headings.size and all_stay_held(old headings, headings)

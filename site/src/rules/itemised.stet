@@ -4,9 +4,10 @@ import ./itemising { Itemising, Piece, piece_id }
 import ./ledger { Serial, max_serial }
 import ./material { Material }
 import ./measurements { Measurements }
+import ./newcomers { Host }
 import ./number { Number }
 import ./register { Entry, Register, SetHeading, Step }
-import ./renumbering
+import ./renumbering { Change, History }
 import ./survey { Survey }
 import ./words { has_any }
 
@@ -27,6 +28,25 @@ pub fn itemisable(entries: [Entry]) -> Map<Text, Entry> {
   })
 
   Map.of(lone, entry => (entry.number.key, entry))
+}
+
+// An itemised entry is a set, so it takes in what has been renumbered as one more of its parts.
+pub fn with_newcomers(
+  take listed: Register,
+  changes: [Change],
+  itemisings: Map<Text, Itemising>,
+  allowed: Map<Text, Entry>,
+) -> Register {
+  claim gathering.only_joins(old listed, result) and result.problems == old listed.problems
+
+  var hosts = List<Host>()
+  for position, entry in listed.entries {
+    if pieces_in_force(entry, itemisings, allowed).is_empty() { continue }
+    hosts += entry.own_numbers().map(own => Host { number: own, parts: [position] })
+  }
+
+  if not hosts.is_empty() { newcomers.gather(edit listed, hosts, History(changes)) }
+  listed
 }
 
 // An itemising whose entry isn't `allowed` is set aside.

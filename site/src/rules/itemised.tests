@@ -113,3 +113,11 @@ test "a new piece is above any number under the entry's in the renumberings, and
   expect highest_with("212.3|retired", with_cups("212", 5)) == 5
   expect highest_with("77|212", with_cups("77", 2)) == 2
 }
+
+test "an itemised entry's set has an entry that was renumbered as one more of its parts" {
+  listed = lists("300|Tray\n212|Service", [], each("300|212.9", "212|77\n300|77k"))
+  survey = Survey(listed, with_cups("212", 2).itemisings)
+  sets = Outcome(survey, Ledger()).sets
+  expect sets.map(it => (survey.sets[it.set].name, it.parts)) == [("Service", [0, 1, 2])]
+  expect Outcome(Survey(listed), Ledger()).sets.is_empty()
+}

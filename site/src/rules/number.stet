@@ -43,6 +43,17 @@ pub fn Number.starts(self) -> List<Number> {
   List.filled_by(@segments.size, i => Number(@segments[..i + 1]))
 }
 
+// Each number that this one goes on from, and that could be its set's.
+pub fn Number.heads(self) -> List<Number> {
+  root = @root()
+  @starts()[..@segments.size - 1].filter(it => it.may_head_a_set() or it == root)
+}
+
+// What comes next after a number that this one goes on from, as c does in 212c.
+pub fn Number.segment_after(self, start: Number) -> Str {
+  if @segments.get(start.segments.size) is some(segment) { unpadded(segment) } else { "" }
+}
+
 // The shortest number under which another line could show this one to be a part of a set.
 pub fn Number.stem(self) -> Number {
   root = @root()

@@ -404,10 +404,24 @@ test "whatever is listed under any number that a set has had is a part of that s
   }
 }
 
-test "a number that passed from one set to another, or to a single part, joins no sets" {
-  changes = each("212-214|213-215", "212a|213k", "214|213k")
+fn sets_after(changes: Str) -> List<List<Int>> {
   survey = surveyed("212a-b|Cups\n213/1-2|Jugs\n214|Fan", [], changes)
-  expect Outcome(survey, Ledger()).sets.map(it => it.parts) == [[0, 1], [2, 3]]
+  Outcome(survey, Ledger()).sets.map(it => it.parts)
+}
+
+test "a number that passed from one set to another joins no sets, and nor does a clash" {
+  changes = each("212-214|213-215", "212, 213|213, 212", "214|212b", "212b|500a\n214|500b")
+  expect sets_after(changes) == [[0, 1], [2, 3]]
+}
+
+test "an entry that's renumbered into a set brings its own set with it" {
+  expect sets_after("214|213k") == [[0, 1], [2, 3, 4]] and sets_after("212a|213k") == [[0, 1, 2, 3]]
+}
+
+test "a label with a set's number fits an entry that was renumbered into it" {
+  changes = each("300|212.3", "212|77\n300|77.3", "212.1|77.1\n212.2|77.2\n300|77.3")
+  label = if changes.contains("77") { "77" } else { "212" }
+  expect surveyed("212/1-2|Cups\n300|Saucer", [label], changes).fitting == [[0, 1, 2]]
 }
 
 test "a label with words on it waits for the numbers among them" {

@@ -1,5 +1,6 @@
 // Past renumberings, which give an entry other numbers that its label might have.
 import ./gathering { SetNumber }
+import ./newcomers
 import ./notation
 import ./number { Number, add_new }
 import ./register { Entry, Register, Step }
@@ -105,8 +106,35 @@ pub fn apply(changes: [Change], edit listed: Register) -> List<Problem> {
     moved = follow(edit listed.entries, forward, backward)
     has_gained = gain_set_numbers(edit listed.entries, moved, forward, backward)
     has_gathered = gathering.gather(edit listed, set_numbers(listed.entries, forward, backward))
-    if not has_gained and not has_gathered { return clashes_in(listed.entries, moved) }
+    if has_gained or has_gathered { continue }
+    history = History { forward, backward }
+    newcomers.gather(edit listed, newcomers.hosts_in(listed, history), history)
+    return clashes_in(listed.entries, moved)
   }
+}
+
+// The changes, to be followed in either direction.
+pub type History { forward: Links, backward: Links }
+
+pub fn History.new(changes: [Change]) -> History {
+  History { forward: links(changes, is_forward: true), backward: links(changes, is_forward: false) }
+}
+
+pub fn History.other_numbers(self, whole: Number) -> List<Number> {
+  other_numbers(whole, @forward, @backward)
+}
+
+pub fn History.later_numbers(self, whole: Number) -> List<Number> {
+  trail(whole, [], @forward).map(it => it.number)
+}
+
+// Whether one line takes the number from one thing and gives it to another, as 212-213 → 213-214
+// does with 213.
+pub fn History.hands_on(self, whole: Number) -> Bool {
+  whole.starts().any(start => {
+    (taken, given) = (@forward.get(start.key) else [], @backward.get(start.key) else [])
+    taken.any(one => given.any(other => one.line == other.line and one.id != other.id))
+  })
 }
 
 // Returns every move of every entry.

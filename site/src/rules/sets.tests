@@ -139,3 +139,17 @@ test "a set has every entry that's now one of its parts, however they came toget
   size = if destination is :old_number | :new_number { survey.entries.size } else { 2 }
   expect (survey.entries.count(it => it.set == cups), survey.sets[cups].name) == (size, "Cups")
 }
+
+test "a letter or a title makes a set for an entry to join, but a lone entry's accession doesn't" {
+  (lone, now, sets) = each(
+    ("212a|Cup", "212b", 1),
+    ("212|Tea service\n212.1|Cup", "212.2", 1),
+    ("1923.7.1|Cup", "1923.7.2", 0),
+    ("212|Cup", "212a", 0),
+  )
+  expect reported("{lone}\n300|Saucer", [], "300|{now}").0.size == sets
+}
+
+test "a year gathers no entry that's renumbered into it" {
+  expect reported("1911.1-2|Cups\n300|Saucer", [], "300|1911.3").0 == ["1911.1-2: 0 of 2"]
+}

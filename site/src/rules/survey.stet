@@ -112,7 +112,11 @@ pub fn listed_in(lists: Lists) -> (Register, List<Problem>) {
 pub fn Survey.new(lists: Lists, itemisings: Map<Text, Itemising> = Map()) -> Survey {
   spec as_read = register.read(lists.register)
   spec surveyed = Register { entries: result.entries, sets: result.sets }
-  claim itemised.stands_in(listed_in(lists).0, itemisings, surveyed)
+  spec as_listed = listed_in(lists).0
+  spec changes = renumbering.read(lists.renumberings).changes
+  spec allowed = itemised.itemisable(as_listed.entries)
+  spec joined = itemised.with_newcomers(as_listed, changes, itemisings, allowed)
+  claim gathering.only_joins(as_listed, joined) and itemised.stands_in(joined, itemisings, surveyed)
   claim identical(result.objects, inventory.read(lists.inventory).objects)
   claim result.may_hide_fits
     == (as_read.problems.size + renumbering.read(lists.renumberings).problems.size > 0)
@@ -121,6 +125,7 @@ pub fn Survey.new(lists: Lists, itemisings: Map<Text, Itemising> = Map()) -> Sur
   found = inventory.read(lists.inventory)
   renumbered = renumbering.read(lists.renumberings)
   itemisable = itemised.itemisable(listed.entries)
+  listed = itemised.with_newcomers(listed, renumbered.changes, itemisings, itemisable)
   itemised.apply(itemisings, itemisable, edit listed)
   check_ids(listed.entries)
   fitting = found.objects.map(object => positions_fitting(object.label, listed.entries))

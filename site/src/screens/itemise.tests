@@ -202,3 +202,16 @@ test "the example can be itemised, until it's reset" {
   itemise(tab, "415", ["2 Key"])
   expect tab.texts(css(".register .listed")) == ["415.3", "415.4"]
 }
+
+test "the pieces can still be changed once another entry has been renumbered into their set" {
+  set_time_limit(3m)
+  tab = open_own("300 | Tray\n212 | Tea service", tea_shelves, "300 → 212.1")
+  itemise(tab, "212", ["2 Cup"])
+  expect parts(tab) == ["300 Tray", "212.2 Cup", "212.3 Cup"]
+  tab.click("Change the pieces")
+  expect tab.is_visible("Remove 212.2")
+
+  itemise(tab, "300", ["2 Half"])
+  expect tab.texts(css(".actions a"))[1..]
+    == ["Change the pieces of 300", "Change the pieces of 212"]
+}

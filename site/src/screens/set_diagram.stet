@@ -6,6 +6,7 @@ import ../parts/silhouette { Silhouette }
 import ../parts/tag { Tag }
 import ../rules/diagram { Diagram, Shelf, Thread, row_height, shelf_name_height }
 import ../rules/itemising { whole_of }
+import ../rules/number
 import ../rules/sets { Tally }
 
 // What the pointer or the focus is on. Its threads stand out.
@@ -94,13 +95,18 @@ view Heading(tally: Tally) {
 
 view Actions(tally: Tally) {
   first = museum.survey.entries.get(tally.parts[0]) else return
+  pieces = tally.parts.filter_map(part => copy museum.survey.entries.get(part)?.piece_id)
+  wholes = Set.of(pieces.map(id => Text(whole_of(id)))).into_list()
 
   <div class="row actions">
     if tally.found < tally.parts.size {
       <a class="button" href={address.of_placing(first)}>"Place pieces"</a>
     }
-    if first.is_itemised() {
-      <a class="button" href={address.of_itemising(whole_of(first.id()))}>"Change the pieces"</a>
+    for whole in wholes {
+      <a class="button" href={address.of_itemising(whole)}>
+        "Change the pieces"
+        if wholes.size > 1 { " of {number.text_of_key(whole)}" }
+      </a>
     }
   </div>
 }
