@@ -328,3 +328,31 @@ test "where two columns could equally be the label or the number, Lists and Sets
   tab.click("Save and match")
   expect notices(tab) == [of_numbers, of_labels]
 }
+
+test "an inventory's line with another separator is reported, and left unread" {
+  set_time_limit(2m)
+  added = each("S3 | Low | 212c | Cup | China", "S3, Low, 212c, Cup, China")
+  pasted = "S1\tTop\t212a\tCup\tChina\nS2\tTop\t212b\tCup\tChina"
+  tab = open_own("212a-c | Cup | China", "{pasted}\n{added}")
+  expect totals(tab)[1..3] == ["2 of 3", "0 of 2"]
+  tab.click("Open the lists")
+  tab.click("Inventory")
+  expect tab.texts(css(".problems li"))
+    == ["Line 3. This list uses tabs between its cells, and this line has none."]
+}
+
+test "a renumbering with another separator retires nothing, and its object waits" {
+  set_time_limit(2m)
+  inventory = "S1 | Top | 500 | Cup\nS2 | Top | 501 | Jug"
+  tab = open_own("212 | Cup\n213 | Jug", inventory, "212, 500\n213 → 501")
+  expect filled(tab) == ["", "213"]
+  tab.click("Identify")
+  expect tab.texts(css(".queue h2")) == ["Might be in the register (1)"]
+  tab.click("Open the lists")
+  tab.click("Renumberings")
+  expect tab.texts(css(".problems li"))
+    == ["Line 1. This list uses arrows or bars between its cells, and this line has none."]
+
+  write_list(tab, "Renumberings", "212, 500 → retired\n213 → 501")
+  expect tab.is_visible("Read as 1 number changed, and 2 retired")
+}
