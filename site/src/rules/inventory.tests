@@ -180,3 +180,20 @@ test "a cabinet or a drawer is a place, if there's no shelf" {
   expect cells("{place}|Label|Name\n3|7|Cup") == ["Line 2/3/7/Cup//"]
   expect cells("{place}|Shelf|Label|Name\n3|Top|7|Cup") == ["Line 2/Top/7/Cup//"]
 }
+
+const separators: List<(Text, Text)> = [
+  ("\t", "tabs"), (" | ", "bars"), (", ", "commas"), (";", "semicolons"),
+]
+
+test "a line is read as it was meant or else reported, whatever separates its cells" {
+  (usual, name) = separators[each(0..4)]
+  (other, odd) = (separators[each(0..4)].0, each(0..4))
+  rows = ["S1#Top#no label#Cup", "S2#Top#7#Cup", "###Key", "S3#Top#8#Jug"]
+  lines = List.filled_by(4, i => rows[i].replace("#", if i == odd { other } else { usual }))
+  found = read(lines.join("\n"))
+  meant = [0, 1, 2, 3].filter(i => i != odd or other == usual)
+  expect found.objects.map(it => "{it.label.written}/{it.description}")
+    == meant.map(i => Text(["no label/Cup", "7/Cup", "/Key", "8/Jug"][i]))
+  expect found.problems.map(it => (it.line, it.message.contains("uses {name} ")))
+    == if other == usual { [] } else { [(odd + 1, true)] }
+}

@@ -120,3 +120,16 @@ test "a number that's split in two, on line after line, doesn't go on growing" {
   lines = "7.2|7.2.1\n7.2|7.2.2\n".repeat(30)
   expect texts(renumbered("7.2a-b|Cups", lines).0[0].aliases) == ["7.2.1a", "7.2.2a"]
 }
+
+test "a change is read as it was meant or else reported, whatever separates its numbers" {
+  ways = ["\t", " | ", ", ", ";", " → ", "->"]
+  (usual, other, odd) = (ways[each(0..6)], ways[each(0..6)], each(0..4))
+  count = each(2, 4)
+  lines = List.filled_by(count, i => "21{i}{if i == odd { other } else { usual }}50{i}")
+  found = read(lines.join("\n"))
+  expect found.changes.all(
+    it => it.from.text == "21{it.line - 1}" and it.to?.text == "50{it.line - 1}"
+  )
+  expect found.changes.size + found.problems.size == count
+  expect found.problems.size <= if other == usual { 0 } else { 1 }
+}
