@@ -43,6 +43,8 @@ To run it, with Node 22.15 or later:
 - **A description on several lines may be misread.** Lines between two quotes are one cell if none
   has a separator, so stray quotes can swallow lines that have only a number. If one has a
   separator, each line is a row of its own, and the tail of a description may be read as a number.
+- **A line with its list's separator is always split at that.** So among lines with commas,
+  `S3 | Low | 212c | Cup, blue` is misread, and only the table in Lists shows it.
 - **The order of the renumberings isn't used.** After `303 → 304` and then `302 → 303`, both are
   shown as 304, and the clash is reported. If 302 is a set, whatever is listed under 303 joins it.
 - **A very high T number is counted up to.** One T999999999 in a saved list, even as an item code,
@@ -212,6 +214,9 @@ few milliseconds of each other could clash.
   column is. The register's number is its Accession number, or else No. and the like. A column about
   a place is only its last resort, and one about a page or a photo is never it. Of two columns that
   are equally likely, the first is used, and Lists and Sets say so. A ditto repeats the cell above it.
+- **Separators.** A list has one. In the inventory and the renumberings, a line that lacks it, but
+  has a tab, a bar, a comma or a semicolon, is reported and left unread. Headings like that are
+  reported too, but still name the columns.
 - **Sizes** agree to 4% or 3.5 mm, and differ beyond 12% and 7 mm. One with no unit isn't used.
 - **Numbers.** 1911/042 C and 1911.42c are the same. A dash in the register is a range, of up to
   500, and one such as 1923-45, which might be a single number, is refused. A line that's written

@@ -69,8 +69,8 @@ pub fn read(text: Str) -> Inventory {
     invariant have_own_ids(objects) and every object in objects { lines_by_id.has(object.id) }
     invariant objects.size + problems.size == at
 
-    if row.has_extra_cells {
-      problems.push(Problem { line: row.line, message: sheet.extra_cells })
+    if row.misfit is some(misfit) {
+      problems.push(Problem { line: row.line, message: sheet.explain(misfit) })
       continue
     }
 

@@ -197,3 +197,19 @@ test "a line is read as it was meant or else reported, whatever separates its ce
   expect found.problems.map(it => (it.line, it.message.contains("uses {name} ")))
     == if other == usual { [] } else { [(odd + 1, true)] }
 }
+
+test "headings with another separator are reported, and the lines below them aren't misread" {
+  found = read("Shelf | Label | Description\nTop\t7\tCup\nLow\t8\tJug")
+  expect found.problems.map(it => it.line) == [1]
+  expect found.objects.map(it => it.label.written) == ["7", "8"]
+}
+
+test "a first line with another separator isn't taken for the heading of one column" {
+  found = read("{each("Top, no label, Cup", ",")}\nS1|Top|7|Cup\nS2|Low|8|Jug")
+  expect found.problems.map(it => it.line) == [1] and found.objects.size == 2
+}
+
+test "a line with no separator, or with its list's as well as another, is still read" {
+  expect read("S1\tTop\t7\tCup\nS2\nS3\tLow\t4?; T.1\tJug, blue | white").problems == []
+  expect read("Label\n41\n42\n43 | 44").problems == []
+}

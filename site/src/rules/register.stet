@@ -96,6 +96,8 @@ const layout = Layout {
     Heading { column: :description, words: "object item" },
   ],
   usual: [:number, :description, :material, :size],
+  // A number may stand alone, and have commas in it.
+  minds_separators: false,
 }
 
 pub fn read(text: Str) -> Register {
@@ -367,7 +369,7 @@ fn Reader.sets_beside(self, row: Row) -> List<Int> {
 }
 
 fn numbers_on(row: Row) -> List<Number> fails Unreadable {
-  if row.has_extra_cells { fail Unreadable { message: sheet.extra_cells } }
+  if row.misfit is some(misfit) { fail Unreadable { message: sheet.explain(misfit) } }
   (written, parts) = (row.cell(:number), row.cell(:parts))
   numbers = expand(written)
   if parts.is_empty() or parts.to_int() == numbers.size { return numbers }

@@ -275,3 +275,7 @@ test "the numbers are read from the surest column, wherever it stands" (picks: [
   equals = [0, 1, 2].filter(i => drawn[i].0 == drawn[surest].0)
   expect rival_headings(text) == if equals.size > 1 { equals.map(i => headings[i]) } else { [] }
 }
+
+test "a number with commas may stand alone among lines that have other separators" {
+  expect read("41|Key\n42|Key\n212a, b").entries.size == 4
+}

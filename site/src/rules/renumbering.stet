@@ -27,10 +27,10 @@ const layout = Layout {
 
 pub fn read(text: Str) -> Renumberings {
   var plain: Text = text
-  for arrow in ["->", "=>", "→"] {
-    plain = plain.replace(arrow, if text.has('\t') { "\t" } else { "|" })
-  }
+  stand_in = if text.has('\t') { "\t" } else { "|" }
+  for arrow in ["->", "=>", "→"] { plain = plain.replace(arrow, stand_in) }
 
+  like_arrows = if plain == text { "" } else { sheet.name_of(stand_in[0]) }
   pasted = sheet.read(plain, layout)
   var found = Renumberings { changes: [], problems: [], unused_headings: pasted.unused_headings }
   may_hide_new = not pasted.columns.has(:new_number) and not pasted.unused_headings.is_empty()
@@ -41,7 +41,7 @@ pub fn read(text: Str) -> Renumberings {
       continue
     }
 
-    found.changes += changes_on(row) catch e {
+    found.changes += changes_on(row, like_arrows) catch e {
       found.problems.push(Problem { line: row.line, message: e.message })
       found.unread.push(row)
       continue
@@ -65,8 +65,13 @@ pub fn numbers_in(text: Str) -> List<Number> {
 
 data Unreadable { message: Text }
 
-fn changes_on(row: Row) -> List<Change> fails Unreadable {
-  if row.has_extra_cells { fail Unreadable { message: sheet.extra_cells } }
+// `like_arrows` names the separator that the list's arrows were read as, if it has any.
+fn changes_on(row: Row, like_arrows: Str) -> List<Change> fails Unreadable {
+  if row.misfit is some(misfit) {
+    named = if misfit == :lacks(like_arrows) { :lacks("arrows or {like_arrows}") } else { misfit }
+    fail Unreadable { message: sheet.explain(named) }
+  }
+
   (line, note) = (row.line, row.cell(:note))
   olds = expand(row.cell(:old_number))
   if row.cell(:new_number).lower_ascii() is "" | "-" | "retired" | "cancelled" | "void" {

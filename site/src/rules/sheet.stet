@@ -28,8 +28,9 @@ fn Heading.describes(self, cell: Str) -> Bool {
 }
 
 // Each of the `headings`, in turn, takes the first free column that it describes. A list with no
-// headings has its columns in the `usual` order.
-pub data Layout { headings: List<Heading>, usual: List<Column> }
+// headings has its columns in the `usual` order. A line with only another separator than its list's
+// is one cell, unless the layout `minds_separators`.
+pub data Layout { headings: List<Heading>, usual: List<Column>, minds_separators: Bool = true }
 
 pub const size_words = "size dimensions measurements height width length depth diameter"
 pub const shelf_words = "shelf location place position bay box"
@@ -41,7 +42,8 @@ pub data Problem { line: Int, message: Text }
 
 pub type Row {
   pub readonly line: Int,
-  pub readonly has_extra_cells: Bool,
+  // Why its cells can't be trusted to be in their columns.
+  pub readonly misfit: Misfit?,
   // Every cell, whatever its column, with its dittos written out.
   pub readonly written: List<Text>,
   cells: Map<Column, Text>,
@@ -49,8 +51,19 @@ pub type Row {
 
 pub fn Row.cell(self, column: Column) -> Str { @cells.get(column) else "" }
 
-pub const extra_cells =
-  "It has more cells than there are columns. Put quotes around a cell that has a separator in it."
+pub type Misfit = extra_cells | lacks(separators: Text)
+
+pub table explain(misfit: Misfit) -> Text {
+  :extra_cells       => "It has more cells than there are columns. Put quotes around a cell that has a separator in it."
+  :lacks(separators) => "This list uses {separators} between its cells, and this line has none."
+}
+
+pub table name_of(separator: u8) -> Str {
+  '\t' => "tabs"
+  '|'  => "bars"
+  ';'  => "semicolons"
+  else => "commas"
+}
 
 pub data Sheet { rows: List<Row>, columns: List<Column?>, unused_headings: List<Text> }
 
@@ -62,8 +75,9 @@ pub fn read(text: Str, layout: Layout) -> Sheet {
 
   var lines = split(text)
   var columns = layout.usual.map(column => some(column)), headings = List<Text>()
-  if lines.first() is some(first) and headings_in(first.cells, layout) is some(headed) {
-    (columns, headings) = (headed.columns, lines.remove(0).cells)
+  if lines.first() is some(first) and headings_in(cells_meant(first, layout), layout) is some(headed) {
+    (columns, headings) = (headed.columns, cells_meant(first, layout))
+    if lacked_by(first, layout) is none { lines.remove(0) }
   }
 
   var sheet = Sheet { rows: [], columns, unused_headings: [] }
@@ -74,7 +88,7 @@ pub fn read(text: Str, layout: Layout) -> Sheet {
   for at, line in lines {
     invariant sheet.rows.size == at and every i in 0..at { sheet.rows[i].line == lines[i].number }
 
-    row = row_of(line, columns, headings, sheet.rows.last())
+    row = row_of(line, layout, columns, headings, sheet.rows.last())
     sheet.rows.push(row)
   }
 
@@ -84,14 +98,23 @@ pub fn read(text: Str, layout: Layout) -> Sheet {
 // The headings that describe a column equally well, if several do. The first is the one that's used.
 pub fn rivals_for(column: Column, text: Str, layout: Layout) -> List<Text> {
   first = split(text).first() else return []
-  rivals = headings_in(first.cells, layout)?.rivals.get(column) else []
+  rivals = headings_in(cells_meant(first, layout), layout)?.rivals.get(column) else []
   if rivals.size > 1 { rivals } else { [] }
 }
 
 // Every cell of a list, whatever its column.
 pub fn all_cells(text: Str) -> List<Text> { split(text).flat_map(line => line.cells) }
 
-data Line { number: Int, cells: List<Text> }
+// `lacks` is the list's separator, if the line has only another.
+data Line { number: Int, cells: List<Text>, lacks: u8? = none }
+
+fn lacked_by(line: Line, layout: Layout) -> u8? { if layout.minds_separators { line.lacks } else { none } }
+
+// Headings with another separator are reported like any such line. They still name the columns, or
+// every line below them would be misread.
+fn cells_meant(line: Line, layout: Layout) -> List<Text> {
+  if lacked_by(line, layout) is none { line.cells } else { all_cells(line.cells[0]) }
+}
 
 fn split(text: Str) -> List<Line> {
   separator = separator_of(text)
@@ -107,9 +130,20 @@ fn split(text: Str) -> List<Line> {
   quoted = split_quoted(plain.join("\n"), separator) catch _ { [] }
   has_run_on = quoted.any(line => line.cells.any(cell => cell.has('\n') and cell.has(separator)))
   lines = if quoted.is_empty() or has_run_on { split_singly(plain, separator) } else { quoted }
+  has_columns = lines.any(line => line.cells.size > 1)
   lines
-    .map(line => Line { ..line, cells: line.cells.map(cell => cleaned(cell)) })
+    .map(line => Line {
+      number: line.number,
+      cells: line.cells.map(cell => cleaned(cell)),
+      lacks: if has_columns and has_only_another(line, separator) { separator } else { none },
+    })
     .filter(line => line.cells.any(cell => not cell.is_empty()))
+}
+
+const any_separator = ascii_set("\t|,;")
+
+fn has_only_another(line: Line, separator: u8) -> Bool {
+  line.cells is [only] and not only.has(separator) and only.bytes.find_in(any_separator) is not none
 }
 
 // Descriptions are full of commas, so tabs or bars win if half of the lines have them.
@@ -165,10 +199,10 @@ fn headings_in(cells: [Text], layout: Layout) -> Headed? {
   numbered = cells.filter(cell => cell.bytes.any(byte => byte.is_digit()))
   needed = if numbered.is_empty() { min(2, cells.size) } else { 3 }
   known = columns.count(column => column is not none)
-  if known >= needed and not numbered.has(cells[0]) { Headed { columns, rivals } } else { none }
+  if known >= needed and not numbered.has(try cells.first()) { Headed { columns, rivals } } else { none }
 }
 
-fn row_of(line: Line, columns: [Column?], headings: [Text], above: read Row?) -> Row {
+fn row_of(line: Line, layout: Layout, columns: [Column?], headings: [Text], above: read Row?) -> Row {
   var cells = Map<Column, Text>(), written = copy line.cells
   for i, edit cell in written {
     some(some(column)) = columns.get(i) else continue
@@ -186,7 +220,9 @@ fn row_of(line: Line, columns: [Column?], headings: [Text], above: read Row?) ->
   }
 
   last_filled = line.cells.find_last_where(cell => not cell.is_empty()) else 0
-  Row { line: line.number, has_extra_cells: last_filled >= columns.size, written, cells }
+  var misfit = lacked_by(line, layout).map(it => Misfit.lacks(name_of(it)))
+  if last_filled >= columns.size { misfit = :extra_cells }
+  Row { line: line.number, misfit, written, cells }
 }
 
 fn is_ditto(cell: Str) -> Bool { cell.lower_ascii() is "do" | "do." | "ditto" }

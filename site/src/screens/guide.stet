@@ -46,7 +46,7 @@ pub view Guide(kind: Kind) {
     <p>
       if kind == :renumberings { "This list is optional. " }
       "The columns are " <strong>{columns(kind)}</strong> ", in that order or under headings. "
-      "Separate them with tabs, bars, commas or semicolons."
+      "Separate them with tabs, bars, commas or semicolons, the same on every line."
       if kind == :register {
         " With headings, you can add a " <strong>"Qty"</strong> " column, where a 4 beside 212 "
         "lists 212.1 to 212.4 as the set 212."
