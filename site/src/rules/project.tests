@@ -114,3 +114,14 @@ test "confirming several leaves out one that would replace a confirmation unaske
   project.confirm_all(chosen, project.ledger.holdings())
   expect project.ledger.identities.keys().sorted() == ["jug", "mug"]
 }
+
+test "a damaged tag holds back its numbers when it isn't first on its label" {
+  (label, next) = each(("41 T.[1 or 7]", 8), ("4?; T.[1 or 7]", 8), ("41; T.…1", 2))
+  inventory = "S1 | Top | {label} | Key\nS2 | Top | | Bell"
+  expect first_number_with(Lists { register: "41 | Key\n42 | Key", inventory }) == next
+}
+
+test "retired numbers that are joined by words are held back" {
+  retired = each("T.1 through 40", "T.5 or 40", "T no. 40")
+  expect first_number_with(Lists { renumberings: "{retired} | retired" }) == 41
+}
