@@ -95,3 +95,30 @@ test "however much is lost, a T number holds back at most four more digits than 
 test "the numbers after a range with one letter are used, though its line is unread" {
   expect in_register("T.1-3a, 7|Cups") == 7
 }
+
+test "a tag holds back as much anywhere on a label, or on an unread line, as it does alone" (
+  picks: [u8; 6],
+) {
+  starts = ["T", "T.", "t ", "T-", "T (", "[T]", "[IT]/", "No.T."]
+  marks = ["", "1", "4", "?", "_", "[38]", "[1 or 7]", "[?]", "…", "...", "*", "[torn]"]
+  tag = "{starts[picks[0] % 8]}{picks[1..4].map(pick => Text(marks[pick % 12])).join("")}"
+  before = ["", "41 ", "4?; ", "212a, ", "41/", "(", "“", "tag ", "[torn] ", "T.? "][picks[4] % 10]
+  after = ["", " faint", "; 4?", ")", "”", " (tied on)", ", in red"][picks[5] % 7]
+  (label, alone) = ("{before}{tag}{after}", on_label(tag))
+  expect (label, max(on_label(label), alone)) == (label, on_label(label))
+  for unread in ["S1|A|{label}|Cup", "S1\tA\t41\t{label}\tCup\tChina\t2 in"] {
+    inventory = "S2\tA\t9\tKey\nS3\tA\t8\tKey\n{unread}"
+    expect (unread, highest_in(Lists { inventory }) >= alone) == (unread, true)
+  }
+}
+
+test "both numbers of a renumbering are held back, whatever words come between or before them" (
+  picks: [u8; 5],
+) {
+  starts = ["T.", "T ", "T no. ", "T nos. ", "T No ", "T number ", "T numbers "]
+  joins = [" through ", " thru ", " or ", " until ", " up to ", " bis ", " through no. ", " & "]
+  (first, last) = ([1, 5, 12][picks[0] % 3], [40, 118, 900][picks[1] % 3])
+  written = "{starts[picks[2] % 7]}{first}{joins[picks[3] % 8]}{last}"
+  renumberings = ["{written}|retired", "{written} → 7", "7|{written}"][picks[4] % 3]
+  expect (renumberings, highest_in(Lists { renumberings })) == (renumberings, last)
+}
