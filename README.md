@@ -266,8 +266,10 @@ few milliseconds of each other could clash.
   code. If those change, it's set aside, and counts again if they change back. A confirmation that's
   set aside is replaced only after asking, so its object isn't numbered with the other strays.
 - **Temporary numbers** are T.1, T.2 and so on, above any T number that the saved lists have ever
-  had. A damaged label counts if it shows its T, as the highest that it could be, so T.1? holds back
-  T.19. A stretch that's torn away adds nothing, and a row of lost digits counts for four at most.
+  had. A damaged tag counts if it shows its T, wherever on the label it stands, as the highest that
+  it could be, so T.1? holds back T.19. A stretch that's torn away adds nothing, and a row of lost
+  digits counts for four at most. "T.1 through 40", "T.5 or 40" and "T no. 40" each hold back T.40.
+  Among a renumbering's numbers, any other word does the same, unless a year follows it.
   Identifying an object retires its number. The example has a series of its own. Anything that an
   earlier version let you paste over its lists stays there until the example is reset.
 - **Tags.** An object whose label has a number that was issued here, or in a restored backup, has

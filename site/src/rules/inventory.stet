@@ -101,7 +101,7 @@ pub fn rival_headings(text: Str) -> List<Text> { sheet.rivals_for(:label, text, 
 
 // The label on every line, even one that's left out.
 pub fn written_labels(text: Str) -> List<Text> {
-  sheet.read(text, layout).rows.map(row => Text(row.cell(:label)))
+  sheet.read(text, layout).rows.flat_map(row => row.cells_for([:label]))
 }
 
 // Two objects with one id would share their decisions, and their temporary number.

@@ -26,11 +26,8 @@ const layout = Layout {
 }
 
 pub fn read(text: Str) -> Renumberings {
-  var plain: Text = text
-  stand_in = if text.has('\t') { "\t" } else { "|" }
-  for arrow in ["->", "=>", "→"] { plain = plain.replace(arrow, stand_in) }
-
-  like_arrows = if plain == text { "" } else { sheet.name_of(stand_in[0]) }
+  plain = without_arrows(text)
+  like_arrows = if plain == text { "" } else { sheet.name_of(for_arrows(text)) }
   pasted = sheet.read(plain, layout)
   var found = Renumberings { changes: [], problems: [], unused_headings: pasted.unused_headings }
   may_hide_new = not pasted.columns.has(:new_number) and not pasted.unused_headings.is_empty()
@@ -49,6 +46,23 @@ pub fn read(text: Str) -> Renumberings {
   }
 
   found
+}
+
+fn without_arrows(text: Str) -> Text {
+  var plain: Text = text
+  for arrow in ["->", "=>", "→"] { plain = plain.replace(arrow, "{Char(for_arrows(text))}") }
+
+  plain
+}
+
+fn for_arrows(text: Str) -> u8 {
+  if text.has('\t') { '\t' } else { '|' }
+}
+
+// The old and the new numbers on every line, as they were written, even if they can't be read.
+pub fn written_numbers(text: Str) -> List<Text> {
+  rows = sheet.read(without_arrows(text), layout).rows
+  rows.flat_map(row => row.cells_for([:old_number, :new_number]))
 }
 
 // Every number on either side of a change, and any that can be made out on an unread line.

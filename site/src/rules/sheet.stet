@@ -51,6 +51,11 @@ pub type Row {
 
 pub fn Row.cell(self, column: Column) -> Str { @cells.get(column) else "" }
 
+// Where the cells are out of place, any of them could be meant for these columns.
+pub fn Row.cells_for(self, columns: [Column]) -> List<Text> {
+  if @misfit is none { columns.map(column => Text(@cell(column))) } else { @written }
+}
+
 pub type Misfit = extra_cells | lacks(separators: Text)
 
 pub table explain(misfit: Misfit) -> Text {

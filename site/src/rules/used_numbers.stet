@@ -66,10 +66,15 @@ fn raise(edit highest: Serial, serial: Int?) {
 
 fn highest_mentioned_in(lists: Lists) -> Serial {
   var highest: Serial = 0
-  for written in inventory.written_labels(lists.inventory) {
+  renumbered = renumbering.written_numbers(lists.renumberings)
+  for written in inventory.written_labels(lists.inventory) + renumbered {
     if not written.lower_ascii().has('t') { continue }
-    for serial in Label(written).highest_after('t') { raise(edit highest, serial) }
+    for tag in [written] + tags_in(written) {
+      for serial in Label(tag).highest_after('t') { raise(edit highest, serial) }
+    }
   }
+
+  for serial in renumbered.flat_map(cell => worded_in(cell)) { raise(edit highest, serial) }
 
   for text in [lists.register, lists.inventory, lists.renumberings] {
     for cell in sheet.all_cells(text) {
@@ -80,6 +85,51 @@ fn highest_mentioned_in(lists: Lists) -> Serial {
   highest
 }
 
+const tag_characters = ascii_set("0123456789?_* ./:()-")
+
+// Each stretch that could be a tag by itself. It begins with a T, or with brackets that may have
+// one.
+fn tags_in(written: Str) -> List<Text> {
+  text = number.tidy(written).replace("…", "*")
+  var tags = List<Text>()
+  for at, byte in text.bytes {
+    before = text.get(at - 1) else ' '
+    may_begin = byte == 't' or (byte == '[' and not before.is_digit())
+    if not may_begin or before is 'a'..='z' { continue }
+    var end = if byte == 't' { text.bytes.skip(at + 1, tag_characters) } else { at }
+    while text.get(end) == '[' and text[end..].find(']') is some(closing) {
+      end = text.bytes.skip(end + closing + 1, tag_characters)
+    }
+
+    tags.push(text[at..end])
+  }
+
+  tags
+}
+
+const letters_and_digits = ascii_set_where(c => c is 'a'..='z' | '0'..='9')
+
+// No list has every word that could come before a T number's digits, as in "T.1 until 40". So in a
+// cell that's meant for numbers, all after any word count, up to a year or another prefix.
+fn worded_in(cell: Str) -> List<Int> {
+  plain =
+    cell.lower_ascii().bytes.map(byte => if letters_and_digits.has(byte) { byte } else { ' ' })
+  segments = number.segments_of(plain.utf8_lossy()) else panic("only letters and digits are left")
+  var serials = List<Int>(), is_after_t = false, is_after_word = false
+  for i, segment in segments {
+    is_prefix = number.is_part_letter(segment) and number.is_digits(segments.get(i + 1) else "")
+    if segment == "t" or is_prefix or number.is_year(segment.to_int()) {
+      (is_after_t, is_after_word) = (segment == "t", false)
+    } else if segment.to_int() is some(serial) {
+      if is_after_t and is_after_word { serials.push(serial) }
+    } else if not number.is_part_letter(segment) {
+      is_after_word = true
+    }
+  }
+
+  serials
+}
+
 const separators = ascii_set(" ./:()-")
 const digits = ascii_set("0123456789?_")
 
@@ -88,7 +138,7 @@ fn serials_in(cell: Str) -> List<Int> {
   for at, byte in cell.bytes {
     is_in_word = cell.get(at - 1) is some('a'..='z') or cell.get(at + 1) is some('a'..='z')
     if byte != 't' or is_in_word { continue }
-    rest = number.tidy(cell[at..])
+    rest = in_notation(number.tidy(cell[at..]))
     start = rest.bytes.skip(1, separators)
     written = rest[start..rest.bytes.skip(start, digits)]
     serials.push(label.highest_value(written.replace("_", "?")) else continue)
@@ -96,6 +146,13 @@ fn serials_in(cell: Str) -> List<Int> {
   }
 
   serials
+}
+
+// Puts "t no. 1 through 40" as the register would.
+fn in_notation(text: Str) -> Text {
+  after_t = text[text.bytes.skip(1, separators)..]
+  plain = if number.tidy(after_t) == after_t { Text(text) } else { "t.{number.tidy(after_t)}" }
+  plain.replace(" through ", "-").replace(" thru ", "-").replace(" or ", ",")
 }
 
 const range_characters = ascii_set("0123456789 .,-to")

@@ -122,3 +122,25 @@ test "both numbers of a renumbering are held back, whatever words come between o
   renumberings = ["{written}|retired", "{written} → 7", "7|{written}"][picks[4] % 3]
   expect (renumberings, highest_in(Lists { renumberings })) == (renumberings, last)
 }
+
+fn retiring(written: Str) -> Int {
+  highest_in(Lists { renumberings: "{written}|retired|Box 90" })
+}
+
+test retiring {
+  "T.[1 or 7]"         => 7
+  "T.1 through 2000"   => 2000
+  "T.412 through 18"   => 418
+  "T.40 or 5"          => 40
+  "T.1a until 40, 44"  => 44
+  "T.4 (lost 1952)"    => 4
+  "T.4 and C.500"      => 4
+  "T.1 to 9, 1952.300" => 9
+  "Lot 7 until 40"     => 0
+}
+
+test "the usual words count in the register and on a label too, and others there don't" {
+  written = each("T.1 through 40", "T.5 or 40", "T no. 40")
+  expect in_register("{written}|Cups") == 40 and on_label(written) == 40
+  expect in_register("9|Cup, T.4 in box 12") == 4 and on_label("T.4 was 212") == 4
+}
