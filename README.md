@@ -147,6 +147,9 @@ confirmation.** Only a part of this is proved, because of the second gap above.
 - *Proved:* Handing over a number changes no confirmation, brings no number out of retirement and
   changes no date of issue. It goes only to an object that has its tag, and only from a line that
   counts as gone.
+- *Proved:* Where lines that read the same are no fewer after a save, all the decisions that they had
+  are still filed under one or another of them. Which lines those are, and which has which, is only
+  tested.
 - *Only tested:* Whether a line with no item code counts as gone while one like it is listed, and
   which decisions the remaining lines then have. That's tested over drawn histories of tagging,
   mistagging, untagging, deleting and restoring. Also which T numbers the register lists, choosing

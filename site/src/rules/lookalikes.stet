@@ -55,6 +55,11 @@ fn grown(
 ) -> List<Text> {
   require own.size <= is_unmoved.size
 
+  // The harm: a line that's still listed loses its id, and its decisions with it.
+  claim every id in own {
+    any line in 0..is_unmoved.size { result.get(line) == id }
+  }
+
   count = is_unmoved.size
   var ids = own + gone.filter(id => not held.has(id) and not back.has(id))
   var added = back.first_items(count - own.size).list(), fresh = first_id(looks)
@@ -64,7 +69,13 @@ fn grown(
   }
 
   new_lines = List.filled_by(count, i => i).filter(i => not is_unmoved[i])
-  for i, line in new_lines.last_items(added.size) { ids.insert(line, added[i]) }
+  for i, line in new_lines.last_items(added.size) {
+    invariant every k, id in own {
+      any at in k..=k + i { ids.get(at) == id }
+    }
+
+    ids.insert(line, added[i])
+  }
 
   ids
 }
@@ -88,8 +99,9 @@ fn tags_on(objects: [Object], book: Ledger) -> List<Tag> {
   })
 }
 
-// Whether a line that's added has to leave that id alone. It needn't if the tag is on an object that
-// has an identity of its own, or if the id has been given another since its number was retired.
+// Whether a line that's added has to leave that id alone. It needn't if the tag is on an object
+// that has an identity of its own, or if the id has been given another since its number was
+// retired.
 fn Tag.holds_its_id(self, book: Ledger) -> Bool {
   not book.identities.has(if @is_in_use { @bearer.id } else { @issued_to })
 }
@@ -106,8 +118,8 @@ fn likeliest(tags: [Tag], count: Int, before: [Object]) -> List<Text> {
   Set.of(ranked.map(it => it.issued_to)).into_list().first_items(count).list()
 }
 
-// The lines of `after` that are as far below a landmark as a line that read the same was. A landmark
-// is a line that each inventory has just once.
+// The lines of `after` that are as far below a landmark as a line that read the same was. A
+// landmark is a line that each inventory has just once.
 fn unmoved_lines(before: [Object], after: [Object]) -> Set<Int> {
   landmarks = lone_lines(before).intersection(lone_lines(after))
   earlier = Set.of(places(before, landmarks))
@@ -147,8 +159,12 @@ pub fn inferred(lists: Lists, book: Ledger) -> List<Text> {
 
   // A survey takes seconds in a large museum, so it's only made if it could matter.
   may_have_left = tags_on(objects, book).any(it => groups.has(looks_in(it.issued_to)))
-  left =
-    if may_have_left { tagging.vacated(Survey(lists, book.itemisings), book) } else { Set<Text>() }
+  left = if may_have_left {
+    tagging.vacated(Survey(lists, book.itemisings), book)
+  } else {
+    Set<Text>()
+  }
+
   var order = List<Text>()
   for looks, lines in groups {
     var ids = List<Text>(), id = first_id(looks)

@@ -80,7 +80,8 @@ pub fn read(text: Str, layout: Layout) -> Sheet {
 
   var lines = split(text)
   var columns = layout.usual.map(column => some(column)), headings = List<Text>()
-  if lines.first() is some(first) and headings_in(cells_meant(first, layout), layout) is some(headed) {
+  if lines.first() is some(first)
+      and headings_in(cells_meant(first, layout), layout) is some(headed) {
     (columns, headings) = (headed.columns, cells_meant(first, layout))
     if lacked_by(first, layout) is none { lines.remove(0) }
   }
@@ -100,7 +101,8 @@ pub fn read(text: Str, layout: Layout) -> Sheet {
   sheet
 }
 
-// The headings that describe a column equally well, if several do. The first is the one that's used.
+// The headings that describe a column equally well, if several do. The first is the one that's
+// used.
 pub fn rivals_for(column: Column, text: Str, layout: Layout) -> List<Text> {
   first = split(text).first() else return []
   rivals = headings_in(cells_meant(first, layout), layout)?.rivals.get(column) else []
@@ -113,7 +115,9 @@ pub fn all_cells(text: Str) -> List<Text> { split(text).flat_map(line => line.ce
 // `lacks` is the list's separator, if the line has only another.
 data Line { number: Int, cells: List<Text>, lacks: u8? = none }
 
-fn lacked_by(line: Line, layout: Layout) -> u8? { if layout.minds_separators { line.lacks } else { none } }
+fn lacked_by(line: Line, layout: Layout) -> u8? {
+  if layout.minds_separators { line.lacks } else { none }
+}
 
 // Headings with another separator are reported like any such line. They still name the columns, or
 // every line below them would be misread.
@@ -204,10 +208,20 @@ fn headings_in(cells: [Text], layout: Layout) -> Headed? {
   numbered = cells.filter(cell => cell.bytes.any(byte => byte.is_digit()))
   needed = if numbered.is_empty() { min(2, cells.size) } else { 3 }
   known = columns.count(column => column is not none)
-  if known >= needed and not numbered.has(try cells.first()) { Headed { columns, rivals } } else { none }
+  if known >= needed and not numbered.has(try cells.first()) {
+    Headed { columns, rivals }
+  } else {
+    none
+  }
 }
 
-fn row_of(line: Line, layout: Layout, columns: [Column?], headings: [Text], above: read Row?) -> Row {
+fn row_of(
+  line: Line,
+  layout: Layout,
+  columns: [Column?],
+  headings: [Text],
+  above: read Row?,
+) -> Row {
   var cells = Map<Column, Text>(), written = copy line.cells
   for i, edit cell in written {
     some(some(column)) = columns.get(i) else continue
