@@ -58,6 +58,10 @@ To run it, with Node 22.15 or later:
   back. A tag that's recorded in a later save, or in one that also adds such a line, is too late to
   take its number from a line that's listed. A tag that's typed on the wrong line, in the save in
   which one goes, is believed. Item codes prevent all of this.
+- **A decision is filed under its line as that was read.** So it's set aside if another column comes
+  to be the label, the place or the item code, or it passes to an object that now has that code and
+  description. That also goes for work from an earlier version, under headings that are now read
+  otherwise, such as `No. | Old number`, or `Drawer` with no shelf. Check such work in Shelves.
 - **It's meant for a museum of up to 3,000 objects.** Every label is compared with every entry when
   the page opens or the lists are saved, and every unmatched object with every missing entry at each
   decision. In trials of that size, with a third of the objects unlabelled, it opened in a second or
@@ -99,8 +103,8 @@ Two gaps are shared by all the rules below.
   entry's pieces all take its place in its set.
 - *Only tested:* Expanding ranges, letters and counts. Also which words make a title, which numbers
   are a set's and which are under it, joining the parts that a renumbering put under one number,
-  which entries it made parts of a set, a set's name, and which sets an unread line is held against. So are which entries can be itemised or
-  are offered, and when an itemising is set aside.
+  which entries it made parts of a set, a set's name, and which sets an unread line is held against.
+  So are which entries can be itemised or are offered, and when an itemising is set aside.
 
 **A partial label that fits several entries is never settled automatically.**
 - *Proved:* A label is matched automatically only if it fits just one entry, with the evidence that
@@ -140,16 +144,17 @@ its words, has a known history.**
   yours, and that the book lasts across reloads, tabs and full or damaged storage.
 
 **A tag keeps an object's number, and never makes, changes or takes back another object's
-confirmation.** Only a part of this is proved, because of the second gap above.
+confirmation.** Only a part of this is proved, because of the second gap above. "Limits" has the cases
+in which the page can't tell which of two lines that read the same has gone.
 - *Proved:* An object gets the number on its whole tag, if it has no confirmation or number already,
   and no other object has that tag. The number has to be in use and not in the register, and the line
   that it was issued to has to count as gone.
 - *Proved:* Handing over a number changes no confirmation, brings no number out of retirement and
   changes no date of issue. It goes only to an object that has its tag, and only from a line that
   counts as gone.
-- *Proved:* Where lines that read the same are no fewer after a save, all the decisions that they had
-  are still filed under one or another of them. Which lines those are, and which has which, is only
-  tested.
+- *Proved:* The step that shares out decisions among lines that read the same, and are no fewer after
+  a save, gives each earlier line's to one of them. Finding those lines, which of them gets which,
+  and saving and using the answer are only tested.
 - *Only tested:* Whether a line with no item code counts as gone while one like it is listed, and
   which decisions the remaining lines then have. That's tested over drawn histories of tagging,
   mistagging, untagging, deleting and restoring. Also which T numbers the register lists, choosing
@@ -262,9 +267,10 @@ few milliseconds of each other could clash.
   if it fits nothing. What they lead to are candidates until they're ruled out, and the page says
   which piece led there. The object is never matched automatically, and doesn't stop another from
   being matched.
-- **An unread line** keeps the sets that any number on it could belong to, and those on either side
-  of it, from being complete until it's corrected. While the register or the renumberings have one,
-  an object whose label has a number that fits nothing waits under "Might be in the register".
+- **An unread line** of the register keeps the sets that any number on it could belong to, and those
+  on either side of it, from being complete until it's corrected. One of the renumberings doesn't.
+  While either list has one, an object whose label has a number that fits nothing waits under "Might
+  be in the register".
 - **A decision** belongs to an item code and its description, or to the whole line if there's no
   code. If those change, it's set aside, and counts again if they change back. A confirmation that's
   set aside is replaced only after asking, so its object isn't numbered with the other strays.
@@ -326,11 +332,11 @@ few milliseconds of each other could clash.
 ## The code
 
 In site/src, rules/ has no vars or views. Its files lead from the pasted text (`sheet`, `register`,
-`inventory`, `renumbering`) through `gathering`, `newcomers`, `survey` and `matching` to `outcome`, and `ledger`
-has the decisions. `itemising` is the saved record of an entry's pieces, which `itemised` turns into
-entries, and `proposals` and `placing` are behind Place pieces. `tag_reading` finds a label's tag,
-and `tagging` follows it. `lookalikes` keeps track of lines that read the same. museum.stet is the saved state, screens/ has the views, and parts/ those
-that they share.
+`inventory`, `renumbering`) through `gathering`, `newcomers`, `survey` and `matching` to `outcome`,
+and `ledger` has the decisions. `itemising` is the saved record of an entry's pieces, which
+`itemised` turns into entries, and `proposals` and `placing` are behind Place pieces. `tag_reading`
+finds a label's tag, and `tagging` follows it. `lookalikes` keeps track of lines that read the same.
+museum.stet is the saved state, screens/ has the views, and parts/ those that they share.
 
 The page uses Stet's look, data_table, code_view, tabs, dialog, toasts, combobox, uploads and icons.
 It leaves tree_view, since a set's threads need every row at a known height, and extra/undo, since
