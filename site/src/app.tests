@@ -1,5 +1,5 @@
 import test_tabs { css, open_tab }
-import ./helpers { cells_in, open_object, open_own, totals }
+import ./helpers { cells_in, confirm_as, open_object, open_own, totals }
 
 with test_tabs
 
@@ -55,10 +55,7 @@ test "the whole example can be worked through" {
     ("S-02", "212d"), ("S-08", "212f"), ("S-13", "212j"), ("S-14", "1911.8.3"), ("S-17", "212b"),
     ("S-21", "416"), ("S-27", "305"),
   ]
-  for (name, number) in identities {
-    open_object(tab, name)
-    tab.click("Confirm {number}")
-  }
+  for (name, number) in identities { confirm_as(tab, name, number) }
 
   open_object(tab, "S-16")
   tab.click("Rule out 1930.4.3")

@@ -15,10 +15,37 @@ pub fn totals(tab: BrowserTab) -> List<Text> {
 
 pub fn standing(tab: BrowserTab) -> Text { tab.texts(css(".standing")).join(" ") }
 
+// The temporary number of the object on the desk, if it has one.
+pub fn held(tab: BrowserTab) -> List<Text> { tab.texts(css(".held .tag")) }
+
+pub fn confirm_as(tab: BrowserTab, name: Str, entry: Str) {
+  open_object(tab, name)
+  tab.click("Confirm {entry}")
+}
+
+// Numbers an object that has candidates, which the page asks about first.
+pub fn number_anyway(tab: BrowserTab, name: Str) {
+  open_object(tab, name)
+  tab.click("Give it a temporary number")
+  tab.click("Issue a number")
+}
+
 pub fn write_list(tab: BrowserTab, title: Str, text: Str) {
   tab.click("Lists")
   tab.click(title)
   tab.type("{title} text", text)
+}
+
+pub fn save_list(tab: BrowserTab, title: Str, text: Str) {
+  write_list(tab, title, text)
+  tab.click("Save and match")
+}
+
+// A tab that has left the example, and has no lists yet.
+pub fn open_empty(browser: Str? = none) -> BrowserTab {
+  tab = if browser is some(name) { open_tab("/", browser: name) } else { open_tab("/") }
+  tab.click("Use my own lists")
+  tab
 }
 
 pub fn open_own(
@@ -27,8 +54,7 @@ pub fn open_own(
   renumberings: Str = "",
   browser: Str? = none,
 ) -> BrowserTab {
-  tab = if browser is some(name) { open_tab("/", browser: name) } else { open_tab("/") }
-  tab.click("Use my own lists")
+  tab = open_empty(browser: browser)
   write_list(tab, "Register", register)
   write_list(tab, "Inventory", inventory)
   if not renumberings.is_empty() { write_list(tab, "Renumberings", renumberings) }
@@ -48,10 +74,28 @@ pub fn downloaded(tab: BrowserTab) -> List<Text> {
   rows.map(row => row.map(cell => csv.unescape_formula(cell)).join("|"))
 }
 
+pub fn backup_of(tab: BrowserTab) -> Text {
+  tab.click("Lists")
+  tab.click("Download a backup")
+  tab.downloads().last()?.text() else panic("nothing was downloaded")
+}
+
 pub fn choose_backup(tab: BrowserTab, text: Str) {
   tab.click("Lists")
   tab.add_file("backup.json", "application/json", text.bytes)
   tab.type(css("input[accept='.json']"), "backup.json")
+}
+
+pub fn restore(tab: BrowserTab, backup: Str) {
+  choose_backup(tab, backup)
+  tab.click("Restore")
+}
+
+// A tab in another browser, which has only this backup.
+pub fn open_restored(backup: Str) -> BrowserTab {
+  tab = open_empty(browser: "laptop")
+  restore(tab, backup)
+  tab
 }
 
 // Gives one tab what another has saved, as if it had been asleep and hadn't heard.
@@ -93,6 +137,7 @@ pub fn parts(tab: BrowserTab) -> List<Text> {
   List.filled_by(numbers.size, i => "{numbers[i]} {names[i].trim()}")
 }
 
+// The open question, and then its detail.
 pub fn asked(tab: BrowserTab) -> Text { tab.texts(css("dialog h2, dialog p")).join(" ").trim() }
 
 // The choices on the screen, as in "S2 for 212.2" or "None for 212.5".
@@ -122,4 +167,17 @@ pub fn filled(tab: BrowserTab) -> List<Text> {
 pub fn badges(tab: BrowserTab) -> List<Text> {
   tab.click("Sets")
   tab.texts(css(".set .badge"))
+}
+
+// The book, as in "T.1 Key, Top: In use".
+pub fn book(tab: BrowserTab) -> List<Text> {
+  tab.click("Numbers")
+  [numbers, names, shelves, states] = [1, 2, 4, 6].map(it => cells_in(tab, it)) else return []
+  List.filled_by(numbers.size, i => "{numbers[i]} {names[i]}, {shelves[i]}: {states[i]}")
+}
+
+// What each line is confirmed or matched as, or else its temporary number.
+pub fn numbers_now(tab: BrowserTab) -> List<Text> {
+  tab.click("Shelves")
+  cells_in(tab, 7)
 }

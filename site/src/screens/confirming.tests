@@ -1,28 +1,24 @@
 import test_tabs { BrowserTab, css, open_tab }
-import ../helpers { copy_unheard, open_object, open_own, standing, write_list }
+import ../helpers {
+  asked, confirm_as, copy_unheard, held, number_anyway, open_object, open_own, save_list, standing,
+}
 
 with test_tabs
 
 const swords = "415 | Sword\n416 | Sword"
 const shelves = "S1|Top|41?|Sword\nS2|Top|41?|Sword"
 
-fn question(tab: BrowserTab) -> Text { tab.texts(css("dialog h2")).join(" ") }
-
-fn held(tab: BrowserTab) -> List<Text> { tab.texts(css(".held .tag")) }
-
 test "a yes to retiring a number doesn't undo what another tab has confirmed meanwhile" {
   set_time_limit(2m)
   one = open_own(swords, shelves)
-  open_object(one, "S1")
-  one.click("Give it a temporary number")
-  one.click("Issue a number")
+  number_anyway(one, "S1")
   one.click("Confirm 415")
   other = open_tab("/")
-  open_object(other, "S2")
-  other.click("Confirm 415")
+  confirm_as(other, "S2", "415")
   one.click("Confirm and retire")
   expect standing(other) == "You confirmed that this is 415." and held(one) == ["T.1"]
-  expect question(one) == "415 is filled by S2. Give it to S1 instead?"
+  expect asked(one)
+    == "415 is filled by S2. Give it to S1 instead? An entry has only one object, so S2 will no longer fill it."
 
   if each(true, false) {
     one.click("Replace it")
@@ -34,16 +30,10 @@ test "a yes to retiring a number doesn't undo what another tab has confirmed mea
   }
 }
 
-fn save_list(tab: BrowserTab, title: Str, text: Str) {
-  write_list(tab, title, text)
-  tab.click("Save and match")
-}
-
 test "a confirmation that's set aside isn't lost to a temporary number" {
   set_time_limit(2m)
   tab = open_own(swords, "{shelves}\nS3|Top||Bell")
-  open_object(tab, "S1")
-  tab.click("Confirm 415")
+  confirm_as(tab, "S1", "415")
   save_list(tab, "Register", "9|Key")
   tab.click("Numbers")
   tab.click(css("header button.primary"))
@@ -51,15 +41,14 @@ test "a confirmation that's set aside isn't lost to a temporary number" {
   open_object(tab, "S1")
   expect held(tab) == []
   tab.click("Give it a temporary number")
-  expect question(tab) == "S1 was confirmed as 415. Give it a temporary number instead?"
+  expect asked(tab)
+    == "S1 was confirmed as 415. Give it a temporary number instead? That entry's line was changed or removed. The confirmation will no longer count if the line is put back."
   tab.click("Cancel")
   save_list(tab, "Register", swords)
   expect tab.texts(css(".totals dd")) == ["0 of 0", "1 of 2", "0 of 3", "2"]
 
   save_list(tab, "Register", "9|Key")
-  open_object(tab, "S1")
-  tab.click("Give it a temporary number")
-  tab.click("Issue a number")
+  number_anyway(tab, "S1")
   expect held(tab) == ["T.3"]
 }
 
@@ -106,29 +95,33 @@ test "whatever was asked, and whether or not the tab has heard, a new confirmati
   saved = other.stored(:unsent, "museum")
   one.click(first_answer)
   expect one.stored(:unsent, "museum") == saved
-  expect question(one).starts_with(
+  expect asked(one).starts_with(
     if meanwhile == :takes_the_entry { "415 is filled by S2." } else { "S1 was confirmed as 416." }
   )
 }
 
 test "a confirmation that's set aside is replaced only after asking" {
   set_time_limit(2m)
-  (title, text, number, asked) = each(
+  (title, text, number, question) = each(
     (
       "Inventory",
       "S2|Top|41?|Sword",
       "415",
-      "415 was confirmed for “s1, sword”. Give it to S2 instead?",
+      "415 was confirmed for “s1, sword”. Give it to S2 instead? That object's line was changed or removed. It will no longer fill 415 if the line is put back.",
     ),
-    ("Register", "416|Sword", "416", "S1 was confirmed as 415. Confirm it as 416 instead?"),
+    (
+      "Register",
+      "416|Sword",
+      "416",
+      "S1 was confirmed as 415. Confirm it as 416 instead? An object fills only one entry, so it will no longer be 415.",
+    ),
   )
   tab = open_own(swords, shelves)
-  open_object(tab, "S1")
-  tab.click("Confirm 415")
+  confirm_as(tab, "S1", "415")
   save_list(tab, title, text)
   tab.click("Identify")
   tab.click("Confirm {number}")
-  expect question(tab) == asked
+  expect asked(tab) == question
   tab.click("Replace it")
   expect standing(tab) == "You confirmed that this is {number}."
 }
@@ -136,9 +129,7 @@ test "a confirmation that's set aside is replaced only after asking" {
 test "a tab that missed a confirmation doesn't retire it in place of a number" {
   set_time_limit(2m)
   one = open_own(swords, shelves)
-  open_object(one, "S1")
-  one.click("Give it a temporary number")
-  one.click("Issue a number")
+  number_anyway(one, "S1")
   one.click("Retire this number")
   other = open_tab("/", browser: "other")
   other.store(:unsent, "museum", one.stored(:unsent, "museum"))

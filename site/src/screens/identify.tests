@@ -1,5 +1,5 @@
 import test_tabs { css, open_tab, wait }
-import ../helpers { open_object, open_own, standing, totals }
+import ../helpers { confirm_as, open_object, open_own, standing, totals }
 
 with test_tabs
 
@@ -170,8 +170,7 @@ test "an automatic match can be confirmed" {
 
 test "an answer about the example changes nothing once another tab has left it" {
   own = open_own("415|Sword", "S1|Top|41?|Sword")
-  open_object(own, "S1")
-  own.click("Confirm 415")
+  confirm_as(own, "S1", "415")
   own.click("Lists")
   own.click("See the example")
 

@@ -1,7 +1,7 @@
 import test_tabs { BrowserTab, css, open_tab }
 import ../helpers {
-  asked, copy_unheard, itemise, open_object, open_own, parts, standing, tea_register, tea_shelves,
-  totals, type_rows, write_list,
+  asked, confirm_as, copy_unheard, itemise, open_object, open_own, parts, save_list, standing,
+  tea_register, tea_shelves, totals, type_rows,
 }
 
 with test_tabs
@@ -43,8 +43,7 @@ test "bad rows are refused, and a confirmed object is named before its entry is 
   }
 
   expect offered(tab) == ["212"]
-  open_object(tab, "S1")
-  tab.click("Confirm 212")
+  confirm_as(tab, "S1", "212")
   open_object(tab, "S2")
   tab.click("Rule out 212")
   expect offered(tab) == []
@@ -78,10 +77,7 @@ test "a corrected piece keeps its object, and a removed one is asked about and k
   set_time_limit(2m)
   tab = open_own(tea_register, tea_shelves)
   itemise(tab, "212", ["1 Teapot", "2 Cup"])
-  for (name, number) in [("S2", "212.2"), ("S3", "212.3")] {
-    open_object(tab, name)
-    tab.click("Confirm {number}")
-  }
+  for (name, number) in [("S2", "212.2"), ("S3", "212.3")] { confirm_as(tab, name, number) }
 
   tab.click("Sets")
   tab.click("Change the pieces")
@@ -119,8 +115,7 @@ test "pieces aren't saved over what another tab has saved, though this one hadn'
   if is_itemised {
     itemise(other, "212", ["2 Plate"])
   } else {
-    write_list(other, "Renumberings", "212.1 | retired")
-    other.click("Save and match")
+    save_list(other, "Renumberings", "212.1 | retired")
   }
 
   copy_unheard(other, one, ["museum"])
@@ -138,8 +133,7 @@ test "a yes to undoing doesn't cover what another tab has confirmed meanwhile" {
   one.click("Change the pieces")
   one.click("Undo the itemising")
   other = open_tab("/")
-  open_object(other, "S2")
-  other.click("Confirm 212.1")
+  confirm_as(other, "S2", "212.1")
   one.click("Undo it")
   expect asked(one).contains("S2 was confirmed as 212.1")
   one.click("Cancel")
@@ -181,8 +175,7 @@ test "an itemising that's set aside is reported, and can still be undone" {
   set_time_limit(2m)
   tab = open_own(tea_register, tea_shelves)
   itemise(tab, "212", ["2 Cup"])
-  write_list(tab, "Register", "300 | Jug")
-  tab.click("Save and match")
+  save_list(tab, "Register", "300 | Jug")
   expect tab.has_text(css(".notices"), "Set aside: 1 itemising")
   tab.click(css(".notices a", text: "212"))
   tab.click("Undo the itemising")

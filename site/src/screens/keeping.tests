@@ -1,7 +1,8 @@
 import test_tabs { BrowserTab, css, open_tab }
 import ../helpers {
-  asked, badges, cells_in, choose_backup, filled, itemise, open_object, open_own, open_tea_service,
-  parts, tea_register, tea_shelves, totals, type_rows,
+  asked, backup_of, badges, cells_in, choose_backup, confirm_as, filled, itemise, open_object,
+  open_own, open_restored, open_tea_service, parts, restore, tea_register, tea_shelves, totals,
+  type_rows,
 }
 
 with test_tabs
@@ -9,18 +10,12 @@ with test_tabs
 test "a backup carries the work to another browser, and can't revive a number in this one" {
   set_time_limit(2m)
   tab = open_own("7a-b|Cups", "S1|Top|7?|Cup\nS2|Top||Bell")
-  open_object(tab, "S1")
-  tab.click("Confirm 7a")
+  confirm_as(tab, "S1", "7a")
   open_object(tab, "S2")
   tab.click("Give it a temporary number")
-  tab.click("Lists")
-  tab.click("Download a backup")
-  backup = tab.downloads()[0].text()
+  backup = backup_of(tab)
 
-  other = open_tab("/", browser: "laptop")
-  other.click("Use my own lists")
-  choose_backup(other, backup)
-  other.click("Restore")
+  other = open_restored(backup)
   expect other.has_text(css(".toast"), "The backup was restored.")
   expect other.value("Register text") == "7a-b|Cups"
   expect totals(other) == ["0 of 1", "1 of 2", "0 of 2", "1"]
@@ -29,8 +24,7 @@ test "a backup carries the work to another browser, and can't revive a number in
   tab.click("Bell")
   tab.click("Retire this number")
   tab.click("Retire it")
-  choose_backup(tab, backup)
-  tab.click("Restore")
+  restore(tab, backup)
   expect tab.has_text(css(".toast"), "apart from 1 decision that yours overrule")
   tab.click("Numbers")
   expect cells_in(tab, 6) == ["Retired"]
@@ -50,8 +44,7 @@ test "a file that isn't a backup changes nothing" {
 
 test "resetting the example undoes its decisions, but its numbers stay used" {
   tab = open_tab("/")
-  open_object(tab, "S-02")
-  tab.click("Confirm 212d")
+  confirm_as(tab, "S-02", "212d")
   open_object(tab, "S-20")
   tab.click("Give it a temporary number")
   tab.click("Lists")
@@ -73,33 +66,18 @@ test "the page says so when the saved work can't be read" {
   expect tab.has_text(css(".notices [role=alert]"), "couldn't be read")
 }
 
-fn backup_from(tab: BrowserTab) -> Text {
-  tab.click("Lists")
-  tab.click("Download a backup")
-  tab.downloads().last()?.text() else panic("the button downloads a file")
-}
-
-fn restored_elsewhere(backup: Str) -> BrowserTab {
-  tab = open_tab("/", browser: "laptop")
-  tab.click("Use my own lists")
-  choose_backup(tab, backup)
-  tab.click("Restore")
-  tab
-}
-
 test "a backup made after the work was damaged still knows the numbers that were used" {
   set_time_limit(2m)
   tab = open_own("7a-b|Cups", "S1|Top||Bell")
-  early = backup_from(tab)
+  early = backup_of(tab)
   open_object(tab, "S1")
   tab.click("Give it a temporary number")
   tab.store(:unsent, "museum", "\{broken")
   tab.reload()
   tab.click("Use my own lists")
-  choose_backup(tab, early)
-  tab.click("Restore")
+  restore(tab, early)
 
-  other = restored_elsewhere(backup_from(tab))
+  other = open_restored(backup_of(tab))
   other.click("Numbers")
   expect other.is_visible("For objects with no known history. The next will be T.2.")
 }
@@ -109,7 +87,7 @@ test "a backup's next number is this browser's, whichever record of it is highes
   (label, counted, next) = each(("T.3", 9, "T.10"), ("T.9", 3, "T.10"), ("", 0, "T.1"))
   tab = open_own("7a-b|Cups", "S1|Top|{label}|Bell")
   tab.store(:unsent, "highest-numbers", "\{\"own\":{counted}}")
-  for each in [tab, restored_elsewhere(backup_from(tab))] {
+  for each in [tab, open_restored(backup_of(tab))] {
     each.click("Numbers")
     expect each.is_visible("For objects with no known history. The next will be {next}.")
   }
@@ -126,7 +104,7 @@ fn add_piece(tab: BrowserTab, name: Str) {
 test "neither a removal, an undoing nor a restore frees a piece's number" {
   set_time_limit(3m)
   tab = open_tea_service()
-  backup = backup_from(tab)
+  backup = backup_of(tab)
   tab.click("Sets")
   tab.click("Change the pieces")
   tab.click("Remove 212.2")
@@ -143,8 +121,7 @@ test "neither a removal, an undoing nor a restore frees a piece's number" {
   tab.click("Undo it")
   expect totals(tab) == ["0 of 0", "0 of 2", "4 of 4", "0"]
 
-  choose_backup(tab, backup)
-  tab.click("Restore")
+  restore(tab, backup)
   expect totals(tab) == ["0 of 0", "0 of 2", "4 of 4", "0"]
   itemise(tab, "212", ["2 Plate"])
   expect parts(tab) == ["212.7 Plate", "212.8 Plate"] and badges(tab) == ["0 of 2"]
@@ -152,14 +129,13 @@ test "neither a removal, an undoing nor a restore frees a piece's number" {
 
 test "a backup carries an itemising to an empty browser, but not over one that differs" {
   set_time_limit(3m)
-  backup = backup_from(open_tea_service())
-  empty = restored_elsewhere(backup)
+  backup = backup_of(open_tea_service())
+  empty = open_restored(backup)
   expect empty.has_text(css(".toast"), "The backup was restored.") and badges(empty) == ["4 of 5"]
 
   tab = open_own(tea_register, tea_shelves, browser: "other")
   itemise(tab, "212", ["3 Plate"])
-  choose_backup(tab, backup)
-  tab.click("Restore")
+  restore(tab, backup)
   expect tab.has_text(css(".toast"), "apart from 5 decisions that yours overrule")
   expect badges(tab) == ["0 of 3"]
   add_piece(tab, "Bowl")
@@ -170,7 +146,7 @@ const before_itemising = `{"lists":{"register":"7a-b|Cups","inventory":"S1|Top|7
 
 test "a backup and saved work from before there was itemising still open" {
   set_time_limit(2m)
-  restored = restored_elsewhere(before_itemising)
+  restored = open_restored(before_itemising)
   expect restored.has_text(css(".toast"), "The backup was restored.") and filled(restored) == ["7b"]
 
   tab = open_tab("/")
@@ -186,14 +162,13 @@ test "a backup and saved work from before there was itemising still open" {
 test "a piece's number stays used when the work is damaged and an older backup is restored" {
   set_time_limit(3m)
   tab = open_tea_service()
-  early = backup_from(tab)
+  early = backup_of(tab)
   add_piece(tab, "Sugar bowl")
   tab.store(:unsent, "museum", "\{broken")
   tab.reload()
   tab.click("Use my own lists")
-  choose_backup(tab, early)
-  tab.click("Restore")
-  for each in [restored_elsewhere(backup_from(tab)), tab] {
+  restore(tab, early)
+  for each in [open_restored(backup_of(tab)), tab] {
     add_piece(each, "Tray")
     expect parts(each)[4..] == ["212.5 Saucer", "212.7 Tray"]
   }

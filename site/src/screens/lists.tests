@@ -1,6 +1,9 @@
 import test_tabs { BrowserTab, css, open_tab }
 import ../example
-import ../helpers { badges, cells_in, filled, open_object, open_own, standing, totals, write_list }
+import ../helpers {
+  badges, cells_in, confirm_as, filled, open_empty, open_object, open_own, save_list, standing,
+  totals, write_list,
+}
 
 with test_tabs
 
@@ -17,8 +20,7 @@ test "pasted lists are matched, and kept" {
 }
 
 test "each list shows how it was read" {
-  tab = open_tab("/")
-  tab.click("Use my own lists")
+  tab = open_empty()
   write_list(tab, "Register", "No.|Name|Donor|Size\n7a-b|Pair: jug, bowl|Ames|7½ in\n8|Fan||12")
   expect tab.is_visible("Read as 3 entries, with 1 set")
     and tab.is_visible("Columns that aren't used: Donor.")
@@ -75,20 +77,16 @@ test "unsaved changes survive a reload, match nothing, and can be discarded" {
 
 test "an automatic match goes when a new entry puts its label in doubt" {
   tab = open_own(cups, shelves)
-  write_list(tab, "Register", "{cups}\n9b\tSword\tIron\t30 in")
-  tab.click("Save and match")
+  save_list(tab, "Register", "{cups}\n9b\tSword\tIron\t30 in")
   expect totals(tab) == ["0 of 1", "1 of 3", "1 of 2", "0"]
 }
 
 test "a confirmation follows an object that moves, but not its code to another object" {
   tab = open_own(cups, "S1\tTop\t7?\tCup")
-  open_object(tab, "S1")
-  tab.click("Confirm 7b")
-  write_list(tab, "Inventory", "S1\tLow\t7?\tCup")
-  tab.click("Save and match")
+  confirm_as(tab, "S1", "7b")
+  save_list(tab, "Inventory", "S1\tLow\t7?\tCup")
   expect totals(tab)[1] == "1 of 2"
-  write_list(tab, "Inventory", "S1\tLow\t7?\tSword")
-  tab.click("Save and match")
+  save_list(tab, "Inventory", "S1\tLow\t7?\tSword")
   expect totals(tab)[1] == "0 of 2" and tab.has_text(css(".notices"), "Set aside: 1 confirmation")
 }
 
@@ -96,8 +94,7 @@ test "a number isn't freed when its object leaves the inventory" {
   tab = open_own(cups, "S1\tTop\tT.3\tBell")
   open_object(tab, "S1")
   tab.click("Give it a temporary number")
-  write_list(tab, "Inventory", "S1\tTop\t\tSword")
-  tab.click("Save and match")
+  save_list(tab, "Inventory", "S1\tTop\t\tSword")
   open_object(tab, "S1")
   tab.click("Give it a temporary number")
   tab.click("Numbers")
@@ -109,8 +106,7 @@ test "two tabs that edit different lists keep both" {
   one = open_own(cups, shelves)
   other = open_tab("/")
   write_list(one, "Register", "7a-c\tCups")
-  write_list(other, "Inventory", "S1\tTop\t7c\tCup")
-  other.click("Save and match")
+  save_list(other, "Inventory", "S1\tTop\t7c\tCup")
   one.click("Save and match")
   expect totals(other) == ["0 of 1", "1 of 3", "0 of 1", "0"]
 }
@@ -175,8 +171,7 @@ test "a list that another tab has saved meanwhile is only replaced after asking"
   one = open_own(cups, shelves)
   other = open_tab("/")
   write_list(one, "Register", typed)
-  write_list(other, "Register", "7a-d\tCups")
-  other.click("Save and match")
+  save_list(other, "Register", "7a-d\tCups")
   one.click("Save and match")
   expect totals(other)[1] == "1 of 4"
   one.click("Cancel")
@@ -219,8 +214,7 @@ test "the example's lists can be read but not changed, and your own can" {
   }
 
   write_list(tab, "Register", cups)
-  write_list(tab, "Inventory", shelves)
-  tab.click("Save and match")
+  save_list(tab, "Inventory", shelves)
   expect totals(tab)[1] == "2 of 2"
 }
 
@@ -242,8 +236,7 @@ test "a save that's still being asked about can't reach the example" {
   one = open_own(cups, shelves)
   other = open_tab("/")
   write_list(one, "Register", typed)
-  write_list(other, "Register", "7a-d\tCups")
-  other.click("Save and match")
+  save_list(other, "Register", "7a-d\tCups")
   one.click("Save and match")
   other.click("Lists")
   other.click("See the example")
@@ -273,8 +266,7 @@ test "what was once pasted over the example stays, saved or not, until it's rese
 }
 
 test "the register's titles are shown, and a line with a size isn't one" {
-  tab = open_tab("/")
-  tab.click("Use my own lists")
+  tab = open_empty()
   parts = "412a | Sheath\n412b | Chain"
   write_list(tab, "Register", "9 | Key\n412 | Pair of scissors | Steel\n{parts}")
   expect tab.is_visible("Read as 3 entries, with 1 set")
@@ -304,8 +296,7 @@ test "a column of line numbers or of cabinets isn't taken for the labels" {
   expect filled(tab) == ["2", "3", ""] and cells_in(tab, 5).last() == "No known history"
   expect badges(tab) == ["2 of 3"] and notices(tab) == []
 
-  write_list(tab, "Inventory", "Cabinet no. | Number | Description\n1 | 2 | Tongs\n1 | 3 | Shovel")
-  tab.click("Save and match")
+  save_list(tab, "Inventory", "Cabinet no. | Number | Description\n1 | 2 | Tongs\n1 | 3 | Shovel")
   expect filled(tab) == ["2", "3"] and notices(tab) == []
 }
 

@@ -1,9 +1,9 @@
 import test_tabs { BrowserTab, css, open_tab, wait }
-import ../helpers { copy_unheard, open_object, open_own, standing, totals, write_list }
+import ../helpers {
+  confirm_as, copy_unheard, held, number_anyway, open_object, open_own, save_list, standing, totals,
+}
 
 with test_tabs
-
-fn held(tab: BrowserTab) -> List<Text> { tab.texts(css(".held .tag")) }
 
 test "a stray gets the first number after those that the 1987 audit retired" {
   tab = open_tab("/")
@@ -29,9 +29,7 @@ test "a retired number isn't issued again, even to the same object after a reloa
 
 test "an object with candidates is asked about, and identifying it later retires its number" {
   tab = open_tab("/")
-  open_object(tab, "S-17")
-  tab.click("Give it a temporary number")
-  tab.click("Issue a number")
+  number_anyway(tab, "S-17")
   expect held(tab) == ["T.7"]
   tab.click("Confirm 212b")
   expect tab.is_visible("Confirm 212b, and retire T.7?")
@@ -51,8 +49,7 @@ test "two tabs share one series, and a stale question issues nothing" {
 
   open_object(one, "S-21")
   one.click("Give it a temporary number")
-  open_object(other, "S-21")
-  other.click("Confirm 416")
+  confirm_as(other, "S-21", "416")
   if one.is_visible("Issue a number") { one.click("Issue a number") }
   expect standing(one) == "You confirmed that this is 416."
 }
@@ -131,8 +128,7 @@ test "lists that were saved before one of their numbers was noticed still hold t
   tab.reload()
   tab.click("Numbers")
   expect tab.is_visible("For objects with no known history. The next will be T.41.")
-  write_list(tab, "Register", "9|Key")
-  tab.click("Save and match")
+  save_list(tab, "Register", "9|Key")
   open_object(tab, "S1")
   tab.click("Give it a temporary number")
   expect held(tab) == ["T.41"]

@@ -1,7 +1,7 @@
 import test_tabs { BrowserTab, css, open_tab }
 import ../helpers {
-  asked, badges, cells_in, choices, copy_unheard, filled, itemise, open_object, open_own,
-  open_tea_service, tea_register, totals, write_list,
+  asked, badges, cells_in, choices, confirm_as, copy_unheard, filled, itemise, open_object,
+  open_own, open_tea_service, save_list, tea_register, totals,
 }
 
 with test_tabs
@@ -90,11 +90,9 @@ test "a choice is left out if another tab has decided or changed it, heard or no
   one.click("Place pieces")
   other = if is_heard { open_tab("/") } else { open_own(spoons, spoon_shelves, browser: "other") }
   if is_decided {
-    open_object(other, "S5")
-    other.click("Confirm 50a")
+    confirm_as(other, "S5", "50a")
   } else {
-    write_list(other, "Inventory", spoon_shelves.replace("S2 | Top | 50 ", "S2 | Top | 60 "))
-    other.click("Save and match")
+    save_list(other, "Inventory", spoon_shelves.replace("S2 | Top | 50 ", "S2 | Top | 60 "))
   }
 
   if not is_heard { copy_unheard(other, one, ["museum"]) }
@@ -118,8 +116,7 @@ test "in the example, confirming one set offers the next that has proposals" {
 test "an itemising is set aside with its confirmations, which pass to no listed part unasked" {
   set_time_limit(3m)
   tab = open_tea_service()
-  write_list(tab, "Register", "212/1-2 | Plates\n300 | Jug")
-  tab.click("Save and match")
+  save_list(tab, "Register", "212/1-2 | Plates\n300 | Jug")
   expect tab.has_text(css(".notices"), "Set aside: 1 itemising") and badges(tab) == ["0 of 2"]
   tab.click("Place pieces")
   tab.click("S1 for 212.1")
@@ -129,7 +126,6 @@ test "an itemising is set aside with its confirmations, which pass to no listed 
   tab.click(if is_replaced { "Replace and confirm" } else { "Cancel" })
   expect badges(tab) == [if is_replaced { "1 of 2" } else { "0 of 2" }]
 
-  write_list(tab, "Register", tea_register)
-  tab.click("Save and match")
+  save_list(tab, "Register", tea_register)
   expect filled(tab) == [if is_replaced { "" } else { "212.1" }, "212.2", "212.3", "212.4"]
 }

@@ -1,7 +1,7 @@
 import test_tabs { css, open_tab }
 import ../helpers {
-  badges, cells_in, downloaded, itemise, open_object, open_own, tea_register, tea_shelves,
-  write_list,
+  badges, cells_in, confirm_as, downloaded, itemise, open_object, open_own, save_list, tea_register,
+  tea_shelves,
 }
 
 with test_tabs
@@ -28,8 +28,7 @@ test "the missing list has every unfilled entry, with its number now and its lea
 
 test "the shelf list says what each object is, and its download has every page" {
   tab = open_tab("/")
-  open_object(tab, "S-02")
-  tab.click("Confirm 212d")
+  confirm_as(tab, "S-02", "212d")
   tab.click("Shelves")
   expect cells_in(tab, 5)[..4] == ["Matched by label", "Confirmed", "Matched by label", "To decide"]
   expect cells_in(tab, 7)[..4] == ["1898.14a", "1898.14d", "1911.8.1", ""]
@@ -108,7 +107,6 @@ test "a set isn't complete without an entry that was renumbered into it" {
   tab.click("Missing")
   expect [1, 2, 3, 4].flat_map(it => cells_in(tab, it)) == ["Saucer", "300", "212c", "Cup"]
 
-  write_list(tab, "Inventory", "{cups}\nS3 | Low | 300 | Saucer")
-  tab.click("Save and match")
+  save_list(tab, "Inventory", "{cups}\nS3 | Low | 300 | Saucer")
   expect badges(tab) == ["Complete"]
 }

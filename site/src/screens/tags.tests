@@ -1,6 +1,7 @@
 import test_tabs { BrowserTab, css, open_tab, wait }
 import ../helpers {
-  asked, cells_in, choose_backup, copy_unheard, downloaded, open_object, open_own, standing, totals,
+  asked, backup_of, book, cells_in, confirm_as, copy_unheard, downloaded, held, number_anyway,
+  numbers_now, open_object, open_own, open_restored, restore, save_list, standing, totals,
   write_list,
 }
 
@@ -20,40 +21,15 @@ fn open_numbered(inventory: Str, browser: Str? = none) -> BrowserTab {
   tab
 }
 
-fn relist(tab: BrowserTab, inventory: Str) {
-  write_list(tab, "Inventory", inventory)
-  tab.click("Save and match")
-}
-
-// The book, as in "T.1 Key, Top: In use".
-fn book(tab: BrowserTab) -> List<Text> {
-  tab.click("Numbers")
-  [numbers, names, shelves, states] = [1, 2, 4, 6].map(it => cells_in(tab, it)) else return []
-  List.filled_by(numbers.size, i => "{numbers[i]} {names[i]}, {shelves[i]}: {states[i]}")
-}
-
-fn backup_of(tab: BrowserTab) -> Text {
-  tab.click("Lists")
-  tab.click("Download a backup")
-  tab.downloads().last()?.text() else panic("nothing was downloaded")
-}
-
-fn restore(tab: BrowserTab, backup: Str) {
-  choose_backup(tab, backup)
-  tab.click("Restore")
-}
-
 test "recorded tags keep their numbers and dates, after a reload and in a restored backup too" {
   set_time_limit(3m)
   first = open_numbered(untagged)
   dates = cells_in(first, 5)
   wait(48h)
-  relist(first, tagged)
+  save_list(first, "Inventory", tagged)
   is_restored = each(false, true)
-  tab = if is_restored { open_tab("/", browser: "laptop") } else { open_tab("/") }
+  tab = if is_restored { open_restored(backup_of(first)) } else { open_tab("/") }
   if is_restored {
-    tab.click("Use my own lists")
-    restore(tab, backup_of(first))
     expect tab.has_text(css(".toast"), "The backup was restored.")
   }
 
@@ -69,19 +45,19 @@ test "recorded tags keep their numbers and dates, after a reload and in a restor
 test "a number follows its tag to another shelf, and goes back to the line that it was issued to" {
   set_time_limit(3m)
   tab = open_numbered(untagged)
-  relist(tab, tagged)
-  relist(tab, tagged.replace("Bay 4", "Bay 9"))
+  save_list(tab, "Inventory", tagged)
+  save_list(tab, "Inventory", tagged.replace("Bay 4", "Bay 9"))
   expect book(tab) == ["T.1 Door key, Bay 9: In use", "T.2 Bell, Low: In use"]
-  relist(tab, "{headings}\nLow | t02 | Bell | Brass")
+  save_list(tab, "Inventory", "{headings}\nLow | t02 | Bell | Brass")
   expect book(tab) == ["T.1 Key, : Not in the inventory", "T.2 Bell, Low: In use"]
-  relist(tab, untagged)
+  save_list(tab, "Inventory", untagged)
   expect book(tab) == ["T.1 Key, Top: In use", "T.2 Bell, Low: In use"]
 }
 
 test "a number follows its tag to another item code" {
   set_time_limit(2m)
   tab = open_numbered("S1 | Top | | Key | Iron")
-  relist(tab, "B70 | Top | T.1 | Key | Iron")
+  save_list(tab, "Inventory", "B70 | Top | T.1 | Key | Iron")
   tab.click("Shelves")
   expect [2, 5, 7].flat_map(it => cells_in(tab, it)) == ["B70", "Temporary number", "T.1"]
   expect downloaded(tab)[1] == "Key|B70|Top|T.1|Temporary number||T.1|"
@@ -89,10 +65,8 @@ test "a number follows its tag to another item code" {
 
 fn open_doubtful_key() -> BrowserTab {
   tab = open_own("41 | Key\n42 | Key", "{headings}\nTop | 4? | Key | Iron")
-  open_object(tab, "Line 2")
-  tab.click("Give it a temporary number")
-  tab.click("Issue a number")
-  relist(tab, "{headings}\nTop | 4?; T.1 | Key | Iron")
+  number_anyway(tab, "Line 2")
+  save_list(tab, "Inventory", "{headings}\nTop | 4?; T.1 | Key | Iron")
   tab.click("Numbers")
   tab.click("Key")
   tab
@@ -101,7 +75,7 @@ fn open_doubtful_key() -> BrowserTab {
 test "an object with a tag among its label's words doesn't wait, and keeps its candidates" {
   set_time_limit(2m)
   tab = open_doubtful_key()
-  expect tab.texts(css(".held .tag")) == ["T.1"] and tab.is_visible("No object is waiting.")
+  expect held(tab) == ["T.1"] and tab.is_visible("No object is waiting.")
   expect tab.texts(css(".comparison .number")) == ["41", "42"]
   tab.click("Missing")
   expect cells_in(tab, 2) == ["41", "42"] and cells_in(tab, 7) == ["Line 2", "Line 2"]
@@ -113,7 +87,7 @@ test "identifying a tagged object retires its number, after asking, and for good
   tab.click("Confirm 41")
   expect asked(tab).starts_with("Confirm 41, and retire T.1?")
   tab.click("Cancel")
-  expect tab.texts(css(".held .tag")) == ["T.1"]
+  expect held(tab) == ["T.1"]
   tab.click("Confirm 41")
   tab.click("Confirm and retire")
   tab.reload()
@@ -125,7 +99,7 @@ test "identifying a tagged object retires its number, after asking, and for good
 test "a tagged object's number can be retired, and an older backup doesn't bring it back" {
   set_time_limit(3m)
   tab = open_numbered(untagged)
-  relist(tab, tagged)
+  save_list(tab, "Inventory", tagged)
   backup = backup_of(tab)
   tab.click("Numbers")
   tab.click("Door key")
@@ -141,7 +115,7 @@ test "a tagged object's number can be retired, and an older backup doesn't bring
 test "a tab that hadn't heard of a tag's number asks before it confirms the object" {
   set_time_limit(3m)
   other = open_numbered(untagged, browser: "other")
-  relist(other, tagged.replace("T.1", "30?; T.1"))
+  save_list(other, "Inventory", tagged.replace("T.1", "30?; T.1"))
   tab = open_own(jug, tagged.replace("T.1", "30?; T.1"))
   open_object(tab, "Door key")
   copy_unheard(other, tab, ["museum"])
@@ -159,7 +133,7 @@ fn why_unfollowed(tab: BrowserTab, description: Str) -> Text {
 test "Identify says that a tag is damaged, wasn't issued here, or is one of two" {
   set_time_limit(3m)
   tab = open_numbered(untagged)
-  relist(tab, "{headings}\nTop | T.? | Key | Iron\nLow | T.40 | Bell | Brass")
+  save_list(tab, "Inventory", "{headings}\nTop | T.? | Key | Iron\nLow | T.40 | Bell | Brass")
   expect why_unfollowed(tab, "Key") == "Its tag is damaged, so it isn't followed."
   expect why_unfollowed(tab, "Bell")
     == "T.40 wasn't issued here or in a restored backup, so its tag isn't followed."
@@ -167,7 +141,7 @@ test "Identify says that a tag is damaged, wasn't issued here, or is one of two"
   expect book(tab) == ["T.1 Key, : Not in the inventory", "T.2 Bell, : Not in the inventory"]
   expect tab.is_visible("For objects with no known history. The next will be T.41.")
 
-  relist(tab, "{headings}\nTop | T.1 or T.2 | Key | Iron")
+  save_list(tab, "Inventory", "{headings}\nTop | T.1 or T.2 | Key | Iron")
   expect why_unfollowed(tab, "Key")
     == "Its label has two different T numbers, so neither is followed."
   expect totals(tab)[2..] == ["1 of 1", "0"]
@@ -176,7 +150,7 @@ test "Identify says that a tag is damaged, wasn't issued here, or is one of two"
 test "an object keeps its own number from another's tag, and Identify says why" {
   set_time_limit(2m)
   tab = open_numbered("S1 | Top | | Key | Iron\nS2 | Low | | Bell | Brass")
-  relist(tab, "S2 | Low | T.1 | Bell | Brass")
+  save_list(tab, "Inventory", "S2 | Low | T.1 | Bell | Brass")
   expect why_unfollowed(tab, "Bell")
     == "It already has T.2, and keeps that, so its tag isn't followed."
   expect book(tab) == ["T.1 Key, : Not in the inventory", "T.2 Bell, Low: In use"]
@@ -193,7 +167,7 @@ test "Identify gives each other reason, and says nothing of a tag that's followe
     "S1|A||Key", "B1|A|T.1|Lamp", "B2|A|T.2|Bell", "B3|A|T.3|Fan", "B4|A|T.3|Comb", "S5|A|T.5|Pin",
     "B6|A|T.9|Urn",
   ]
-  relist(tab, lines.join("\n"))
+  save_list(tab, "Inventory", lines.join("\n"))
   expect ["Lamp", "Bell", "Fan", "Pin", "Urn"].map(it => why_unfollowed(tab, it)) == [
     "T.1 belongs to S1, which is still in the inventory, so this tag isn't followed.",
     "",
@@ -206,11 +180,10 @@ test "Identify gives each other reason, and says nothing of a tag that's followe
 test "a tag on a confirmed object leaves its confirmation, and the number, alone" {
   set_time_limit(3m)
   tab = open_own(jug, "S1|A||Key\nS2|A|30?|Jug")
-  open_object(tab, "S2")
-  tab.click("Confirm 300")
+  confirm_as(tab, "S2", "300")
   open_object(tab, "S1")
   tab.click("Give it a temporary number")
-  relist(tab, "S2|A|T.1|Jug")
+  save_list(tab, "Inventory", "S2|A|T.1|Jug")
   expect why_unfollowed(tab, "Jug")
     == "It has a confirmation, and keeps that, so its tag isn't followed."
   expect standing(tab) == "You confirmed that this is 300."
@@ -221,7 +194,7 @@ test "keys that read the same are tagged one at a time, and each keeps its numbe
   set_time_limit(3m)
   key = "Top | | Key | Iron"
   tab = open_numbered([headings, key, key, key].join("\n"))
-  relist(tab, [headings, "Bay 4 | T.1 | Key | Iron", key, key].join("\n"))
+  save_list(tab, "Inventory", [headings, "Bay 4 | T.1 | Key | Iron", key, key].join("\n"))
   expect book(tab) == ["T.1 Key, Bay 4: In use", "T.2 Key, Top: In use", "T.3 Key, Top: In use"]
   expect cells_in(tab, 3) == ["Line 2", "Line 3", "Line 4"]
 
@@ -245,23 +218,6 @@ test "a tag is followed in a backup from before tags were" {
 
 fn listing(lines: [Text]) -> Text { "{headings}\n{lines.join("\n")}" }
 
-// What each line is confirmed or matched as, or else its temporary number.
-fn numbers_now(tab: BrowserTab) -> List<Text> {
-  tab.click("Shelves")
-  cells_in(tab, 7)
-}
-
-fn number_anyway(tab: BrowserTab, name: Str) {
-  open_object(tab, name)
-  tab.click("Give it a temporary number")
-  tab.click("Issue a number")
-}
-
-fn confirm_as(tab: BrowserTab, name: Str, entry: Str) {
-  open_object(tab, name)
-  tab.click("Confirm {entry}")
-}
-
 const case_key = "Case | 41a | Key | Iron"
 const plain_key = "Top | | Key | Iron"
 const door_key = "Bay 4 | T.1 | Door key | Iron"
@@ -270,16 +226,14 @@ test "a key keeps its confirmation when a tagged one, which once read like it, g
   set_time_limit(5m)
   first = open_own("41a-b | Key | Iron", listing([case_key, plain_key]))
   number_anyway(first, "Line 3")
-  relist(first, listing([case_key, door_key]))
-  relist(first, listing([case_key, door_key, plain_key]))
+  save_list(first, "Inventory", listing([case_key, door_key]))
+  save_list(first, "Inventory", listing([case_key, door_key, plain_key]))
   confirm_as(first, "Line 4", "41b")
   expect numbers_now(first) == ["41a", "T.1", "41b"]
 
   left: List<Text> = if each(true, false) { [] } else { [door_key.replace("T.1", "T.?")] }
-  relist(first, listing([Text(case_key)] + left + [Text(plain_key)]))
-  other = open_tab("/", browser: "laptop")
-  other.click("Use my own lists")
-  restore(other, backup_of(first))
+  save_list(first, "Inventory", listing([Text(case_key)] + left + [Text(plain_key)]))
+  other = open_restored(backup_of(first))
   first.reload()
   for tab in [first, other] {
     expect totals(tab)[0] == "1 of 1" and tab.count(css(".notices p")) == 0
@@ -303,7 +257,7 @@ test "earlier work with a tagged key opens as it was, and the other key outlasts
   }
 
   expect numbers_now(tab) == ["41a", "T.1", "41b"]
-  relist(tab, listing([case_key, plain_key]))
+  save_list(tab, "Inventory", listing([case_key, plain_key]))
   expect numbers_now(tab) == ["41a", "41b"]
 }
 
@@ -315,7 +269,7 @@ test "a tag on the wrong line takes nothing from lines that read as before, and 
   number_anyway(tab, "Line 2")
   for i in 1..count { confirm_as(tab, "Line {i + 2}", "4{i}") }
 
-  relist(tab, listing(keys + ["Low | T.1 | Lock | Iron"]))
+  save_list(tab, "Inventory", listing(keys + ["Low | T.1 | Lock | Iron"]))
   expect numbers_now(tab).join(",") == expected
   expect why_unfollowed(tab, "Lock")
     == "T.1 belongs to Line 2, which is still in the inventory, so this tag isn't followed."
@@ -326,6 +280,6 @@ test "a tag says which of two keys went, whatever its description and material h
   tab = open_own("41 | Key | Iron", listing([plain_key, plain_key]))
   number_anyway(tab, "Line 2")
   confirm_as(tab, "Line 3", "41")
-  relist(tab, listing(["Top | T.1 | Latch lifter | Brass", plain_key]))
+  save_list(tab, "Inventory", listing(["Top | T.1 | Latch lifter | Brass", plain_key]))
   expect numbers_now(tab) == ["T.1", "41"]
 }
