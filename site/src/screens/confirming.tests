@@ -140,3 +140,13 @@ test "a tab that missed a confirmation doesn't retire it in place of a number" {
   one.click("Retire it")
   expect standing(one) == "You confirmed that this is 415."
 }
+
+test "a line with no item code that has changed is named by the words that it had" {
+  set_time_limit(2m)
+  inventory = "Shelf | Label | Description | Material\nTop | | Key | Iron"
+  tab = open_own("41 | Key | Iron", inventory)
+  confirm_as(tab, "Line 2", "41")
+  save_list(tab, "Inventory", inventory.replace("Top", "Low"))
+  confirm_as(tab, "Line 2", "41")
+  expect asked(tab).starts_with("41 was confirmed for “top, key, iron”. Give it to Line 2 instead?")
+}

@@ -208,3 +208,12 @@ test "the pieces can still be changed once another entry has been renumbered int
   expect tab.texts(css(".actions a"))[1..]
     == ["Change the pieces of 300", "Change the pieces of 212"]
 }
+
+test "a word of a label that's a piece's number puts that piece first" {
+  set_time_limit(2m)
+  tab = open_own("212 | Tea service | China", "S1 | Top | 212.2 (faint) | Cup | China")
+  itemise(tab, "212", ["2 Cup"])
+  open_object(tab, "S1")
+  expect tab.texts(css(".comparison .number")) == ["212.2", "212.1"]
+  expect standing(tab) == "Its label fits nothing as it stands, but “212.2” leads to the register."
+}

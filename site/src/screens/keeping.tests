@@ -1,8 +1,8 @@
 import test_tabs { BrowserTab, css, open_tab }
 import ../helpers {
-  asked, backup_of, badges, cells_in, choose_backup, confirm_as, filled, itemise, open_object,
-  open_own, open_restored, open_tea_service, parts, restore, tea_register, tea_shelves, totals,
-  type_rows,
+  asked, backup_of, badges, cells_in, choose_backup, confirm_as, filled, itemise, numbers_now,
+  open_object, open_own, open_restored, open_tea_service, parts, restore, tea_register, tea_shelves,
+  totals, type_rows,
 }
 
 with test_tabs
@@ -172,4 +172,15 @@ test "a piece's number stays used when the work is damaged and an older backup i
     add_piece(each, "Tray")
     expect parts(each)[4..] == ["212.5 Saucer", "212.7 Tray"]
   }
+}
+
+const with_every_field = `{"lists":{"register":"41 | Key | Iron\n212 | Tea service | China","inventory":"Shelf | Label | Description | Material\nBay 4 | T.1 | Door key | Iron\nTop | | Key | Iron\nLow | 212 | Cup | China","renumberings":""},"ledger":{"identities":{"/top//key/iron/#1":{"temporary":1},"/top//key/iron/#2":{"entry":"41"},"/low/212/cup/china/#1":{"entry":"212#2"}},"ruled_out":{"/low/212/cup/china/#1":["212#1"]},"issues":[[1,{"object":"/top//key/iron/#1","description":"Key","date":"2027-03-01"}]],"highest":1,"itemisings":{"212":{"pieces":[{"serial":1,"name":"Cup","material":"China","size":""},{"serial":2,"name":"Cup","material":"China","size":""}],"highest":2,"left_out":[]}}},"line_order":["/top//key/iron/#2"]}`
+
+test "a backup with every kind of decision is restored, and written again as the very same text" {
+  set_time_limit(2m)
+  tab = open_restored(with_every_field)
+  expect numbers_now(tab) == ["T.1", "41", "212.2"]
+  expect cells_in(tab, 5) == ["Temporary number", "Confirmed", "Confirmed"]
+  tab.click("Missing")
+  expect cells_in(tab, 2) == ["212.1"] and backup_of(tab) == with_every_field
 }

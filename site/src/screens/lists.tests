@@ -1,8 +1,8 @@
 import test_tabs { BrowserTab, css, open_tab }
 import ../example
 import ../helpers {
-  badges, cells_in, confirm_as, filled, open_empty, open_object, open_own, save_list, standing,
-  totals, write_list,
+  badges, cells_in, confirm_as, filled, open_empty, open_object, open_own, parts, save_list,
+  standing, totals, write_list,
 }
 
 with test_tabs
@@ -346,4 +346,27 @@ test "a renumbering with another separator retires nothing, and its object waits
 
   write_list(tab, "Renumberings", "212, 500 → retired\n213 → 501")
   expect tab.is_visible("Read as 1 number changed, and 2 retired")
+}
+
+const two_cups = "S1 | Top | 212a | Cup\nS2 | Top | 212b | Cup"
+
+test "an unread line under the number of a set that joined another holds back the two" {
+  set_time_limit(2m)
+  register = "212a-b | Cup\n50 | Jug\n300a-b | Saucer"
+  saucers = "S3 | Top | 212c | Saucer\nS4 | Top | 300b | Saucer"
+  tab = open_own(register, "{two_cups}\n{saucers}", "300a → 212c")
+  expect tab.texts(css(".set .name")) == ["Cup212"] and badges(tab) == ["Complete"]
+  expect parts(tab) == ["212a Cup", "212b Cup", "300a Saucer", "300b Saucer"]
+
+  save_list(tab, "Register", "{register}\n60 | Urn\n300?-d | Lid\n70 | Fan")
+  expect badges(tab) == ["4 of 4"]
+  expect tab.has_text(css(".diagram .alert"), "Line 5 of the register couldn't be read")
+}
+
+test "an unread renumbering is reported, but holds back no set" {
+  set_time_limit(2m)
+  tab = open_own("212a-b | Cup\n300 | Saucer", two_cups, "300 → 212?")
+  expect badges(tab) == ["Complete"] and tab.has_text(css(".notices"), "The lists have 1 problem")
+  tab.click("Missing")
+  expect cells_in(tab, 2) == ["300"] and cells_in(tab, 4) == ["Single objects"]
 }

@@ -133,3 +133,17 @@ test "lists that were saved before one of their numbers was noticed still hold t
   tab.click("Give it a temporary number")
   expect held(tab) == ["T.41"]
 }
+
+test "Numbers says which is next, wherever the lists have a T number" {
+  set_time_limit(3m)
+  (label, listed, renumberings, next) = each(
+    ("41; [ST].8", "", "", "T.9"),
+    ("Lot 60", "", "", "T.1"),
+    ("", "\nT.20a | Urn", "", "T.21"),
+    ("", "", "41 | 50 | tags T.5 thru 9 lost", "T.10"),
+    ("", "", "41 | 50 | T.3 in box 30", "T.4"),
+  )
+  tab = open_own("41 | Key{listed}", "S1 | Top | {label} | Bell", renumberings)
+  tab.click("Numbers")
+  expect tab.is_visible("For objects with no known history. The next will be {next}.")
+}

@@ -283,3 +283,16 @@ test "a tag says which of two keys went, whatever its description and material h
   save_list(tab, "Inventory", listing(["Top | T.1 | Latch lifter | Brass", plain_key]))
   expect numbers_now(tab) == ["T.1", "41"]
 }
+
+test "lines with a slash and a # in them are told apart like any others" {
+  set_time_limit(3m)
+  key = "Bay 1/2 | | Key #2 | Iron"
+  tab = open_own("41 | Key | Iron", listing([key, key]))
+  number_anyway(tab, "Line 2")
+  confirm_as(tab, "Line 3", "41")
+  save_list(tab, "Inventory", listing(["Bay 3/4 | T.1 | Key #1 | Iron", key]))
+  tab.reload()
+  expect numbers_now(tab) == ["T.1", "41"]
+  save_list(tab, "Inventory", listing([key]))
+  expect numbers_now(tab) == ["41"] and book(tab) == ["T.1 Key #2, : Not in the inventory"]
+}
