@@ -1,24 +1,19 @@
 import ./ledger { Ledger }
 import ./itemising { Revision }
 import ./outcome { Outcome }
-import ./survey { Lists, Survey }
+import ./survey { Survey }
 import ./candidates
-
-// Each object is a line of an inventory from its label on, as in "212|Teapot|Porcelain".
-fn lists(register: Str, objects: [Text], renumberings: Str = "") -> Lists {
-  inventory = List.filled_by(objects.size, i => "S{i}|A|{objects[i]}").join("\n")
-  Lists { register, inventory, renumberings }
-}
+import ./helpers { lists, pieces, surveyed }
 
 fn with_cups(entry: Str, count: Int) -> Ledger {
-  to = List.filled_by(count, i => Piece { serial: i + 1, name: "Cup", material: "", size: "" })
+  to = pieces("Cup", List.filled_by(count, i => i + 1))
   var ledger = Ledger()
   expect ledger.itemise(Revision { entry, from: [], to }, []) == :saved
   ledger
 }
 
 fn allowed(register: Str, renumberings: Str = "") -> List<Text> {
-  Survey(lists(register, [], renumberings)).itemisable.keys()
+  surveyed(register, [], renumberings).itemisable.keys()
 }
 
 test "an entry can be itemised if it's in no set, and nothing is listed under a number of its own" {
@@ -53,8 +48,8 @@ test "a confirmation doesn't pass between a piece and a listed entry with the sa
   var ledger = with_cups("212", 2)
   (lone, listed) =
     (lists("212|Service", ["|Cup", "|Mug"]), lists("212/1-2|Plates", ["|Cup", "|Mug"]))
-  ledger.confirm("s0/cup", "212#1")
-  ledger.confirm("s1/mug", "212.2")
+  ledger.confirm("s1/cup", "212#1")
+  ledger.confirm("s2/mug", "212.2")
   expect Outcome(Survey(lone, ledger.itemisings), ledger).missing == [1]
   expect Outcome(Survey(listed, ledger.itemisings), ledger).missing == [0]
 }

@@ -1,6 +1,4 @@
-fn issue_for(object: Str) -> Issue {
-  Issue { object, description: "Key", date: time.Date.of(2027, 1, 9) else panic("that's a date") }
-}
+import ./helpers { issue_for, pieces }
 
 test "confirming moves an object, and displaces the one that had its entry" {
   var ledger = Ledger()
@@ -97,10 +95,6 @@ test "a number that two browsers gave to different objects is counted as left ou
   _ = backup.issue(issue_for("fan"))
   ledger.merge(backup)
   expect ledger.identities.keys() == ["key"] and ledger.count_lacking(backup) == 1
-}
-
-fn pieces(name: Str, serials: [Serial]) -> List<Piece> {
-  serials.map(serial => Piece { serial, name, material: "", size: "" })
 }
 
 // Gives 212 these pieces, with a yes to any question.

@@ -1,8 +1,6 @@
-import time
 import ../example
-import ./ledger { Issue }
+import ./helpers { issue_for, surveyed }
 import ./register
-import ./survey { Lists }
 
 fn names(survey: Survey, objects: [Int]) -> Text {
   objects.map(it => survey.objects[it].name).join(" ")
@@ -36,7 +34,7 @@ test "material and size put the right entry first, and every other fit is still 
 }
 
 test "an object whose entries are all ruled out has no known history" {
-  survey = Survey(Lists { register: "9|Key|Iron|4 in", inventory: "S1|A||Key|Steel|10 cm" })
+  survey = surveyed("9|Key|Iron|4 in", ["|Key|Steel|10 cm"])
   var ledger = Ledger()
   expect Outcome(survey, ledger).standings == [:doubtful]
     and Outcome(survey, ledger).leads_for(0, Map()) == [0]
@@ -46,24 +44,18 @@ test "an object whose entries are all ruled out has no known history" {
 }
 
 test "a label that fits only a filled entry is still a history" {
-  survey = Survey(Lists { register: "9|Key", inventory: "S1|A|9|Key\nS2|A|9|Key" })
+  survey = surveyed("9|Key", ["9|Key", "9|Key"])
   var ledger = Ledger()
   ledger.confirm(survey.objects[0].id, "9")
   expect Outcome(survey, ledger).standings[1] == :doubtful
 }
 
 test "a confirmation whose object has gone is set aside" {
-  survey = Survey(Lists { register: "8-9|Keys", inventory: "S1|A||Key" })
+  survey = surveyed("8-9|Keys", ["|Key"])
   var ledger = Ledger()
   ledger.confirm(survey.objects[0].id, "8")
   ledger.confirm("gone", "9")
   expect Outcome(survey, ledger).set_aside(ledger) == 1
-}
-
-// Each object is a line of an inventory from its label on, as in "212|Teapot|Porcelain".
-fn surveyed(register: Str, objects: [Text], renumberings: Str = "") -> Survey {
-  inventory = List.filled_by(objects.size, i => "S{i}|A|{objects[i]}").join("\n")
-  Survey(Lists { register, inventory, renumberings })
 }
 
 fn porcelain(labels: [Str]) -> List<Text> { labels.map(label => "{label}|Thing|Porcelain") }
@@ -265,14 +257,11 @@ test "an ending comes off only if the label fits nothing as it stands, and only 
 
 test "a piece that already has a temporary number keeps it, and gains its candidates" {
   survey = surveyed(tea_service, porcelain(["212", "212e"]))
-  date = time.date(Clock.now())
   var ledger = Ledger()
-  for object in survey.objects {
-    _ = ledger.issue(Issue { object: object.id, description: object.description, date })
-  }
+  for object in survey.objects { _ = ledger.issue(issue_for(object.id)) }
 
   expect standings(survey, ledger: ledger) == ["is T.1", "is T.2"]
-  for name in ["S0", "S1"] {
+  for name in ["S1", "S2"] {
     expect ranked(survey, name, ledger: ledger) == "212.1 212.2 212.3 212.4"
   }
 }
@@ -487,7 +476,7 @@ test "a label is split only if it fits nothing, and a piece is cut only if that 
   labels: List<Text> = ["C 9", "Acc. 212a", "Acc. 212/2a", "9 and 212e lid"]
   survey = surveyed("212a-b|Cups\n9|Key\nC.9|Fan", labels)
   expect standings(survey) == ["is C.9", "waits for 212a", "no history", "waits for 9 212a 212b"]
-  expect ranked(survey, "S0") == "C.9"
+  expect ranked(survey, "S1") == "C.9"
 }
 
 test "a pair of scissors with a size is a part of its set, and without one is its title" {

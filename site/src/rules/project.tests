@@ -1,4 +1,4 @@
-import time
+import ./helpers { issue_for, pieces }
 
 fn issue_to(
   edit project: Project,
@@ -6,11 +6,7 @@ fn issue_to(
   floor: Serial = 0,
   last: Serial = 9999,
 ) -> List<Serial> {
-  date = time.Date.of(2027, 1, 9) else panic("that's a date")
-  project.issue(objects.map(object => Issue { object, description: "Key", date }), Reserved {
-    floor,
-    last,
-  })
+  project.issue(objects.map(object => issue_for(object)), Reserved { floor, last })
 }
 
 fn first_number_with(lists: Lists) -> Int {
@@ -88,7 +84,7 @@ test "a tab that missed an itemising doesn't rule a confirmed piece out of its e
 test "an old backup's confirmation is restored if its lists set the itemising here aside" {
   (register, is_restored) = each(("212|Service", false), ("212|Teapot\n212a|Lid", true))
   var project = Project()
-  to = [1, 2].map(serial => itemising.Piece { serial, name: "Cup", material: "", size: "" })
+  to = pieces("Cup", [1, 2])
   expect project.itemise(Revision { entry: "212", from: [], to }, []) == :saved
   project.restore(
     json.decode<Project>(

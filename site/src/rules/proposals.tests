@@ -1,10 +1,4 @@
-import ./survey { Lists }
-
-// Each object is a line of an inventory from its label on, and the first is S1.
-fn surveyed(register: Str, objects: [Text]) -> Survey {
-  inventory = List.filled_by(objects.size, i => "S{i + 1}|A|{objects[i]}").join("\n")
-  Survey(Lists { register, inventory })
-}
+import ./helpers { surveyed }
 
 // The proposals for the first set, as in "50a S2".
 fn proposed(survey: Survey, ledger: Ledger = Ledger()) -> List<Text> {

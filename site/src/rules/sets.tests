@@ -1,10 +1,9 @@
+import ./helpers { surveyed }
 import ./ledger { Ledger }
-import ./survey { Lists }
 
 // Each set, as in "42: 2 of 3", and then the numbers that are missing.
 fn reported(register: Str, labels: [Str], renumberings: Str = "") -> (List<Text>, List<Text>) {
-  inventory = List.filled_by(labels.size, i => "S{i}|A|{labels[i]}|Thing").join("\n")
-  survey = Survey(Lists { register, inventory, renumberings })
+  survey = surveyed(register, labels.map(label => "{label}|Thing"), renumberings)
   matches = matching.settle(survey, Ledger())
   sets = tallies(survey, matches).map(it => {
     "{survey.sets[it.set].number}: {it.found} of {it.parts.size}{if it.is_complete { ", complete" } else { "" }}"
@@ -58,8 +57,7 @@ test "with any one listed part gone from the shelves, no set that has its line i
 
   all_parts = Set.of(lines.flat_map(parts => parts)).into_list()
   for gone in all_parts {
-    inventory = all_parts.filter(it => it != gone).map(it => "S{it}|A|{it}|Cup").join("\n")
-    survey = Survey(Lists { register, inventory })
+    survey = surveyed(register, all_parts.filter(it => it != gone).map(it => "{it}|Cup"))
     for set in tallies(survey, matching.settle(survey, Ledger())).filter(it => it.is_complete) {
       found = set.parts.map(part => survey.entries[part].number.text)
       expect not lines.any(parts => parts.has(gone) and parts.any(part => found.has(part)))
@@ -134,7 +132,7 @@ test "a set has every entry that's now one of its parts, however they came toget
     changes.reverse()
   }
 
-  survey = Survey(Lists { register: lines.join("\n"), renumberings: changes.join("\n") })
+  survey = surveyed(lines.join("\n"), [], changes.join("\n"))
   cups = survey.entries.first_where(it => it.description == "Cups")?.set else -1
   size = if destination is :old_number | :new_number { survey.entries.size } else { 2 }
   expect (survey.entries.count(it => it.set == cups), survey.sets[cups].name) == (size, "Cups")

@@ -1,6 +1,5 @@
 import json
-import time
-import ./ledger { Issue }
+import ./helpers { issue_for }
 import ./lookalikes
 import ./outcome { Outcome }
 import ./project { Project, Reserved }
@@ -17,10 +16,7 @@ fn listed(lines: [Text], register: Str = jug, renumberings: Str = "") -> Lists {
 // A book in which these lines were given T.1, T.2 and so on.
 fn numbered(lines: [Text]) -> Ledger {
   var book = Ledger()
-  date = time.Date.of(2027, 1, 9) else panic("that's a date")
-  for object in Survey(listed(lines)).objects {
-    _ = book.issue(Issue { object: object.id, description: object.description, date })
-  }
+  for object in Survey(listed(lines)).objects { _ = book.issue(issue_for(object.id)) }
 
   book
 }
@@ -163,11 +159,10 @@ test "recording any objects' own tags changes no one's number or confirmation" (
   })
 
   var book = Ledger(), after = copy before
-  date = time.Date.of(2027, 1, 9) else panic("that's a date")
   for i, object in Survey(listed(before, register)).objects {
     if things[i].fate == :is_confirmed { book.confirm(object.id, "{i + 1}") }
     if things[i].fate is :waits | :is_confirmed { continue }
-    serial = book.issue(Issue { object: object.id, description: "", date }) else panic("it's open")
+    serial = book.issue(issue_for(object.id)) else panic("it's open")
     if things[i].fate == :is_retired { book.retire(serial) }
     if things[i].is_tagged { after[i] = after[i].replace("Top||", "Top|T.{serial}|") }
     if things[i].is_tagged and things[i].is_moved {
@@ -192,8 +187,7 @@ fn decide(edit work: Project, line: Int, entry: Int? = none) {
   if entry is some(it) {
     expect work.confirm(object, "{it}", []) is none
   } else {
-    date = time.Date.of(2027, 1, 9) else panic("that's a date")
-    _ = work.issue([Issue { object, description: "", date }], Reserved { floor: 0, last: 99 })
+    _ = work.issue([issue_for(object)], Reserved { floor: 0, last: 99 })
   }
 }
 
