@@ -1,7 +1,11 @@
 // What the tests of the rules share.
 import time
+import ./candidates
 import ./itemising { Piece }
 import ./ledger { Issue, Ledger, Serial }
+import ./matching
+import ./outcome { Outcome }
+import ./sets
 import ./survey { Lists, Survey }
 
 // Each object is a line of an inventory from its label on, as in "212|Teapot|Porcelain". Their item
@@ -22,3 +26,67 @@ pub fn pieces(name: Str, serials: [Serial]) -> List<Piece> {
 pub fn issue_for(object: Str) -> Issue {
   Issue { object, description: "Key", date: time.Date.of(2027, 1, 9) else panic("that's a date") }
 }
+
+pub fn porcelain(labels: [Str]) -> List<Text> { labels.map(label => "{label}|Thing|Porcelain") }
+
+// The candidates of the object with this name, as in "416 415".
+pub fn ranked(survey: Survey, name: Str, ledger: Ledger = Ledger()) -> Text {
+  object = survey.objects.find_where(it => it.name == name) else panic("no object has this name")
+  found = candidates.ranked(survey, ledger, matching.settle(survey, ledger), object)
+  found.map(it => survey.entries[it.entry].number.text).join(" ")
+}
+
+// Where each object stands, as in "is 212.4", "waits for 212.1 212.2" or "no history".
+pub fn standings(survey: Survey, ledger: Ledger = Ledger()) -> List<Text> {
+  outcome = Outcome(survey, ledger)
+  List.filled_by(survey.objects.size, object => {
+    match outcome.standings[object] {
+      :matched(found) => "is {survey.entries[found.entry].number.text}"
+      :numbered(serial) => "is T.{serial}"
+      :doubtful => "waits for {ranked(survey, survey.objects[object].name, ledger: ledger)}"
+      :no_history => "no history"
+    }
+  })
+}
+
+pub fn fit_counts(survey: Survey) -> List<Int> { survey.fitting.map(entries => entries.size) }
+
+// Each set, as in "42: 2 of 3", and then the numbers that are missing.
+pub fn reported(register: Str, labels: [Str], renumberings: Str = "") -> (List<Text>, List<Text>) {
+  survey = surveyed(register, labels.map(label => "{label}|Thing"), renumberings)
+  matches = matching.settle(survey, Ledger())
+  counts = sets.tallies(survey, matches).map(it => {
+    "{survey.sets[it.set].number}: {it.found} of {it.parts.size}{if it.is_complete { ", complete" } else { "" }}"
+  })
+
+  (counts, sets.missing(survey, matches).map(entry => survey.entries[entry].number.text))
+}
+
+pub const tea_service = "Number | Description | Qty | Material\n212 | Tea service | 4 | China"
+
+// Ways to write the set numbered #, under the headings Number, Description and Qty, each with what
+// its pieces add to that number.
+pub const ways_to_list: List<(Text, Text)> = [
+  ("#a-c|Cups", "a b c"),
+  ("#|Cups|a-b", "a b"),
+  ("#|Cups|2", ".1 .2"),
+  ("#|Cups|2-3", ".2 .3"),
+  ("#a|Cups|2", "a.1 a.2"),
+  ("#/1-3|Cups", ".1 .2 .3"),
+  ("#.1-2|Cups|2", ".1 .2"),
+  ("#.1, 3|Cups", ".1 .3"),
+  ("#a, #.1|Cups", "a .1"),
+  ("#.1-2a-b|Cups", ".1a .1b .2a .2b"),
+  ("#|Tea service\n#.1|Teapot\n#.2|Jug", ".1 .2"),
+  ("#|Cups|3\n#.1|Teapot\n#.2-3|Jugs", ".1 .2 .3"),
+  ("#/1-2|Cups\n#.2a|Lid", ".1 .2 .2a"),
+  ("#.2a|Lid\n#/1-2|Cups", ".2a .1 .2"),
+]
+
+// Renumberings of the set #, each with another number that they give it.
+pub const ways_to_renumber: List<(Text, Text)> = [
+  ("", "#"),
+  ("#|1898.14", "1898.14"),
+  ("D.9|77\n#|D.9", "77"),
+  ("640|#", "640"),
+]
