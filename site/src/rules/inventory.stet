@@ -3,12 +3,14 @@ import text_search
 import ./label { Label }
 import ./material { Material }
 import ./measurements { Measurements }
+import ./object_id
 import ./sheet { Heading, Layout, Problem, Row }
 import ./tag_reading { TagReading }
 
 pub data Object {
-  // What decisions are filed under. It survives a move to another shelf if the object has an item
-  // code, and it never passes to something that's described differently.
+  // What decisions are filed under, in one of object_id's forms. It survives a move to another
+  // shelf if the object has an item code, and it never passes to something that's described
+  // differently.
   key id: Text,
   line: Int,
   has_code: Bool,
@@ -58,15 +60,16 @@ const layout = Layout {
 }
 
 pub fn read(text: Str) -> Inventory {
-  claim have_own_ids(result.objects)
+  claim object_id.are_distinct(result.objects)
   claim result.objects.size + result.problems.size == sheet.read(text, layout).rows.size
 
   pasted = sheet.read(text, layout)
   var objects = List<Object>(), problems = List<Problem>()
   var lines_by_code = Map<Text, Int>(), lines_by_id = Map<Text, Int>()
-  var lookalikes = Map<Text, Int>()
+  var twin_counts = Map<Text, Int>()
   for at, row in pasted.rows {
-    invariant have_own_ids(objects) and every object in objects { lines_by_id.has(object.id) }
+    invariant object_id.are_distinct(objects)
+      and every object in objects { lines_by_id.has(object.id) }
     invariant objects.size + problems.size == at
 
     if row.misfit is some(misfit) {
@@ -76,8 +79,8 @@ pub fn read(text: Str) -> Inventory {
 
     code = code_of(row)
     id = match code {
-      some(known) => "{known}/{text_search.fold(row.cell(:description))}"
-      none => id_by_looks(row, edit lookalikes)
+      some(known) => object_id.of_coded(known, row)
+      none => object_id.of_uncoded(row, edit twin_counts)
     }
 
     if code is some(known) and lines_by_code.get(known) is some(line) {
@@ -104,45 +107,10 @@ pub fn written_labels(text: Str) -> List<Text> {
   sheet.read(text, layout).rows.flat_map(row => row.cells_for([:label]))
 }
 
-// Two objects with one id would share their decisions, and their temporary number.
-pub spec fn have_own_ids(objects: [Object]) -> Bool {
-  every i, object in objects {
-    every j, other in objects { i == j or object.id != other.id }
-  }
-}
-
-// All that's known of an object that has left the inventory, as in "s1, sword".
-pub fn words_in_id(id: Str) -> Text {
-  id.trim_suffix("#1").split('/').list().filter(part => not part.is_empty()).join(", ")
-}
-
-// Whether its line, but for the label, reads like the one with no item code that had this id.
-pub fn Object.is_relabelled(self, id: Str) -> Bool {
-  label = "/{text_search.fold(@label.written)}/"
-  (before, some(after)) = looks_in(@id).cut_text(label) else return false
-  looks_in(id).starts_with("{before}/") and looks_in(id).ends_with("/{after}")
-}
-
-// Lines that have no item code, and read the same, differ only in how their ids end.
-pub fn looks_in(id: Str) -> Str { id.cut_last('#').0 }
-
-// The id of the next line that reads the same.
-pub fn id_after(id: Str) -> Text {
-  (looks, count) = id.cut_last('#')
-  "{looks}#{(count?.to_int() else 1) + 1}"
-}
-
 // A column headed "Item" sometimes says what the thing is, so a code has to have a digit.
 fn code_of(row: Row) -> Text? {
   item = row.cell(:item)
   if item.bytes.any(byte => byte.is_digit()) { text_search.fold(item) } else { none }
-}
-
-fn id_by_looks(row: Row, edit lookalikes: Map<Text, Int>) -> Text {
-  columns = [sheet.Column.item, :shelf, :label, :description, :material, :size]
-  looks = columns.map(column => text_search.fold(row.cell(column))).join("/")
-  lookalikes.increment(looks)
-  "{looks}#{lookalikes[looks]}"
 }
 
 fn object_of(row: Row, id: Str) -> Object {

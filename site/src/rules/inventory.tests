@@ -51,14 +51,6 @@ test "a line with too many cells is reported" {
   expect read("Shelf,Description\nA,Cup, blue\nB,Jug,,").problems.map(it => it.line) == [2]
 }
 
-test "an id follows its object, and never passes to another" {
-  id = read("S1|A|4?|Cup|China").objects[0].id
-  expect read("S0|A|1|Jug\nS1|B|42|Cup|Porcelain").objects[1].id == id
-  expect read("S1|A|4?|Sword|China").objects[0].id != id
-  twins = read("Shelf|Description\nA|Cup\nA|Cup").objects
-  expect twins[0].id != twins[1].id
-}
-
 test "any text can be read, and no two objects share an id" (picks: List<u8>) {
   pieces = ["S1", "Cup", "|", ",", "\t", "\n", "\r", "\"", " ", "Label", "é"]
   objects = read(picks.map(pick => Text(pieces[pick % 11])).join("")).objects
@@ -147,11 +139,6 @@ test "a size is the same length however its amount and its unit are written" {
       }
     }
   }
-}
-
-test "an object that has gone can still be named from its id" {
-  objects = read("S1|Top|41?|Sword\n|Top|41?|Sword||L 9 cm").objects
-  expect objects.map(it => words_in_id(it.id)) == ["s1, sword", "top, 41?, sword, l 9 cm"]
 }
 
 // Each group says more surely than those below it that its column has the labels.

@@ -4,19 +4,20 @@
 // An order is a list of ids. Lines that read the same take theirs from it in turn, and any that are
 // left over belong to lines that have gone, with no tag to say which. A lone line that has the id
 // which it was read with is left out.
-import ./inventory { Object, id_after, looks_in }
+import ./inventory { Object }
 import ./ledger { Ledger }
+import ./object_id { is_relabelled, wording_in }
 import ./survey { Lists, Survey }
 import ./tagging
 
 // The order for the inventory `after`, which replaces `before`. Both are as they were read.
 pub fn carried(order: [Text], before: [Object], after: [Object], book: Ledger) -> List<Text> {
   (was, now) = (lines_by_looks(before), lines_by_looks(after))
-  saved = order.group_by(id => looks_in(id))
+  saved = order.group_by(id => wording_in(id))
   listed = Set.of(before.map(it => it.id[..]))
   recorded = tags_on(after.filter(it => not listed.has(it.id)), book)
-    .group_by(tag => Text(looks_in(tag.issued_to)))
-  were_recorded = tags_on(before, book).group_by(tag => Text(looks_in(tag.issued_to)))
+    .group_by(tag => Text(wording_in(tag.issued_to)))
+  were_recorded = tags_on(before, book).group_by(tag => Text(wording_in(tag.issued_to)))
   held = Set.of(tags_on(after, book).filter(it => it.holds_its_id(book)).map(it => it.issued_to))
   unmoved = unmoved_lines(before, after)
 
@@ -37,7 +38,7 @@ pub fn carried(order: [Text], before: [Object], after: [Object], book: Ledger) -
     }
 
     is_needed = not lines.is_empty() or ids.any(id => book.identities.has(id))
-    if is_needed and ids != [first_id(looks)] { next += ids }
+    if is_needed and ids != [object_id.of_twin(looks, 1)] { next += ids }
   }
 
   next
@@ -62,10 +63,10 @@ fn grown(
 
   count = is_unmoved.size
   var ids = own + gone.filter(id => not held.has(id) and not back.has(id))
-  var added = back.first_items(count - own.size).list(), fresh = first_id(looks)
+  var added = back.first_items(count - own.size).list(), fresh = object_id.of_twin(looks, 1)
   while ids.size + added.size < count {
     if not (held.has(fresh) or ids.has(fresh) or added.has(fresh)) { added.push(fresh) }
-    fresh = id_after(fresh)
+    fresh = object_id.next(fresh)
   }
 
   new_lines = List.filled_by(count, i => i).filter(i => not is_unmoved[i])
@@ -80,12 +81,10 @@ fn grown(
   ids
 }
 
-fn first_id(looks: Str) -> Text { "{looks}#1" }
-
 // The positions of the lines that have no item code.
 fn lines_by_looks(objects: [Object]) -> Map<Str, List<Int>> {
   positions = List.filled_by(objects.size, i => i).filter(i => not objects[i].has_code)
-  positions.group_by(i => looks_in(objects[i].id))
+  positions.group_by(i => wording_in(objects[i].id))
 }
 
 // A whole tag whose number is in the book, and the id that the number was issued to.
@@ -111,8 +110,8 @@ fn Tag.holds_its_id(self, book: Ledger) -> Bool {
 fn likeliest(tags: [Tag], count: Int, before: [Object]) -> List<Text> {
   if tags.size <= count { return tags.map(it => it.issued_to) }
   ranked = tags.sorted_by(tag => {
-    if tag.bearer.is_relabelled(tag.issued_to) { return 0 }
-    if before.any(other => tag.bearer.is_relabelled(other.id)) { 2 } else { 1 }
+    if is_relabelled(tag.bearer, tag.issued_to) { return 0 }
+    if before.any(other => is_relabelled(tag.bearer, other.id)) { 2 } else { 1 }
   })
 
   Set.of(ranked.map(it => it.issued_to)).into_list().first_items(count).list()
@@ -149,7 +148,7 @@ fn places(objects: [Object], landmarks: Set<Text>) -> List<Place> {
 }
 
 fn reading_of(object: Object) -> Text {
-  if object.has_code { object.id } else { looks_in(object.id) }
+  if object.has_code { object.id } else { wording_in(object.id) }
 }
 
 // The order for work that was saved without one, in which the tags alone said which lines had gone.
@@ -158,7 +157,7 @@ pub fn inferred(lists: Lists, book: Ledger) -> List<Text> {
   groups = lines_by_looks(objects)
 
   // A survey takes seconds in a large museum, so it's only made if it could matter.
-  may_have_left = tags_on(objects, book).any(it => groups.has(looks_in(it.issued_to)))
+  may_have_left = tags_on(objects, book).any(it => groups.has(wording_in(it.issued_to)))
   left = if may_have_left {
     tagging.vacated(Survey(lists, book.itemisings), book)
   } else {
@@ -167,13 +166,13 @@ pub fn inferred(lists: Lists, book: Ledger) -> List<Text> {
 
   var order = List<Text>()
   for looks, lines in groups {
-    var ids = List<Text>(), id = first_id(looks)
+    var ids = List<Text>(), id = object_id.of_twin(looks, 1)
     while ids.size < lines.size {
       if not left.has(id) { ids.push(id) }
-      id = id_after(id)
+      id = object_id.next(id)
     }
 
-    if ids != [first_id(looks)] { order += ids }
+    if ids != [object_id.of_twin(looks, 1)] { order += ids }
   }
 
   order
@@ -183,7 +182,7 @@ pub fn inferred(lists: Lists, book: Ledger) -> List<Text> {
 // There, `ours` stands, so that the restore moves none of those decisions.
 pub fn restored(ours: [Text], theirs: [Text], merged: Ledger, backup: Ledger) -> List<Text> {
   unknown = merged.identities.filter((id, identity) => backup.identities.get(id) != identity)
-  known_here = Set.of(unknown.keys().map(id => Text(looks_in(id))))
-  ours.filter(id => known_here.has(looks_in(id)))
-    + theirs.filter(id => not known_here.has(looks_in(id)))
+  known_here = Set.of(unknown.keys().map(id => Text(wording_in(id))))
+  ours.filter(id => known_here.has(wording_in(id)))
+    + theirs.filter(id => not known_here.has(wording_in(id)))
 }

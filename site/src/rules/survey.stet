@@ -6,6 +6,7 @@ import ./inventory { Object }
 import ./itemised
 import ./itemising { Itemising, whole_of }
 import ./label { Label }
+import ./object_id
 import ./register { Entry, Register, SetHeading }
 import ./renumbering
 import ./sheet { Problem }
@@ -35,7 +36,7 @@ pub type Survey {
   // Whether a line that couldn't be read may hide an entry, or another number for one.
   pub readonly may_hide_fits: Bool,
 }
-  claim have_own_ids(@entries) and inventory.have_own_ids(@objects)
+  claim have_own_ids(@entries) and object_id.are_distinct(@objects)
   claim every entry in @entries { 0 <= entry.set < @sets.size }
   claim @fitting.size == @objects.size and @part_of.size == @objects.size
   claim @pieces.size == @objects.size
@@ -152,29 +153,15 @@ pub fn Survey.new(lists: Lists, itemisings: Map<Text, Itemising> = Map()) -> Sur
   }
 }
 
-// Lines that read the same are read with ids that count up. This gives them those in `order`.
+// The same survey, with the ids that twins keep in the saved `order`. That's a step of its own,
+// since a survey takes seconds, and restoring a backup may change nothing but the order.
 pub fn Survey.in_order(self, order: [Text]) -> Survey {
   claim identical(result, Survey { ..self, objects: result.objects })
   claim every i, object in result.objects {
     identical(object, Object { ..@objects[i], id: object.id })
   }
 
-  var unused = order.reversed().group_by(id => Text(inventory.looks_in(id)))
-  var objects = List<Object>(), taken = Set<Text>()
-  for object in @objects {
-    invariant inventory.have_own_ids(objects) and every done in objects { taken.has(done.id) }
-
-    var id = copy object.id
-    if not object.has_code and edit unused.get(inventory.looks_in(object.id)) is some(ids) {
-      id = ids.pop() else id
-    }
-
-    while taken.has(id) { id = inventory.id_after(id) }
-    taken.add(id)
-    objects.push(Object { ..object, id })
-  }
-
-  Survey { ..self, objects }
+  Survey { ..self, objects: object_id.in_order(@objects, order) }
 }
 
 fn check_ids(entries: [Entry]) {

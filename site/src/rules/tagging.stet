@@ -1,8 +1,9 @@
 // Knows a numbered object by its tag. Like an automatic match, that's worked out afresh and never
 // saved, so the book still has each number under the id that it was issued to.
 import ./evidence
-import ./inventory { Object, looks_in }
+import ./inventory { Object }
 import ./ledger { Ledger, Serial, temporary_number }
+import ./object_id { is_relabelled, wording_in }
 import ./survey { Survey, ascends }
 
 // Why a tag isn't followed. Objects are named by their positions in the survey.
@@ -114,12 +115,12 @@ pub fn vacated(survey: Survey, book: Ledger) -> Set<Text> {
   var ids = Set<Text>(), uncoded = Map<Text, Int>()
   if tagged.is_empty() { return ids }
   for position, object in survey.objects {
-    if not object.has_code { uncoded[looks_in(object.id)] = position }
+    if not object.has_code { uncoded[wording_in(object.id)] = position }
   }
 
   for (object, serial) in tagged {
     id = book.issues[serial].object
-    left = uncoded.get(looks_in(id)) else continue
+    left = uncoded.get(wording_in(id)) else continue
     if could_have_been(survey.objects[object], survey.objects[left]) { ids.add(id) }
   }
 
@@ -128,7 +129,7 @@ pub fn vacated(survey: Survey, book: Ledger) -> Set<Text> {
 
 // An object can be moved and described again, but a brass bell never was an iron key.
 fn could_have_been(tagged: Object, other: Object) -> Bool {
-  looks_in(tagged.id) != looks_in(other.id)
+  wording_in(tagged.id) != wording_in(other.id)
     and (tagged.material.compare(other.material) is :agrees | :unknown
       or evidence.share_a_word(tagged.description, other.description))
 }
@@ -220,7 +221,7 @@ fn choose(survey: Survey, bearers: [Int], issued_to: Str) -> Int? {
   claim if result is some(chosen) { bearers.has(chosen) } else { bearers.size != 1 }
 
   if bearers is [only] { return only }
-  [only] = bearers.filter(it => survey.objects[it].is_relabelled(issued_to)) else return none
+  [only] = bearers.filter(it => is_relabelled(survey.objects[it], issued_to)) else return none
   only
 }
 

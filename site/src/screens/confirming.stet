@@ -4,6 +4,7 @@ import ../museum
 import ../rules/inventory { Object }
 import ../rules/itemising { text_of_id }
 import ../rules/ledger { Holding, temporary_number }
+import ../rules/object_id
 import ../rules/register { Entry }
 import ./desk { keep_on_desk }
 import ./numbering { retirement }
@@ -51,7 +52,7 @@ fn agrees_to_undo(held: Holding, object: Object, wanted: Str) -> Bool {
       )
     } else {
       await agrees_to_replace(
-        "{wanted} was confirmed for “{inventory.words_in_id(held.object)}”. Give it to {object.name} instead?",
+        "{wanted} was confirmed for “{object_id.in_words(held.object)}”. Give it to {object.name} instead?",
         "That object's line was changed or removed. It will no longer fill {wanted} if the line is put back.",
       )
     }
@@ -65,7 +66,7 @@ fn agrees_to_replace(question: Str, detail: Str) -> Bool {
 // As in "S1 was confirmed as 212". Its object may have left the inventory.
 pub fn describe(held: Holding) -> Text {
   name = museum.survey.objects.first_where(it => it.id == held.object)?.name
-    else "“{inventory.words_in_id(held.object)}”"
+    else "“{object_id.in_words(held.object)}”"
   match held.identity {
     :entry(id) => "{name} was confirmed as {text_of_id(id)}"
     :temporary(serial) => "{name} has the number {temporary_number(serial)}"
