@@ -4,14 +4,14 @@ import ./inventory
 import ./itemised
 import ./itemising { Revision, none_reuses }
 import ./ledger { Holding, Issue, Ledger, Revised, Serial, in_the_way, never_reissues, only_adds }
-import ./lookalikes
+import ./line_order
 import ./survey { Lists, ascends }
 import ./used_numbers
 
 pub type Project {
   pub readonly lists: Lists,
   pub readonly ledger: Ledger,
-  // The ids of the inventory's lines that read the same. Earlier versions didn't save them.
+  // The ids of the inventory's twins. Earlier versions didn't save them.
   line_order: List<Text>? = none,
 }
   claim every method { never_reissues((old self).ledger, @ledger) }
@@ -25,7 +25,7 @@ pub fn Project.new() -> Project {
   Project { lists: Lists {}, ledger: Ledger(), line_order: [] }
 }
 
-pub fn Project.order(self) -> List<Text> { @line_order else lookalikes.inferred(@lists, @ledger) }
+pub fn Project.order(self) -> List<Text> { @line_order else line_order.inferred(@lists, @ledger) }
 
 // An order that's only inferred depends on the book, so it has to be fixed before that changes.
 pub fn Project.fix_order(edit self) {
@@ -35,7 +35,7 @@ pub fn Project.fix_order(edit self) {
 fn Project.order_for(self, pasted: Str) -> List<Text> {
   if pasted == @lists.inventory { return @order() }
   (before, after) = (inventory.read(@lists.inventory), inventory.read(pasted))
-  lookalikes.carried(@order(), before.objects, after.objects, @ledger)
+  line_order.after_saving(@order(), before.objects, after.objects, @ledger)
 }
 
 // A number that has once been in a list stays used, even if its line is deleted later.
@@ -183,5 +183,5 @@ pub fn Project.restore(edit self, backup: Project) {
   @fix_order()
   @ledger.merge(backup.ledger, itemised.set_aside(@ledger.itemisings, allowed))
   @set_lists(backup.lists)
-  @line_order = lookalikes.restored(@order(), backup.order(), @ledger, backup.ledger)
+  @line_order = line_order.after_restoring(@order(), backup.order(), @ledger, backup.ledger)
 }

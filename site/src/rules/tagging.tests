@@ -1,6 +1,6 @@
 import json
 import ./helpers { issue_for }
-import ./lookalikes
+import ./line_order
 import ./outcome { Outcome }
 import ./project { Project, Reserved }
 import ./survey { Lists }
@@ -23,7 +23,7 @@ fn numbered(lines: [Text]) -> Ledger {
 
 // As it opens if it was saved by a version that kept no order of lines.
 fn opened(lists: Lists, book: Ledger) -> Survey {
-  Survey(lists).in_order(lookalikes.inferred(lists, book))
+  Survey(lists).in_order(line_order.inferred(lists, book))
 }
 
 fn numbers(lists: Lists, book: Ledger) -> List<Text> { numbers_in(opened(lists, book), book) }
@@ -31,7 +31,7 @@ fn numbers(lists: Lists, book: Ledger) -> List<Text> { numbers_in(opened(lists, 
 // The same once the lists are saved in place of these lines.
 fn numbers_after(before: [Text], lists: Lists, book: Ledger) -> List<Text> {
   survey = Survey(lists)
-  order = lookalikes.carried([], Survey(listed(before)).objects, survey.objects, book)
+  order = line_order.after_saving([], Survey(listed(before)).objects, survey.objects, book)
   numbers_in(survey.in_order(order), book)
 }
 
