@@ -58,7 +58,7 @@ fn change<R: Owned>(make_change: pure fn(edit Project) -> R) -> R {
   is_example = @shows_example
   @store.change(saved => {
     edit changed = if is_example { saved.example } else { saved.own }
-    changed.fix_order()
+    changed.keep_guessed_order()
     make_change(edit changed)
   })
 }

@@ -1,12 +1,15 @@
 // What the tests of the rules share.
+import json
 import time
 import ./candidates
 import ./itemising { Piece }
-import ./ledger { Issue, Ledger, Serial }
+import ./ledger { Issue, Ledger, Serial, temporary_number }
 import ./matching
 import ./outcome { Outcome }
+import ./project { Project }
 import ./sets
 import ./survey { Lists, Survey }
+import ./tagging { Tags }
 
 // Each object is a line of an inventory from its label on, as in "212|Teapot|Porcelain". Their item
 // codes are S1, S2 and so on.
@@ -90,3 +93,45 @@ pub const ways_to_renumber: List<(Text, Text)> = [
   ("D.9|77\n#|D.9", "77"),
   ("640|#", "640"),
 ]
+
+// Each line is an item code, which may be blank, a shelf, a label, a description and a material.
+pub fn listed(lines: [Text], register: Str = "300|Jug|Pewter", renumberings: Str = "") -> Lists {
+  inventory = "Item|Shelf|Label|Description|Material\n{lines.join("\n")}"
+  Lists { register, inventory, renumberings }
+}
+
+// A ledger in which these lines were given T.1, T.2 and so on.
+pub fn numbered(lines: [Text]) -> Ledger {
+  var ledger = Ledger()
+  for object in Survey(listed(lines)).objects { _ = ledger.issue(issue_for(object.id)) }
+
+  ledger
+}
+
+// Work that was saved by a version that kept no order of twins.
+pub fn earlier_work(pasted: Lists, ledger: Ledger) -> Project { decoded(pasted, ledger, order: "") }
+
+// Work in which today's page has saved these lists, in place of the lines `before`.
+pub fn saved_today(before: [Text], pasted: Lists, ledger: Ledger) -> Project {
+  var work = decoded(listed(before), ledger, order: `,"line_order":[]`)
+  work.set_lists(pasted)
+  work
+}
+
+fn decoded(pasted: Lists, ledger: Ledger, order: Str) -> Project {
+  text = "\{\"lists\":{json.encode(pasted)},\"ledger\":{json.encode(ledger)}{order}}"
+  json.try_decode<Project>(text) else panic("that's a project")
+}
+
+pub fn survey_of(work: Project) -> Survey { Survey(work.lists).in_order(work.order()) }
+
+// Each object's temporary number or entry, or "" if it waits.
+pub fn numbers(work: Project) -> List<Text> {
+  survey = survey_of(work)
+  after_tags = work.ledger.refiled(Tags(survey, work.ledger).followed)
+  Outcome(survey, after_tags).standings.map(it => match it {
+    :numbered(serial) => temporary_number(serial)
+    :matched(found) => copy survey.entries[found.entry].number.text
+    else => ""
+  })
+}

@@ -7,8 +7,6 @@
 import ./inventory { Object }
 import ./ledger { Ledger }
 import ./object_id { is_relabelled, wording_in }
-import ./survey { Lists, Survey }
-import ./tagging
 
 // The order for the inventory `after`, which replaces `before`. Both are as they were read.
 pub fn after_saving(order: [Text], before: [Object], after: [Object], saved: Ledger) -> List<Text> {
@@ -123,9 +121,9 @@ fn Clues.untagged_ids(self, wording: Str) -> List<Text> {
 }
 
 // A whole tag whose number is in the book, and the id that the number was issued to.
-data Tag { bearer: Object, issued_to: Text, is_in_use: Bool }
+pub data Tag { bearer: Object, issued_to: Text, is_in_use: Bool }
 
-fn tags_on(objects: [Object], saved: Ledger) -> List<Tag> {
+pub fn tags_on(objects: [Object], saved: Ledger) -> List<Tag> {
   objects.filter_map(bearer => {
     :whole(serial) = try bearer.tag else return none
     issue = try saved.issues.get(serial)
@@ -153,7 +151,7 @@ fn likeliest(tags: [Tag], count: Int, before: [Object]) -> List<Text> {
 }
 
 // The positions of the lines that have no item code.
-fn lines_by_wording(objects: [Object]) -> Map<Str, List<Int>> {
+pub fn lines_by_wording(objects: [Object]) -> Map<Str, List<Int>> {
   positions = List.filled_by(objects.size, i => i).filter(i => not objects[i].has_code)
   positions.group_by(i => wording_in(objects[i].id))
 }
@@ -199,31 +197,4 @@ pub fn after_restoring(ours: [Text], theirs: [Text], merged: Ledger, backup: Led
   known_here = Set.of(unknown.keys().map(id => Text(wording_in(id))))
   ours.filter(id => known_here.has(wording_in(id)))
     + theirs.filter(id => not known_here.has(wording_in(id)))
-}
-
-// The order for work that was saved without one, in which the tags alone said which lines had gone.
-pub fn inferred(lists: Lists, saved: Ledger) -> List<Text> {
-  objects = inventory.read(lists.inventory).objects
-  groups = lines_by_wording(objects)
-
-  // A survey takes seconds in a large museum, so it's only made if it could matter.
-  may_have_left = tags_on(objects, saved).any(it => groups.has(wording_in(it.issued_to)))
-  left = if may_have_left {
-    tagging.vacated(Survey(lists, saved.itemisings), saved)
-  } else {
-    Set<Text>()
-  }
-
-  var order = List<Text>()
-  for wording, lines in groups {
-    var ids = List<Text>(), id = object_id.of_twin(wording, 1)
-    while ids.size < lines.size {
-      if not left.has(id) { ids.push(id) }
-      id = object_id.next(id)
-    }
-
-    if ids != [object_id.of_twin(wording, 1)] { order += ids }
-  }
-
-  order
 }

@@ -1,17 +1,22 @@
 // One museum's lists, and all that has been decided about them. This is what the page saves.
 import json { Json }
-import ./inventory
+import ./evidence
+import ./inventory { Object }
 import ./itemised
 import ./itemising { Revision, none_reuses }
 import ./ledger { Holding, Issue, Ledger, Revised, Serial, in_the_way, never_reissues, only_adds }
 import ./line_order
-import ./survey { Lists, ascends }
+import ./object_id { wording_in }
+import ./survey { Lists, Survey, ascends }
+import ./tagging
 import ./used_numbers
+
+part earlier_work
 
 pub type Project {
   pub readonly lists: Lists,
   pub readonly ledger: Ledger,
-  // The ids of the inventory's twins. Earlier versions didn't save them.
+  // The ids of the inventory's twins. Earlier work has none, and earlier_work.stet guesses them.
   line_order: List<Text>? = none,
 }
   claim every method { never_reissues((old self).ledger, @ledger) }
@@ -25,12 +30,7 @@ pub fn Project.new() -> Project {
   Project { lists: Lists {}, ledger: Ledger(), line_order: [] }
 }
 
-pub fn Project.order(self) -> List<Text> { @line_order else line_order.inferred(@lists, @ledger) }
-
-// An order that's only inferred depends on the book, so it has to be fixed before that changes.
-pub fn Project.fix_order(edit self) {
-  if @line_order is none { @line_order = @order() }
-}
+pub fn Project.order(self) -> List<Text> { @line_order else guessed_order(@lists, @ledger) }
 
 fn Project.order_for(self, pasted: Str) -> List<Text> {
   if pasted == @lists.inventory { return @order() }
@@ -180,7 +180,7 @@ pub fn Project.backup(self, used: Serial, used_by_pieces: Map<Text, Serial>) -> 
 // Takes a backup's lists, and adds its decisions to these.
 pub fn Project.restore(edit self, backup: Project) {
   allowed = itemised.itemisable(survey.listed_in(backup.lists).0.entries)
-  @fix_order()
+  @keep_guessed_order()
   @ledger.merge(backup.ledger, itemised.set_aside(@ledger.itemisings, allowed))
   @set_lists(backup.lists)
   @line_order = line_order.after_restoring(@order(), backup.order(), @ledger, backup.ledger)

@@ -1,9 +1,7 @@
 // Knows a numbered object by its tag. Like an automatic match, that's worked out afresh and never
 // saved, so the book still has each number under the id that it was issued to.
-import ./evidence
-import ./inventory { Object }
 import ./ledger { Ledger, Serial, temporary_number }
-import ./object_id { is_relabelled, wording_in }
+import ./object_id { is_relabelled }
 import ./survey { Survey, ascends }
 
 // Why a tag isn't followed. Objects are named by their positions in the survey.
@@ -98,45 +96,9 @@ spec fn may_bear(survey: Survey, book: Ledger, position: Int, serial: Serial) ->
     and not is_plain_fit(survey, position)
 }
 
-// The ids that tagged objects seem to have left behind among lines that read the same. Work that
-// was saved without its order of lines was decided on this guess, so the guess mustn't change.
-pub fn vacated(survey: Survey, book: Ledger) -> Set<Text> {
-  (bearers, refused) = bearers_in(survey, book)
-  var tagged = bearers.filter_map((serial, objects) => {
-    (try choose(survey, objects, book.issues[serial].object), serial)
-  })
-
-  for object, refusal in refused {
-    if refusal is :retired(serial) and not book.identities.has(book.issues[serial].object) {
-      tagged.push((object, serial))
-    }
-  }
-
-  var ids = Set<Text>(), uncoded = Map<Text, Int>()
-  if tagged.is_empty() { return ids }
-  for position, object in survey.objects {
-    if not object.has_code { uncoded[wording_in(object.id)] = position }
-  }
-
-  for (object, serial) in tagged {
-    id = book.issues[serial].object
-    left = uncoded.get(wording_in(id)) else continue
-    if could_have_been(survey.objects[object], survey.objects[left]) { ids.add(id) }
-  }
-
-  ids
-}
-
-// An object can be moved and described again, but a brass bell never was an iron key.
-fn could_have_been(tagged: Object, other: Object) -> Bool {
-  wording_in(tagged.id) != wording_in(other.id)
-    and (tagged.material.compare(other.material) is :agrees | :unknown
-      or evidence.share_a_word(tagged.description, other.description))
-}
-
 // For each number in use, the objects that bear its tag and are free to take it. And for each other
-// object with a tag, what's in its way.
-fn bearers_in(survey: Survey, book: Ledger) -> (Map<Serial, List<Int>>, Map<Int, Refusal>) {
+// object with a tag, what's in its way. earlier_work.stet rests on this, and on `choose`.
+pub fn bearers_in(survey: Survey, book: Ledger) -> (Map<Serial, List<Int>>, Map<Int, Refusal>) {
   claim lists_bearers(survey, book, result.0, survey.objects.size)
 
   var bearers = Map<Serial, List<Int>>(), refused = Map<Int, Refusal>()
@@ -217,7 +179,7 @@ fn refusal_by(book: Ledger, object: Str, serial: Serial) -> Refusal? {
 }
 
 // Of several with one tag, it can only be the numbered line with nothing but its label changed.
-fn choose(survey: Survey, bearers: [Int], issued_to: Str) -> Int? {
+pub fn choose(survey: Survey, bearers: [Int], issued_to: Str) -> Int? {
   claim if result is some(chosen) { bearers.has(chosen) } else { bearers.size != 1 }
 
   if bearers is [only] { return only }
