@@ -7,7 +7,7 @@ import ./example
 import ./rules/inventory { Object }
 import ./rules/itemised
 import ./rules/itemising { Revision }
-import ./rules/ledger { Holding, Issue, Revised, Serial, in_the_way, max_serial, temporary_number }
+import ./rules/ledger { Holding, Issue, Revised, Serial, in_the_way, max_serial }
 import ./rules/outcome { Outcome }
 import ./rules/placing { Placement, Snapshot }
 import ./rules/project { Decision, Project, Reserved }
@@ -16,6 +16,7 @@ import ./rules/register { Entry }
 import ./rules/survey { Lists, Survey }
 import ./rules/tagging { Tags }
 import ./rules/used_numbers
+import ./rules/t_number { temporary_number }
 
 // The example has a ledger of its own, so that playing with it uses up no real numbers.
 data Saved is Json { own: Project, example: Project, shows_example: Bool }

@@ -3,13 +3,14 @@ import json
 import time
 import ./candidates
 import ./itemising { Piece }
-import ./ledger { Issue, Ledger, Serial, temporary_number }
+import ./ledger { Issue, Ledger, Serial }
 import ./matching
 import ./outcome { Outcome }
 import ./project { Project }
 import ./sets
 import ./survey { Lists, Survey }
 import ./tagging { Tags }
+import ./t_number { temporary_number }
 
 // Each object is a line of an inventory from its label on, as in "212|Teapot|Porcelain". Their item
 // codes are S1, S2 and so on.

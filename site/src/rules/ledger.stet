@@ -4,9 +4,9 @@ import json { Json }
 import time
 import ./itemising { Itemising, Piece, Revision, has_serial, none_reuses, piece_id, whole_of }
 
-// Temporary numbers are T.1, T.2 and so on.
 pub const max_serial = 999_999_999
 
+// The 7 of the temporary number T.7, or of the piece 212.7.
 pub type Serial = Int where 0 <= it <= max_serial
 
 pub type Identity = entry(Text) | temporary(Serial)
@@ -57,8 +57,6 @@ pub spec fn never_reissues(before: Ledger, after: Ledger) -> Bool {
 }
 
 pub fn Ledger.new() -> Ledger { Ledger {} }
-
-pub fn temporary_number(serial: Serial) -> Text { "T.{serial}" }
 
 // An object that's ruled out of an entry is ruled out of all its pieces.
 pub fn Ledger.is_ruled_out(self, object: Str, entry: Str) -> Bool {

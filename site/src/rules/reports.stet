@@ -2,11 +2,12 @@
 import fields
 import time
 import ./inventory { Object }
-import ./ledger { Ledger, temporary_number }
+import ./ledger { Ledger }
 import ./outcome { Outcome }
 import ./register { Entry }
 import ./sets { Tally }
 import ./survey { Survey }
+import ./t_number { temporary_number }
 
 pub data MissingRow is fields.Fields {
   entry: Int,

@@ -2,7 +2,8 @@
 import ./label { Label }
 import ./ledger { Serial }
 import ./notation
-import ./number { Number }
+import ./number
+import ./t_number { number_of }
 
 pub type TagReading =
   | whole(Serial)
@@ -12,7 +13,7 @@ pub type TagReading =
 
 // It's none if nothing on the label looks like a tag.
 pub fn read(written: Str) -> TagReading? {
-  if not written.lower_ascii().has('t') { return none }
+  if not t_number.may_be_in(written) { return none }
   words = words_in(written).map(word => Label(word)).filter(shows_a_t)
   readings = Set.of(words.map(read_word)).into_list()
   match readings.filter(it => it != :damaged) {
@@ -27,13 +28,11 @@ pub fn read(written: Str) -> TagReading? {
   }
 }
 
-fn number_of(serial: Serial) -> Number { Number(["t", "{serial}"]) }
-
 // The space in "T 1" and "T. 1" is a part of the tag.
 fn words_in(written: Str) -> List<Text> {
   var words = List<Text>()
   for word in label.split_words(written) {
-    if edit words.last() is some(last) and number.tidy(last).trim_suffix(".") == "t" {
+    if edit words.last() is some(last) and number.tidy(last).trim_suffix(".") == t_number.prefix {
       if word.get(0) is some('0'..='9' | '?' | '_') {
         last.add(word)
         continue
@@ -48,15 +47,17 @@ fn words_in(written: Str) -> List<Text> {
 
 fn shows_a_t(word: Label) -> Bool {
   text = number.tidy(word.written)
-  not word.highest_after('t').is_empty()
-    or (word.is_damaged and text.starts_with("t") and text.get(1) is not some('a'..='z'))
+  not word.highest_after(t_number.letter).is_empty()
+    or (word.is_damaged
+      and text.starts_with(t_number.prefix)
+      and text.get(1) is not some('a'..='z'))
 }
 
 fn read_word(word: Label) -> TagReading {
   listed = notation.expand(word.written) catch _ { [] }
   if listed.size > 1 { return :several }
   if word.is_damaged { return :damaged }
-  serial = Serial.of(word.highest_after('t').first() else -1)
+  serial = Serial.of(word.highest_after(t_number.letter).first() else -1)
   if serial is some(it) and word.could_be(number_of(it)) {
     :whole(it)
   } else {

@@ -1,3 +1,5 @@
+import ./t_number { temporary_number }
+
 test "a tag is the same however it's spelled, and may be one word of the label" {
   tag = each("T.1", "T1", "t.01", "T 1", "T. 1", "T/1", "T-1", "T.1.", "No.T.1", "#t001")
   for wording in ["@", "4?; @", "@ (tied on)", "41, @", "tag @, 212a", "@ or T1", "[torn] @"] {
@@ -6,7 +8,7 @@ test "a tag is the same however it's spelled, and may be one word of the label" 
 }
 
 test "every number that's issued reads back from its tag" (serial: Serial) {
-  expect read(ledger.temporary_number(serial)) == :whole(serial)
+  expect read(temporary_number(serial)) == :whole(serial)
 }
 
 test "a tag with anything lost is damaged" {

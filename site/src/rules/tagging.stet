@@ -1,8 +1,9 @@
 // Knows a numbered object by its tag. Like an automatic match, that's worked out afresh and never
 // saved, so the book still has each number under the id that it was issued to.
-import ./ledger { Ledger, Serial, temporary_number }
+import ./ledger { Ledger, Serial }
 import ./object_id { is_relabelled }
 import ./survey { Survey, ascends }
+import ./t_number { key_of, temporary_number }
 
 // Why a tag isn't followed. Objects are named by their positions in the survey.
 pub type Refusal =
@@ -150,14 +151,12 @@ spec fn lists_bearers(
   }
 }
 
-fn key_of(serial: Serial) -> Text { "t{serial}" }
-
 // Every T number that an entry or its set has had.
 fn listed_keys(survey: Survey) -> Set<Text> {
   var keys = Set<Text>()
   for entry in survey.entries {
     for listed in entry.own_numbers() + entry.wholes {
-      if listed.key.starts_with("t") { keys.add(listed.key) }
+      if listed.key.starts_with(t_number.prefix) { keys.add(listed.key) }
     }
   }
 

@@ -1,14 +1,23 @@
-// Finds the temporary numbers that someone has used before. It asks each list's reader, and also
-// looks in every cell, even on a line that can't be read, since skipping a number costs nothing.
+// Finds the highest temporary number that someone has used before. Skipping a number costs little,
+// and issuing one again can't be undone. So the likelier a text is to mean a T number, the more
+// freely it's searched, even on a line that can't be read:
+//
+//   Text                             Search                    Why
+//   Entries and changes, as read     t_number.serial_of        These are certain, and it's proved.
+//   Every cell of every list         t_search.plain            A remark may have one, among words.
+//   Labels, and renumbered numbers   t_search.damaged          Only there does [ST].8 mean a tag.
+//   Renumbered numbers               t_search.after_any_word   All their digits are numbers.
+//
+// Which tag an object wears is another question, and tag_reading.stet answers it more strictly.
 import ./inventory
-import ./label { Label }
 import ./ledger { Serial, max_serial }
-import ./notation
 import ./number { Number }
 import ./register
 import ./renumbering { Change }
 import ./sheet
 import ./survey { Lists }
+import ./t_number { serial_of }
+import ./t_search
 
 pub fn highest_in(lists: Lists) -> Serial {
   claim has_none_above(lists, result)
@@ -55,121 +64,21 @@ spec fn is_above(listed: Number, highest: Int) -> Bool {
     and highest < serial <= max_serial
 }
 
-fn serial_of(listed: Number) -> Int? {
-  if listed.segments.first() == "t" { listed.segments.get(1)?.to_int() } else { none }
-}
-
 // A number that's too large to be issued needn't be avoided.
 fn raise(edit highest: Serial, serial: Int?) {
   highest = max(highest, Serial.of(serial else 0) else 0)
 }
 
 fn highest_mentioned_in(lists: Lists) -> Serial {
-  var highest: Serial = 0
+  cells = [lists.register, lists.inventory, lists.renumberings].flat_map(it => sheet.all_cells(it))
+  labels = inventory.written_labels(lists.inventory)
   renumbered = renumbering.written_numbers(lists.renumberings)
-  for written in inventory.written_labels(lists.inventory) + renumbered {
-    if not written.lower_ascii().has('t') { continue }
-    for tag in [written] + tags_in(written) {
-      for serial in Label(tag).highest_after('t') { raise(edit highest, serial) }
-    }
-  }
+  mentioned = cells.flat_map(it => t_search.plain(it))
+    + (labels + renumbered).flat_map(it => t_search.damaged(it))
+    + renumbered.flat_map(it => t_search.after_any_word(it))
 
-  for serial in renumbered.flat_map(cell => worded_in(cell)) { raise(edit highest, serial) }
-
-  for text in [lists.register, lists.inventory, lists.renumberings] {
-    for cell in sheet.all_cells(text) {
-      for serial in serials_in(cell.lower_ascii()) { raise(edit highest, serial) }
-    }
-  }
+  var highest: Serial = 0
+  for serial in mentioned { raise(edit highest, serial) }
 
   highest
-}
-
-const tag_characters = ascii_set("0123456789?_* ./:()-")
-
-// Each stretch that could be a tag by itself. It begins with a T, or with brackets that may have
-// one.
-fn tags_in(written: Str) -> List<Text> {
-  text = number.tidy(written).replace("…", "*")
-  var tags = List<Text>()
-  for at, byte in text.bytes {
-    before = text.get(at - 1) else ' '
-    may_begin = byte == 't' or (byte == '[' and not before.is_digit())
-    if not may_begin or before is 'a'..='z' { continue }
-    var end = if byte == 't' { text.bytes.skip(at + 1, tag_characters) } else { at }
-    while text.get(end) == '[' and text[end..].find(']') is some(closing) {
-      end = text.bytes.skip(end + closing + 1, tag_characters)
-    }
-
-    tags.push(text[at..end])
-  }
-
-  tags
-}
-
-const letters_and_digits = ascii_set_where(c => c is 'a'..='z' | '0'..='9')
-
-// No list has every word that could come before a T number's digits, as in "T.1 until 40". So in a
-// cell that's meant for numbers, all after any word count, up to a year or another prefix.
-fn worded_in(cell: Str) -> List<Int> {
-  plain =
-    cell.lower_ascii().bytes.map(byte => if letters_and_digits.has(byte) { byte } else { ' ' })
-  segments = number.segments_of(plain.utf8_lossy()) else panic("only letters and digits are left")
-  var serials = List<Int>(), is_after_t = false, is_after_word = false
-  for i, segment in segments {
-    is_prefix = number.is_part_letter(segment) and number.is_digits(segments.get(i + 1) else "")
-    if segment == "t" or is_prefix or number.is_year(segment.to_int()) {
-      (is_after_t, is_after_word) = (segment == "t", false)
-    } else if segment.to_int() is some(serial) {
-      if is_after_t and is_after_word { serials.push(serial) }
-    } else if not number.is_part_letter(segment) {
-      is_after_word = true
-    }
-  }
-
-  serials
-}
-
-const separators = ascii_set(" ./:()-")
-const digits = ascii_set("0123456789?_")
-
-fn serials_in(cell: Str) -> List<Int> {
-  var serials = List<Int>()
-  for at, byte in cell.bytes {
-    is_in_word = cell.get(at - 1) is some('a'..='z') or cell.get(at + 1) is some('a'..='z')
-    if byte != 't' or is_in_word { continue }
-    rest = in_notation(number.tidy(cell[at..]))
-    start = rest.bytes.skip(1, separators)
-    written = rest[start..rest.bytes.skip(start, digits)]
-    serials.push(label.highest_value(written.replace("_", "?")) else continue)
-    serials += range_from(rest, start)
-  }
-
-  serials
-}
-
-// Puts "t no. 1 through 40" as the register would.
-fn in_notation(text: Str) -> Text {
-  after_t = text[text.bytes.skip(1, separators)..]
-  plain = if number.tidy(after_t) == after_t { Text(text) } else { "t.{number.tidy(after_t)}" }
-  plain.replace(" through ", "-").replace(" thru ", "-").replace(" or ", ",")
-}
-
-const range_characters = ascii_set("0123456789 .,-to")
-
-// The serials in a range or a list, such as "t.1-40, 44 (lost)", whose digits begin at `start`.
-fn range_from(text: Str, start: Int) -> List<Int> {
-  whole = notation.expand(text, allows_one_letter: true) catch _ { [] }
-  if not whole.is_empty() { return whole.filter_map(serial_of) }
-
-  plain = notation.with_commas("t.{text[start..]}")
-  written = plain[..plain.bytes.skip(0, range_characters)].trim_end_chars(ascii_set(" .,-to"))
-  numbers = notation.expand(written) catch _ { return ends_in(written) }
-  numbers.filter_map(serial_of)
-}
-
-// A range that's too long to expand still has an end, which may be shortened, as in 5000-999.
-fn ends_in(range: Str) -> List<Int> {
-  ends = range.split_in(ascii_set(" .,-to")).filter(end => not end.is_empty())
-  ends.filter_map(end => "{ends[0][..max(ends[0].size - end.size, 0)]}{end}".to_int())
 }

@@ -1,3 +1,6 @@
+import ./label { Label }
+import ./notation
+
 fn in_register(text: Str) -> Int { highest_in(Lists { register: text }) }
 
 fn on_label(label: Str) -> Int { highest_in(Lists { inventory: "S1|A|{label}|Cup" }) }

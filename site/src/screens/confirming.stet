@@ -3,11 +3,12 @@ import widgets/dialog
 import ../museum
 import ../rules/inventory { Object }
 import ../rules/itemising { text_of_id }
-import ../rules/ledger { Holding, temporary_number }
+import ../rules/ledger { Holding }
 import ../rules/object_id
 import ../rules/register { Entry }
 import ./desk { keep_on_desk }
 import ./numbering { retirement }
+import ../rules/t_number { temporary_number }
 
 pub view ConfirmButton(object: Object, entry: Entry, ...button) {
   <button on.click={confirm(object, entry)} ...>"Confirm"</button>

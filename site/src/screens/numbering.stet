@@ -8,9 +8,10 @@ import ../parts/tag { Tag }
 import ../rules/inventory { Object }
 import ../rules/itemising { text_of_id }
 import ../rules/label { Label }
-import ../rules/ledger { Holding, Serial, temporary_number }
+import ../rules/ledger { Holding, Serial }
 import ../rules/tagging { Refusal }
 import ./desk { decide_about }
+import ../rules/t_number { temporary_number }
 
 pub const retirement = "A retired number stays in the book, and is never issued again."
 
