@@ -1,5 +1,6 @@
 // Gathers all that's listed under a set's number into that set, wherever it is in the register.
 import ./evidence
+import ./history { History, Moved }
 import ./label { Label }
 import ./notation
 import ./number { Number }
@@ -14,6 +15,47 @@ pub data SetNumber { number: Number, part: Int? = none, others: List<Number> = [
 pub fn listed_numbers(listed: Register) -> List<SetNumber> {
   numbers = listed.heads + listed.entries.flat_map(it => it.wholes)
   Map.of(numbers, it => (it.key, SetNumber { number: it })).values()
+}
+
+// The numbers that several parts of one set have been under. That leaves out one that went on to
+// another number without them, as 213 does when 212-213 → 213-214 hands it from set to set.
+pub fn shared_numbers(entries: [Entry], history: History) -> List<SetNumber> {
+  var found = List<SetNumber>(), counts = Map<(Int, Text), Int>()
+  for position, entry in entries {
+    for whole in entry.wholes {
+      if history.later_numbers(whole).last() is some(end)
+          and not entry.current_number().extends(end) {
+        continue
+      }
+
+      edit count = counts.get_or_insert((entry.set, whole.key), 0)
+      count += 1
+      if count != 2 { continue }
+      found.push(SetNumber { number: whole, part: position, others: history.other_numbers(whole) })
+    }
+  }
+
+  found
+}
+
+// After 301-303 → C.31.1-3, the set has the number C.31, and any other that C.31 has had. Returns
+// whether any set gained one.
+pub fn gain_set_numbers(edit entries: List<Entry>, moved: [Moved], history: History) -> Bool {
+  claim register.are_same_parts(old entries, entries)
+
+  var has_gained = false
+  for _, parts in moved.group_by(it => (it.set, it.line)) {
+    for whole in number.sets_among(parts.map(it => it.number)) {
+      others = history.other_numbers(whole)
+      for part in parts {
+        if part.number.extends(whole) and entries[part.entry].gain_whole(whole, others) {
+          has_gained = true
+        }
+      }
+    }
+  }
+
+  has_gained
 }
 
 // Returns whether any entry changed its set, or gained a number.

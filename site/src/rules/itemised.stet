@@ -1,5 +1,6 @@
 // Which entries the registrar can itemise, and the entries that their pieces become.
 import ./gathering
+import ./history { History }
 import ./itemising { Itemising, Piece, piece_id }
 import ./ledger { Serial, max_serial }
 import ./material { Material }
@@ -7,7 +8,7 @@ import ./measurements { Measurements }
 import ./newcomers { Host }
 import ./number { Number }
 import ./register { Entry, Register, SetHeading, Step }
-import ./renumbering { Change, History }
+import ./renumbering { Change }
 import ./survey { Survey }
 import ./words { has_any }
 

@@ -1,8 +1,8 @@
 // Gathers into a set the entries that a renumbering has made more parts of it.
 import ./gathering
+import ./history { History }
 import ./number { Number }
 import ./register { Entry, Register }
-import ./renumbering { History }
 
 // A number that a set has or has had, and the positions of its parts that have been under it.
 pub data Host { number: Number, parts: List<Int> }

@@ -1,3 +1,5 @@
+import ./register { Entry }
+
 fn renumbered(listed: Str, changed: Str) -> (List<Entry>, List<Problem>) {
   var found = register.read(listed)
   clashes = apply(read(changed).changes, edit found)
