@@ -1,6 +1,5 @@
 // Which entries the registrar can itemise, and the entries that their pieces become.
 import ./gathering
-import ./history { History }
 import ./itemising { Itemising, Piece, piece_id }
 import ./ledger { Serial, max_serial }
 import ./material { Material }
@@ -8,7 +7,7 @@ import ./measurements { Measurements }
 import ./newcomers { Host }
 import ./number { Number }
 import ./register { Entry, Register, SetHeading, Step }
-import ./renumbering { Change }
+import ./renumbering
 import ./survey { Survey }
 import ./words { has_any }
 
@@ -31,23 +30,19 @@ pub fn itemisable(entries: [Entry]) -> Map<Text, Entry> {
   Map.of(lone, entry => (entry.number.key, entry))
 }
 
-// An itemised entry is a set, so it takes in what has been renumbered as one more of its parts.
-pub fn with_newcomers(
-  take listed: Register,
-  changes: [Change],
+// An itemised entry is a set, so another may be renumbered into it, under any of its numbers.
+pub fn hosts_in(
+  entries: [Entry],
   itemisings: Map<Text, Itemising>,
   allowed: Map<Text, Entry>,
-) -> Register {
-  claim gathering.only_joins(old listed, result) and result.problems == old listed.problems
-
+) -> List<Host> {
   var hosts = List<Host>()
-  for position, entry in listed.entries {
+  for position, entry in entries {
     if pieces_in_force(entry, itemisings, allowed).is_empty() { continue }
     hosts += entry.own_numbers().map(own => Host { number: own, parts: [position] })
   }
 
-  if not hosts.is_empty() { newcomers.gather(edit listed, hosts, History(changes)) }
-  listed
+  hosts
 }
 
 // An itemising whose entry isn't `allowed` is set aside.
@@ -62,9 +57,6 @@ pub fn apply(itemisings: Map<Text, Itemising>, allowed: Map<Text, Entry>, edit l
   if wholes.is_empty() { return }
   name_sets(edit listed.sets, wholes)
   listed.entries = with_pieces(listed.entries, itemisings, allowed)
-
-  // An unread line under one of the entry's other numbers may list a part of the new set.
-  gathering.hold_unread_lines(edit listed)
 }
 
 fn pieces_in_force(

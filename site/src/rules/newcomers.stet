@@ -28,8 +28,6 @@ pub fn gather(edit listed: Register, hosts: [Host], history: History) {
     others = history.other_numbers(host.number)
     gathering.take_in(edit listed, host.parts + newcomers, host.number, others)
   }
-
-  gathering.hold_unread_lines(edit listed)
 }
 
 // One that has the very number of a part is a clash, which is reported, and not one more part.

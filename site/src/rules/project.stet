@@ -1,5 +1,6 @@
 // One museum's lists, and all that has been decided about them. This is what the page saves.
 import json { Json }
+import ./assembly
 import ./evidence
 import ./inventory { Object }
 import ./itemised
@@ -179,7 +180,7 @@ pub fn Project.backup(self, used: Serial, used_by_pieces: Map<Text, Serial>) -> 
 
 // Takes a backup's lists, and adds its decisions to these.
 pub fn Project.restore(edit self, backup: Project) {
-  allowed = itemised.itemisable(survey.listed_in(backup.lists).0.entries)
+  allowed = itemised.itemisable(assembly.renumbered(backup.lists).listed.entries)
   @keep_guessed_order()
   @ledger.merge(backup.ledger, itemised.set_aside(@ledger.itemisings, allowed))
   @set_lists(backup.lists)

@@ -1,9 +1,8 @@
 // How one pasted list was understood, so that the registrar can check it before she saves it.
 import fields
+import ./assembly { Assembly }
 import ./inventory
 import ./measurements { Measurements }
-import ./register
-import ./renumbering
 import ./sheet { Problem }
 import ./survey { Lists }
 
@@ -50,7 +49,7 @@ pub fn read(lists: Lists, kind: Kind) -> Reading {
 }
 
 fn read_register(text: Str) -> Reading {
-  found = register.read(text)
+  found = assembly.as_listed(text)
   parts = found.entries.group_by(entry => entry.set)
   var rows = found.entries.map(entry => ReadRow {
     id: entry.number.key,
@@ -98,9 +97,7 @@ fn read_inventory(text: Str) -> Reading {
 }
 
 fn read_renumberings(lists: Lists) -> Reading {
-  found = renumbering.read(lists.renumberings)
-  var listed = register.read(lists.register)
-  clashes = renumbering.apply(found.changes, edit listed)
+  Assembly { renumberings: found, clashes, .. } = assembly.renumbered(lists)
   rows = found.changes.map(change => ReadRow {
     id: "{change.line}/{change.from.key}",
     line: change.line,

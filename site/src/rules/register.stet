@@ -1,5 +1,4 @@
 // The old register, with its ranges and parts expanded into one entry for each object.
-import ./gathering
 import ./material { Material }
 import ./measurements { Measurements }
 import ./notation
@@ -100,6 +99,8 @@ const layout = Layout {
   minds_separators: false,
 }
 
+// Its sets are only those that the lines themselves make. assembly.stet gives them their other
+// parts.
 pub fn read(text: Str) -> Register {
   claim accounts_for(result, text)
   claim has_no_repeats(result.entries)
@@ -123,7 +124,7 @@ pub fn read(text: Str) -> Register {
     for set in reader.sets_beside(row) { reader.sets[set].hold(row.line) }
   }
 
-  var register = Register {
+  Register {
     entries: reader.entries,
     sets: reader.sets,
     titles: reader.titles,
@@ -132,9 +133,6 @@ pub fn read(text: Str) -> Register {
     problems,
     unused_headings: pasted.unused_headings,
   }
-
-  _ = gathering.gather(edit register, gathering.listed_numbers(register))
-  register
 }
 
 pub fn rival_headings(text: Str) -> List<Text> { sheet.rivals_for(:number, text, layout) }

@@ -1,9 +1,10 @@
+import ./assembly { as_listed }
 import ./evidence
 import ./label { Label }
 
 // Each set, as in "42 Tea service: 42a 42b".
 fn sets(text: Str) -> List<Text> {
-  register = read(text)
+  register = as_listed(text)
   List
     .filled_by(register.sets.size, i => {
       parts = register.entries.filter(entry => entry.set == i).map(entry => entry.number.text)
@@ -13,7 +14,7 @@ fn sets(text: Str) -> List<Text> {
 }
 
 fn described(text: Str) -> List<Text> {
-  read(text).entries.map(it => "{it.number.text} {it.description} {it.material.written}")
+  as_listed(text).entries.map(it => "{it.number.text} {it.description} {it.material.written}")
 }
 
 test "parts gather under their number, even from a later page" {
@@ -42,13 +43,13 @@ test "a title names a set, but a teapot above its lid is an object" {
   expect sets("42|Tea service\n42.1|Teapot\n43|Fan\n42.2|Jug")
     == ["42 Tea service: 42.1 42.2", "43 Fan: 43"]
   expect sets("42|Teapot\n42a|Lid") == ["42 Teapot: 42 42a"]
-  expect read("42|Teapot, from a set\n42a|Lid").entries.size == 2
+  expect as_listed("42|Teapot, from a set\n42a|Lid").entries.size == 2
   expect sets("42|Tea service\n43|Fan")[0] == "42 Tea service: 42"
-  expect read("42|Tea service\n42.1|Teapot").entries[0].wholes.map(it => it.text) == ["42"]
+  expect as_listed("42|Tea service\n42.1|Teapot").entries[0].wholes.map(it => it.text) == ["42"]
 }
 
 test "a piece under two titles has the numbers of both" {
-  entry = read("42|Tea service\n42a|Pair of jugs\n42a.1|Jug").entries[0]
+  entry = as_listed("42|Tea service\n42a|Pair of jugs\n42a.1|Jug").entries[0]
   expect entry.wholes.map(it => it.text) == ["42", "42a"]
 }
 
@@ -65,63 +66,20 @@ test "names after a colon go to the parts, if there's one for each" {
 test "a column of parts is a count or a list of letters" {
   expect sets("No.|Name|Parts\n7|Cups|2\n8|Jugs|a-b\n9|Fan|1")
     == ["7 Cups: 7.1 7.2", "8 Jugs: 8a 8b", "9 Fan: 9"]
-  expect read("No.|Parts\n7a-b|3").problems[0].message
+  expect as_listed("No.|Parts\n7a-b|3").problems[0].message
     == "It counts 3 parts, but its numbers come to 2."
 }
 
 test "a number that's listed twice is reported" {
-  register = read("42|Vase\n042|Fan")
+  register = as_listed("42|Vase\n042|Fan")
   expect register.entries.size == 1
   expect register.problems == [Problem { line: 2, message: "042 is already on line 1." }]
-}
-
-test "an unread line is held against its own set and its neighbours" {
-  register = read("42a-b|Cups\n43|Vase\n44|Fan\n42c-?|Cups\n45|Key\n46|Box")
-  expect register.problems.map(it => it.line) == [4]
-  expect register.sets.map(it => it.unread_lines) == [[4], [], [4], [4], []]
-}
-
-test "an unread line is held against its title, and every set that it names" {
-  held = read("42|Tea service\n42.1|Teapot\n43|Vase\n44|Fan\n42.3-|Cups").sets
-  expect held.map(it => it.unread_lines) == [[5], [], [5]]
-  expect read("8a-b|Cups\n43|Vase\n44|Fan\n7-8?|Jugs").sets.map(it => it.unread_lines)
-    == [[4], [], [4]]
-}
-
-const forms: List<Text> = [
-  "#|Thing", "#a-b|Thing", "#c|Thing", "#.1|Thing", "#.2|Thing", "#.2a|Thing", "#.1-3|Thing",
-  "#-4|Thing", "#|Tea service", "#d, 5d|Thing",
-]
-
-fn lines_from(picks: [(u8, u8)]) -> List<Text> {
-  picks.map(((stem, form)) => forms[form % 10].replace("#", "{stem % 3 + 1}"))
-}
-
-fn parts_of(register: Register, set: Int) -> List<Text> {
-  register.entries.filter(it => it.set == set).map(it => it.number.key)
-}
-
-// The line is written again at the end, since an unread title lists no part, but changes how the
-// lines below it are grouped.
-test "a set that gains a part when an unread line is written out again was held until then" (
-  picks: [(u8, u8); 6],
-  pick: u8,
-) {
-  var lines = lines_from(picks)
-  line = replace(edit lines[pick % 6], "")
-  lines[pick % 6] = line.replace("|", "?|")
-  (before, after) = (read(lines.join("\n")), read((lines + ["9|Fan", line]).join("\n")))
-  for set, heading in before.sets {
-    parts = parts_of(before, set)
-    corrected = after.entries.first_where(it => it.number.key == parts.first()) else continue
-    if parts_of(after, corrected.set) != parts { expect not heading.unread_lines.is_empty() }
-  }
 }
 
 test "every number is one entry, in the set of its root" (lines: List<(u8, u8)>) {
   endings = ["", "a", "a-c", "b", ".1-2", ".1a", "-3", "?"]
   written = lines.map(((stem, ending)) => "{stem % 3 + 1}{endings[ending % 8]}")
-  register = read(written.map(it => "{it}|Thing").join("\n"))
+  register = as_listed(written.map(it => "{it}|Thing").join("\n"))
   keys = register.entries.map(it => it.number.key)
   expect Set.of(keys).size == keys.size
   for one in register.entries {
@@ -162,35 +120,9 @@ test "however a line is written, it lists just the parts that were meant, or is 
   whole = each("42", "212", "C.31", "1923.7")
   for (written, count, meant) in shorthands {
     line = "{written}|{count}".replace("#", whole)
-    register = read("No|Qty\n{line}")
+    register = as_listed("No|Qty\n{line}")
     listed = register.entries.map(it => it.number.text).join(" ")
     if register.problems.is_empty() { expect (line, listed) == (line, meant.replace("#", whole)) }
-  }
-}
-
-test "however a part's line is spoiled, it's held against its set, and not against others" {
-  (listed, part) = each(
-    ("42a-b|Cups", "42c"),
-    ("42a-b|Cups", "42c-e"),
-    ("42|Tea service\n42.1-2|Cups", "42.3"),
-    ("C.31a-b|Cups", "C.31c"),
-    ("1923.7.1-2|Cups", "1923/7/3a"),
-  )
-  ways = [
-    "#?|Jug",
-    "?#|Jug",
-    "9?, #|Jug",
-    "see # (lid)|Jug",
-    "# Jug 3 in",
-    "|#|Jug",
-    "Jug|blue|#|China|2 in",
-  ]
-  var lines = ways.map(way => way.replace("#", part))
-  for at in 0..part.size { lines.push("{part[..at]}?{part[at + 1..]}|Jug") }
-  for line in lines {
-    register = read("{listed}\n555|Fan\n556|Key\n{line}\n557|Box")
-    expect (line, register.problems.size) == (line, 1)
-    expect (line, register.sets.map(it => it.unread_lines.size)) == (line, [1, 0, 1, 1])
   }
 }
 
@@ -206,19 +138,13 @@ test "the number's column is found on either side of any other that has numbers 
   }
 }
 
-test "a long smudge on an unread line is soon passed over" {
-  for size in [22, 38, 5000] {
-    expect read("7|Cup\n1{"?".repeat(size)}|Jug").problems.size == 1
-  }
-}
-
 test "a size that can be read makes a title an object, and its set keeps its other parts" {
   whole = each("42", "C.31", "1911")
   ending = each("a", ".1")
   sizes = [("L 5 in", true), ("12 x 8 cm", true), ("do.", true), ("12", false), ("small", false)]
   for (size, is_object) in sizes {
     lines = "9|Key||4 in\n#|Pair of tongs||{size}\n#{ending}|Case\n8|Fan\n#.2|Chain"
-    entries = read(lines.replace("#", whole)).entries.filter(it => it.set == 1)
+    entries = as_listed(lines.replace("#", whole)).entries.filter(it => it.set == 1)
     parts = (if is_object { "# #{ending} #.2" } else { "#{ending} #.2" }).replace("#", whole)
     expect entries.map(it => it.number.text).join(" ") == parts
     expect entries.all(it => evidence.fits(Label(whole), it))
@@ -240,7 +166,7 @@ test "a line is read just when all of its numbers are new, or it describes a lon
     }
   }
 
-  register = read(lines.join("\n"))
+  register = as_listed(lines.join("\n"))
   expect register.problems.map(it => it.line) == unread
   expect register.entries.size == line_sizes.size
 }
@@ -248,11 +174,11 @@ test "a line is read just when all of its numbers are new, or it describes a lon
 test "a range is unread with one letter after it, however it's written, and read with two" {
   range = each("301-303", "301 to 3", "C.1-3", "7.1–7.3", "9, 11-13")
   for line in ["#a|", "# B|", "#(cc)|", "#.a|", "#|a", "#a, 500|"] {
-    expect (line, read("No|Qty\n{line}".replace("#", range)).problems.size) == (line, 1)
+    expect (line, as_listed("No|Qty\n{line}".replace("#", range)).problems.size) == (line, 1)
   }
 
   for line in ["#a-b|", "#a, b|", "# a & c|", "#|a-b"] {
-    expect (line, read("No|Qty\n{line}".replace("#", range)).problems.size) == (line, 0)
+    expect (line, as_listed("No|Qty\n{line}".replace("#", range)).problems.size) == (line, 0)
   }
 }
 
@@ -269,7 +195,7 @@ test "the numbers are read from the surest column, wherever it stands" (picks: [
     drawn.map(((group, pick)) => number_headings[group][pick % number_headings[group].size])
   surest = drawn.find_min_by(it => it.0) else panic("there are three")
   text = "{headings.join("|")}|Name\n0|1|2|Cup"
-  expect read(text).entries[0].number.text == "{surest}"
+  expect as_listed(text).entries[0].number.text == "{surest}"
 
   // Any that are as sure are named.
   equals = [0, 1, 2].filter(i => drawn[i].0 == drawn[surest].0)
@@ -277,5 +203,5 @@ test "the numbers are read from the surest column, wherever it stands" (picks: [
 }
 
 test "a number with commas may stand alone among lines that have other separators" {
-  expect read("41|Key\n42|Key\n212a, b").entries.size == 4
+  expect as_listed("41|Key\n42|Key\n212a, b").entries.size == 4
 }

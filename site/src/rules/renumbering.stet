@@ -1,11 +1,8 @@
-// Past renumberings, which give an entry other numbers that its label might have.
-import ./gathering
-import ./history { History, clashes_in }
-import ./newcomers
+// Reads the list of past renumberings. history.stet follows them.
 import ./notation
 import ./number { Number }
-import ./register { Register }
 import ./sheet { Heading, Layout, Problem, Row }
+import ./unread_lines
 
 // A number that was retired has no successor.
 pub data Change { line: Int, from: Number, to: Number?, note: Text }
@@ -75,7 +72,7 @@ pub fn numbers_in(text: Str) -> List<Number> {
   found = read(text)
   found.changes.map(it => it.from)
     + found.changes.filter_map(it => it.to)
-    + found.unread.flat_map(row => gathering.legible_in(row))
+    + found.unread.flat_map(row => unread_lines.legible_in(row))
 }
 
 data Unreadable { message: Text }
@@ -104,23 +101,4 @@ fn changes_on(row: Row, like_arrows: Str) -> List<Change> fails Unreadable {
 
 fn expand(written: Str) -> List<Number> fails Unreadable {
   notation.expand(written) catch e { fail Unreadable { message: notation.explain(e) } }
-}
-
-// Gives each entry its other numbers, and returns the clashes among them.
-pub fn apply(changes: [Change], edit listed: Register) -> List<Problem> {
-  claim gathering.only_joins(old listed, listed)
-
-  if changes.is_empty() { return [] }
-  history = History(changes)
-  history.follow_wholes(edit listed.entries)
-
-  // A set that gains a number, or a part, may follow more changes, and so gain another.
-  loop {
-    moved = history.follow(edit listed.entries)
-    has_gained = gathering.gain_set_numbers(edit listed.entries, moved, history)
-    has_gathered = gathering.gather(edit listed, gathering.shared_numbers(listed.entries, history))
-    if has_gained or has_gathered { continue }
-    newcomers.gather(edit listed, newcomers.hosts_in(listed, history), history)
-    return clashes_in(listed.entries, moved)
-  }
 }

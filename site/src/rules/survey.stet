@@ -1,15 +1,13 @@
 // All that follows from the three lists and the itemisings, before any object is decided.
 import json { Json }
+import ./assembly { Assembly }
 import ./evidence { fits, fits_as_listed }
-import ./gathering
 import ./inventory { Object }
-import ./itemised
 import ./itemising { Itemising, whole_of }
 import ./label { Label }
 import ./object_id
-import ./register { Entry, Register, SetHeading }
+import ./register { Entry, SetHeading }
 import ./renumbering
-import ./sheet { Problem }
 
 // The lists as they were pasted.
 pub data Lists is Json { register: Text = "", inventory: Text = "", renumberings: Text = "" }
@@ -99,35 +97,17 @@ pub spec fn ascends(positions: [Int]) -> Bool {
   every i in 1..positions.size { positions[i - 1] < positions[i] }
 }
 
-// The register with its renumberings applied, and the clashes among those.
-pub fn listed_in(lists: Lists) -> (Register, List<Problem>) {
-  spec as_read = register.read(lists.register)
-  claim gathering.only_joins(as_read, result.0) and register.has_no_repeats(result.0.entries)
-  claim result.0.problems == as_read.problems
-
-  var listed = register.read(lists.register)
-  clashes = renumbering.apply(renumbering.read(lists.renumberings).changes, edit listed)
-  (listed, clashes)
-}
-
 pub fn Survey.new(lists: Lists, itemisings: Map<Text, Itemising> = Map()) -> Survey {
-  spec as_read = register.read(lists.register)
-  spec surveyed = Register { entries: result.entries, sets: result.sets }
-  spec as_listed = listed_in(lists).0
-  spec changes = renumbering.read(lists.renumberings).changes
-  spec allowed = itemised.itemisable(as_listed.entries)
-  spec joined = itemised.with_newcomers(as_listed, changes, itemisings, allowed)
-  claim gathering.only_joins(as_listed, joined) and itemised.stands_in(joined, itemisings, surveyed)
+  spec assembled = assembly.finished(lists, itemisings).0.listed
+  claim identical(result.entries, assembled.entries) and identical(result.sets, assembled.sets)
   claim identical(result.objects, inventory.read(lists.inventory).objects)
   claim result.may_hide_fits
-    == (as_read.problems.size + renumbering.read(lists.renumberings).problems.size > 0)
+    == (register.read(lists.register).problems.size
+        + renumbering.read(lists.renumberings).problems.size
+      > 0)
 
-  var (listed, clashes) = listed_in(lists)
+  (Assembly { listed, renumberings, clashes }, itemisable) = assembly.finished(lists, itemisings)
   found = inventory.read(lists.inventory)
-  renumbered = renumbering.read(lists.renumberings)
-  itemisable = itemised.itemisable(listed.entries)
-  listed = itemised.with_newcomers(listed, renumbered.changes, itemisings, itemisable)
-  itemised.apply(itemisings, itemisable, edit listed)
   check_ids(listed.entries)
   fitting = found.objects.map(object => positions_fitting(object.label, listed.entries))
   part_of = List.filled_by(fitting.size, i => {
@@ -141,8 +121,8 @@ pub fn Survey.new(lists: Lists, itemisings: Map<Text, Itemising> = Map()) -> Sur
   })
 
   Survey {
-    problem_count: (listed.problems + found.problems + renumbered.problems + clashes).size,
-    may_hide_fits: not listed.problems.is_empty() or not renumbered.problems.is_empty(),
+    problem_count: (listed.problems + found.problems + renumberings.problems + clashes).size,
+    may_hide_fits: not listed.problems.is_empty() or not renumberings.problems.is_empty(),
     fitting,
     part_of,
     pieces,
