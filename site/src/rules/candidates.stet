@@ -19,13 +19,13 @@ pub fn candidate(survey: Survey, matches: Matches, object: Int, entry: Int) -> C
   (found, listed) = (survey.objects[object], survey.entries[entry])
   is_fit = fits(found.label, listed)
   is_part = not is_fit and survey.part_of[object].has(entry)
-  pieces = survey.pieces[object].filter(it => it.entries.has(entry))
+  words = survey.words[object].filter(it => it.entries.has(entry))
   Candidate {
     entry,
     evidence: if is_part {
       evidence.weigh_as_part(found, listed)
-    } else if not is_fit and pieces.min_by(it => not fits(it.label, listed)) is some(piece) {
-      evidence.weigh_by_piece(found, listed, piece.label)
+    } else if not is_fit and words.min_by(it => not fits(it.label, listed)) is some(word) {
+      evidence.weigh_by_word(found, listed, word.label)
     } else {
       evidence.weigh(found, listed)
     },
@@ -39,7 +39,7 @@ pub fn Candidate.is_plausible(self) -> Bool {
   @holder is none and @evidence.material != :differs and @evidence.size != :differs
 }
 
-// Every entry that the label or one of its pieces leads to, and every missing one that the object
+// Every entry that the label or one of its words leads to, and every missing one that the object
 // looks like, apart from those that are ruled out. The likeliest comes first.
 pub fn ranked(survey: Survey, ledger: Ledger, matches: Matches, object: Int) -> List<Candidate> {
   require 0 <= object < survey.objects.size
@@ -116,9 +116,9 @@ pub fn numbers_with_part(survey: Survey, object: Int) -> List<Text> {
   Map.of(found, fit => (fit.number.key, fit.number.text)).values()
 }
 
-// The pieces of the object's label that lead to an entry, as they're written.
-pub fn leading_pieces(survey: Survey, object: Int) -> List<Text> {
-  leading = survey.pieces[object].filter(it => not it.entries.is_empty())
+// The words of the object's label that lead to an entry, as they're written.
+pub fn leading_words(survey: Survey, object: Int) -> List<Text> {
+  leading = survey.words[object].filter(it => not it.entries.is_empty())
   Set.of(leading.map(it => copy it.label.written)).into_list()
 }
 

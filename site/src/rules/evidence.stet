@@ -24,12 +24,12 @@ pub fn fits_as_listed(label: Label, entry: Entry) -> Bool {
 pub type NumberKind = listed | alias | whole
 
 // The number by which a label fits an entry. The label may go on to a part that isn't listed, and
-// it may be just one `piece` of it that fits.
+// it may be just one `word` of it that fits.
 pub data Fit {
   number: Number,
   kind: NumberKind,
   has_unlisted_part: Bool = false,
-  piece: Label? = none,
+  word: Label? = none,
 }
 
 pub fn fit_of(label: Label, entry: Entry) -> Fit? {
@@ -76,11 +76,11 @@ pub fn weigh_as_part(object: Object, entry: Entry) -> Evidence {
   Evidence { ..weigh(object, entry), fit, label: :near }
 }
 
-// For an entry that only one piece of the label fits, which may have to be cut.
-pub fn weigh_by_piece(object: Object, entry: Entry, piece: Label) -> Evidence {
-  is_cut = not fits(piece, entry)
-  fit = fit_of(if is_cut { piece.without_ending() } else { piece }, entry)
-    .map(it => Fit { ..it, has_unlisted_part: is_cut, piece })
+// For an entry that only one word of the label fits, which may have to be cut.
+pub fn weigh_by_word(object: Object, entry: Entry, word: Label) -> Evidence {
+  is_cut = not fits(word, entry)
+  fit = fit_of(if is_cut { word.without_ending() } else { word }, entry)
+    .map(it => Fit { ..it, has_unlisted_part: is_cut, word })
   Evidence { ..weigh(object, entry), fit, label: :near }
 }
 

@@ -7,52 +7,52 @@ import ./survey { Survey }
 
 const waits_for_tea = "waits for 212.1 212.2 212.3 212.4"
 
-test "a number with a count beside it fits each of its pieces" {
+test "a number with a count beside it fits each of its parts" {
   survey = surveyed(tea_service, porcelain(["212", "212", "2?2", "212/4"]))
   expect fit_counts(survey) == [4, 4, 4, 1]
   expect standings(survey) == [waits_for_tea, waits_for_tea, waits_for_tea, "is 212.4"]
   expect Outcome(survey, Ledger()).sets.map(it => (it.found, it.parts.size)) == [(1, 4)]
 }
 
-test "counted pieces follow their set's renumbering" {
+test "counted parts follow their set's renumbering" {
   survey = surveyed(tea_service, porcelain(["1898.14.4", "1898.14"]), "212 | 1898.14")
   expect fit_counts(survey) == [1, 4] and standings(survey) == ["is 212.4", waits_for_tea]
   expect survey.entries[3].current_number().text == "1898.14.4"
 }
 
-test "a piece that's described again keeps its set's number, and a count can make a year one" {
+test "a part that's described again keeps its set's number, and a count can make a year one" {
   register = "{tea_service}\n212.1 | Teapot | | China\n1911 | Cups | 2 | China"
   survey = surveyed(register, porcelain(["212", "1911"]))
   expect fit_counts(survey) == [4, 2] and survey.entries[0].description == "Teapot"
   expect standings(survey) == [waits_for_tea, "waits for 1911.1 1911.2"]
 }
 
-test "a line's pieces are numbered under their set's number, unless that's a year" {
+test "a line's parts are numbered under their set's number, unless that's a year" {
   register = "C.31.1-2 | Candlesticks | Brass\n1911.1-3 | Spoons | Silver"
   survey = surveyed(register, porcelain(["C.31", "1911", "1911.99"]))
   expect fit_counts(survey) == [2, 0, 0]
   expect standings(survey) == ["waits for C.31.1 C.31.2", "no history", "no history"]
 }
 
-test "however a set is written, each number that it has had leads to all of its pieces" {
+test "however a set is written, each number that it has had leads to all of its parts" {
   listed = each("212", "C.31", "052", "1699", "2101", "1923.7")
   for (lines, endings) in ways_to_list {
     for (changes, other) in ways_to_renumber {
       register = "Number|Description|Qty\n{lines}".replace("#", listed)
       known_as = other.replace("#", listed)
-      pieces = endings.words().list()
-      labels = [known_as, "?{known_as[1..]}"] + pieces.map(ending => "{known_as}{ending}")
+      parts = endings.words().list()
+      labels = [known_as, "?{known_as[1..]}"] + parts.map(ending => "{known_as}{ending}")
       survey = surveyed(register, labels, changes.replace("#", listed))
-      expect survey.problem_count == 0 and survey.entries.size == pieces.size
+      expect survey.problem_count == 0 and survey.entries.size == parts.size
 
-      expect fit_counts(survey)[..2] == [pieces.size, pieces.size]
+      expect fit_counts(survey)[..2] == [parts.size, parts.size]
       expect Outcome(survey, Ledger()).standings[..2] == [:doubtful, :doubtful]
-      for piece in 0..pieces.size { expect survey.fitting[2 + piece].has(piece) }
+      for part in 0..parts.size { expect survey.fitting[2 + part].has(part) }
     }
   }
 }
 
-test "a year, a bare prefix, or a number that only one piece is under, is no set's number" {
+test "a year, a bare prefix, or a number that only one part is under, is no set's number" {
   (lines, label) = each(
     ("1700.1-3|Cups", "1700"),
     ("2100.1-3|Cups|3", "2100"),
@@ -68,7 +68,7 @@ test "a year, a bare prefix, or a number that only one piece is under, is no set
   expect standings(survey) == ["no history"]
 }
 
-test "a set that's renumbered piece by piece has the number that they're put under" {
+test "a set that's renumbered part by part has the number that they're put under" {
   lines = each("301-303", "212a-c", "212/1-3", "1923.7.1-3")
   changes = each("#|C.31.1-3", "C.31.1-3|#", "#|1904.2.1-3\n1904.2|C.31", "#|8.1-3\n8|C.31")
   survey = surveyed("{lines}|Spoons", ["C.31"], changes.replace("#", lines))
@@ -99,7 +99,7 @@ test "a set has every line that's under its number, and they follow its renumber
   expect standings(renumbered)[3] == "is 212.5"
 }
 
-test "a set has the entry with its own number, but a year or a lone piece gathers nothing" {
+test "a set has the entry with its own number, but a year or a lone part gathers nothing" {
   register =
     "1911.1-2 | Spoons\n1911.3 | Fan\n52.1 | Bell\n52.2 | Key\n412 | Teapot\n412/1-2 | Cups"
   expect sets_in(surveyed(register, ["1911.1", "1911.2", "412/1", "412/2"]))

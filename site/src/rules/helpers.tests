@@ -69,7 +69,7 @@ pub fn reported(register: Str, labels: [Str], renumberings: Str = "") -> (List<T
 pub const tea_service = "Number | Description | Qty | Material\n212 | Tea service | 4 | China"
 
 // Ways to write the set numbered #, under the headings Number, Description and Qty, each with what
-// its pieces add to that number.
+// its parts add to that number.
 pub const ways_to_list: List<(Text, Text)> = [
   ("#a-c|Cups", "a b c"),
   ("#|Cups|a-b", "a b"),

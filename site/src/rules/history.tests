@@ -77,12 +77,12 @@ test "a part that was relettered has its whole's later number" {
   expect texts(renumbered("412a|Cup", "412a|412b\n412|7").0[0].aliases).has("7b")
 }
 
-test "pieces that were put under a number follow a change to it" {
+test "parts that were put under a number follow a change to it" {
   expect current("301-302|Spoons", "301-302|C.31.1-2\nC.31|1901.6") == ["1901.6.1", "1901.6.2"]
 }
 
-// The model keeps the numbers of two pieces as a registrar changes them, one line at a time.
-test "after any history, each piece has its last number, and knows all that it has had" (
+// The model keeps the numbers of two parts as a registrar changes them, one line at a time.
+test "after any history, each part has its last number, and knows all that it has had" (
   picks: [u8; 4],
 ) {
   var whole = "412", first = 1, lines = List<Text>()
@@ -98,12 +98,12 @@ test "after any history, each piece has its last number, and knows all that it h
     }
 
     if pick % 4 != 0 { lines.push("{before}|{whole}.{first}-{first + 1}") }
-    for piece, edit history in histories { history.push("{whole}.{first + piece}") }
+    for part, edit history in histories { history.push("{whole}.{first + part}") }
   }
 
-  for piece, entry in renumbered("412.1-2|Cups", lines.join("\n")).0 {
-    expect [entry.number.text] + entry.later.map(it => it.number.text) == histories[piece]
-    for had in histories[piece][1..] { expect texts(entry.aliases).has(had) }
+  for part, entry in renumbered("412.1-2|Cups", lines.join("\n")).0 {
+    expect [entry.number.text] + entry.later.map(it => it.number.text) == histories[part]
+    for had in histories[part][1..] { expect texts(entry.aliases).has(had) }
   }
 }
 

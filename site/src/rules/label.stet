@@ -28,7 +28,7 @@ pub fn Label.new(written: Str) -> Label {
     return Label { written, is_damaged: false, readings: [] }
   }
 
-  // A label such as "42a-f" is on every piece of its set, so it could be any one of them.
+  // A label such as "42a-f" is on every part of its set, so it could be any one of them.
   listed = numbers_listed(text)
   var readings = with_restorations(text)
     .flat_map(way => with_smudged_stops(marks_of(way)))
@@ -45,7 +45,7 @@ pub fn Label.new(written: Str) -> Label {
 // A label such as "212.1, 212a" can't be sent back to be rewritten, so each number is read alone.
 fn numbers_listed(text: Str) -> List<Number> {
   notation.expand(text, allows_one_letter: true) catch e {
-    if e is not (:no_first_letter | :one_or_two | :whole_or_piece) { return [] }
+    if e is not (:no_first_letter | :one_or_two | :whole_or_part) { return [] }
     terms = notation.with_commas(text).split_in(ascii_set(" ,-"))
     numbered = terms.filter(term => term.bytes.any(byte => byte.is_digit()))
     numbered.flat_map(term => notation.expand(term)) catch _ { [] }
@@ -54,8 +54,8 @@ fn numbers_listed(text: Str) -> List<Number> {
 
 pub fn Label.has_number(self) -> Bool { not @readings.is_empty() }
 
-// Each of its words that has a digit, as a label by itself. A label of one word has no pieces.
-pub fn Label.pieces(self) -> List<Label> {
+// Each of its words that has a digit, as a label by itself. A label of one word has none.
+pub fn Label.numbered_words(self) -> List<Label> {
   words = split_words(@written)
   if words.size < 2 { return [] }
   words.filter(word => word.bytes.any(byte => byte.is_digit())).map(word => Label(word))

@@ -15,7 +15,7 @@ test "an entry that has left the set again, or only shares its accession, stays 
   expect reported(cups_and_saucer, ["212a", "212b"], changes).0 == ["212: 2 of 2, complete"]
 }
 
-type SetHistory = kept | moved_whole | moved_by_pieces | moved_singly
+type SetHistory = kept | moved_whole | moved_by_parts | moved_singly
 type Destination = old_number | new_number | next_accession | there_and_on
 
 test "a set has every entry that's now one of its parts, however they came together, and no other" (
@@ -37,7 +37,7 @@ test "a set has every entry that's now one of its parts, however they came toget
   var changes: List<Text> = match history {
     :kept => []
     :moved_whole => ["{old_number}|{fresh}"]
-    :moved_by_pieces => ["{parts}|{fresh}{first}, {fresh}{second}"]
+    :moved_by_parts => ["{parts}|{fresh}{first}, {fresh}{second}"]
     :moved_singly => [first, second].map(part => "{old_number}{part}|{fresh}{part}")
   }
 

@@ -14,7 +14,7 @@ pub type Unclear =
   | no_first_letter
   | one_letter
   | one_or_two
-  | whole_or_piece
+  | whole_or_part
   | repeated(Text)
 
 pub table explain(unclear: Unclear) -> Text {
@@ -26,7 +26,7 @@ pub table explain(unclear: Unclear) -> Text {
   :no_first_letter => "Say which letter it starts from, as in 42a-c. If 42 is an object too, write 42, a-c."
   :one_letter      => "That letter could go with every number of the range, or only with the last. Write the numbers out, as in 301a, 302a or 301, 302a."
   :one_or_two      => "That could be one number or two. Put a full stop or a comma in place of the space."
-  :whole_or_piece  => "That could be the set's own number or a piece's. Put it on a line of its own, in full."
+  :whole_or_part   => "That could be the set's own number or a piece's. Put it on a line of its own, in full."
   :repeated(text)  => "It lists {text} twice."
 }
 
@@ -142,10 +142,10 @@ fn wholes_of(ends: [List<Text>], earlier: [List<Text>]) -> List<List<Text>> {
 fn in_full(segments: [Text], earlier: [List<Text>]) -> List<Text> {
   if not is_digits(segments.last() else "") { fail Unclear.not_a_number }
   if segments.size == 1 and earlier.last() is some(before) {
-    (stem, piece) = (before[..before.size - 1], before[before.size - 1])
+    (stem, ending) = (before[..before.size - 1], before[before.size - 1])
 
     // In "212.1, 212a", the second is hardly 212.212a.
-    if stem == segments and segments[0].size > piece.size { fail Unclear.whole_or_piece }
+    if stem == segments and segments[0].size > ending.size { fail Unclear.whole_or_part }
     return stem + segments
   }
 

@@ -42,7 +42,7 @@ test "what could be read in two ways, or in none, is refused" {
   expect expand("42-42c") fails :no_first_letter
   expect expanded("42, a-b") == "42 42a 42b"
   expect expand("301 302") fails :one_or_two
-  expect expand("212.1, 212a") fails :whole_or_piece
+  expect expand("212.1, 212a") fails :whole_or_part
   expect expanded("3.1, 2, 3") == "3.1 3.2 3.3"
   expect expand("9-3") fails :backwards
   expect expand("42f-a") fails :backwards

@@ -71,14 +71,14 @@ pub fn Number.extends(self, other: Number) -> Bool {
     and every i in 0..size { unpadded(@segments[i]) == unpadded(other.segments[i]) }
 }
 
-// The numbers under which one line lists several pieces, such as 212 in 212/1-4.
-pub fn sets_among(pieces: [Number]) -> List<Number> {
-  var sets = List<Number>(), first_parts = Map<Text, Text>()
-  if pieces.size < 2 { return sets }
-  for piece in pieces {
-    for size in 1..piece.segments.size {
-      (whole, part) = (Number(piece.segments[..size]), unpadded(piece.segments[size]))
-      if first_parts.get_or_insert(whole.key, part) == part { continue }
+// The numbers under which one line lists several parts, such as 212 in 212/1-4.
+pub fn sets_among(parts: [Number]) -> List<Number> {
+  var sets = List<Number>(), first_endings = Map<Text, Text>()
+  if parts.size < 2 { return sets }
+  for part in parts {
+    for size in 1..part.segments.size {
+      (whole, ending) = (Number(part.segments[..size]), unpadded(part.segments[size]))
+      if first_endings.get_or_insert(whole.key, ending) == ending { continue }
       for each in [whole] + whole.wholes() { add_new(edit sets, each) }
     }
   }

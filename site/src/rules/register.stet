@@ -298,7 +298,7 @@ fn Reader.put(edit self, take entry: Entry, line_size: Int) {
   }
 }
 
-// This waits for the last line, since a piece may be described again, or have a part of its own
+// This waits for the last line, since an entry may be described again, or have a part of its own
 // listed, anywhere in the register.
 fn Reader.give_set_numbers(edit self) {
   claim keeps(old @entries, @entries)
@@ -377,14 +377,14 @@ fn numbers_on(row: Row) -> List<Number> fails Unreadable {
 
   if parts.to_int() is not none { return expand("{written}. 1-{parts}") }
 
-  // "(6)" and "6 + 1" are counts, which would otherwise be read as the numbers of pieces.
-  pieces = expand("{written}. {parts}")
+  // "(6)" and "6 + 1" are counts, which would otherwise be read as the numbers of parts.
+  numbered = expand("{written}. {parts}")
   has_digit = parts.bytes.any(byte => byte.is_digit())
-  if has_digit and (pieces.size == 1 or notation.with_commas(parts) != parts) {
+  if has_digit and (numbered.size == 1 or notation.with_commas(parts) != parts) {
     fail Unreadable { message: "Write its parts as a count, such as 6, or a range, such as 1-6." }
   }
 
-  pieces
+  numbered
 }
 
 // A count shows that the number beside it is a set's, even if it looks like a year.

@@ -31,7 +31,7 @@ test "a range on one line is a set" {
     == ["301-303 Chairs: 301 302 303 302a", "304 Table: 304"]
 }
 
-test "a piece that was listed earlier is still a part of its range, or of its title's set" {
+test "an entry that was listed earlier is still a part of its range, or of its title's set" {
   expect sets("302a|Cushion\n301-303|Chairs") == ["301-303 Cushion: 302a 301 302 303"]
   expect sets("304-306|Chairs\n301-303|Stools\n303-304|Carved")
     == ["301-303 Chairs: 304 305 306 301 302 303"]
@@ -48,7 +48,7 @@ test "a title names a set, but a teapot above its lid is an object" {
   expect as_listed("42|Tea service\n42.1|Teapot").entries[0].wholes.map(it => it.text) == ["42"]
 }
 
-test "a piece under two titles has the numbers of both" {
+test "a part under two titles has the numbers of both" {
   entry = as_listed("42|Tea service\n42a|Pair of jugs\n42a.1|Jug").entries[0]
   expect entry.wholes.map(it => it.text) == ["42", "42a"]
 }

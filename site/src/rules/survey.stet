@@ -14,7 +14,7 @@ pub data Lists is Json { register: Text = "", inventory: Text = "", renumberings
 
 // A word of a label, and the entries that it fits. If it fits none that's listed, it's cut, and
 // they include those that it fits without its ending.
-pub data Piece { label: Label, entries: List<Int> }
+pub data LabelWord { label: Label, entries: List<Int> }
 
 pub type Survey {
   // An itemised entry isn't among these, but its pieces are.
@@ -28,8 +28,8 @@ pub type Survey {
   // For each object whose label fits none that's listed, the entries that it fits without its
   // ending.
   pub readonly part_of: List<List<Int>>,
-  // For each object whose label fits none that's listed, where its pieces lead.
-  pub readonly pieces: List<List<Piece>>,
+  // For each object whose label fits none that's listed, where its words lead.
+  pub readonly words: List<List<LabelWord>>,
   pub readonly problem_count: Int,
   // Whether a line that couldn't be read may hide an entry, or another number for one.
   pub readonly may_hide_fits: Bool,
@@ -37,14 +37,14 @@ pub type Survey {
   claim have_own_ids(@entries) and object_id.are_distinct(@objects)
   claim every entry in @entries { 0 <= entry.set < @sets.size }
   claim @fitting.size == @objects.size and @part_of.size == @objects.size
-  claim @pieces.size == @objects.size
+  claim @words.size == @objects.size
   claim every i, object in @objects { lists_every_fit(@fitting[i], object.label, @entries) }
   claim every i, object in @objects {
     if fits_none(object.label, @entries) {
       lists_every_fit(@part_of[i], object.label.without_ending(), @entries)
-        and are_followed(@pieces[i], object.label.pieces(), @entries)
+        and are_followed(@words[i], object.label.numbered_words(), @entries)
     } else {
-      @part_of[i].is_empty() and @pieces[i].is_empty()
+      @part_of[i].is_empty() and @words[i].is_empty()
     }
   }
 
@@ -65,7 +65,8 @@ pub spec fn lists_every_fit(positions: [Int], label: Label, entries: [Entry]) ->
   }
 }
 
-// A piece's own number doesn't count, so that itemising takes nothing from where a label leads.
+// An itemised piece's own number doesn't count, so that itemising takes nothing from where a label
+// leads.
 pub spec fn fits_none(label: Label, entries: [Entry]) -> Bool {
   every entry in entries { not fits_as_listed(label, entry) }
 }
@@ -75,21 +76,21 @@ pub spec fn leads_to(label: Label, entry: Entry, entries: [Entry]) -> Bool {
   fits(label, entry) or (fits_none(label, entries) and fits(label.without_ending(), entry))
 }
 
-// The label leads to the entry or, if it fits none as it stands, one of its pieces does.
+// The label leads to the entry or, if it fits none as it stands, one of its words does.
 pub spec fn is_on_label(label: Label, entry: Entry, entries: [Entry]) -> Bool {
   leads_to(label, entry, entries)
     or (fits_none(label, entries)
-      and any piece in label.pieces() { leads_to(piece, entry, entries) })
+      and any word in label.numbered_words() { leads_to(word, entry, entries) })
 }
 
-pub spec fn are_followed(pieces: [Piece], labels: [Label], entries: [Entry]) -> Bool {
-  pieces.size == labels.size and every i, piece in pieces { is_followed(piece, labels[i], entries) }
+pub spec fn are_followed(words: [LabelWord], labels: [Label], entries: [Entry]) -> Bool {
+  words.size == labels.size and every i, word in words { is_followed(word, labels[i], entries) }
 }
 
-pub spec fn is_followed(piece: Piece, label: Label, entries: [Entry]) -> Bool {
-  are_entries = every position in piece.entries { 0 <= position < entries.size }
+pub spec fn is_followed(word: LabelWord, label: Label, entries: [Entry]) -> Bool {
+  are_entries = every position in word.entries { 0 <= position < entries.size }
   are_entries and every position, entry in entries {
-    piece.entries.has(position) == leads_to(label, entry, entries)
+    word.entries.has(position) == leads_to(label, entry, entries)
   }
 }
 
@@ -115,9 +116,9 @@ pub fn Survey.new(lists: Lists, itemisings: Map<Text, Itemising> = Map()) -> Sur
     positions_fitting(found.objects[i].label.without_ending(), listed.entries)
   })
 
-  pieces = List.filled_by(fitting.size, i => {
+  words = List.filled_by(fitting.size, i => {
     if has_listed_fit(found.objects[i].label, fitting[i], listed.entries) { return [] }
-    found.objects[i].label.pieces().map(piece => follow(piece, listed.entries))
+    found.objects[i].label.numbered_words().map(word => follow(word, listed.entries))
   })
 
   Survey {
@@ -125,7 +126,7 @@ pub fn Survey.new(lists: Lists, itemisings: Map<Text, Itemising> = Map()) -> Sur
     may_hide_fits: not listed.problems.is_empty() or not renumberings.problems.is_empty(),
     fitting,
     part_of,
-    pieces,
+    words,
     itemisable,
     entries: listed.entries,
     sets: listed.sets,
@@ -176,12 +177,12 @@ pub fn Survey.waits_for_a_line(self, object: Int) -> Bool {
     and @part_of[object].is_empty()
 }
 
-fn follow(piece: Label, entries: [Entry]) -> Piece {
-  claim is_followed(result, piece, entries)
+fn follow(word: Label, entries: [Entry]) -> LabelWord {
+  claim is_followed(result, word, entries)
 
-  fitting = positions_fitting(piece, entries)
-  if has_listed_fit(piece, fitting, entries) { return Piece { label: piece, entries: fitting } }
-  Piece { label: piece, entries: fitting + positions_fitting(piece.without_ending(), entries) }
+  fitting = positions_fitting(word, entries)
+  if has_listed_fit(word, fitting, entries) { return LabelWord { label: word, entries: fitting } }
+  LabelWord { label: word, entries: fitting + positions_fitting(word.without_ending(), entries) }
 }
 
 fn has_listed_fit(label: Label, fitting: [Int], entries: [Entry]) -> Bool {
@@ -191,7 +192,7 @@ fn has_listed_fit(label: Label, fitting: [Int], entries: [Entry]) -> Bool {
   fitting.any(it => fits_as_listed(label, entries[it]))
 }
 
-// Every entry that the object's label, or one of its pieces, leads to. One may be there twice.
+// Every entry that the object's label, or one of its words, leads to. One may be there twice.
 pub fn Survey.led_to_by(self, object: Int) -> List<Int> {
   require 0 <= object < @objects.size
   claim every position in result { 0 <= position < @entries.size }
@@ -199,7 +200,7 @@ pub fn Survey.led_to_by(self, object: Int) -> List<Int> {
     result.has(position) == is_on_label(@objects[object].label, entry, @entries)
   }
 
-  @fitting[object] + @part_of[object] + @pieces[object].flat_map(it => it.entries)
+  @fitting[object] + @part_of[object] + @words[object].flat_map(it => it.entries)
 }
 
 fn positions_fitting(label: Label, entries: [Entry]) -> List<Int> {

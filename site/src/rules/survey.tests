@@ -22,7 +22,7 @@ test "a label with a part that the register doesn't list waits for the rest of i
   expect standings(survey, ledger: ledger) == ["is 212", "no history"]
 }
 
-test "one part too many has all of its set as candidates, even a piece that's found" {
+test "one part too many has all of its set as candidates, even a part that's found" {
   (cup, jug) = ("212a|Cup|Porcelain|H 5.1 cm", "212e|Jug|Porcelain|H 5.1 cm")
   survey = surveyed("212a-d | Teacups | China | H 2 in", [cup, jug])
   expect standings(survey) == ["is 212a", "waits for 212b 212c 212d 212a"]
@@ -139,7 +139,7 @@ test "whatever words are around a number, its candidates wait until they're rule
   }
 }
 
-test "a label is split only if it fits nothing, and a piece is cut only if that fits nothing" {
+test "a label is split only if it fits nothing, and a word is cut only if that fits nothing" {
   labels: List<Text> = ["C 9", "Acc. 212a", "Acc. 212/2a", "9 and 212e lid"]
   survey = surveyed("212a-b|Cups\n9|Key\nC.9|Fan", labels)
   expect standings(survey) == ["is C.9", "waits for 212a", "no history", "waits for 9 212a 212b"]

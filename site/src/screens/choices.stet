@@ -81,14 +81,14 @@ fn why_unmatched(position: Int, object: Object) -> Text {
 }
 
 fn why_no_fit(position: Int) -> Text {
-  pieces = candidates.leading_pieces(museum.survey, position).map(it => "“{it}”")
+  words = candidates.leading_words(museum.survey, position).map(it => "“{it}”")
   is_waiting = museum.survey.waits_for_a_line(position)
-  if pieces.is_empty() {
+  if words.is_empty() {
     if not is_waiting { return "Its label fits nothing in the register." }
     return "Its label fits nothing so far, but it might fit a line that couldn't be read."
   }
 
-  leads = "{pieces.join(" and ")} {if pieces.size == 1 { "leads" } else { "lead" }} to the register"
+  leads = "{words.join(" and ")} {if words.size == 1 { "leads" } else { "lead" }} to the register"
   also = if is_waiting { " It might also fit a line that couldn't be read." } else { "" }
   "Its label fits nothing as it stands, but {leads}.{also}"
 }

@@ -78,7 +78,7 @@ pub view VerdictIcon(verdict: Verdict) {
 // The characters that the label lacks are filled in with red ink.
 view LabelFit(object: Object, evidence: Evidence) {
   if evidence.fit is some(fit) {
-    written = fit.piece else object.label
+    written = fit.word else object.label
     label = if fit.has_unlisted_part { written.without_ending() } else { written }
     <span class="accession">
       for i, stretch in label.restore(fit.number) key i {
@@ -91,7 +91,7 @@ view LabelFit(object: Object, evidence: Evidence) {
       :whole => ", the whole set's number"
     }
     if fit.has_unlisted_part { ", but this part isn't listed" }
-    if fit.piece is some(piece) { " (from “{piece.written}” on the label)" }
+    if fit.word is some(word) { " (from “{word.written}” on the label)" }
   } else if object.label.has_number() {
     "It's none of this entry's numbers"
   } else {

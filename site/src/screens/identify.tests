@@ -183,7 +183,7 @@ test "an answer about the example changes nothing once another tab has left it" 
   expect totals(own)[1] == "1 of 1"
 }
 
-test "the desk says which piece of a label led to each candidate" {
+test "the desk says which word of a label led to each candidate" {
   labels = ["212a", "212a (faint)", "Acc. 212b", "212c / 1898.14a", "212e in red", "Lot 77"]
   shelves = List.filled_by(6, i => "S{i}|Top|{labels[i]}|Vase").join("\n")
   tab = open_own("212a-c | Cups\n1898.14a | Bowl", shelves)
