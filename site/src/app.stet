@@ -32,7 +32,7 @@ claim never uses Ledger.issue except [Project.issue]
 // Only the two Confirm buttons confirm, apart from a backup that she has agreed to restore. So a
 // proposal counts for nothing until then.
 claim never uses Ledger.confirm except [ConfirmButton, ConfirmChoices, museum.restore]
-claim never uses Ledger.confirm except [Project.confirm, Ledger.merge]
+claim never uses Ledger.confirm except [Project.record_confirmation, Ledger.merge]
 claim before museum.restore(_) { dialog.confirm returned true }
 
 // Lists that were typed in go only once they're saved, or she has agreed.
@@ -40,7 +40,7 @@ claim before drafts.discard() {
   museum.set_lists returned true or dialog.confirm returned true
 }
 
-// Nothing is saved in any other way, and no handler calls for an empty book.
+// Nothing is saved in any other way, and no handler calls for an empty ledger.
 claim never uses Ledger.new
 
 claim never uses Storage.set except [

@@ -40,17 +40,17 @@ pub live is_unreadable = @store.is_unreadable
 pub live shows_example = @store.value.shows_example
 live project = if @shows_example { @store.value.example } else { @store.value.own }
 pub live lists = @project.lists
-pub live book = @project.ledger
-live itemisings = @book.itemisings
+pub live ledger_as_saved = @project.ledger
+live itemisings = @ledger_as_saved.itemisings
 live as_pasted = Survey(@lists, @itemisings)
 live order = @project.order()
 pub live survey = @as_pasted.in_order(@order)
-pub live tags = Tags(@survey, @book)
+pub live tags = Tags(@survey, @ledger_as_saved)
 
-// The book as the screens read it, in which a number is with the object that bears its tag.
-pub live ledger = @book.refiled(@tags.followed)
-pub live outcome = Outcome(@survey, @ledger)
-pub live proposed = proposals.propose_all(@survey, @ledger, @outcome)
+// The ledger as the screens read it, in which a number is with the object that bears its tag.
+pub live ledger_after_tags = @ledger_as_saved.refiled(@tags.followed)
+pub live outcome = Outcome(@survey, @ledger_after_tags)
+pub live proposed = proposals.propose_all(@survey, @ledger_after_tags, @outcome)
 pub live waiting = @outcome.standings.count(it => it.is_open())
 pub live has_pieces = @survey.entries.any(it => it.is_itemised())
 pub live has_both_lists = not @survey.entries.is_empty() and not @survey.objects.is_empty()
@@ -67,13 +67,13 @@ fn change<R: Owned>(make_change: pure fn(edit Project) -> R) -> R {
 // If that would undo something that she hasn't `agreed` to, this returns it instead. The project
 // looks again as it saves, since this tab may not have heard of another's decision yet.
 pub fn confirm(object: Str, entry: Str, agreed: [Holding]) -> Holding? {
-  holdings = @ledger.holdings() + @outcome.automatic_holdings(@survey)
+  holdings = @ledger_after_tags.holdings() + @outcome.automatic_holdings(@survey)
   if in_the_way(holdings, object, entry, agreed) is some(held) { return held }
-  change(it => it.confirm_tagged(object, entry, agreed))
+  change(it => it.confirm(object, entry, agreed))
 }
 
 pub fn snapshot() -> Snapshot {
-  Snapshot { survey: @survey, ledger: @ledger, outcome: @outcome }
+  Snapshot { survey: @survey, ledger: @ledger_after_tags, outcome: @outcome }
 }
 
 pub fn still_allowed(chosen: [Placement]) -> List<Placement> {
@@ -85,7 +85,7 @@ pub fn still_allowed(chosen: [Placement]) -> List<Placement> {
 pub fn place(chosen: [Placement], agreed: [Holding]) -> List<Placement> {
   allowed = still_allowed(chosen).map(it => it.holding())
   change(it => it.confirm_all(allowed, agreed))
-  confirmed = @ledger.holdings().filter(it => allowed.has(it))
+  confirmed = @ledger_after_tags.holdings().filter(it => allowed.has(it))
   chosen.filter(it => not confirmed.has(it.holding()))
 }
 
@@ -98,8 +98,8 @@ pub fn catch_up(was_example: Bool) -> Bool {
 
 // Whether it's a piece that has been removed, or an entry that has been itemised.
 pub fn was_revised_away(entry: Entry) -> Bool {
-  if entry.is_itemised() { return not @ledger.may_have(entry.id()) }
-  @survey.itemisable.has(entry.id()) and not @ledger.pieces_of(entry.id()).is_empty()
+  if entry.is_itemised() { return not @ledger_after_tags.may_have(entry.id()) }
+  @survey.itemisable.has(entry.id()) and not @ledger_after_tags.pieces_of(entry.id()).is_empty()
 }
 
 live counted_pieces = if @shows_example { Map<Text, Serial>() } else { @counters.value.pieces }
@@ -136,7 +136,7 @@ pub fn decide(decision: Decision) { change(it => it.decide(decision)) }
 // An earlier version of the page may have saved the lists without noticing one of their numbers.
 live highest_listed = used_numbers.highest_in(@lists)
 live counted = if @shows_example { @counters.value.example } else { @counters.value.own }
-live highest = max(@highest_listed, max(@ledger.highest, @counted))
+live highest = max(@highest_listed, max(@ledger_after_tags.highest, @counted))
 
 pub live next_number = Serial.of(@highest + 1).map(serial => temporary_number(serial))
 
@@ -169,7 +169,7 @@ pub fn set_lists(lists: Lists) -> Bool {
   if @shows_example { return false }
   count_up_to(@highest)
   change(it => it.set_lists(lists))
-  count_up_to(@ledger.highest)
+  count_up_to(@ledger_after_tags.highest)
   not @store.has_failed
 }
 
@@ -182,7 +182,7 @@ pub fn backup() -> Project { @project.backup(@highest, @counted_pieces) }
 pub fn restore(restored: Project) {
   count_up_to(@highest)
   change(it => it.restore(restored))
-  count_up_to(@ledger.highest)
+  count_up_to(@ledger_after_tags.highest)
   count_pieces()
 }
 

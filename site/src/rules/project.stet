@@ -50,7 +50,12 @@ pub fn Project.set_lists(edit self, lists: Lists) {
 }
 
 // If that would undo something that the registrar hasn't `agreed` to, this returns it instead.
-pub fn Project.confirm(edit self, object: Str, entry: Str, agreed: [Holding]) -> Holding? {
+pub fn Project.record_confirmation(
+  edit self,
+  object: Str,
+  entry: Str,
+  agreed: [Holding],
+) -> Holding? {
   claim match result {
     none => @ledger.identities.get(object) == :entry(entry)
     some(held) => identical(self, old self)
@@ -69,9 +74,9 @@ pub fn Project.confirm(edit self, object: Str, entry: Str, agreed: [Holding]) ->
   none
 }
 
-// The same for an object that may have its number by a tag. The book has that under another id, so
-// confirming alone wouldn't retire it.
-pub fn Project.confirm_tagged(edit self, object: Str, entry: Str, agreed: [Holding]) -> Holding? {
+// What every Confirm in Identify does. If the object has its number by a tag, the ledger has that
+// under another id, so recording the confirmation wouldn't retire it.
+pub fn Project.confirm(edit self, object: Str, entry: Str, agreed: [Holding]) -> Holding? {
   claim if result is none {
     @ledger.identities.get(object) == :entry(entry)
   } else {
@@ -84,7 +89,7 @@ pub fn Project.confirm_tagged(edit self, object: Str, entry: Str, agreed: [Holdi
       or (identity is :temporary(_) and any each in agreed { each.identity == identity })
   }
 
-  if @confirm(object, entry, agreed) is some(held) { return held }
+  if @record_confirmation(object, entry, agreed) is some(held) { return held }
   for each in agreed {
     if each.identity is :temporary(serial) { @ledger.retire(serial) }
   }
@@ -104,7 +109,7 @@ pub fn Project.confirm_all(edit self, chosen: [Holding], agreed: [Holding]) {
   }
 
   for each in chosen {
-    if each.identity is :entry(entry) { _ = @confirm(each.object, entry, agreed) }
+    if each.identity is :entry(entry) { _ = @record_confirmation(each.object, entry, agreed) }
   }
 }
 

@@ -1,5 +1,5 @@
 // Knows a numbered object by its tag. Like an automatic match, that's worked out afresh and never
-// saved, so the book still has each number under the id that it was issued to.
+// written down, so the `saved` ledger still has each number under the id that it was issued to.
 import ./ledger { Ledger, Serial }
 import ./object_id { is_relabelled }
 import ./survey { Survey, ascends }
@@ -23,35 +23,35 @@ pub data Tags {
   refused: Map<Int, Refusal> = Map(),
 }
 
-pub fn Tags.new(survey: Survey, book: Ledger) -> Tags {
-  claim are_justified(survey, book, result.followed)
+pub fn Tags.new(survey: Survey, saved: Ledger) -> Tags {
+  claim are_justified(survey, saved, result.followed)
   claim every position, object in survey.objects {
-    if object.tag is some(:whole(serial)) and is_clear(survey, book, position, serial) {
+    if object.tag is some(:whole(serial)) and is_clear(survey, saved, position, serial) {
       result.followed.get(object.id) == serial
     }
   }
 
-  var (bearers, refused) = bearers_in(survey, book)
+  var (bearers, refused) = bearers_in(survey, saved)
   var followed = Map<Text, Serial>()
   positions =
     Map.of(List.filled_by(survey.objects.size, i => i), i => (survey.objects[i].id[..], i))
   prove every object in survey.objects { positions.has(object.id) }
   prove every id, i in positions { survey.objects.get(i)?.id == id }
   for serial, objects in bearers {
-    invariant are_justified(survey, book, followed)
+    invariant are_justified(survey, saved, followed)
     invariant every position, object in survey.objects {
-      if object.tag is some(:whole(done)) and is_clear(survey, book, position, done) {
+      if object.tag is some(:whole(done)) and is_clear(survey, saved, position, done) {
         _rest.has(done) or followed.get(object.id) == done
       }
     }
 
     prove every position in 0..survey.objects.size {
-      if is_clear(survey, book, position, serial) { objects[0] == position and objects.size == 1 }
+      if is_clear(survey, saved, position, serial) { objects[0] == position and objects.size == 1 }
     } by {
       prove objects.size < 2 or objects[0] < objects[1]
     }
 
-    issued_to = book.issues[serial].object
+    issued_to = saved.issues[serial].object
     if positions.get(issued_to) is some(holder) {
       for object in objects { refused[object] = :still_listed(serial, holder) }
       continue
@@ -68,44 +68,44 @@ pub fn Tags.new(survey: Survey, book: Ledger) -> Tags {
   Tags { followed, refused }
 }
 
-spec fn are_justified(survey: Survey, book: Ledger, followed: Map<Text, Serial>) -> Bool {
+spec fn are_justified(survey: Survey, saved: Ledger, followed: Map<Text, Serial>) -> Bool {
   every id, serial in followed {
-    has_left(survey, book, serial) and any position, object in survey.objects {
-      object.id == id and may_bear(survey, book, position, serial)
+    has_left(survey, saved, serial) and any position, object in survey.objects {
+      object.id == id and may_bear(survey, saved, position, serial)
     }
   }
 }
 
 // The object may bear the number, no other has that tag, and the line that had it has gone.
-spec fn is_clear(survey: Survey, book: Ledger, position: Int, serial: Serial) -> Bool {
-  may_bear(survey, book, position, serial)
-    and has_left(survey, book, serial)
+spec fn is_clear(survey: Survey, saved: Ledger, position: Int, serial: Serial) -> Bool {
+  may_bear(survey, saved, position, serial)
+    and has_left(survey, saved, serial)
     and every other, object in survey.objects { other == position or object.tag != :whole(serial) }
 }
 
-spec fn has_left(survey: Survey, book: Ledger, serial: Serial) -> Bool {
-  every object in survey.objects { object.id != book.issues.get(serial)?.object }
+spec fn has_left(survey: Survey, saved: Ledger, serial: Serial) -> Bool {
+  every object in survey.objects { object.id != saved.issues.get(serial)?.object }
 }
 
 // Its tag is whole, in use and not the register's, and it has no confirmation or number.
-spec fn may_bear(survey: Survey, book: Ledger, position: Int, serial: Serial) -> Bool {
+spec fn may_bear(survey: Survey, saved: Ledger, position: Int, serial: Serial) -> Bool {
   object = survey.objects.get(position) else return false
   object.tag == :whole(serial)
-    and book.is_in_use(serial)
-    and not book.identities.has(object.id)
+    and saved.is_in_use(serial)
+    and not saved.identities.has(object.id)
     and not listed_keys(survey).has(key_of(serial))
     and not is_plain_fit(survey, position)
 }
 
 // For each number in use, the objects that bear its tag and are free to take it. And for each other
 // object with a tag, what's in its way. earlier_work.stet rests on this, and on `choose`.
-pub fn bearers_in(survey: Survey, book: Ledger) -> (Map<Serial, List<Int>>, Map<Int, Refusal>) {
-  claim lists_bearers(survey, book, result.0, survey.objects.size)
+pub fn bearers_in(survey: Survey, saved: Ledger) -> (Map<Serial, List<Int>>, Map<Int, Refusal>) {
+  claim lists_bearers(survey, saved, result.0, survey.objects.size)
 
   var bearers = Map<Serial, List<Int>>(), refused = Map<Int, Refusal>()
   listed = listed_keys(survey)
   for position, object in survey.objects {
-    invariant lists_bearers(survey, book, bearers, position)
+    invariant lists_bearers(survey, saved, bearers, position)
 
     match object.tag else continue {
       :damaged => refused[position] = :damaged
@@ -115,10 +115,10 @@ pub fn bearers_in(survey: Survey, book: Ledger) -> (Map<Serial, List<Int>>, Map<
       } else {
         :not_issued(number)
       }
-      :whole(serial) if book.identities.get(object.id) == :temporary(serial) => continue
+      :whole(serial) if saved.identities.get(object.id) == :temporary(serial) => continue
       :whole(serial) => if listed.has(key_of(serial)) or is_plain_fit(survey, position) {
         refused[position] = :in_register
-      } else if refusal_by(book, object.id, serial) is some(refusal) {
+      } else if refusal_by(saved, object.id, serial) is some(refusal) {
         refused[position] = refusal
       } else {
         bearers.get_or_insert(serial, []).push(position)
@@ -132,19 +132,19 @@ pub fn bearers_in(survey: Survey, book: Ledger) -> (Map<Serial, List<Int>>, Map<
 // It has just the objects before `end` that may bear each number, and each of them once.
 spec fn lists_bearers(
   survey: Survey,
-  book: Ledger,
+  saved: Ledger,
   bearers: Map<Serial, List<Int>>,
   end: Int,
 ) -> Bool {
   has_only_those = every serial, objects in bearers {
     not objects.is_empty()
       and ascends(objects)
-      and every position in objects { position < end and may_bear(survey, book, position, serial) }
+      and every position in objects { position < end and may_bear(survey, saved, position, serial) }
   }
 
   has_only_those and every position in 0..end {
     every serial: Serial {
-      if may_bear(survey, book, position, serial) {
+      if may_bear(survey, saved, position, serial) {
         bearers.get(serial) is some(objects) and objects.has(position)
       }
     }
@@ -168,10 +168,10 @@ fn is_plain_fit(survey: Survey, object: Int) -> Bool {
   not survey.objects[object].label.is_damaged and not survey.fitting[object].is_empty()
 }
 
-fn refusal_by(book: Ledger, object: Str, serial: Serial) -> Refusal? {
-  if not book.issues.has(serial) { return :not_issued(temporary_number(serial)) }
-  if not book.is_in_use(serial) { return :retired(serial) }
-  match try book.identities.get(object) {
+fn refusal_by(saved: Ledger, object: Str, serial: Serial) -> Refusal? {
+  if not saved.issues.has(serial) { return :not_issued(temporary_number(serial)) }
+  if not saved.is_in_use(serial) { return :retired(serial) }
+  match try saved.identities.get(object) {
     :entry(_) => :confirmed
     :temporary(own) => :has_another(own)
   }
@@ -187,40 +187,40 @@ pub fn choose(survey: Survey, bearers: [Int], issued_to: Str) -> Int? {
 }
 
 // A clear tag gives its object the number, however the rest of its line reads.
-pub proof fn keeps_its_number(survey: Survey, book: Ledger, position: Int, serial: Serial) {
-  require 0 <= position < survey.objects.size and is_clear(survey, book, position, serial)
+pub proof fn keeps_its_number(survey: Survey, saved: Ledger, position: Int, serial: Serial) {
+  require 0 <= position < survey.objects.size and is_clear(survey, saved, position, serial)
 
-  claim if Tags(survey, book) returns tags {
-    book.refiled(tags.followed).identities.get(survey.objects[position].id) == :temporary(serial)
+  claim if Tags(survey, saved) returns tags {
+    saved.refiled(tags.followed).identities.get(survey.objects[position].id) == :temporary(serial)
   }
 }
 
 // The harms, in the words of the ticket and the brief.
-pub proof fn takes_nothing(survey: Survey, book: Ledger, followed: Map<Text, Serial>) {
-  require are_justified(survey, book, followed)
+pub proof fn takes_nothing(survey: Survey, saved: Ledger, followed: Map<Text, Serial>) {
+  require are_justified(survey, saved, followed)
 
-  spec seen = book.refiled(followed)
+  spec after_tags = saved.refiled(followed)
 
   // A tag never makes, changes or takes back a confirmation.
-  claim every id, identity in seen.identities {
-    if identity is :entry(_) { book.identities.get(id) == identity }
+  claim every id, identity in after_tags.identities {
+    if identity is :entry(_) { saved.identities.get(id) == identity }
   }
 
-  claim every id, identity in book.identities {
-    if identity is :entry(_) { seen.identities.get(id) == identity }
+  claim every id, identity in saved.identities {
+    if identity is :entry(_) { after_tags.identities.get(id) == identity }
   }
 
   // No listed object loses its number, and none gains one but by a whole tag.
   claim every object in survey.objects {
-    seen.identities.get(object.id) == book.identities.get(object.id)
-      or (not book.identities.has(object.id)
+    after_tags.identities.get(object.id) == saved.identities.get(object.id)
+      or (not saved.identities.has(object.id)
         and object.tag is some(:whole(serial))
-        and seen.identities.get(object.id) == :temporary(serial))
+        and after_tags.identities.get(object.id) == :temporary(serial))
   }
 
   // No number comes out of retirement, or has its date changed.
   claim every serial: Serial {
-    seen.is_in_use(serial) == book.is_in_use(serial)
-      and seen.issues.get(serial)?.date == book.issues.get(serial)?.date
+    after_tags.is_in_use(serial) == saved.is_in_use(serial)
+      and after_tags.issues.get(serial)?.date == saved.issues.get(serial)?.date
   }
 }

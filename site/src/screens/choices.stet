@@ -11,7 +11,8 @@ const page_size = 12
 
 pub view Choices(position: Int, object: Object) {
   var extra_shown = 0
-  live ranked = candidates.ranked(museum.survey, museum.ledger, museum.outcome.matches, position)
+  live ranked =
+    candidates.ranked(museum.survey, museum.ledger_after_tags, museum.outcome.matches, position)
   live front_runners = candidates.front_runners(@ranked)
   live others = @ranked.filter(it => not @front_runners.any(runner => runner.entry == it.entry))
   live shown = (@front_runners + @others).first_items(
@@ -59,7 +60,7 @@ view EntrySearch(position: Int, object: Object) {
   </div>
   if @picked is some(entry) {
     candidate = candidates.candidate(museum.survey, museum.outcome.matches, position, entry)
-    if not museum.ledger.is_ruled_out(object.id, @picked_key else "") {
+    if not museum.ledger_after_tags.is_ruled_out(object.id, @picked_key else "") {
       <Choice object={object} candidate={candidate} is_likeliest={false}/>
     }
   }
@@ -96,7 +97,10 @@ fn why_no_fit(position: Int) -> Text {
 fn doubt_about(position: Int, entry: Int) -> Text {
   objects = museum.survey.objects
   only = candidates.candidate(museum.survey, museum.outcome.matches, position, entry)
-  if museum.ledger.is_ruled_out(objects[position].id, museum.survey.entries[entry].id()) {
+  if museum.ledger_after_tags.is_ruled_out(
+    objects[position].id,
+    museum.survey.entries[entry].id(),
+  ) {
     return "you ruled that out"
   }
 
@@ -146,7 +150,7 @@ view Choice(object: Object, candidate: Candidate, is_likeliest: Bool) {
 }
 
 view RuledOut(object: Object) {
-  keys = museum.ledger.ruled_out.get(object.id) else return
+  keys = museum.ledger_after_tags.ruled_out.get(object.id) else return
   entries = museum.survey.entries_among(keys)
 
   if entries.is_empty() { return }

@@ -39,7 +39,12 @@ fn agrees_to_undo(held: Holding, object: Object, wanted: Str) -> Bool {
     )
     :entry(key) if held.object == object.id => {
       had = text_of_id(key)
-      how = if museum.ledger.identities.has(object.id) { "confirmed as" } else { "matched with" }
+      how = if museum.ledger_after_tags.identities.has(object.id) {
+        "confirmed as"
+      } else {
+        "matched with"
+      }
+
       await agrees_to_replace(
         "{object.name} was {how} {had}. Confirm it as {wanted} instead?",
         "An object fills only one entry, so it will no longer be {had}.",

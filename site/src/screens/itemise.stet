@@ -16,7 +16,7 @@ pub view ItemiseScreen(entry: Str) {
   }
 
   <div class="empty">
-    if museum.ledger.pieces_of(entry).is_empty() {
+    if museum.ledger_after_tags.pieces_of(entry).is_empty() {
       <h1>"This entry can't be itemised"</h1>
       <p>"It has to be in the register, in no set, and with nothing listed under its number."</p>
     } else {
@@ -35,13 +35,13 @@ fn new_row(whole: Entry) -> PieceRow {
 }
 
 fn saved_rows(whole: Entry) -> List<PieceRow> {
-  pieces = museum.ledger.pieces_of(whole.number.key)
+  pieces = museum.ledger_after_tags.pieces_of(whole.number.key)
   if pieces.is_empty() { [new_row(whole)] } else { pieces.map(it => piece_rows.row_of(it)) }
 }
 
 view Editor(whole: Entry) {
   // The saved pieces from which the rows started.
-  var seen = museum.ledger.pieces_of(whole.number.key)
+  var seen = museum.ledger_after_tags.pieces_of(whole.number.key)
   var rows = saved_rows(whole)
   var problem = ""
   live highest = museum.highest_serial(whole)
@@ -64,7 +64,7 @@ view Editor(whole: Entry) {
       :would_undo(_) => {}
       :overtaken => {
         @problem = "{revising.overtaken} Check the pieces and their numbers, and try again."
-        saved = museum.ledger.pieces_of(revision.entry)
+        saved = museum.ledger_after_tags.pieces_of(revision.entry)
         if saved != @seen { (@seen, @rows) = (saved, saved_rows(whole)) }
       }
     }

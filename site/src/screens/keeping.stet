@@ -56,7 +56,7 @@ action restore(file: File) {
   museum.show_example(false)
   museum.restore(backup)
   drafts.discard()
-  left_out = museum.book.count_lacking(backup.ledger)
+  left_out = museum.ledger_as_saved.count_lacking(backup.ledger)
   if left_out == 0 {
     return toasts.show("The backup was restored.", kind: :success)
   }

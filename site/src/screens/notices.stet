@@ -14,8 +14,9 @@ pub fn use_own_lists() {
 }
 
 pub view Notices(screen: Screen) {
-  live set_aside = museum.outcome.set_aside(museum.ledger)
-  live itemisings = itemised.set_aside(museum.ledger.itemisings, museum.survey.itemisable)
+  live set_aside = museum.outcome.set_aside(museum.ledger_after_tags)
+  live itemisings =
+    itemised.set_aside(museum.ledger_after_tags.itemisings, museum.survey.itemisable)
 
   <div class="notices">
     if museum.is_unreadable {

@@ -35,7 +35,7 @@ pub view NumberOffer(position: Int, object: Object) {
     skip if running
 
     // An object that waits has a confirmation only if that has been set aside.
-    if copy museum.ledger.identities.get(object.id) is some(:entry(key)) {
+    if copy museum.ledger_after_tags.identities.get(object.id) is some(:entry(key)) {
       had = text_of_id(key)
       question = "{object.name} was confirmed as {had}. Give it a temporary number instead?"
       detail = "That entry's line was changed or removed. The confirmation will no longer count if the line is put back."

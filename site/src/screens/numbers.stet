@@ -12,7 +12,7 @@ import ./numbering
 fn stray_ids() -> List<Text> {
   strays = museum.outcome.objects_where(it => it is :no_history)
   ids = strays.map(it => copy museum.survey.objects[it].id)
-  ids.filter(id => not museum.ledger.identities.has(id))
+  ids.filter(id => not museum.ledger_after_tags.identities.has(id))
 }
 
 action number_strays() {
@@ -27,7 +27,7 @@ action number_strays() {
 }
 
 pub view NumbersScreen() {
-  live rows = reports.number_rows(museum.survey, museum.ledger)
+  live rows = reports.number_rows(museum.survey, museum.ledger_after_tags)
   live in_use = @rows.filter(row => not row.is_retired and row.object is not none)
   live strays = stray_ids().size
   live columns = [

@@ -86,7 +86,8 @@ pub view ConfirmChoices(seen: Snapshot, choices: Choices, on.placed: Placed) {
 
 view Result(part: Str, placed: Placed) {
   live entry = copy museum.survey.entries.first_where(it => it.id() == part)
-  live next = proposals.next_set(museum.survey, museum.ledger, museum.outcome, @entry?.set else -1)
+  live next =
+    proposals.next_set(museum.survey, museum.ledger_after_tags, museum.outcome, @entry?.set else -1)
 
   task announce {
     Window.scroll_to("top")

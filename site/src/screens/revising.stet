@@ -30,8 +30,8 @@ pub view UndoButton(entry: Str) {
     skip if running
 
     was_example = museum.shows_example
-    revision = Revision { entry, from: museum.ledger.pieces_of(entry), to: [] }
-    held = museum.ledger.undone_by(revision)
+    revision = Revision { entry, from: museum.ledger_after_tags.pieces_of(entry), to: [] }
+    held = museum.ledger_after_tags.undone_by(revision)
     if not await agrees_to(revision, held) or museum.shows_example != was_example { return }
     match await save(revision, held) {
       :saved => router.push(address.of_screen(:sets))
