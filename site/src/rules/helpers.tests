@@ -2,7 +2,7 @@
 import json
 import time
 import ./candidates
-import ./itemising { Piece }
+import ./itemising { Piece, Revision }
 import ./ledger { Issue, Ledger, Serial }
 import ./matching
 import ./outcome { Outcome }
@@ -135,4 +135,10 @@ pub fn numbers(work: Project) -> List<Text> {
     :matched(found) => copy survey.entries[found.entry].number.text
     else => ""
   })
+}
+
+// Gives 212 these pieces, with a yes to any question.
+pub fn itemise(edit ledger: Ledger, to: [Piece]) {
+  revision = Revision { entry: "212", from: ledger.pieces_of("212"), to }
+  expect ledger.itemise(revision, ledger.holdings()) == :saved
 }
