@@ -1,74 +1,94 @@
 # Old Register, Present Shelves
 
-A web page that matches a museum's old register with the objects found in its storage, and rebuilds
-the sets that have been scattered. It has no server, and nothing leaves the browser. It's written in
-Stet, whose pages are experimental.
+This web page helps a museum's registrar match an old register with the objects that are found in
+storage. You paste both lists. The page follows ranges, lettered parts, past renumberings and
+half-legible labels, and asks you about whatever is in doubt. It then shows which sets are complete
+and which parts are still missing, and it gives temporary numbers to objects with no known history.
 
-It opens on an invented museum, whose lists can be read and copied, but not changed. To work on a
-real one, choose **Use my own lists**.
+It has no server, and nothing leaves the browser. It's written in Stet, whose pages are experimental.
 
-1. In **Lists**, paste the register, the inventory and any past renumberings. Check how each was
-   read, and save.
-2. In **Identify**, decide the doubtful objects. Each candidate shows whether the label, the material
-   and the size agree, with the label's lost characters restored in red.
-3. **Sets** shows which are complete, with a thread from each part to its shelf. **Missing** and
-   **Shelves** can be downloaded, and **Numbers** issues temporary numbers and prints their tags.
-   Record a tag as the object's label, and its number follows it wherever it goes.
-4. Also in **Sets**, **itemise** a service that the register gives one number, and **place** a set's
-   missing pieces together.
+## The words that it uses
 
-To run it, with Node 22.15 or later:
+- An **entry** is one thing that the register lists. The line `212a-c` has three entries.
+- An **object** is one thing that was found in storage, and has one line of the inventory. It *fills*
+  an entry once the two are matched.
+- A **part** is an entry that belongs to a set, as 212b belongs to the set 212.
+- A **piece** is a part that you add yourself, by *itemising* an entry such as "212 Tea service" into
+  its teapot and its cups. The button **Place pieces** is for any set's parts, itemised or not.
+- A **label** is whatever can still be read on an object, such as `212a` or `21?`. It *fits* each
+  entry whose number it could be.
+- A **tag** is a temporary number, such as T.4, that you've tied to an object and recorded in its
+  label.
+
+## Running it
+
+You need Stet, and Node 22.15 or later.
 
     stet run --watch    # serves it at http://127.0.0.1:8080
     stet test           # runs the tests, many of which need Chromium
     stet prove          # proves the claims
     stet release        # writes site/dist, for any folder of a static host
 
-## Limits
+## A first museum
 
-- **A short year gathers like a set's number.** The lists can't tell whether `52.1-3` means the year
-  1952, so it makes one set of every 52.x. A number in a range isn't a set's number, so a lone
-  `302.1` is no part of `301-303`.
-- **Your count of pieces isn't checked against the description.** "Tea service, 12 pieces" can be
-  itemised as five, and is complete once those five are found.
-- **A title can't always be told from an object.** With no size, "412 Pair of scissors" above "412a
-  Sheath" is a title, and the scissors are never looked for. With one, "Pair of vases, H 9 in" above
-  its two vases is a third object, and the set is never complete. Look at the titles in Lists, and
-  add or remove the size.
-- **A label is split only at spaces, commas, semicolons and round brackets,** and only if it fits
-  nothing. So `Acc.212a`, `212a-faint` and `“212a”` lead nowhere. In the register any word may be a
-  prefix, so `see 42c` is a number of its own, outside the set 42.
-- **A label isn't taken to be padded.** `?12` is never read as 012, so it can be matched with 212
-  though there's a 12.
-- **A description on several lines may be misread.** Lines between two quotes are one cell if none
-  has a separator, so stray quotes can swallow lines that have only a number. If one has a
-  separator, each line is a row of its own, and the tail of a description may be read as a number.
-- **A line with its list's separator is always split at that.** So among lines with commas,
-  `S3 | Low | 212c | Cup, blue` is misread, and only the table in Lists shows it.
-- **The order of the renumberings isn't used.** After `303 → 304` and then `302 → 303`, both are
-  shown as 304, and the clash is reported. If 302 is a set, whatever is listed under 303 joins it.
-- **A very high T number is counted up to.** One T999999999 in a saved list, even as an item code,
-  ends the series for good.
-- **A tag is followed only while it's on the label.** With no item code and no tag recorded, an
-  object loses its number when its line changes, and is offered another. A tag that's typed on the
-  wrong line is believed, unless "Tags" below gives a reason not to. One that's run together with
-  something else, as in `41/T.1`, isn't seen.
-- **Of lines that read the same, only a tag can say which went, and only in the same save.** If one
-  goes and no tag says which, each of the rest takes the decisions of the one before, until it's put
-  back. A tag that's recorded in a later save, or in one that also adds such a line, is too late to
-  take its number from a line that's listed. A tag that's typed on the wrong line, in the save in
-  which one goes, is believed. Item codes prevent all of this.
-- **A decision is filed under its line as that was read.** So it's set aside if another column comes
-  to be the label, the place or the item code, or it passes to an object that now has that code and
-  description. That also goes for work from an earlier version, under headings that are now read
-  otherwise, such as `No. | Old number`, or `Drawer` with no shelf. Check such work in Shelves.
-- **It's meant for a museum of up to 3,000 objects.** Every label is compared with every entry when
-  the page opens or the lists are saved, and every unmatched object with every missing entry at each
-  decision. In trials of that size, with a third of the objects unlabelled, it opened in a second or
-  two, and a decision took a fifth of a second. With words and a second number on every label, it
-  took about ten seconds to open, and up to one for a decision. Saving an itemising takes as long
-  as opening. With 500 pieces and 500 objects that could each be any of them, saving, changing and
-  placing took about three seconds each.
+The page opens on an invented museum, whose lists can be read and copied, but not changed. Choose
+**Use my own lists**, which opens **Lists**. Paste this under **Register**:
+
+```
+Number | Description | Material | Size
+212a-c | Cup         | China    | H 2 in
+240a-b | Candlestick | Brass    | H 9 in
+300    | Jug         | Pewter   | H 7 in
+```
+
+Paste this under **Inventory**:
+
+```
+Item | Shelf | Label   | Description | Material  | Size
+S1   | Top   | 212a    | Cup         | Porcelain | H 5.1 cm
+S2   | Low   | 212?    | Cup         | Porcelain | H 5.1 cm
+S3   | Top   | 1902.7a | Candlestick | Brass     | H 23 cm
+S4   | Attic | 240b    | Candlestick | Brass     | H 23 cm
+S5   | Attic |         | Bell        | Iron      | H 12 cm
+```
+
+Paste this under **Renumberings**:
+
+```
+240   → 1902.7
+T.1-3 → retired
+```
+
+A table below each list shows how it was read. Check those, and choose **Save and match**.
+
+1. **Sets** shows that the candlesticks are complete, since 240a became 1902.7a. The cups have 1 of 3.
+   A thread runs from each part to its shelf.
+2. **Identify** has S2 waiting, since `212?` fits all three cups. Each candidate shows whether the
+   label, the material and the size agree, with the label's lost characters restored in red. Choose
+   **Confirm** beside 212b, and the cups have 2 of 3.
+3. **Missing** now lists the cup 212c and the jug 300. It can be downloaded, as can **Shelves**, which
+   says what each object is.
+4. **Numbers** says that the next number will be T.4, since T.1 to T.3 have been used. Choose **Number
+   1 object with no history** and then **Issue**, and the bell is T.4. Print its tag there, and record
+   `T.4` as its label, so that the number follows it wherever it goes.
+
+In **Sets**, you can also itemise a service that the register gives one number, and place a set's
+missing parts together. Your work is kept only in this browser, so download a backup from **Lists**.
+
+## What is proved, in brief
+
+Stet's prover has shown that these hold for all lists, once the lists have been read:
+
+- No object fills two entries, and no entry has two objects.
+- A set is complete only when each of its parts has an object of its own.
+- A label that fits several entries is never matched automatically.
+- A new temporary number is above every one that's in the book, even a retired one.
+- Confirming, placing and itemising replace a confirmation only if you agreed to lose that one.
+
+Reading what you paste is only tested. That includes its columns, numbers, labels, tags, materials
+and sizes, and much of which entries make a set. Which line a saved decision belongs to is only
+tested too, and so is all that the page draws. So a misread list can still make a wrong match or a
+wrongly complete set, and [Limits](#limits) begins with the known ways.
 
 ## The rules that it keeps
 
@@ -328,6 +348,53 @@ few milliseconds of each other could clash.
   whole entry. Its numbers are used up even so, though the latest such backup can be restored again
   once nothing is in its way. Its confirmation of an entry that's itemised here is left out too.
 - **Downloads** put a ' before a number such as 1911.10, which a spreadsheet would otherwise round.
+
+## Limits
+
+- **A short year gathers like a set's number.** The lists can't tell whether `52.1-3` means the year
+  1952, so it makes one set of every 52.x. A number in a range isn't a set's number, so a lone
+  `302.1` is no part of `301-303`.
+- **Your count of pieces isn't checked against the description.** "Tea service, 12 pieces" can be
+  itemised as five, and is complete once those five are found.
+- **A title can't always be told from an object.** With no size, "412 Pair of scissors" above "412a
+  Sheath" is a title, and the scissors are never looked for. With one, "Pair of vases, H 9 in" above
+  its two vases is a third object, and the set is never complete. Look at the titles in Lists, and
+  add or remove the size.
+- **A label is split only at spaces, commas, semicolons and round brackets,** and only if it fits
+  nothing. So `Acc.212a`, `212a-faint` and `“212a”` lead nowhere. In the register any word may be a
+  prefix, so `see 42c` is a number of its own, outside the set 42.
+- **A label isn't taken to be padded.** `?12` is never read as 012, so it can be matched with 212
+  though there's a 12.
+- **A description on several lines may be misread.** Lines between two quotes are one cell if none
+  has a separator, so stray quotes can swallow lines that have only a number. If one has a
+  separator, each line is a row of its own, and the tail of a description may be read as a number.
+- **A line with its list's separator is always split at that.** So among lines with commas,
+  `S3 | Low | 212c | Cup, blue` is misread, and only the table in Lists shows it.
+- **The order of the renumberings isn't used.** After `303 → 304` and then `302 → 303`, both are
+  shown as 304, and the clash is reported. If 302 is a set, whatever is listed under 303 joins it.
+- **A very high T number is counted up to.** One T999999999 in a saved list, even as an item code,
+  ends the series for good.
+- **A tag is followed only while it's on the label.** With no item code and no tag recorded, an
+  object loses its number when its line changes, and is offered another. A tag that's typed on the
+  wrong line is believed, unless "Tags" below gives a reason not to. One that's run together with
+  something else, as in `41/T.1`, isn't seen.
+- **Of lines that read the same, only a tag can say which went, and only in the same save.** If one
+  goes and no tag says which, each of the rest takes the decisions of the one before, until it's put
+  back. A tag that's recorded in a later save, or in one that also adds such a line, is too late to
+  take its number from a line that's listed. A tag that's typed on the wrong line, in the save in
+  which one goes, is believed. Item codes prevent all of this.
+- **A decision is filed under its line as that was read.** So it's set aside if another column comes
+  to be the label, the place or the item code, or it passes to an object that now has that code and
+  description. That also goes for work from an earlier version, under headings that are now read
+  otherwise, such as `No. | Old number`, or `Drawer` with no shelf. Check such work in Shelves.
+- **It's meant for a museum of up to 3,000 objects.** Every label is compared with every entry when
+  the page opens or the lists are saved, and every unmatched object with every missing entry at each
+  decision. In trials of that size, with a third of the objects unlabelled, it opened in a second or
+  two, and a decision took a fifth of a second. With words and a second number on every label, it
+  took about ten seconds to open, and up to one for a decision. Saving an itemising takes as long
+  as opening. With 500 pieces and 500 objects that could each be any of them, saving, changing and
+  placing took about three seconds each.
+
 
 ## The code
 

@@ -1,5 +1,7 @@
 import test_tabs { css, open_tab }
-import ./helpers { cells_in, confirm_as, open_object, open_own, totals }
+import ./helpers {
+  badges, book, cells_in, confirm_as, open_object, open_own, save_list, standing, totals,
+}
 
 with test_tabs
 
@@ -120,4 +122,29 @@ test "every set's link opens that set, however alike they're written" {
     tab.click(css(".set", showing: name))
     expect tab.has_text(css("#set-name"), name)
   }
+}
+
+const readme: Str = embed "../../README.md"
+
+test "the README's first museum runs as it's shown" {
+  set_time_limit(3m)
+  blocks = readme.split_text("```\n").list()
+  tab = open_own(blocks[1], blocks[3], blocks[5])
+  expect tab.texts(css(".set .name")) == ["Cup212", "Candlestick240"]
+  expect badges(tab) == ["1 of 3", "Complete"] and tab.count(css(".notices p")) == 0
+
+  open_object(tab, "S2")
+  expect standing(tab) == "Its label fits 3 entries, so only you can say which it is."
+  tab.click("Confirm 212b")
+  expect badges(tab) == ["2 of 3", "Complete"]
+  tab.click("Missing")
+  expect cells_in(tab, 1) == ["Cup", "Jug"] and cells_in(tab, 2) == ["212c", "300"]
+
+  tab.click("Numbers")
+  expect tab.is_visible("For objects with no known history. The next will be T.4.")
+  tab.click("Number 1 object with no history")
+  tab.click("Issue")
+  expect book(tab) == ["T.4 Bell, Attic: In use"]
+  save_list(tab, "Inventory", blocks[3].replace("S5   | Attic |    ", "S9 | Low | T.4"))
+  expect book(tab) == ["T.4 Bell, Low: In use"]
 }
