@@ -7,6 +7,8 @@
 //   4. It takes in the entries that were renumbered into it.            newcomers.gather
 //   5. So does an itemised entry, whose pieces then take its place.     itemised.apply
 //   6. It waits for each unread line that may list another part.        unread_lines.hold_sets
+//
+// The sets on either side of an unread line already wait after step 1, which knows the lines.
 import ./gathering { only_joins }
 import ./history { History, clashes_in }
 import ./itemised

@@ -12,7 +12,7 @@ pub data Thread { entry: Int, object: Int, is_found: Bool, from: F64 = 0.0, to: 
 
 pub data Diagram { shelves: List<Shelf>, threads: List<Thread>, part_height: Int, height: Int }
 
-// With many lookalikes, more threads than this to one part would only be a tangle.
+// With many possible objects, more threads than this to one part would only be a tangle.
 const max_leads = 3
 
 pub fn Diagram.new(

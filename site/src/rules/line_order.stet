@@ -26,6 +26,7 @@ pub fn after_saving(order: [Text], before: [Object], after: [Object], saved: Led
       twins.no_fewer(lines.map(line => unmoved.has(line)), clues)
     }
 
+    // Spare ids alone are worth keeping only if one has a decision, for when its line is put back.
     is_needed = not lines.is_empty() or ids.any(id => saved.identities.has(id))
     if is_needed and ids != [object_id.of_twin(wording, 1)] { next += ids }
   }

@@ -99,13 +99,12 @@ pub spec fn ascends(positions: [Int]) -> Bool {
 }
 
 pub fn Survey.new(lists: Lists, itemisings: Map<Text, Itemising> = Map()) -> Survey {
+  spec as_read = register.read(lists.register)
   spec assembled = assembly.finished(lists, itemisings).0.listed
   claim identical(result.entries, assembled.entries) and identical(result.sets, assembled.sets)
   claim identical(result.objects, inventory.read(lists.inventory).objects)
   claim result.may_hide_fits
-    == (register.read(lists.register).problems.size
-        + renumbering.read(lists.renumberings).problems.size
-      > 0)
+    == (as_read.problems.size + renumbering.read(lists.renumberings).problems.size > 0)
 
   (Assembly { listed, renumberings, clashes }, itemisable) = assembly.finished(lists, itemisings)
   found = inventory.read(lists.inventory)
