@@ -62,8 +62,8 @@ T.1-3 → retired
 
 A table below each list shows how it was read. Check those, and choose **Save and match**.
 
-1. **Sets** shows that the candlesticks are complete, since 240a became 1902.7a. The cups have 1 of
-   3. A thread runs from each part to its shelf.
+1. **Sets** shows that the candlesticks are complete, since 240a became 1902.7a. The cups have
+   1 of 3. A thread runs from each part to its shelf.
 2. **Identify** has S2 waiting, since `212?` fits all three cups. Each candidate shows whether the
    label, the material and the size agree, with the label's lost characters restored in red. Choose
    **Confirm** beside 212b, and the cups have 2 of 3.
